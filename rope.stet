@@ -1,0 +1,1 @@
+// A rope that wraps around moving scenery, for a game in C to call.
