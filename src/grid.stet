@@ -1,0 +1,95 @@
+// Exact geometry on a grid of whole millimeters. Every decision about which side of the rope a
+// corner is on is made here, without rounding.
+//
+// Levels are full of ties: flush tiles, shared corners, a rope that lies along an edge. To have no
+// special cases for them, each site is treated as if it were nudged by an infinitely small amount
+// that depends on its id, so that no two are level and no three are in line. This is Edelsbrunner
+// and Mücke's "simulation of simplicity". A lower id is nudged infinitely further than a higher
+// one, in the positive direction, and further in y than in x.
+
+import vectors { Vec2 }
+
+// The world reaches 100 km from its origin along each axis, which keeps products inside an Int.
+pub const extent = 100_000_000
+
+pub type Coordinate = Int where -extent <= it <= extent
+pub type Vec = Vec2<F64>
+pub data Point { x: Coordinate, y: Coordinate }
+
+// A corner or an end of the rope. Sites that are compared must have different ids.
+pub data Site { id: Int, at: Point }
+
+pub type Axis = x | y
+pub type Side = left | right
+
+pub fn Side.opposite(self) -> Side {
+  if self is :left { :right } else { :left }
+}
+
+// Returns the nearest point of the grid, or none if `place` is outside the world.
+pub fn nearest(place: Vec) -> Point? {
+  x = try place.x.round().to_int(-extent, extent)
+  y = try place.y.round().to_int(-extent, extent)
+  Point { x, y }
+}
+
+pub fn Point.place(self) -> Vec { Vec { x: F64(@x), y: F64(@y) } }
+
+pub fn Point.along(self, axis: Axis) -> Coordinate {
+  if axis is :x { @x } else { @y }
+}
+
+// Returns the larger of the distances in x and in y.
+pub fn Point.steps_to(self, other: Point) -> Int { max((other.x - @x).abs(), (other.y - @y).abs()) }
+
+// Returns twice the triangle's area, which is positive if c is to the left of the line from a to b.
+pub fn area(a: Point, b: Point, c: Point) -> Int {
+  (b.x - a.x) * (c.y - a.y) - (b.y - a.y) * (c.x - a.x)
+}
+
+pub fn is_before(a: Site, b: Site, axis: Axis) -> Bool {
+  (first, second) = (a.at.along(axis), b.at.along(axis))
+  first < second or (first == second and a.id > b.id)
+}
+
+// Returns the side of the line from a to b that c is on.
+pub fn side_of(a: Site, b: Site, c: Site) -> Side {
+  // The nudges only ever settle a tie.
+  claim if area(a.at, b.at, c.at) > 0 { result is :left }
+  claim if area(a.at, b.at, c.at) < 0 { result is :right }
+
+  size = area(a.at, b.at, c.at)
+  if size != 0 { return side_by_sign(size) }
+
+  if a.id < b.id and a.id < c.id { return nudged_side(a, b, c) }
+  if b.id < c.id { nudged_side(b, c, a) } else { nudged_side(c, a, b) }
+}
+
+// Settles a tie among three sites in a line, of which `lowest` has the lowest id. Each test is the
+// rate at which one nudge changes their area, from the largest nudge down.
+fn nudged_side(lowest: Site, b: Site, c: Site) -> Side {
+  if c.at.x != b.at.x { return side_by_sign(c.at.x - b.at.x) }
+  if b.at.y != c.at.y { return side_by_sign(b.at.y - c.at.y) }
+
+  side: Side = if lowest.at.x >= b.at.x { :left } else { :right }
+  if b.id < c.id { side } else { side.opposite() }
+}
+
+fn side_by_sign(number: Int) -> Side {
+  if number > 0 { :left } else { :right }
+}
+
+// Tests whether the segments from a to b and from c to d cross. Two that share a site don't.
+pub fn crosses(a: Site, b: Site, c: Site, d: Site) -> Bool {
+  if a.id == c.id or a.id == d.id or b.id == c.id or b.id == d.id { return false }
+  side_of(a, b, c) != side_of(a, b, d) and side_of(c, d, a) != side_of(c, d, b)
+}
+
+// Returns the point of the segment from a to b that's nearest to `place`.
+pub fn nearest_on_segment(a: Vec, b: Vec, place: Vec) -> Vec {
+  along = b - a
+  reach = along.dot(place - a)
+  if reach <= 0.0 { return a }
+  if reach >= along.length_squared() { return b }
+  a + along * (reach / along.length_squared())
+}
