@@ -1,0 +1,165 @@
+// The solid polygons that a rope wraps around and bodies bump into.
+
+import ./box_tree { Bounds, BoxTree, Reach }
+import ./grid { Point, Side, Site, Vec }
+
+// A coefficient of friction.
+pub type Friction = F64 where 0.0 <= it <= 10.0
+
+// How fast a corner saws. At 0 it does no harm, and at 1 it does what a cord's toughness says.
+pub type Sharpness = F64 where 0.0 <= it <= 1e6
+
+// A corner of a polygon, in millimeters from the polygon's origin.
+pub data Vertex { x: grid.Coordinate, y: grid.Coordinate, sharpness: Sharpness = 0.0 }
+
+// A piece of scenery. It may be concave, go around either way, and touch or overlap others.
+pub data Polygon {
+  // Where it starts out in the world. It also turns about this point.
+  origin: Point = Point { x: 0, y: 0 },
+  vertices: List<Vertex>,
+  // This acts on the rope and on bodies.
+  friction: Friction = 0.0,
+}
+
+// Each case has the polygon's index.
+pub type BadPolygon = too_few_vertices(Size) | outside_world(Size) | touches_itself(Size)
+
+// Rounding moves each corner of a turned polygon by up to 0.71 mm, which could turn a thinner part
+// inside out.
+const min_thickness = 2.0
+
+// Each corner is also the start of an edge, which goes to `next` and has the solid on its left.
+pub data Corner {
+  solid: Size,
+  previous: Size,
+  next: Size,
+  sharpness: Sharpness,
+  // Forces use the exact place, and the rope's path uses the nearest point of the grid.
+  place: Vec,
+  at: Point,
+}
+
+// A polygon's corners are numbered from `first`, in the order of its vertices.
+pub data Solid { first: Size, polygon: Polygon }
+
+// A corner's index is also its id as a Site.
+pub type Scenery {
+  pub readonly solids: List<Solid>,
+  pub readonly corners: List<Corner>,
+  edges: BoxTree,
+}
+
+pub fn Scenery.new(polygons: [Polygon]) -> Scenery fails BadPolygon {
+  var solids = List<Solid>(), corners = List<Corner>()
+  for index, polygon in polygons {
+    first = corners.size
+    solids.push(Solid { first, polygon })
+    corners.append(corners_of(polygon, index, first))
+  }
+
+  edges = BoxTree(edge_bounds(corners, 0, corners.size))
+  scenery = Scenery { solids, corners, edges }
+  for index, corner in scenery.corners {
+    if scenery.touches_own_solid(index) { fail :touches_itself(corner.solid) }
+  }
+
+  scenery
+}
+
+fn corners_of(polygon: Polygon, solid: Size, first: Size) -> List<Corner> fails BadPolygon {
+  count = polygon.vertices.size
+  if count < 3 { fail :too_few_vertices(solid) }
+
+  stride = if is_counterclockwise(polygon.vertices) { 1 } else { count - 1 }
+  var corners = List<Corner>()
+  for index, vertex in polygon.vertices {
+    place = polygon.origin.place() + vertex.point().place()
+    corners.push(Corner {
+      solid,
+      previous: first + (index + count - stride) % count,
+      next: first + (index + stride) % count,
+      sharpness: vertex.sharpness,
+      place,
+      at: grid.nearest(place) else fail :outside_world(solid),
+    })
+  }
+
+  corners
+}
+
+fn Vertex.point(self) -> Point { Point { x: @x, y: @y } }
+
+fn is_counterclockwise(vertices: [Vertex]) -> Bool {
+  var area: i128 = 0
+  for index in 2..vertices.size {
+    area += grid.area(vertices[0].point(), vertices[index - 1].point(), vertices[index].point())
+  }
+
+  area > 0
+}
+
+fn edge_bounds(corners: [Corner], first: Size, count: Size) -> List<Bounds> {
+  corners[first..first + count].map(corner => Bounds.around(corner.at, corners[corner.next].at))
+}
+
+// Tests whether an edge crosses another edge of its solid, or all but touches another corner.
+fn Scenery.touches_own_solid(self, edge: Size) -> Bool {
+  start = @corners[edge]
+  @near(start.at, @corners[start.next].at, 2).any(other => {
+    corner = @corners[other]
+    if corner.solid != start.solid or other == edge or other == start.next { return false }
+    (@nearest_on_edge(edge, corner.place) - corner.place).length() < min_thickness
+      or @crosses_edge(@site(edge), @site(start.next), other)
+  })
+}
+
+pub fn Scenery.site(self, corner: Size) -> Site { Site { id: corner, at: @corners[corner].at } }
+
+// Returns the corners whose edges may come within `reach` of the segment from a to b.
+pub fn Scenery.near(self, a: Point, b: Point, reach: Reach) -> List<Size> {
+  @edges.near(a, b, reach)
+}
+
+pub fn Scenery.nearest_on_edge(self, edge: Size, place: Vec) -> Vec {
+  start = @corners[edge]
+  grid.nearest_on_segment(start.place, @corners[start.next].place, place)
+}
+
+fn Scenery.crosses_edge(self, a: Site, b: Site, edge: Size) -> Bool {
+  grid.crosses(a, b, @site(edge), @site(@corners[edge].next))
+}
+
+// Tests whether a straight span goes into a solid, across an edge or from a corner at its own end.
+// An end that isn't a corner has a negative id.
+pub fn Scenery.blocks(self, a: Site, b: Site) -> Bool {
+  @leads_inside(a, b)
+    or @leads_inside(b, a)
+    or @near(a.at, b.at, 0).any(edge => @crosses_edge(a, b, edge))
+}
+
+fn Scenery.leads_inside(self, from: Site, to: Site) -> Bool {
+  if from.id < 0 { return false }
+  corner = @corners[from.id]
+  if to.id == corner.previous or to.id == corner.next { return false }
+
+  (previous, next) = (@site(corner.previous), @site(corner.next))
+  is_behind_first = grid.side_of(previous, from, to) is :left
+  is_behind_second = grid.side_of(from, next, to) is :left
+  is_convex = grid.side_of(previous, from, next) is :left
+  if is_convex { is_behind_first and is_behind_second } else { is_behind_first or is_behind_second }
+}
+
+// Tests whether a site is inside any solid, by counting the edges that pass to the right of it.
+pub fn Scenery.contains(self, site: Site) -> Bool {
+  var crossings = List.filled(@solids.size, 0)
+  for edge in @near(site.at, Point { x: grid.extent, y: site.at.y }, 0) {
+    (start, end) = (@site(edge), @site(@corners[edge].next))
+    is_rising = grid.is_before(start, site, :y)
+    if is_rising == grid.is_before(end, site, :y) { continue }
+    if is_rising == (grid.side_of(start, end, site) is :left) {
+      crossings[@corners[edge].solid] += 1
+    }
+  }
+
+  crossings.any(count => count % 2 == 1)
+}

@@ -1,0 +1,47 @@
+import ./shapes { block, point, polygon }
+
+fn end_at(x: Int, y: Int, id: Int = -1) -> Site { Site { id, at: point(x, y) } }
+
+// A U that's open at the top, in either direction.
+fn cup(is_reversed: Bool) -> Scenery {
+  corners = [(0, 0), (30, 0), (30, 30), (20, 30), (20, 10), (10, 10), (10, 30), (0, 30)]
+  Scenery([polygon(if is_reversed { corners.reversed() } else { copy corners[..] })])
+}
+
+test "a polygon that isn't a proper solid is refused, by its index" {
+  good = block(0, 0, 10, 10)
+  expect Scenery([good, polygon([(0, 0), (9, 9)])]) fails :too_few_vertices(1)
+  expect Scenery([Polygon { ..good, origin: point(grid.extent, 0) }]) fails :outside_world(0)
+
+  bow_tie = polygon([(0, 0), (50, 50), (50, 0), (0, 50)])
+  flat = polygon([(0, 0), (50, 0), (90, 0)])
+  repeated = polygon([(0, 0), (50, 0), (50, 0), (0, 50)])
+  expect Scenery([good, each(bow_tie, flat, repeated, block(0, 0, 50, 1))]) fails :touches_itself(1)
+}
+
+test "solids may be thin, sharp, flush or overlapping, and there may be none" {
+  blade = polygon([(0, 0), (5000, 0), (0, 3)])
+  expect Scenery([block(0, 0, 50, 2), block(50, 0, 90, 2), blade, blade]) succeeds
+  expect not Scenery([]).blocks(end_at(0, 0), end_at(5, 5, -2))
+}
+
+test "a span is blocked by a wall, but not by a hollow" {
+  scenery = cup(each(false, true))
+  expect scenery.blocks(end_at(-5, 20), end_at(15, 20, -2))
+  expect not scenery.blocks(end_at(15, 50), end_at(15, 15, -2))
+}
+
+test "a span between two corners may follow an edge or bridge a gap, but not cut through" {
+  scenery = cup(false)
+  expect not scenery.blocks(scenery.site(0), scenery.site(1))
+  expect not scenery.blocks(scenery.site(4), scenery.site(6))
+  expect scenery.blocks(scenery.site(0), scenery.site(5))
+  expect scenery.blocks(scenery.site(2), scenery.site(4))
+}
+
+test "a site is inside a wall, but not in a hollow or level with an edge outside" {
+  scenery = cup(each(false, true))
+  expect scenery.contains(end_at(5, 20)) and scenery.contains(end_at(5, 10))
+  expect not scenery.contains(end_at(15, 20)) and not scenery.contains(end_at(-5, each(0, 10, 30)))
+  expect Scenery([block(0, 0, 10, 10), block(0, 0, 10, 10)]).contains(end_at(5, 5))
+}

@@ -1,0 +1,27 @@
+// Shorthand for the tests of several modules.
+
+import ./grid { Coordinate, Point, Vec }
+import ./scenery { Friction, Polygon, Sharpness, Vertex }
+
+pub fn point(x: Coordinate, y: Coordinate) -> Point { Point { x, y } }
+
+pub fn vec(x: F64, y: F64) -> Vec { Vec { x, y } }
+
+pub fn polygon(corners: [(Int, Int)]) -> Polygon {
+  Polygon { vertices: corners.map(((x, y)) => Vertex { x, y }) }
+}
+
+// Its corners go counterclockwise from the bottom left, and its origin is in the middle.
+pub fn block(
+  left: Int,
+  bottom: Int,
+  right: Int,
+  top: Int,
+  friction: Friction = 0.0,
+  sharpness: Sharpness = 0.0,
+) -> Polygon {
+  origin = point((left + right) / 2, (bottom + top) / 2)
+  corners = [(left, bottom), (right, bottom), (right, top), (left, top)]
+  vertices = corners.map(((x, y)) => Vertex { x: x - origin.x, y: y - origin.y, sharpness })
+  Polygon { origin, vertices, friction }
+}
