@@ -39,8 +39,14 @@ pub data Corner {
   at: Point,
 }
 
+// Where a polygon's origin is, and how many radians it has turned from x toward y.
+pub data Pose { origin: Vec, angle: F64 }
+
 // A polygon's corners are numbered from `first`, in the order of its vertices.
-pub data Solid { first: Size, polygon: Polygon }
+pub data Solid { first: Size, polygon: Polygon, pose: Pose }
+
+// Where a run of corners was before it moved, and the farthest that any went along an axis.
+pub data Shift { first: Size = 0, was: List<Point> = [], distance: Int = 0 }
 
 // A corner's index is also its id as a Site.
 pub type Scenery {
@@ -53,7 +59,7 @@ pub fn Scenery.new(polygons: [Polygon]) -> Scenery fails BadPolygon {
   var solids = List<Solid>(), corners = List<Corner>()
   for index, polygon in polygons {
     first = corners.size
-    solids.push(Solid { first, polygon })
+    solids.push(Solid { first, polygon, pose: Pose { origin: polygon.origin.place(), angle: 0.0 } })
     corners.append(corners_of(polygon, index, first))
   }
 
@@ -111,6 +117,26 @@ fn Scenery.touches_own_solid(self, edge: Size) -> Bool {
     (@nearest_on_edge(edge, corner.place) - corner.place).length() < min_thickness
       or @crosses_edge(@site(edge), @site(start.next), other)
   })
+}
+
+// Moves a solid. If that would take it outside the world, nothing changes and the result is none.
+pub fn Scenery.move(edit self, solid: Size, pose: Pose) -> Shift? {
+  first = @solids[solid].first
+  turn = Vec { x: pose.angle.cos(), y: pose.angle.sin() }
+  places = @solids[solid].polygon.vertices.map(v => pose.origin + v.point().place().rotate(turn))
+  points = places.filter_map(grid.nearest)
+  if points.size < places.size { return none }
+
+  var shift = Shift { first }
+  for index, edit corner in @corners[first..first + places.size] {
+    shift.was.push(corner.at)
+    shift.distance = max(shift.distance, corner.at.steps_to(points[index]))
+    (corner.place, corner.at) = (places[index], points[index])
+  }
+
+  @solids[solid].pose = pose
+  @edges.replace(first, edge_bounds(@corners, first, places.size))
+  shift
 }
 
 pub fn Scenery.site(self, corner: Size) -> Site { Site { id: corner, at: @corners[corner].at } }

@@ -45,3 +45,15 @@ test "a site is inside a wall, but not in a hollow or level with an edge outside
   expect not scenery.contains(end_at(15, 20)) and not scenery.contains(end_at(-5, each(0, 10, 30)))
   expect Scenery([block(0, 0, 10, 10), block(0, 0, 10, 10)]).contains(end_at(5, 5))
 }
+
+test "a solid that moves blocks its new place and not its old one" {
+  var scenery = Scenery([block(-100, -10, 100, 10)])
+  pose = Pose { origin: Vec { x: 500.0, y: 0.0 }, angle: 90.0.to_radians() }
+  expect scenery.move(0, pose)?.distance == 610
+  expect scenery.corners[0].at == point(510, -100)
+  expect scenery.blocks(end_at(450, 90), end_at(550, 90, -2))
+  expect not scenery.blocks(end_at(0, -50), end_at(0, 50, -2))
+
+  expect scenery.move(0, Pose { origin: Vec { x: 1e8, y: 0.0 }, angle: 0.0 }) is none
+  expect scenery.solids[0].pose == pose and scenery.corners[0].at == point(510, -100)
+}

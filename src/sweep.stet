@@ -1,0 +1,155 @@
+// Carries a rope's path through a small move of its ends and of the scenery.
+//
+// Everything moves along x first, and then along y. While things only move along x, nothing changes
+// height, so each corner stays on the same side of the rope, at the same height, however far it
+// goes. That's all there is to know about how the rope is threaded, and the new path is just the
+// tightest one that keeps those sides. No time of impact is ever worked out, so none can be rounded
+// or put in the wrong order.
+
+import ./grid { Axis, Point, Side, Site }
+import ./scenery { Scenery, Shift }
+import ./taut { Gate }
+
+// An end of the rope or a bend in it. At a bend, `side` is the side of the rope that the corner is
+// on. `mark` says which part of the rope is here, as a distance along it when it's unstretched.
+pub data Node { site: Site, side: Side, mark: F64 }
+
+// Returns a straight path. Its ends have the negative ids that no corner has.
+pub fn straight(start: Point, end: Point) -> List<Node> {
+  [
+    Node { site: Site { id: -1, at: start }, side: :left, mark: 0.0 },
+    Node { site: Site { id: -2, at: end }, side: :left, mark: 0.0 },
+  ]
+}
+
+type Move { scenery: read Scenery, shift: read Shift, start: Site, end: Site, distance: Int }
+
+// Returns the path after its ends have gone to `start` and `end`, and the scenery, which has
+// already moved, has made its shift. Returns none if that would force the rope into a solid.
+pub fn follow(
+  path: [Node],
+  scenery: Scenery,
+  shift: Shift,
+  start: Point,
+  end: Point,
+) -> List<Node>? {
+  claim if result is some(moved) { is_clear(moved, scenery) }
+
+  (first, last) = (path[0].site, path[path.size - 1].site)
+  move = Move {
+    scenery,
+    shift,
+    start: Site { id: first.id, at: start },
+    end: Site { id: last.id, at: end },
+    distance: max(shift.distance, max(first.at.steps_to(start), last.at.steps_to(end))),
+  }
+
+  moved = move.slide(move.slide(path, :x), :y)
+  if is_clear(moved, scenery) { moved } else { none }
+}
+
+// Tests that no span goes into a solid, and that every bend turns toward its corner.
+pub fn is_clear(path: [Node], scenery: Scenery) -> Bool {
+  for i in 1..path.size {
+    if scenery.blocks(path[i - 1].site, path[i].site) { return false }
+    if i < 2 { continue }
+
+    (before, bend, after) = (path[i - 2].site, path[i - 1], path[i].site)
+    if before.id == after.id or grid.side_of(before, bend.site, after) != bend.side { return false }
+  }
+
+  true
+}
+
+// Makes the part of the move that's along one axis.
+fn Move.slide(self, path: [Node], axis: Axis) -> List<Node> {
+  across: Axis = if axis is :x { :y } else { :x }
+
+  var gates = List<Gate>(), marks = List<F64?>()
+  for i, node in path {
+    if i > 0 {
+      for gate in @gates_between(path[i - 1].site, node.site, across) {
+        gates.push(Gate { ..gate, site: @slid(gate.site, axis) })
+        marks.push(none)
+      }
+    }
+
+    // Where the rope doubles back over a corner, no move along this axis can take it off.
+    is_fixed = i == 0
+      or i == path.size - 1
+      or grid.is_before(path[i - 1].site, node.site, across)
+        != grid.is_before(node.site, path[i + 1].site, across)
+    gates.push(Gate { site: @slid(node.site, axis), side: node.side, is_fixed })
+    marks.push(node.mark)
+  }
+
+  var is_bend = marks.map(mark => mark is not none)
+  taut.pull(gates, edit is_bend)
+  bends_of(gates, is_bend, marks)
+}
+
+// Returns the corners that a span passes, in order, leaving out those too far away to matter.
+fn Move.gates_between(self, a: Site, b: Site, across: Axis) -> List<Gate> {
+  // The rope and a corner can each move by `distance`, and the search sees where the corner ends
+  // up.
+  reach = 3 * @distance + 1
+  is_rising = grid.is_before(a, b, across)
+
+  var gates = List<Gate>()
+  for corner in @scenery.near(a.at, b.at, reach) {
+    if corner == a.id or corner == b.id { continue }
+
+    was = Site { id: corner, at: @shift.was.get(corner - @shift.first) else @target(corner) }
+    site = if across is :y { was } else { @slid(was, :x) }
+    if grid.is_before(a, site, across) == is_rising
+        and grid.is_before(site, b, across) == is_rising {
+      gates.push(Gate { site, side: grid.side_of(a, b, site), is_fixed: false })
+    }
+  }
+
+  gates.sort_with(
+    (p, q) => p.site.id != q.site.id and grid.is_before(p.site, q.site, across) == is_rising
+  )
+  gates
+}
+
+fn Move.target(self, id: Int) -> Point {
+  if id == @start.id {
+    @start.at
+  } else if id == @end.id {
+    @end.at
+  } else {
+    @scenery.corners[id].at
+  }
+}
+
+fn Move.slid(self, site: Site, axis: Axis) -> Site {
+  target = @target(site.id)
+  at = if axis is :x { Point { ..site.at, x: target.x } } else { Point { ..site.at, y: target.y } }
+  Site { id: site.id, at }
+}
+
+// Keeps the gates that are bends. Old bends keep their marks, and the rope between two old ones is
+// shared out evenly among the spans of any new ones.
+fn bends_of(gates: [Gate], is_bend: [Bool], marks: [F64?]) -> List<Node> {
+  var path = List<Node>(), last_old = 0, length = 0.0
+  for i, gate in gates {
+    if not is_bend[i] { continue }
+    if path.last() is some(last) {
+      length += (gate.site.at.place() - last.site.at.place()).length()
+    }
+
+    // Until the next old bend is reached, a new one holds its distance from the last.
+    path.push(Node { site: gate.site, side: gate.side, mark: marks[i] else length })
+    mark = marks[i] else continue
+    start = path[last_old].mark
+    for between in last_old + 1..path.size - 1 {
+      share = if length > 0.0 { path[between].mark / length } else { 0.0 }
+      path[between].mark = start + (mark - start) * share
+    }
+
+    (last_old, length) = (path.size - 1, 0.0)
+  }
+
+  path
+}
