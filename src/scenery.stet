@@ -155,24 +155,22 @@ fn Scenery.crosses_edge(self, a: Site, b: Site, edge: Size) -> Bool {
   grid.crosses(a, b, @site(edge), @site(@corners[edge].next))
 }
 
-// Tests whether a straight span goes into a solid, across an edge or from a corner at its own end.
-// An end that isn't a corner has a negative id.
+// Tests whether a straight span crosses an edge.
 pub fn Scenery.blocks(self, a: Site, b: Site) -> Bool {
-  @leads_inside(a, b)
-    or @leads_inside(b, a)
-    or @near(a.at, b.at, 0).any(edge => @crosses_edge(a, b, edge))
+  @near(a.at, b.at, 0).any(edge => @crosses_edge(a, b, edge))
 }
 
-fn Scenery.leads_inside(self, from: Site, to: Site) -> Bool {
-  if from.id < 0 { return false }
-  corner = @corners[from.id]
-  if to.id == corner.previous or to.id == corner.next { return false }
-
-  (previous, next) = (@site(corner.previous), @site(corner.next))
-  is_behind_first = grid.side_of(previous, from, to) is :left
-  is_behind_second = grid.side_of(from, next, to) is :left
-  is_convex = grid.side_of(previous, from, next) is :left
-  if is_convex { is_behind_first and is_behind_second } else { is_behind_first or is_behind_second }
+// Tests whether a rope can bend at a corner with the solid on the given side. The rope has to turn
+// that way, and the corner has to point into the bend, with both of its edges inside.
+pub fn Scenery.holds_bend(self, before: Site, bend: Site, after: Site, side: Side) -> Bool {
+  (previous, next) = (@site(@corners[bend.id].previous), @site(@corners[bend.id].next))
+  before.id != after.id
+    and grid.side_of(before, bend, after) == side
+    and grid.side_of(previous, bend, next) is :left
+    and [previous, next].all(
+      far_end => (far_end.id == before.id or grid.side_of(before, bend, far_end) == side)
+        and (far_end.id == after.id or grid.side_of(bend, after, far_end) == side)
+    )
 }
 
 // Tests whether a site is inside any solid, by counting the edges that pass to the right of it.

@@ -31,12 +31,19 @@ test "a span is blocked by a wall, but not by a hollow" {
   expect not scenery.blocks(end_at(15, 50), end_at(15, 15, -2))
 }
 
-test "a span between two corners may follow an edge or bridge a gap, but not cut through" {
+test "a rope may bend to follow an edge or bridge a gap, but not to cut through" {
   scenery = cup(false)
-  expect not scenery.blocks(scenery.site(0), scenery.site(1))
-  expect not scenery.blocks(scenery.site(4), scenery.site(6))
-  expect scenery.blocks(scenery.site(0), scenery.site(5))
-  expect scenery.blocks(scenery.site(2), scenery.site(4))
+  outside = end_at(-5, 20)
+  expect scenery.holds_bend(outside, scenery.site(0), scenery.site(1), :left)
+  expect scenery.holds_bend(outside, scenery.site(7), scenery.site(2), :right)
+  expect not scenery.holds_bend(outside, scenery.site(0), scenery.site(5), each(Side.all))
+  expect not scenery.holds_bend(scenery.site(2), scenery.site(4), scenery.site(0), each(Side.all))
+  expect not scenery.holds_bend(scenery.site(3), scenery.site(4), scenery.site(5), each(Side.all))
+}
+
+test "a rope can't be hooked on the tip of a corner from inside" {
+  scenery = cup(false)
+  expect not scenery.holds_bend(end_at(-9, 1), scenery.site(0), end_at(1, -9, -2), each(Side.all))
 }
 
 test "a site is inside a wall, but not in a hollow or level with an edge outside" {

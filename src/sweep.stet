@@ -48,14 +48,16 @@ pub fn follow(
   if is_clear(moved, scenery) { moved } else { none }
 }
 
-// Tests that no span goes into a solid, and that every bend turns toward its corner.
+// Tests that no span crosses an edge, and that every bend is wrapped around the outside of a
+// corner.
 pub fn is_clear(path: [Node], scenery: Scenery) -> Bool {
   for i in 1..path.size {
-    if scenery.blocks(path[i - 1].site, path[i].site) { return false }
-    if i < 2 { continue }
-
-    (before, bend, after) = (path[i - 2].site, path[i - 1], path[i].site)
-    if before.id == after.id or grid.side_of(before, bend.site, after) != bend.side { return false }
+    (before, node) = (path[i - 1].site, path[i])
+    if scenery.blocks(before, node.site) { return false }
+    if path.get(i + 1) is some(after)
+        and not scenery.holds_bend(before, node.site, after.site, node.side) {
+      return false
+    }
   }
 
   true

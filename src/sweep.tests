@@ -1,5 +1,7 @@
-import ./scenery { Pose }
-import ./shapes { block, point, vec }
+import random
+import ./judge { Spot }
+import ./scenery { Polygon, Pose }
+import ./shapes { block, point, polygon, vec }
 
 fn bends(path: [Node]) -> List<(Int, Int)> {
   path[1..path.size - 1].map(node => (Int(node.site.at.x), Int(node.site.at.y)))
@@ -89,4 +91,92 @@ test "a new bend is marked by how far along its span it is" {
   (path[0].mark, path[1].mark) = (1000.0, 1110.0)
   path = shove(path, edit scenery, 0, 0.0, 35.0) else panic("stuck")
   expect path.map(node => node.mark) == [1000.0, 1025.0, 1085.0, 1110.0]
+}
+
+test "an end that clips a corner is refused, and doesn't hook it" {
+  scenery = Scenery([block(0, 0, 10, 10)])
+  path = straight(point(-20, -20), point(-1, 2))
+  expect follow(path, scenery, Shift {}, point(-20, -20), point(2, -1)) is none
+}
+
+// A tiny board of squares and diamonds, on which nearly every move makes a tie. Each solid reaches
+// two steps from its middle. The first `moving` solids can move, and the rest may touch and
+// overlap.
+type Board { scenery: Scenery, path: List<Node>, moving: Int }
+
+fn Board.new(edit rng: random.Rng) -> Board {
+  diamond = polygon([(0, -2), (2, 0), (0, 2), (-2, 0)])
+  var polygons = List<Polygon>()
+  for index in 0..9 {
+    origin = if index < 3 {
+      point(6 * index - 6, 10)
+    } else {
+      point(rng.between(-3, 3) * 2, rng.between(-3, 1) * 2)
+    }
+
+    polygons.push(Polygon {
+      ..(if rng.chance(0.3) { diamond } else { block(-2, -2, 2, 2) }),
+      origin,
+    })
+  }
+
+  Board { scenery: Scenery(polygons), path: straight(point(-4, 6), point(4, 6)), moving: 3 }
+}
+
+fn spot(at: Point) -> Spot { Spot { x: at.x, y: at.y } }
+
+fn Board.middle(self, solid: Size) -> Point {
+  grid.nearest(@scenery.solids[solid].pose.origin) else panic("it's on the board")
+}
+
+fn Board.has_room(self, at: Point, room: Int, except: Int) -> Bool {
+  at.steps_to(point(0, 0)) <= 12
+    and List.filled_by(9, i => i).all(i => i == except or @middle(i).steps_to(at) > room)
+}
+
+// Moves an end or a solid by one step, unless it would touch a solid or an end on the way.
+fn Board.jiggle(edit self, which: Int, dx: Int, dy: Int) {
+  var ends = [@path[0].site.at, @path[@path.size - 1].site.at], shift = Shift {}
+  from = if which < @moving { @middle(which) } else { ends[which - @moving] }
+  to = point(from.x + dx, from.y + dy)
+  stops = [point(to.x, from.y), to]
+  if which < @moving {
+    if not stops.all(at => @has_room(at, 4, which) and ends.all(end => end.steps_to(at) > 2)) {
+      return
+    }
+
+    shift = @scenery.move(which, Pose { origin: to.place(), angle: 0.0 }) else panic("on the board")
+  } else {
+    if not stops.all(at => @has_room(at, 2, -1)) { return }
+    ends[which - @moving] = to
+  }
+
+  @path = follow(@path, @scenery, shift, ends[0], ends[1]) else panic("a free move was refused")
+}
+
+fn Board.turns(self) -> List<F64> {
+  path = @path.map(node => spot(node.site.at))
+  List.filled_by(9, solid => judge.turns_around(path, spot(@middle(solid))))
+}
+
+test "among ties, the rope never enters a solid, slips past one or refuses a free move" {
+  var rng = random.new(each(0..12))
+  var board = Board(edit rng), most_bends = 0
+  for _ in 0..2000 {
+    (which, dx, dy) = (rng.below(5), rng.between(-1, 1), rng.between(-1, 1))
+    for _ in 0..rng.below(12) {
+      before = board.turns()
+      board.jiggle(which, dx, dy)
+      for solid, turns in board.turns() { expect (turns - before[solid]).abs() < 0.3 }
+    }
+
+    path = board.path.map(node => spot(node.site.at))
+    for corners in board.scenery.corners.chunks(4) {
+      expect not judge.passes_through(path, corners.map(corner => spot(corner.at)))
+    }
+
+    most_bends = max(most_bends, path.size - 2)
+  }
+
+  expect most_bends >= 8
 }
