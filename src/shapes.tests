@@ -1,5 +1,6 @@
 // Shorthand for the tests of several modules.
 
+import ./body { Body }
 import ./grid { Coordinate, Point, Vec }
 import ./scenery { Friction, Polygon, Sharpness, Vertex }
 
@@ -25,3 +26,18 @@ pub fn block(
   vertices = corners.map(((x, y)) => Vertex { x: x - origin.x, y: y - origin.y, sharpness })
   Polygon { origin, vertices, friction }
 }
+
+pub const gravity = Vec { x: 0.0, y: -9810.0 }
+
+pub fn weight(x: F64, y: F64, mass: F64 = 80.0, radius: F64 = 100.0) -> Body {
+  Body {
+    position: vec(x, y),
+    velocity: Vec.zero(),
+    mass,
+    radius,
+    drag: 0.0,
+    control: :push(Vec.zero()),
+  }
+}
+
+pub fn anchor(x: F64, y: F64) -> Body { Body { ..weight(x, y), control: :steer(Vec.zero()) } }

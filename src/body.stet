@@ -1,0 +1,126 @@
+// The round bodies on the ends of the rope, and how they meet the scenery.
+
+import ./grid { Vec }
+import ./scenery { Scenery }
+
+// Time passes in ticks of a millisecond.
+pub const tick_seconds = 0.001
+
+// Forces are in newtons and lengths in millimeters, so a newton speeds up a kilogram by this much.
+const millimeters_per_meter = 1000.0
+
+// Nothing goes faster than 100 m/s, which bounds the work in a tick.
+pub const top_speed = 100_000.0
+
+// Millimeters per second.
+pub type Velocity = Vec where it.length() <= top_speed
+
+// Newtons.
+pub type Force = Vec where it.length() <= 1e9
+
+// Kilograms.
+pub type Mass = F64 where 0.001 <= it <= 1e9
+
+// Millimeters. A body has to be much wider than the grid to keep the rope's end out of the rock.
+pub type Radius = F64 where min_radius <= it <= 1e6
+pub const min_radius = 10.0
+
+// How quickly the air slows a body, as a fraction of its speed per second.
+pub type Drag = F64 where 0.0 <= it <= 1000.0
+
+// How the game moves a body. With `push`, gravity and the rope move it, along with the given force.
+// With `steer`, it keeps the given velocity whatever pulls on it, so an anchor is steered at zero.
+pub type Control = push(Force) | steer(Velocity)
+
+// A disc that doesn't spin or bounce. The rope is tied to its center.
+pub data Body {
+  position: Vec,
+  velocity: Velocity,
+  mass: Mass,
+  radius: Radius,
+  drag: Drag,
+  control: Control,
+}
+
+// Rounding could leave a speed just over the limit, so this aims a little under it.
+pub fn limited(velocity: Vec) -> Velocity {
+  speed = velocity.length()
+  if speed <= top_speed { velocity } else { velocity * ((top_speed - 1e-6) / speed) }
+}
+
+// Returns how much speed the body gains when a newton acts on it for a tick.
+pub fn Body.mobility(self) -> F64 {
+  if @control is :steer(_) { 0.0 } else { millimeters_per_meter * tick_seconds / @mass }
+}
+
+pub fn Body.pull(edit self, force: Vec) { @velocity = limited(@velocity + force * @mobility()) }
+
+// Applies a tick of everything but the rope and the scenery.
+pub fn Body.accelerate(edit self, gravity: Vec) {
+  @velocity = match @control {
+    :steer(velocity) => velocity
+    :push(force) => {
+      gained = gravity * tick_seconds + force * @mobility()
+      limited((@velocity + gained) / (1.0 + @drag * tick_seconds))
+    }
+  }
+}
+
+// `away` points from an edge to the body's center, and is as long as the distance between them.
+data Contact { edge: Size, away: Vec }
+
+// A body that's this close to an edge is touching it.
+const skin = 0.001
+
+fn contacts(scenery: Scenery, center: Vec, distance: F64) -> List<Contact> {
+  at = grid.nearest(center) else return []
+  reach = (distance + 2.0).to_int() else panic("a radius is finite")
+  scenery.near(at, at, reach).filter_map(edge => {
+    away = center - scenery.nearest_on_edge(edge, center)
+    if away.length() < distance { Contact { edge, away } } else { none }
+  })
+}
+
+// Each pass over a body's contacts may undo some of the last, as when it's in a wedge.
+const contact_passes = 8
+
+// Stops the body from moving into whatever it's touching, and applies friction there.
+pub fn Body.rub(edit self, scenery: Scenery) {
+  touching = contacts(scenery, @position, @radius + skin)
+  for _ in 0..contact_passes {
+    for contact in touching {
+      normal = contact.away.normalize_or_zero()
+      approach = -@velocity.dot(normal)
+      if approach <= 0.0 { continue }
+
+      solid = scenery.solids[scenery.corners[contact.edge].solid]
+      sliding = @velocity + normal * approach
+      grip = if @control is :steer(_) { 0.0 } else { solid.polygon.friction * approach }
+      @velocity = limited(sliding - sliding.normalize_or_zero() * min(grip, sliding.length()))
+    }
+  }
+}
+
+// Scenery may squeeze a body to this share of its radius, and no further.
+const tightest_fit = 0.9
+
+pub fn fits(scenery: Scenery, center: Vec, radius: Radius) -> Bool {
+  grid.nearest(center) is not none and contacts(scenery, center, radius * tightest_fit).is_empty()
+}
+
+// Returns where a body ends up if it's put at `center` and the scenery pushes it out, or none if
+// there's no room for it there. `center` mustn't be inside a solid.
+pub fn make_room(scenery: Scenery, center: Vec, radius: Radius) -> Vec? {
+  var place = center
+  for _ in 0..contact_passes {
+    deepest =
+      contacts(scenery, place, radius - skin).min_by(contact => contact.away.length()) else break
+    place += (try deepest.away.normalize()) * radius - deepest.away
+  }
+
+  if (place - center).length() <= radius / 2.0 and fits(scenery, place, radius) {
+    place
+  } else {
+    none
+  }
+}
