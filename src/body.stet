@@ -66,27 +66,15 @@ pub fn Body.accelerate(edit self, gravity: Vec) {
   }
 }
 
-// `away` points from an edge to the body's center, and is as long as the distance between them.
-data Contact { edge: Size, away: Vec }
-
 // A body that's this close to an edge is touching it.
 const skin = 0.001
-
-fn contacts(scenery: Scenery, center: Vec, distance: F64) -> List<Contact> {
-  at = grid.nearest(center) else return []
-  reach = (distance + 2.0).to_int() else panic("a radius is finite")
-  scenery.near(at, at, reach).filter_map(edge => {
-    away = center - scenery.nearest_on_edge(edge, center)
-    if away.length() < distance { Contact { edge, away } } else { none }
-  })
-}
 
 // Each pass over a body's contacts may undo some of the last, as when it's in a wedge.
 const contact_passes = 8
 
 // Stops the body from moving into whatever it's touching, and applies friction there.
 pub fn Body.rub(edit self, scenery: Scenery) {
-  touching = contacts(scenery, @position, @radius + skin)
+  touching = scenery.contacts(@position, @radius + skin)
   for _ in 0..contact_passes {
     for contact in touching {
       normal = contact.away.normalize_or_zero()
@@ -105,7 +93,7 @@ pub fn Body.rub(edit self, scenery: Scenery) {
 const tightest_fit = 0.9
 
 pub fn fits(scenery: Scenery, center: Vec, radius: Radius) -> Bool {
-  grid.nearest(center) is not none and contacts(scenery, center, radius * tightest_fit).is_empty()
+  grid.nearest(center) is not none and scenery.contacts(center, radius * tightest_fit).is_empty()
 }
 
 // Returns where a body ends up if it's put at `center` and the scenery pushes it out, or none if
@@ -114,7 +102,7 @@ pub fn make_room(scenery: Scenery, center: Vec, radius: Radius) -> Vec? {
   var place = center
   for _ in 0..contact_passes {
     deepest =
-      contacts(scenery, place, radius - skin).min_by(contact => contact.away.length()) else break
+      scenery.contacts(place, radius - skin).min_by(contact => contact.away.length()) else break
     place += (try deepest.away.normalize()) * radius - deepest.away
   }
 

@@ -146,7 +146,20 @@ pub fn Scenery.near(self, a: Point, b: Point, reach: Reach) -> List<Size> {
   @edges.near(a, b, reach)
 }
 
-pub fn Scenery.nearest_on_edge(self, edge: Size, place: Vec) -> Vec {
+// `away` points from an edge to some place, and is as long as the distance between them.
+pub data Contact { edge: Size, away: Vec }
+
+// Returns the edges that are closer to `center` than `distance`. Outside the world there are none.
+pub fn Scenery.contacts(self, center: Vec, distance: F64) -> List<Contact> {
+  at = grid.nearest(center) else return []
+  reach = (distance + 2.0).to_int() else panic("a distance is finite")
+  @near(at, at, reach).filter_map(edge => {
+    away = center - @nearest_on_edge(edge, center)
+    if away.length() < distance { Contact { edge, away } } else { none }
+  })
+}
+
+fn Scenery.nearest_on_edge(self, edge: Size, place: Vec) -> Vec {
   start = @corners[edge]
   grid.nearest_on_segment(start.place, @corners[start.next].place, place)
 }
