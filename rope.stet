@@ -1,1 +1,152 @@
 // A rope that wraps around moving scenery, for a game in C to call.
+//
+// Lengths are in millimeters, masses in kilograms, forces in newtons and times in seconds, unless a
+// name says otherwise.
+
+import ./src/body { Body, Control }
+import ./src/grid { Point, Vec }
+import ./src/piece { Cord, Piece }
+import ./src/route
+import ./src/scenery { BadPolygon, Polygon, Scenery }
+import ./src/spool { Length, Spool }
+import ./src/travel
+
+// Millimeters per second squared. On Earth, its size is 9810.
+pub type Gravity = Vec where it.length() <= 1e7
+
+// The rope runs from the body that carries the winch to the load. Either may be an anchor.
+pub type End = winch | load
+
+pub data Setup {
+  // Solids are known by their positions in this list.
+  scenery: List<Polygon>,
+  gravity: Gravity,
+  cord: Cord,
+  // The whole length of the rope, and how much of that starts off the winch.
+  length: Length,
+  paid_out: Length,
+  winch: Body,
+  load: Body,
+  // The rope is laid from the winch through these points to the load, and then pulled tight. Each
+  // leg has to miss the scenery by 3 mm. Leave it empty if the two can see each other.
+  route: List<Point> = [],
+}
+
+pub type BadSetup =
+  | bad_polygon(BadPolygon)
+  // The body at this end overlaps the scenery, or is outside the world.
+  | no_room(End)
+  // This leg of the route touches the scenery. Leg 0 leaves the winch.
+  | route_blocked(Size)
+  // At least this much has to be paid out to reach the load.
+  | too_short(Int)
+  | more_paid_out_than_length
+
+// The rope, its two bodies and the scenery.
+pub type Rope {
+  scenery: Scenery,
+  gravity: Gravity,
+  cord: Cord,
+  spool: Spool,
+  pieces: List<Piece>,
+  // The tension in each span at the last tick.
+  tensions: List<F64>,
+}
+
+export fn Rope.new(setup: Setup) -> Rope fails BadSetup {
+  if setup.paid_out > setup.length { fail :more_paid_out_than_length }
+  spool = Spool(setup.length, setup.paid_out)
+  scenery = Scenery(setup.scenery) catch problem { fail :bad_polygon(problem) }
+
+  start = starting_point(setup.winch, scenery) else fail :no_room(:winch)
+  end = starting_point(setup.load, scenery) else fail :no_room(:load)
+  path = route.lay(scenery, start, setup.route + [end]) catch blocked {
+    fail :route_blocked(blocked.leg)
+  }
+
+  var piece = Piece([setup.winch, setup.load], path, scenery, F64(spool.wound), F64(spool.total))
+  needed = piece.spans(scenery).sum(span => span.length).to_int() else panic("a path is finite")
+  if setup.paid_out < needed { fail :too_short(needed) }
+
+  for edit body in piece.bodies { body.obey(body.control) }
+  tensions = List.filled(piece.path.size - 1, 0.0)
+  Rope { scenery, gravity: setup.gravity, cord: setup.cord, spool, pieces: [piece], tensions }
+}
+
+fn starting_point(candidate: Body, scenery: Scenery) -> Point? {
+  at = try grid.nearest(candidate.position)
+  has_room = body.fits(scenery, candidate.position, candidate.radius)
+  if has_room and not scenery.contains(grid.Site { id: -1, at }) { at } else { none }
+}
+
+// Changes how a body is moved, until the next call for that end.
+export fn Rope.control(edit self, end: End, control: Control) {
+  @pieces[@piece_at(end)].bodies[Int(end)].obey(control)
+}
+
+fn Rope.piece_at(self, end: End) -> Int {
+  if end is :winch { 0 } else { @pieces.size - 1 }
+}
+
+// Advances time. How the time is divided among calls makes no difference to the result.
+export fn Rope.step(edit self, milliseconds: u32) {
+  for _ in 0..milliseconds { @tick() }
+}
+
+fn Rope.tick(edit self) {
+  travel.run(@scenery, edit @pieces)
+  for edit piece in @pieces {
+    for edit body in piece.bodies { body.accelerate(@gravity) }
+  }
+
+  @tighten()
+  for edit piece in @pieces {
+    for edit body in piece.bodies { body.rub(@scenery) }
+  }
+}
+
+fn Rope.tighten(edit self) {
+  strain = @pieces[0].strain(@cord, @scenery)
+  @tensions = strain.tensions()
+  @pieces[0].share(strain.needs(@tensions))
+  @pieces[0].pull_bodies(strain.spans, @tensions)
+}
+
+export fn Rope.body(self, end: End) -> Body { @pieces[@piece_at(end)].bodies[Int(end)] }
+
+// A vertex of the scenery, by its position in the setup.
+pub data CornerId { solid: Size, vertex: Size }
+
+// An end of the rope or a bend in it, and the straight span from there to the next.
+pub data PathPoint {
+  at: Point,
+  // The corner that it bends at, or none at an end.
+  corner: CornerId?,
+  // Which part of the rope is here, as an unstretched distance from the end on the winch's drum.
+  mark: F64,
+  // The span's tension, and how much more rope it has than it needs. Both are 0 at the last point.
+  tension: F64,
+  slack: F64,
+}
+
+// Returns the path of the rope that's tied to an end, in order from the winch toward the load.
+export fn Rope.path(self, end: End) -> List<PathPoint> {
+  piece = @pieces[@piece_at(end)]
+  spans = piece.spans(@scenery)
+  List.filled_by(piece.path.size, i => {
+    node = piece.path[i]
+    corner = @scenery.corners.get(node.site.id).map(corner => CornerId {
+      solid: corner.solid,
+      vertex: node.site.id - @scenery.solids[corner.solid].first,
+    })
+
+    tension = @tensions.get(i) else 0.0
+    slack = if spans.get(i) is some(span) and tension == 0.0 {
+      max(span.rope - span.length, 0.0)
+    } else {
+      0.0
+    }
+
+    PathPoint { at: node.site.at, corner, mark: node.mark, tension, slack }
+  })
+}

@@ -53,6 +53,11 @@ pub fn Body.mobility(self) -> F64 {
   if @control is :steer(_) { 0.0 } else { millimeters_per_meter * tick_seconds / @mass }
 }
 
+pub fn Body.obey(edit self, control: Control) {
+  @control = control
+  if control is :steer(velocity) { @velocity = velocity }
+}
+
 pub fn Body.pull(edit self, force: Vec) { @velocity = limited(@velocity + force * @mobility()) }
 
 // Applies a tick of everything but the rope and the scenery.
@@ -81,9 +86,8 @@ pub fn Body.rub(edit self, scenery: Scenery) {
       approach = -@velocity.dot(normal)
       if approach <= 0.0 { continue }
 
-      solid = scenery.solids[scenery.corners[contact.edge].solid]
       sliding = @velocity + normal * approach
-      grip = if @control is :steer(_) { 0.0 } else { solid.polygon.friction * approach }
+      grip = if @control is :steer(_) { 0.0 } else { scenery.friction_at(contact.edge) * approach }
       @velocity = limited(sliding - sliding.normalize_or_zero() * min(grip, sliding.length()))
     }
   }

@@ -141,6 +141,10 @@ pub fn Scenery.move(edit self, solid: Size, pose: Pose) -> Shift? {
 
 pub fn Scenery.site(self, corner: Size) -> Site { Site { id: corner, at: @corners[corner].at } }
 
+pub fn Scenery.friction_at(self, corner: Size) -> Friction {
+  @solids[@corners[corner].solid].polygon.friction
+}
+
 // Returns the corners whose edges may come within `reach` of the segment from a to b.
 pub fn Scenery.near(self, a: Point, b: Point, reach: Reach) -> List<Size> {
   @edges.near(a, b, reach)

@@ -1,0 +1,142 @@
+// A piece of rope with a body on each end: how it's stretched, and how it slides over its bends.
+
+import ./body { Body, tick_seconds }
+import ./grid { Point, Vec }
+import ./scenery { Scenery, Shift }
+import ./sweep { Node }
+import ./tension
+
+// The force that would stretch the rope to twice its length. A climbing rope's is about 20,000.
+pub type Stiffness = F64 where 1.0 <= it <= 1e9
+
+// How many seconds a stretch takes to relax. More makes the rope less bouncy, and 0.04 is typical.
+pub type Damping = F64 where 0.0 <= it <= 10.0
+
+// What the rope is made of.
+pub data Cord { stiffness: Stiffness, damping: Damping }
+
+// The knot at each end stretches like this much more rope, so that no rope is ever rigid.
+const knot_length = 100.0
+
+// A span that's shorter than this has no direction of its own, as when two solids share a corner.
+const shortest_span = 1.5
+
+// The path goes from the first body to the second, and its marks rise.
+pub data Piece { bodies: [Body; 2], path: List<Node> }
+
+// `rate` is how fast the span is getting longer, and `rope` is how much unstretched rope it has.
+pub data Span { length: F64, direction: Vec, rate: F64, rope: F64 }
+
+// Ties bodies to a path, and spreads the rope between two marks evenly along it.
+pub fn Piece.new(
+  bodies: [Body; 2],
+  take path: List<Node>,
+  scenery: Scenery,
+  from: F64,
+  to: F64,
+) -> Piece {
+  var piece = Piece { bodies, path }
+  spans = piece.spans(scenery)
+  length = spans.sum(span => span.length)
+
+  var covered = 0.0
+  for i, span in spans {
+    piece.path[i].mark = if covered > 0.0 { from + (to - from) * covered / length } else { from }
+    covered += span.length
+  }
+
+  piece.path[spans.size].mark = to
+  piece
+}
+
+// Returns the exact position and the velocity of a node.
+pub fn Piece.motion(self, node: Size, scenery: Scenery) -> (Vec, Vec) {
+  if node == 0 { return (@bodies[0].position, @bodies[0].velocity) }
+  if node == @path.size - 1 { return (@bodies[1].position, @bodies[1].velocity) }
+  (scenery.corners[@path[node].site.id].place, Vec.zero())
+}
+
+pub fn Piece.spans(self, scenery: Scenery) -> List<Span> {
+  var spans = List<Span>(), direction = Vec.zero()
+  for i in 1..@path.size {
+    ((from, from_velocity), (to, to_velocity)) = (@motion(i - 1, scenery), @motion(i, scenery))
+    length = (to - from).length()
+    if i == 1 or length >= shortest_span { direction = (to - from).normalize_or_zero() }
+
+    rate = direction.dot(to_velocity - from_velocity)
+    spans.push(Span { length, direction, rate, rope: @path[i].mark - @path[i - 1].mark })
+  }
+
+  spans
+}
+
+// What the spans will lack at the end of this tick, and how well each bend between them grips.
+pub data Strain { spans: List<Span>, demands: List<tension.Span>, grips: List<F64> }
+
+// The tension is worked out for the end of the tick, allowing for how it will have slowed the
+// bodies by then. That keeps a stiff rope and a light body stable.
+pub fn Piece.strain(self, cord: Cord, scenery: Scenery) -> Strain {
+  spans = @spans(scenery)
+  relaxing = tick_seconds / (tick_seconds + cord.damping)
+
+  var demands = spans.map(span => {
+    stretch = span.length - span.rope
+    tension.Span {
+      excess: stretch + span.rate * tick_seconds - max(stretch, 0.0) * (1.0 - relaxing),
+      give: max(span.rope, 1.0) / cord.stiffness * relaxing,
+    }
+  })
+
+  knot_give = knot_length / cord.stiffness * relaxing
+  demands[0].give += knot_give + @bodies[0].mobility() * tick_seconds
+  demands[spans.size - 1].give += knot_give + @bodies[1].mobility() * tick_seconds
+
+  grips = List.filled_by(spans.size - 1, i => {
+    (before, after) = (spans[i].direction, spans[i + 1].direction)
+    angle = before.cross(after).abs().atan2(before.dot(after))
+    (scenery.friction_at(@path[i + 1].site.id) * angle).exp()
+  })
+
+  Strain { spans, demands, grips }
+}
+
+pub fn Strain.tensions(self) -> List<F64> { tension.solve(@demands, @grips) }
+
+// Returns how much unstretched rope each span needs, if it's to have the given tension.
+pub fn Strain.needs(self, tensions: [F64]) -> List<F64> {
+  List.filled_by(
+    tensions.size,
+    i => @spans[i].rope + @demands[i].excess - @demands[i].give * tensions[i],
+  )
+}
+
+// Moves the bends' marks as little as it takes to give each span the rope that it needs.
+pub fn Piece.share(edit self, needs: [F64]) {
+  for i in 1..needs.size {
+    @path[i].mark = max(@path[i].mark, @path[i - 1].mark + max(needs[i - 1], 0.0))
+  }
+
+  for i in reverse 1..needs.size {
+    latest = @path[i + 1].mark - max(needs[i], 0.0)
+    @path[i].mark = max(min(@path[i].mark, latest), @path[0].mark)
+  }
+}
+
+pub fn Piece.pull_bodies(edit self, spans: [Span], tensions: [F64]) {
+  last = spans.size - 1
+  @bodies[0].pull(spans[0].direction * tensions[0])
+  @bodies[1].pull(spans[last].direction * -tensions[last])
+}
+
+// Returns this piece with its bodies as near to `aims` as the scenery lets them go, after the
+// scenery has made a shift. Returns none if that would crush a body or force the rope into a solid.
+pub fn Piece.moved(self, aims: [Vec; 2], scenery: Scenery, shift: Shift) -> Piece? {
+  var bodies = @bodies
+  for i, aim in aims {
+    bodies[i].position = try body.make_room(scenery, aim, bodies[i].radius)
+  }
+
+  (start, end) = (try grid.nearest(bodies[0].position), try grid.nearest(bodies[1].position))
+  path = try sweep.follow(@path, scenery, shift, start, end)
+  Piece { bodies, path }
+}
