@@ -11,7 +11,6 @@ import ./src/scenery { BadPolygon, Polygon, Scenery }
 import ./src/spool { Length, Spool }
 import ./src/travel
 
-// Millimeters per second squared. On Earth, its size is 9810.
 pub type Gravity = Vec where it.length() <= 1e7
 
 // The rope runs from the body that carries the winch to the load. Either may be an anchor.
@@ -20,6 +19,7 @@ pub type End = winch | load
 pub data Setup {
   // Solids are known by their positions in this list.
   scenery: List<Polygon>,
+  // In millimeters per second squared. On Earth, its size is 9810.
   gravity: Gravity,
   cord: Cord,
   // The whole length of the rope, and how much of that starts off the winch.

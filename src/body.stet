@@ -10,34 +10,31 @@ pub const tick_seconds = 0.001
 const millimeters_per_meter = 1000.0
 
 // Nothing goes faster than 100 m/s, which bounds the work in a tick.
-pub const top_speed = 100_000.0
+export const top_speed = 100_000.0
 
-// Millimeters per second.
 pub type Velocity = Vec where it.length() <= top_speed
-
-// Newtons.
 pub type Force = Vec where it.length() <= 1e9
-
-// Kilograms.
 pub type Mass = F64 where 0.001 <= it <= 1e9
 
-// Millimeters. A body has to be much wider than the grid to keep the rope's end out of the rock.
-pub type Radius = F64 where min_radius <= it <= 1e6
-pub const min_radius = 10.0
+// A body has to be much wider than the grid to keep the rope's end out of the rock.
+export const min_radius = 10.0
 
-// How quickly the air slows a body, as a fraction of its speed per second.
+pub type Radius = F64 where min_radius <= it <= 1e6
 pub type Drag = F64 where 0.0 <= it <= 1000.0
 
-// How the game moves a body. With `push`, gravity and the rope move it, along with the given force.
-// With `steer`, it keeps the given velocity whatever pulls on it, so an anchor is steered at zero.
+// How the game moves a body. With `push`, gravity and the rope move it, along with a force in
+// newtons. With `steer`, it keeps the given velocity whatever pulls on it, so an anchor is steered
+// at zero.
 pub type Control = push(Force) | steer(Velocity)
 
 // A disc that doesn't spin or bounce. The rope is tied to its center.
 pub data Body {
+  // These are in millimeters, seconds and kilograms.
   position: Vec,
   velocity: Velocity,
   mass: Mass,
   radius: Radius,
+  // How quickly the air slows it, as a share of its speed per second.
   drag: Drag,
   control: Control,
 }

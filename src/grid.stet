@@ -10,7 +10,7 @@
 import vectors { Vec2 }
 
 // The world reaches 100 km from its origin along each axis, which keeps products inside an Int.
-pub const extent = 100_000_000
+export const extent = 100_000_000
 
 pub type Coordinate = Int where -extent <= it <= extent
 pub type Vec = Vec2<F64>

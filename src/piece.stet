@@ -6,14 +6,16 @@ import ./scenery { Scenery, Shift }
 import ./sweep { Node }
 import ./tension
 
-// The force that would stretch the rope to twice its length. A climbing rope's is about 20,000.
 pub type Stiffness = F64 where 1.0 <= it <= 1e9
-
-// How many seconds a stretch takes to relax. More makes the rope less bouncy, and 0.04 is typical.
 pub type Damping = F64 where 0.0 <= it <= 10.0
 
 // What the rope is made of.
-pub data Cord { stiffness: Stiffness, damping: Damping }
+pub data Cord {
+  // The newtons that would stretch it to twice its length. A climbing rope's is about 20,000.
+  stiffness: Stiffness,
+  // How many seconds a stretch takes to relax. More makes it less bouncy, and 0.04 is typical.
+  damping: Damping,
+}
 
 // The knot at each end stretches like this much more rope, so that no rope is ever rigid.
 const knot_length = 100.0

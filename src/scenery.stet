@@ -3,13 +3,11 @@
 import ./box_tree { Bounds, BoxTree, Reach }
 import ./grid { Point, Side, Site, Vec }
 
-// A coefficient of friction.
 pub type Friction = F64 where 0.0 <= it <= 10.0
-
-// How fast a corner saws. At 0 it does no harm, and at 1 it does what a cord's toughness says.
 pub type Sharpness = F64 where 0.0 <= it <= 1e6
 
-// A corner of a polygon, in millimeters from the polygon's origin.
+// A corner of a polygon, in millimeters from the polygon's origin. Its sharpness is how fast it
+// saws the rope, and at 0 it does no harm.
 pub data Vertex { x: grid.Coordinate, y: grid.Coordinate, sharpness: Sharpness = 0.0 }
 
 // A piece of scenery. It may be concave, go around either way, and touch or overlap others.
@@ -17,7 +15,7 @@ pub data Polygon {
   // Where it starts out in the world. It also turns about this point.
   origin: Point = Point { x: 0, y: 0 },
   vertices: List<Vertex>,
-  // This acts on the rope and on bodies.
+  // Its coefficient of friction, for both the rope and the bodies.
   friction: Friction = 0.0,
 }
 

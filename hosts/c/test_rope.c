@@ -1,0 +1,78 @@
+// Tests the library as a game sees it, through its C header.
+#include <math.h>
+#include <stdio.h>
+#include <stdlib.h>
+#include "rope.h"
+
+#define LIST(array) {array, sizeof array / sizeof *array, 0}
+#define EXPECT(condition) \
+  do { \
+    if (!(condition)) { \
+      printf("%s:%d: failed: %s\n", __FILE__, __LINE__, #condition); \
+      exit(1); \
+    } \
+  } while (0)
+
+// A ledge whose tip is 2.5 m below the anchor.
+static rope_Vertex ledge_vertices[] = {{0, 0, 0}, {-900, 100, 0}, {-900, 0, 0}};
+static rope_Polygon ledge[] = {{.origin = {0, -2500}, .vertices = LIST(ledge_vertices), .friction = 0.3}};
+
+// A climber who's about to swing into the ledge.
+static rope_Setup swing(void) {
+  return (rope_Setup){
+    .scenery = LIST(ledge),
+    .gravity = {0, -9810},
+    .cord = {.stiffness = 20000, .damping = 0.04},
+    .length = 30000,
+    .paid_out = 4000,
+    .winch = {.mass = 1, .radius = 50, .control = {.kind = rope_Control_steer}},
+    .load = {.position = {2400, -3200}, .mass = 80, .radius = 200},
+  };
+}
+
+static rope_Rope build(rope_Setup setup) {
+  rope_RopeOrBadSetup made = rope_Rope_new(&setup);
+  EXPECT(made.kind == rope_RopeOrBadSetup_ok);
+  return made.ok;
+}
+
+static void test_a_swing_catches_and_comes_free(void) {
+  rope_Rope rope = build(swing());
+  rope_Rope_step(&rope, 1600);
+  rope_PathPointList path = rope_Rope_path(&rope, rope_End_load);
+  EXPECT(path.size == 3 && path.data[1].at.x == 0 && path.data[1].at.y == -2500);
+  EXPECT(path.data[1].corner.is_some && path.data[1].corner.value.vertex == 0);
+  EXPECT(!path.data[0].corner.is_some && path.data[0].tension > 0);
+  rope_drop_PathPointList(&path);
+
+  rope_Rope_step(&rope, 1400);
+  path = rope_Rope_path(&rope, rope_End_load);
+  EXPECT(path.size == 2 && rope_Rope_body(&rope, rope_End_load).position.x > 1000);
+  rope_drop_PathPointList(&path);
+  rope_drop_Rope(&rope);
+}
+
+static void test_a_bad_setup_says_why(void) {
+  rope_Setup setup = swing();
+  setup.paid_out = 100;
+  rope_RopeOrBadSetup made = rope_Rope_new(&setup);
+  EXPECT(made.kind == rope_RopeOrBadSetup_failed);
+  EXPECT(made.failed.kind == rope_BadSetup_too_short && made.failed.too_short == 4000);
+}
+
+static void test_a_number_out_of_range_stops_the_call(void) {
+  rope_Setup setup = swing();
+  rope_Heap heap = {0};
+  rope_RopeOrBadSetup made;
+  EXPECT(rope_try_Rope_new(&heap, &setup, &made) == rope_RETURNED);
+  rope_Control control = {.kind = rope_Control_push, .push = {NAN, 0}};
+  EXPECT(rope_try_Rope_control(&heap, &made.ok, rope_End_load, &control) != rope_RETURNED);
+  rope_free_heap(&heap);
+}
+
+int main(void) {
+  test_a_swing_catches_and_comes_free();
+  test_a_bad_setup_says_why();
+  test_a_number_out_of_range_stops_the_call();
+  puts("The C tests passed.");
+}

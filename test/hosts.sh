@@ -1,0 +1,13 @@
+#!/bin/sh
+# Builds the library for C, and runs the C programs against it. It runs in the package's folder.
+set -eu
+
+stet build --lib c rope.stet -o dist/c
+
+compile() {
+  cc -O2 -Wall -Wextra -Werror -iquote dist/c "hosts/c/$1.c" dist/c/rope_rt.c dist/c/rope_try.c \
+    dist/c/librope.a -pthread -lm -o "dist/$1"
+}
+
+compile test_rope
+dist/test_rope
