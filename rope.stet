@@ -10,6 +10,7 @@ import ./src/route
 import ./src/scenery { BadPolygon, Polygon, Scenery }
 import ./src/spool { Length, Spool }
 import ./src/travel
+import ./src/winch { Winch, WinchCommand }
 
 pub type Gravity = Vec where it.length() <= 1e7
 
@@ -48,6 +49,7 @@ pub type Rope {
   gravity: Gravity,
   cord: Cord,
   spool: Spool,
+  winch: Winch = Winch.new(),
   pieces: List<Piece>,
   // The tension in each span at the last tick.
   tensions: List<F64>,
@@ -84,6 +86,9 @@ export fn Rope.control(edit self, end: End, control: Control) {
   @pieces[@piece_at(end)].bodies[Int(end)].obey(control)
 }
 
+// Changes what the winch does, until the next call. It starts with its brake on.
+export fn Rope.run_winch(edit self, command: WinchCommand) { @winch.command = command }
+
 fn Rope.piece_at(self, end: End) -> Int {
   if end is :winch { 0 } else { @pieces.size - 1 }
 }
@@ -106,13 +111,29 @@ fn Rope.tick(edit self) {
 }
 
 fn Rope.tighten(edit self) {
-  strain = @pieces[0].strain(@cord, @scenery)
+  var strain = @pieces[0].strain(@cord, @scenery)
+  @winch.turn(edit @spool, edit strain)
+  @pieces[0].path[0].mark = @winch.mark(@spool)
+
   @tensions = strain.tensions()
   @pieces[0].share(strain.needs(@tensions))
   @pieces[0].pull_bodies(strain.spans, @tensions)
 }
 
 export fn Rope.body(self, end: End) -> Body { @pieces[@piece_at(end)].bodies[Int(end)] }
+
+// Whole millimeters of unstretched rope. The three always add up to the setup's `length`.
+pub data Lengths {
+  on_winch: Length,
+  // From the winch to the load, or to the loose end if the rope has parted.
+  paid_out: Length,
+  // The piece that's left on the load if the rope has parted, and otherwise 0.
+  cut_off: Length,
+}
+
+export fn Rope.lengths(self) -> Lengths {
+  Lengths { on_winch: @spool.wound, paid_out: @spool.paid_out, cut_off: @spool.cut_off }
+}
 
 // A vertex of the scenery, by its position in the setup.
 pub data CornerId { solid: Size, vertex: Size }

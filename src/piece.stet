@@ -102,6 +102,12 @@ pub fn Piece.strain(self, cord: Cord, scenery: Scenery) -> Strain {
   Strain { spans, demands, grips }
 }
 
+// Adds rope to the first span, or takes it away.
+pub fn Strain.feed(edit self, rope: F64) {
+  @spans[0].rope += rope
+  @demands[0].excess -= rope
+}
+
 pub fn Strain.tensions(self) -> List<F64> { tension.solve(@demands, @grips) }
 
 // Returns how much unstretched rope each span needs, if it's to have the given tension.

@@ -52,6 +52,15 @@ static void test_a_swing_catches_and_comes_free(void) {
   rope_drop_Rope(&rope);
 }
 
+static void test_the_winch_counts_whole_millimeters(void) {
+  rope_Rope rope = build(swing());
+  rope_Rope_run_winch(&rope, &(rope_WinchCommand){.speed = 250});
+  rope_Rope_step(&rope, 2000);
+  rope_Lengths lengths = rope_Rope_lengths(&rope);
+  EXPECT(lengths.on_winch == 25500 && lengths.paid_out == 4500 && lengths.cut_off == 0);
+  rope_drop_Rope(&rope);
+}
+
 static void test_a_bad_setup_says_why(void) {
   rope_Setup setup = swing();
   setup.paid_out = 100;
@@ -72,6 +81,7 @@ static void test_a_number_out_of_range_stops_the_call(void) {
 
 int main(void) {
   test_a_swing_catches_and_comes_free();
+  test_the_winch_counts_whole_millimeters();
   test_a_bad_setup_says_why();
   test_a_number_out_of_range_stops_the_call();
   puts("The C tests passed.");

@@ -1,0 +1,54 @@
+// The motor that turns the spool.
+
+import ./body { tick_seconds, top_speed }
+import ./piece { Strain }
+import ./spool { Spool }
+
+pub type WinchSpeed = F64 where -top_speed <= it <= top_speed
+pub type WinchPull = F64 where 0.0 <= it <= 1e9
+
+// What the winch is told to do. At a speed of 0 its brake holds any load.
+pub data WinchCommand {
+  // Millimeters per second. It pays out if this is positive, and takes in if it's negative.
+  speed: WinchSpeed = 0.0,
+  // While it's taking in, it slows or stalls rather than pull with more newtons than this.
+  max_pull: WinchPull = 0.0,
+}
+
+// The spool only counts whole millimeters. `fraction` is how far the drum has turned toward taking
+// in the next one, so that the rope isn't jerked each time that the count changes.
+pub type Winch { pub command: WinchCommand, fraction: F64 }
+
+pub fn Winch.new() -> Winch { Winch { command: WinchCommand {}, fraction: 0.0 } }
+
+// Returns the mark of the rope that's just leaving the drum.
+pub fn Winch.mark(self, spool: Spool) -> F64 { F64(spool.wound) + @fraction }
+
+// Turns the drum for a tick, and takes what it pays out off the first span's shortage.
+pub fn Winch.turn(edit self, edit spool: Spool, edit strain: Strain) {
+  claim spool.total == old spool.total and spool.cut_off == old spool.cut_off
+
+  before = @mark(spool)
+  turned = @fraction + @intake(strain)
+  whole = turned.floor().to_int() else panic("the speed is limited")
+  is_past_the_end = whole < -spool.wound or whole >= spool.paid_out
+  spool.pay_out(-whole)
+  @fraction = if is_past_the_end { 0.0 } else { turned - turned.floor() }
+  strain.feed(before - @mark(spool))
+}
+
+// Returns how much rope the motor manages to take in, which is negative if it's paying out.
+fn Winch.intake(self, strain: Strain) -> F64 {
+  wanted = -@command.speed * tick_seconds
+  if wanted <= 0.0 { return wanted }
+
+  var hauled = copy strain
+  hauled.feed(-wanted)
+  full_pull = hauled.tensions()[0]
+  if full_pull <= @command.max_pull { return wanted }
+
+  // The pull rises about evenly with the intake, so this finds where it meets the limit.
+  idle_pull = strain.tensions()[0]
+  if idle_pull >= @command.max_pull { return 0.0 }
+  wanted * (@command.max_pull - idle_pull) / (full_pull - idle_pull)
+}
