@@ -7,7 +7,7 @@ import ./src/body { Body, Control }
 import ./src/grid { Point, Vec }
 import ./src/piece { Cord, Piece }
 import ./src/route
-import ./src/scenery { BadPolygon, Polygon, Scenery }
+import ./src/scenery { BadDrive, BadPolygon, Drive, Polygon, Pose, Scenery }
 import ./src/spool { Length, Spool }
 import ./src/travel
 import ./src/winch { Winch, WinchCommand }
@@ -89,6 +89,11 @@ export fn Rope.control(edit self, end: End, control: Control) {
 // Changes what the winch does, until the next call. It starts with its brake on.
 export fn Rope.run_winch(edit self, command: WinchCommand) { @winch.command = command }
 
+// Changes how a solid moves, until the next call for that solid. They all start still.
+export fn Rope.drive(edit self, solid: Int, drive: Drive) fails BadDrive {
+  @scenery.drive(solid, drive)
+}
+
 fn Rope.piece_at(self, end: End) -> Int {
   if end is :winch { 0 } else { @pieces.size - 1 }
 }
@@ -99,7 +104,7 @@ export fn Rope.step(edit self, milliseconds: u32) {
 }
 
 fn Rope.tick(edit self) {
-  travel.run(@scenery, edit @pieces)
+  travel.run(edit @scenery, edit @pieces)
   for edit piece in @pieces {
     for edit body in piece.bodies { body.accelerate(@gravity) }
   }
@@ -121,6 +126,18 @@ fn Rope.tighten(edit self) {
 }
 
 export fn Rope.body(self, end: End) -> Body { @pieces[@piece_at(end)].bodies[Int(end)] }
+
+pub data SolidState {
+  pose: Pose,
+  // It was stopped in the last millisecond, since moving would have pinched the rope, crushed a
+  // body or left the world. It goes on by itself once it can.
+  is_held: Bool,
+}
+
+// Returns where a solid is, or none if there's no such solid.
+export fn Rope.solid(self, solid: Int) -> SolidState? {
+  @scenery.solids.get(solid).map(found => SolidState { pose: found.pose, is_held: found.is_held })
+}
 
 // Whole millimeters of unstretched rope. The three always add up to the setup's `length`.
 pub data Lengths {

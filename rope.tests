@@ -148,3 +148,86 @@ test "a climber can carry the winch, and haul up to an anchor" {
   rope.step(3000)
   expect rope.body(:winch).position.y.is_near(2950.0, 50.0)
 }
+
+fn Rope.state_of(self, solid: Int) -> SolidState { @solid(solid) else panic("it's in the setup") }
+
+test "a drive is refused for a solid that doesn't exist, or whose rim would be too fast" {
+  var rope = Rope(hanging(weight(0.0, -900.0), 900, nylon, [block(1000, 0, 5000, 100)]))
+  expect rope.drive(each(-1, 1), Drive {}) fails :no_such_solid
+  expect rope.drive(0, Drive { spin: 51.0 }) fails :too_fast
+  rope.step(10)
+  expect rope.state_of(0).pose == Pose { origin: vec(3000.0, 50.0), angle: 0.0 }
+}
+
+test "a ram pushes the rope aside and lifts the body, and lets it down as it draws back" {
+  ram = polygon([(-100, -2000), (-3000, -1900), (-3000, -2000)])
+  var rope = Rope(hanging(Body { ..weight(0.0, -4000.0), drag: 4.0 }, 4000, steel, [ram]))
+  rope.drive(0, Drive { velocity: vec(400.0, 0.0) })
+  rope.step(4000)
+  rope.drive(0, Drive {})
+  rope.step(5000)
+  expect (rope.body(:load).position - vec(1500.0, -3500.0)).length() < 1.0
+
+  rope.drive(0, Drive { velocity: vec(-400.0, 0.0) })
+  rope.step(14_000)
+  expect rope.bends() == [] and (rope.body(:load).position - vec(0.0, -4000.0)).length() < 1.0
+}
+
+test "a turning drum drags a rope by friction alone" {
+  (friction, is_dragged) = each((0.0, false), (0.8, true))
+  corners = List.filled_by(24, i => {
+    angle = F64(i) * pi / 12.0
+    ((500.0 * angle.cos()).to_int_clamped(), (500.0 * angle.sin()).to_int_clamped())
+  })
+
+  var rope = Rope(Setup {
+    ..over_beam(20.0, 20.0, 0.0),
+    scenery: [Polygon { ..polygon(corners), friction }],
+    route: [point(-900, 900), point(900, 900)],
+    paid_out: 11_570,
+  })
+
+  rope.drive(0, Drive { spin: 1.0 })
+  rope.step(4000)
+  expect rope.body(:load).velocity.y.is_near(if is_dragged { 500.0 } else { 0.0 }, 20.0)
+}
+
+test "a lift carries a body up and along" {
+  var rope = Rope(hanging(weight(0.0, -3000.0), 9000, nylon, [block(-900, -3300, 900, -3100, 0.8)]))
+  velocity = vec(500.0, each(-1000.0, 1000.0))
+  rope.drive(0, Drive { velocity })
+  rope.step(2000)
+  expect (rope.body(:load).velocity - velocity).length() < 0.001
+  expect (rope.body(:load).position.y - rope.state_of(0).pose.origin.y).is_near(200.0, 0.01)
+}
+
+test "a door is held rather than close on the rope or a body, and other solids go on" {
+  (door_x, gap) = each((1000, 0.0), (2000, 190.0))
+  floor = block(-900, -900, 3000, -100)
+  door = block(door_x - 200, 500, door_x + 200, 2500)
+  var rope = Rope(hanging(weight(2000.0, 0.0), 3000, nylon, [floor, door, block(0, 900, 50, 950)]))
+  rope.drive(1, Drive { velocity: vec(0.0, -1000.0) })
+  rope.drive(2, Drive { velocity: vec(-100.0, 0.0) })
+  rope.step(1000)
+  expect rope.state_of(1).is_held and not rope.state_of(2).is_held
+  expect (rope.state_of(1).pose.origin.y - 1000.0).is_near(-100.0 + gap, 1.5)
+  expect rope.state_of(2).pose.origin.x.is_near(-75.0, 1e-6)
+
+  rope.drive(1, Drive { velocity: vec(0.0, 1000.0) })
+  rope.step(500)
+  expect not rope.state_of(1).is_held and rope.bends() == []
+}
+
+test "bodies and solids stop at the edge of the world" {
+  edge = F64(grid.extent)
+  var rope = Rope(Setup {
+    ..hanging(weight(0.0, 500.0 - edge), 900, nylon, [
+      block(500, 100 - grid.extent, 900, 300 - grid.extent),
+    ]),
+    winch: weight(0.0, 900.0 - edge),
+  })
+
+  rope.drive(0, Drive { velocity: vec(0.0, -1000.0) })
+  rope.step(2000)
+  expect rope.state_of(0).is_held and rope.body(:load).position.y.is_near(-edge, 1.0)
+}

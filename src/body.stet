@@ -2,17 +2,11 @@
 
 import ./grid { Vec }
 import ./scenery { Scenery }
-
-// Time passes in ticks of a millisecond.
-pub const tick_seconds = 0.001
+import ./speed { Velocity, limited, tick_seconds }
 
 // Forces are in newtons and lengths in millimeters, so a newton speeds up a kilogram by this much.
 const millimeters_per_meter = 1000.0
 
-// Nothing goes faster than 100 m/s, which bounds the work in a tick.
-export const top_speed = 100_000.0
-
-pub type Velocity = Vec where it.length() <= top_speed
 pub type Force = Vec where it.length() <= 1e9
 pub type Mass = F64 where 0.001 <= it <= 1e9
 
@@ -37,12 +31,6 @@ pub data Body {
   // How quickly the air slows it, as a share of its speed per second.
   drag: Drag,
   control: Control,
-}
-
-// Rounding could leave a speed just over the limit, so this aims a little under it.
-pub fn limited(velocity: Vec) -> Velocity {
-  speed = velocity.length()
-  if speed <= top_speed { velocity } else { velocity * ((top_speed - 1e-6) / speed) }
 }
 
 // Returns how much speed the body gains when a newton acts on it for a tick.
@@ -80,12 +68,14 @@ pub fn Body.rub(edit self, scenery: Scenery) {
   for _ in 0..contact_passes {
     for contact in touching {
       normal = contact.away.normalize_or_zero()
-      approach = -@velocity.dot(normal)
+      surface = scenery.velocity_at(contact.edge, @position - contact.away)
+      approach = (surface - @velocity).dot(normal)
       if approach <= 0.0 { continue }
 
-      sliding = @velocity + normal * approach
+      sliding = @velocity - surface + normal * approach
       grip = if @control is :steer(_) { 0.0 } else { scenery.friction_at(contact.edge) * approach }
-      @velocity = limited(sliding - sliding.normalize_or_zero() * min(grip, sliding.length()))
+      @velocity =
+        limited(surface + sliding - sliding.normalize_or_zero() * min(grip, sliding.length()))
     }
   }
 }

@@ -1,4 +1,5 @@
 import ./shapes { anchor, block, gravity, point, polygon, vec, weight }
+import ./speed { top_speed }
 
 fn run(edit body: Body, scenery: Scenery, ticks: Int, down: Vec = gravity) {
   for _ in 0..ticks {

@@ -11,7 +11,7 @@ pub fn Bounds.around(a: Point, b: Point) -> Bounds {
   Bounds { low: a, high: a }.joined(Bounds { low: b, high: b })
 }
 
-fn Bounds.joined(self, other: Bounds) -> Bounds {
+pub fn Bounds.joined(self, other: Bounds) -> Bounds {
   Bounds {
     low: Point { x: min(@low.x, other.low.x), y: min(@low.y, other.low.y) },
     high: Point { x: max(@high.x, other.high.x), y: max(@high.y, other.high.y) },

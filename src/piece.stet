@@ -1,8 +1,9 @@
 // A piece of rope with a body on each end: how it's stretched, and how it slides over its bends.
 
-import ./body { Body, tick_seconds }
+import ./body { Body }
 import ./grid { Point, Vec }
 import ./scenery { Scenery, Shift }
+import ./speed { tick_seconds }
 import ./sweep { Node }
 import ./tension
 
@@ -55,7 +56,10 @@ pub fn Piece.new(
 pub fn Piece.motion(self, node: Size, scenery: Scenery) -> (Vec, Vec) {
   if node == 0 { return (@bodies[0].position, @bodies[0].velocity) }
   if node == @path.size - 1 { return (@bodies[1].position, @bodies[1].velocity) }
-  (scenery.corners[@path[node].site.id].place, Vec.zero())
+
+  corner = @path[node].site.id
+  place = scenery.corners[corner].place
+  (place, scenery.velocity_at(corner, place))
 }
 
 pub fn Piece.spans(self, scenery: Scenery) -> List<Span> {
@@ -136,15 +140,11 @@ pub fn Piece.pull_bodies(edit self, spans: [Span], tensions: [F64]) {
   @bodies[1].pull(spans[last].direction * -tensions[last])
 }
 
-// Returns this piece with its bodies as near to `aims` as the scenery lets them go, after the
-// scenery has made a shift. Returns none if that would crush a body or force the rope into a solid.
-pub fn Piece.moved(self, aims: [Vec; 2], scenery: Scenery, shift: Shift) -> Piece? {
+// Returns this piece with its bodies at new places, after the scenery has made a shift. Returns
+// none if that would force the rope into a solid.
+pub fn Piece.moved(self, places: [Vec; 2], scenery: Scenery, shift: Shift) -> Piece? {
+  (start, end) = (try grid.nearest(places[0]), try grid.nearest(places[1]))
   var bodies = @bodies
-  for i, aim in aims {
-    bodies[i].position = try body.make_room(scenery, aim, bodies[i].radius)
-  }
-
-  (start, end) = (try grid.nearest(bodies[0].position), try grid.nearest(bodies[1].position))
-  path = try sweep.follow(@path, scenery, shift, start, end)
-  Piece { bodies, path }
+  (bodies[0].position, bodies[1].position) = (places[0], places[1])
+  Piece { bodies, path: try sweep.follow(@path, scenery, shift, start, end) }
 }

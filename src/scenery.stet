@@ -1,7 +1,9 @@
 // The solid polygons that a rope wraps around and bodies bump into.
 
+import math { tau }
 import ./box_tree { Bounds, BoxTree, Reach }
 import ./grid { Point, Side, Site, Vec }
+import ./speed { Velocity, top_speed }
 
 pub type Friction = F64 where 0.0 <= it <= 10.0
 pub type Sharpness = F64 where 0.0 <= it <= 1e6
@@ -40,17 +42,44 @@ pub data Corner {
 // Where a polygon's origin is, and how many radians it has turned from x toward y.
 pub data Pose { origin: Vec, angle: F64 }
 
+// This keeps a solid from turning far in one tick, which a sweep couldn't follow.
+pub type Spin = F64 where -100.0 <= it <= 100.0
+
+// How a solid is told to move, in millimeters and radians per second.
+pub data Drive { velocity: Velocity = Vec.zero(), spin: Spin = 0.0 }
+
+pub type BadDrive =
+  | no_such_solid
+  // Its speed, plus the speed that the spin gives its farthest corner, is over the top speed.
+  | too_fast
+
 // A polygon's corners are numbered from `first`, in the order of its vertices.
-pub data Solid { first: Size, polygon: Polygon, pose: Pose }
+pub data Solid {
+  first: Size,
+  polygon: Polygon,
+  pose: Pose,
+  drive: Drive = Drive {},
+  is_held: Bool = false,
+}
 
 // Where a run of corners was before it moved, and the farthest that any went along an axis.
 pub data Shift { first: Size = 0, was: List<Point> = [], distance: Int = 0 }
+
+// Returns a box around where the corners were, or none if there weren't any.
+pub fn Shift.bounds(self) -> Bounds? {
+  start = try @was.first()
+  var bounds = Bounds.around(start, start)
+  for at in @was { bounds = bounds.joined(Bounds.around(at, at)) }
+  bounds
+}
 
 // A corner's index is also its id as a Site.
 pub type Scenery {
   pub readonly solids: List<Solid>,
   pub readonly corners: List<Corner>,
   edges: BoxTree,
+  // Each solid that's being driven, and the greatest speed that its corners can have.
+  pub readonly moving: Map<Size, F64> = Map(),
 }
 
 pub fn Scenery.new(polygons: [Polygon]) -> Scenery fails BadPolygon {
@@ -115,6 +144,36 @@ fn Scenery.touches_own_solid(self, edge: Size) -> Bool {
     (@nearest_on_edge(edge, corner.place) - corner.place).length() < min_thickness
       or @crosses_edge(@site(edge), @site(start.next), other)
   })
+}
+
+pub fn Scenery.drive(edit self, solid: Int, drive: Drive) fails BadDrive {
+  edit driven = @solids.get(solid) else fail :no_such_solid
+  var radius = 0.0
+  for vertex in driven.polygon.vertices { radius = max(radius, vertex.point().place().length()) }
+  fastest = drive.velocity.length() + drive.spin.abs() * radius
+  if fastest > top_speed { fail :too_fast }
+
+  (driven.drive, driven.is_held) = (drive, false)
+  if fastest > 0.0 { @moving[solid] = fastest } else { _ = @moving.swap_remove(solid) }
+}
+
+// A solid that's held counts as standing still, whatever its drive.
+pub fn Scenery.set_held(edit self, solid: Size, is_held: Bool) { @solids[solid].is_held = is_held }
+
+// Returns the velocity of a place on the solid that a corner belongs to.
+pub fn Scenery.velocity_at(self, corner: Size, place: Vec) -> Vec {
+  solid = @solids[@corners[corner].solid]
+  if solid.is_held { return Vec.zero() }
+  solid.drive.velocity + (place - solid.pose.origin).perpendicular() * solid.drive.spin
+}
+
+// Returns where a solid's drive would take it. The angle stays between -pi and pi.
+pub fn Solid.pose_after(self, seconds: F64) -> Pose {
+  angle = @pose.angle + @drive.spin * seconds
+  Pose {
+    origin: @pose.origin + @drive.velocity * seconds,
+    angle: angle - tau * (angle / tau).round(),
+  }
 }
 
 // Moves a solid. If that would take it outside the world, nothing changes and the result is none.

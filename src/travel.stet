@@ -1,28 +1,41 @@
 // Moves everything through one tick, in hops that are too short for a body to pass through a wall.
+//
+// One solid or one body moves at a time, and each move is either made whole or not at all. So the
+// rope is clear of the scenery after every one, and a jam only stops what's jammed.
 
 import arrays
-import ./body { tick_seconds }
+import ./body
 import ./grid { Vec }
 import ./piece { Piece }
 import ./scenery { Scenery, Shift }
+import ./speed { tick_seconds }
 
-pub fn run(scenery: Scenery, edit pieces: [Piece]) {
-  hops = hop_count(pieces)
+pub fn run(edit scenery: Scenery, edit pieces: List<Piece>) {
+  hops = hop_count(scenery, pieces)
   seconds = tick_seconds / F64(hops)
+  moving = scenery.moving.keys()
   for _ in 0..hops {
-    for edit piece in pieces {
-      aims = arrays.map(piece.bodies, body => body.position + body.velocity * seconds)
-      move_bodies(edit piece, aims, scenery)
+    // The bodies aim first, so that one that's riding on a solid isn't moved twice.
+    aims =
+      pieces.map(piece => arrays.map(piece.bodies, end => end.position + end.velocity * seconds))
+    for solid in moving {
+      has_moved = move_solid(edit scenery, edit pieces, solid, seconds)
+      scenery.set_held(solid, not has_moved)
+    }
+
+    for i, edit piece in pieces {
+      for end, aim in aims[i] { move_body(edit piece, end, aim, scenery) }
     }
   }
 }
 
-// In one hop, no body goes further than a quarter of its radius.
-fn hop_count(pieces: [Piece]) -> Int {
-  var hops = 1.0
+// In one hop, no body and solid close on each other by more than a quarter of the body's radius.
+fn hop_count(scenery: Scenery, pieces: [Piece]) -> Int {
+  var fastest_solid = 0.0, hops = 1.0
+  for _, fastest in scenery.moving { fastest_solid = max(fastest_solid, fastest) }
   for piece in pieces {
-    for body in piece.bodies {
-      hops = max(hops, body.velocity.length() * tick_seconds / (body.radius / 4.0))
+    for end in piece.bodies {
+      hops = max(hops, (end.velocity.length() + fastest_solid) * tick_seconds / (end.radius / 4.0))
     }
   }
 
@@ -30,15 +43,55 @@ fn hop_count(pieces: [Piece]) -> Int {
 }
 
 // A body that can't go where it's aimed stops where it is.
-fn move_bodies(edit piece: Piece, aims: [Vec; 2], scenery: Scenery) {
-  for i, aim in aims {
-    if aim == piece.bodies[i].position { continue }
+fn move_body(edit piece: Piece, end: Size, aim: Vec, scenery: Scenery) {
+  if aim == piece.bodies[end].position { return }
+  match with_body_at(piece, end, aim, scenery) {
+    some(moved) => piece = moved
+    none => piece.bodies[end].velocity = Vec.zero()
+  }
+}
 
-    var places = arrays.map(piece.bodies, body => body.position)
-    places[i] = aim
-    match piece.moved(places, scenery, Shift {}) {
-      some(moved) => piece = moved
-      none => piece.bodies[i].velocity = Vec.zero()
+fn with_body_at(piece: Piece, end: Size, aim: Vec, scenery: Scenery) -> Piece? {
+  var places = arrays.map(piece.bodies, each => each.position)
+  places[end] = try body.make_room(scenery, aim, piece.bodies[end].radius)
+  piece.moved(places, scenery, Shift {})
+}
+
+// Returns false, having changed nothing, if the solid would pinch the rope or crush a body.
+fn move_solid(edit scenery: Scenery, edit pieces: List<Piece>, solid: Size, seconds: F64) -> Bool {
+  before = scenery.solids[solid].pose
+  shift = scenery.move(solid, scenery.solids[solid].pose_after(seconds)) else return false
+  if not pieces.any(piece => is_within_reach(piece, shift)) { return true }
+
+  shoved = pieces.filter_map(piece => shoved_by(piece, solid, scenery, shift))
+  if shoved.size == pieces.size {
+    pieces = shoved
+    return true
+  }
+
+  _ = scenery.move(solid, before) else panic("it was there a moment ago")
+  false
+}
+
+fn is_within_reach(piece: Piece, shift: Shift) -> Bool {
+  bounds = shift.bounds() else return false
+  radius = max(piece.bodies[0].radius, piece.bodies[1].radius).to_int() else panic("it's finite")
+  for i in 1..piece.path.size {
+    (from, to) = (piece.path[i - 1].site.at, piece.path[i].site.at)
+    if bounds.is_near(from, to, radius + shift.distance + 3) { return true }
+  }
+
+  false
+}
+
+fn shoved_by(piece: Piece, solid: Size, scenery: Scenery, shift: Shift) -> Piece? {
+  var places = arrays.map(piece.bodies, end => end.position)
+  for i, end in piece.bodies {
+    contacts = scenery.contacts(end.position, end.radius)
+    if contacts.any(contact => scenery.corners[contact.edge].solid == solid) {
+      places[i] = try body.make_room(scenery, end.position, end.radius)
     }
   }
+
+  piece.moved(places, scenery, shift)
 }

@@ -1,7 +1,7 @@
 // The motor that turns the spool.
 
-import ./body { tick_seconds, top_speed }
 import ./piece { Strain }
+import ./speed { tick_seconds, top_speed }
 import ./spool { Spool }
 
 pub type WinchSpeed = F64 where -top_speed <= it <= top_speed

@@ -61,6 +61,18 @@ static void test_the_winch_counts_whole_millimeters(void) {
   rope_drop_Rope(&rope);
 }
 
+static void test_a_solid_goes_where_it_is_driven(void) {
+  rope_Rope rope = build(swing());
+  rope_Drive away = {.velocity = {-1000, 0}, .spin = 0.5};
+  EXPECT(rope_Rope_drive(&rope, 0, &away).kind == rope_NothingOrBadDrive_ok);
+  EXPECT(rope_Rope_drive(&rope, 1, &away).failed == rope_BadDrive_no_such_solid);
+  rope_Rope_step(&rope, 500);
+  rope_SolidState solid = rope_Rope_solid(&rope, 0).value;
+  EXPECT(fabs(solid.pose.origin.x + 500) < 1e-6 && fabs(solid.pose.angle - 0.25) < 1e-9);
+  EXPECT(!solid.is_held && !rope_Rope_solid(&rope, -1).is_some);
+  rope_drop_Rope(&rope);
+}
+
 static void test_a_bad_setup_says_why(void) {
   rope_Setup setup = swing();
   setup.paid_out = 100;
@@ -82,6 +94,7 @@ static void test_a_number_out_of_range_stops_the_call(void) {
 int main(void) {
   test_a_swing_catches_and_comes_free();
   test_the_winch_counts_whole_millimeters();
+  test_a_solid_goes_where_it_is_driven();
   test_a_bad_setup_says_why();
   test_a_number_out_of_range_stops_the_call();
   puts("The C tests passed.");
