@@ -5,11 +5,13 @@
 
 import ./src/body { Body, Control }
 import ./src/grid { Point, Vec }
-import ./src/piece { Cord, Piece }
+import ./src/loose
+import ./src/piece { Cord, Piece, Rupture }
 import ./src/route
 import ./src/scenery { BadDrive, BadPolygon, Drive, Polygon, Pose, Scenery }
 import ./src/spool { Length, Spool }
 import ./src/travel
+import ./src/wear { Wear, WornSpot }
 import ./src/winch { Winch, WinchCommand }
 
 pub type Gravity = Vec where it.length() <= 1e7
@@ -50,9 +52,13 @@ pub type Rope {
   cord: Cord,
   spool: Spool,
   winch: Winch = Winch.new(),
+  wear: Wear,
+  // The whole rope, or once it has parted, the winch's piece and then the load's.
   pieces: List<Piece>,
-  // The tension in each span at the last tick.
-  tensions: List<F64>,
+  // The tension in each span at the last tick. It's empty before the first, and after a parting.
+  tensions: List<F64> = [],
+  millisecond: Int = 0,
+  parting: Parting? = none,
 }
 
 export fn Rope.new(setup: Setup) -> Rope fails BadSetup {
@@ -71,8 +77,14 @@ export fn Rope.new(setup: Setup) -> Rope fails BadSetup {
   if setup.paid_out < needed { fail :too_short(needed) }
 
   for edit body in piece.bodies { body.obey(body.control) }
-  tensions = List.filled(piece.path.size - 1, 0.0)
-  Rope { scenery, gravity: setup.gravity, cord: setup.cord, spool, pieces: [piece], tensions }
+  Rope {
+    scenery,
+    gravity: setup.gravity,
+    cord: setup.cord,
+    spool,
+    wear: Wear(spool.total),
+    pieces: [piece],
+  }
 }
 
 fn starting_point(candidate: Body, scenery: Scenery) -> Point? {
@@ -98,32 +110,61 @@ fn Rope.piece_at(self, end: End) -> Int {
   if end is :winch { 0 } else { @pieces.size - 1 }
 }
 
-// Advances time. How the time is divided among calls makes no difference to the result.
-export fn Rope.step(edit self, milliseconds: u32) {
+// The moment when the rope parted, in milliseconds since it was made, and the place.
+pub data Parting { millisecond: Int, rupture: Rupture }
+
+// Advances time, and returns the parting if that happens during this call. How the time is divided
+// among calls makes no difference to the motion.
+export fn Rope.step(edit self, milliseconds: u32) -> Parting? {
+  was_whole = @parting is none
   for _ in 0..milliseconds { @tick() }
+  if was_whole { @parting } else { none }
 }
 
 fn Rope.tick(edit self) {
+  @millisecond += 1
   travel.run(edit @scenery, edit @pieces)
   for edit piece in @pieces {
     for edit body in piece.bodies { body.accelerate(@gravity) }
   }
 
-  @tighten()
+  if @parting is none { @tighten() } else { @trail() }
   for edit piece in @pieces {
     for edit body in piece.bodies { body.rub(@scenery) }
   }
 }
 
 fn Rope.tighten(edit self) {
-  var strain = @pieces[0].strain(@cord, @scenery)
-  @winch.turn(edit @spool, edit strain)
-  @pieces[0].path[0].mark = @winch.mark(@spool)
+  edit whole = @pieces[0]
+  var strain = whole.strain(@cord, @scenery)
+  strain.feed(@winch.turn(edit @spool, @winch.intake(strain)))
+  whole.path[0].mark = @winch.mark(@spool)
 
   @tensions = strain.tensions()
-  @pieces[0].share(strain.needs(@tensions))
-  @pieces[0].pull_bodies(strain.spans, @tensions)
+  before = whole.path
+  whole.share(strain.needs(@tensions))
+  whole.saw(edit @wear, before, strain.spans, @tensions, @cord, @scenery)
+  match whole.rupture(@tensions, @wear, @cord, @scenery) {
+    none => whole.pull_bodies(strain.spans, @tensions)
+    some(rupture) => @part(rupture)
+  }
 }
+
+fn Rope.part(edit self, rupture: Rupture) {
+  @spool.part(rupture.mark)
+  @pieces = loose.split(@pieces[0], F64(rupture.mark), @scenery)
+  @tensions = []
+  @parting = Parting { millisecond: @millisecond, rupture }
+}
+
+fn Rope.trail(edit self) {
+  _ = @winch.turn(edit @spool, @winch.free_intake())
+  @pieces[0].path[0].mark = @winch.mark(@spool)
+  loose.trail(edit @pieces, @scenery)
+}
+
+// Returns the parting, or none if the rope is still whole.
+export fn Rope.parting(self) -> Parting? { @parting }
 
 export fn Rope.body(self, end: End) -> Body { @pieces[@piece_at(end)].bodies[Int(end)] }
 
@@ -152,6 +193,9 @@ export fn Rope.lengths(self) -> Lengths {
   Lengths { on_winch: @spool.wound, paid_out: @spool.paid_out, cut_off: @spool.cut_off }
 }
 
+// Returns every spot that has any wear, in order of their marks, including those on the winch.
+export fn Rope.worn_spots(self) -> List<WornSpot> { @wear.worn_spots() }
+
 // A vertex of the scenery, by its position in the setup.
 pub data CornerId { solid: Size, vertex: Size }
 
@@ -168,6 +212,7 @@ pub data PathPoint {
 }
 
 // Returns the path of the rope that's tied to an end, in order from the winch toward the load.
+// Until the rope parts, both ends give the same path.
 export fn Rope.path(self, end: End) -> List<PathPoint> {
   piece = @pieces[@piece_at(end)]
   spans = piece.spans(@scenery)

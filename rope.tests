@@ -1,8 +1,10 @@
 import math { pi }
+import ./src/scenery { Vertex }
+import ./src/wear { spot_length }
 import ./src/shapes { anchor, block, gravity, point, polygon, vec, weight }
 
-const nylon = Cord { stiffness: 20_000.0, damping: 0.04 }
-const steel = Cord { ..nylon, stiffness: 1e8 }
+const nylon = Cord { stiffness: 20_000.0, damping: 0.04, strength: 20_000.0, toughness: 2000.0 }
+const steel = Cord { ..nylon, stiffness: 1e8, strength: 1e9 }
 
 fn hanging(load: Body, paid_out: Length, cord: Cord = nylon, scenery: [Polygon] = []) -> Setup {
   Setup { scenery, gravity, cord, length: 30_000, paid_out, winch: anchor(0.0, 0.0), load }
@@ -19,6 +21,9 @@ fn over_beam(left_mass: F64, right_mass: F64, friction: F64) -> Setup {
   }
 }
 
+// Steps a rope that isn't meant to part.
+fn Rope.run(edit self, milliseconds: u32) { expect @step(milliseconds) is none }
+
 fn Rope.bends(self) -> List<CornerId> { @path(:load).filter_map(point => point.corner) }
 
 test "a setup that can't be built is refused, with the reason" {
@@ -34,11 +39,11 @@ test "a setup that can't be built is refused, with the reason" {
 
 test "a slack rope lets a body fall freely, and then holds its weight by stretching" {
   var rope = Rope(hanging(weight(0.0, -1000.0), 4000))
-  rope.step(500)
+  rope.run(500)
   expect rope.body(:load).velocity.y.is_near(-4905.0, 0.001)
   expect rope.path(:load)[0].tension == 0.0 and rope.path(:load)[0].slack.is_near(1776.0, 2.0)
 
-  rope.step(12_000)
+  rope.run(12_000)
   expect rope.path(:load)[0].tension.is_near(784.8, 0.1)
   expect rope.body(:load).position.y.is_near(-4000.0 - 4200.0 * 784.8 / 20_000.0, 0.1)
 }
@@ -46,7 +51,7 @@ test "a slack rope lets a body fall freely, and then holds its weight by stretch
 test "a pendulum keeps the time that its length says, and keeps swinging" {
   var rope = Rope(hanging(weight(100.0, -3998.75), 4000, steel))
   period = 2.0 * pi * (4000.0 / 9810.0).sqrt()
-  rope.step(u32((period * 2250.0).to_int_clamped()))
+  rope.run(u32((period * 2250.0).to_int_clamped()))
   expect rope.body(:load).position.x.abs() < 0.5
   expect rope.body(:load).velocity.x.is_near(-100.0 * 2.0 * pi / period, 0.5)
 }
@@ -54,13 +59,13 @@ test "a pendulum keeps the time that its length says, and keeps swinging" {
 test "a swing catches on a ledge, climbs as high as it began, and comes free on the backswing" {
   ledge = polygon([(0, -2500), (-900, -2400), (-900, -2500)])
   var rope = Rope(hanging(weight(2400.0, -3200.0), 4000, steel, [ledge]))
-  while rope.body(:load).velocity.x <= 0.0 { rope.step(1) }
+  while rope.body(:load).velocity.x <= 0.0 { rope.run(1) }
   expect rope.bends() == [CornerId { solid: 0, vertex: 0 }]
   expect rope.body(:load).position.y.is_near(-3200.0, 10.0)
 
   while rope.body(:load).position.x < 1.0 {
     expect rope.bends().size == 1 or rope.body(:load).position.x > -1.0
-    rope.step(1)
+    rope.run(1)
   }
 
   expect rope.bends() == []
@@ -68,7 +73,7 @@ test "a swing catches on a ledge, climbs as high as it began, and comes free on 
 
 test "over a smooth beam, the heavier body takes rope from the lighter as Atwood found" {
   var rope = Rope(over_beam(30.0, 50.0, 0.0))
-  rope.step(1500)
+  rope.run(1500)
   (left, right) = (rope.body(:winch), rope.body(:load))
   expect (50.0 * -right.velocity.y + 30.0 * left.velocity.y).is_near(20.0 * 9810.0 * 1.5, 10.0)
   expect (right.position.y + left.position.y).is_near(-10_000.0 - 11_200.0 * 367.9 / 20_000.0, 10.0)
@@ -77,11 +82,11 @@ test "over a smooth beam, the heavier body takes rope from the lighter as Atwood
 test "a rough beam holds a body by the capstan equation, and not a heavier one" {
   grip = (0.3 * pi).exp()
   var held = Rope(over_beam(20.0, 20.0 * grip * 0.95, 0.3))
-  held.step(5000)
+  held.run(5000)
   expect held.body(:load).velocity.length() < 1.0
 
   var sliding = Rope(over_beam(20.0, 20.0 * grip * 1.05, 0.3))
-  sliding.step(5000)
+  sliding.run(5000)
   path = sliding.path(:load)
   expect sliding.body(:load).velocity.y < -1000.0
   expect (path[path.size - 2].tension / path[0].tension).is_near(grip, 0.01)
@@ -90,27 +95,27 @@ test "a rough beam holds a body by the capstan equation, and not a heavier one" 
 test "a body can be steered, and let go again" {
   var rope = Rope(hanging(weight(0.0, -3000.0), 4000))
   rope.control(:load, :steer(vec(1000.0, 2000.0)))
-  rope.step(1000)
+  rope.run(1000)
   expect (rope.body(:load).position - vec(1000.0, -1000.0)).length() < 1e-6
   rope.control(:load, :push(vec(-800.0, 784.8)))
-  rope.step(100)
+  rope.run(100)
   expect (rope.body(:load).velocity - vec(0.0, 2000.0)).length() < 1e-6
 }
 
 test "the fastest small body can't pass through the thinnest wall" {
   bullet = Body { ..weight(0.0, -1000.0, 1.0, 10.0), velocity: vec(100_000.0, 0.0) }
   var rope = Rope(hanging(bullet, 9000, nylon, [block(each(500, 537), -5000, 539, 5000)]))
-  rope.step(50)
+  rope.run(50)
   expect rope.body(:load).position.x < 530.0
 }
 
 test "the winch lifts a body smoothly at the speed that it's given" {
   var rope = Rope(hanging(weight(0.0, -4000.0), 4000))
   rope.run_winch(WinchCommand { speed: -125.0, max_pull: 5000.0 })
-  rope.step(8000)
+  rope.run(8000)
   expect rope.lengths() == Lengths { on_winch: 27_000, paid_out: 3000, cut_off: 0 }
   for _ in 0..100 {
-    rope.step(1)
+    rope.run(1)
     expect rope.path(:load)[0].tension.is_near(784.8, 1.0)
   }
 }
@@ -118,10 +123,10 @@ test "the winch lifts a body smoothly at the speed that it's given" {
 test "the winch stops at both ends of the rope" {
   var rope = Rope(hanging(weight(0.0, -4000.0, 1.0), 4000))
   rope.run_winch(WinchCommand { speed: 7777.7, max_pull: 0.0 })
-  rope.step(4000)
+  rope.run(4000)
   expect rope.lengths() == Lengths { on_winch: 0, paid_out: 30_000, cut_off: 0 }
   rope.run_winch(WinchCommand { speed: -7777.7, max_pull: 500.0 })
-  rope.step(8000)
+  rope.run(8000)
   expect rope.lengths() == Lengths { on_winch: 30_000, paid_out: 0, cut_off: 0 }
 }
 
@@ -129,23 +134,23 @@ test "the winch stalls at its limit, and its brake holds more than it can lift" 
   var rope = Rope(hanging(anchor(0.0, -300.0), 1000))
   rope.run_winch(WinchCommand { speed: each(-500.0, -20_000.0), max_pull: 1500.0 })
   for _ in 0..3000 {
-    rope.step(1)
+    rope.run(1)
     expect rope.path(:load)[0].tension <= 1500.001
   }
 
   expect rope.path(:load)[0].tension.is_near(1500.0, 0.1)
 
   var heavy = Rope(hanging(weight(0.0, -4000.0), 4000))
-  heavy.step(5000)
+  heavy.run(5000)
   heavy.run_winch(WinchCommand { speed: -1000.0, max_pull: 500.0 })
-  heavy.step(1000)
+  heavy.run(1000)
   expect heavy.lengths().paid_out == 4000
 }
 
 test "a climber can carry the winch, and haul up to an anchor" {
   var rope = Rope(Setup { ..hanging(anchor(0.0, 4000.0), 4000), winch: weight(0.0, 0.0) })
   rope.run_winch(WinchCommand { speed: -1000.0, max_pull: 2000.0 })
-  rope.step(3000)
+  rope.run(3000)
   expect rope.body(:winch).position.y.is_near(2950.0, 50.0)
 }
 
@@ -155,7 +160,7 @@ test "a drive is refused for a solid that doesn't exist, or whose rim would be t
   var rope = Rope(hanging(weight(0.0, -900.0), 900, nylon, [block(1000, 0, 5000, 100)]))
   expect rope.drive(each(-1, 1), Drive {}) fails :no_such_solid
   expect rope.drive(0, Drive { spin: 51.0 }) fails :too_fast
-  rope.step(10)
+  rope.run(10)
   expect rope.state_of(0).pose == Pose { origin: vec(3000.0, 50.0), angle: 0.0 }
 }
 
@@ -163,13 +168,13 @@ test "a ram pushes the rope aside and lifts the body, and lets it down as it dra
   ram = polygon([(-100, -2000), (-3000, -1900), (-3000, -2000)])
   var rope = Rope(hanging(Body { ..weight(0.0, -4000.0), drag: 4.0 }, 4000, steel, [ram]))
   rope.drive(0, Drive { velocity: vec(400.0, 0.0) })
-  rope.step(4000)
+  rope.run(4000)
   rope.drive(0, Drive {})
-  rope.step(5000)
+  rope.run(5000)
   expect (rope.body(:load).position - vec(1500.0, -3500.0)).length() < 1.0
 
   rope.drive(0, Drive { velocity: vec(-400.0, 0.0) })
-  rope.step(14_000)
+  rope.run(14_000)
   expect rope.bends() == [] and (rope.body(:load).position - vec(0.0, -4000.0)).length() < 1.0
 }
 
@@ -188,7 +193,7 @@ test "a turning drum drags a rope by friction alone" {
   })
 
   rope.drive(0, Drive { spin: 1.0 })
-  rope.step(4000)
+  rope.run(4000)
   expect rope.body(:load).velocity.y.is_near(if is_dragged { 500.0 } else { 0.0 }, 20.0)
 }
 
@@ -196,7 +201,7 @@ test "a lift carries a body up and along" {
   var rope = Rope(hanging(weight(0.0, -3000.0), 9000, nylon, [block(-900, -3300, 900, -3100, 0.8)]))
   velocity = vec(500.0, each(-1000.0, 1000.0))
   rope.drive(0, Drive { velocity })
-  rope.step(2000)
+  rope.run(2000)
   expect (rope.body(:load).velocity - velocity).length() < 0.001
   expect (rope.body(:load).position.y - rope.state_of(0).pose.origin.y).is_near(200.0, 0.01)
 }
@@ -208,13 +213,13 @@ test "a door is held rather than close on the rope or a body, and other solids g
   var rope = Rope(hanging(weight(2000.0, 0.0), 3000, nylon, [floor, door, block(0, 900, 50, 950)]))
   rope.drive(1, Drive { velocity: vec(0.0, -1000.0) })
   rope.drive(2, Drive { velocity: vec(-100.0, 0.0) })
-  rope.step(1000)
+  rope.run(1000)
   expect rope.state_of(1).is_held and not rope.state_of(2).is_held
   expect (rope.state_of(1).pose.origin.y - 1000.0).is_near(-100.0 + gap, 1.5)
   expect rope.state_of(2).pose.origin.x.is_near(-75.0, 1e-6)
 
   rope.drive(1, Drive { velocity: vec(0.0, 1000.0) })
-  rope.step(500)
+  rope.run(500)
   expect not rope.state_of(1).is_held and rope.bends() == []
 }
 
@@ -228,6 +233,116 @@ test "bodies and solids stop at the edge of the world" {
   })
 
   rope.drive(0, Drive { velocity: vec(0.0, -1000.0) })
-  rope.step(2000)
+  rope.run(2000)
   expect rope.state_of(0).is_held and rope.body(:load).position.y.is_near(-edge, 1.0)
+}
+
+// The rope runs level from the anchor, and turns straight down over an edge 2 m away.
+fn over_edge(sharpness: F64, cord: Cord = nylon) -> Setup {
+  lip = Vertex { x: 2000, y: 0, sharpness }
+  edge = Polygon { vertices: [lip, Vertex { x: 1000, y: -200 }, Vertex { x: 1500, y: -400 }] }
+
+  Setup { ..hanging(weight(2000.0, -3000.0), 5000, cord, [edge]), route: [point(2500, 500)] }
+}
+
+test "hauling over an edge wears just the rope that passed, by sharpness, pressure and distance" {
+  sharpness = each(0.5, 2.0)
+  var rope = Rope(over_edge(sharpness, steel))
+  rope.run_winch(WinchCommand { speed: -500.0, max_pull: 1000.0 })
+  rope.run(2500)
+  spots = rope.worn_spots()
+  expect spots.all(spot => 27_000 - spot_length <= spot.mark < 28_250)
+  for mark in 27_500..28_000 by spot_length {
+    wear = spots.first_where(spot => spot.mark == mark)?.wear else 0.0
+    expect wear.is_near(sharpness * 784.8 * 2.0.sqrt() * 0.05 / 2000.0, 1e-4)
+  }
+}
+
+test "a smooth edge, a slack rope and a rope at rest do no harm" {
+  haul = WinchCommand { speed: -500.0, max_pull: 1000.0 }
+  var smooth = Rope(over_edge(0.0))
+  var slack = Rope(Setup { ..over_edge(1.0), load: anchor(2000.0, -3000.0), paid_out: 6100 })
+  smooth.run_winch(haul)
+  slack.run_winch(haul)
+  smooth.run(2000)
+  slack.run(2000)
+  expect smooth.worn_spots() == [] and slack.worn_spots() == []
+
+  var resting = Rope(over_edge(1.0))
+  resting.run(20_000)
+  settled = resting.worn_spots().sum(spot => spot.wear)
+  resting.run(20_000)
+  expect settled > 0.0 and resting.worn_spots().sum(spot => spot.wear).is_near(settled, 1e-6)
+}
+
+fn length_of(path: [PathPoint]) -> F64 {
+  var length = 0.0
+  for i in 1..path.size {
+    length += (path[i].at.place() - path[i - 1].at.place()).length()
+  }
+
+  length
+}
+
+test "an unworn rope holds up to its strength, and then parts in the middle, once" {
+  var rope = Rope(hanging(anchor(0.0, -4000.0), 4000, Cord { ..nylon, strength: 2000.0 }))
+  rope.run_winch(WinchCommand { speed: -100.0, max_pull: 1990.0 })
+  rope.run(9000)
+  rope.run_winch(WinchCommand { speed: -100.0, max_pull: 2100.0 })
+  parting = rope.step(1000) else panic("it should part")
+  expect 9000 < parting.millisecond < 9100 and 2000.0 < parting.rupture.tension < 2030.0
+  expect parting.rupture.wear == 0.0 and parting.rupture.position.y.is_near(-2000.0, 1.0)
+  expect rope.step(1000) is none and rope.parting() == parting
+}
+
+test "swinging saws through the rope at the edge, and each body keeps its piece" {
+  var rope =
+    Rope(Setup { ..over_edge(4.0), load: weight(3800.0, -2400.0), route: [point(2500, 500)] })
+  while rope.step(1) is none { expect rope.millisecond < 30_000 }
+  rupture = rope.parting()?.rupture else panic("it has parted")
+  expect rope.millisecond > 2000 and rupture.wear > 0.8
+  expect rupture.tension > 20_000.0 * (1.0 - rupture.wear)
+  expect (rupture.position - vec(2000.0, 0.0)).length() < 150.0
+
+  lengths = rope.lengths()
+  expect lengths
+    == Lengths { on_winch: 25_000, paid_out: rupture.mark - 25_000, cut_off: 30_000 - rupture.mark }
+
+  // The load falls freely, and its piece streams out behind it.
+  speed = rope.body(:load).velocity.y
+  rope.run(5000)
+  expect rope.body(:load).velocity.y.is_near(speed - 5.0 * 9810.0, 0.001)
+  expect length_of(rope.path(:load)).is_near(F64(lengths.cut_off), 5.0)
+  expect length_of(rope.path(:winch)) < F64(lengths.paid_out) + 5.0
+
+  rope.run_winch(WinchCommand { speed: -1000.0 })
+  rope.run(3000)
+  expect rope.lengths() == Lengths { ..lengths, on_winch: rupture.mark, paid_out: 0 }
+  expect length_of(rope.path(:winch)) < 5.0
+}
+
+test "a worn spot parts under a later load, away from the edge that wore it" {
+  var rope = Rope(over_edge(2.0))
+  rope.run(5000)
+  worst = rope.worn_spots().max_by(spot => spot.wear) else panic("the bounce should wear it")
+  rope.drive(0, Drive { velocity: vec(-1500.0, -1500.0) })
+  rope.control(:load, :steer(vec(0.0, 1000.0)))
+  rope.run(2000)
+  rope.control(:load, :steer(vec(500.0, 0.0)))
+  rupture = rope.step(30_000)?.rupture else panic("it should part")
+  expect rupture.mark == worst.mark + spot_length / 2
+  expect rupture.tension.is_near(20_000.0 * (1.0 - rupture.wear), 10.0)
+    and rupture.tension < 19_000.0
+}
+
+test "a loose end follows its body over a beam, and doesn't hold it" {
+  var rope = Rope(Setup { ..over_beam(80.0, 80.0, 0.5), cord: Cord { ..nylon, strength: 500.0 } })
+  rope.control(:winch, :steer(Vec.zero()))
+  expect rope.step(2000) is not none
+  for _ in 0..300 {
+    rope.run(10)
+    expect length_of(rope.path(:load)) < F64(rope.lengths().cut_off) + 35.0
+  }
+
+  expect rope.bends() == [] and rope.path(:load).all(point => point.tension == 0.0)
 }

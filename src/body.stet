@@ -4,8 +4,8 @@ import ./grid { Vec }
 import ./scenery { Scenery }
 import ./speed { Velocity, limited, tick_seconds }
 
-// Forces are in newtons and lengths in millimeters, so a newton speeds up a kilogram by this much.
-const millimeters_per_meter = 1000.0
+// Lengths are in millimeters, but newtons are defined by meters.
+pub const millimeters_per_meter = 1000.0
 
 pub type Force = Vec where it.length() <= 1e9
 pub type Mass = F64 where 0.001 <= it <= 1e9

@@ -6,9 +6,12 @@ import ./scenery { Scenery, Shift }
 import ./speed { tick_seconds }
 import ./sweep { Node }
 import ./tension
+import ./wear { Wear }
 
 pub type Stiffness = F64 where 1.0 <= it <= 1e9
 pub type Damping = F64 where 0.0 <= it <= 10.0
+pub type Strength = F64 where 1.0 <= it <= 1e12
+pub type Toughness = F64 where 1e-6 <= it <= 1e12
 
 // What the rope is made of.
 pub data Cord {
@@ -16,6 +19,11 @@ pub data Cord {
   stiffness: Stiffness,
   // How many seconds a stretch takes to relax. More makes it less bouncy, and 0.04 is typical.
   damping: Damping,
+  // The newtons that it can bear where it isn't worn. A climbing rope's is about 20,000.
+  strength: Strength,
+  // How much sawing it takes to cut through one spot. That's the corner's sharpness, times the
+  // newtons that press the rope on it, times the meters that slide over it.
+  toughness: Toughness,
 }
 
 // The knot at each end stretches like this much more rope, so that no rope is ever rigid.
@@ -132,6 +140,55 @@ pub fn Piece.share(edit self, needs: [F64]) {
     latest = @path[i + 1].mark - max(needs[i], 0.0)
     @path[i].mark = max(min(@path[i].mark, latest), @path[0].mark)
   }
+}
+
+// Wears the rope that has slid over each bend since the path was `before`.
+pub fn Piece.saw(
+  self,
+  edit wear: Wear,
+  before: [Node],
+  spans: [Span],
+  tensions: [F64],
+  cord: Cord,
+  scenery: Scenery,
+) {
+  for i in 1..spans.size {
+    sharpness = scenery.corners[@path[i].site.id].sharpness
+    pressure =
+      (spans[i].direction * tensions[i] - spans[i - 1].direction * tensions[i - 1]).length()
+    rate = sharpness * pressure / cord.toughness / body.millimeters_per_meter
+    wear.saw(before[i].mark, @path[i].mark, rate)
+  }
+}
+
+// Where the rope gives way.
+pub data Rupture {
+  // The first whole millimeter at or past the place, measured from the end on the winch's drum.
+  mark: Int,
+  position: Vec,
+  // What it was bearing there, and the share of its strength that had been sawn away.
+  tension: F64,
+  wear: F64,
+}
+
+// Returns the place that's the most newtons over what it can bear, if any is.
+pub fn Piece.rupture(self, tensions: [F64], wear: Wear, cord: Cord, scenery: Scenery) -> Rupture? {
+  var found: Rupture? = none, most = 0.0
+  for i, tension in tensions {
+    if tension <= cord.strength * (1.0 - wear.worst) { continue }
+
+    (from, to) = (@path[i].mark, @path[i + 1].mark)
+    (mark, worn) = wear.weakest(from, to)
+    overload = tension - cord.strength * (1.0 - worn)
+    if overload <= most { continue }
+
+    share = if to > from { (mark - from) / (to - from) } else { 0.0 }
+    position = @motion(i, scenery).0.mix(@motion(i + 1, scenery).0, share)
+    whole_mark = mark.ceil().to_int() else panic("a mark is finite")
+    (found, most) = (Rupture { mark: whole_mark, position, tension, wear: worn }, overload)
+  }
+
+  found
 }
 
 pub fn Piece.pull_bodies(edit self, spans: [Span], tensions: [F64]) {

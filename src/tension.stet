@@ -13,22 +13,37 @@ pub data Span { excess: F64, give: F64 }
 pub fn solve(spans: [Span], grips: [F64]) -> List<F64> {
   require spans.size == grips.size + 1
 
-  // First find the tension that each span would have if the rope were clamped at its far end.
-  var demand = Demand { knots: [Knot { tension: 0.0, rope: 0.0 }], last_give: 0.0 }
-  var tensions = List<F64>()
-  for i, span in spans {
-    demand.add(span)
-    balance = demand.balance()
-    tensions.push(balance)
-    if grips.get(i) is some(grip) { demand.pass_bend(balance, grip) }
-  }
+  var tensions = walk(spans, grips).0
 
-  // The last one really is. Each bend before it holds if it can, and otherwise slides at its limit.
+  // The last span really is clamped. Each bend holds if it can, and otherwise slides at its limit.
   for i, grip in reverse grips {
     tensions[i] = tensions[i].clamp(tensions[i + 1] / grip, tensions[i + 1] * grip)
   }
 
   tensions
+}
+
+// Returns how much rope can be taken out of the first span before its tension passes `limit`.
+// That's negative if it already has.
+pub fn spare_rope(spans: [Span], grips: [F64], limit: F64) -> F64 {
+  require spans.size == grips.size + 1
+
+  -walk(spans.reversed(), grips.reversed()).1.rope_at(limit)
+}
+
+// Returns the tension that each span would have if the rope were clamped at that span's far end,
+// and the demand of all of them together.
+fn walk(spans: [Span], grips: [F64]) -> (List<F64>, Demand) {
+  var demand = Demand { knots: [Knot { tension: 0.0, rope: 0.0 }], last_give: 0.0 }
+  var balances = List<F64>()
+  for i, span in spans {
+    demand.add(span)
+    balance = demand.balance()
+    balances.push(balance)
+    if grips.get(i) is some(grip) { demand.pass_bend(balance, grip) }
+  }
+
+  (balances, demand)
 }
 
 data Knot { tension: F64, rope: F64 }
@@ -44,6 +59,13 @@ const unreachable_tension = 1e30
 fn Demand.add(edit self, span: Span) {
   for edit knot in @knots { knot.rope += span.excess - span.give * knot.tension }
   @last_give += span.give
+}
+
+fn Demand.rope_at(self, tension: F64) -> F64 {
+  after = @knots.count(knot => knot.tension <= tension)
+  low = @knots[after - 1]
+  high = @knots.get(after) else return low.rope - @last_give * (tension - low.tension)
+  low.rope + (high.rope - low.rope) * ((tension - low.tension) / (high.tension - low.tension))
 }
 
 // Returns the tension at which no rope is drawn in, or 0 if there's slack.

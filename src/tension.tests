@@ -56,3 +56,15 @@ test "a rope that's wound hundreds of times around a rough post doesn't overflow
   spans = List.filled_by(1000, i => Span { excess: F64(i % 7), give: 0.01 })
   expect_lawful(spans, List.filled(999, each(1.0, 2.0, 1e13)))
 }
+
+test "taking out the spare rope brings the first span just to the limit" {
+  var rng = random.new(8)
+  for _ in 0..1000 {
+    var spans =
+      List.filled_by(rng.between(1, 6), _ => Span { excess: F64(rng.between(-5, 5)), give: 0.1 })
+    grips = List.filled_by(spans.size - 1, _ => 1.0 + F64(rng.below(4)) / 2.0)
+    limit = F64(rng.below(80))
+    spans[0].excess += spare_rope(spans, grips, limit)
+    expect solve(spans, grips)[0].is_near(limit, 1e-6)
+  }
+}

@@ -3,6 +3,7 @@
 import ./piece { Strain }
 import ./speed { tick_seconds, top_speed }
 import ./spool { Spool }
+import ./tension
 
 pub type WinchSpeed = F64 where -top_speed <= it <= top_speed
 pub type WinchPull = F64 where 0.0 <= it <= 1e9
@@ -24,31 +25,26 @@ pub fn Winch.new() -> Winch { Winch { command: WinchCommand {}, fraction: 0.0 } 
 // Returns the mark of the rope that's just leaving the drum.
 pub fn Winch.mark(self, spool: Spool) -> F64 { F64(spool.wound) + @fraction }
 
-// Turns the drum for a tick, and takes what it pays out off the first span's shortage.
-pub fn Winch.turn(edit self, edit spool: Spool, edit strain: Strain) {
+// Turns the drum to take in some rope, or to pay it out if `intake` is negative. Returns how much
+// rope that paid out, which is less than asked for if there's none left.
+pub fn Winch.turn(edit self, edit spool: Spool, intake: F64) -> F64 {
   claim spool.total == old spool.total and spool.cut_off == old spool.cut_off
 
   before = @mark(spool)
-  turned = @fraction + @intake(strain)
+  turned = @fraction + intake
   whole = turned.floor().to_int() else panic("the speed is limited")
   is_past_the_end = whole < -spool.wound or whole >= spool.paid_out
   spool.pay_out(-whole)
   @fraction = if is_past_the_end { 0.0 } else { turned - turned.floor() }
-  strain.feed(before - @mark(spool))
+  before - @mark(spool)
 }
 
-// Returns how much rope the motor manages to take in, which is negative if it's paying out.
-fn Winch.intake(self, strain: Strain) -> F64 {
-  wanted = -@command.speed * tick_seconds
+// Returns how much rope the motor would take in over a tick if nothing pulled against it.
+pub fn Winch.free_intake(self) -> F64 { -@command.speed * tick_seconds }
+
+// Returns how much it manages to take in against the rope's pull.
+pub fn Winch.intake(self, strain: Strain) -> F64 {
+  wanted = @free_intake()
   if wanted <= 0.0 { return wanted }
-
-  var hauled = copy strain
-  hauled.feed(-wanted)
-  full_pull = hauled.tensions()[0]
-  if full_pull <= @command.max_pull { return wanted }
-
-  // The pull rises about evenly with the intake, so this finds where it meets the limit.
-  idle_pull = strain.tensions()[0]
-  if idle_pull >= @command.max_pull { return 0.0 }
-  wanted * (@command.max_pull - idle_pull) / (full_pull - idle_pull)
+  tension.spare_rope(strain.demands, strain.grips, @command.max_pull).clamp(0.0, wanted)
 }

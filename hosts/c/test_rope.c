@@ -22,7 +22,7 @@ static rope_Setup swing(void) {
   return (rope_Setup){
     .scenery = LIST(ledge),
     .gravity = {0, -9810},
-    .cord = {.stiffness = 20000, .damping = 0.04},
+    .cord = {.stiffness = 20000, .damping = 0.04, .strength = 20000, .toughness = 2000},
     .length = 30000,
     .paid_out = 4000,
     .winch = {.mass = 1, .radius = 50, .control = {.kind = rope_Control_steer}},
@@ -73,6 +73,25 @@ static void test_a_solid_goes_where_it_is_driven(void) {
   rope_drop_Rope(&rope);
 }
 
+static void test_a_sharp_ledge_saws_through(void) {
+  rope_Vertex flint_vertices[] = {{0, 0, 5000}, {-900, 100, 0}, {-900, 0, 0}};
+  rope_Polygon flint[] = {{.origin = {0, -2500}, .vertices = LIST(flint_vertices)}};
+  rope_Setup setup = swing();
+  setup.scenery = (rope_PolygonList)LIST(flint);
+  rope_Rope rope = build(setup);
+
+  rope_PartingOrNone parting = rope_Rope_step(&rope, 3000);
+  EXPECT(parting.is_some && fabs(parting.value.rupture.position.y + 2500) < rope_spot_length);
+  EXPECT(rope_Rope_parting(&rope).value.millisecond == parting.value.millisecond);
+  rope_Lengths lengths = rope_Rope_lengths(&rope);
+  EXPECT(lengths.on_winch == 26000 && lengths.paid_out + lengths.cut_off == 4000);
+
+  rope_WornSpotList spots = rope_Rope_worn_spots(&rope);
+  EXPECT(spots.size > 0 && llabs(spots.data[0].mark - parting.value.rupture.mark) < 200);
+  rope_drop_WornSpotList(&spots);
+  rope_drop_Rope(&rope);
+}
+
 static void test_a_bad_setup_says_why(void) {
   rope_Setup setup = swing();
   setup.paid_out = 100;
@@ -95,6 +114,7 @@ int main(void) {
   test_a_swing_catches_and_comes_free();
   test_the_winch_counts_whole_millimeters();
   test_a_solid_goes_where_it_is_driven();
+  test_a_sharp_ledge_saws_through();
   test_a_bad_setup_says_why();
   test_a_number_out_of_range_stops_the_call();
   puts("The C tests passed.");

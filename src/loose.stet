@@ -1,0 +1,98 @@
+// The two pieces of a rope that has parted. Each has a loose end, which falls and is dragged along,
+// but carries no load.
+
+import ./body { Body }
+import ./grid { Site, Vec }
+import ./piece { Piece }
+import ./scenery { Scenery }
+import ./speed { limited, tick_seconds }
+import ./sweep { Node }
+
+const tip_radius = body.min_radius
+
+// A loose end that's caught on something slips free once it's this far behind where it should be.
+const snag_allowance = 3.0 * tip_radius
+
+// Short of that, it makes up the distance over about this many seconds.
+const catch_up_seconds = 0.05
+
+// Returns the pieces on either side of a mark. Each springs back at once to its unstretched length.
+pub fn split(whole: Piece, mark: F64, scenery: Scenery) -> List<Piece> {
+  [trimmed(whole, mark, scenery), reversed(trimmed(reversed(whole), -mark, scenery))]
+}
+
+// Drags each piece's loose end after it for a tick.
+pub fn trail(edit pieces: [Piece], scenery: Scenery) {
+  pieces[0] = trailed(pieces[0], scenery)
+  pieces[1] = reversed(trailed(reversed(pieces[1]), scenery))
+}
+
+// The rest of this module has the loose end last. Marks are negated here so that they still rise.
+fn reversed(piece: Piece) -> Piece {
+  path =
+    piece.path.reversed().map(node => Node { ..node, side: node.side.opposite(), mark: -node.mark })
+  Piece { bodies: [piece.bodies[1], piece.bodies[0]], path }
+}
+
+fn trailed(take limp: Piece, scenery: Scenery) -> Piece {
+  var piece = limp
+  spans = piece.spans(scenery)
+  slack = spans.sum(span => span.rope - span.length)
+  if slack < -snag_allowance { return trimmed(piece, piece.path[spans.size].mark, scenery) }
+
+  allowed_rate = slack / (if slack > 0.0 { tick_seconds } else { catch_up_seconds })
+  too_fast = max(spans.sum(span => span.rate) - allowed_rate, 0.0)
+  edit tip = piece.bodies[1]
+  tip.velocity = limited(tip.velocity - spans[spans.size - 1].direction * too_fast)
+  piece.share(spans.map(span => span.length))
+  piece
+}
+
+// Returns the piece up to a mark, with a loose end as far along the path as it reaches and fits.
+fn trimmed(piece: Piece, mark: F64, scenery: Scenery) -> Piece {
+  (kept, place) = farthest_tip(piece, mark - piece.path[0].mark, scenery)
+  tip = Body {
+    position: place,
+    velocity: piece.bodies[0].velocity,
+    mass: 0.05,
+    radius: tip_radius,
+    drag: 1.0,
+    control: :push(Vec.zero()),
+  }
+
+  var short = Piece { bodies: [piece.bodies[0], tip], path: path_to(piece, kept, place) }
+  short.path[kept].mark = mark
+  short.share(short.spans(scenery).map(span => span.length))
+  short
+}
+
+// Returns how many nodes to keep, and a place for the tip after them. The rope may be lying on a
+// solid, so places just beside it are tried too. If all else fails, there's room inside the body.
+fn farthest_tip(piece: Piece, reach: F64, scenery: Scenery) -> (Size, Vec) {
+  spans = piece.spans(scenery)
+  var start = spans.sum(span => span.length)
+  for i, span in reverse spans {
+    start -= span.length
+    (from, _) = piece.motion(i, scenery)
+    var along = min(reach - start, span.length)
+    while along > 0.0 {
+      for aside in [0.0, tip_radius, -tip_radius] {
+        place = from + span.direction * along + span.direction.perpendicular() * aside
+        if body.fits(scenery, place, tip_radius)
+            and sweep.is_clear(path_to(piece, i + 1, place), scenery) {
+          return (i + 1, place)
+        }
+      }
+
+      along -= tip_radius
+    }
+  }
+
+  (1, piece.bodies[0].position)
+}
+
+fn path_to(piece: Piece, kept: Size, place: Vec) -> List<Node> {
+  end = piece.path[piece.path.size - 1]
+  at = grid.nearest(place) else panic("a place that fits is in the world")
+  piece.path[..kept] + [Node { ..end, site: Site { id: end.site.id, at } }]
+}
