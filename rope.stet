@@ -51,7 +51,7 @@ pub type Rope {
   gravity: Gravity,
   cord: Cord,
   spool: Spool,
-  winch: Winch = Winch.new(),
+  winch: Winch,
   wear: Wear,
   // The whole rope, or once it has parted, the winch's piece and then the load's.
   pieces: List<Piece>,
@@ -82,6 +82,7 @@ export fn Rope.new(setup: Setup) -> Rope fails BadSetup {
     gravity: setup.gravity,
     cord: setup.cord,
     spool,
+    winch: Winch(spool),
     wear: Wear(spool.total),
     pieces: [piece],
   }
@@ -138,7 +139,7 @@ fn Rope.tighten(edit self) {
   edit whole = @pieces[0]
   var strain = whole.strain(@cord, @scenery)
   strain.feed(@winch.turn(edit @spool, @winch.intake(strain)))
-  whole.path[0].mark = @winch.mark(@spool)
+  whole.path[0].mark = @winch.mark
 
   @tensions = strain.tensions()
   before = whole.path
@@ -159,7 +160,7 @@ fn Rope.part(edit self, rupture: Rupture) {
 
 fn Rope.trail(edit self) {
   _ = @winch.turn(edit @spool, @winch.free_intake())
-  @pieces[0].path[0].mark = @winch.mark(@spool)
+  @pieces[0].path[0].mark = @winch.mark
   loose.trail(edit @pieces, @scenery)
 }
 

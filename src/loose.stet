@@ -23,8 +23,10 @@ pub fn split(whole: Piece, mark: F64, scenery: Scenery) -> List<Piece> {
 
 // Drags each piece's loose end after it for a tick.
 pub fn trail(edit pieces: [Piece], scenery: Scenery) {
-  pieces[0] = trailed(pieces[0], scenery)
-  pieces[1] = reversed(trailed(reversed(pieces[1]), scenery))
+  drag_tip(edit pieces[0], scenery)
+  var far = reversed(pieces[1])
+  drag_tip(edit far, scenery)
+  pieces[1] = reversed(far)
 }
 
 // The rest of this module has the loose end last. Marks are negated here so that they still rise.
@@ -34,18 +36,19 @@ fn reversed(piece: Piece) -> Piece {
   Piece { bodies: [piece.bodies[1], piece.bodies[0]], path }
 }
 
-fn trailed(take limp: Piece, scenery: Scenery) -> Piece {
-  var piece = limp
+fn drag_tip(edit piece: Piece, scenery: Scenery) {
   spans = piece.spans(scenery)
   slack = spans.sum(span => span.rope - span.length)
-  if slack < -snag_allowance { return trimmed(piece, piece.path[spans.size].mark, scenery) }
+  if slack < -snag_allowance {
+    piece = trimmed(piece, piece.path[spans.size].mark, scenery)
+    return
+  }
 
   allowed_rate = slack / (if slack > 0.0 { tick_seconds } else { catch_up_seconds })
   too_fast = max(spans.sum(span => span.rate) - allowed_rate, 0.0)
   edit tip = piece.bodies[1]
   tip.velocity = limited(tip.velocity - spans[spans.size - 1].direction * too_fast)
   piece.share(spans.map(span => span.length))
-  piece
 }
 
 // Returns the piece up to a mark, with a loose end as far along the path as it reaches and fits.

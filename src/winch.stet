@@ -16,27 +16,23 @@ pub data WinchCommand {
   max_pull: WinchPull = 0.0,
 }
 
-// The spool only counts whole millimeters. `fraction` is how far the drum has turned toward taking
-// in the next one, so that the rope isn't jerked each time that the count changes.
-pub type Winch { pub command: WinchCommand, fraction: F64 }
+// `mark` is the rope that's just leaving the drum. The spool counts the whole millimeters of it,
+// and the fraction is kept here so that the rope isn't jerked each time that the count changes.
+pub type Winch { pub command: WinchCommand, pub readonly mark: F64 }
 
-pub fn Winch.new() -> Winch { Winch { command: WinchCommand {}, fraction: 0.0 } }
-
-// Returns the mark of the rope that's just leaving the drum.
-pub fn Winch.mark(self, spool: Spool) -> F64 { F64(spool.wound) + @fraction }
+pub fn Winch.new(spool: Spool) -> Winch {
+  Winch { command: WinchCommand {}, mark: F64(spool.wound) }
+}
 
 // Turns the drum to take in some rope, or to pay it out if `intake` is negative. Returns how much
 // rope that paid out, which is less than asked for if there's none left.
 pub fn Winch.turn(edit self, edit spool: Spool, intake: F64) -> F64 {
   claim spool.total == old spool.total and spool.cut_off == old spool.cut_off
 
-  before = @mark(spool)
-  turned = @fraction + intake
-  whole = turned.floor().to_int() else panic("the speed is limited")
-  is_past_the_end = whole < -spool.wound or whole >= spool.paid_out
-  spool.pay_out(-whole)
-  @fraction = if is_past_the_end { 0.0 } else { turned - turned.floor() }
-  before - @mark(spool)
+  before = @mark
+  @mark = (before + intake).clamp(0.0, F64(spool.wound + spool.paid_out))
+  spool.pay_out(spool.wound - (@mark.to_int() else panic("a mark is finite")))
+  before - @mark
 }
 
 // Returns how much rope the motor would take in over a tick if nothing pulled against it.
