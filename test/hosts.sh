@@ -17,3 +17,6 @@ dist/cave dist/cave.svg > dist/cave.txt
 for event in 'catches on the ledge' 'comes free of the ledge' 'catches on the ram' 'sawn through' '= 20000$'; do
   grep "$event" dist/cave.txt
 done
+
+compile large
+dist/large

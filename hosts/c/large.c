@@ -1,0 +1,104 @@
+// Plays scenes that are far larger than a game's, and prints how long a 16 ms frame takes in each.
+#include <math.h>
+#include <stdio.h>
+#include <stdlib.h>
+#include <time.h>
+#include "rope.h"
+
+enum { FRAME_MS = 16, FRAMES = 120, MAX_SOLIDS = 25000, MAX_VERTICES = 100000, TURNS = 100 };
+
+static rope_Polygon solids[MAX_SOLIDS];
+static rope_Vertex vertices[MAX_VERTICES];
+static rope_Point route[4 * TURNS + 1];
+
+static rope_Setup empty_scene(void) {
+  return (rope_Setup){
+    .scenery = {solids, 0, 0},
+    .gravity = {0, -9810},
+    .cord = {.stiffness = 20000, .damping = 0.04, .strength = 20000, .toughness = 2000},
+    .length = 100000000,
+    .paid_out = 20000,
+    .winch = {.mass = 1, .radius = 50, .control = {.kind = rope_Control_steer}},
+    .load = {.position = {20000, 0}, .mass = 80, .radius = 200},
+  };
+}
+
+// Adds a regular polygon. All of a scene's polygons have to have the same number of sides.
+static void add_solid(rope_Setup *setup, int64_t x, int64_t y, double radius, size_t sides) {
+  rope_Vertex *own = vertices + setup->scenery.size * sides;
+  for (size_t i = 0; i < sides; i++) {
+    own[i] = (rope_Vertex){llround(radius * cos(2 * M_PI * i / sides)), llround(radius * sin(2 * M_PI * i / sides)), 0.1};
+  }
+  solids[setup->scenery.size++] = (rope_Polygon){.origin = {x, y}, .vertices = {own, sides, 0}, .friction = 0.3};
+}
+
+static double milliseconds_since(clock_t start) { return 1000.0 * (clock() - start) / CLOCKS_PER_SEC; }
+
+// The first `spinning` solids turn while it plays.
+static void play(const char *name, rope_Setup setup, int spinning) {
+  clock_t start = clock();
+  rope_RopeOrBadSetup made = rope_Rope_new(&setup);
+  if (made.kind != rope_RopeOrBadSetup_ok) exit(1);
+  double setup_time = milliseconds_since(start);
+
+  for (int i = 0; i < spinning; i++) {
+    if (rope_Rope_drive(&made.ok, i, &(rope_Drive){.spin = 1}).kind != rope_NothingOrBadDrive_ok) exit(1);
+  }
+  rope_Rope_run_winch(&made.ok, &(rope_WinchCommand){.speed = -200, .max_pull = 2000});
+
+  start = clock();
+  for (int frame = 0; frame < FRAMES; frame++) rope_Rope_step(&made.ok, FRAME_MS);
+  double frame_time = milliseconds_since(start) / FRAMES;
+
+  rope_PathPointList path = rope_Rope_path(&made.ok, rope_End_load);
+  printf("%-42s %7.1f ms to set up, %6.3f ms a frame, %zu bends\n", name, setup_time, frame_time, path.size - 2);
+  rope_Lengths lengths = rope_Rope_lengths(&made.ok);
+  if (lengths.on_winch + lengths.paid_out + lengths.cut_off != setup.length) exit(1);
+  rope_drop_PathPointList(&path);
+  rope_drop_Rope(&made.ok);
+}
+
+// Rows of pegs, which the rope falls across.
+static rope_Setup pegs(int count) {
+  rope_Setup setup = empty_scene();
+  for (int i = 0; i < count; i++) add_solid(&setup, 1000 + i % 100 * 1500, -1000 - i / 100 * 1500, 200, 4);
+  return setup;
+}
+
+// The rope lies over the top of a great wheel.
+static rope_Setup wheel(void) {
+  rope_Setup setup = empty_scene();
+  add_solid(&setup, 10000, -999500, 1000000, MAX_VERTICES);
+  setup.winch.position.x = -20000;
+  setup.load.position.x = 40000;
+  setup.load.position.y = setup.winch.position.y = 300;
+  route[0] = (rope_Point){10000, 2000};
+  setup.route = (rope_PointList){route, 1, 0};
+  setup.paid_out = 60100;
+  return setup;
+}
+
+static rope_Setup wound_post(void) {
+  rope_Setup setup = empty_scene();
+  add_solid(&setup, 2000, 0, 200, 4);
+  rope_Point lap[] = {{1500, 500}, {2500, 500}, {2500, -500}, {1500, -500}};
+  for (int i = 0; i < 4 * TURNS - 1; i++) route[i] = lap[i % 4];
+  setup.route = (rope_PointList){route, 4 * TURNS - 1, 0};
+  setup.load.position = (rope_Vec2F64){2300, -3000};
+  setup.paid_out = 5000 + 1132 * TURNS - 500;
+  return setup;
+}
+
+static rope_Setup longest_rope(void) {
+  rope_Setup setup = pegs(MAX_SOLIDS);
+  setup.load.position.x = setup.paid_out = setup.length;
+  return setup;
+}
+
+int main(void) {
+  play("200 pegs, 10 of them turning", pegs(200), 10);
+  play("25,000 pegs, 200 of them turning", pegs(MAX_SOLIDS), 200);
+  play("a wheel with 100,000 corners", wheel(), 0);
+  play("100 turns around a post", wound_post(), 0);
+  play("100 km of rope over 25,000 pegs", longest_rope(), 0);
+}
