@@ -346,3 +346,38 @@ test "a loose end follows its body over a beam, and doesn't hold it" {
 
   expect rope.bends() == [] and rope.path(:load).all(point => point.tension == 0.0)
 }
+
+test "a rope that lies along hundreds of flush tiles only rubs where it turns" {
+  tiles = List.filled_by(200, i => block(10 * i - 1000, -100, 10 * i - 990, 0, 0.3))
+  var rope = Rope(Setup {
+    ..hanging(weight(1000.0, -5000.0), 12_000, nylon, tiles),
+    winch: anchor(-1000.0, -5000.0),
+    route: [point(-1500, 500), point(1500, 500)],
+  })
+
+  rope.run(300)
+  path = rope.path(:load)
+  expect (path[path.size - 2].tension / path[0].tension).is_near((0.3 * pi).exp(), 0.01)
+}
+
+test "a winch stalls when its load reaches a lip, and a push takes the load over" {
+  ledge = block(-3000, -2000, 2000, -150, 0.3)
+  var rope = Rope(Setup {
+    ..hanging(weight(2100.0, -1500.0), 3400, nylon, [ledge]),
+    route: [point(2500, 500)],
+  })
+
+  rope.run_winch(WinchCommand { speed: -1000.0, max_pull: 1500.0 })
+  rope.run(3000)
+
+  // It's against the wall, where the rope has come to pull it more inward than upward.
+  load = rope.body(:load)
+  expect load.position.x.is_near(2100.0, 0.01) and -250.0 < load.position.y < -150.0
+  expect rope.path(:load)[0].tension >= 1499.9
+
+  rope.control(:load, :push(vec(0.0, 1500.0)))
+  rope.run(300)
+  rope.control(:load, :push(Vec.zero()))
+  rope.run(3000)
+  expect rope.body(:load).position.x < 1000.0
+}

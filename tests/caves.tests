@@ -161,3 +161,43 @@ test "the frame rate makes no difference" {
   expect slow.path(:load) == fast.path(:load) and slow.body(:load) == fast.body(:load)
   expect slow.parting() == fast.parting() and slow.worn_spots() == fast.worn_spots()
 }
+
+fn either(edit rng: random.Rng, low: F64, usual: F64, high: F64) -> F64 {
+  [low, usual, high][rng.below(3)]
+}
+
+test "the rules hold with every number at either end of its range" {
+  set_time_limit(120s)
+  var rng = random.new(each(300..340))
+  var setup = cave(edit rng)
+  setup.gravity = vec(0.0, -either(edit rng, 0.0, 9810.0, 1e7))
+  setup.cord = Cord {
+    stiffness: either(edit rng, 1.0, 20_000.0, 1e9),
+    damping: either(edit rng, 0.0, 0.04, 10.0),
+    strength: either(edit rng, 1.0, 1e12, 1e12),
+    toughness: either(edit rng, 1e-6, 1e12, 1e12),
+  }
+
+  for edit solid in setup.scenery { solid.friction = either(edit rng, 0.0, 0.5, 10.0) }
+  setup.winch.mass = either(edit rng, 0.001, 80.0, 1e9)
+  setup.load.mass = either(edit rng, 0.001, 80.0, 1e9)
+  setup.load.drag = either(edit rng, 0.0, 0.0, 1000.0)
+  if rng.chance(0.2) {
+    (setup.load.position, setup.paid_out) = (setup.winch.position, 0)
+    if rng.chance(0.5) { setup.length = 0 }
+  }
+
+  var game = Rope(setup)
+  for _ in 0..10 {
+    speed = either(edit rng, -100_000.0, 0.0, 100_000.0)
+    game.run_winch(WinchCommand { speed, max_pull: either(edit rng, 0.0, 3000.0, 1e9) })
+    game.control(:load, :push(any_way(edit rng, either(edit rng, 0.0, 1000.0, 7e8))))
+    game.drive(rng.below(10), Drive {
+      velocity: any_way(edit rng, 25_000.0),
+      spin: either(edit rng, -100.0, 0.0, 100.0),
+    })
+
+    _ = game.step(20)
+    expect_sound(game, setup)
+  }
+}
