@@ -60,8 +60,16 @@ pub type Rope {
   millisecond: Int = 0,
   parting: Parting? = none,
 }
+  // No call changes how much rope there is.
+  claim every method { @spool.total == old @spool.total }
 
 export fn Rope.new(setup: Setup) -> Rope fails BadSetup {
+  claim if succeeds {
+    result.spool.total == setup.length
+      and result.lengths().paid_out == setup.paid_out
+      and result.lengths().cut_off == 0
+  }
+
   if setup.paid_out > setup.length { fail :more_paid_out_than_length }
   spool = Spool(setup.length, setup.paid_out)
   scenery = Scenery(setup.scenery) catch problem { fail :bad_polygon(problem) }
@@ -191,6 +199,8 @@ pub data Lengths {
 }
 
 export fn Rope.lengths(self) -> Lengths {
+  claim result.on_winch + result.paid_out + result.cut_off == @spool.total
+
   Lengths { on_winch: @spool.wound, paid_out: @spool.paid_out, cut_off: @spool.cut_off }
 }
 
