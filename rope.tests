@@ -381,3 +381,17 @@ test "a winch stalls when its load reaches a lip, and a push takes the load over
   rope.run(3000)
   expect rope.body(:load).position.x < 1000.0
 }
+
+test "a body that falls into a narrow crack rests there, and can be hauled out" {
+  walls = [
+    polygon([(0, -5000), (-300, -1000), (-900, -5000)]),
+    polygon([(0, -5000), (300, -1000), (900, -5000)]),
+  ]
+  var rope = Rope(hanging(weight(each(0.0, 70.0), -500.0), 5000, nylon, walls))
+  rope.run(3000)
+  expect rope.body(:load).position.y.is_near(-3660.0, 150.0)
+    and rope.body(:load).velocity.length() < 0.01
+  rope.run_winch(WinchCommand { speed: -1000.0, max_pull: 2000.0 })
+  rope.run(4500)
+  expect rope.body(:load).position.y > -1000.0
+}

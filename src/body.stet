@@ -59,6 +59,9 @@ pub fn Body.accelerate(edit self, gravity: Vec) {
 // A body that's this close to an edge is touching it.
 const skin = 0.001
 
+// A speed that's this low is only rounding.
+const creep = 0.001
+
 // Each pass over a body's contacts may undo some of the last, as when it's in a wedge.
 const contact_passes = 8
 
@@ -76,6 +79,15 @@ pub fn Body.rub(edit self, scenery: Scenery) {
       grip = if @control is :steer(_) { 0.0 } else { scenery.friction_at(contact.edge) * approach }
       @velocity =
         limited(surface + sliding - sliding.normalize_or_zero() * min(grip, sliding.length()))
+    }
+  }
+
+  // If it's still closing on something, it's wedged, and further passes would only slow it to a
+  // stop.
+  for contact in touching {
+    surface = scenery.velocity_at(contact.edge, @position - contact.away)
+    if (surface - @velocity).dot(contact.away.normalize_or_zero()) > creep {
+      @velocity = limited(surface)
     }
   }
 }

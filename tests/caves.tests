@@ -87,6 +87,21 @@ fn turns(game: Rope, setup: Setup) -> List<F64> {
   )
 }
 
+// No worn spot is bearing more than it can, and if the rope has parted, it had to.
+fn expect_fair_strength(game: Rope, strength: F64) {
+  (path, spots) = (game.path(:load), game.worn_spots())
+  for i in 1..path.size {
+    for worn in spots.filter(worn => path[i - 1].mark <= F64(worn.mark) <= path[i].mark) {
+      expect path[i - 1].tension <= strength * (1.0 - worn.wear)
+    }
+  }
+
+  rupture = game.parting()?.rupture else return
+  expect rupture.tension > strength * (1.0 - rupture.wear)
+  expect rupture.wear == 0.0
+    or spots.any(worn => worn.wear == rupture.wear and 0 <= rupture.mark - worn.mark <= 50)
+}
+
 fn expect_sound(game: Rope, setup: Setup) {
   lengths = game.lengths()
   expect lengths.on_winch + lengths.paid_out + lengths.cut_off == setup.length
@@ -98,6 +113,7 @@ fn expect_sound(game: Rope, setup: Setup) {
   expect far[far.size - 1].mark == F64(setup.length)
   if game.parting() is not none { expect far[0].mark == F64(setup.length - lengths.cut_off) }
 
+  expect_fair_strength(game, setup.cord.strength)
   for end in End.all {
     path = game.path(end)
     expect path.map(p => p.mark).is_sorted()
