@@ -186,7 +186,8 @@ pub data SolidState {
 
 // Returns where a solid is, or none if there's no such solid.
 export fn Rope.solid(self, solid: Int) -> SolidState? {
-  @scenery.solids.get(solid).map(found => SolidState { pose: found.pose, is_held: found.is_held })
+  found = try @scenery.solids.get(solid)
+  SolidState { pose: found.pose, is_held: found.is_held }
 }
 
 // Whole millimeters of unstretched rope. The three always add up to the setup's `length`.
