@@ -12,3 +12,16 @@
 4. The rope only pulls, and friction only resists. Nobody gains height or speed for free.
 5. The rope only parts where it's pulled harder than what's left of it can bear, and it only wears where it slides over a sharp corner under load.
 6. The same commands give the same motion, at any frame rate.
+
+## Other rules
+- The set of polygons is fixed when the rope is made. No part of one may be thinner than 2 mm.
+- Even a slack rope or a loose piece holds back a solid that would close on it.
+- The rope may touch scenery, but has no thickness. It doesn't collide with itself or with the bodies, and the bodies pass through each other.
+- A body is a disc that doesn't spin or bounce. Scenery pushes it aside, even if it's steered, and may squeeze it by a tenth of its radius.
+- The rope is tied to a body's center, so the winch can haul a body up to a lip but not over it. The game has to push or steer it over.
+- The winch starts with its brake on, and the brake never slips. It stops when it runs out of rope in either direction.
+- The knot at each end stretches like another 100 mm of rope.
+- Wear is kept for each 50 mm of rope, takes away that share of its strength, and never heals. Stretching slides the rope over a corner too, so swinging saws it with the winch still.
+- The rope parts at the place that's furthest over what it can bear, or in the middle of that span if it isn't worn.
+- At a parting, each piece springs back to its unstretched length at once, and so comes off any bends that it no longer reaches. Its loose end is a 10 mm bead, which slips free if it snags.
+- Nothing moves faster than 100 m/s. Bodies and solids stop at the edge of the world, 100 km from the origin along each axis.
