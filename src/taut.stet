@@ -66,17 +66,14 @@ fn first_wrong(gates: [Gate], is_bend: [Bool]) -> Size? {
 
   var before = 0, after = 0
   for i in 1..gates.size - 1 {
+    // `before` and `after` are the nearest bends, and every gate so far is right.
     invariant 0 <= before < i and is_bend[before] and 0 <= after < gates.size and is_bend[after]
     invariant every other in before + 1..i - 1 { not is_bend[other] }
     invariant every other in i..after { not is_bend[other] }
     invariant every done in 0..i { is_right(gates, is_bend, done) }
 
     if is_bend[i - 1] { before = i - 1 }
-    while after <= i or not is_bend[after] {
-      invariant 0 <= after < gates.size and every other in i + 1..after { not is_bend[other] }
-
-      after += 1
-    }
+    while after <= i or not is_bend[after] { after += 1 }
 
     if gates[i].is_fixed { continue }
     if is_bend[i] != is_in_the_way(gates[i], gates[before].site, gates[after].site) { return i }
