@@ -60,6 +60,8 @@ pub fn Piece.new(
   piece
 }
 
+pub fn Piece.places(self) -> [Vec; 2] { [@bodies[0].position, @bodies[1].position] }
+
 // Returns the exact position and the velocity of a node.
 pub fn Piece.motion(self, node: Size, scenery: Scenery) -> (Vec, Vec) {
   if node == 0 { return (@bodies[0].position, @bodies[0].velocity) }

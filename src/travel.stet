@@ -3,7 +3,6 @@
 // One solid or one body moves at a time, and each move is either made whole or not at all. So the
 // rope is clear of the scenery after every one, and a jam only stops what's jammed.
 
-import arrays
 import ./body
 import ./grid { Vec }
 import ./piece { Piece }
@@ -16,8 +15,7 @@ pub fn run(edit scenery: Scenery, edit pieces: List<Piece>) {
   moving = scenery.moving.keys()
   for _ in 0..hops {
     // The bodies aim first, so that one that's riding on a solid isn't moved twice.
-    aims =
-      pieces.map(piece => arrays.map(piece.bodies, end => end.position + end.velocity * seconds))
+    aims = pieces.map(piece => piece.bodies.map(end => end.position + end.velocity * seconds))
     for solid in moving {
       has_moved = move_solid(edit scenery, edit pieces, solid, seconds)
       scenery.set_held(solid, not has_moved)
@@ -52,7 +50,7 @@ fn move_body(edit piece: Piece, end: Size, aim: Vec, scenery: Scenery) {
 }
 
 fn with_body_at(piece: Piece, end: Size, aim: Vec, scenery: Scenery) -> Piece? {
-  var places = arrays.map(piece.bodies, each => each.position)
+  var places = piece.places()
   places[end] = try body.make_room(scenery, aim, piece.bodies[end].radius)
   piece.moved(places, scenery, Shift {})
 }
@@ -85,7 +83,7 @@ fn is_within_reach(piece: Piece, shift: Shift) -> Bool {
 }
 
 fn shoved_by(piece: Piece, solid: Size, scenery: Scenery, shift: Shift) -> Piece? {
-  var places = arrays.map(piece.bodies, end => end.position)
+  var places = piece.places()
   for i, end in piece.bodies {
     contacts = scenery.contacts(end.position, end.radius)
     if contacts.any(contact => scenery.corners[contact.edge].solid == solid) {
