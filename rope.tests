@@ -395,3 +395,64 @@ test "a body that falls into a narrow crack rests there, and can be hauled out" 
   rope.run(4500)
   expect rope.body(:load).position.y > -1000.0
 }
+
+// The rope goes straight up one beam, level across to another, and straight down that one.
+fn over_two_beams(left: Polygon, right: Polygon, left_mass: F64, right_mass: F64) -> Setup {
+  Setup { ..over_beam(left_mass, right_mass, 0.0), scenery: [left, right] }
+}
+
+fn left_beam(friction: F64, sharpness: F64) -> Polygon {
+  tip = Vertex { x: -500, y: 0, sharpness }
+  Polygon { vertices: [tip, Vertex { x: -400, y: -200 }, Vertex { x: -300, y: -100 }], friction }
+}
+
+fn right_beam(friction: F64, sharpness: F64) -> Polygon {
+  left = left_beam(friction, sharpness)
+  Polygon { ..left, vertices: left.vertices.map(vertex => Vertex { ..vertex, x: -vertex.x }) }
+}
+
+test "each bend grips by the friction of its own solid" {
+  (left, right) = each((0.0, 0.5), (0.5, 0.0), (0.2, 0.4))
+  var rope = Rope(over_two_beams(left_beam(left, 0.0), right_beam(right, 0.0), 20.0, 80.0))
+  rope.run(800)
+  tensions = rope.path(:load).map(point => point.tension)
+  expect tensions.size == 4
+  expect (tensions[1] / tensions[0]).is_near((left * pi / 2.0).exp(), 1e-6)
+  expect (tensions[2] / tensions[1]).is_near((right * pi / 2.0).exp(), 1e-6)
+}
+
+fn Rope.wear_at(self, mark: Int) -> F64 {
+  @worn_spots().first_where(spot => spot.mark == mark)?.wear else 0.0
+}
+
+test "each bend saws by the sharpness of its own corner" {
+  (left, right) = each((0.0, 2.0), (2.0, 0.0), (0.5, 1.5))
+  var rope = Rope(Setup {
+    ..over_two_beams(left_beam(0.0, left), right_beam(0.0, right), 80.0, 80.0),
+    winch: anchor(-500.0, -5000.0),
+    cord: steel,
+  })
+
+  // The corners start at the marks 24,000 and 25,000, and less than a meter passes over each.
+  rope.run_winch(WinchCommand { speed: -500.0, max_pull: 1000.0 })
+  rope.run(1500)
+  per_sharpness = 784.8 * 2.0.sqrt() * 0.05 / 2000.0
+  expect rope.wear_at(24_400).is_near(left * per_sharpness, 1e-4)
+  expect rope.wear_at(25_400).is_near(right * per_sharpness, 1e-4)
+}
+
+test "at a parting, a piece stays on the bends that it still reaches" {
+  // Friction leaves the most tension on the side that's pulled, so it parts there.
+  (pulled, far) = each((End.winch, End.load), (End.load, End.winch))
+  beams = over_two_beams(left_beam(0.5, 0.0), right_beam(0.5, 0.0), 80.0, 80.0)
+  var rope = Rope(Setup { ..beams, cord: Cord { ..nylon, strength: 500.0 } })
+  rope.control(pulled, :steer(vec(0.0, -100.0)))
+  rope.control(far, :steer(Vec.zero()))
+  expect rope.step(5000) is not none
+
+  lengths = rope.lengths()
+  expect rope.path(pulled).size == 2
+  expect rope.path(far).filter_map(point => point.corner?.solid) == [0, 1]
+  expect length_of(rope.path(:winch)).is_near(F64(lengths.paid_out), 1.0)
+  expect length_of(rope.path(:load)).is_near(F64(lengths.cut_off), 1.0)
+}
