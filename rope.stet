@@ -50,6 +50,9 @@ pub type Rope {
   scenery: Scenery,
   gravity: Gravity,
   cord: Cord,
+  // The whole length in the setup. Each export that edits a rope claims to leave it alone, since
+  // the C header never lists a claim on `every method` among the proved ones.
+  length: Length,
   spool: Spool,
   winch: Winch,
   wear: Wear,
@@ -60,12 +63,13 @@ pub type Rope {
   millisecond: Int = 0,
   parting: Parting? = none,
 }
-  // No call changes how much rope there is.
-  claim every method { @spool.total == old @spool.total }
+  // No rope is ever gained or lost.
+  claim @spool.wound + @spool.paid_out + @spool.cut_off == @length
+  claim if @parting is none { @spool.cut_off == 0 }
 
 export fn Rope.new(setup: Setup) -> Rope fails BadSetup {
   claim if succeeds {
-    result.spool.total == setup.length
+    result.length == setup.length
       and result.lengths().paid_out == setup.paid_out
       and result.lengths().cut_off == 0
   }
@@ -89,6 +93,7 @@ export fn Rope.new(setup: Setup) -> Rope fails BadSetup {
     scenery,
     gravity: setup.gravity,
     cord: setup.cord,
+    length: setup.length,
     spool,
     winch: Winch(spool),
     wear: Wear(spool.total),
@@ -104,14 +109,25 @@ fn starting_point(candidate: Body, scenery: Scenery) -> Point? {
 
 // Changes how a body is moved, until the next call for that end.
 export fn Rope.control(edit self, end: End, control: Control) {
+  claim identical(@body(end).control, control)
+  claim @lengths() == old @lengths() and @length == old @length
+
   @pieces[@piece_at(end)].bodies[Int(end)].obey(control)
 }
 
 // Changes what the winch does, until the next call. It starts with its brake on.
-export fn Rope.run_winch(edit self, command: WinchCommand) { @winch.command = command }
+export fn Rope.run_winch(edit self, command: WinchCommand) {
+  claim identical(@winch.command, command)
+  claim @lengths() == old @lengths() and @length == old @length
+
+  @winch.command = command
+}
 
 // Changes how a solid moves, until the next call for that solid. They all start still.
 export fn Rope.drive(edit self, solid: Int, drive: Drive) fails BadDrive {
+  claim if succeeds { identical(@scenery.solids[solid].drive, drive) }
+  claim @lengths() == old @lengths() and @length == old @length
+
   @scenery.drive(solid, drive)
 }
 
@@ -125,6 +141,14 @@ pub data Parting { millisecond: Int, rupture: Rupture }
 // Advances time, and returns the parting if that happens during this call. How the time is divided
 // among calls makes no difference to the motion.
 export fn Rope.step(edit self, milliseconds: u32) -> Parting? {
+  claim @length == old @length
+
+  // The rope parts only once, and that's reported by the call in which it happens.
+  claim if old @parting is none { identical(result, @parting) }
+  claim if old @parting is not none {
+    result is none and identical(@parting, old @parting) and @spool.cut_off == old @spool.cut_off
+  }
+
   was_whole = @parting is none
   for _ in 0..milliseconds { @tick() }
   if was_whole { @parting } else { none }
@@ -200,7 +224,7 @@ pub data Lengths {
 }
 
 export fn Rope.lengths(self) -> Lengths {
-  claim result.on_winch + result.paid_out + result.cut_off == @spool.total
+  claim result.on_winch + result.paid_out + result.cut_off == @length
 
   Lengths { on_winch: @spool.wound, paid_out: @spool.paid_out, cut_off: @spool.cut_off }
 }
