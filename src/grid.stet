@@ -7,6 +7,8 @@
 // and Mücke's "simulation of simplicity". A lower id is nudged infinitely further than a higher
 // one, in the positive direction, and further in y than in x.
 
+part proofs/grid
+
 import vectors { Vec2 }
 
 // The world reaches 100 km from its origin along each axis, which keeps products inside an Int.
@@ -44,6 +46,8 @@ pub fn Point.steps_to(self, other: Point) -> Int { max((other.x - @x).abs(), (ot
 
 // Returns twice the triangle's area, which is positive if c is to the left of the line from a to b.
 pub fn area(a: Point, b: Point, c: Point) -> Int {
+  claim result == shoelace(a, b, c)
+
   (b.x - a.x) * (c.y - a.y) - (b.y - a.y) * (c.x - a.x)
 }
 
@@ -54,9 +58,9 @@ pub fn is_before(a: Site, b: Site, axis: Axis) -> Bool {
 
 // Returns the side of the line from a to b that c is on.
 pub fn side_of(a: Site, b: Site, c: Site) -> Side {
-  // The nudges only ever settle a tie.
-  claim if area(a.at, b.at, c.at) > 0 { result is :left }
-  claim if area(a.at, b.at, c.at) < 0 { result is :right }
+  // The nudges only ever settle a tie. proofs/grid.stet says how.
+  claim if shoelace(a.at, b.at, c.at) > 0 { result is :left }
+  claim if shoelace(a.at, b.at, c.at) < 0 { result is :right }
 
   size = area(a.at, b.at, c.at)
   if size != 0 { return side_by_sign(size) }
@@ -81,6 +85,13 @@ fn side_by_sign(number: Int) -> Side {
 
 // Tests whether the segments from a to b and from c to d cross. Two that share a site don't.
 pub fn crosses(a: Site, b: Site, c: Site, d: Site) -> Bool {
+  spec shares_site = a.id == c.id or a.id == d.id or b.id == c.id or b.id == d.id
+
+  claim if cuts(a.at, b.at, c.at, d.at) and not shares_site { result }
+  claim if result {
+    straddles(a.at, b.at, c.at, d.at) and straddles(c.at, d.at, a.at, b.at)
+  }
+
   if a.id == c.id or a.id == d.id or b.id == c.id or b.id == d.id { return false }
   side_of(a, b, c) != side_of(a, b, d) and side_of(c, d, a) != side_of(c, d, b)
 }
@@ -92,4 +103,30 @@ pub fn nearest_on_segment(a: Vec, b: Vec, place: Vec) -> Vec {
   if reach <= 0.0 { return a }
   if reach >= along.length_squared() { return b }
   a + along * (reach / along.length_squared())
+}
+
+// The rest is plain geometry for claims to use, and shares nothing with the code above.
+
+// Twice a triangle's area by the shoelace formula, which is positive if it goes counterclockwise.
+pub spec fn shoelace(a: Point, b: Point, c: Point) -> Int {
+  (a.x * b.y - b.x * a.y) + (b.x * c.y - c.x * b.y) + (c.x * a.y - a.x * c.y)
+}
+
+// Says that each segment passes from one side of the other to its other side, with no tie.
+pub spec fn cuts(a: Point, b: Point, c: Point, d: Point) -> Bool {
+  are_opposite(shoelace(a, b, c), shoelace(a, b, d))
+    and are_opposite(shoelace(c, d, a), shoelace(c, d, b))
+}
+
+spec fn are_opposite(first: Int, second: Int) -> Bool { first < 0 < second or second < 0 < first }
+
+// Says that the line through a and b touches the segment from c to d.
+pub spec fn straddles(a: Point, b: Point, c: Point, d: Point) -> Bool {
+  (first, second) = (shoelace(a, b, c), shoelace(a, b, d))
+  first <= 0 <= second or second <= 0 <= first
+}
+
+// Says that the range between a and b has a number in common with the range between c and d.
+pub spec fn overlap(a: Int, b: Int, c: Int, d: Int) -> Bool {
+  min(a, b) <= max(c, d) and min(c, d) <= max(a, b)
 }
