@@ -1,5 +1,7 @@
 // The solid polygons that a rope wraps around and bodies bump into.
 
+part proofs/scenery
+
 import math { tau }
 import ./box_tree { Bounds, BoxTree, Reach }
 import ./grid { Point, Side, Site, Vec }
@@ -42,6 +44,10 @@ pub data Corner {
 // Where a polygon's origin is, and how many radians it has turned from x toward y.
 pub data Pose { origin: Vec, angle: F64 }
 
+fn Pose.turn(self) -> Vec { Vec { x: @angle.cos(), y: @angle.sin() } }
+
+fn Vertex.placed(self, origin: Vec, turn: Vec) -> Vec { origin + @point().place().rotate(turn) }
+
 // This keeps a solid from turning far in one tick, which a sweep couldn't follow.
 pub type Spin = F64 where -100.0 <= it <= 100.0
 
@@ -62,11 +68,35 @@ pub data Solid {
   is_held: Bool = false,
 }
 
+pub spec fn Solid.size(self) -> Int { @polygon.vertices.size }
+
+// The point of the grid where a vertex is, as the game would work it out from the solid's pose.
+pub spec fn Solid.point_of(self, vertex: Int) -> Point? {
+  point_at(try @polygon.vertices.get(vertex), @pose)
+}
+
+spec fn point_at(vertex: Vertex, pose: Pose) -> Point? {
+  opaque
+
+  grid.nearest(vertex.placed(pose.origin, pose.turn()))
+}
+
+pub spec fn Solid.vertex_after(self, vertex: Int) -> Int {
+  if vertex + 1 < @size() { vertex + 1 } else { 0 }
+}
+
+pub spec fn Solid.has(self, corner: Int) -> Bool { @first <= corner < @first + @size() }
+
 // Where a run of corners was before it moved, and the farthest that any went along an axis.
 pub data Shift { first: Size = 0, was: List<Point> = [], distance: Int = 0 }
 
 // Returns a box around where the corners were, or none if there weren't any.
 pub fn Shift.bounds(self) -> Bounds? {
+  claim (result is none) == @was.is_empty()
+  claim if result is some(bounds) {
+    every at in @was { bounds.holds(at, 0) }
+  }
+
   start = try @was.first()
   var bounds = Bounds.around(start, start)
   for at in @was { bounds = bounds.joined(Bounds.around(at, at)) }
@@ -81,13 +111,58 @@ pub type Scenery {
   // Each solid that's being driven, and the greatest speed that its corners can have.
   pub readonly moving: Map<Size, F64> = Map(),
 }
+  // The corners and their edges are just those of the polygons, where their poses put them.
+  claim every index, solid in @solids { is_outlined(solid, index, @corners) }
+  claim every index, corner in @corners { is_in_place(corner, index, @solids) }
+
+  // The tree is never out of date.
+  claim @edges.items().size == @corners.size
+  claim every index, corner in @corners {
+    corner.next < @corners.size
+      and @edges.items()[index].holds(corner.at, 0)
+      and @edges.items()[index].holds(@corners[corner.next].at, 0)
+  }
+
+spec fn is_outlined(solid: Solid, index: Int, corners: [Corner]) -> Bool {
+  solid.first + solid.size() <= corners.size
+    and every i in solid.first..solid.first + solid.size() {
+      after = solid.first + solid.vertex_after(i - solid.first)
+      corners[i].solid == index and (are_linked(corners, i, after) or are_linked(corners, after, i))
+    }
+}
+
+spec fn are_linked(corners: [Corner], from: Int, to: Int) -> Bool {
+  corners.get(from)?.next == to and corners.get(to)?.previous == from
+}
+
+spec fn is_in_place(corner: Corner, index: Int, solids: [Solid]) -> Bool {
+  solid = solids.get(corner.solid) else return false
+  solid.has(index)
+    and solid.has(corner.next)
+    and solid.has(corner.previous)
+    and corner.next != index
+    and corner.previous != index
+    and solid.point_of(index - solid.first) == corner.at
+}
 
 pub fn Scenery.new(polygons: [Polygon]) -> Scenery fails BadPolygon {
+  claim if succeeds { result.is_made_of(polygons) }
+
   var solids = List<Solid>(), corners = List<Corner>()
   for index, polygon in polygons {
-    first = corners.size
-    solids.push(Solid { first, polygon, pose: Pose { origin: polygon.origin.place(), angle: 0.0 } })
-    corners.append(corners_of(polygon, index, first))
+    invariant solids.size == index
+    invariant every i, solid in solids {
+      identical(solid.polygon, polygons[i]) and is_outlined(solid, i, corners)
+    }
+
+    invariant every i, corner in corners {
+      is_in_place(corner, i, solids) and corner.next < corners.size
+    }
+
+    pose = Pose { origin: polygon.origin.place(), angle: 0.0 }
+    solid = Solid { first: corners.size, polygon, pose }
+    corners.append(corners_of(solid, index))
+    solids.push(solid)
   }
 
   edges = BoxTree(edge_bounds(corners, 0, corners.size))
@@ -99,14 +174,40 @@ pub fn Scenery.new(polygons: [Polygon]) -> Scenery fails BadPolygon {
   scenery
 }
 
-fn corners_of(polygon: Polygon, solid: Size, first: Size) -> List<Corner> fails BadPolygon {
+pub spec fn Scenery.is_made_of(self, polygons: [Polygon]) -> Bool {
+  @solids.size == polygons.size
+    and every i, solid in @solids { identical(solid.polygon, polygons[i]) }
+}
+
+fn corners_of(of: Solid, solid: Size) -> List<Corner> fails BadPolygon {
+  claim if succeeds { result.size == of.size() >= 3 }
+  claim if succeeds {
+    every i, corner in result { corner.solid == solid and of.point_of(i) == corner.at }
+  }
+
+  claim if succeeds {
+    (every i, corner in result { is_in_ring(of, i, corner.previous, corner.next) })
+      or (every i, corner in result { is_in_ring(of, i, corner.next, corner.previous) })
+  }
+
+  (polygon, first, turn) = (of.polygon, of.first, of.pose.turn())
   count = polygon.vertices.size
   if count < 3 { fail :too_few_vertices(solid) }
 
   stride = if is_counterclockwise(polygon.vertices) { 1 } else { count - 1 }
   var corners = List<Corner>()
   for index, vertex in polygon.vertices {
-    place = polygon.origin.place() + vertex.point().place()
+    invariant corners.size == index
+    invariant every i, corner in corners { corner.solid == solid and of.point_of(i) == corner.at }
+    invariant every i, corner in corners {
+      if stride == 1 {
+        is_in_ring(of, i, corner.previous, corner.next)
+      } else {
+        is_in_ring(of, i, corner.next, corner.previous)
+      }
+    }
+
+    place = vertex.placed(of.pose.origin, turn)
     corners.push(Corner {
       solid,
       previous: first + (index + count - stride) % count,
@@ -118,6 +219,12 @@ fn corners_of(polygon: Polygon, solid: Size, first: Size) -> List<Corner> fails 
   }
 
   corners
+}
+
+spec fn is_in_ring(solid: Solid, vertex: Int, before: Int, after: Int) -> Bool {
+  solid.has(before)
+    and solid.vertex_after(before - solid.first) == vertex
+    and after == solid.first + solid.vertex_after(vertex)
 }
 
 fn Vertex.point(self) -> Point { Point { x: @x, y: @y } }
@@ -132,6 +239,12 @@ fn is_counterclockwise(vertices: [Vertex]) -> Bool {
 }
 
 fn edge_bounds(corners: [Corner], first: Size, count: Size) -> List<Bounds> {
+  claim result.size == count
+  claim every i, bounds in result {
+    corner = corners[first + i]
+    bounds.holds(corner.at, 0) and bounds.holds(corners[corner.next].at, 0)
+  }
+
   corners[first..first + count].map(corner => Bounds.around(corner.at, corners[corner.next].at))
 }
 
@@ -178,23 +291,74 @@ pub fn Solid.pose_after(self, seconds: F64) -> Pose {
 
 // Moves a solid. If that would take it outside the world, nothing changes and the result is none.
 pub fn Scenery.move(edit self, solid: Size, pose: Pose) -> Shift? {
+  claim if result is none { identical(self, old self) }
+  claim if result is some(shift) { is_shifted(old @corners, @corners, shift) }
+  claim if result is not none {
+    identical(@solids, (old @solids).with_item_at(solid, Solid { ..old @solids[solid], pose }))
+  }
+
   first = @solids[solid].first
-  turn = Vec { x: pose.angle.cos(), y: pose.angle.sin() }
-  places = @solids[solid].polygon.vertices.map(v => pose.origin + v.point().place().rotate(turn))
+  turn = pose.turn()
+  places = @solids[solid].polygon.vertices.map(vertex => vertex.placed(pose.origin, turn))
   points = places.filter_map(grid.nearest)
   if points.size < places.size { return none }
 
   var shift = Shift { first }
+  spec before = @corners
+  proof stands_apart(self, solid)
+  prove every i, at in points { point_at(@solids[solid].polygon.vertices[i], pose) == at }
   for index, edit corner in @corners[first..first + places.size] {
+    invariant shift.first == first and shift.was.size == index and shift.distance >= 0
+    invariant @corners.size == before.size
+    invariant every i, was in before {
+      now = @corners[i]
+      now.solid == was.solid
+        and now.next == was.next
+        and now.previous == was.previous
+        and now.at == if shift.has(i) { points[i - first] } else { was.at }
+    }
+
+    invariant every i, was in shift.was {
+      was == before[first + i].at and was.steps_to(points[i]) <= shift.distance
+    }
+
     shift.was.push(corner.at)
     shift.distance = max(shift.distance, corner.at.steps_to(points[index]))
     (corner.place, corner.at) = (places[index], points[index])
   }
 
+  prove shift.was.size == @solids[solid].size()
+  prove every i, was in before {
+    shift.has(was.next) == shift.has(i) and shift.has(was.previous) == shift.has(i)
+  } by {
+    prove @solids[solid].has(was.next) == @solids[solid].has(i),
+      @solids[solid].has(was.previous) == @solids[solid].has(i)
+  }
+
+  prove is_shifted(before, @corners, shift)
   @solids[solid].pose = pose
   @edges.replace(first, edge_bounds(@corners, first, places.size))
   shift
 }
+
+// Says that just the shift's corners have moved, each by no more than its distance, and that no
+// edge joins one of them to a corner that stayed.
+pub spec fn is_shifted(before: [Corner], after: [Corner], shift: Shift) -> Bool {
+  before.size == after.size and shift.distance >= 0 and every i, was in before {
+    now = after[i]
+    now.next == was.next
+      and now.previous == was.previous
+      and shift.has(was.next) == shift.has(i)
+      and shift.has(was.previous) == shift.has(i)
+      and if shift.has(i) {
+        shift.was[i - shift.first] == was.at and was.at.steps_to(now.at) <= shift.distance
+      } else {
+        now.at == was.at
+      }
+  }
+}
+
+pub spec fn Shift.has(self, corner: Int) -> Bool { @first <= corner < @first + @was.size }
 
 pub fn Scenery.site(self, corner: Size) -> Site { Site { id: corner, at: @corners[corner].at } }
 

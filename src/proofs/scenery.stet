@@ -1,0 +1,20 @@
+part of scenery
+
+// A solid's corners are a run of their own, which no edge leaves.
+proof fn stands_apart(scenery: Scenery, index: Int) {
+  require 0 <= index < scenery.solids.size
+
+  spec solid = scenery.solids[index]
+
+  claim solid.first + solid.size() <= scenery.corners.size
+  claim every i, corner in scenery.corners { (corner.solid == index) == solid.has(i) }
+  claim every i, corner in scenery.corners {
+    solid.has(corner.next) == solid.has(i) and solid.has(corner.previous) == solid.has(i)
+  } by {
+    prove is_in_place(corner, i, scenery.solids)
+    prove is_outlined(solid, index, scenery.corners)
+    prove is_outlined(scenery.solids[corner.solid], corner.solid, scenery.corners)
+    prove scenery.corners[corner.next].solid == corner.solid
+    prove scenery.corners[corner.previous].solid == corner.solid
+  }
+}
