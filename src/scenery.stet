@@ -4,6 +4,7 @@ part proofs/scenery
 
 import math { tau }
 import ./box_tree { Bounds, BoxTree, Reach }
+import ./clearance
 import ./grid { Point, Side, Site, Vec }
 import ./speed { Velocity, top_speed }
 
@@ -395,14 +396,22 @@ fn Scenery.crosses_edge(self, a: Site, b: Site, edge: Size) -> Bool {
 
 // Tests whether a straight span crosses an edge.
 pub fn Scenery.blocks(self, a: Site, b: Site) -> Bool {
+  claim result == not clearance.is_open(a, b, @corners)
+
+  proof finds_crossed_edges(self, a, b)
   @near(a.at, b.at, 0).any(edge => @crosses_edge(a, b, edge))
 }
 
 // Tests whether a rope can bend at a corner with the solid on the given side. The rope has to turn
 // that way, and the corner has to point into the bend, with both of its edges inside.
 pub fn Scenery.holds_bend(self, before: Site, bend: Site, after: Site, side: Side) -> Bool {
+  claim result == clearance.wraps(before, bend, after, side, @corners)
+
   (previous, next) = (@site(@corners[bend.id].previous), @site(@corners[bend.id].next))
-  before.id != after.id
+  bend == @site(bend.id)
+    and before.id != bend.id
+    and bend.id != after.id
+    and before.id != after.id
     and grid.side_of(before, bend, after) == side
     and grid.side_of(previous, bend, next) is :left
     and [previous, next].all(

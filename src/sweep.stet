@@ -6,6 +6,7 @@
 // tightest one that keeps those sides. No time of impact is ever worked out, so none can be rounded
 // or put in the wrong order.
 
+import ./clearance
 import ./grid { Axis, Point, Side, Site }
 import ./scenery { Scenery, Shift }
 import ./taut { Gate }
@@ -33,7 +34,7 @@ pub fn follow(
   start: Point,
   end: Point,
 ) -> List<Node>? {
-  claim if result is some(moved) { is_clear(moved, scenery) }
+  claim if result is some(moved) { clearance.goes_around(moved, scenery.corners) }
 
   (first, last) = (path[0].site, path[path.size - 1].site)
   move = Move {
@@ -51,6 +52,8 @@ pub fn follow(
 // Tests that no span crosses an edge, and that every bend is wrapped around the outside of a
 // corner.
 pub fn is_clear(path: [Node], scenery: Scenery) -> Bool {
+  claim result == clearance.goes_around(path, scenery.corners)
+
   for i in 1..path.size {
     (before, node) = (path[i - 1].site, path[i])
     if scenery.blocks(before, node.site) { return false }

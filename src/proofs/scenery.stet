@@ -18,3 +18,18 @@ proof fn stands_apart(scenery: Scenery, index: Int) {
     prove scenery.corners[corner.previous].solid == corner.solid
   }
 }
+
+proof fn finds_crossed_edges(scenery: Scenery, a: Site, b: Site) {
+  claim every edge, bounds in scenery.edges.items() {
+    if clearance.crosses_edge(a, b, edge, scenery.corners) { bounds.touches(a.at, b.at, 0) }
+  } by {
+    box_tree.crossed_box_touches(
+      bounds,
+      a,
+      b,
+      scenery.site(edge),
+      scenery.site(scenery.corners[edge].next),
+      0,
+    )
+  }
+}
