@@ -6,7 +6,7 @@
 import ./src/body { Body, Control }
 import ./src/grid { Point, Vec }
 import ./src/loose
-import ./src/piece { Cord, Piece, Rupture }
+import ./src/piece { Cord, Piece, Rupture, are_clear }
 import ./src/route
 import ./src/scenery { BadDrive, BadPolygon, Drive, Polygon, Pose, Scenery }
 import ./src/spool { Length, Spool }
@@ -66,6 +66,10 @@ pub type Rope {
   // No rope is ever gained or lost.
   claim @spool.wound + @spool.paid_out + @spool.cut_off == @length
   claim if @parting is none { @spool.cut_off == 0 }
+
+  // Each piece runs from one body to the other without crossing an edge of the scenery, and only
+  // bends around the outside of a corner.
+  claim are_clear(@pieces, @scenery.corners)
 
 export fn Rope.new(setup: Setup) -> Rope fails BadSetup {
   claim if succeeds {

@@ -3,8 +3,9 @@
 
 part proofs/clearance
 
+import ./box_tree { Bounds }
 import ./grid { Point, Side, Site, crosses, side_of }
-import ./scenery { Corner, Scenery, Shift }
+import ./scenery { Corner, Shift, is_shifted }
 import ./sweep { Node }
 
 // The rule that every piece of rope keeps. One with no length has nothing to cross an edge with.
@@ -29,6 +30,12 @@ pub spec fn goes_around(path: [Node], corners: [Corner]) -> Bool {
     and every i in 1..path.size - 1 {
       wraps(path[i - 1].site, path[i].site, path[i + 1].site, path[i].side, corners)
     }
+}
+
+// Says that two paths differ only in their marks.
+pub spec fn lie_alike(path: [Node], other: [Node]) -> Bool {
+  path.size == other.size
+    and every i, node in path { node.site == other[i].site and node.side == other[i].side }
 }
 
 // Says that a span crosses no edge.

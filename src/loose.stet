@@ -2,9 +2,10 @@
 // but carries no load.
 
 import ./body { Body }
+import ./clearance
 import ./grid { Site, Vec }
-import ./piece { Piece }
-import ./scenery { Scenery }
+import ./piece { Piece, are_clear }
+import ./scenery { Corner, Scenery }
 import ./speed { limited, tick_seconds }
 import ./sweep { Node }
 
@@ -18,11 +19,17 @@ const catch_up_seconds = 0.05
 
 // Returns the pieces on either side of a mark. Each springs back at once to its unstretched length.
 pub fn split(whole: Piece, mark: F64, scenery: Scenery) -> List<Piece> {
+  proved require whole.is_clear(scenery.corners)
+  claim are_clear(result, scenery.corners) and result.size == 2
+
   [trimmed(whole, mark, scenery), reversed(trimmed(reversed(whole), -mark, scenery))]
 }
 
 // Drags each piece's loose end after it for a tick.
 pub fn trail(edit pieces: [Piece], scenery: Scenery) {
+  proved require are_clear(pieces, scenery.corners)
+  claim are_clear(pieces, scenery.corners)
+
   drag_tip(edit pieces[0], scenery)
   var far = reversed(pieces[1])
   drag_tip(edit far, scenery)
@@ -31,12 +38,21 @@ pub fn trail(edit pieces: [Piece], scenery: Scenery) {
 
 // The rest of this module has the loose end last. Marks are negated here so that they still rise.
 fn reversed(piece: Piece) -> Piece {
+  claim every corners: List<Corner> {
+    if piece.is_clear(corners) { result.is_clear(corners) }
+  } by {
+    clearance.clear_from_either_end(piece.path, result.path, corners)
+  }
+
   path =
     piece.path.reversed().map(node => Node { ..node, side: node.side.opposite(), mark: -node.mark })
   Piece { bodies: [piece.bodies[1], piece.bodies[0]], path }
 }
 
 fn drag_tip(edit piece: Piece, scenery: Scenery) {
+  proved require piece.is_clear(scenery.corners)
+  claim piece.is_clear(scenery.corners)
+
   spans = piece.spans(scenery)
   slack = spans.sum(span => span.rope - span.length)
   if slack < -snag_allowance {
@@ -53,6 +69,9 @@ fn drag_tip(edit piece: Piece, scenery: Scenery) {
 
 // Returns the piece up to a mark, with a loose end as far along the path as it reaches and fits.
 fn trimmed(piece: Piece, mark: F64, scenery: Scenery) -> Piece {
+  proved require piece.is_clear(scenery.corners)
+  claim result.is_clear(scenery.corners)
+
   (kept, place) = farthest_tip(piece, mark - piece.path[0].mark, scenery)
   tip = Body {
     position: place,
@@ -72,6 +91,9 @@ fn trimmed(piece: Piece, mark: F64, scenery: Scenery) -> Piece {
 // Returns how many nodes to keep, and a place for the tip after them. The rope may be lying on a
 // solid, so places just beside it are tried too. If all else fails, there's room inside the body.
 fn farthest_tip(piece: Piece, reach: F64, scenery: Scenery) -> (Size, Vec) {
+  proved require piece.is_clear(scenery.corners)
+  claim result.0 >= 1 and clearance.is_clear(path_to(piece, result.0, result.1), scenery.corners)
+
   spans = piece.spans(scenery)
   var start = spans.sum(span => span.length)
   for i, span in reverse spans {

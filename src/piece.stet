@@ -1,8 +1,9 @@
 // A piece of rope with a body on each end: how it's stretched, and how it slides over its bends.
 
 import ./body { Body }
+import ./clearance
 import ./grid { Point, Vec }
-import ./scenery { Scenery, Shift }
+import ./scenery { Corner, Scenery, Shift }
 import ./speed { tick_seconds }
 import ./sweep { Node }
 import ./tension
@@ -35,6 +36,24 @@ const shortest_span = 1.5
 // The path goes from the first body to the second, and its marks rise.
 pub data Piece { bodies: [Body; 2], path: List<Node> }
 
+// Says that the path runs from one body to the other, and is clear of the scenery.
+pub spec fn Piece.is_clear(self, corners: [Corner]) -> Bool {
+  clearance.is_clear(@path, corners)
+    and grid.nearest(@bodies[0].position) == @path[0].site.at
+    and grid.nearest(@bodies[1].position) == @path[@path.size - 1].site.at
+}
+
+pub spec fn are_clear(pieces: [Piece], corners: [Corner]) -> Bool {
+  every piece in pieces { piece.is_clear(corners) }
+}
+
+// Says that two pieces lie in the same place, though their marks and their speeds may differ.
+pub spec fn Piece.lies_like(self, other: Piece) -> Bool {
+  clearance.lie_alike(@path, other.path)
+    and identical(@bodies[0].position, other.bodies[0].position)
+    and identical(@bodies[1].position, other.bodies[1].position)
+}
+
 // `rate` is how fast the span is getting longer, and `rope` is how much unstretched rope it has.
 pub data Span { length: F64, direction: Vec, rate: F64, rope: F64 }
 
@@ -46,6 +65,8 @@ pub fn Piece.new(
   from: F64,
   to: F64,
 ) -> Piece {
+  claim result.lies_like(Piece { bodies, path: old path })
+
   var piece = Piece { bodies, path }
   spans = piece.spans(scenery)
   length = spans.sum(span => span.length)
@@ -134,6 +155,8 @@ pub fn Strain.needs(self, tensions: [F64]) -> List<F64> {
 
 // Moves the bends' marks as little as it takes to give each span the rope that it needs.
 pub fn Piece.share(edit self, needs: [F64]) {
+  claim @lies_like(old self)
+
   for i in 1..needs.size {
     @path[i].mark = max(@path[i].mark, @path[i - 1].mark + max(needs[i - 1], 0.0))
   }
@@ -194,6 +217,8 @@ pub fn Piece.rupture(self, tensions: [F64], wear: Wear, cord: Cord, scenery: Sce
 }
 
 pub fn Piece.pull_bodies(edit self, spans: [Span], tensions: [F64]) {
+  claim @lies_like(old self)
+
   last = spans.size - 1
   @bodies[0].pull(spans[0].direction * tensions[0])
   @bodies[1].pull(spans[last].direction * -tensions[last])
@@ -202,6 +227,9 @@ pub fn Piece.pull_bodies(edit self, spans: [Span], tensions: [F64]) {
 // Returns this piece with its bodies at new places, after the scenery has made a shift. Returns
 // none if that would force the rope into a solid.
 pub fn Piece.moved(self, places: [Vec; 2], scenery: Scenery, shift: Shift) -> Piece? {
+  proved require clearance.has_ends(@path)
+  claim if result is some(moved) { moved.is_clear(scenery.corners) }
+
   (start, end) = (try grid.nearest(places[0]), try grid.nearest(places[1]))
   var bodies = @bodies
   (bodies[0].position, bodies[1].position) = (places[0], places[1])

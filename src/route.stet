@@ -1,5 +1,6 @@
 // Lays a new rope through the scenery, by carrying one end along a route and pulling it tight.
 
+import ./clearance
 import ./grid { Point }
 import ./scenery { Scenery, Shift }
 import ./sweep { Node }
@@ -12,6 +13,12 @@ pub type Blocked { pub leg: Size }
 
 // Returns the tight path from `start` that's threaded like the straight legs through `stops`.
 pub fn lay(scenery: Scenery, start: Point, stops: [Point]) -> List<Node> fails Blocked {
+  claim if succeeds {
+    clearance.is_clear(result, scenery.corners) and result[0].site.at == start
+  }
+
+  claim if succeeds { result[result.size - 1].site.at == (stops.last() else start) }
+
   var path = sweep.straight(start, start)
   for leg, stop in stops { path = carry(path, scenery, stop) else fail Blocked { leg } }
   path
@@ -19,8 +26,17 @@ pub fn lay(scenery: Scenery, start: Point, stops: [Point]) -> List<Node> fails B
 
 // A sweep doesn't go in a straight line, so each stride has to be within a circle of open air.
 fn carry(take laid: List<Node>, scenery: Scenery, stop: Point) -> List<Node>? {
+  proved require clearance.is_clear(laid, scenery.corners)
+  claim if result is some(path) { clearance.is_clear(path, scenery.corners) }
+  claim if result is some(path) {
+    path[0].site.at == (old laid)[0].site.at and path[path.size - 1].site.at == stop
+  }
+
   var path = laid, here = path[path.size - 1].site.at.place(), stride = F64.infinity()
+  proof grid.nearest_to_itself(path[path.size - 1].site.at, here)
   while here != stop.place() {
+    invariant grid.nearest(here) == path[path.size - 1].site.at
+
     rest = stop.place() - here
     stride = min(stride, rest.length())
     if scenery.contacts(here, stride + margin - 1.0).is_empty() {
@@ -39,5 +55,6 @@ fn carry(take laid: List<Node>, scenery: Scenery, stop: Point) -> List<Node>? {
     }
   }
 
+  proof grid.nearest_to_itself(stop, here)
   path
 }

@@ -34,7 +34,11 @@ pub fn follow(
   start: Point,
   end: Point,
 ) -> List<Node>? {
-  claim if result is some(moved) { clearance.goes_around(moved, scenery.corners) }
+  proved require clearance.has_ends(path)
+  claim if result is some(moved) { clearance.is_clear(moved, scenery.corners) }
+  claim if result is some(moved) {
+    moved[0].site.at == start and moved[moved.size - 1].site.at == end
+  }
 
   (first, last) = (path[0].site, path[path.size - 1].site)
   move = Move {
@@ -68,10 +72,23 @@ pub fn is_clear(path: [Node], scenery: Scenery) -> Bool {
 
 // Makes the part of the move that's along one axis.
 fn Move.slide(self, path: [Node], axis: Axis) -> List<Node> {
+  proved require path.size >= 2
+  claim result.size >= 2
+  claim result[0].site == @slid(path[0].site, axis)
+  claim result[result.size - 1].site == @slid(path[path.size - 1].site, axis)
+
   across: Axis = if axis is :x { :y } else { :x }
 
   var gates = List<Gate>(), marks = List<F64?>()
   for i, node in path {
+    invariant marks.size == gates.size >= i
+    invariant if i == 0 {
+      gates.size == 0
+    } else {
+      gates[0].site == @slid(path[0].site, axis)
+        and gates[gates.size - 1].site == @slid(path[i - 1].site, axis)
+    }
+
     if i > 0 {
       for gate in @gates_between(path[i - 1].site, node.site, across) {
         gates.push(Gate { ..gate, site: @slid(gate.site, axis) })
@@ -137,8 +154,18 @@ fn Move.slid(self, site: Site, axis: Axis) -> Site {
 // Keeps the gates that are bends. Old bends keep their marks, and the rope between two old ones is
 // shared out evenly among the spans of any new ones.
 fn bends_of(gates: [Gate], is_bend: [Bool], marks: [F64?]) -> List<Node> {
+  proved require gates.size == is_bend.size >= 2 and is_bend[0] and is_bend[gates.size - 1]
+  claim result.size >= 2
+  claim result[0].site == gates[0].site
+    and result[result.size - 1].site == gates[gates.size - 1].site
+
   var path = List<Node>(), last_old = 0, length = 0.0
   for i, gate in gates {
+    invariant if i == 0 { path.size == 0 } else { path.size >= 1 and path[0].site == gates[0].site }
+    invariant if i > 0 and is_bend[i - 1] {
+      path.size >= min(i, 2) and path[path.size - 1].site == gates[i - 1].site
+    }
+
     if not is_bend[i] { continue }
     if path.last() is some(last) {
       length += (gate.site.at.place() - last.site.at.place()).length()

@@ -4,12 +4,16 @@
 // rope is clear of the scenery after every one, and a jam only stops what's jammed.
 
 import ./body
+import ./clearance
 import ./grid { Vec }
-import ./piece { Piece }
-import ./scenery { Scenery, Shift }
+import ./piece { Piece, are_clear }
+import ./scenery { Corner, Scenery, Shift, same_poses }
 import ./speed { tick_seconds }
 
 pub fn run(edit scenery: Scenery, edit pieces: List<Piece>) {
+  proved require are_clear(pieces, scenery.corners)
+  claim are_clear(pieces, scenery.corners) and pieces.size == old pieces.size
+
   hops = hop_count(scenery, pieces)
   seconds = tick_seconds / F64(hops)
   moving = scenery.moving.keys()
@@ -42,6 +46,9 @@ fn hop_count(scenery: Scenery, pieces: [Piece]) -> Int {
 
 // A body that can't go where it's aimed stops where it is.
 fn move_body(edit piece: Piece, end: Size, aim: Vec, scenery: Scenery) {
+  proved require piece.is_clear(scenery.corners)
+  claim piece.is_clear(scenery.corners)
+
   if aim == piece.bodies[end].position { return }
   match with_body_at(piece, end, aim, scenery) {
     some(moved) => piece = moved
@@ -50,6 +57,9 @@ fn move_body(edit piece: Piece, end: Size, aim: Vec, scenery: Scenery) {
 }
 
 fn with_body_at(piece: Piece, end: Size, aim: Vec, scenery: Scenery) -> Piece? {
+  proved require piece.is_clear(scenery.corners)
+  claim if result is some(moved) { moved.is_clear(scenery.corners) }
+
   var places = piece.places()
   places[end] = try body.make_room(scenery, aim, piece.bodies[end].radius)
   piece.moved(places, scenery, Shift {})
@@ -57,9 +67,19 @@ fn with_body_at(piece: Piece, end: Size, aim: Vec, scenery: Scenery) -> Piece? {
 
 // Returns false, having changed nothing, if the solid would pinch the rope or crush a body.
 fn move_solid(edit scenery: Scenery, edit pieces: List<Piece>, solid: Size, seconds: F64) -> Bool {
+  proved require are_clear(pieces, scenery.corners)
+  claim are_clear(pieces, scenery.corners) and pieces.size == old pieces.size
+
+  spec was = scenery
   before = scenery.solids[solid].pose
   shift = scenery.move(solid, scenery.solids[solid].pose_after(seconds)) else return false
-  if not pieces.any(piece => is_within_reach(piece, shift)) { return true }
+  if not pieces.any(piece => is_within_reach(piece, shift)) {
+    prove every piece in pieces { piece.is_clear(scenery.corners) } by {
+      clearance.stays_clear(piece.path, was.corners, scenery.corners, shift)
+    }
+
+    return true
+  }
 
   shoved = pieces.filter_map(piece => shoved_by(piece, solid, scenery, shift))
   if shoved.size == pieces.size {
@@ -68,21 +88,33 @@ fn move_solid(edit scenery: Scenery, edit pieces: List<Piece>, solid: Size, seco
   }
 
   _ = scenery.move(solid, before) else panic("it was there a moment ago")
-  false
-}
-
-fn is_within_reach(piece: Piece, shift: Shift) -> Bool {
-  bounds = shift.bounds() else return false
-  radius = max(piece.bodies[0].radius, piece.bodies[1].radius).to_int() else panic("it's finite")
-  for i in 1..piece.path.size {
-    (from, to) = (piece.path[i - 1].site.at, piece.path[i].site.at)
-    if bounds.is_near(from, to, radius + shift.distance + 3) { return true }
+  prove every piece in pieces { piece.is_clear(scenery.corners) } by {
+    same_poses(was, scenery)
+    clearance.stays_clear(piece.path, was.corners, scenery.corners, Shift {})
   }
 
   false
 }
 
+fn is_within_reach(piece: Piece, shift: Shift) -> Bool {
+  claim if not result { clearance.is_out_of_reach(piece.path, shift) }
+
+  bounds = shift.bounds() else return false
+  radius = max(piece.bodies[0].radius, piece.bodies[1].radius).to_int() else panic("it's finite")
+  reach = radius + shift.distance + 3
+  for i in 1..piece.path.size {
+    (from, to) = (piece.path[i - 1].site.at, piece.path[i].site.at)
+    if bounds.is_near(from, to, reach) { return true }
+  }
+
+  proof clearance.out_of_reach(piece.path, shift, bounds, reach)
+  false
+}
+
 fn shoved_by(piece: Piece, solid: Size, scenery: Scenery, shift: Shift) -> Piece? {
+  proved require clearance.has_ends(piece.path)
+  claim if result is some(moved) { moved.is_clear(scenery.corners) }
+
   var places = piece.places()
   for i, end in piece.bodies {
     contacts = scenery.contacts(end.position, end.radius)

@@ -5,6 +5,9 @@ pub proof fn sides_follow_the_nudges(a: Site, b: Site, c: Site) {
   require a.id != b.id, b.id != c.id, c.id != a.id
   claim if side_of(a, b, c) is :left { nudged_area(a, b, c) > 0 } else { nudged_area(a, b, c) < 0 }
 
+  swapping_flips(a, b, c)
+  swapping_flips(b, c, a)
+  swapping_flips(c, a, b)
   in_any_order(a, b, c)
   in_any_order(b, c, a)
   in_any_order(c, a, b)
@@ -44,15 +47,18 @@ spec fn nudged_among(site: Site, b: Site, c: Site) -> (Int, Int) {
   }
 }
 
+pub proof fn swapping_flips(a: Site, b: Site, c: Site) {
+  claim if a.id != b.id and b.id != c.id and c.id != a.id {
+    side_of(b, c, a) == side_of(a, b, c) and side_of(b, a, c) != side_of(a, b, c)
+  }
+}
+
 // It's enough to look at sites whose ids rise, since swapping two changes both signs.
 proof fn in_any_order(a: Site, b: Site, c: Site) {
   spec area = nudged_area(a, b, c)
 
   claim if a.id < b.id < c.id { area != 0 and (area > 0) == (side_of(a, b, c) is :left) }
   claim nudged_area(b, c, a) == area, nudged_area(b, a, c) == -area
-  claim if a.id != b.id and b.id != c.id and c.id != a.id {
-    side_of(b, c, a) == side_of(a, b, c) and side_of(b, a, c) != side_of(a, b, c)
-  }
 
   if a.id < b.id < c.id {
     prove area == expanded(a.at, b.at, c.at)
@@ -112,4 +118,14 @@ proof fn in_line(a: Point, b: Point, c: Point) {
   }
 
   prove (a.x - c.x) * (b.y - c.y) == (b.x - c.x) * (a.y - c.y)
+}
+
+pub proof fn nearest_to_itself(at: Point, place: Vec) {
+  require place == at.place()
+  claim nearest(place) == at
+
+  prove place.x == F64(at.x), place.y == F64(at.y)
+  prove F64(at.x).to_int(-extent, extent) == at.x
+  prove place.x.round().to_int(-extent, extent) == at.x
+  prove place.y.round().to_int(-extent, extent) == at.y
 }

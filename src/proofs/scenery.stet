@@ -33,3 +33,18 @@ proof fn finds_crossed_edges(scenery: Scenery, a: Site, b: Site) {
     )
   }
 }
+
+// A solid that's put back in its pose has its corners back where they were.
+pub proof fn same_poses(before: Scenery, after: Scenery) {
+  require identical(before.solids, after.solids), before.corners.size == after.corners.size
+  require every i, was in before.corners {
+    after.corners[i].next == was.next and after.corners[i].previous == was.previous
+  }
+
+  claim is_shifted(before.corners, after.corners, Shift {})
+
+  prove every i, was in before.corners { after.corners[i].at == was.at } by {
+    stands_apart(after, was.solid)
+    prove is_in_place(was, i, before.solids), is_in_place(after.corners[i], i, after.solids)
+  }
+}
