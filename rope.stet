@@ -4,6 +4,7 @@
 // name says otherwise.
 
 import ./src/body { Body, Control }
+import ./src/clearance
 import ./src/grid { Point, Vec }
 import ./src/loose
 import ./src/piece { Cord, Piece, Rupture, are_clear }
@@ -78,6 +79,8 @@ export fn Rope.new(setup: Setup) -> Rope fails BadSetup {
       and result.lengths().cut_off == 0
   }
 
+  claim if succeeds { result.scenery.is_made_of(setup.scenery) }
+
   if setup.paid_out > setup.length { fail :more_paid_out_than_length }
   spool = Spool(setup.length, setup.paid_out)
   scenery = Scenery(setup.scenery) catch problem { fail :bad_polygon(problem) }
@@ -113,7 +116,7 @@ fn starting_point(candidate: Body, scenery: Scenery) -> Point? {
 
 // Changes how a body is moved, until the next call for that end.
 export fn Rope.control(edit self, end: End, control: Control) {
-  claim identical(@body(end).control, control)
+  claim identical(@body(end).control, control) and identical(@scenery, old @scenery)
   claim @lengths() == old @lengths() and @length == old @length
 
   @pieces[@piece_at(end)].bodies[Int(end)].obey(control)
@@ -121,7 +124,7 @@ export fn Rope.control(edit self, end: End, control: Control) {
 
 // Changes what the winch does, until the next call. It starts with its brake on.
 export fn Rope.run_winch(edit self, command: WinchCommand) {
-  claim identical(@winch.command, command)
+  claim identical(@winch.command, command) and identical(@scenery, old @scenery)
   claim @lengths() == old @lengths() and @length == old @length
 
   @winch.command = command
@@ -130,6 +133,7 @@ export fn Rope.run_winch(edit self, command: WinchCommand) {
 // Changes how a solid moves, until the next call for that solid. They all start still.
 export fn Rope.drive(edit self, solid: Int, drive: Drive) fails BadDrive {
   claim if succeeds { identical(@scenery.solids[solid].drive, drive) }
+  claim @scenery.has_polygons_of(old @scenery)
   claim @lengths() == old @lengths() and @length == old @length
 
   @scenery.drive(solid, drive)
@@ -146,6 +150,7 @@ pub data Parting { millisecond: Int, rupture: Rupture }
 // among calls makes no difference to the motion.
 export fn Rope.step(edit self, milliseconds: u32) -> Parting? {
   claim @length == old @length
+  claim @scenery.has_polygons_of(old @scenery)
 
   // The rope parts only once, and that's reported by the call in which it happens.
   claim if old @parting is none { identical(result, @parting) }
@@ -214,6 +219,8 @@ pub data SolidState {
 
 // Returns where a solid is, or none if there's no such solid.
 export fn Rope.solid(self, solid: Int) -> SolidState? {
+  claim identical(result?.pose, @scenery.solids.get(solid)?.pose)
+
   found = try @scenery.solids.get(solid)
   SolidState { pose: found.pose, is_held: found.is_held }
 }
@@ -254,6 +261,25 @@ pub data PathPoint {
 // Returns the path of the rope that's tied to an end, in order from the winch toward the load.
 // Until the rope parts, both ends give the same path.
 export fn Rope.path(self, end: End) -> List<PathPoint> {
+  // The path has no span that cuts through an edge of any polygon, in the pose that it has now.
+  claim every i in 1..result.size, solid in @scenery.solids {
+    clearance.spares(result[i - 1].at, result[i].at, solid)
+  } by {
+    clearance.cuts_no_polygon(@pieces[@piece_at(end)].path, i, @scenery)
+  }
+
+  // It starts or ends at the body, and every bend is at the vertex that it names.
+  claim result.size >= 2
+  claim grid.nearest(@body(end).position)
+    == result[if end is :winch { 0 } else { result.size - 1 }].at
+  claim every i in 1..result.size - 1 {
+    result[i].corner is some(corner)
+      and @scenery.solids.get(corner.solid) is some(solid)
+      and solid.point_of(corner.vertex) == result[i].at
+  } by {
+    clearance.bends_at_vertex(@pieces[@piece_at(end)].path, i, @scenery)
+  }
+
   piece = @pieces[@piece_at(end)]
   spans = piece.spans(@scenery)
   List.filled_by(piece.path.size, i => {

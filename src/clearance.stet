@@ -5,7 +5,7 @@ part proofs/clearance
 
 import ./box_tree { Bounds }
 import ./grid { Point, Side, Site, crosses, side_of }
-import ./scenery { Corner, Shift, is_shifted }
+import ./scenery { Corner, Scenery, Shift, Solid, is_an_edge, is_shifted }
 import ./sweep { Node }
 
 // The rule that every piece of rope keeps. One with no length has nothing to cross an edge with.
@@ -78,4 +78,13 @@ pub spec fn wraps(before: Site, bend: Site, after: Site, side: Side, corners: [C
 // Says that a site is on the given side of a span, or is one of its ends.
 spec fn is_beside(a: Site, b: Site, site: Site, side: Side) -> Bool {
   site.id == a.id or site.id == b.id or side_of(a, b, site) == side
+}
+
+// The harm itself, in plain geometry with no nudges: a span cuts through none of a solid's edges.
+pub spec fn spares(a: Point, b: Point, solid: Solid) -> Bool {
+  every vertex in 0..solid.size() {
+    solid.point_of(vertex) is some(from)
+      and solid.point_of(solid.vertex_after(vertex)) is some(to)
+      and not grid.cuts(a, b, from, to)
+  }
 }

@@ -180,6 +180,11 @@ pub spec fn Scenery.is_made_of(self, polygons: [Polygon]) -> Bool {
     and every i, solid in @solids { identical(solid.polygon, polygons[i]) }
 }
 
+pub spec fn Scenery.has_polygons_of(self, other: Scenery) -> Bool {
+  @solids.size == other.solids.size
+    and every i, solid in @solids { identical(solid.polygon, other.solids[i].polygon) }
+}
+
 fn corners_of(of: Solid, solid: Size) -> List<Corner> fails BadPolygon {
   claim if succeeds { result.size == of.size() >= 3 }
   claim if succeeds {

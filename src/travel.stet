@@ -13,6 +13,7 @@ import ./speed { tick_seconds }
 pub fn run(edit scenery: Scenery, edit pieces: List<Piece>) {
   proved require are_clear(pieces, scenery.corners)
   claim are_clear(pieces, scenery.corners) and pieces.size == old pieces.size
+  claim scenery.has_polygons_of(old scenery)
 
   hops = hop_count(scenery, pieces)
   seconds = tick_seconds / F64(hops)
@@ -69,6 +70,7 @@ fn with_body_at(piece: Piece, end: Size, aim: Vec, scenery: Scenery) -> Piece? {
 fn move_solid(edit scenery: Scenery, edit pieces: List<Piece>, solid: Size, seconds: F64) -> Bool {
   proved require are_clear(pieces, scenery.corners)
   claim are_clear(pieces, scenery.corners) and pieces.size == old pieces.size
+  claim scenery.has_polygons_of(old scenery)
 
   spec was = scenery
   before = scenery.solids[solid].pose

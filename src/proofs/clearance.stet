@@ -152,3 +152,55 @@ proof fn open_backward(a: Site, b: Site, corners: [Corner]) {
 
   unfold is_open(b, a, corners)
 }
+
+pub proof fn bends_at_vertex(path: [Node], i: Int, scenery: Scenery) {
+  require is_clear(path, scenery.corners), 0 < i < path.size - 1
+
+  spec bend = path[i].site
+
+  claim scenery.corners.get(bend.id) is some(corner)
+    and corner.at == bend.at
+    and scenery.solids.get(corner.solid) is some(solid)
+    and solid.point_of(bend.id - solid.first) == bend.at
+
+  unfold wraps(path[i - 1].site, bend, path[i + 1].site, path[i].side, scenery.corners)
+}
+
+pub proof fn cuts_no_polygon(path: [Node], i: Int, scenery: Scenery) {
+  require is_clear(path, scenery.corners), 0 < i < path.size
+
+  spec (a, b) = (path[i - 1].site, path[i].site)
+
+  claim every solid in scenery.solids { spares(a.at, b.at, solid) }
+
+  if i > 1 { bends_at_vertex(path, i - 1, scenery) }
+  if i < path.size - 1 { bends_at_vertex(path, i, scenery) }
+  prove every index, solid in scenery.solids { spares(a.at, b.at, solid) } by {
+    prove every vertex in 0..solid.size() {
+      solid.point_of(vertex) is some(from)
+        and solid.point_of(solid.vertex_after(vertex)) is some(to)
+        and not grid.cuts(a.at, b.at, from, to)
+    } by {
+      (this, next) = (solid.first + vertex, solid.first + solid.vertex_after(vertex))
+      is_an_edge(scenery, index, vertex)
+      if scenery.corners[this].next == next {
+        cuts_no_edge(a, b, this, scenery.corners)
+      } else {
+        cuts_no_edge(a, b, next, scenery.corners)
+      }
+    }
+  }
+}
+
+proof fn cuts_no_edge(a: Site, b: Site, edge: Int, corners: [Corner]) {
+  require 0 <= edge < corners.size, corners[edge].next < corners.size
+  require a.at == b.at or is_open(a, b, corners)
+  require a.id < 0 or site_of(a.id, corners) == a, b.id < 0 or site_of(b.id, corners) == b
+
+  spec (from, to) = (corners[edge].at, corners[corners[edge].next].at)
+
+  claim not grid.cuts(a.at, b.at, from, to) and not grid.cuts(a.at, b.at, to, from)
+
+  unfold is_open(a, b, corners)
+  prove a.at == b.at or not crosses_edge(a, b, edge, corners)
+}

@@ -48,3 +48,21 @@ pub proof fn same_poses(before: Scenery, after: Scenery) {
     prove is_in_place(was, i, before.solids), is_in_place(after.corners[i], i, after.solids)
   }
 }
+
+// Each side of a polygon is an edge, in one direction or the other.
+pub proof fn is_an_edge(scenery: Scenery, index: Int, vertex: Int) {
+  require 0 <= index < scenery.solids.size, 0 <= vertex < scenery.solids[index].size()
+
+  spec (solid, corners) = (scenery.solids[index], scenery.corners)
+  spec (this, next) = (solid.first + vertex, solid.first + solid.vertex_after(vertex))
+
+  claim this < corners.size and next < corners.size
+  claim corners[this].next == next or corners[next].next == this
+  claim solid.point_of(vertex) == corners[this].at
+    and solid.point_of(solid.vertex_after(vertex)) == corners[next].at
+
+  stands_apart(scenery, index)
+  prove is_outlined(solid, index, corners)
+  prove is_in_place(corners[this], this, scenery.solids),
+    is_in_place(corners[next], next, scenery.solids)
+}
