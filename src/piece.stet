@@ -7,6 +7,7 @@ import ./scenery { Corner, Scenery, Shift }
 import ./speed { tick_seconds }
 import ./sweep { Node }
 import ./tension
+import ./threading
 import ./wear { Wear }
 
 pub type Stiffness = F64 where 1.0 <= it <= 1e9
@@ -227,7 +228,7 @@ pub fn Piece.pull_bodies(edit self, spans: [Span], tensions: [F64]) {
 // Returns this piece with its bodies at new places, after the scenery has made a shift. Returns
 // none if that would force the rope into a solid.
 pub fn Piece.moved(self, places: [Vec; 2], scenery: Scenery, shift: Shift) -> Piece? {
-  proved require clearance.has_ends(@path)
+  proved require clearance.has_ends(@path), threading.is_bounded(shift, scenery.corners)
   claim if result is some(moved) { moved.is_clear(scenery.corners) }
 
   (start, end) = (try grid.nearest(places[0]), try grid.nearest(places[1]))

@@ -374,6 +374,21 @@ pub fn Scenery.friction_at(self, corner: Size) -> Friction {
 
 // Returns the corners whose edges may come within `reach` of the segment from a to b.
 pub fn Scenery.near(self, a: Point, b: Point, reach: Reach) -> List<Size> {
+  claim every i, corner in @corners {
+    if Bounds { low: corner.at, high: corner.at }.touches(a, b, reach) { result.has(i) }
+  } by {
+    box_tree.larger_box_touches(
+      Bounds { low: corner.at, high: corner.at },
+      @edges.items()[i],
+      a,
+      b,
+      reach,
+    )
+  }
+
+  claim every i in result { i < @corners.size }
+  claim every i in 0..result.size, j in 0..i { result[i] != result[j] }
+
   @edges.near(a, b, reach)
 }
 

@@ -6,10 +6,14 @@
 // tightest one that keeps those sides. No time of impact is ever worked out, so none can be rounded
 // or put in the wrong order.
 
+part proofs/sweep
+
+import ./box_tree { Bounds }
 import ./clearance
 import ./grid { Axis, Point, Side, Site }
 import ./scenery { Scenery, Shift }
 import ./taut { Gate }
+import ./threading { Slide, is_level }
 
 // An end of the rope or a bend in it. At a bend, `side` is the side of the rope that the corner is
 // on. `mark` says which part of the rope is here, as a distance along it when it's unstretched.
@@ -25,6 +29,24 @@ pub fn straight(start: Point, end: Point) -> List<Node> {
 
 type Move { scenery: read Scenery, shift: read Shift, start: Site, end: Site, distance: Int }
 
+spec fn Move.along(self, axis: Axis) -> Slide {
+  Slide {
+    corners: @scenery.corners,
+    shift: @shift,
+    start: @start,
+    end: @end,
+    distance: @distance,
+    axis,
+  }
+}
+
+spec fn Move.is_sound(self) -> Bool {
+  @start.id < 0
+    and @end.id < 0
+    and @distance >= @shift.distance
+    and threading.is_bounded(@shift, @scenery.corners)
+}
+
 // Returns the path after its ends have gone to `start` and `end`, and the scenery, which has
 // already moved, has made its shift. Returns none if that would force the rope into a solid.
 pub fn follow(
@@ -34,7 +56,7 @@ pub fn follow(
   start: Point,
   end: Point,
 ) -> List<Node>? {
-  proved require clearance.has_ends(path)
+  proved require clearance.has_ends(path), threading.is_bounded(shift, scenery.corners)
   claim if result is some(moved) { clearance.is_clear(moved, scenery.corners) }
   claim if result is some(moved) {
     moved[0].site.at == start and moved[moved.size - 1].site.at == end
@@ -72,10 +94,10 @@ pub fn is_clear(path: [Node], scenery: Scenery) -> Bool {
 
 // Makes the part of the move that's along one axis.
 fn Move.slide(self, path: [Node], axis: Axis) -> List<Node> {
-  proved require path.size >= 2
+  proved require path.size >= 2, @is_sound()
   claim result.size >= 2
-  claim result[0].site == @slid(path[0].site, axis)
-  claim result[result.size - 1].site == @slid(path[path.size - 1].site, axis)
+  claim result[0].site == @along(axis).after(path[0].site)
+  claim result[result.size - 1].site == @along(axis).after(path[path.size - 1].site)
 
   across: Axis = if axis is :x { :y } else { :x }
 
@@ -85,8 +107,8 @@ fn Move.slide(self, path: [Node], axis: Axis) -> List<Node> {
     invariant if i == 0 {
       gates.size == 0
     } else {
-      gates[0].site == @slid(path[0].site, axis)
-        and gates[gates.size - 1].site == @slid(path[i - 1].site, axis)
+      gates[0].site == @along(axis).after(path[0].site)
+        and gates[gates.size - 1].site == @along(axis).after(path[i - 1].site)
     }
 
     if i > 0 {
@@ -112,13 +134,43 @@ fn Move.slide(self, path: [Node], axis: Axis) -> List<Node> {
 
 // Returns the corners that a span passes, in order, leaving out those too far away to matter.
 fn Move.gates_between(self, a: Site, b: Site, across: Axis) -> List<Gate> {
+  spec slide = @along(if across is :x { :y } else { :x })
+
+  proved require @is_sound()
+
+  // Each gate is a corner that's level with the span, on the side that it's really on.
+  claim every gate in result { is_gate(gate, a, b, slide) }
+
+  // No corner that could meet the span is left out.
+  claim every corner in 0..@scenery.corners.size {
+    if slide.could_meet(a, b, slide.before(corner)) {
+      any gate in result { gate.site.id == corner }
+    }
+  }
+
+  claim every i in 1..result.size {
+    grid.is_before(result[i - 1].site, result[i].site, across) == grid.is_before(a, b, across)
+  }
+
   // The rope and a corner can each move by `distance`, and the search sees where the corner ends
   // up.
   reach = 3 * @distance + 1
   is_rising = grid.is_before(a, b, across)
 
   var gates = List<Gate>()
-  for corner in @scenery.near(a.at, b.at, reach) {
+  near = @scenery.near(a.at, b.at, reach)
+  for done, corner in near {
+    invariant every gate in gates {
+      is_gate(gate, a, b, slide) and near[..done].has(gate.site.id)
+    }
+
+    invariant every i in 0..gates.size, j in 0..i { gates[i].site.id != gates[j].site.id }
+    invariant every k in 0..done {
+      if slide.could_meet(a, b, slide.before(near[k])) {
+        any gate in gates { gate.site.id == near[k] }
+      }
+    }
+
     if corner == a.id or corner == b.id { continue }
 
     was = Site { id: corner, at: @shift.was.get(corner - @shift.first) else @target(corner) }
@@ -129,10 +181,24 @@ fn Move.gates_between(self, a: Site, b: Site, across: Axis) -> List<Gate> {
     }
   }
 
+  prove every corner in 0..@scenery.corners.size {
+    if slide.could_meet(a, b, slide.before(corner)) { near.has(corner) }
+  } by {
+    is_in_reach(slide, a, b, corner, reach)
+  }
+
   gates.sort_with(
     (p, q) => p.site.id != q.site.id and grid.is_before(p.site, q.site, across) == is_rising
   )
   gates
+}
+
+spec fn is_gate(gate: Gate, a: Site, b: Site, slide: Slide) -> Bool {
+  0 <= gate.site.id < slide.corners.size
+    and gate.site == slide.before(gate.site.id)
+    and is_level(a, gate.site, b, slide.across())
+    and gate.side == grid.side_of(a, b, gate.site)
+    and not gate.is_fixed
 }
 
 fn Move.target(self, id: Int) -> Point {
@@ -146,6 +212,8 @@ fn Move.target(self, id: Int) -> Point {
 }
 
 fn Move.slid(self, site: Site, axis: Axis) -> Site {
+  claim result == @along(axis).after(site)
+
   target = @target(site.id)
   at = if axis is :x { Point { ..site.at, x: target.x } } else { Point { ..site.at, y: target.y } }
   Site { id: site.id, at }

@@ -40,17 +40,17 @@ pub fn pull(gates: [Gate], edit is_bend: [Bool]) {
 }
 
 // Says that a and b are the nearest bends on either side of gate i.
-spec fn are_neighbors(is_bend: [Bool], a: Size, i: Size, b: Size) -> Bool {
+pub spec fn are_neighbors(is_bend: [Bool], a: Size, i: Size, b: Size) -> Bool {
   a < i < b < is_bend.size
     and is_bend[a]
     and is_bend[b]
     and every other in a + 1..b { other == i or not is_bend[other] }
 }
 
-spec fn is_right(gates: [Gate], is_bend: [Bool], i: Size) -> Bool {
+pub spec fn is_right(gates: [Gate], is_bend: [Bool], i: Size) -> Bool {
   every a in 0..gates.size, b in 0..gates.size {
     if are_neighbors(is_bend, a, i, b) and not gates[i].is_fixed {
-      is_bend[i] == is_in_the_way(gates[i], gates[a].site, gates[b].site)
+      is_bend[i] == (grid.side_of(gates[a].site, gates[b].site, gates[i].site) != gates[i].side)
     }
   }
 }

@@ -9,6 +9,7 @@ import ./grid { Vec }
 import ./piece { Piece, are_clear }
 import ./scenery { Corner, Scenery, Shift, same_poses }
 import ./speed { tick_seconds }
+import ./threading
 
 pub fn run(edit scenery: Scenery, edit pieces: List<Piece>) {
   proved require are_clear(pieces, scenery.corners)
@@ -114,7 +115,7 @@ fn is_within_reach(piece: Piece, shift: Shift) -> Bool {
 }
 
 fn shoved_by(piece: Piece, solid: Size, scenery: Scenery, shift: Shift) -> Piece? {
-  proved require clearance.has_ends(piece.path)
+  proved require clearance.has_ends(piece.path), threading.is_bounded(shift, scenery.corners)
   claim if result is some(moved) { moved.is_clear(scenery.corners) }
 
   var places = piece.places()

@@ -27,6 +27,29 @@ pub proof fn box_touches_its_own(bounds: Bounds, a: Point, b: Point, reach: Int)
   }
 }
 
+// A box touches a segment if it holds a smaller box around `middle` that does.
+pub proof fn wide_box_touches(
+  bounds: Bounds,
+  a: Point,
+  b: Point,
+  middle: Point,
+  gap_x: Int,
+  gap_y: Int,
+  reach: Int,
+) {
+  require gap_x >= 0, gap_y >= 0
+  require bounds.holds(middle, reach - gap_x - gap_y)
+  require grid.overlap(a.x, b.x, middle.x - gap_x, middle.x + gap_x)
+  require grid.overlap(a.y, b.y, middle.y - gap_y, middle.y + gap_y)
+  require grid.shoelace(a, b, middle).abs() <= gap_x * (b.y - a.y).abs() + gap_y * (b.x - a.x).abs()
+  claim bounds.touches(a, b, reach)
+
+  between_extremes(bounds.low.x - reach + gap_x, middle.x, bounds.high.x + reach - gap_x, b.y - a.y)
+  between_extremes(bounds.low.y - reach + gap_y, middle.y, bounds.high.y + reach - gap_y, b.x - a.x)
+  unfold bounds.touches(a, b, reach)
+  cases b.x >= a.x, b.y >= a.y
+}
+
 proof fn between_extremes(low: Int, number: Int, high: Int, factor: Int) {
   require low <= number <= high
   claim if factor >= 0 {
