@@ -13,7 +13,7 @@ import ./clearance
 import ./grid { Axis, Point, Side, Site }
 import ./scenery { Scenery, Shift }
 import ./taut { Gate }
-import ./threading { Slide, is_level }
+import ./threading { Slide, is_level, is_on_side }
 
 // An end of the rope or a bend in it. At a bend, `side` is the side of the rope that the corner is
 // on. `mark` says which part of the rope is here, as a distance along it when it's unstretched.
@@ -30,14 +30,7 @@ pub fn straight(start: Point, end: Point) -> List<Node> {
 type Move { scenery: read Scenery, shift: read Shift, start: Site, end: Site, distance: Int }
 
 spec fn Move.along(self, axis: Axis) -> Slide {
-  Slide {
-    corners: @scenery.corners,
-    shift: @shift,
-    start: @start,
-    end: @end,
-    distance: @distance,
-    axis,
-  }
+  Slide { scenery: @scenery, shift: @shift, start: @start, end: @end, distance: @distance, axis }
 }
 
 spec fn Move.is_sound(self) -> Bool {
@@ -94,42 +87,69 @@ pub fn is_clear(path: [Node], scenery: Scenery) -> Bool {
 
 // Makes the part of the move that's along one axis.
 fn Move.slide(self, path: [Node], axis: Axis) -> List<Node> {
+  spec slide = @along(axis)
+
   proved require path.size >= 2, @is_sound()
   claim result.size >= 2
-  claim result[0].site == @along(axis).after(path[0].site)
-  claim result[result.size - 1].site == @along(axis).after(path[path.size - 1].site)
+  claim result[0].site == slide.after(path[0].site)
+  claim result[result.size - 1].site == slide.after(path[path.size - 1].site)
+  claim slide.keeps_sides(path, result)
+
+  row = @gather(path, axis)
+  var is_bend = row.marks.map(mark => mark is not none)
+  taut.pull(row.gates, edit is_bend)
+  moved = bends_of(row.gates, is_bend, row.marks)
+  proof rank_rises(is_bend, 1, is_bend.size - 1)
+  proof sides_are_kept(slide, path, row.gates, row.starts, is_bend, moved)
+  moved
+}
+
+// The nodes of a path and the corners between them, where a slide leaves them. Only the nodes have
+// marks, and `starts` says which gate each of them is.
+data Row { gates: List<Gate>, marks: List<F64?>, starts: ProofOnly<List<Int>> }
+
+fn Move.gather(self, path: [Node], axis: Axis) -> Row {
+  spec slide = @along(axis)
+
+  proved require path.size >= 2, @is_sound()
+  claim is_gathered(slide, path, path.size, result.gates, result.starts)
+  claim are_marked(result.gates, result.marks)
 
   across: Axis = if axis is :x { :y } else { :x }
 
   var gates = List<Gate>(), marks = List<F64?>()
+  spec var starts: List<Int> = []
   for i, node in path {
-    invariant marks.size == gates.size >= i
-    invariant if i == 0 {
-      gates.size == 0
-    } else {
-      gates[0].site == @along(axis).after(path[0].site)
-        and gates[gates.size - 1].site == @along(axis).after(path[i - 1].site)
-    }
-
-    if i > 0 {
-      for gate in @gates_between(path[i - 1].site, node.site, across) {
-        gates.push(Gate { ..gate, site: @slid(gate.site, axis) })
-        marks.push(none)
-      }
-    }
+    invariant is_gathered(slide, path, i, gates, starts)
+    invariant are_marked(gates, marks)
 
     // Where the rope doubles back over a corner, no move along this axis can take it off.
     is_fixed = i == 0
       or i == path.size - 1
       or grid.is_before(path[i - 1].site, node.site, across)
         != grid.is_before(node.site, path[i + 1].site, across)
-    gates.push(Gate { site: @slid(node.site, axis), side: node.side, is_fixed })
+    own = Gate { site: @slid(node.site, axis), side: node.side, is_fixed }
+
+    if i > 0 {
+      between = @gates_between(path[i - 1].site, node.site, across)
+      spec earlier = gates
+      for done, gate in between {
+        invariant gates == earlier + between[..done].map(each => slid_gate(slide, each))
+        invariant are_marked(gates, marks)
+
+        gates.push(Gate { ..gate, site: @slid(gate.site, axis) })
+        marks.push(none)
+      }
+
+      proof gathers_a_span(slide, path, i, earlier, starts, between, own, gates + [own])
+    }
+
+    spec starts = starts + [gates.size]
+    gates.push(own)
     marks.push(node.mark)
   }
 
-  var is_bend = marks.map(mark => mark is not none)
-  taut.pull(gates, edit is_bend)
-  bends_of(gates, is_bend, marks)
+  Row { gates, marks, starts: proof_only(starts) }
 }
 
 // Returns the corners that a span passes, in order, leaving out those too far away to matter.
@@ -194,7 +214,7 @@ fn Move.gates_between(self, a: Site, b: Site, across: Axis) -> List<Gate> {
 }
 
 spec fn is_gate(gate: Gate, a: Site, b: Site, slide: Slide) -> Bool {
-  0 <= gate.site.id < slide.corners.size
+  0 <= gate.site.id < slide.scenery.corners.size
     and gate.site == slide.before(gate.site.id)
     and is_level(a, gate.site, b, slide.across())
     and gate.side == grid.side_of(a, b, gate.site)
@@ -222,17 +242,12 @@ fn Move.slid(self, site: Site, axis: Axis) -> Site {
 // Keeps the gates that are bends. Old bends keep their marks, and the rope between two old ones is
 // shared out evenly among the spans of any new ones.
 fn bends_of(gates: [Gate], is_bend: [Bool], marks: [F64?]) -> List<Node> {
-  proved require gates.size == is_bend.size >= 2 and is_bend[0] and is_bend[gates.size - 1]
-  claim result.size >= 2
-  claim result[0].site == gates[0].site
-    and result[result.size - 1].site == gates[gates.size - 1].site
+  proved require gates.size == is_bend.size
+  claim has_just_the_bends(result, gates, is_bend, gates.size)
 
   var path = List<Node>(), last_old = 0, length = 0.0
   for i, gate in gates {
-    invariant if i == 0 { path.size == 0 } else { path.size >= 1 and path[0].site == gates[0].site }
-    invariant if i > 0 and is_bend[i - 1] {
-      path.size >= min(i, 2) and path[path.size - 1].site == gates[i - 1].site
-    }
+    invariant has_just_the_bends(path, gates, is_bend, i)
 
     if not is_bend[i] { continue }
     if path.last() is some(last) {
@@ -244,6 +259,8 @@ fn bends_of(gates: [Gate], is_bend: [Bool], marks: [F64?]) -> List<Node> {
     mark = marks[i] else continue
     start = path[last_old].mark
     for between in last_old + 1..path.size - 1 {
+      invariant has_just_the_bends(path, gates, is_bend, i + 1)
+
       share = if length > 0.0 { path[between].mark / length } else { 0.0 }
       path[between].mark = start + (mark - start) * share
     }

@@ -1,13 +1,13 @@
 // What it means for a move to leave a rope threaded as it was. This is only for claims to use.
 
 import ./grid { Axis, Point, Side, Site, is_before, shoelace, side_of }
-import ./scenery { Corner, Shift }
+import ./scenery { Corner, Scenery, Shift }
 import ./sweep { Node }
 
-// The part of a move that's along one axis. `corners`, `start` and `end` are where things end up,
+// The part of a move that's along one axis. `scenery`, `start` and `end` are where things end up,
 // and nothing goes further than `distance` along either axis.
 pub spec data Slide {
-  corners: List<Corner>,
+  scenery: Scenery,
   shift: Shift,
   start: Site,
   end: Site,
@@ -21,12 +21,12 @@ pub spec fn Slide.across(self) -> Axis {
 
 // Where a corner is when this slide begins. The one along y comes second.
 pub spec fn Slide.before(self, corner: Size) -> Site {
-  require corner < @corners.size
+  require corner < @scenery.corners.size
 
-  was = @shift.was.get(corner - @shift.first) else @corners[corner].at
+  was = @shift.was.get(corner - @shift.first) else @scenery.corners[corner].at
   Site {
     id: corner,
-    at: if @axis is :x { was } else { Point { x: @corners[corner].at.x, y: was.y } },
+    at: if @axis is :x { was } else { Point { x: @scenery.corners[corner].at.x, y: was.y } },
   }
 }
 
@@ -37,7 +37,7 @@ pub spec fn Slide.after(self, site: Site) -> Site {
   } else if site.id == @end.id {
     @end.at
   } else {
-    @corners.get(site.id)?.at else site.at
+    @scenery.corners.get(site.id)?.at else site.at
   }
 
   Site {
@@ -62,6 +62,48 @@ pub spec fn Slide.could_meet(self, a: Site, b: Site, site: Site) -> Bool {
     and is_level(a, site, b, @across())
     and grid.overlap(a.at.along(@axis), b.at.along(@axis), along - gap, along + gap)
     and shoelace(a.at, b.at, site.at).abs() <= gap * height
+}
+
+// Says that every bend, and every corner that a span could meet, is still on the same side of the
+// same stretch of rope. So a bend has only let go if the rope now passes clear of it, and a corner
+// that would have got through the rope has become a bend.
+pub spec fn Slide.keeps_sides(self, path: [Node], moved: [Node]) -> Bool {
+  any places: List<Int> { @keeps_sides_at(path, moved, places) }
+}
+
+// `places` says how far along the new path each old node is, so that one lap around a post can't
+// stand in for another.
+pub spec fn Slide.keeps_sides_at(self, path: [Node], moved: [Node], places: [Int]) -> Bool {
+  opaque
+
+  places.size == path.size
+    and (every i, node in path { @passes(moved, places[i], node.site, node.side) })
+    and every i in 1..path.size {
+      (a, b) = (path[i - 1].site, path[i].site)
+      places[i - 1] <= places[i] and every corner in 0..@scenery.corners.size {
+        site = @before(corner)
+        if @could_meet(a, b, site) {
+          any place in places[i - 1]..=places[i] {
+            @passes(moved, place, site, side_of(a, b, site))
+          }
+        }
+      }
+    }
+}
+
+// Says that the new path has a site on the given side, either as the bend at `place` or as
+// something that the span before that goes past.
+pub spec fn Slide.passes(self, moved: [Node], place: Int, was: Site, side: Side) -> Bool {
+  is_on_side(moved, place, @after(was), side, @across())
+}
+
+pub spec fn is_on_side(moved: [Node], place: Int, site: Site, side: Side, across: Axis) -> Bool {
+  opaque
+
+  b = moved.get(place) else return false
+  if b.site == site and b.side == side { return true }
+  a = moved.get(place - 1) else return false
+  is_level(a.site, site, b.site, across) and side_of(a.site, b.site, site) == side
 }
 
 // Says that the shift's distance is true.
