@@ -230,6 +230,7 @@ pub fn Piece.pull_bodies(edit self, spans: [Span], tensions: [F64]) {
 pub fn Piece.moved(self, places: [Vec; 2], scenery: Scenery, shift: Shift) -> Piece? {
   proved require clearance.has_ends(@path), threading.is_bounded(shift, scenery.corners)
   claim if result is some(moved) { moved.is_clear(scenery.corners) }
+  claim if result is some(moved) { threading.is_swept(@path, moved.path, scenery, shift) }
 
   (start, end) = (try grid.nearest(places[0]), try grid.nearest(places[1]))
   var bodies = @bodies

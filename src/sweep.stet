@@ -51,6 +51,7 @@ pub fn follow(
 ) -> List<Node>? {
   proved require clearance.has_ends(path), threading.is_bounded(shift, scenery.corners)
   claim if result is some(moved) { clearance.is_clear(moved, scenery.corners) }
+  claim if result is some(moved) { threading.is_swept(path, moved, scenery, shift) }
   claim if result is some(moved) {
     moved[0].site.at == start and moved[moved.size - 1].site.at == end
   }
@@ -64,7 +65,10 @@ pub fn follow(
     distance: max(shift.distance, max(first.at.steps_to(start), last.at.steps_to(end))),
   }
 
-  moved = move.slide(move.slide(path, :x), :y)
+  halfway = move.slide(path, :x)
+  moved = move.slide(halfway, :y)
+  prove threading.is_swept_by(path, halfway, moved, scenery, shift)
+  proof unfold threading.is_swept(path, moved, scenery, shift)
   if is_clear(moved, scenery) { moved } else { none }
 }
 
@@ -99,7 +103,6 @@ fn Move.slide(self, path: [Node], axis: Axis) -> List<Node> {
   var is_bend = row.marks.map(mark => mark is not none)
   taut.pull(row.gates, edit is_bend)
   moved = bends_of(row.gates, is_bend, row.marks)
-  proof rank_rises(is_bend, 1, is_bend.size - 1)
   proof sides_are_kept(slide, path, row.gates, row.starts, is_bend, moved)
   moved
 }

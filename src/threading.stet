@@ -4,6 +4,31 @@ import ./grid { Axis, Point, Side, Site, is_before, shoelace, side_of }
 import ./scenery { Corner, Scenery, Shift }
 import ./sweep { Node }
 
+// Says that one path became another by a slide along x and then one along y, which both kept the
+// sides. The scenery has already made its shift.
+pub spec fn is_swept(path: [Node], moved: [Node], scenery: Scenery, shift: Shift) -> Bool {
+  opaque
+
+  path.size >= 2
+    and moved.size >= 2
+    and any halfway: List<Node> { is_swept_by(path, halfway, moved, scenery, shift) }
+}
+
+pub spec fn is_swept_by(
+  path: [Node],
+  halfway: [Node],
+  moved: [Node],
+  scenery: Scenery,
+  shift: Shift,
+) -> Bool {
+  require path.size >= 2, moved.size >= 2
+
+  (start, end) = (moved[0].site, moved[moved.size - 1].site)
+  by_ends = max(path[0].site.at.steps_to(start.at), path[path.size - 1].site.at.steps_to(end.at))
+  first = Slide { scenery, shift, start, end, distance: max(shift.distance, by_ends), axis: :x }
+  first.keeps_sides(path, halfway) and Slide { ..first, axis: :y }.keeps_sides(halfway, moved)
+}
+
 // The part of a move that's along one axis. `scenery`, `start` and `end` are where things end up,
 // and nothing goes further than `distance` along either axis.
 pub spec data Slide {
@@ -68,7 +93,13 @@ pub spec fn Slide.could_meet(self, a: Site, b: Site, site: Site) -> Bool {
 // same stretch of rope. So a bend has only let go if the rope now passes clear of it, and a corner
 // that would have got through the rope has become a bend.
 pub spec fn Slide.keeps_sides(self, path: [Node], moved: [Node]) -> Bool {
-  any places: List<Int> { @keeps_sides_at(path, moved, places) }
+  opaque
+
+  path.size >= 2
+    and moved.size >= 2
+    and moved[0].site == @after(path[0].site)
+    and moved[moved.size - 1].site == @after(path[path.size - 1].site)
+    and any places: List<Int> { @keeps_sides_at(path, moved, places) }
 }
 
 // `places` says how far along the new path each old node is, so that one lap around a post can't

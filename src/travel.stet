@@ -7,7 +7,7 @@ import ./body
 import ./clearance
 import ./grid { Vec }
 import ./piece { Piece, are_clear }
-import ./scenery { Corner, Scenery, Shift, same_poses }
+import ./scenery { Corner, Scenery, Shift, is_shifted, same_poses }
 import ./speed { tick_seconds }
 import ./threading
 
@@ -50,6 +50,8 @@ fn hop_count(scenery: Scenery, pieces: [Piece]) -> Int {
 fn move_body(edit piece: Piece, end: Size, aim: Vec, scenery: Scenery) {
   proved require piece.is_clear(scenery.corners)
   claim piece.is_clear(scenery.corners)
+  claim identical(piece.path, old piece.path)
+    or threading.is_swept(old piece.path, piece.path, scenery, Shift {})
 
   if aim == piece.bodies[end].position { return }
   match with_body_at(piece, end, aim, scenery) {
@@ -61,6 +63,9 @@ fn move_body(edit piece: Piece, end: Size, aim: Vec, scenery: Scenery) {
 fn with_body_at(piece: Piece, end: Size, aim: Vec, scenery: Scenery) -> Piece? {
   proved require piece.is_clear(scenery.corners)
   claim if result is some(moved) { moved.is_clear(scenery.corners) }
+  claim if result is some(moved) {
+    threading.is_swept(piece.path, moved.path, scenery, Shift {})
+  }
 
   var places = piece.places()
   places[end] = try body.make_room(scenery, aim, piece.bodies[end].radius)
@@ -72,6 +77,14 @@ fn move_solid(edit scenery: Scenery, edit pieces: List<Piece>, solid: Size, seco
   proved require are_clear(pieces, scenery.corners)
   claim are_clear(pieces, scenery.corners) and pieces.size == old pieces.size
   claim scenery.has_polygons_of(old scenery)
+  claim if result {
+    any shift: Shift {
+      is_shifted(old scenery.corners, scenery.corners, shift)
+        and have_followed(old pieces, pieces, scenery, shift)
+    }
+  } else {
+    identical(pieces, old pieces) and identical(scenery.solids, old scenery.solids)
+  }
 
   spec was = scenery
   before = scenery.solids[solid].pose
@@ -81,11 +94,13 @@ fn move_solid(edit scenery: Scenery, edit pieces: List<Piece>, solid: Size, seco
       clearance.stays_clear(piece.path, was.corners, scenery.corners, shift)
     }
 
+    prove have_followed(pieces, pieces, scenery, shift)
     return true
   }
 
   shoved = pieces.filter_map(piece => shoved_by(piece, solid, scenery, shift))
   if shoved.size == pieces.size {
+    prove have_followed(pieces, shoved, scenery, shift)
     pieces = shoved
     return true
   }
@@ -97,6 +112,14 @@ fn move_solid(edit scenery: Scenery, edit pieces: List<Piece>, solid: Size, seco
   }
 
   false
+}
+
+// Says that each piece was swept along with a shift, unless the shift was out of its reach.
+spec fn have_followed(before: [Piece], after: [Piece], scenery: Scenery, shift: Shift) -> Bool {
+  before.size == after.size and every i, was in before {
+    threading.is_swept(was.path, after[i].path, scenery, shift)
+      or (clearance.is_out_of_reach(was.path, shift) and identical(after[i], was))
+  }
 }
 
 fn is_within_reach(piece: Piece, shift: Shift) -> Bool {
@@ -117,6 +140,7 @@ fn is_within_reach(piece: Piece, shift: Shift) -> Bool {
 fn shoved_by(piece: Piece, solid: Size, scenery: Scenery, shift: Shift) -> Piece? {
   proved require clearance.has_ends(piece.path), threading.is_bounded(shift, scenery.corners)
   claim if result is some(moved) { moved.is_clear(scenery.corners) }
+  claim if result is some(moved) { threading.is_swept(piece.path, moved.path, scenery, shift) }
 
   var places = piece.places()
   for i, end in piece.bodies {

@@ -238,8 +238,9 @@ proof fn sides_are_kept(
   }
 
   require every k in 0..gates.size { taut.is_right(gates, is_bend, k) }
-  claim slide.keeps_sides(path, moved)
+  claim slide.keeps_sides(path, moved) and moved.size >= 2
 
+  rank_rises(is_bend, 1, is_bend.size - 1)
   places = starts.map(start => rank(is_bend, start))
   prove every k, gate in gates {
     is_on_side(moved, rank(is_bend, k), gate.site, gate.side, slide.across())
@@ -271,4 +272,5 @@ proof fn sides_are_kept(
 
   unfold slide.keeps_sides_at(path, moved, places)
   prove slide.keeps_sides_at(path, moved, places)
+  unfold slide.keeps_sides(path, moved)
 }
