@@ -66,7 +66,9 @@ pub type Rope {
 }
   // No rope is ever gained or lost.
   claim @spool.wound + @spool.paid_out + @spool.cut_off == @length
-  claim if @parting is none { @spool.cut_off == 0 }
+
+  // What's cut off is just the rope beyond the parting.
+  claim @spool.cut_off == if @parting is some(parting) { @length - parting.rupture.mark } else { 0 }
 
   // Each piece runs from one body to the other without crossing an edge of the scenery, and only
   // bends around the outside of a corner.

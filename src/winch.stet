@@ -29,6 +29,9 @@ pub fn Winch.new(spool: Spool) -> Winch {
 pub fn Winch.turn(edit self, edit spool: Spool, intake: F64) -> F64 {
   claim spool.total == old spool.total and spool.cut_off == old spool.cut_off
 
+  // The count on the spool is the whole millimeters of the rope that's really on the drum.
+  claim @mark.to_int() == spool.wound
+
   before = @mark
   @mark = (before + intake).clamp(0.0, F64(spool.wound + spool.paid_out))
   spool.pay_out(spool.wound - (@mark.to_int() else panic("a mark is finite")))
