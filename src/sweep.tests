@@ -180,3 +180,55 @@ test "among ties, the rope never enters a solid, slips past one or refuses a fre
 
   expect most_bends >= 8
 }
+
+// The proofs only cover the corners that could meet a span. This version gathers all of them, by
+// taking the move to be longer than the board.
+fn follow_plainly(
+  path: [Node],
+  scenery: Scenery,
+  shift: Shift,
+  start: Point,
+  end: Point,
+) -> List<Node>? {
+  follow(path, scenery, Shift { ..shift, distance: 100_000 }, start, end)
+}
+
+// Small pegs of every slant, at any spacing, and some that overlap.
+fn pegs(edit rng: random.Rng) -> Scenery {
+  Scenery(List.filled_by(40, _ => Polygon {
+    ..polygon([(-4, rng.between(-6, -3)), (rng.between(4, 7), -2), (rng.between(-3, 3), 6)]),
+    origin: point(rng.between(-100, 100), rng.between(-100, 100)),
+  }))
+}
+
+test "leaving out the corners that are too far away never changes the path" {
+  set_time_limit(120s)
+  var rng = random.new(each(0..8))
+  var scenery = pegs(edit rng), path = straight(point(-60, 120), point(60, 120)), most_bends = 0
+  for _ in 0..150 {
+    (which, pace) = (rng.below(4), [1, 4, 30][rng.below(3)])
+    (solid, dx, dy) = (rng.below(40), rng.between(-pace, pace), rng.between(-pace, pace))
+    for _ in 0..10 {
+      var ends = [path[0].site.at, path[path.size - 1].site.at], shift = Shift {}
+      pose = scenery.solids[solid].pose
+      if which < 2 {
+        ends[which] =
+          point((ends[which].x + dx).clamp(-120, 120), (ends[which].y + dy).clamp(-120, 120))
+      } else {
+        next = Pose { origin: pose.origin + point(dx, dy).place(), angle: pose.angle + 0.1 }
+        shift = scenery.move(solid, next) else panic("it's in the world")
+      }
+
+      moved = follow(path, scenery, shift, ends[0], ends[1])
+      expect moved == follow_plainly(path, scenery, shift, ends[0], ends[1])
+      match moved {
+        some(next) => path = next
+        none => _ = scenery.move(solid, pose)
+      }
+
+      most_bends = max(most_bends, path.size - 2)
+    }
+  }
+
+  expect most_bends >= 8
+}
