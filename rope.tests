@@ -416,7 +416,7 @@ test "each bend grips by the friction of its own solid" {
   var rope = Rope(over_two_beams(left_beam(left, 0.0), right_beam(right, 0.0), 20.0, 80.0))
   rope.run(800)
   tensions = rope.path(:load).map(point => point.tension)
-  expect tensions.size == 4
+  expect rope.bends() == [CornerId { solid: 0, vertex: 0 }, CornerId { solid: 1, vertex: 0 }]
   expect (tensions[1] / tensions[0]).is_near((left * pi / 2.0).exp(), 1e-6)
   expect (tensions[2] / tensions[1]).is_near((right * pi / 2.0).exp(), 1e-6)
 }
@@ -455,4 +455,35 @@ test "at a parting, a piece stays on the bends that it still reaches" {
   expect rope.path(far).filter_map(point => point.corner?.solid) == [0, 1]
   expect length_of(rope.path(:winch)).is_near(F64(lengths.paid_out), 1.0)
   expect length_of(rope.path(:load)).is_near(F64(lengths.cut_off), 1.0)
+}
+
+test "a body that's steered in the setup has that velocity from the start" {
+  var rope = Rope(hanging(Body { ..weight(0.0, -900.0), control: :steer(vec(1000.0, 0.0)) }, 4000))
+  expect rope.body(:load).velocity == vec(1000.0, 0.0)
+  rope.run(1)
+  expect rope.body(:load).position == vec(1.0, -900.0)
+}
+
+test "the fastest thin wall sweeps the smallest body along, and doesn't pass through it" {
+  start = each(-300, -337, -371)
+  wall = block(start - 2, -5000, start, -900)
+  var rope = Rope(hanging(weight(0.0, -1000.0, 1.0, 10.0), 9000, nylon, [wall]))
+  rope.drive(0, Drive { velocity: vec(each(100_000.0, 4900.0), 0.0) })
+  while rope.state_of(0).pose.origin.x < 500.0 {
+    rope.run(1)
+    expect not rope.state_of(0).is_held
+    expect rope.body(:load).position.x - rope.state_of(0).pose.origin.x > 10.99
+  }
+}
+
+test "a solid pushes a large body aside at either end, however small the other is" {
+  (end, x) = each((End.winch, 0.0), (End.load, 5000.0))
+  large = Body { ..anchor(x, 0.0), radius: 900.0 }
+  var setup = hanging(anchor(5000.0, 0.0), 9000, nylon, [block(-200, -1100, 5200, -1000)])
+  if end is :winch { setup.winch = large } else { setup.load = large }
+
+  var rope = Rope(setup)
+  rope.drive(0, Drive { velocity: vec(0.0, 1000.0) })
+  rope.run(300)
+  expect rope.body(end).position.y.is_near(200.0, 1.01)
 }

@@ -1,3 +1,4 @@
+import ./scenery { Drive }
 import ./shapes { anchor, block, gravity, point, polygon, vec, weight }
 import ./speed { top_speed }
 
@@ -52,4 +53,12 @@ test "there's no room in a gap that's too narrow, or outside the world" {
   expect make_room(walls, vec(0.0, 400.0), 100.0) is none
   expect make_room(walls, vec(40.0, 400.0), 50.0) == vec(30.0, 400.0)
   expect make_room(walls, vec(0.0, -2e8), 100.0) is none
+}
+
+test "a turning solid drags a body at the speed of the place that it touches" {
+  var wheel = Scenery([block(4000, 1000, 6000, 3000, 10.0)])
+  wheel.drive(0, Drive { spin: 0.5 })
+  var body = Body { ..weight(5000.0, 3100.0), velocity: vec(0.0, -1000.0) }
+  body.rub(wheel)
+  expect body.velocity == vec(-500.0, 0.0)
 }

@@ -47,14 +47,31 @@ pub fn passes_through(path: [Spot], outline: [Spot]) -> Bool {
   false
 }
 
+// Returns how far a spot is from the nearest side of a polygon.
+pub fn distance_to(outline: [Spot], spot: Spot) -> F64 {
+  var least = F64.infinity()
+  for i, a in outline {
+    b = outline[(i + 1) % outline.size]
+    least = min(least, distance(a, spot))
+    if dot(a, b, spot) > 0 and dot(b, a, spot) > 0 {
+      least = min(least, F64(cross(a, b, spot).abs()) / distance(a, b))
+    }
+  }
+
+  least
+}
+
+fn dot(a: Spot, b: Spot, c: Spot) -> Int { (b.x - a.x) * (c.x - a.x) + (b.y - a.y) * (c.y - a.y) }
+
+fn distance(a: Spot, b: Spot) -> F64 { F64(dot(a, b, b)).sqrt() }
+
 // Returns how many turns a path makes around a spot. If the spot is inside a solid, this changes
 // smoothly as things move, but jumps by a whole turn if the rope gets to the solid's other side.
 pub fn turns_around(path: [Spot], spot: Spot) -> F64 {
   var angle = 0.0
   for i in 1..path.size {
     (a, b) = (path[i - 1], path[i])
-    dot = (a.x - spot.x) * (b.x - spot.x) + (a.y - spot.y) * (b.y - spot.y)
-    angle += F64(cross(spot, a, b)).atan2(F64(dot))
+    angle += F64(cross(spot, a, b)).atan2(F64(dot(spot, a, b)))
   }
 
   angle / (2.0 * pi)
@@ -68,6 +85,8 @@ test "the judge tells touching from passing through, and one side from the other
   expect passes_through(spots([(-1, -1), (9, 9)]), square)
   expect passes_through(spots([(1, 1), (2, 1)]), square)
   expect not passes_through(spots([(-1, 4), (4, 4), (4, -3), (-4, 3)]), square)
+
+  expect spots([(2, 9), (7, 8), (1, 2)]).map(spot => distance_to(square, spot)) == [5.0, 5.0, 1.0]
 
   over = turns_around(spots([(-5, 2), (2, 9), (9, 2)]), Spot { x: 2, y: 2 })
   under = turns_around(spots([(-5, 2), (2, -5), (9, 2)]), Spot { x: 2, y: 2 })

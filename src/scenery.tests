@@ -64,3 +64,23 @@ test "a solid that moves blocks its new place and not its old one" {
   expect scenery.move(0, Pose { origin: Vec { x: 1e8, y: 0.0 }, angle: 0.0 }) is none
   expect scenery.solids[0].pose == pose and scenery.corners[0].at == point(510, -100)
 }
+
+test "a solid turns about its own origin, and stands still while it's held" {
+  var scenery = Scenery([block(0, 0, 10, 10), block(900, 400, 1100, 600)])
+  scenery.drive(1, Drive { velocity: Vec { x: 5.0, y: 7.0 }, spin: 2.0 })
+  corner = scenery.corners[6].place
+  expect scenery.velocity_at(6, corner) == Vec { x: -195.0, y: 207.0 }
+  scenery.set_held(1, true)
+  expect scenery.velocity_at(6, corner) == Vec.zero()
+}
+
+test "a solid's rim is too fast whichever way it turns" {
+  var scenery = Scenery([block(-3000, -4000, 3000, 4000)])
+  way = each(1.0, -1.0)
+  expect scenery.drive(0, Drive { spin: 20.0 * way }) succeeds
+  expect scenery.drive(0, Drive { spin: 20.1 * way }) fails :too_fast
+  expect scenery.drive(0, Drive {
+    velocity: Vec { x: 1.0, y: 0.0 },
+    spin: 20.0 * way,
+  }) fails :too_fast
+}

@@ -118,8 +118,13 @@ fn expect_sound(game: Rope, setup: Setup) {
     path = game.path(end)
     expect path.map(p => p.mark).is_sorted()
     expect path.all(p => 0.0 <= p.tension <= setup.cord.strength)
+    body = game.body(end)
     for solid in 0..setup.scenery.size {
-      expect not judge.passes_through(spots_of(game, end), placed(game, setup, solid).1)
+      outline = placed(game, setup, solid).1
+      expect not judge.passes_through(spots_of(game, end), outline)
+
+      // Rounding both the body and the corners to the grid can cost 1.42 mm.
+      expect judge.distance_to(outline, spot(body.position)) >= 0.9 * body.radius - 1.42
     }
   }
 }
