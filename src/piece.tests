@@ -1,4 +1,5 @@
 import ./route
+import ./scenery { Polygon, Vertex }
 import ./shapes { anchor, point, polygon }
 
 const cord = Cord { stiffness: 20_000.0, damping: 0.04, strength: 1000.0, toughness: 2000.0 }
@@ -39,4 +40,60 @@ test "a span holds just what its own weakest spot can bear, however worn the oth
   wear.saw(2200.0, 2250.0, 0.01)
   expect piece.rupture([1000.0, 1000.0, 500.0], wear, cord, scenery) is none
   expect piece.rupture([1000.0, 1000.0, 500.001], wear, cord, scenery)?.mark == 2225
+}
+
+test "a spot at the very end of a span counts, and the parting is at the next whole millimeter" {
+  var (piece, scenery) = over_beam()
+  piece.path[1].mark = 1010.25
+  var wear = Wear(3000)
+  wear.saw(1000.0, 1050.0, 0.01)
+  rupture = piece.rupture([600.0, 0.0, 0.0], wear, cord, scenery) else panic("it should part")
+  expect rupture.mark == 1011 and rupture.position == Vec { x: 0.0, y: 0.0 }
+}
+
+fn Piece.marks(self) -> List<F64> { @path.map(node => node.mark) }
+
+test "rope only slides over a bend as far as some span needs it to" {
+  var piece = over_beam().0
+  (needs, marks) = each(
+    ([900.0, 900.0, 900.0], [0.0, 1000.0, 2000.0, 3000.0]),
+    ([1200.0, 500.0, 500.0], [0.0, 1200.0, 2000.0, 3000.0]),
+    ([1200.0, 900.0, 500.0], [0.0, 1200.0, 2100.0, 3000.0]),
+    ([500.0, 1200.0, 500.0], [0.0, 1000.0, 2200.0, 3000.0]),
+    ([500.0, 900.0, 1200.0], [0.0, 900.0, 1800.0, 3000.0]),
+    ([-50.0, -50.0, 3500.0], [0.0, 0.0, 0.0, 3000.0]),
+  )
+
+  piece.share(needs)
+  expect piece.marks() == marks
+}
+
+test "rope that the winch feeds in is the first span's, and eases it" {
+  (piece, scenery) = over_beam()
+  var strain = piece.strain(cord, scenery)
+  strain.feed(-30.0)
+  tensions = strain.tensions()
+  expect strain.spans[0].rope == 970.0 and tensions[0] > 0.0
+  expect strain.needs(tensions).sum().is_near(2970.0, 1e-6)
+}
+
+test "a bend is pressed by the pull of its own two spans, and only the rope that slid is worn" {
+  // Each corner turns the rope by the angle whose cosine is 0.6.
+  vertices = [(0, 0, 1.0), (1000, 0, 2.0), (500, -100, 9.0)]
+  beam = Polygon { vertices: vertices.map(((x, y, sharpness)) => Vertex { x, y, sharpness }) }
+  scenery = Scenery([beam])
+  path =
+    route.lay(scenery, point(-600, -800), [point(-500, 500), point(1500, 500), point(1600, -800)])
+  var piece = Piece([anchor(-600.0, -800.0), anchor(1600.0, -800.0)], path, scenery, 0.0, 3000.0)
+
+  before = copy piece.path
+  (piece.path[1].mark, piece.path[2].mark) = (1010.0, 1980.0)
+  var wear = Wear(3000)
+  piece.saw(edit wear, before, piece.spans(scenery), [500.0, 300.0, 180.0], cord, scenery)
+
+  // By the law of cosines, the pressures are 400 and 240 newtons.
+  spots = wear.worn_spots()
+  expect spots.map(spot => spot.mark) == [1000, 1950]
+  expect spots[0].wear.is_near(1.0 * 400.0 * 0.01 / 2000.0, 1e-12)
+  expect spots[1].wear.is_near(2.0 * 240.0 * 0.02 / 2000.0, 1e-12)
 }
