@@ -2,7 +2,7 @@
 
 import math { tau }
 import random
-import /rope { End, Rope, Setup }
+import /rope { CornerId, End, Rope, Setup }
 import /src/body { Body }
 import /src/grid { Vec }
 import /src/judge { Spot }
@@ -221,4 +221,43 @@ test "the rules hold with every number at either end of its range" {
     _ = game.step(20)
     expect_sound(game, setup)
   }
+}
+
+fn corners_of(game: Rope, end: End) -> List<CornerId> { game.path(end).filter_map(p => p.corner) }
+
+fn length_of(game: Rope, end: End) -> F64 {
+  path = game.path(end)
+  var length = 0.0
+  for i in 1..path.size {
+    length += (path[i].at.place() - path[i - 1].at.place()).length()
+  }
+
+  length
+}
+
+test "at a parting, each piece lies where the rope did, for as far as it reaches" {
+  set_time_limit(120s)
+  var rng = random.new(each(400..412))
+  var setup = cave(edit rng)
+  setup.cord.strength = 60_000.0
+  var game = Rope(setup)
+
+  // The bodies fall among the rocks, and then stay there while the winch snaps the rope.
+  game.control(:winch, :push(Vec.zero()))
+  expect game.step(3000) is none
+  for end in End.all { game.control(end, :steer(Vec.zero())) }
+  game.run_winch(WinchCommand { speed: -5000.0, max_pull: 1e6 })
+  _ = game.step(1)
+  whole = corners_of(game, :load)
+  for _ in 0..2000 {
+    if game.step(1) is not none { break }
+  }
+
+  expect game.parting() is not none
+
+  (lengths, near, far) = (game.lengths(), corners_of(game, :winch), corners_of(game, :load))
+  expect near == whole.first_items(near.size) and far == whole.last_items(far.size)
+  expect length_of(game, :winch).is_near(F64(lengths.paid_out), 20.0)
+  expect length_of(game, :load).is_near(F64(lengths.cut_off), 20.0)
+  expect_sound(game, setup)
 }

@@ -1,0 +1,53 @@
+import ./route
+import ./shapes { anchor, point, polygon, vec }
+
+// Three spans of 1000 mm each. The middle one lies along the top of a beam.
+fn over_beam() -> (Piece, Scenery) {
+  scenery = Scenery([polygon([(0, 0), (1000, 0), (500, -100)])])
+  stops = [point(-500, 500), point(1500, 500), point(1000, -1000)]
+  path = route.lay(scenery, point(0, -1000), stops)
+  (Piece([anchor(0.0, -1000.0), anchor(1000.0, -1000.0)], path, scenery, 0.0, 3000.0), scenery)
+}
+
+fn Piece.corners(self) -> List<Int> { @path[1..@path.size - 1].map(node => node.site.id) }
+
+test "both loose ends are where the rope parted, and each piece keeps the bends on its side" {
+  (whole, scenery) = over_beam()
+  (mark, place, near, far) = each(
+    (400.0, vec(0.0, -600.0), 0, 2),
+    (1300.0, vec(300.0, 10.0), 1, 1),
+    (2900.0, vec(1000.0, -900.0), 2, 0),
+  )
+
+  pieces = split(whole, mark, scenery)
+  expect pieces[0].bodies[1].position == place and pieces[1].bodies[0].position == place
+  expect pieces[0].corners() == [0, 1].first_items(near)
+  expect pieces[1].corners() == [0, 1].last_items(far)
+  expect pieces[0].path.last()?.mark == mark and pieces[1].path[0].mark == mark
+}
+
+test "a stretched piece springs back, and comes off just the bends that it no longer reaches" {
+  var (whole, scenery) = over_beam()
+  for edit node in whole.path { node.mark /= 2.0 }
+  pieces = split(whole, 1200.0, scenery)
+  expect pieces[0].corners() == [0] and pieces[0].bodies[1].position == vec(200.0, 10.0)
+  expect pieces[1].corners() == [] and pieces[1].bodies[0].position == vec(1000.0, -700.0)
+}
+
+test "a piece with no room for its loose end keeps it inside the body" {
+  (whole, scenery) = over_beam()
+  pieces = split(whole, 0.0, scenery)
+  expect pieces[0].path.size == 2 and pieces[0].bodies[1].position == vec(0.0, -1000.0)
+}
+
+test "a loose end that's a little behind is drawn along, and one that's snagged slips free" {
+  (whole, scenery) = over_beam()
+  var pieces = split(whole, 400.0, scenery)
+  (behind, place, speed) = each((20.0, -600.0, -400.0), (40.0, -640.0, 0.0))
+
+  // The winch has taken in that much.
+  pieces[0].path[0].mark = behind
+  trail(edit pieces, scenery)
+  expect pieces[0].bodies[1].position == vec(0.0, place)
+  expect pieces[0].bodies[1].velocity == vec(0.0, speed)
+}
