@@ -87,12 +87,7 @@ pub fn BoxTree.new(items: [Bounds]) -> BoxTree {
   claim result.items() == items
 
   var nodes = items + items
-  for node in reverse 1..items.size {
-    invariant nodes.size == 2 * items.size and nodes[items.size..] == items
-    invariant every done in node..items.size { covers_children(nodes, done) }
-
-    nodes[node] = nodes[2 * node].joined(nodes[2 * node + 1])
-  }
+  for node in reverse 1..items.size { nodes[node] = nodes[2 * node].joined(nodes[2 * node + 1]) }
 
   BoxTree { nodes }
 }
@@ -114,15 +109,12 @@ pub fn BoxTree.replace(edit self, first: Size, items: [Bounds]) {
   while high > 1 {
     // Only the parents of the last nodes to change can be out of date.
     invariant @nodes.size == filled.size and 1 <= low <= high < @nodes.size
-    invariant every item in count..filled.size { @nodes[item] == filled[item] }
     invariant every other in 1..count {
       low / 2 <= other <= high / 2 or covers_children(@nodes, other)
     }
 
     (low, high) = (max(low / 2, 1), high / 2)
     for node in reverse low..high + 1 {
-      invariant @nodes.size == filled.size
-      invariant every item in count..filled.size { @nodes[item] == filled[item] }
       invariant every other in 1..count {
         low <= other < node or low / 2 <= other <= high / 2 or covers_children(@nodes, other)
       }
@@ -147,13 +139,10 @@ pub fn BoxTree.near(self, a: Point, b: Point, reach: Reach) -> List<Size> {
   while node > 0 {
     // It has found just those items that are near, and that the walk has left behind.
     invariant 0 <= node < @nodes.size
-    invariant every i in found { i < item_count }
     invariant every i in 0..item_count {
       found.has(i)
         == (@nodes[item_count + i].touches(a, b, reach) and not is_ahead(item_count + i, node))
     }
-
-    invariant every i in 0..found.size, j in 0..i { found[i] != found[j] }
 
     proof visit(self, node, a, b, reach)
     if @nodes[node].is_near(a, b, reach) {

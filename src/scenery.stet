@@ -124,6 +124,7 @@ pub type Scenery {
       and @edges.items()[index].holds(@corners[corner.next].at, 0)
   }
 
+// Says that an edge joins each of a solid's vertices to the next, in one direction or the other.
 spec fn is_outlined(solid: Solid, index: Int, corners: [Corner]) -> Bool {
   solid.first + solid.size() <= corners.size
     and every i in solid.first..solid.first + solid.size() {
@@ -136,6 +137,7 @@ spec fn are_linked(corners: [Corner], from: Int, to: Int) -> Bool {
   corners.get(from)?.next == to and corners.get(to)?.previous == from
 }
 
+// Says that a corner and its neighbors belong to one solid, and that it's where its vertex is.
 spec fn is_in_place(corner: Corner, index: Int, solids: [Solid]) -> Bool {
   solid = solids.get(corner.solid) else return false
   solid.has(index)
@@ -154,10 +156,6 @@ pub fn Scenery.new(polygons: [Polygon]) -> Scenery fails BadPolygon {
     invariant solids.size == index
     invariant every i, solid in solids {
       identical(solid.polygon, polygons[i]) and is_outlined(solid, i, corners)
-    }
-
-    invariant every i, corner in corners {
-      is_in_place(corner, i, solids) and corner.next < corners.size
     }
 
     pose = Pose { origin: polygon.origin.place(), angle: 0.0 }
@@ -185,48 +183,49 @@ pub spec fn Scenery.has_polygons_of(self, other: Scenery) -> Bool {
     and every i, solid in @solids { identical(solid.polygon, other.solids[i].polygon) }
 }
 
-fn corners_of(of: Solid, solid: Size) -> List<Corner> fails BadPolygon {
-  claim if succeeds { result.size == of.size() >= 3 }
+fn corners_of(solid: Solid, number: Size) -> List<Corner> fails BadPolygon {
+  claim if succeeds { result.size == solid.size() >= 3 }
   claim if succeeds {
-    every i, corner in result { corner.solid == solid and of.point_of(i) == corner.at }
+    every i, corner in result { corner.solid == number and solid.point_of(i) == corner.at }
   }
 
   claim if succeeds {
-    (every i, corner in result { is_in_ring(of, i, corner.previous, corner.next) })
-      or (every i, corner in result { is_in_ring(of, i, corner.next, corner.previous) })
+    (every i, corner in result { is_in_ring(solid, i, corner.previous, corner.next) })
+      or (every i, corner in result { is_in_ring(solid, i, corner.next, corner.previous) })
   }
 
-  (polygon, first, turn) = (of.polygon, of.first, of.pose.turn())
+  (polygon, first, turn) = (solid.polygon, solid.first, solid.pose.turn())
   count = polygon.vertices.size
-  if count < 3 { fail :too_few_vertices(solid) }
+  if count < 3 { fail :too_few_vertices(number) }
 
   stride = if is_counterclockwise(polygon.vertices) { 1 } else { count - 1 }
   var corners = List<Corner>()
   for index, vertex in polygon.vertices {
     invariant corners.size == index
-    invariant every i, corner in corners { corner.solid == solid and of.point_of(i) == corner.at }
     invariant every i, corner in corners {
       if stride == 1 {
-        is_in_ring(of, i, corner.previous, corner.next)
+        is_in_ring(solid, i, corner.previous, corner.next)
       } else {
-        is_in_ring(of, i, corner.next, corner.previous)
+        is_in_ring(solid, i, corner.next, corner.previous)
       }
     }
 
-    place = vertex.placed(of.pose.origin, turn)
+    place = vertex.placed(solid.pose.origin, turn)
     corners.push(Corner {
-      solid,
+      solid: number,
       previous: first + (index + count - stride) % count,
       next: first + (index + stride) % count,
       sharpness: vertex.sharpness,
       place,
-      at: grid.nearest(place) else fail :outside_world(solid),
+      at: grid.nearest(place) else fail :outside_world(number),
     })
   }
 
   corners
 }
 
+// Says that `before` and `after` are the corners on either side of a vertex, in the polygon's
+// order.
 spec fn is_in_ring(solid: Solid, vertex: Int, before: Int, after: Int) -> Bool {
   solid.has(before)
     and solid.vertex_after(before - solid.first) == vertex
@@ -315,7 +314,6 @@ pub fn Scenery.move(edit self, solid: Size, pose: Pose) -> Shift? {
   prove every i, at in points { point_at(@solids[solid].polygon.vertices[i], pose) == at }
   for index, edit corner in @corners[first..first + places.size] {
     invariant shift.first == first and shift.was.size == index and shift.distance >= 0
-    invariant @corners.size == before.size
     invariant every i, was in before {
       now = @corners[i]
       now.solid == was.solid
@@ -336,12 +334,8 @@ pub fn Scenery.move(edit self, solid: Size, pose: Pose) -> Shift? {
   prove shift.was.size == @solids[solid].size()
   prove every i, was in before {
     shift.has(was.next) == shift.has(i) and shift.has(was.previous) == shift.has(i)
-  } by {
-    prove @solids[solid].has(was.next) == @solids[solid].has(i),
-      @solids[solid].has(was.previous) == @solids[solid].has(i)
   }
 
-  prove is_shifted(before, @corners, shift)
   @solids[solid].pose = pose
   @edges.replace(first, edge_bounds(@corners, first, places.size))
   shift

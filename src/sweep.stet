@@ -33,6 +33,7 @@ spec fn Move.along(self, axis: Axis) -> Slide {
   Slide { scenery: @scenery, shift: @shift, start: @start, end: @end, distance: @distance, axis }
 }
 
+// Says that `target` can tell an end from a corner, and that no corner goes beyond `distance`.
 spec fn Move.is_sound(self) -> Bool {
   @start.id < 0
     and @end.id < 0
@@ -65,10 +66,7 @@ pub fn follow(
     distance: max(shift.distance, max(first.at.steps_to(start), last.at.steps_to(end))),
   }
 
-  halfway = move.slide(path, :x)
-  moved = move.slide(halfway, :y)
-  prove threading.is_swept_by(path, halfway, moved, scenery, shift)
-  proof unfold threading.is_swept(path, moved, scenery, shift)
+  moved = move.slide(move.slide(path, :x), :y)
   if is_clear(moved, scenery) { moved } else { none }
 }
 
@@ -124,7 +122,6 @@ fn Move.gather(self, path: [Node], axis: Axis) -> Row {
   spec var starts: List<Int> = []
   for i, node in path {
     invariant is_gathered(slide, path, i, gates, starts)
-    invariant are_marked(gates, marks)
 
     // Where the rope doubles back over a corner, no move along this axis can take it off.
     is_fixed = i == 0
@@ -138,7 +135,6 @@ fn Move.gather(self, path: [Node], axis: Axis) -> Row {
       spec earlier = gates
       for done, gate in between {
         invariant gates == earlier + between[..done].map(each => slid_gate(slide, each))
-        invariant are_marked(gates, marks)
 
         gates.push(Gate { ..gate, site: @slid(gate.site, axis) })
         marks.push(none)
@@ -250,6 +246,7 @@ fn bends_of(gates: [Gate], is_bend: [Bool], marks: [F64?]) -> List<Node> {
 
   var path = List<Node>(), last_old = 0, length = 0.0
   for i, gate in gates {
+    // So far, the path has one node for each gate that's a bend, in order, and nothing else.
     invariant has_just_the_bends(path, gates, is_bend, i)
 
     if not is_bend[i] { continue }
@@ -262,8 +259,6 @@ fn bends_of(gates: [Gate], is_bend: [Bool], marks: [F64?]) -> List<Node> {
     mark = marks[i] else continue
     start = path[last_old].mark
     for between in last_old + 1..path.size - 1 {
-      invariant has_just_the_bends(path, gates, is_bend, i + 1)
-
       share = if length > 0.0 { path[between].mark / length } else { 0.0 }
       path[between].mark = start + (mark - start) * share
     }

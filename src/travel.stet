@@ -7,7 +7,7 @@ import ./body
 import ./clearance
 import ./grid { Vec }
 import ./piece { Piece, are_clear }
-import ./scenery { Corner, Scenery, Shift, is_shifted, same_poses }
+import ./scenery { Scenery, Shift, is_shifted, same_poses }
 import ./speed { tick_seconds }
 import ./threading
 
@@ -94,7 +94,6 @@ fn move_solid(edit scenery: Scenery, edit pieces: List<Piece>, solid: Size, seco
       clearance.stays_clear(piece.path, was.corners, scenery.corners, shift)
     }
 
-    prove have_followed(pieces, pieces, scenery, shift)
     return true
   }
 
@@ -106,11 +105,9 @@ fn move_solid(edit scenery: Scenery, edit pieces: List<Piece>, solid: Size, seco
   }
 
   _ = scenery.move(solid, before) else panic("it was there a moment ago")
-  prove every piece in pieces { piece.is_clear(scenery.corners) } by {
-    same_poses(was, scenery)
-    clearance.stays_clear(piece.path, was.corners, scenery.corners, Shift {})
-  }
 
+  // The same pose puts every corner back where it was.
+  prove every piece in pieces { piece.is_clear(scenery.corners) } by { same_poses(was, scenery) }
   false
 }
 

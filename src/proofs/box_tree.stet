@@ -11,20 +11,12 @@ pub proof fn crossed_box_touches(bounds: Bounds, a: Site, b: Site, c: Site, d: S
     between_extremes(bounds.low.x - reach, d.at.x, bounds.high.x + reach, b.at.y - a.at.y)
     between_extremes(bounds.low.y - reach, c.at.y, bounds.high.y + reach, b.at.x - a.at.x)
     between_extremes(bounds.low.y - reach, d.at.y, bounds.high.y + reach, b.at.x - a.at.x)
-    unfold bounds.touches(a.at, b.at, reach)
   }
 }
 
 // A box touches a segment if it holds either end.
 pub proof fn box_touches_its_own(bounds: Bounds, a: Point, b: Point, reach: Int) {
   claim if bounds.holds(a, reach) or bounds.holds(b, reach) { bounds.touches(a, b, reach) }
-
-  for_end = if bounds.holds(a, reach) { a } else { b }
-  if bounds.holds(for_end, reach) {
-    between_extremes(bounds.low.x - reach, for_end.x, bounds.high.x + reach, b.y - a.y)
-    between_extremes(bounds.low.y - reach, for_end.y, bounds.high.y + reach, b.x - a.x)
-    unfold bounds.touches(a, b, reach)
-  }
 }
 
 // A box touches a segment if it holds a smaller box around `middle` that does.
@@ -46,8 +38,6 @@ pub proof fn wide_box_touches(
 
   between_extremes(bounds.low.x - reach + gap_x, middle.x, bounds.high.x + reach - gap_x, b.y - a.y)
   between_extremes(bounds.low.y - reach + gap_y, middle.y, bounds.high.y + reach - gap_y, b.x - a.x)
-  unfold bounds.touches(a, b, reach)
-  cases b.x >= a.x, b.y >= a.y
 }
 
 proof fn between_extremes(low: Int, number: Int, high: Int, factor: Int) {
@@ -68,7 +58,6 @@ pub proof fn larger_box_touches(inner: Bounds, outer: Bounds, a: Point, b: Point
   between_extremes(outer.low.y, inner.low.y, inner.low.y, b.x - a.x)
   between_extremes(inner.high.y, inner.high.y, outer.high.y, b.x - a.x)
   unfold inner.touches(a, b, reach)
-  unfold outer.touches(a, b, reach)
 }
 
 // Says that `leaf` is `node` or one of its descendants.
@@ -116,10 +105,7 @@ proof fn covers_descendants(tree: BoxTree, leaf: Int, node: Int) {
   require leaf < tree.nodes.size, is_under(leaf, node)
   claim tree.nodes[node].covers(tree.nodes[leaf])
 
-  if leaf > node {
-    covers_descendants(tree, leaf / 2, node)
-    prove covers_children(tree.nodes, leaf / 2)
-  }
+  if leaf > node { covers_descendants(tree, leaf / 2, node) }
 }
 
 // What the walk needs to know to go down from a node, or to leave it behind.

@@ -13,6 +13,7 @@ pub spec fn keeps_away(path: [Node], shift: Shift, bounds: Bounds, reach: Int) -
     }
 }
 
+// Names the box for `is_out_of_reach`.
 pub proof fn out_of_reach(path: [Node], shift: Shift, bounds: Bounds, reach: Int) {
   require keeps_away(path, shift, bounds, reach)
   claim is_out_of_reach(path, shift)
@@ -36,8 +37,6 @@ pub proof fn stays_clear(path: [Node], before: [Corner], after: [Corner], shift:
       } by {
         box_tree.box_touches_its_own(bounds, path[i - 1].site.at, path[i].site.at, reach)
         unfold wraps(path[i - 1].site, path[i].site, path[i + 1].site, path[i].side, before)
-        prove not shift.has(path[i].site.id)
-        unfold wraps(path[i - 1].site, path[i].site, path[i + 1].site, path[i].side, after)
       }
     }
   }
@@ -58,10 +57,8 @@ proof fn stays_open(
     or (reach >= shift.distance and not bounds.touches(a.at, b.at, reach))
   claim is_open(a, b, after)
 
-  unfold is_open(a, b, before)
   prove every edge in 0..after.size { not crosses_edge(a, b, edge, after) } by {
     next = after[edge].next
-    prove not crosses_edge(a, b, edge, before)
     if shift.has(edge) and next < after.size {
       box_tree.crossed_box_touches(
         bounds,
@@ -73,8 +70,6 @@ proof fn stays_open(
       )
     }
   }
-
-  unfold is_open(a, b, after)
 }
 
 // A path is just as clear when it's followed backward, with left and right exchanged.
@@ -104,7 +99,6 @@ pub proof fn clear_from_either_end(path: [Node], back: [Node], corners: [Corner]
     }
 
     prove every i in 1..back.size { is_open(back[i - 1].site, back[i].site, corners) } by {
-      prove back[i - 1].site.id != back[i].site.id by { cases i < last, i > 1 }
       open_backward(path[last - i].site, path[last - i + 1].site, corners)
     }
   }
@@ -121,36 +115,16 @@ proof fn wraps_backward(
   require wraps(before, bend, after, side, corners), other != side
   claim wraps(after, bend, before, other, corners) and before.id != bend.id and bend.id != after.id
 
-  unfold wraps(before, bend, after, side, corners)
   grid.swapping_flips(before, bend, after)
-  grid.swapping_flips(bend, after, before)
-  if site_of(corners[bend.id].previous, corners) is some(previous) {
-    grid.swapping_flips(before, bend, previous)
-    grid.swapping_flips(bend, after, previous)
-  }
-
-  if site_of(corners[bend.id].next, corners) is some(next) {
-    grid.swapping_flips(before, bend, next)
-    grid.swapping_flips(bend, after, next)
-  }
-
-  unfold wraps(after, bend, before, other, corners)
 }
 
 proof fn open_backward(a: Site, b: Site, corners: [Corner]) {
   require is_open(a, b, corners), a.id != b.id
   claim is_open(b, a, corners)
 
-  unfold is_open(a, b, corners)
   prove every edge in 0..corners.size { not crosses_edge(b, a, edge, corners) } by {
-    prove not crosses_edge(a, b, edge, corners)
-    if site_of(corners[edge].next, corners) is some(next) {
-      grid.swapping_flips(a, b, Site { id: edge, at: corners[edge].at })
-      grid.swapping_flips(a, b, next)
-    }
+    if site_of(corners[edge].next, corners) is some(next) { grid.swapping_flips(a, b, next) }
   }
-
-  unfold is_open(b, a, corners)
 }
 
 pub proof fn bends_at_vertex(path: [Node], i: Int, scenery: Scenery) {
@@ -162,10 +136,9 @@ pub proof fn bends_at_vertex(path: [Node], i: Int, scenery: Scenery) {
     and corner.at == bend.at
     and scenery.solids.get(corner.solid) is some(solid)
     and solid.point_of(bend.id - solid.first) == bend.at
-
-  unfold wraps(path[i - 1].site, bend, path[i + 1].site, path[i].side, scenery.corners)
 }
 
+// Carries the rule from corners and nudges over to the polygons and plain geometry.
 pub proof fn cuts_no_polygon(path: [Node], i: Int, scenery: Scenery) {
   require is_clear(path, scenery.corners), 0 < i < path.size
 
@@ -173,8 +146,6 @@ pub proof fn cuts_no_polygon(path: [Node], i: Int, scenery: Scenery) {
 
   claim every solid in scenery.solids { spares(a.at, b.at, solid) }
 
-  if i > 1 { bends_at_vertex(path, i - 1, scenery) }
-  if i < path.size - 1 { bends_at_vertex(path, i, scenery) }
   prove every index, solid in scenery.solids { spares(a.at, b.at, solid) } by {
     prove every vertex in 0..solid.size() {
       solid.point_of(vertex) is some(from)
@@ -200,7 +171,4 @@ proof fn cuts_no_edge(a: Site, b: Site, edge: Int, corners: [Corner]) {
   spec (from, to) = (corners[edge].at, corners[corners[edge].next].at)
 
   claim not grid.cuts(a.at, b.at, from, to) and not grid.cuts(a.at, b.at, to, from)
-
-  unfold is_open(a, b, corners)
-  prove a.at == b.at or not crosses_edge(a, b, edge, corners)
 }

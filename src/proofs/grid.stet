@@ -6,8 +6,6 @@ pub proof fn sides_follow_the_nudges(a: Site, b: Site, c: Site) {
   claim if side_of(a, b, c) is :left { nudged_area(a, b, c) > 0 } else { nudged_area(a, b, c) < 0 }
 
   swapping_flips(a, b, c)
-  swapping_flips(b, c, a)
-  swapping_flips(c, a, b)
   in_any_order(a, b, c)
   in_any_order(b, c, a)
   in_any_order(c, a, b)
@@ -62,8 +60,6 @@ proof fn in_any_order(a: Site, b: Site, c: Site) {
 
   if a.id < b.id < c.id {
     prove area == expanded(a.at, b.at, c.at)
-    prove if shoelace(a.at, b.at, c.at) > 0 { area > 0 }
-    prove if shoelace(a.at, b.at, c.at) < 0 { area < 0 }
     prove if shoelace(a.at, b.at, c.at) == 0 {
       area != 0 and (area > 0) == (nudged_side(a, b, c) is :left)
     } by {
@@ -72,6 +68,7 @@ proof fn in_any_order(a: Site, b: Site, c: Site) {
   }
 }
 
+// The nudged area of three sites whose ids rise, multiplied out.
 spec fn expanded(a: Point, b: Point, c: Point) -> Int {
   by_y = (c.x - b.x) * (1 << 210) + (a.x - c.x) * (1 << 150) + (b.x - a.x) * (1 << 30)
   by_x = (b.y - c.y) * (1 << 180) + (c.y - a.y) * (1 << 60) + (a.y - b.y)
@@ -87,7 +84,6 @@ pub proof fn crossing_boxes_touch(a: Site, b: Site, c: Site, d: Site) {
 
   (at_a, at_b) = (shoelace(c.at, d.at, a.at), shoelace(c.at, d.at, b.at))
   (at_c, at_d) = (shoelace(a.at, b.at, c.at), shoelace(a.at, b.at, d.at))
-  prove at_a - at_b == at_d - at_c
   if at_a > at_b {
     // The point where the lines meet is a weighted mean of the ends of either segment.
     means_overlap(a.at.x, b.at.x, c.at.x, d.at.x, -at_b, at_a, at_d, -at_c)
@@ -96,14 +92,13 @@ pub proof fn crossing_boxes_touch(a: Site, b: Site, c: Site, d: Site) {
     means_overlap(a.at.x, b.at.x, c.at.x, d.at.x, at_b, -at_a, -at_d, at_c)
     means_overlap(a.at.y, b.at.y, c.at.y, d.at.y, at_b, -at_a, -at_d, at_c)
   } else {
-    prove at_a == 0, at_b == 0, at_c == 0, at_d == 0
     in_line(a.at, b.at, c.at)
     in_line(a.at, b.at, d.at)
     in_line(c.at, d.at, a.at)
-    in_line(c.at, d.at, b.at)
   }
 }
 
+// Two ranges overlap if a weighted mean of one's ends is also a weighted mean of the other's.
 proof fn means_overlap(a: Int, b: Int, c: Int, d: Int, wa: Int, wb: Int, wc: Int, wd: Int) {
   require wa >= 0, wb >= 0, wc >= 0, wd >= 0, wa + wb == wc + wd, wa + wb > 0
   require wa * a + wb * b == wc * c + wd * d
@@ -116,8 +111,6 @@ proof fn in_line(a: Point, b: Point, c: Point) {
   claim if c.y < min(a.y, b.y) or c.y > max(a.y, b.y) {
     (a.x < c.x) == (b.x < c.x) and (a.x > c.x) == (b.x > c.x)
   }
-
-  prove (a.x - c.x) * (b.y - c.y) == (b.x - c.x) * (a.y - c.y)
 }
 
 pub proof fn nearest_to_itself(at: Point, place: Vec) {

@@ -10,12 +10,6 @@ proof fn stands_apart(scenery: Scenery, index: Int) {
   claim every i, corner in scenery.corners { (corner.solid == index) == solid.has(i) }
   claim every i, corner in scenery.corners {
     solid.has(corner.next) == solid.has(i) and solid.has(corner.previous) == solid.has(i)
-  } by {
-    prove is_in_place(corner, i, scenery.solids)
-    prove is_outlined(solid, index, scenery.corners)
-    prove is_outlined(scenery.solids[corner.solid], corner.solid, scenery.corners)
-    prove scenery.corners[corner.next].solid == corner.solid
-    prove scenery.corners[corner.previous].solid == corner.solid
   }
 }
 
@@ -42,11 +36,6 @@ pub proof fn same_poses(before: Scenery, after: Scenery) {
   }
 
   claim is_shifted(before.corners, after.corners, Shift {})
-
-  prove every i, was in before.corners { after.corners[i].at == was.at } by {
-    stands_apart(after, was.solid)
-    prove is_in_place(was, i, before.solids), is_in_place(after.corners[i], i, after.solids)
-  }
 }
 
 // Each side of a polygon is an edge, in one direction or the other.
@@ -60,9 +49,4 @@ pub proof fn is_an_edge(scenery: Scenery, index: Int, vertex: Int) {
   claim corners[this].next == next or corners[next].next == this
   claim solid.point_of(vertex) == corners[this].at
     and solid.point_of(solid.vertex_after(vertex)) == corners[next].at
-
-  stands_apart(scenery, index)
-  prove is_outlined(solid, index, corners)
-  prove is_in_place(corners[this], this, scenery.solids),
-    is_in_place(corners[next], next, scenery.solids)
 }

@@ -12,11 +12,7 @@ proof fn is_in_reach(slide: Slide, a: Site, b: Site, corner: Size, reach: Int) {
   claim Bounds { low: goal, high: goal }.touches(a.at, b.at, reach)
 
   site = slide.before(corner)
-  unfold slide.could_meet(a, b, site)
-  prove site.at.steps_to(goal) <= slide.distance
   (gap_x, gap_y) = if slide.axis is :x { (2 * slide.distance, 0) } else { (0, 2 * slide.distance) }
-  prove grid.overlap(a.at.x, b.at.x, site.at.x - gap_x, site.at.x + gap_x)
-  prove grid.overlap(a.at.y, b.at.y, site.at.y - gap_y, site.at.y + gap_y)
   box_tree.wide_box_touches(
     Bounds { low: goal, high: goal },
     a.at,
@@ -59,6 +55,7 @@ spec fn is_gathered(slide: Slide, path: [Node], count: Int, gates: [Gate], start
         and is_level(gates[gates.size - 2].site, path[count - 1].site, path[count].site, across)))
 }
 
+// Says that each corner which could meet a span is among that span's gates.
 spec fn has_corners(slide: Slide, a: Site, b: Site, gates: [Gate], from: Int, to: Int) -> Bool {
   0 <= from <= to <= gates.size and every corner in 0..slide.scenery.corners.size {
     site = slide.before(corner)
@@ -107,23 +104,8 @@ proof fn gathers_a_span(
   claim is_gathered(slide, path, i + 1, gates, starts + [gates.size - 1])
 
   (a, b, across) = (path[i - 1].site, path[i].site, slide.across())
-  prove every k, gate in between { gates[earlier.size + k] == slid_gate(slide, gate) }
   prove every k in earlier.size..gates.size {
     grid.is_before(gates[k - 1].site, gates[k].site, across) == grid.is_before(a, b, across)
-  } by {
-    cases k == earlier.size, k == gates.size - 1
-  }
-
-  prove every k in 1..gates.size - 1 {
-    gates[k].is_fixed or is_level(gates[k - 1].site, gates[k].site, gates[k + 1].site, across)
-  } by {
-    cases k < earlier.size - 1, k < earlier.size
-  }
-
-  prove every n in 1..i {
-    has_corners(slide, path[n - 1].site, path[n].site, gates, starts[n - 1], starts[n])
-  } by {
-    prove has_corners(slide, path[n - 1].site, path[n].site, earlier, starts[n - 1], starts[n])
   }
 
   prove has_corners(slide, a, b, gates, earlier.size - 1, gates.size - 1)
@@ -192,6 +174,7 @@ proof fn goes_one_way(gates: [Gate], from: Int, to: Int, across: Axis) {
   if from + 1 < to { goes_one_way(gates, from, to - 1, across) }
 }
 
+// A gate that isn't a bend is level with the span between its neighbors, and clear of that span.
 proof fn gate_is_passed(gates: [Gate], is_bend: [Bool], moved: [Node], k: Int, across: Axis) {
   require 0 <= k < gates.size, has_just_the_bends(moved, gates, is_bend, gates.size)
   require gates[0].is_fixed, gates[gates.size - 1].is_fixed
@@ -213,14 +196,10 @@ proof fn gate_is_passed(gates: [Gate], is_bend: [Bool], moved: [Node], k: Int, a
     goes_one_way(gates, a, k, across)
     goes_one_way(gates, k, b, across)
     prove taut.are_neighbors(is_bend, a, k, b)
-    prove grid.side_of(gates[a].site, gates[b].site, gates[k].site) == gates[k].side
-    prove is_level(gates[a].site, gates[k].site, gates[b].site, across)
-    prove rank(is_bend, a) == rank(is_bend, k) - 1
   }
-
-  unfold is_on_side(moved, rank(is_bend, k), gates[k].site, gates[k].side, across)
 }
 
+// Each old node and nearby corner is a gate, and its place in the new path is that gate's rank.
 proof fn sides_are_kept(
   slide: Slide,
   path: [Node],
@@ -248,9 +227,7 @@ proof fn sides_are_kept(
     gate_is_passed(gates, is_bend, moved, k, slide.across())
   }
 
-  prove every i in 1..path.size { places[i - 1] <= places[i] } by {
-    rank_rises(is_bend, starts[i - 1], starts[i])
-  }
+  prove every i in 1..path.size { places[i - 1] <= places[i] }
 
   prove every i in 1..path.size, corner in 0..slide.scenery.corners.size {
     (a, b, site) = (path[i - 1].site, path[i].site, slide.before(corner))
@@ -266,11 +243,8 @@ proof fn sides_are_kept(
         and is_on_side(moved, rank(is_bend, k), gates[k].site, gates[k].side, slide.across())
     } by {
       rank_rises(is_bend, starts[i - 1], k)
-      rank_rises(is_bend, k, starts[i])
     }
   }
 
   unfold slide.keeps_sides_at(path, moved, places)
-  prove slide.keeps_sides_at(path, moved, places)
-  unfold slide.keeps_sides(path, moved)
 }
