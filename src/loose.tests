@@ -34,6 +34,14 @@ test "a stretched piece springs back, and comes off just the bends that it no lo
   expect pieces[1].corners() == [] and pieces[1].bodies[0].position == vec(1000.0, -700.0)
 }
 
+test "each loose end sets off with the velocity of its own piece's body" {
+  var (whole, scenery) = over_beam()
+  (whole.bodies[0].velocity, whole.bodies[1].velocity) = (vec(1.0, 2.0), vec(3.0, 4.0))
+  pieces = split(whole, 400.0, scenery)
+  expect pieces[0].bodies[1].velocity == vec(1.0, 2.0)
+    and pieces[1].bodies[0].velocity == vec(3.0, 4.0)
+}
+
 test "a piece with no room for its loose end keeps it inside the body" {
   (whole, scenery) = over_beam()
   pieces = split(whole, 0.0, scenery)
