@@ -30,6 +30,10 @@ pub fn Side.opposite(self) -> Side {
 
 // Returns the nearest point of the grid, or none if `place` is outside the world.
 pub fn nearest(place: Vec) -> Point? {
+  claim if result is some(at) {
+    (F64(at.x) - place.x).abs() <= 0.51 and (F64(at.y) - place.y).abs() <= 0.51
+  }
+
   x = try place.x.round().to_int(-extent, extent)
   y = try place.y.round().to_int(-extent, extent)
   Point { x, y }
@@ -38,11 +42,17 @@ pub fn nearest(place: Vec) -> Point? {
 pub fn Point.place(self) -> Vec { Vec { x: F64(@x), y: F64(@y) } }
 
 pub fn Point.along(self, axis: Axis) -> Coordinate {
+  claim (axis is :x and result == @x) or (axis is :y and result == @y)
+
   if axis is :x { @x } else { @y }
 }
 
 // Returns the larger of the distances in x and in y.
-pub fn Point.steps_to(self, other: Point) -> Int { max((other.x - @x).abs(), (other.y - @y).abs()) }
+pub fn Point.steps_to(self, other: Point) -> Int {
+  claim @x - result <= other.x <= @x + result and @y - result <= other.y <= @y + result
+
+  max((other.x - @x).abs(), (other.y - @y).abs())
+}
 
 // Returns twice the triangle's area, which is positive if c is to the left of the line from a to b.
 pub fn area(a: Point, b: Point, c: Point) -> Int {
@@ -52,6 +62,8 @@ pub fn area(a: Point, b: Point, c: Point) -> Int {
 }
 
 pub fn is_before(a: Site, b: Site, axis: Axis) -> Bool {
+  claim if a.at.along(axis) != b.at.along(axis) { result == (a.at.along(axis) < b.at.along(axis)) }
+
   (first, second) = (a.at.along(axis), b.at.along(axis))
   first < second or (first == second and a.id > b.id)
 }

@@ -405,6 +405,8 @@ fn Scenery.nearest_on_edge(self, edge: Size, place: Vec) -> Vec {
 }
 
 fn Scenery.crosses_edge(self, a: Site, b: Site, edge: Size) -> Bool {
+  claim result == clearance.crosses_edge(a, b, edge, @corners)
+
   grid.crosses(a, b, @site(edge), @site(@corners[edge].next))
 }
 

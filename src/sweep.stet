@@ -209,6 +209,9 @@ fn Move.gates_between(self, a: Site, b: Site, across: Axis) -> List<Gate> {
   gates.sort_with(
     (p, q) => p.site.id != q.site.id and grid.is_before(p.site, q.site, across) == is_rising
   )
+
+  // No corner is there twice, so the order is strict.
+  prove every i in 1..gates.size { gates[i - 1].site.id != gates[i].site.id }
   gates
 }
 

@@ -6,6 +6,8 @@ pub spec fn is_out_of_reach(path: [Node], shift: Shift) -> Bool {
 }
 
 pub spec fn keeps_away(path: [Node], shift: Shift, bounds: Bounds, reach: Int) -> Bool {
+  opaque
+
   reach >= shift.distance
     and (every at in shift.was { bounds.holds(at, 0) })
     and every i in 1..path.size {
@@ -37,6 +39,11 @@ pub proof fn stays_clear(path: [Node], before: [Corner], after: [Corner], shift:
       } by {
         box_tree.box_touches_its_own(bounds, path[i - 1].site.at, path[i].site.at, reach)
         unfold wraps(path[i - 1].site, path[i].site, path[i + 1].site, path[i].side, before)
+
+        // A bend is on a span, so its corner is outside the box, and neither of its edges has
+        // moved.
+        prove not shift.has(path[i].site.id)
+        unfold wraps(path[i - 1].site, path[i].site, path[i + 1].site, path[i].side, after)
       }
     }
   }

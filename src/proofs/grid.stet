@@ -14,6 +14,15 @@ pub proof fn sides_follow_the_nudges(a: Site, b: Site, c: Site) {
   in_any_order(c, b, a)
 }
 
+// The same nudges settle which of two sites comes first.
+pub proof fn order_follows_the_nudges(a: Site, b: Site) {
+  require a.id != b.id
+
+  spec (first, second) = (nudged_among(a, b, b), nudged_among(b, a, a))
+
+  claim is_before(a, b, :x) == (first.0 < second.0) and is_before(a, b, :y) == (first.1 < second.1)
+}
+
 // Two segments cross exactly when they would cut each other once nudged.
 pub proof fn crossings_follow_the_nudges(a: Site, b: Site, c: Site, d: Site) {
   require a.id != b.id, a.id != c.id, a.id != d.id, b.id != c.id, b.id != d.id, c.id != d.id
