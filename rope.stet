@@ -263,6 +263,8 @@ pub data PathPoint {
 // Returns the path of the rope that's tied to an end, in order from the winch toward the load.
 // Until the rope parts, both ends give the same path.
 export fn Rope.path(self, end: End) -> List<PathPoint> {
+  claim result.map(point => point.at) == @pieces[@piece_at(end)].path.map(node => node.site.at)
+
   // The path has no span that cuts through an edge of any polygon, in the pose that it has now.
   claim every i in 1..result.size, solid in @scenery.solids {
     clearance.spares(result[i - 1].at, result[i].at, solid)
