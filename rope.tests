@@ -487,3 +487,11 @@ test "a solid pushes a large body aside at either end, however small the other i
   rope.run(300)
   expect rope.body(end).position.y.is_near(200.0, 1.01)
 }
+
+test "drag only slows a heavier body, and never lets a lighter one lift it" {
+  var setup = over_beam(72.0, 80.0, 0.0)
+  setup.load.drag = 200.0
+  var rope = Rope(setup)
+  rope.run(5000)
+  expect rope.body(:load).velocity.y.is_near(-9810.0 * 8.0 / 80.0 / 200.0, 0.01)
+}
