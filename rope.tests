@@ -492,6 +492,6 @@ test "drag only slows a heavier body, and never lets a lighter one lift it" {
   var setup = over_beam(72.0, 80.0, 0.0)
   setup.load.drag = 200.0
   var rope = Rope(setup)
-  rope.run(5000)
+  rope.run(20_000)
   expect rope.body(:load).velocity.y.is_near(-9810.0 * 8.0 / 80.0 / 200.0, 0.01)
 }

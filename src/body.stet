@@ -35,8 +35,12 @@ pub data Body {
 
 // Returns how much speed the body gains when a newton acts on it for a tick.
 pub fn Body.mobility(self) -> F64 {
-  if @control is :steer(_) { 0.0 } else { millimeters_per_meter * tick_seconds / @mass }
+  if @control is :steer(_) { return 0.0 }
+  millimeters_per_meter * tick_seconds / @mass * @share_after_drag()
 }
+
+// Drag takes its share of all that a body gains in a tick, so that it favors no force over another.
+fn Body.share_after_drag(self) -> F64 { 1.0 / (1.0 + @drag * tick_seconds) }
 
 pub fn Body.obey(edit self, control: Control) {
   @control = control
@@ -50,8 +54,8 @@ pub fn Body.accelerate(edit self, gravity: Vec) {
   @velocity = match @control {
     :steer(velocity) => velocity
     :push(force) => {
-      gained = gravity * tick_seconds + force * @mobility()
-      limited((@velocity + gained) / (1.0 + @drag * tick_seconds))
+      coasting = (@velocity + gravity * tick_seconds) * @share_after_drag()
+      limited(coasting + force * @mobility())
     }
   }
 }
