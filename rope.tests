@@ -495,3 +495,30 @@ test "drag only slows a heavier body, and never lets a lighter one lift it" {
   rope.run(20_000)
   expect rope.body(:load).velocity.y.is_near(-9810.0 * 8.0 / 80.0 / 200.0, 0.01)
 }
+
+// A hook that sits over a slot between two rocks, with a climber hanging from it through the slot.
+fn hooked(mass: F64) -> Setup {
+  rocks = [block(-500, -300, -20, -98, 0.5), block(20, -300, 500, -98, 0.5)]
+  Setup { ..hanging(weight(0.0, 0.0, mass), 4000, nylon, rocks), winch: weight(0.0, -4000.0) }
+}
+
+test "a light hook that's caught in the rocks holds a climber as an anchor would" {
+  var rope = Rope(hooked(each(0.001, 0.1, 80.0)))
+  rope.run(12_000)
+  expect rope.body(:winch).position.y.is_near(-4000.0 - 4200.0 * 784.8 / 20_000.0, 0.1)
+}
+
+test "a body that's steered into a wall doesn't strain a rope that just reaches it" {
+  cable = Cord { ..steel, strength: 20_000.0 }
+  var rope = Rope(hanging(anchor(4000.0, 0.0), 4000, cable, [block(4100, -500, 4500, 500)]))
+  rope.control(:load, :steer(vec(3000.0, 0.0)))
+  rope.run(100)
+  expect rope.path(:load)[0].tension == 0.0
+}
+
+test "the rope bears the whole of a push, however light the body is" {
+  var rope = Rope(hanging(weight(0.0, -4000.0, 0.001), 4000))
+  rope.control(:load, :push(vec(0.0, -2000.0)))
+  rope.run(2000)
+  expect rope.path(:load)[0].tension.is_near(2000.00981, 1e-4)
+}
