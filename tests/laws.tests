@@ -3,8 +3,10 @@
 import random
 import /rope { Rope, Setup }
 import /src/body { Body }
+import /src/grid { Vec }
 import /src/piece { Cord }
-import /src/shapes { anchor, gravity, weight }
+import /src/scenery { Drive, Polygon }
+import /src/shapes { anchor, gravity, polygon, vec, weight }
 
 // Every power of ten between the two is as likely as any other.
 fn spread(edit rng: random.Rng, low: F64, high: F64) -> F64 { low * (high / low).pow(rng.float()) }
@@ -26,4 +28,66 @@ test "a hanging body puts its whole weight on the rope, whatever its mass and it
   var game = Rope(hanging(load, cord_of(2000.0 * newtons)))
   _ = game.step(3000)
   expect (game.path(:load)[0].tension / newtons).is_near(1.0, 1e-6)
+}
+
+fn any_way(edit rng: random.Rng, size: F64) -> Vec {
+  vec(2.0 * rng.float() - 1.0, 2.0 * rng.float() - 1.0) * size
+}
+
+// A vast V, whose point is at its origin. Its rims are vertices 0 and 2.
+fn trough(edit rng: random.Rng) -> Polygon {
+  (left, right) = (rng.between(0, 3_000_000), rng.between(0, 3_000_000))
+  corners = [(-1_000_000, left), (0, 0), (1_000_000, right), (0, -1000)]
+  Polygon { ..polygon(corners), friction: if rng.chance(0.3) { 0.0 } else { rng.float() } }
+}
+
+// Says for each side of the trough whether the load is touching it.
+fn touches(game: Rope, setup: Setup) -> List<Bool> {
+  origin = game.solid(0)?.pose.origin else panic("it's in the setup")
+  [0, 2].map(rim => {
+    vertex = setup.scenery[0].vertices[rim]
+    side = vec(F64(vertex.x), F64(vertex.y)).normalize_or_zero()
+    side.cross(game.body(:load).position - origin).abs() < setup.load.radius + 0.001
+  })
+}
+
+fn reach(game: Rope) -> Vec { game.body(:load).position - game.body(:winch).position }
+
+test "a rope's tension is what its stretch says, however its load is held, pushed or steered" {
+  set_time_limit(120s)
+  var rng = random.new(each(0..40))
+  cord = Cord { ..cord_of(spread(edit rng, 1000.0, 1e6)), damping: 0.0 }
+  setup = Setup {
+    ..hanging(weight(0.0, 400.0, spread(edit rng, 0.001, 100.0)), cord),
+    scenery: [trough(edit rng)],
+    winch: anchor(0.0, 1200.0),
+  }
+
+  var game = Rope(setup)
+  for _ in 0..8 {
+    game.drive(0, Drive { velocity: any_way(edit rng, 200.0) })
+    game.control(:winch, :steer(any_way(edit rng, 500.0)))
+    down = any_way(edit rng, 0.7) + vec(0.0, -1.0)
+    game.control(
+      :load,
+      if rng.chance(0.3) {
+        :steer(down * 2000.0)
+      } else {
+        :push(down * spread(edit rng, 1.0, 3000.0))
+      },
+    )
+
+    // The tension is for the end of the coming millisecond, unless the load lands during that.
+    _ = game.step(1)
+    for _ in 0..200 {
+      (tension, direction) = (game.path(:load)[0].tension, reach(game).normalize_or_zero())
+      was_touching = touches(game, setup)
+      _ = game.step(1)
+      if touches(game, setup) != was_touching { continue }
+
+      // The two knots stretch like another 200 mm of rope.
+      stretch = max(reach(game).dot(direction) - 1000.0, 0.0)
+      expect stretch.is_near(1200.0 * tension / cord.stiffness, 0.002)
+    }
+  }
 }
