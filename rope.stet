@@ -3,6 +3,7 @@
 // Lengths are in millimeters, masses in kilograms, forces in newtons and times in seconds, unless a
 // name says otherwise.
 
+import ./src/balance { Balance }
 import ./src/body { Body, Control }
 import ./src/clearance
 import ./src/grid { Point, Vec }
@@ -168,10 +169,6 @@ export fn Rope.step(edit self, milliseconds: u32) -> Parting? {
 fn Rope.tick(edit self) {
   @millisecond += 1
   travel.run(edit @scenery, edit @pieces)
-  for edit piece in @pieces {
-    for edit body in piece.bodies { body.accelerate(@gravity) }
-  }
-
   if @parting is none { @tighten() } else { @trail() }
   for edit piece in @pieces {
     for edit body in piece.bodies { body.rub(@scenery) }
@@ -180,17 +177,21 @@ fn Rope.tick(edit self) {
 
 fn Rope.tighten(edit self) {
   edit whole = @pieces[0]
-  var strain = whole.strain(@cord, @scenery)
-  strain.feed(@winch.turn(edit @spool, @winch.intake(strain)))
+  Balance { intake, strain, tensions } =
+    balance.find(whole, @cord, @scenery, @gravity, @winch, @spool)
+  @winch.turn(edit @spool, intake)
   whole.path[0].mark = @winch.mark
 
-  @tensions = strain.tensions()
+  @tensions = tensions
   before = whole.path
   whole.share(strain.needs(@tensions))
   whole.saw(edit @wear, before, strain.spans, @tensions, @cord, @scenery)
   match whole.rupture(@tensions, @wear, @cord, @scenery) {
-    none => whole.pull_bodies(strain.spans, @tensions)
-    some(rupture) => @part(rupture)
+    none => whole.pull_bodies(@gravity, strain.spans, @tensions)
+    some(rupture) => {
+      whole.let_fall(@gravity)
+      @part(rupture)
+    }
   }
 }
 
@@ -202,7 +203,8 @@ fn Rope.part(edit self, rupture: Rupture) {
 }
 
 fn Rope.trail(edit self) {
-  _ = @winch.turn(edit @spool, @winch.free_intake())
+  for edit piece in @pieces { piece.let_fall(@gravity) }
+  @winch.turn(edit @spool, @winch.free_intake())
   @pieces[0].path[0].mark = @winch.mark
   loose.trail(edit @pieces, @scenery)
 }

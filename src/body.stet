@@ -34,7 +34,7 @@ pub data Body {
 }
 
 // Returns how much speed the body gains when a newton acts on it for a tick.
-pub fn Body.mobility(self) -> F64 {
+fn Body.mobility(self) -> F64 {
   if @control is :steer(_) { return 0.0 }
   millimeters_per_meter * tick_seconds / @mass * @share_after_drag()
 }
@@ -47,17 +47,53 @@ pub fn Body.obey(edit self, control: Control) {
   if control is :steer(velocity) { @velocity = velocity }
 }
 
-pub fn Body.pull(edit self, force: Vec) { @velocity = limited(@velocity + force * @mobility()) }
+// Applies a tick of everything but the scenery. `pull` is the rope's, in newtons.
+pub fn Body.accelerate(edit self, gravity: Vec, pull: Vec = Vec.zero()) {
+  @velocity = limited(@free_velocity(gravity) + pull * @mobility())
+}
 
-// Applies a tick of everything but the rope and the scenery.
-pub fn Body.accelerate(edit self, gravity: Vec) {
-  @velocity = match @control {
+// Returns the velocity that it would have after a tick with no rope, no scenery and no top speed.
+fn Body.free_velocity(self, gravity: Vec) -> Vec {
+  match @control {
     :steer(velocity) => velocity
-    :push(force) => {
-      coasting = (@velocity + gravity * tick_seconds) * @share_after_drag()
-      limited(coasting + force * @mobility())
-    }
+    :push(force) => (@velocity + gravity * tick_seconds) * @share_after_drag() + force * @mobility()
   }
+}
+
+// The speed that a body gains along the rope in a tick is `gain`, plus `mobility` for each newton
+// of tension.
+pub data Response { gain: F64, mobility: F64 }
+
+pub fn Response.at(self, tension: F64) -> F64 { @gain + @mobility * tension }
+
+// Returns how it responds to a pull in some direction, so long as nothing hinders it.
+pub fn Body.free_response(self, gravity: Vec, direction: Vec) -> Response {
+  Response { gain: (@free_velocity(gravity) - @velocity).dot(direction), mobility: @mobility() }
+}
+
+// Returns how it really responds to about this much tension, among the things that it's touching.
+pub fn Body.response(
+  self,
+  gravity: Vec,
+  direction: Vec,
+  tension: F64,
+  scenery: Scenery,
+) -> Response {
+  // This much more changes a free body's speed by 0.00001 mm/s, which is still far above rounding.
+  nudge = 1e-5 * @mass
+  gain = @gain(gravity, direction, tension, scenery)
+
+  // With friction, a harder pull can slow a body. The rope can't be solved for that.
+  mobility = max(@gain(gravity, direction, tension + nudge, scenery) - gain, 0.0) / nudge
+  Response { gain: gain - mobility * tension, mobility }
+}
+
+// Returns the speed that it would gain in a direction, if it were pulled that way for a tick.
+pub fn Body.gain(self, gravity: Vec, direction: Vec, tension: F64, scenery: Scenery) -> F64 {
+  var after = self
+  after.accelerate(gravity, direction * tension)
+  after.rub(scenery)
+  (after.velocity - @velocity).dot(direction)
 }
 
 // A body that's this close to an edge is touching it.

@@ -21,14 +21,14 @@ test "gravity, a push and drag change a free body's speed, but not a steered one
   expect (body.velocity - vec(200.0, -981.0)).length() < 1e-6
 
   var piton = anchor(0.0, 0.0)
-  piton.pull(vec(1e6, 0.0))
+  piton.accelerate(gravity, vec(1e6, 0.0))
   run(edit piton, Scenery([]), 10)
   expect piton.position == Vec.zero()
 }
 
 test "no force takes a body past the top speed" {
   var body = weight(0.0, 0.0, 0.001)
-  body.pull(vec(3e9, -7e8))
+  body.accelerate(gravity, vec(3e9, -7e8))
   expect body.velocity.length().is_near(top_speed, 0.001)
 }
 

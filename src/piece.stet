@@ -1,6 +1,6 @@
 // A piece of rope with a body on each end: how it's stretched, and how it slides over its bends.
 
-import ./body { Body }
+import ./body { Body, Response }
 import ./clearance
 import ./grid { Point, Vec }
 import ./scenery { Corner, Scenery, Shift }
@@ -108,13 +108,28 @@ pub fn Piece.spans(self, scenery: Scenery) -> List<Span> {
   spans
 }
 
+// Returns which span is tied to the first body or to the second.
+pub fn span_at(end: Size, spans: [Span]) -> Int {
+  if end == 0 { 0 } else { spans.size - 1 }
+}
+
+// Returns the direction in which the rope pulls the first body or the second.
+pub fn pull_at(end: Size, spans: [Span]) -> Vec {
+  spans[span_at(end, spans)].direction * if end == 0 { 1.0 } else { -1.0 }
+}
+
 // What the spans will lack at the end of this tick, and how well each bend between them grips.
 pub data Strain { spans: List<Span>, demands: List<tension.Span>, grips: List<F64> }
 
 // The tension is worked out for the end of the tick, allowing for how it will have slowed the
 // bodies by then. That keeps a stiff rope and a light body stable.
-pub fn Piece.strain(self, cord: Cord, scenery: Scenery) -> Strain {
-  spans = @spans(scenery)
+pub fn Piece.strain(
+  self,
+  spans: [Span],
+  responses: [Response; 2],
+  cord: Cord,
+  scenery: Scenery,
+) -> Strain {
   relaxing = tick_seconds / (tick_seconds + cord.damping)
 
   var demands = spans.map(span => {
@@ -125,9 +140,11 @@ pub fn Piece.strain(self, cord: Cord, scenery: Scenery) -> Strain {
     }
   })
 
-  knot_give = knot_length / cord.stiffness * relaxing
-  demands[0].give += knot_give + @bodies[0].mobility() * tick_seconds
-  demands[spans.size - 1].give += knot_give + @bodies[1].mobility() * tick_seconds
+  for end, response in responses {
+    edit demand = demands[span_at(end, spans)]
+    demand.excess -= response.gain * tick_seconds
+    demand.give += knot_length / cord.stiffness * relaxing + response.mobility * tick_seconds
+  }
 
   grips = List.filled_by(spans.size - 1, i => {
     (before, after) = (spans[i].direction, spans[i + 1].direction)
@@ -217,12 +234,19 @@ pub fn Piece.rupture(self, tensions: [F64], wear: Wear, cord: Cord, scenery: Sce
   found
 }
 
-pub fn Piece.pull_bodies(edit self, spans: [Span], tensions: [F64]) {
+pub fn Piece.pull_bodies(edit self, gravity: Vec, spans: [Span], tensions: [F64]) {
   claim @lies_like(old self)
 
-  last = spans.size - 1
-  @bodies[0].pull(spans[0].direction * tensions[0])
-  @bodies[1].pull(spans[last].direction * -tensions[last])
+  for end, edit body in @bodies {
+    body.accelerate(gravity, pull_at(end, spans) * tensions[span_at(end, spans)])
+  }
+}
+
+// Accelerates the bodies for a tick in which the rope doesn't pull on them.
+pub fn Piece.let_fall(edit self, gravity: Vec) {
+  claim @lies_like(old self)
+
+  for edit body in @bodies { body.accelerate(gravity) }
 }
 
 // Returns this piece with its bodies at new places, after the scenery has made a shift. Returns

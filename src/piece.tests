@@ -70,7 +70,8 @@ test "rope only slides over a bend as far as some span needs it to" {
 
 test "rope that the winch feeds in is the first span's, and eases it" {
   (piece, scenery) = over_beam()
-  var strain = piece.strain(cord, scenery)
+  still = Response { gain: 0.0, mobility: 0.0 }
+  var strain = piece.strain(piece.spans(scenery), [still, still], cord, scenery)
   strain.feed(-30.0)
   tensions = strain.tensions()
   expect strain.spans[0].rope == 970.0 and tensions[0] > 0.0

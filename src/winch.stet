@@ -24,18 +24,20 @@ pub fn Winch.new(spool: Spool) -> Winch {
   Winch { command: WinchCommand {}, mark: F64(spool.wound) }
 }
 
-// Turns the drum to take in some rope, or to pay it out if `intake` is negative. Returns how much
-// rope that paid out, which is less than asked for if there's none left.
-pub fn Winch.turn(edit self, edit spool: Spool, intake: F64) -> F64 {
+// Turns the drum to take in some rope, or to pay it out if `intake` is negative.
+pub fn Winch.turn(edit self, edit spool: Spool, intake: F64) {
   claim spool.total == old spool.total and spool.cut_off == old spool.cut_off
 
   // The count on the spool is the whole millimeters of the rope that's really on the drum.
   claim @mark.to_int() == spool.wound
 
-  before = @mark
-  @mark = (before + intake).clamp(0.0, F64(spool.wound + spool.paid_out))
+  @mark = @mark_after(spool, intake)
   spool.pay_out(spool.wound - (@mark.to_int() else panic("a mark is finite")))
-  before - @mark
+}
+
+// Returns where a turn would leave the mark. It moves by less than `intake` if the rope runs out.
+pub fn Winch.mark_after(self, spool: Spool, intake: F64) -> F64 {
+  (@mark + intake).clamp(0.0, F64(spool.wound + spool.paid_out))
 }
 
 // Returns how much rope the motor would take in over a tick if nothing pulled against it.

@@ -34,24 +34,12 @@ fn any_way(edit rng: random.Rng, size: F64) -> Vec {
   vec(2.0 * rng.float() - 1.0, 2.0 * rng.float() - 1.0) * size
 }
 
-// A vast V, whose point is at its origin. Its rims are vertices 0 and 2.
+// A vast V, whose point is at its origin.
 fn trough(edit rng: random.Rng) -> Polygon {
   (left, right) = (rng.between(0, 3_000_000), rng.between(0, 3_000_000))
   corners = [(-1_000_000, left), (0, 0), (1_000_000, right), (0, -1000)]
   Polygon { ..polygon(corners), friction: if rng.chance(0.3) { 0.0 } else { rng.float() } }
 }
-
-// Says for each side of the trough whether the load is touching it.
-fn touches(game: Rope, setup: Setup) -> List<Bool> {
-  origin = game.solid(0)?.pose.origin else panic("it's in the setup")
-  [0, 2].map(rim => {
-    vertex = setup.scenery[0].vertices[rim]
-    side = vec(F64(vertex.x), F64(vertex.y)).normalize_or_zero()
-    side.cross(game.body(:load).position - origin).abs() < setup.load.radius + 0.001
-  })
-}
-
-fn reach(game: Rope) -> Vec { game.body(:load).position - game.body(:winch).position }
 
 test "a rope's tension is what its stretch says, however its load is held, pushed or steered" {
   set_time_limit(120s)
@@ -77,17 +65,17 @@ test "a rope's tension is what its stretch says, however its load is held, pushe
       },
     )
 
-    // The tension is for the end of the coming millisecond, unless the load lands during that.
-    _ = game.step(1)
     for _ in 0..200 {
-      (tension, direction) = (game.path(:load)[0].tension, reach(game).normalize_or_zero())
-      was_touching = touches(game, setup)
       _ = game.step(1)
-      if touches(game, setup) != was_touching { continue }
+
+      // The tension is for the end of the coming millisecond, and so are the velocities.
+      (winch, load) = (game.body(:winch), game.body(:load))
+      reach = load.position - winch.position
+      growth = (load.velocity - winch.velocity).dot(reach.normalize_or_zero()) * 0.001
+      stretch = max(reach.length() + growth - 1000.0, 0.0)
 
       // The two knots stretch like another 200 mm of rope.
-      stretch = max(reach(game).dot(direction) - 1000.0, 0.0)
-      expect stretch.is_near(1200.0 * tension / cord.stiffness, 0.002)
+      expect stretch.is_near(1200.0 * game.path(:load)[0].tension / cord.stiffness, 1e-6)
     }
   }
 }
