@@ -522,3 +522,12 @@ test "the rope bears the whole of a push, however light the body is" {
   rope.run(2000)
   expect rope.path(:load)[0].tension.is_near(2000.00981, 1e-4)
 }
+
+test "a bungee cord that's stretched to three times its length comes to rest on an edge unharmed" {
+  bungee = Cord { ..nylon, stiffness: 400.0, damping: 0.0 }
+  var setup = over_edge(0.1, bungee)
+  setup.load.drag = 3.0
+  var rope = Rope(setup)
+  rope.run(30_000)
+  expect rope.worn_spots().all(spot => spot.wear < 0.01)
+}
