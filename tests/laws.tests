@@ -6,7 +6,7 @@ import /src/body { Body }
 import /src/grid { Vec }
 import /src/piece { Cord }
 import /src/scenery { Drive, Polygon }
-import /src/shapes { anchor, gravity, polygon, vec, weight }
+import /src/shapes { anchor, gravity, point, polygon, vec, weight }
 
 // Every power of ten between the two is as likely as any other.
 fn spread(edit rng: random.Rng, low: F64, high: F64) -> F64 { low * (high / low).pow(rng.float()) }
@@ -77,5 +77,27 @@ test "a rope's tension is what its stretch says, however its load is held, pushe
       // The two knots stretch like another 200 mm of rope.
       expect stretch.is_near(1200.0 * game.path(:load)[0].tension / cord.stiffness, 1e-6)
     }
+  }
+}
+
+test "however far it's stretched, no more rope slides over an edge than its load moves" {
+  set_time_limit(120s)
+  var rng = random.new(each(0..30))
+  damping = if rng.chance(0.5) { 0.0 } else { spread(edit rng, 1e-4, 0.1) }
+  cord = Cord { ..cord_of(784.8 / spread(edit rng, 0.01, 30.0)), damping }
+  edge = polygon([(500, 0), (300, -100), (400, -200)])
+  var game = Rope(Setup {
+    ..hanging(weight(500.0, -500.0), cord),
+    scenery: [Polygon { ..edge, friction: if rng.chance(0.5) { 0.0 } else { rng.float() } }],
+    route: [point(800, 300)],
+  })
+
+  var slid = 0.0, moved = 0.0
+  for _ in 0..3000 {
+    mark = game.path(:load)[1].mark
+    _ = game.step(1)
+    slid += (game.path(:load)[1].mark - mark).abs()
+    moved += game.body(:load).velocity.length() * 0.001
+    expect slid <= moved
   }
 }
