@@ -132,19 +132,24 @@ pub fn Piece.strain(
 ) -> Strain {
   relaxing = tick_seconds / (tick_seconds + cord.damping)
 
-  var demands = spans.map(span => {
+  demands = List.filled_by(spans.size, i => {
+    span = spans[i]
     stretch = span.length - span.rope
-    tension.Span {
-      excess: stretch + span.rate * tick_seconds - max(stretch, 0.0) * (1.0 - relaxing),
-      give: max(span.rope, 1.0) / cord.stiffness * relaxing,
+    var excess = stretch + span.rate * tick_seconds - max(stretch, 0.0) * (1.0 - relaxing)
+    var springy = max(span.rope, 1.0), body_give = 0.0
+    for end, response in responses {
+      if span_at(end, spans) != i { continue }
+      excess -= response.gain * tick_seconds
+      springy += knot_length
+      body_give += response.mobility * tick_seconds
     }
-  })
 
-  for end, response in responses {
-    edit demand = demands[span_at(end, spans)]
-    demand.excess -= response.gain * tick_seconds
-    demand.give += knot_length / cord.stiffness * relaxing + response.mobility * tick_seconds
-  }
+    // Rope that slides in is stretched too, so it covers more than its own length. Without this, a
+    // span that's stretched to double would overshoot further in each tick.
+    covers = 1.0 + max(stretch, 0.0) / springy * relaxing
+    give = springy / cord.stiffness * relaxing + body_give
+    tension.Span { excess: excess / covers, give: give / covers }
+  })
 
   grips = List.filled_by(spans.size - 1, i => {
     (before, after) = (spans[i].direction, spans[i + 1].direction)
