@@ -531,3 +531,23 @@ test "a bungee cord that's stretched to three times its length comes to rest on 
   rope.run(30_000)
   expect rope.worn_spots().all(spot => spot.wear < 0.01)
 }
+
+test "a bungee cord whose far end has wound itself around a rock gives no height for free" {
+  smooth = [(12, -286), (61, -224), (7, -173), (-31, -254), (-64, -305), (-42, -337), (74, -359)]
+  rough = [(67, -367), (6, -351), (-20, -310), (-27, -357), (-105, -414), (-10, -382), (19, -400)]
+  rocks = [
+    Polygon { ..polygon(smooth), friction: 0.05 },
+    Polygon { ..polygon(rough), friction: 2.0 },
+  ]
+  bungee = Cord { ..nylon, stiffness: 3800.0, damping: 0.0 }
+  var rope = Rope(Setup {
+    ..hanging(weight(245.0, -9.0, 6.0, 10.0), 647, bungee, rocks),
+    winch: weight(-401.0, 0.0, 340.0, 10.0),
+  })
+
+  for _ in 0..3000 {
+    rope.run(1)
+    jumper = rope.body(:winch)
+    expect jumper.position.y + jumper.velocity.length_squared() / 2.0 / 9810.0 < 10.0
+  }
+}
