@@ -6,7 +6,7 @@ import /src/body { Body }
 import /src/grid { Vec }
 import /src/piece { Cord }
 import /src/scenery { Drive, Polygon }
-import /src/shapes { anchor, gravity, point, polygon, vec, weight }
+import /src/shapes { anchor, block, gravity, point, polygon, vec, weight }
 
 // Every power of ten between the two is as likely as any other.
 fn spread(edit rng: random.Rng, low: F64, high: F64) -> F64 { low * (high / low).pow(rng.float()) }
@@ -100,4 +100,38 @@ test "however far it's stretched, no more rope slides over an edge than its load
     moved += game.body(:load).velocity.length() * 0.001
     expect slid <= moved
   }
+}
+
+test "a smooth peg only adds to the tension by lengthening the rope, wherever it catches it" {
+  var rng = random.new(each(0..20))
+  length = 1000.0 * (1.0 + spread(edit rng, 0.1, 10.0))
+  from_end = spread(edit rng, 15.0, length / 2.0)
+  x = (if rng.chance(0.5) { from_end } else { length - from_end }).to_int_clamped()
+  var game = Rope(Setup {
+    ..hanging(
+      Body { ..anchor(1000.0, 0.0), radius: 10.0 },
+      Cord { ..cord_of(1200.0), damping: 0.0 },
+    ),
+    scenery: [block(x - 2, -40, x + 2, -20)],
+    winch: Body { ..anchor(0.0, 0.0), radius: 10.0 },
+  })
+
+  game.control(:load, :steer(vec(length - 1000.0, 0.0)))
+  _ = game.step(1000)
+  game.control(:load, :steer(Vec.zero()))
+  game.drive(0, Drive { velocity: vec(0.0, 100.0) })
+  for _ in 0..500 {
+    _ = game.step(1)
+    path = game.path(:load)
+    var stretch = -1000.0
+    for i in 1..path.size {
+      stretch += (path[i].at.place() - path[i - 1].at.place()).length()
+    }
+
+    // This cord takes a newton for each millimeter. The path is rounded to the grid, and the span
+    // across the peg may stretch like up to 1 mm more rope than it has.
+    expect path[0].tension.is_near(stretch, 1.0 + stretch / 1200.0)
+  }
+
+  expect game.path(:load).size > 2
 }
