@@ -20,7 +20,7 @@
 - A body is a disc that doesn't spin or bounce. Scenery pushes it aside, even if it's steered, and may squeeze it by a tenth of its radius.
 - The rope is tied to a body's center, so the winch can haul a body up to a lip but not over it. The game has to push or steer it over.
 - The winch starts with its brake on, and the brake never slips. It stops when it runs out of rope in either direction.
-- The knot at each end stretches like another 100 mm of rope.
+- The knot at each end stretches like another 100 mm of rope, which is spread along the whole path.
 - Wear is kept for each 50 mm of rope, takes away that share of its strength, and never heals. Stretching slides the rope over a corner too, so swinging saws it with the winch still.
 - The rope parts at the place that's furthest over what it can bear, or in the middle of that span if it isn't worn.
 - At a parting, each piece springs back to its unstretched length at once, and so comes off any bends that it no longer reaches. Its loose end is a 10 mm bead, which slips free if it snags.

@@ -31,6 +31,9 @@ pub data Cord {
 // The knot at each end stretches like this much more rope, so that no rope is ever rigid.
 const knot_length = 100.0
 
+// Even a span with no length stretches like this much rope, since the solver needs each to give.
+const least_spring = 0.001
+
 // A span that's shorter than this has no direction of its own, as when two solids share a corner.
 const shortest_span = 1.5
 
@@ -132,17 +135,21 @@ pub fn Piece.strain(
 ) -> Strain {
   relaxing = tick_seconds / (tick_seconds + cord.damping)
 
+  length = spans.sum(span => span.length)
   demands = List.filled_by(spans.size, i => {
     span = spans[i]
     stretch = span.length - span.rope
     var excess = stretch + span.rate * tick_seconds - max(stretch, 0.0) * (1.0 - relaxing)
-    var springy = max(span.rope, 1.0), body_give = 0.0
+    var body_give = 0.0
     for end, response in responses {
       if span_at(end, spans) != i { continue }
       excess -= response.gain * tick_seconds
-      springy += knot_length
       body_give += response.mobility * tick_seconds
     }
+
+    // The spans share the knots, since the one at an end may be shorter than its knot stretches.
+    share = if length > 0.0 { span.length / length } else { 1.0 }
+    springy = max(span.rope + 2.0 * knot_length * share, least_spring)
 
     // Rope that slides in is stretched too, so it covers more than its own length. Without this, a
     // span that's stretched to double would overshoot further in each tick.

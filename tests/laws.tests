@@ -128,9 +128,8 @@ test "a smooth peg only adds to the tension by lengthening the rope, wherever it
       stretch += (path[i].at.place() - path[i - 1].at.place()).length()
     }
 
-    // This cord takes a newton for each millimeter. The path is rounded to the grid, and the span
-    // across the peg may stretch like up to 1 mm more rope than it has.
-    expect path[0].tension.is_near(stretch, 1.0 + stretch / 1200.0)
+    // This cord takes a newton for each millimeter. The path is rounded to the grid.
+    expect path[0].tension.is_near(stretch, 1.0)
   }
 
   expect game.path(:load).size > 2
