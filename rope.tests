@@ -551,3 +551,27 @@ test "a bungee cord whose far end has wound itself around a rock gives no height
     expect jumper.position.y + jumper.velocity.length_squared() / 2.0 / 9810.0 < 10.0
   }
 }
+
+test "a peak that's made of two polygons still grips and saws the rope while it sinks" {
+  var halves = [
+    polygon([(0, 0), (-500, -900), (0, -900)]),
+    polygon([(0, 0), (0, -900), (500, -900)]),
+  ]
+  for edit half in halves { (half.friction, half.vertices[0].sharpness) = (0.8, 1.0) }
+  var rope = Rope(Setup {
+    ..hanging(anchor(3000.0, -1000.0), 6400, nylon, halves),
+    winch: anchor(-3000.0, -1000.0),
+    route: [point(0, 500)],
+  })
+
+  down = vec(0.0, -900.0)
+  for half in 0..2 { rope.drive(half, Drive { velocity: down }) }
+  for end in End.all { rope.control(end, :steer(down)) }
+  rope.run_winch(WinchCommand { speed: -200.0, max_pull: 5000.0 })
+  rope.run(3000)
+
+  path = rope.path(:load)
+  grip = (0.8 * 2.0 * 1.0.atan2(3.0)).exp()
+  expect (path[0].tension / path[path.size - 2].tension).is_near(grip, 0.01)
+  expect rope.worn_spots().sum(spot => spot.wear) > 0.07
+}
