@@ -1,12 +1,13 @@
 // Checks textbook laws through the library's exports, with numbers drawn from across their ranges.
 
 import random
-import /rope { Rope, Setup }
+import /rope { End, Rope, Setup }
 import /src/body { Body }
 import /src/grid { Vec }
 import /src/piece { Cord }
 import /src/scenery { Drive, Polygon }
 import /src/shapes { anchor, block, gravity, point, polygon, vec, weight }
+import /src/winch { WinchCommand }
 
 // Every power of ten between the two is as likely as any other.
 fn spread(edit rng: random.Rng, low: F64, high: F64) -> F64 { low * (high / low).pow(rng.float()) }
@@ -133,4 +134,43 @@ test "a smooth peg only adds to the tension by lengthening the rope, wherever it
   }
 
   expect game.path(:load).size > 2
+}
+
+// Hauls a rope over some rough, sharp scenery, while all of it drifts at one velocity. Returns the
+// tensions at the two ends, and the total wear.
+fn haul_over(outlines: [List<(Int, Int)>], drift: Vec) -> (F64, F64, F64) {
+  var scenery = outlines.map(outline => Polygon { ..polygon(outline), friction: 0.5 })
+  for edit solid in scenery {
+    for edit vertex in solid.vertices { vertex.sharpness = 1.0 }
+  }
+
+  var game = Rope(Setup {
+    ..hanging(anchor(3000.0, -2000.0), Cord { ..cord_of(20_000.0), toughness: 2000.0 }),
+    scenery,
+    paid_out: 7500,
+    winch: anchor(-3000.0, -2000.0),
+    route: [point(-900, 500), point(900, 500)],
+  })
+
+  for solid in 0..scenery.size { game.drive(solid, Drive { velocity: drift }) }
+  for end in End.all { game.control(end, :steer(drift)) }
+  game.run_winch(WinchCommand { speed: -1000.0, max_pull: 1e6 })
+  _ = game.step(1000)
+  path = game.path(:load)
+  (path[0].tension, path[path.size - 2].tension, game.worn_spots().sum(spot => spot.wear))
+}
+
+test "friction and wear are the same however a solid is cut up, and wherever the scene drifts" {
+  set_time_limit(120s)
+  var rng = random.new(each(0..20))
+  outline = [(-400, -900), (-300, -100), (0, 0), (300, -100), (400, -900)]
+  hub = (rng.between(-200, 200), rng.between(-800, -200))
+  var slices = List.filled_by(5, i => [hub, outline[i], outline[(i + 1) % 5]].map(at => at))
+  rng.shuffle(edit slices)
+
+  whole = haul_over([outline], Vec.zero())
+  sliced = haul_over(slices, any_way(edit rng, spread(edit rng, 100.0, 5000.0)))
+  for ratio in [sliced.0 / whole.0, sliced.1 / whole.1, sliced.2 / whole.2] {
+    expect ratio.is_near(1.0, 0.01)
+  }
 }
