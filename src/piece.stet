@@ -197,6 +197,29 @@ pub fn Piece.share(edit self, needs: [F64]) {
   }
 }
 
+// Gives back their marks to the bends that an earlier path had too, working in from each end for as
+// long as the two agree. Any bends between those are kept in order.
+pub fn Piece.restore_marks(edit self, earlier: [Node]) {
+  claim @lies_like(old self)
+
+  (count, shared) = (@path.size, min(@path.size, earlier.size))
+  var front = 0, back = 0
+  while front < shared and @path[front].site.id == earlier[front].site.id {
+    @path[front].mark = earlier[front].mark
+    front += 1
+  }
+
+  while front + back < shared
+      and @path[count - 1 - back].site.id == earlier[earlier.size - 1 - back].site.id {
+    @path[count - 1 - back].mark = earlier[earlier.size - 1 - back].mark
+    back += 1
+  }
+
+  for i in front..count - back {
+    @path[i].mark = @path[i].mark.clamp(@path[front - 1].mark, @path[count - back].mark)
+  }
+}
+
 // Wears the rope that has slid over each bend since the path was `before`.
 pub fn Piece.saw(
   self,

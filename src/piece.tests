@@ -98,3 +98,17 @@ test "a bend is pressed by the pull of its own two spans, and only the rope that
   expect spots[0].wear.is_near(1.0 * 400.0 * 0.01 / 2000.0, 1e-12)
   expect spots[1].wear.is_near(2.0 * 240.0 * 0.02 / 2000.0, 1e-12)
 }
+
+test "bends get their marks back on either side of one that's new, and it stays between them" {
+  var piece = over_beam().0
+  (missing, marks, restored) = each(
+    (1, [0.0, 900.0, 3000.0], [0.0, 900.0, 900.0, 3000.0]),
+    (2, [0.0, 1100.0, 3000.0], [0.0, 1100.0, 2000.0, 3000.0]),
+  )
+
+  var earlier = copy piece.path
+  _ = earlier.remove(missing)
+  for i, edit node in earlier { node.mark = marks[i] }
+  piece.restore_marks(earlier)
+  expect piece.marks() == restored
+}

@@ -19,6 +19,7 @@ pub fn run(edit scenery: Scenery, edit pieces: List<Piece>) {
   hops = hop_count(scenery, pieces)
   seconds = tick_seconds / F64(hops)
   moving = scenery.moving.keys()
+  paths = pieces.map(piece => piece.path)
   for _ in 0..hops {
     // The bodies aim first, so that one that's riding on a solid isn't moved twice.
     aims = pieces.map(piece => piece.bodies.map(end => end.position + end.velocity * seconds))
@@ -31,6 +32,9 @@ pub fn run(edit scenery: Scenery, edit pieces: List<Piece>) {
       for end, aim in aims[i] { move_body(edit piece, end, aim, scenery) }
     }
   }
+
+  // Solids that share a corner hand its bend to and fro as they move in turn, but no rope slides.
+  for i, edit piece in pieces { piece.restore_marks(paths[i]) }
 }
 
 // In one hop, no body and solid close on each other by more than a quarter of the body's radius.

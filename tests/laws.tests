@@ -171,6 +171,6 @@ test "friction and wear are the same however a solid is cut up, and wherever the
   whole = haul_over([outline], Vec.zero())
   sliced = haul_over(slices, any_way(edit rng, spread(edit rng, 100.0, 5000.0)))
   for ratio in [sliced.0 / whole.0, sliced.1 / whole.1, sliced.2 / whole.2] {
-    expect ratio.is_near(1.0, 0.01)
+    expect ratio.is_near(1.0, 1e-6)
   }
 }
