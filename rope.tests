@@ -575,3 +575,11 @@ test "a peak that's made of two polygons still grips and saws the rope while it 
   expect (path[0].tension / path[path.size - 2].tension).is_near(grip, 0.01)
   expect rope.worn_spots().sum(spot => spot.wear) > 0.07
 }
+
+test "the length that a setup is told to pay out is enough to reach its load" {
+  cable = Cord { ..steel, strength: 20_000.0 }
+  load = anchor(4000.9, 0.0)
+  expect Rope(hanging(load, 4000, cable)) fails :too_short(4001)
+  var rope = Rope(hanging(load, 4001, cable))
+  rope.run(10)
+}
