@@ -1,7 +1,7 @@
 // Checks textbook laws through the library's exports, with numbers drawn from across their ranges.
 
 import random
-import /rope { End, Rope, Setup }
+import /rope { BadSetup, End, Rope, Setup }
 import /src/body { Body }
 import /src/grid { Vec }
 import /src/piece { Cord }
@@ -173,4 +173,21 @@ test "friction and wear are the same however a solid is cut up, and wherever the
   for ratio in [sliced.0 / whole.0, sliced.1 / whole.1, sliced.2 / whole.2] {
     expect ratio.is_near(1.0, 1e-6)
   }
+}
+
+test "the least rope that a setup accepts starts with no tension, and with under 1 mm to spare" {
+  var rng = random.new(each(0..40))
+  place = vec(2000.0, -1000.0) + any_way(edit rng, 900.0)
+  var setup = Setup {
+    ..hanging(anchor(place.x, place.y), cord_of(1e9)),
+    scenery: [block(500, -100, 600, rng.between(-50, 400))],
+    paid_out: 0,
+    route: [point(500, 900), point(1000, 900)],
+  }
+
+  _ = Rope(setup) catch BadSetup.too_short(needed) { setup.paid_out = needed }
+  var game = Rope(setup)
+  _ = game.step(1)
+  path = game.path(:load)
+  expect path.all(point => point.tension == 0.0) and path.sum(point => point.slack) < 1.0
 }
