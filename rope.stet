@@ -75,6 +75,9 @@ pub type Rope {
   // bends around the outside of a corner.
   claim are_clear(@pieces, @scenery.corners)
 
+// A game that places its load by sine and cosine may overshoot a whole distance by this much.
+const rounding = 1e-6
+
 export fn Rope.new(setup: Setup) -> Rope fails BadSetup {
   claim if succeeds {
     result.length == setup.length
@@ -95,7 +98,8 @@ export fn Rope.new(setup: Setup) -> Rope fails BadSetup {
   }
 
   var piece = Piece([setup.winch, setup.load], path, scenery, F64(spool.wound), F64(spool.total))
-  needed = piece.spans(scenery).sum(span => span.length).to_int() else panic("a path is finite")
+  distance = piece.spans(scenery).sum(span => span.length)
+  needed = (distance - rounding).ceil().to_int() else panic("a path is finite")
   if setup.paid_out < needed { fail :too_short(needed) }
 
   for edit body in piece.bodies { body.obey(body.control) }

@@ -49,7 +49,7 @@ test "a slack rope lets a body fall freely, and then holds its weight by stretch
 }
 
 test "a pendulum keeps the time that its length says, and keeps swinging" {
-  var rope = Rope(hanging(weight(100.0, -3998.75), 4000, steel))
+  var rope = Rope(hanging(weight(100.0, -3998.7498), 4000, steel))
   period = 2.0 * pi * (4000.0 / 9810.0).sqrt()
   rope.run(u32((period * 2250.0).to_int_clamped()))
   expect rope.body(:load).position.x.abs() < 0.5
