@@ -583,3 +583,22 @@ test "the length that a setup is told to pay out is enough to reach its load" {
   var rope = Rope(hanging(load, 4001, cable))
   rope.run(10)
 }
+
+fn chimney(half_width: Int) -> Setup {
+  walls = [block(-500, -4000, -half_width, -2000), block(half_width, -4000, 500, -2000)]
+  hanging(weight(0.0, -3000.0), 9000, nylon, walls)
+}
+
+test "a body that's squeezed in a chimney can slide down it" {
+  var rope = Rope(chimney(each(90, 94, 96)))
+  rope.run(1000)
+  expect rope.body(:load).position.y < -7000.0
+}
+
+test "a wall that's squeezing a body can be drawn back" {
+  var rope = Rope(chimney(each(90, 94, 96)))
+  rope.control(:load, :steer(Vec.zero()))
+  rope.drive(1, Drive { velocity: vec(100.0, 0.0) })
+  rope.run(1000)
+  expect rope.state_of(1).pose.origin.x > 390.0
+}
