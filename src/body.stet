@@ -142,6 +142,11 @@ pub fn fits(scenery: Scenery, center: Vec, radius: Radius) -> Bool {
 // Returns where a body ends up if it's put at `center` and the scenery pushes it out, or none if
 // there's no room for it there. `center` mustn't be inside a solid.
 pub fn make_room(scenery: Scenery, center: Vec, radius: Radius) -> Vec? {
+  claim if result is some(place) { fits(scenery, place, radius) }
+
+  // So a move that doesn't squeeze a body any further is never refused for want of room.
+  claim if fits(scenery, center, radius) { result is not none }
+
   var place = center
   for _ in 0..contact_passes {
     deepest =

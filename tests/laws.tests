@@ -1,5 +1,6 @@
 // Checks textbook laws through the library's exports, with numbers drawn from across their ranges.
 
+import math { tau }
 import random
 import /rope { BadSetup, End, Rope, Setup }
 import /src/body { Body }
@@ -190,4 +191,40 @@ test "the least rope that a setup accepts starts with no tension, and with under
   _ = game.step(1)
   path = game.path(:load)
   expect path.all(point => point.tension == 0.0) and path.sum(point => point.slack) < 1.0
+}
+
+// A slab whose face is `distance` from the origin, in the given direction.
+fn jaw(direction: Vec, distance: F64, friction: F64) -> Polygon {
+  corners = [(1.0, -2.0), (2.0, -2.0), (2.0, 2.0), (1.0, 2.0)].map(((x, y)) => {
+    corner = (vec(x, y) * distance).rotate(direction)
+    (corner.x.to_int_clamped(), corner.y.to_int_clamped())
+  })
+
+  Polygon { ..polygon(corners), friction }
+}
+
+test "a solid that has closed on a body can always go back the way that it came" {
+  set_time_limit(120s)
+  var rng = random.new(each(0..40))
+  (radius, turn) = (spread(edit rng, 10.0, 300.0), rng.float())
+  directions = List.filled_by(3, i => {
+    angle = tau * (turn + F64(i) / 3.0 + rng.float() / 12.0)
+    vec(angle.cos(), angle.sin())
+  })
+
+  var game = Rope(Setup {
+    ..hanging(weight(0.0, 0.0, 80.0, radius), cord_of(20_000.0)),
+    scenery: directions.map(direction => jaw(direction, 1.2 * radius, rng.float())),
+    winch: weight(0.0, 0.0, 1.0, 10.0),
+  })
+
+  game.drive(0, Drive { velocity: directions[0] * -spread(edit rng, 5.0, 50.0) * radius })
+  _ = game.step(300)
+  expect game.solid(0)?.is_held == true
+
+  game.drive(0, Drive { velocity: directions[0] * spread(edit rng, 10.0, 1000.0) })
+  for _ in 0..50 {
+    _ = game.step(1)
+    expect game.solid(0)?.is_held == false
+  }
 }
