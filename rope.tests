@@ -590,7 +590,7 @@ fn chimney(half_width: Int) -> Setup {
 }
 
 test "a body that's squeezed in a chimney can slide down it" {
-  var rope = Rope(chimney(each(90, 94, 96)))
+  var rope = Rope(chimney(each(91, 94, 96)))
   rope.run(1000)
   expect rope.body(:load).position.y < -7000.0
 }

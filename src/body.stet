@@ -151,11 +151,14 @@ pub fn make_room(scenery: Scenery, center: Vec, radius: Radius) -> Vec? {
   for _ in 0..contact_passes {
     deepest =
       scenery.contacts(place, radius - skin).min_by(contact => contact.away.length()) else break
-    place += (try deepest.away.normalize()) * radius - deepest.away
+    place += deepest.away.normalize_or_zero() * radius - deepest.away
   }
 
   if (place - center).length() <= radius / 2.0 and fits(scenery, place, radius) {
     place
+  } else if fits(scenery, center, radius) {
+    // Pushing it out of one solid only drove it too far into another.
+    center
   } else {
     none
   }
