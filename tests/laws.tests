@@ -228,3 +228,29 @@ test "a solid that has closed on a body can always go back the way that it came"
     expect game.solid(0)?.is_held == false
   }
 }
+
+test "a squeezed body slides past the seams and ends of smooth walls without being slowed" {
+  var rng = random.new(each(0..20))
+  radius = spread(edit rng, 50.0, 300.0)
+  half_width = (radius * (0.93 + 0.07 * rng.float())).to_int_clamped()
+  var scenery = List<Polygon>()
+  for (left, right) in [(-900, -half_width), (half_width, 900)] {
+    var top = 0
+    for _ in 0..rng.between(1, 6) {
+      bottom = top - rng.between(10, 400)
+      scenery.push(block(left, bottom, right, top))
+      top = bottom
+    }
+  }
+
+  load = Body { ..weight(0.0, -5.0, 80.0, radius), velocity: vec(0.0, -1000.0) }
+  var game = Rope(Setup {
+    ..hanging(load, cord_of(20_000.0)),
+    scenery,
+    paid_out: 9000,
+    winch: anchor(0.0, 500.0),
+  })
+
+  _ = game.step(800)
+  expect game.body(:load).velocity.y.is_near(-1000.0 - 9810.0 * 0.8, 0.001)
+}
