@@ -1,7 +1,7 @@
 // The round bodies on the ends of the rope, and how they meet the scenery.
 
 import ./grid { Vec }
-import ./scenery { Scenery }
+import ./scenery { Contact, Scenery }
 import ./speed { Velocity, limited, tick_seconds }
 
 // Lengths are in millimeters, but newtons are defined by meters.
@@ -99,15 +99,27 @@ pub fn Body.gain(self, gravity: Vec, direction: Vec, tension: F64, scenery: Scen
 // A body that's this close to an edge is touching it.
 const skin = 0.001
 
+// A place that's this little in front of a surface is only there by rounding.
+const flush = 1e-6
+
 // A speed that's this low is only rounding.
 const creep = 0.001
 
 // Each pass over a body's contacts may undo some of the last, as when it's in a wedge.
 const contact_passes = 8
 
+// Tests whether a contact is on or behind the surface at a closer one. A squeezed body reaches the
+// end of a flat wall, or a seam in it, before it's level with that, but it isn't in the way.
+fn hides(closer: Contact, contact: Contact) -> Bool {
+  distance = closer.away.length()
+  distance < contact.away.length()
+    and contact.away.dot(closer.away.normalize_or_zero()) >= distance - flush
+}
+
 // Stops the body from moving into whatever it's touching, and applies friction there.
 pub fn Body.rub(edit self, scenery: Scenery) {
-  touching = scenery.contacts(@position, @radius + skin)
+  nearby = scenery.contacts(@position, @radius + skin)
+  touching = nearby.filter(contact => not nearby.any(other => hides(other, contact)))
   for _ in 0..contact_passes {
     for contact in touching {
       normal = contact.away.normalize_or_zero()
