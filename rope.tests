@@ -602,3 +602,28 @@ test "a wall that's squeezing a body can be drawn back" {
   rope.run(1000)
   expect rope.state_of(1).pose.origin.x > 390.0
 }
+
+test "a door that's held still says so after it's given its drive again" {
+  scenery = [block(-900, -900, 3000, -100), block(800, 500, 1200, 2500)]
+  var rope = Rope(hanging(weight(2000.0, 0.0), 3000, nylon, scenery))
+  closing = Drive { velocity: vec(0.0, -1000.0) }
+  rope.drive(1, closing)
+  rope.run(1000)
+  rope.drive(1, closing)
+  expect rope.state_of(1).is_held
+}
+
+test "a solid that's stopped for only a part of a millisecond says that it was held" {
+  // The small body is squeezed against the floor by the lid, until it's steered off the end.
+  scenery = [block(-900, -1100, 0, -1010), block(-900, -991, 900, -900)]
+  var rope = Rope(Setup {
+    ..hanging(weight(-10.0, -1000.0, 1.0, 10.0), 9000, nylon, scenery),
+    winch: anchor(500.0, -1500.0),
+    route: [point(100, -1000)],
+  })
+
+  rope.control(:load, :steer(vec(50_000.0, 0.0)))
+  rope.drive(1, Drive { velocity: vec(0.0, -5000.0) })
+  rope.run(1)
+  expect rope.state_of(1).pose.origin.y > -949.9 and rope.state_of(1).is_held
+}
