@@ -261,3 +261,31 @@ test "at a parting, each piece lies where the rope did, for as far as it reaches
   expect length_of(game, :load).is_near(F64(lengths.cut_off), 20.0)
   expect_sound(game, setup)
 }
+
+test "a solid says that it's held just when it hasn't gone as far as it was driven" {
+  set_time_limit(120s)
+  var rng = random.new(each(500..512))
+  var setup = cave(edit rng)
+  setup.load.radius = 10.0
+  var game = Rope(setup)
+  _ = game.step(1500)
+  for _ in 0..6 {
+    // The rocks close in on the load.
+    starts = List.filled_by(10, solid => origin_of(game, solid))
+    velocities = starts.map(start => (game.body(:load).position - start) * F64(rng.between(1, 8)))
+    for solid, velocity in velocities { game.drive(solid, Drive { velocity }) }
+    for _ in 0..100 {
+      before = List.filled_by(10, solid => origin_of(game, solid))
+      _ = game.step(1)
+      for solid, velocity in velocities {
+        game.drive(solid, Drive { velocity })
+        missed = (before[solid] + velocity * 0.001 - origin_of(game, solid)).length()
+        expect game.solid(solid)?.is_held == (missed > 1e-6)
+      }
+    }
+  }
+}
+
+fn origin_of(game: Rope, solid: Size) -> Vec {
+  game.solid(solid)?.pose.origin else panic("it's in the setup")
+}
