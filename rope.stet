@@ -221,7 +221,7 @@ export fn Rope.body(self, end: End) -> Body { @pieces[@piece_at(end)].bodies[Int
 pub data SolidState {
   pose: Pose,
   // It was stopped in the last millisecond, since moving would have pinched the rope, crushed a
-  // body or left the world. It goes on by itself once it can.
+  // body or left the world. It goes on by itself once it can. A drive of zero clears this.
   is_held: Bool,
 }
 

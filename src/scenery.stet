@@ -271,7 +271,8 @@ pub fn Scenery.drive(edit self, solid: Int, drive: Drive) fails BadDrive {
   fastest = drive.velocity.length() + drive.spin.abs() * radius
   if fastest > top_speed { fail :too_fast }
 
-  (driven.drive, driven.is_held) = (drive, false)
+  // Only the solids that are moving have `is_held` brought up to date by the next tick.
+  (driven.drive, driven.is_held) = (drive, driven.is_held and fastest > 0.0)
   if fastest > 0.0 { @moving[solid] = fastest } else { _ = @moving.swap_remove(solid) }
 }
 

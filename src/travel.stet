@@ -20,12 +20,12 @@ pub fn run(edit scenery: Scenery, edit pieces: List<Piece>) {
   seconds = tick_seconds / F64(hops)
   moving = scenery.moving.keys()
   paths = pieces.map(piece => piece.path)
-  for _ in 0..hops {
+  for hop in 0..hops {
     // The bodies aim first, so that one that's riding on a solid isn't moved twice.
     aims = pieces.map(piece => piece.bodies.map(end => end.position + end.velocity * seconds))
     for solid in moving {
       has_moved = move_solid(edit scenery, edit pieces, solid, seconds)
-      scenery.set_held(solid, not has_moved)
+      if hop == 0 or not has_moved { scenery.set_held(solid, not has_moved) }
     }
 
     for i, edit piece in pieces {
