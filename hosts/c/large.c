@@ -34,8 +34,8 @@ static void add_solid(rope_Setup *setup, int64_t x, int64_t y, double radius, si
 
 static double milliseconds_since(clock_t start) { return 1000.0 * (clock() - start) / CLOCKS_PER_SEC; }
 
-// The first `spinning` solids turn while it plays.
-static void play(const char *name, rope_Setup setup, int spinning) {
+// The first `spinning` solids turn while it plays. Returns the milliseconds that it took in all.
+static double play(const char *name, rope_Setup setup, int spinning) {
   clock_t start = clock();
   rope_RopeOrBadSetup made = rope_Rope_new(&setup);
   if (made.kind != rope_RopeOrBadSetup_ok) exit(1);
@@ -56,6 +56,7 @@ static void play(const char *name, rope_Setup setup, int spinning) {
   if (lengths.on_winch + lengths.paid_out + lengths.cut_off != setup.length) exit(1);
   rope_drop_PathPointList(&path);
   rope_drop_Rope(&made.ok);
+  return setup_time + frame_time * FRAMES;
 }
 
 // Rows of pegs, which the rope falls across.
@@ -95,10 +96,39 @@ static rope_Setup longest_rope(void) {
   return setup;
 }
 
+// The rope falls through the middle of the pegs, which may be listed in any order.
+static rope_Setup among_pegs(void) {
+  rope_Setup setup = pegs(MAX_SOLIDS);
+  setup.winch.position = (rope_Vec2F64){60000, -180000};
+  setup.load.position = (rope_Vec2F64){80000, -180000};
+  return setup;
+}
+
+static void swap_solids(int a, int b) {
+  rope_Polygon first = solids[a];
+  solids[a] = solids[b];
+  solids[b] = first;
+}
+
+static void expect_about_as_fast(double time, double usual) {
+  if (time <= 5 * usual + 200) return;
+  printf("That took %.0f ms, where the same pegs in rows took %.0f ms.\n", time, usual);
+  exit(1);
+}
+
+static void play_in_other_orders(void) {
+  double usual = play("25,000 pegs, listed in rows", among_pegs(), 0);
+
+  rope_Setup setup = among_pegs();
+  for (int i = 1; i < MAX_SOLIDS; i++) swap_solids(i, rand() % (i + 1));
+  expect_about_as_fast(play("25,000 pegs, shuffled", setup, 0), usual);
+}
+
 int main(void) {
   play("200 pegs, 10 of them turning", pegs(200), 10);
   play("25,000 pegs, 200 of them turning", pegs(MAX_SOLIDS), 200);
   play("a wheel with 100,000 corners", wheel(), 0);
   play("100 turns around a post", wound_post(), 0);
   play("100 km of rope over 25,000 pegs", longest_rope(), 0);
+  play_in_other_orders();
 }
