@@ -59,10 +59,12 @@ static double play(const char *name, rope_Setup setup, int spinning) {
   return setup_time + frame_time * FRAMES;
 }
 
+static rope_Point peg_origin(int i) { return (rope_Point){1000 + i % 100 * 1500, -1000 - i / 100 * 1500}; }
+
 // Rows of pegs, which the rope falls across.
 static rope_Setup pegs(int count) {
   rope_Setup setup = empty_scene();
-  for (int i = 0; i < count; i++) add_solid(&setup, 1000 + i % 100 * 1500, -1000 - i / 100 * 1500, 200, 4);
+  for (int i = 0; i < count; i++) add_solid(&setup, peg_origin(i).x, peg_origin(i).y, 200, 4);
   return setup;
 }
 
@@ -119,9 +121,20 @@ static void expect_about_as_fast(double time, double usual) {
 static void play_in_other_orders(void) {
   double usual = play("25,000 pegs, listed in rows", among_pegs(), 0);
 
-  rope_Setup setup = among_pegs();
-  for (int i = 1; i < MAX_SOLIDS; i++) swap_solids(i, rand() % (i + 1));
-  expect_about_as_fast(play("25,000 pegs, shuffled", setup, 0), usual);
+  // A level might be listed by columns, by the kind of rock, or as its author happened to add them.
+  struct { const char *name; int stride; } orders[] = {
+    {"25,000 pegs, listed in columns", 100},
+    {"25,000 pegs, listed here and there", 7919},
+    {"25,000 pegs, shuffled", 0},
+  };
+  for (size_t order = 0; order < sizeof orders / sizeof *orders; order++) {
+    rope_Setup setup = among_pegs();
+    for (int i = 0, stride = orders[order].stride; i < MAX_SOLIDS; i++) {
+      if (stride == 0) swap_solids(i, rand() % (i + 1));
+      else solids[i].origin = peg_origin(i < MAX_SOLIDS - 1 ? i * stride % (MAX_SOLIDS - 1) : i);
+    }
+    expect_about_as_fast(play(orders[order].name, setup, 0), usual);
+  }
 }
 
 int main(void) {
