@@ -1,7 +1,7 @@
 // Finds the items that lie near a segment, without looking at the rest.
 //
-// It's a binary tree of bounding boxes over the items in their given order. That suits the edges of
-// polygons, whose neighbors in order are neighbors in space, and it never has to be rebuilt.
+// It's a binary tree of bounding boxes over the items in their given order. It's only quick if
+// neighbors in that order are neighbors in space, but it never has to be rebuilt.
 
 part proofs/box_tree
 

@@ -151,17 +151,24 @@ spec fn is_in_place(corner: Corner, index: Int, solids: [Solid]) -> Bool {
 pub fn Scenery.new(polygons: [Polygon]) -> Scenery fails BadPolygon {
   claim if succeeds { result.is_made_of(polygons) }
 
-  var solids = List<Solid>(), corners = List<Corner>()
-  for index, polygon in polygons {
-    invariant solids.size == index
-    invariant every i, solid in solids {
-      identical(solid.polygon, polygons[i]) and is_outlined(solid, i, corners)
+  var solids = polygons.map(polygon => Solid {
+    first: 0,
+    polygon,
+    pose: Pose { origin: polygon.origin.place(), angle: 0.0 },
+  })
+
+  var corners = List<Corner>()
+  order = neighbors_together(polygons)
+  for done, index in order {
+    invariant solids.size == polygons.size
+    invariant every i, solid in solids { identical(solid.polygon, polygons[i]) }
+    invariant every k in 0..done { is_outlined(solids[order[k]], order[k], corners) }
+    invariant every i, corner in corners {
+      is_in_place(corner, i, solids) and order[..done].has(corner.solid)
     }
 
-    pose = Pose { origin: polygon.origin.place(), angle: 0.0 }
-    solid = Solid { first: corners.size, polygon, pose }
-    corners.append(corners_of(solid, index))
-    solids.push(solid)
+    solids[index].first = corners.size
+    corners.append(corners_of(solids[index], index))
   }
 
   edges = BoxTree(edge_bounds(corners, 0, corners.size))
@@ -171,6 +178,29 @@ pub fn Scenery.new(polygons: [Polygon]) -> Scenery fails BadPolygon {
   }
 
   scenery
+}
+
+// Returns the polygons' indexes in the order that their corners are kept in. The tree is only quick
+// if edges that are near each other in that order are near in the world too.
+fn neighbors_together(polygons: [Polygon]) -> List<Size> {
+  claim every index in result { index < polygons.size }
+  claim every index in 0..polygons.size { result.has(index) }
+  claim every i in 0..result.size, j in 0..i { result[i] != result[j] }
+
+  keys = polygons.map(z_order)
+  var order: List<Size> = List.filled_by(polygons.size, index => index)
+  order.sort_by_int(index => keys[index])
+  order
+}
+
+// Interleaves the bits of the x and y where a polygon starts. That's its Morton code.
+fn z_order(polygon: Polygon) -> Int {
+  start = polygon.vertices.first() else Vertex { x: 0, y: 0 }
+  x = polygon.origin.x + start.x + 2 * grid.extent
+  y = polygon.origin.y + start.y + 2 * grid.extent
+  var key = 0
+  for bit in reverse 0..29 { key = 4 * key + 2 * ((y >> bit) & 1) + ((x >> bit) & 1) }
+  key
 }
 
 pub spec fn Scenery.is_made_of(self, polygons: [Polygon]) -> Bool {
