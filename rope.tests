@@ -503,9 +503,12 @@ fn hooked(mass: F64) -> Setup {
 }
 
 test "a light hook that's caught in the rocks holds a climber as an anchor would" {
-  var rope = Rope(hooked(each(0.001, 0.1, 80.0)))
+  var setup = hooked(each(0.001, 0.1, 80.0))
+  climber = each(End.all)
+  if climber is :load { swap(edit setup.winch, edit setup.load) }
+  var rope = Rope(setup)
   rope.run(12_000)
-  expect rope.body(:winch).position.y.is_near(-4000.0 - 4200.0 * 784.8 / 20_000.0, 0.1)
+  expect rope.body(climber).position.y.is_near(-4000.0 - 4200.0 * 784.8 / 20_000.0, 0.1)
 }
 
 test "a body that's steered into a wall doesn't strain a rope that just reaches it" {
@@ -582,6 +585,7 @@ test "the length that a setup is told to pay out is enough to reach its load" {
   expect Rope(hanging(load, 4000, cable)) fails :too_short(4001)
   var rope = Rope(hanging(load, 4001, cable))
   rope.run(10)
+  expect Rope(hanging(anchor(4000.000000001, 0.0), 4000, cable)) succeeds
 }
 
 fn chimney(half_width: Int) -> Setup {
@@ -611,6 +615,10 @@ test "a door that's held still says so after it's given its drive again" {
   rope.run(1000)
   rope.drive(1, closing)
   expect rope.state_of(1).is_held
+
+  rope.drive(1, Drive {})
+  rope.run(1)
+  expect not rope.state_of(1).is_held
 }
 
 test "a solid that's stopped for only a part of a millisecond says that it was held" {
@@ -626,4 +634,11 @@ test "a solid that's stopped for only a part of a millisecond says that it was h
   rope.drive(1, Drive { velocity: vec(0.0, -5000.0) })
   rope.run(1)
   expect rope.state_of(1).pose.origin.y > -949.9 and rope.state_of(1).is_held
+}
+
+test "a body is already falling freely in the millisecond when its rope parts" {
+  var rope = Rope(hanging(weight(0.0, -4000.0), 4000, Cord { ..nylon, strength: 500.0 }))
+  var speed = 0.0
+  while rope.step(1) is none { speed = rope.body(:load).velocity.y }
+  expect rope.body(:load).velocity.y.is_near(speed - 9.81, 1e-9)
 }

@@ -62,3 +62,19 @@ test "a turning solid drags a body at the speed of the place that it touches" {
   body.rub(wheel)
   expect body.velocity == vec(-500.0, 0.0)
 }
+
+test "a body that's only just clear of a solid isn't drawn onto it" {
+  floor = Scenery([block(-900, -100, 900, 0)])
+  expect make_room(floor, vec(0.0, 100.0005), 100.0) == vec(0.0, 100.0005)
+}
+
+test "a body that's wedged in a turning solid moves with the place that it touches" {
+  var crack = Scenery([polygon([(0, 0), (100, 4000), (900, -100), (-900, -100), (-100, 4000)])])
+  crack.drive(0, Drive { spin: 0.5 })
+  var body = Body { ..weight(0.0, 2000.0, 80.0, 50.0), velocity: vec(-1000.0, -3000.0) }
+  body.rub(crack)
+
+  // It may follow either wall.
+  expect crack.contacts(body.position, 50.0)
+    .any(contact => body.velocity == crack.velocity_at(contact.edge, body.position - contact.away))
+}
