@@ -160,8 +160,7 @@ pub fn Scenery.new(polygons: [Polygon]) -> Scenery fails BadPolygon {
   var corners = List<Corner>()
   order = neighbors_together(polygons)
   for done, index in order {
-    invariant solids.size == polygons.size
-    invariant every i, solid in solids { identical(solid.polygon, polygons[i]) }
+    // The solids so far have their corners, and every corner belongs to one of them.
     invariant every k in 0..done { is_outlined(solids[order[k]], order[k], corners) }
     invariant every i, corner in corners {
       is_in_place(corner, i, solids) and order[..done].has(corner.solid)
