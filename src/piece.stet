@@ -20,6 +20,7 @@ pub data Cord {
   // The newtons that would stretch it to twice its length. A climbing rope's is about 20,000.
   stiffness: Stiffness,
   // How many seconds a stretch takes to relax. More makes it less bouncy, and 0.04 is typical.
+  // Below 0.005, a stiff rope may kick one body when the other strikes a corner.
   damping: Damping,
   // The newtons that it can bear where it isn't worn. A climbing rope's is about 20,000.
   strength: Strength,
