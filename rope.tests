@@ -642,3 +642,16 @@ test "a body is already falling freely in the millisecond when its rope parts" {
   while rope.step(1) is none { speed = rope.body(:load).velocity.y }
   expect rope.body(:load).velocity.y.is_near(speed - 9.81, 1e-9)
 }
+
+test "a piece that springs back onto a long, flat rock lies along it" {
+  cord = Cord { ..nylon, strength: 10_000.0 }
+  var rope = Rope(Setup {
+    ..hanging(anchor(6000.0, -1.0), 12_001, cord, [block(-5000, -500, 5000, 0)]),
+    winch: anchor(-6000.0, -1.0),
+    route: [point(0, 500)],
+  })
+
+  rope.run_winch(WinchCommand { speed: -1000.0, max_pull: 20_000.0 })
+  while rope.step(1) is none { expect rope.millisecond < 9000 }
+  expect length_of(rope.path(:load)).is_near(F64(rope.lengths().cut_off), 20.0)
+}
