@@ -1,5 +1,6 @@
+import random
 import ./route
-import ./shapes { anchor, point, polygon, vec }
+import ./shapes { anchor, block, point, polygon, vec }
 
 // Three spans of 1000 mm each. The middle one lies along the top of a beam.
 fn over_beam() -> (Piece, Scenery) {
@@ -58,4 +59,18 @@ test "a loose end that's a little behind is drawn along, and one that's snagged 
   trail(edit pieces, scenery)
   expect pieces[0].bodies[1].position == vec(0.0, place)
   expect pieces[0].bodies[1].velocity == vec(0.0, speed)
+}
+
+test "wherever a rope on a tiled floor parts, and however it meets the floor, no piece jumps back" {
+  var rng = random.new(each(0..40))
+  width = [100, 500, 4000][rng.below(3)]
+  scenery = Scenery(List.filled_by(4000 / width, i => block(width * i, -500, width * (i + 1), 0)))
+  (left, right) = (-(1 << rng.below(10)), -(1 << rng.below(10)))
+  stops = [point(-500, 500), point(4500, 500), point(5000, right)]
+  path = route.lay(scenery, point(-1000, left), stops)
+  bodies = [anchor(-1000.0, F64(left)), anchor(5000.0, F64(right))]
+  mark = F64(rng.between(0, 6000))
+  for piece in split(Piece(bodies, path, scenery, 0.0, 6000.0), mark, scenery) {
+    expect piece.spans(scenery).sum(span => span.rope - span.length).abs() < 2.0 * tip_radius
+  }
 }
