@@ -3,9 +3,9 @@
 
 import ./body { Body }
 import ./clearance
-import ./grid { Site, Vec }
+import ./grid { Point, Site, Vec }
 import ./piece { Piece, are_clear }
-import ./scenery { Corner, Scenery }
+import ./scenery { Corner, Scenery, Shift }
 import ./speed { limited, tick_seconds }
 import ./sweep { Node }
 
@@ -72,7 +72,7 @@ fn trimmed(piece: Piece, mark: F64, scenery: Scenery) -> Piece {
   proved require piece.is_clear(scenery.corners)
   claim result.is_clear(scenery.corners)
 
-  (kept, place) = farthest_tip(piece, mark - piece.path[0].mark, scenery)
+  (path, place) = farthest_tip(piece, mark - piece.path[0].mark, scenery)
   tip = Body {
     position: place,
     velocity: piece.bodies[0].velocity,
@@ -82,17 +82,19 @@ fn trimmed(piece: Piece, mark: F64, scenery: Scenery) -> Piece {
     control: :push(Vec.zero()),
   }
 
-  var short = Piece { bodies: [piece.bodies[0], tip], path: path_to(piece, kept, place) }
-  short.path[kept].mark = mark
+  var short = Piece { bodies: [piece.bodies[0], tip], path }
+  short.path[short.path.size - 1].mark = mark
   short.share(short.spans(scenery).map(span => span.length))
   short
 }
 
-// Returns how many nodes to keep, and a place for the tip after them. The rope may be lying on a
-// solid, so places just beside it are tried too. If all else fails, there's room inside the body.
-fn farthest_tip(piece: Piece, reach: F64, scenery: Scenery) -> (Size, Vec) {
+// Returns a path and a place for the tip at the end of it. The rope may be lying on a solid, so
+// places just beside it are tried too. If all else fails, there's room inside the body.
+fn farthest_tip(piece: Piece, reach: F64, scenery: Scenery) -> (List<Node>, Vec) {
   proved require piece.is_clear(scenery.corners)
-  claim result.0 >= 1 and clearance.is_clear(path_to(piece, result.0, result.1), scenery.corners)
+  claim clearance.is_clear(result.0, scenery.corners)
+  claim result.0[0].site.at == piece.path[0].site.at
+  claim grid.nearest(result.1) == result.0[result.0.size - 1].site.at
 
   spans = piece.spans(scenery)
   var start = spans.sum(span => span.length)
@@ -101,11 +103,15 @@ fn farthest_tip(piece: Piece, reach: F64, scenery: Scenery) -> (Size, Vec) {
     (from, _) = piece.motion(i, scenery)
     var along = min(reach - start, span.length)
     while along > 0.0 {
+      on_rope = from + span.direction * along
       for aside in [0.0, tip_radius, -tip_radius] {
-        place = from + span.direction * along + span.direction.perpendicular() * aside
-        if body.fits(scenery, place, tip_radius)
-            and sweep.is_clear(path_to(piece, i + 1, place), scenery) {
-          return (i + 1, place)
+        place = on_rope + span.direction.perpendicular() * aside
+        if not body.fits(scenery, place, tip_radius) { continue }
+
+        // The rope is swept aside with its tip, since that may lift it off a shallow bend.
+        cut = path_to(piece, i + 1, on_rope)
+        if sweep.follow(cut, scenery, Shift {}, cut[0].site.at, point_at(place)) is some(path) {
+          return (path, place)
         }
       }
 
@@ -113,11 +119,14 @@ fn farthest_tip(piece: Piece, reach: F64, scenery: Scenery) -> (Size, Vec) {
     }
   }
 
-  (1, piece.bodies[0].position)
+  (path_to(piece, 1, piece.bodies[0].position), piece.bodies[0].position)
 }
 
 fn path_to(piece: Piece, kept: Size, place: Vec) -> List<Node> {
   end = piece.path[piece.path.size - 1]
-  at = grid.nearest(place) else panic("a place that fits is in the world")
-  piece.path[..kept] + [Node { ..end, site: Site { id: end.site.id, at } }]
+  piece.path[..kept] + [Node { ..end, site: Site { id: end.site.id, at: point_at(place) } }]
+}
+
+fn point_at(place: Vec) -> Point {
+  grid.nearest(place) else panic("the rope, and a place that fits, are in the world")
 }
