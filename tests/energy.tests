@@ -1,34 +1,59 @@
 // Checks through the library's exports that nobody gains height or speed for free, on any rope.
 
+import math { tau }
+import random
 import /rope { End, Rope, Setup }
 import /src/body { Body }
 import /src/grid { Vec }
 import /src/piece { Cord }
-import /src/shapes { anchor, block, gravity, vec, weight }
+import /src/scenery { Drive, Polygon }
+import /src/shapes { anchor, block, gravity, polygon, vec, weight }
 
-// Returns the bodies' energy of motion and their energy of height, in joules. A body's velocity is
-// the one for the coming millisecond, so it goes with the position halfway through that.
-fn energies(game: Rope, setup: Setup) -> (F64, F64) {
+// Returns the bodies' energy of motion and their energy of height, in joules, as they're seen from
+// something that drifts. A body's velocity is the one for the coming millisecond, so it goes with
+// the position halfway through that.
+fn energies(game: Rope, setup: Setup, drift: Vec) -> (F64, F64) {
   var motion = 0.0, height = 0.0
   for end in End.all {
     body = game.body(end)
-    motion += body.mass * body.velocity.length_squared() / 2.0 / 1e6
+    motion += body.mass * (body.velocity - drift).length_squared() / 2.0 / 1e6
     height -= body.mass * setup.gravity.dot(body.position + body.velocity * 0.0005) / 1e6
   }
 
   (motion, height)
 }
 
-// Plays a scene in which nothing is driven, and reads its energy after each millisecond.
-fn expect_no_gain(setup: Setup, milliseconds: Int) {
+// Returns the fewest joules that could give the rope its tensions. Damping makes a sudden stretch
+// harder, and the knots, which are left out, make it easier.
+fn least_strain_energy(game: Rope, cord: Cord) -> F64 {
+  path = game.path(:load)
+  stiffness = cord.stiffness * (1.0 + cord.damping / 0.001)
+  var joules = 0.0
+  for i in 1..path.size {
+    meters = (path[i].mark - path[i - 1].mark) / 1000.0
+    joules += path[i - 1].tension.powi(2) * meters / stiffness / 2.0
+  }
+
+  joules
+}
+
+// Plays a scene in which nothing is driven, unless all of it drifts together. After no millisecond
+// do the bodies have more energy than it began with, or is the rope pulling harder than that could.
+fn expect_no_gain(take setup: Setup, milliseconds: Int, drift: Vec = Vec.zero()) {
+  setup.winch.velocity += drift
+  setup.load.velocity += drift
   var game = Rope(setup)
-  var (most_motion, first_height) = energies(game, setup)
+  for solid in 0..setup.scenery.size { game.drive(solid, Drive { velocity: drift }) }
+
+  var (most_motion, first_height) = energies(game, setup, drift)
   start = most_motion + first_height
   for _ in 0..milliseconds {
     expect game.step(1) is none
-    (motion, height) = energies(game, setup)
+    (motion, height) = energies(game, setup, drift)
     most_motion = max(most_motion, motion)
-    expect motion + height <= start + max(0.1, most_motion / 1000.0)
+    most = start + max(0.1, most_motion / 1000.0)
+    expect motion + height <= most
+    expect least_strain_energy(game, setup.cord) + height <= most
   }
 }
 
@@ -79,4 +104,86 @@ test "an undamped bungee cord brings its jumper back to the start" {
     _ = game.step(1456)
     expect game.body(:load).position.y.is_near(height, 20.0)
   }
+}
+
+// Every power of ten between the two is as likely as any other.
+fn spread(edit rng: random.Rng, low: F64, high: F64) -> F64 { low * (high / low).pow(rng.float()) }
+
+fn heading(angle: F64) -> Vec { vec(angle.cos(), angle.sin()) }
+
+// Half of them are the hardest kind, which is stiff and has no damping.
+fn any_cord(edit rng: random.Rng) -> Cord {
+  if rng.chance(0.5) { return cord_of(spread(edit rng, 1e7, 1e9), 0.0) }
+  damping = if rng.chance(0.3) { 0.0 } else { spread(edit rng, 1e-4, 10.0) }
+  cord_of(spread(edit rng, 1.0, 1e9), damping)
+}
+
+fn any_friction(edit rng: random.Rng) -> F64 {
+  if rng.chance(0.5) { 0.0 } else { spread(edit rng, 0.05, 10.0) }
+}
+
+// A hook is thrown past a post, and winds its rope up until it strikes.
+fn any_throw(edit rng: random.Rng) -> Setup {
+  thrower = weight(F64(rng.between(-900, -400)), 250.0, spread(edit rng, 1.0, 1e9))
+  hook = weight(F64(rng.between(150, 500)), 250.0, spread(edit rng, 0.001, 10.0), 10.0)
+  paid_out = (hook.position.x - thrower.position.x).to_int_clamped() + rng.below(100)
+  load = thrown(hook, spread(edit rng, 10_000.0, 60_000.0))
+  var setup = at_post(rng.between(40, 200), any_cord(edit rng), paid_out, thrower, load)
+  setup.scenery[0].friction = any_friction(edit rng)
+  if rng.chance(0.5) { swap(edit setup.winch, edit setup.load) }
+  setup
+}
+
+test "whatever is thrown around a post, on whatever cord, gains nothing" {
+  set_time_limit(120s)
+  var rng = random.new(each(0..1000))
+  setup = any_throw(edit rng)
+  expect_no_gain(Setup { ..setup, gravity: gravity * F64(rng.below(2)) }, 300)
+}
+
+test "nor does it if the post and the bodies are all drifting along" {
+  set_time_limit(120s)
+  var rng = random.new(each(1000..1500))
+  expect_no_gain(any_throw(edit rng), 300, heading(tau * rng.float()) * 3000.0)
+}
+
+fn any_rock(edit rng: random.Rng) -> Polygon {
+  (count, size) = (rng.between(3, 8), spread(edit rng, 30.0, 200.0))
+  center = vec(F64(rng.between(-500, 500)), F64(rng.between(-800, -300)))
+  corners = List.filled_by(count, i => {
+    corner = center + heading(tau * F64(i) / F64(count)) * (size * (0.5 + rng.float() / 2.0))
+    (corner.x.to_int_clamped(), corner.y.to_int_clamped())
+  })
+
+  Polygon { ..polygon(corners), friction: any_friction(edit rng) }
+}
+
+fn any_body(edit rng: random.Rng, x: F64) -> Body {
+  Body {
+    ..weight(x, 0.0, spread(edit rng, 0.001, 1e5), spread(edit rng, 10.0, 90.0)),
+    velocity: heading(tau * rng.float()) * spread(edit rng, 1000.0, 99_000.0),
+    drag: if rng.chance(0.8) { 0.0 } else { spread(edit rng, 0.1, 1000.0) },
+  }
+}
+
+// Two bodies are flung about in a small cave. The rope may be tight from the start.
+fn any_cave(edit rng: random.Rng) -> Setup {
+  walls = [
+    block(-900, -1200, 900, -1100),
+    block(-900, 200, 900, 300),
+    block(-900, -1200, -800, 300),
+    block(800, -1200, 900, 300),
+  ]
+
+  Setup {
+    ..hanging(any_body(edit rng, 400.0), 800 + rng.below(2) * rng.below(900), any_cord(edit rng)),
+    scenery: walls + List.filled_by(8, _ => any_rock(edit rng)),
+    winch: if rng.chance(0.2) { anchor(-400.0, 0.0) } else { any_body(edit rng, -400.0) },
+  }
+}
+
+test "no two bodies gain anything among rocks, on any cord" {
+  set_time_limit(120s)
+  var rng = random.new(each(2000..3000))
+  expect_no_gain(any_cave(edit rng), 500)
 }
