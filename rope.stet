@@ -3,8 +3,9 @@
 // Lengths are in millimeters, masses in kilograms, forces in newtons and times in seconds, unless a
 // name says otherwise.
 
-import ./src/balance { Balance }
+import ./src/balance { Balance, Tick }
 import ./src/body { Body, Control }
+import ./src/budget { Budget }
 import ./src/clearance
 import ./src/grid { Point, Vec }
 import ./src/loose
@@ -58,6 +59,7 @@ pub type Rope {
   spool: Spool,
   winch: Winch,
   wear: Wear,
+  budget: Budget,
   // The whole rope, or once it has parted, the winch's piece and then the load's.
   pieces: List<Piece>,
   // The tension in each span at the last tick. It's empty before the first, and after a parting.
@@ -111,6 +113,7 @@ export fn Rope.new(setup: Setup) -> Rope fails BadSetup {
     spool,
     winch: Winch(spool),
     wear: Wear(spool.total),
+    budget: Budget(),
     pieces: [piece],
   }
 }
@@ -172,17 +175,28 @@ export fn Rope.step(edit self, milliseconds: u32) -> Parting? {
 
 fn Rope.tick(edit self) {
   @millisecond += 1
+  earlier = @pieces[0].bodies
+  @budget.allow_for_commands(@pieces[0], @tensions, @scenery)
   travel.run(edit @scenery, edit @pieces)
-  if @parting is none { @tighten() } else { @trail() }
+  if @parting is none { @tighten(earlier) } else { @trail() }
   for edit piece in @pieces {
     for edit body in piece.bodies { body.rub(@scenery) }
   }
 }
 
-fn Rope.tighten(edit self) {
+// `earlier` has the bodies as they were before they traveled.
+fn Rope.tighten(edit self, earlier: [Body; 2]) {
   edit whole = @pieces[0]
-  Balance { intake, strain, tensions } =
-    balance.find(whole, @cord, @scenery, @gravity, @winch, @spool)
+  Balance { intake, strain, tensions } = @budget.afford(earlier, Tick {
+    piece: whole,
+    spans: whole.spans(@scenery),
+    cord: @cord,
+    scenery: @scenery,
+    gravity: @gravity,
+    winch: @winch,
+    spool: @spool,
+  })
+
   @winch.turn(edit @spool, intake)
   whole.path[0].mark = @winch.mark
 

@@ -655,3 +655,88 @@ test "a piece that springs back onto a long, flat rock lies along it" {
   while rope.step(1) is none { expect rope.millisecond < 9000 }
   expect length_of(rope.path(:load)).is_near(F64(rope.lengths().cut_off), 20.0)
 }
+
+const stiffest = Cord { ..steel, stiffness: 1e9, damping: 0.0 }
+
+// Returns how much longer the path is than the rope that's paid out.
+fn Rope.stretch(self) -> F64 {
+  @pieces[0].spans(@scenery).sum(span => span.length - span.rope)
+}
+
+// Stretches the rope without any work, as a jolt can.
+fn Rope.jolt(edit self, millimeters: F64) {
+  edit path = @pieces[0].path
+  path[path.size - 1].mark -= millimeters
+}
+
+test "a stiff cable swings as freely as a pendulum, however often it catches on a ledge" {
+  ledge = polygon([(0, -2500), (-900, -2400), (-900, -2500)])
+  var rope = Rope(hanging(weight(2400.0, -3200.0, each(0.1, 80.0), 50.0), 4000, stiffest, [ledge]))
+  rope.run(20_000)
+  load = rope.body(:load)
+  halfway = load.position + load.velocity * 0.0005
+  expect (halfway.y + load.velocity.length_squared() / 2.0 / 9810.0).is_near(-3200.0, 0.1)
+  expect rope.stretch() < 0.01
+}
+
+test "a stretch that nothing paid for lifts nobody, until a later loss of energy pays for it" {
+  // What it loses in this fall is too long ago to count.
+  var rope = Rope(hanging(Body { ..weight(0.0, -3000.0), drag: 2.0 }, 4000, stiffest))
+  rope.run(1000)
+  rope.jolt(5.0)
+  for _ in 0..1000 {
+    rope.run(1)
+    expect rope.body(:load).position.y < -3999.95 and rope.path(:load)[0].tension < 2500.0
+  }
+
+  // It's pushed aside, and swings until the air has stopped it.
+  rope.control(:load, :push(vec(200.0, 0.0)))
+  rope.run(1000)
+  rope.control(:load, :push(Vec.zero()))
+  rope.run(15_000)
+  expect rope.stretch().is_near(4195.0 * 784.8 / 1e9, 1e-6)
+}
+
+test "what a rope gave is gone once it has been slack" {
+  var rope = Rope(hanging(anchor(0.0, -4000.0), 4000, Cord { ..stiffest, strength: 20_000.0 }))
+  rope.jolt(5.0)
+  rope.run(100)
+  rope.control(:load, :steer(vec(0.0, 1000.0)))
+  rope.run(6)
+  rope.control(:load, :steer(vec(0.0, -10.0)))
+  while rope.step(1) is none { expect rope.body(:load).position.y > -3995.1 }
+}
+
+test "a light hook that rattles in a smooth notch doesn't let its climber sink" {
+  (left, right) = each((150, 150), (600, 600), (100, 1500))
+  rocks = [
+    polygon([(-10, -100), (-900, left), (-900, -200)]),
+    polygon([(10, -100), (900, right), (900, -200)]),
+  ]
+
+  var rope = Rope(Setup {
+    ..hanging(weight(3.0, 110.0, each(0.01, 0.1, 1.0)), 4000, stiffest, rocks),
+    winch: weight(0.0, -3889.0),
+  })
+
+  for _ in 0..3000 {
+    rope.run(1)
+    expect rope.stretch() < 50.0
+  }
+}
+
+test "a hook that's squeezed out from under a closing jaw drags its climber along" {
+  scenery = [block(-9000, -900, 9000, -100), polygon([(-60, -15), (840, 285), (-60, 285)])]
+  var rope = Rope(Setup {
+    ..hanging(weight(0.0, -50.0, 0.1, 50.0), 4000, stiffest, scenery),
+    winch: weight(-4000.0, -50.0, 80.0, 50.0),
+  })
+
+  rope.drive(1, Drive { velocity: vec(0.0, -300.0) })
+  for _ in 0..100 {
+    rope.run(1)
+    expect rope.stretch() < 5.0
+  }
+
+  expect rope.body(:winch).velocity.x > 800.0
+}

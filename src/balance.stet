@@ -15,25 +15,8 @@ import ./winch { Winch }
 // `intake` is how much rope the winch takes in, which `strain` allows for.
 pub data Balance { intake: F64, strain: Strain, tensions: List<F64> }
 
-pub fn find(
-  piece: Piece,
-  cord: Cord,
-  scenery: Scenery,
-  gravity: Vec,
-  winch: Winch,
-  spool: Spool,
-) -> Balance {
-  spans = piece.spans(scenery)
-  tick = Tick { piece, spans, cord, scenery, gravity, winch, spool }
-  var responses = [
-    piece.bodies[0].free_response(gravity, pull_at(0, spans)),
-    piece.bodies[1].free_response(gravity, pull_at(1, spans)),
-  ]
-
-  tick.settle(0, edit responses)
-}
-
-type Tick {
+// Everything that the answer depends on.
+pub data Tick {
   piece: read Piece,
   spans: [Span],
   cord: Cord,
@@ -41,6 +24,15 @@ type Tick {
   gravity: Vec,
   winch: Winch,
   spool: Spool,
+}
+
+pub fn find(tick: Tick) -> Balance {
+  var responses = [
+    tick.piece.bodies[0].free_response(tick.gravity, pull_at(0, tick.spans)),
+    tick.piece.bodies[1].free_response(tick.gravity, pull_at(1, tick.spans)),
+  ]
+
+  tick.settle(0, edit responses)
 }
 
 // A body's speed may differ from the rope's by this many millimeters per second.

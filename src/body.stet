@@ -96,6 +96,60 @@ pub fn Body.gain(self, gravity: Vec, direction: Vec, tension: F64, scenery: Scen
   (after.velocity - @velocity).dot(direction)
 }
 
+// Returns the joules of work that a force does over a move.
+pub fn work(force: Vec, move: Vec) -> F64 { force.dot(move) / millimeters_per_meter }
+
+fn Body.energy_at(self, velocity: Vec) -> F64 {
+  @mass * (velocity / millimeters_per_meter).length_squared() / 2.0
+}
+
+// What a tick comes to for a body.
+pub data Outcome {
+  velocity: Vec,
+  // The joules that it lost to drag, friction and impacts. A tick is too coarse to get those quite
+  // right, so they may come out as a gain.
+  heat: F64 = 0.0,
+  // How far it was forced from its course by the game's steering, or by solids that closed on it.
+  shove: Vec,
+}
+
+// Returns the outcome of a tick that ends with this pull. `earlier` is the body before it traveled.
+pub fn Body.outcome(self, earlier: Body, gravity: Vec, pull: Vec, scenery: Scenery) -> Outcome {
+  var after = self
+  after.accelerate(gravity, pull)
+  unhindered = after.velocity
+  after.rub(scenery)
+
+  // It may have been pushed out of a solid as it traveled, or stopped short.
+  strayed = @position - earlier.position - (earlier.velocity + @velocity) * (tick_seconds / 2.0)
+  :push(push) = @control else return Outcome { velocity: after.velocity, shove: strayed }
+
+  force = push + gravity * (@mass / millimeters_per_meter)
+  traveling = @energy_at(earlier.velocity) - @energy_at(@velocity) + work(force, strayed)
+
+  has_touched = after.velocity != unhindered or strayed.length() > skin
+  surfaces = if has_touched { @surfaces(strayed.length(), scenery) } else { [] }
+  surface = surfaces.first() else Vec.zero()
+
+  // Whatever hindered it worked against its average velocity over the surface. That can't have
+  // helped its final velocity, so if it seems to have, another solid did that.
+  change = after.velocity - @velocity
+  hindrance = change * (@mass / millimeters_per_meter / tick_seconds) - force - pull
+  striking = work(hindrance, change * (tick_seconds / 2.0))
+  sliding = max(work(hindrance, (surface - after.velocity) * tick_seconds), 0.0)
+  Outcome {
+    velocity: after.velocity,
+    heat: traveling + striking + sliding,
+    shove: if surfaces.all(other => other == surface) { Vec.zero() } else { strayed },
+  }
+}
+
+// Returns the velocity of each surface that's within a gap of touching it.
+fn Body.surfaces(self, gap: F64, scenery: Scenery) -> List<Vec> {
+  contacts = scenery.contacts(@position, @radius + skin + gap)
+  contacts.map(contact => scenery.velocity_at(contact.edge, @position - contact.away))
+}
+
 // A body that's this close to an edge is touching it.
 const skin = 0.001
 

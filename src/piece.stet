@@ -20,7 +20,6 @@ pub data Cord {
   // The newtons that would stretch it to twice its length. A climbing rope's is about 20,000.
   stiffness: Stiffness,
   // How many seconds a stretch takes to relax. More makes it less bouncy, and 0.04 is typical.
-  // Below 0.005, a stiff rope may kick one body when the other strikes a corner.
   damping: Damping,
   // The newtons that it can bear where it isn't worn. A climbing rope's is about 20,000.
   strength: Strength,
@@ -28,6 +27,9 @@ pub data Cord {
   // newtons that press the rope on it, times the meters that slide over it.
   toughness: Toughness,
 }
+
+// Returns the share of a stretch that relaxes in a tick.
+pub fn Cord.relaxing(self) -> F64 { tick_seconds / (tick_seconds + @damping) }
 
 // The knot at each end stretches like this much more rope, so that no rope is ever rigid.
 const knot_length = 100.0
@@ -61,6 +63,15 @@ pub spec fn Piece.lies_like(self, other: Piece) -> Bool {
 
 // `rate` is how fast the span is getting longer, and `rope` is how much unstretched rope it has.
 pub data Span { length: F64, direction: Vec, rate: F64, rope: F64 }
+
+pub fn Span.stretch(self) -> F64 { max(@length - @rope, 0.0) }
+
+// Returns how much rope it stretches like, in a path of the given length. The spans share the
+// knots, since the one at an end may be shorter than its knot stretches.
+pub fn Span.springy(self, path_length: F64) -> F64 {
+  share = if path_length > 0.0 { @length / path_length } else { 1.0 }
+  max(@rope + 2.0 * knot_length * share, least_spring)
+}
 
 // Ties bodies to a path, and spreads the rope between two marks evenly along it.
 pub fn Piece.new(
@@ -134,8 +145,7 @@ pub fn Piece.strain(
   cord: Cord,
   scenery: Scenery,
 ) -> Strain {
-  relaxing = tick_seconds / (tick_seconds + cord.damping)
-
+  relaxing = cord.relaxing()
   length = spans.sum(span => span.length)
   demands = List.filled_by(spans.size, i => {
     span = spans[i]
@@ -148,9 +158,7 @@ pub fn Piece.strain(
       body_give += response.mobility * tick_seconds
     }
 
-    // The spans share the knots, since the one at an end may be shorter than its knot stretches.
-    share = if length > 0.0 { span.length / length } else { 1.0 }
-    springy = max(span.rope + 2.0 * knot_length * share, least_spring)
+    springy = span.springy(length)
 
     // Rope that slides in is stretched too, so it covers more than its own length. Without this, a
     // span that's stretched to double would overshoot further in each tick.

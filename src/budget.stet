@@ -1,0 +1,161 @@
+// Keeps the rope from giving out more energy than has been put into it.
+//
+// Each tension is worked out as if the spans would keep their directions through the coming tick.
+// When a body whips around a corner or is pushed out of a solid, the rope ends up stretched further
+// than that, though nothing has paid for it. In a stiff rope, a millimeter is hundreds of joules.
+//
+// So the work that's done on the rope is added up, and the rope only pulls as hard as that pays
+// for. It gives the rest of its stretch, and takes that back gently as it can afford to.
+
+import ./balance { Balance, Tick }
+import ./body { Body, millimeters_per_meter, work }
+import ./piece { Piece, Span, pull_at, span_at }
+import ./scenery { Scenery }
+import ./speed { tick_seconds }
+
+// The rope starts with this many joules, so that it doesn't give for errors that nobody could see.
+const leeway = 0.01
+
+// The share of what it gave that the rope takes back in a tick, which is half of it in 35 ms.
+const recovery = 0.02
+
+// To find how much to give, it tries a share of its stretch that's been halved this many times, and
+// then doubles that.
+const most_halvings = 12
+
+pub type Budget {
+  // What the rope may spend, including what its stretch holds.
+  joules: F64,
+  // How many millimeters of each span's stretch it isn't pulling against.
+  gives: List<F64>,
+  // The last bill's `ahead`.
+  expected: F64,
+}
+
+pub fn Budget.new() -> Budget { Budget { joules: leeway, gives: [], expected: 0.0 } }
+
+// The last bill counted half of the coming tick's work, at velocities that the game may since have
+// changed. `tensions` is empty if there was no such bill.
+pub fn Budget.allow_for_commands(edit self, piece: Piece, tensions: [F64], scenery: Scenery) {
+  if tensions.all(tension => tension == 0.0) { return }
+  @joules += (work_on(piece.spans(scenery), tensions) - @expected) / 2.0
+}
+
+// Returns the tick's balance, with about as little give as the rope can afford, and pays for it.
+// `earlier` has the bodies as they were before they traveled.
+pub fn Budget.afford(edit self, earlier: [Body; 2], tick: Tick) -> Balance {
+  least = @gives_for(tick.spans)
+  var bill = Bill(tick, earlier, least)
+
+  // The last try gives all of the stretch, and then the rope can only slow the bodies.
+  for halvings in reverse 0..=most_halvings {
+    if @can_pay(bill) { break }
+
+    share = 0.5.powi(halvings)
+    gives = List.filled_by(least.size, i => least[i] + (tick.spans[i].stretch() - least[i]) * share)
+    bill = Bill(tick, earlier, gives)
+  }
+
+  @pay(bill)
+  take bill.balance
+}
+
+// Returns what each span is still giving. That's shared out again if a bend has come or gone.
+fn Budget.gives_for(self, spans: [Span]) -> List<F64> {
+  if @gives.size == spans.size {
+    return List.filled_by(spans.size, i => min(@gives[i], spans[i].stretch()))
+  }
+
+  (given, stretch) = (@gives.sum(), spans.sum(span => span.stretch()))
+  share = if given < stretch { given / stretch } else { 1.0 }
+  spans.map(span => span.stretch() * share)
+}
+
+// A tension is for the end of the coming tick, so that tick's work can go toward what it holds.
+fn Budget.can_pay(self, bill: Bill) -> Bool {
+  @joules + bill.income >= max(bill.held - max(bill.ahead, 0.0), 0.0)
+}
+
+fn Budget.pay(edit self, bill: Bill) {
+  // It can't save up much more than its stretch is worth, or an old loss could pay for a new kick.
+  @joules = (@joules + bill.income + bill.heat).clamp(0.0, leeway + 2.0 * bill.worth)
+  @expected = bill.ahead
+
+  spendable = max(@joules - bill.held, 0.0) / 2.0
+  share = if bill.owed * recovery > spendable { spendable / bill.owed } else { recovery }
+  @gives = bill.gives.map(give => give * (1.0 - share))
+}
+
+// The balance that the rope has with some give, and what that comes to in joules.
+type Bill {
+  gives: List<F64>,
+  balance: Balance,
+  // The work that's done on the rope, less the work that it does.
+  income: F64,
+  // What else the bodies lost. That only counts afterward, so that an impact can't pay for a kick.
+  heat: F64 = 0.0,
+  // The work that the coming tick will do on the rope.
+  ahead: F64,
+  // The least energy that a rope with these tensions can be holding.
+  held: F64 = 0.0,
+  // What it would take to pull in the give at these tensions.
+  owed: F64 = 0.0,
+  // The energy of the stretch, plus what it would take to pull in all of it.
+  worth: F64 = 0.0,
+}
+
+fn Bill.new(tick: Tick, earlier: [Body; 2], take gives: List<F64>) -> Bill {
+  spans = List.filled_by(gives.size, i => Span {
+    ..tick.spans[i],
+    length: tick.spans[i].length - gives[i],
+  })
+
+  found = balance.find(Tick { ..tick, spans })
+
+  // The rope that the winch takes in is stretched, so it's longer than its marks say.
+  hauled = max(found.intake, 0.0) * (1.0 + found.tensions[0] / tick.cord.stiffness / 2.0)
+  ahead = work_on(spans, found.tensions)
+  income = ahead + found.tensions[0] * hauled / millimeters_per_meter
+
+  var bill = Bill { gives, balance: found, income, ahead }
+  bill.add_stretch(tick)
+  for end in 0..2 { bill.add_body(tick, end, earlier[end]) }
+  bill
+}
+
+fn Bill.add_stretch(edit self, tick: Tick) {
+  length = tick.spans.sum(span => span.length)
+  for i, span in tick.spans {
+    (tension, give) = (@balance.tensions[i], @gives[i])
+    per_millimeter = tick.cord.stiffness / span.springy(length)
+    held = tension * tension / per_millimeter * tick.cord.relaxing() / 2.0
+    elastic = (span.stretch() - give).powi(2) * per_millimeter / 2.0
+    @held += held / millimeters_per_meter
+    @owed += tension * give / millimeters_per_meter
+    @worth += (max(held, elastic) + tension * span.stretch()) / millimeters_per_meter
+  }
+}
+
+// So far, the bill has this body keeping its velocity.
+fn Bill.add_body(edit self, tick: Tick, end: Size, earlier: Body) {
+  body = tick.piece.bodies[end]
+  pull = pull_at(end, tick.spans) * @balance.tensions[span_at(end, tick.spans)]
+  outcome = body.outcome(earlier, tick.gravity, pull, tick.scenery)
+  (before, after) =
+    (work(pull, body.velocity * tick_seconds), work(pull, outcome.velocity * tick_seconds))
+  average = (before + after) / 2.0
+
+  // The rope isn't charged for work that went straight to heat, and isn't paid for stopping a body
+  // that the scenery stopped. But no more can be its doing than its pull at the new velocity.
+  charge = (average - outcome.heat).clamp(min(average, 0.0), max(average, after))
+  @income += before - charge + max(-work(pull, outcome.shove), 0.0)
+  @heat += max(outcome.heat + charge - average, 0.0)
+  @ahead += before - after
+}
+
+// Returns the work that a tick would do on the spans, at the rates that they have.
+fn work_on(spans: [Span], tensions: [F64]) -> F64 {
+  var sum = 0.0
+  for i, span in spans { sum += tensions[i] * span.rate }
+  sum * tick_seconds / millimeters_per_meter
+}
