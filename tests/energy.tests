@@ -187,3 +187,28 @@ test "no two bodies gain anything among rocks, on any cord" {
   var rng = random.new(each(2000..3000))
   expect_no_gain(any_cave(edit rng), 500)
 }
+
+test "a heavy block that creeps onto a smooth ramp gains no height from it" {
+  scenery = [block(-900, -900, 900, -100), polygon([(0, -100), (900, -100), (900, -55)])]
+  start = -4.0 + 0.01 * F64(each(0..10))
+  load = Body { ..weight(start, 0.0, 1e5), velocity: vec(100.0, 0.0) }
+  setup = Setup {
+    ..hanging(load, 9000, cord_of(20_000.0, 0.04)),
+    scenery,
+    winch: anchor(0.0, 500.0),
+  }
+
+  expect_no_gain(setup, 100)
+}
+
+test "a small body that grazes a corner in strong gravity gains no height from it" {
+  load = weight(F64(each(0..10)), 0.0, 80.0, 10.0)
+  spike = polygon([(0, -100), (-900, -100), (-900, -150)])
+  setup = Setup {
+    ..hanging(load, 9000, cord_of(20_000.0, 0.04)),
+    scenery: [spike],
+    winch: anchor(500.0, 0.0),
+  }
+
+  expect_no_gain(Setup { ..setup, gravity: gravity * 300.0 }, 20)
+}
