@@ -212,3 +212,29 @@ test "a small body that grazes a corner in strong gravity gains no height from i
 
   expect_no_gain(Setup { ..setup, gravity: gravity * 300.0 }, 20)
 }
+
+test "no two bodies gain anything among rocks, in any gravity" {
+  set_time_limit(120s)
+  var rng = random.new(each(3000..3500))
+  pull = heading(tau * rng.float()) * spread(edit rng, 10_000.0, 9.9e6)
+  expect_no_gain(Setup { ..any_cave(edit rng), gravity: pull }, 200)
+}
+
+test "no body gains anything from a ramp, however heavy and slow it is" {
+  set_time_limit(120s)
+  var rng = random.new(each(4000..4300))
+  ramp = polygon([(0, -100), (900, -100), (900, rng.between(-95, 200))])
+  load = Body {
+    ..weight(-17.0 - rng.float(), 0.0, spread(edit rng, 1.0, 1e9)),
+    velocity: vec(spread(edit rng, 20.0, 1000.0), 0.0),
+  }
+
+  expect_no_gain(
+    Setup {
+      ..hanging(load, 9000, any_cord(edit rng)),
+      scenery: [block(-900, -900, 900, -100), ramp],
+      winch: anchor(0.0, 500.0),
+    },
+    800,
+  )
+}
