@@ -9,7 +9,7 @@ import ./src/budget { Budget }
 import ./src/clearance
 import ./src/grid { Point, Vec }
 import ./src/loose
-import ./src/piece { Cord, Piece, Rupture, are_clear }
+import ./src/piece { Cord, Piece, Rupture, are_clear, pull_on }
 import ./src/route
 import ./src/scenery { BadDrive, BadPolygon, Drive, Polygon, Pose, Scenery }
 import ./src/spool { Length, Spool }
@@ -175,17 +175,27 @@ export fn Rope.step(edit self, milliseconds: u32) -> Parting? {
 
 fn Rope.tick(edit self) {
   @millisecond += 1
-  earlier = @pieces[0].bodies
+  earlier = @bodies()
   @budget.allow_for_commands(@pieces[0], @tensions, @scenery)
   travel.run(edit @scenery, edit @pieces)
-  if @parting is none { @tighten(earlier) } else { @trail() }
+  traveled = @bodies()
+
+  var pulls = [Vec.zero(); 2]
+  if @parting is none { pulls = @tighten(earlier) } else { @trail() }
   for edit piece in @pieces {
     for edit body in piece.bodies { body.rub(@scenery) }
   }
+
+  for i, end in End.all {
+    edit tied = @pieces[@piece_at(end)].bodies[i]
+    tied.repay(earlier[i], traveled[i], @gravity, pulls[i], @scenery)
+  }
 }
 
-// `earlier` has the bodies as they were before they traveled.
-fn Rope.tighten(edit self, earlier: [Body; 2]) {
+fn Rope.bodies(self) -> [Body; 2] { [@body(:winch), @body(:load)] }
+
+// Returns the rope's pull on each body. `earlier` has them as they were before they traveled.
+fn Rope.tighten(edit self, earlier: [Body; 2]) -> [Vec; 2] {
   edit whole = @pieces[0]
   Balance { intake, strain, tensions } = @budget.afford(earlier, Tick {
     piece: whole,
@@ -204,13 +214,15 @@ fn Rope.tighten(edit self, earlier: [Body; 2]) {
   before = whole.path
   whole.share(strain.needs(@tensions))
   whole.saw(edit @wear, before, strain.spans, @tensions, @cord, @scenery)
-  match whole.rupture(@tensions, @wear, @cord, @scenery) {
-    none => whole.pull_bodies(@gravity, strain.spans, @tensions)
-    some(rupture) => {
-      whole.let_fall(@gravity)
-      @part(rupture)
-    }
+  if whole.rupture(@tensions, @wear, @cord, @scenery) is some(rupture) {
+    whole.let_fall(@gravity)
+    @part(rupture)
+    return [Vec.zero(); 2]
   }
+
+  pulls = [pull_on(0, strain.spans, @tensions), pull_on(1, strain.spans, @tensions)]
+  whole.pull_bodies(@gravity, pulls)
+  pulls
 }
 
 fn Rope.part(edit self, rupture: Rupture) {

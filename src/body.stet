@@ -120,29 +120,71 @@ pub fn Body.outcome(self, earlier: Body, gravity: Vec, pull: Vec, scenery: Scene
   unhindered = after.velocity
   after.rub(scenery)
 
-  // It may have been pushed out of a solid as it traveled, or stopped short.
-  strayed = @position - earlier.position - (earlier.velocity + @velocity) * (tick_seconds / 2.0)
+  strayed = @strayed_since(earlier)
   :push(push) = @control else return Outcome { velocity: after.velocity, shove: strayed }
 
-  force = push + gravity * (@mass / millimeters_per_meter)
+  force = push + @weight(gravity)
   traveling = @energy_at(earlier.velocity) - @energy_at(@velocity) + work(force, strayed)
 
   has_touched = after.velocity != unhindered or strayed.length() > skin
   surfaces = if has_touched { @surfaces(strayed.length(), scenery) } else { [] }
   surface = surfaces.first() else Vec.zero()
+  is_pinched = surfaces.any(other => other != surface)
 
-  // Whatever hindered it worked against its average velocity over the surface. That can't have
-  // helped its final velocity, so if it seems to have, another solid did that.
+  // Whatever hindered it worked against its average velocity over the surface. If its final
+  // velocity seems to have been helped, that may be the work of the other solid that's pinching it.
   change = after.velocity - @velocity
   hindrance = change * (@mass / millimeters_per_meter / tick_seconds) - force - pull
   striking = work(hindrance, change * (tick_seconds / 2.0))
-  sliding = max(work(hindrance, (surface - after.velocity) * tick_seconds), 0.0)
+  sliding = work(hindrance, (surface - after.velocity) * tick_seconds)
   Outcome {
     velocity: after.velocity,
-    heat: traveling + striking + sliding,
-    shove: if surfaces.all(other => other == surface) { Vec.zero() } else { strayed },
+    heat: traveling + striking + if is_pinched { max(sliding, 0.0) } else { sliding },
+    shove: if is_pinched { strayed } else { Vec.zero() },
   }
 }
+
+// As it traveled, it may have been pushed out of a solid, or stopped short.
+fn Body.strayed_since(self, earlier: Body) -> Vec {
+  @position - earlier.position - (earlier.velocity + @velocity) * (tick_seconds / 2.0)
+}
+
+// A gain of this many joules in a tick is only rounding.
+const negligible_gain = 1e-6
+
+// Being pushed out of a solid, or turned up a slope, can raise a body by more than it costs. So at
+// the end of a tick, this slows one that has gained more than the rope's pull could have given it,
+// unless a push or a moving solid may have. `traveled` is the body before it was accelerated.
+pub fn Body.repay(
+  edit self,
+  earlier: Body,
+  traveled: Body,
+  gravity: Vec,
+  pull: Vec,
+  scenery: Scenery,
+) {
+  if @control != :push(Vec.zero()) { return }
+
+  weight = @weight(gravity)
+  halfway = @velocity * (tick_seconds / 2.0)
+  fallen = @position - earlier.position + halfway - earlier.velocity * (tick_seconds / 2.0)
+  pulled = work(pull, halfway)
+    + max(work(pull, halfway), work(pull, traveled.velocity * (tick_seconds / 2.0)))
+  motion = @energy_at(@velocity)
+  gain = motion - @energy_at(earlier.velocity) - work(weight, fallen) - pulled
+  if gain <= negligible_gain or motion == 0.0 { return }
+
+  surfaces = @surfaces(traveled.strayed_since(earlier).length(), scenery)
+  if surfaces.any(surface => surface != Vec.zero()) { return }
+
+  // With a share of its speed, it would have `motion * share² - drop * share` joules.
+  drop = work(weight, halfway)
+  least = drop / motion / 2.0
+  share = least + max((1.0 - least).powi(2) - gain / motion, 0.0).sqrt()
+  @velocity = limited(@velocity * share.clamp(0.0, 1.0))
+}
+
+fn Body.weight(self, gravity: Vec) -> Vec { gravity * (@mass / millimeters_per_meter) }
 
 // Returns the velocity of each surface that's within a gap of touching it.
 fn Body.surfaces(self, gap: F64, scenery: Scenery) -> List<Vec> {

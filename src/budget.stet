@@ -9,7 +9,7 @@
 
 import ./balance { Balance, Tick }
 import ./body { Body, millimeters_per_meter, work }
-import ./piece { Piece, Span, pull_at, span_at }
+import ./piece { Piece, Span, pull_on }
 import ./scenery { Scenery }
 import ./speed { tick_seconds }
 
@@ -139,7 +139,7 @@ fn Bill.add_stretch(edit self, tick: Tick) {
 // So far, the bill has this body keeping its velocity.
 fn Bill.add_body(edit self, tick: Tick, end: Size, earlier: Body) {
   body = tick.piece.bodies[end]
-  pull = pull_at(end, tick.spans) * @balance.tensions[span_at(end, tick.spans)]
+  pull = pull_on(end, tick.spans, @balance.tensions)
   outcome = body.outcome(earlier, tick.gravity, pull, tick.scenery)
   (before, after) =
     (work(pull, body.velocity * tick_seconds), work(pull, outcome.velocity * tick_seconds))

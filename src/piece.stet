@@ -133,6 +133,11 @@ pub fn pull_at(end: Size, spans: [Span]) -> Vec {
   spans[span_at(end, spans)].direction * if end == 0 { 1.0 } else { -1.0 }
 }
 
+// Returns the force of the rope on the first body or the second.
+pub fn pull_on(end: Size, spans: [Span], tensions: [F64]) -> Vec {
+  pull_at(end, spans) * tensions[span_at(end, spans)]
+}
+
 // What the spans will lack at the end of this tick, and how well each bend between them grips.
 pub data Strain { spans: List<Span>, demands: List<tension.Span>, grips: List<F64> }
 
@@ -278,12 +283,10 @@ pub fn Piece.rupture(self, tensions: [F64], wear: Wear, cord: Cord, scenery: Sce
   found
 }
 
-pub fn Piece.pull_bodies(edit self, gravity: Vec, spans: [Span], tensions: [F64]) {
+pub fn Piece.pull_bodies(edit self, gravity: Vec, pulls: [Vec; 2]) {
   claim @lies_like(old self)
 
-  for end, edit body in @bodies {
-    body.accelerate(gravity, pull_at(end, spans) * tensions[span_at(end, spans)])
-  }
+  for end, edit body in @bodies { body.accelerate(gravity, pulls[end]) }
 }
 
 // Accelerates the bodies for a tick in which the rope doesn't pull on them.
