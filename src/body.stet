@@ -149,8 +149,8 @@ fn Body.strayed_since(self, earlier: Body) -> Vec {
   @position - earlier.position - (earlier.velocity + @velocity) * (tick_seconds / 2.0)
 }
 
-// A gain of this many joules in a tick is only rounding.
-const negligible_gain = 1e-6
+// A climber gains up to half this many joules at a bend in the ground, and loses as much at others.
+const negligible_gain = 0.002
 
 // Being pushed out of a solid, or turned up a slope, can raise a body by more than it costs. So at
 // the end of a tick, this slows one that has gained more than the rope's pull could have given it,
@@ -165,23 +165,27 @@ pub fn Body.repay(
 ) {
   if @control != :push(Vec.zero()) { return }
 
-  weight = @weight(gravity)
-  halfway = @velocity * (tick_seconds / 2.0)
-  fallen = @position - earlier.position + halfway - earlier.velocity * (tick_seconds / 2.0)
-  pulled = work(pull, halfway)
-    + max(work(pull, halfway), work(pull, traveled.velocity * (tick_seconds / 2.0)))
-  motion = @energy_at(@velocity)
-  gain = motion - @energy_at(earlier.velocity) - work(weight, fallen) - pulled
-  if gain <= negligible_gain or motion == 0.0 { return }
+  half_tick = tick_seconds / 2.0
+  fallen = @position - earlier.position + (@velocity - earlier.velocity) * half_tick
+  (before, after) = (work(pull, traveled.velocity * half_tick), work(pull, @velocity * half_tick))
+  given = work(@weight(gravity), fallen) + max(before, after) + after
+  gain = @energy_at(@velocity) - @energy_at(earlier.velocity) - given
+  if gain <= negligible_gain { return }
 
   surfaces = @surfaces(traveled.strayed_since(earlier).length(), scenery)
   if surfaces.any(surface => surface != Vec.zero()) { return }
 
-  // With a share of its speed, it would have `motion * share² - drop * share` joules.
-  drop = work(weight, halfway)
-  least = drop / motion / 2.0
-  share = least + max((1.0 - least).powi(2) - gain / motion, 0.0).sqrt()
-  @velocity = limited(@velocity * share.clamp(0.0, 1.0))
+  // It would have the least energy if it had been falling from rest for half a tick. But beside a
+  // solid, it can only be slowed along its course.
+  var least = gravity * half_tick
+  if not surfaces.is_empty() {
+    course = @velocity.normalize_or_zero()
+    least = course * least.dot(course).clamp(0.0, @velocity.length())
+  }
+
+  spare = @energy_at(@velocity - least)
+  share = if gain < spare { (1.0 - gain / spare).sqrt() } else { 0.0 }
+  @velocity = limited(least.mix(@velocity, share))
 }
 
 fn Body.weight(self, gravity: Vec) -> Vec { gravity * (@mass / millimeters_per_meter) }

@@ -238,3 +238,19 @@ test "no body gains anything from a ramp, however heavy and slow it is" {
     800,
   )
 }
+
+test "a body that's turned back by strong gravity and heavy drag gains nothing" {
+  load = Body { ..weight(0.0, 0.0), velocity: vec(1000.0, 8900.0), drag: 800.0 }
+  setup = hanging(load, 9000, cord_of(20_000.0, 0.04))
+  expect_no_gain(Setup { ..setup, gravity: gravity * 950.0 }, 10)
+}
+
+test "a climber who slides to and fro in a smooth bowl of many sides gains nothing" {
+  set_time_limit(120s)
+  rim = List.filled_by(81, i => (100 * (i - 40), (i - 40).pow(2) / 4 - 100))
+  load = weight(F64(each(-3500, -1500, -600)), 0.0, each(80.0, 160.0, 1000.0))
+  height = (load.position.x / 100.0).powi(2) / 4.0 + 3.0
+  setup = hanging(Body { ..load, position: vec(load.position.x, height) }, 9000, cord_of(1e9, 0.0))
+  scenery = [polygon(rim + [(4000, -900), (-4000, -900)])]
+  expect_no_gain(Setup { ..setup, scenery, winch: anchor(0.0, 2000.0) }, 10_000)
+}
