@@ -740,3 +740,23 @@ test "a hook that's squeezed out from under a closing jaw drags its climber alon
 
   expect rope.body(:winch).velocity.x > 800.0
 }
+
+test "a piece doesn't jump back to a corner that the rope was only brushing" {
+  rock = polygon([(1328, -1791), (1028, -1791), (1028, -2091)])
+  cord = Cord { ..nylon, stiffness: 2e6, strength: 3000.0 }
+  var rope = Rope(Setup {
+    ..hanging(Body { ..anchor(4200.0, -5600.0), radius: 50.0 }, 7000, cord, [rock]),
+    gravity: Vec.zero(),
+    winch: Body { ..anchor(0.0, 0.0), radius: 50.0 },
+  })
+
+  rope.drive(0, Drive { velocity: vec(0.0, 1000.0) })
+  rope.run(20)
+  rope.drive(0, Drive {})
+  rope.run_winch(WinchCommand { speed: -100.0, max_pull: 5000.0 })
+  while rope.step(1) is none { expect rope.millisecond < 100 and rope.bends() == [] }
+
+  path = rope.path(:winch)
+  expect rope.lengths().paid_out == 3498 and path.sum(point => point.slack) < 20.0
+  expect (path[path.size - 1].at.place() - vec(2099.0, -2798.0)).length() < 20.0
+}
