@@ -1,5 +1,8 @@
+import math { tau }
 import random
 import ./route
+import ./scenery { Drive, Polygon }
+import ./travel
 import ./shapes { anchor, block, point, polygon, vec }
 
 // Three spans of 1000 mm each. The middle one lies along the top of a beam.
@@ -71,6 +74,54 @@ test "wherever a rope on a tiled floor parts, and however it meets the floor, no
   bodies = [anchor(-1000.0, F64(left)), anchor(5000.0, F64(right))]
   mark = F64(rng.between(0, 6000))
   for piece in split(Piece(bodies, path, scenery, 0.0, 6000.0), mark, scenery) {
+    expect piece.spans(scenery).sum(span => span.rope - span.length).abs() < 2.0 * tip_radius
+  }
+}
+
+// A thorn whose tip is `gap` to one side of a place on a line, which has the given direction.
+fn thorn(place: Vec, direction: Vec, side: F64, gap: F64) -> Polygon {
+  corners = [(0.0, gap), (-15.0, 60.0), (15.0, 60.0)].map(((along, aside)) => {
+    corner = place + direction * along + direction.perpendicular() * (aside * side)
+    (corner.x.round().to_int_clamped(), corner.y.round().to_int_clamped())
+  })
+
+  polygon(corners)
+}
+
+test "whatever corners a rope is brushing, each piece lies along it as far as it reaches" {
+  set_time_limit(120s)
+  var rng = random.new(each(0..2000))
+  turn = if rng.chance(0.3) { F64(rng.below(8)) / 8.0 } else { rng.float() }
+  direction = vec((tau * turn).cos(), (tau * turn).sin())
+  (start, end) = (vec(rng.float(), rng.float()), direction * 3000.0 + vec(rng.float(), rng.float()))
+
+  // The thorns close in from both sides, until each is brushing the rope or just bending it.
+  sides = List.filled_by(rng.between(1, 9), _ => if rng.chance(0.5) { 1.0 } else { -1.0 })
+  places = sides.map(_ => 100.0 + F64(rng.below(28)) * 100.0)
+  var scenery = Scenery(
+    List.filled_by(
+      sides.size,
+      i => thorn(direction * places[i], direction, sides[i], 7.0 + 2.0 * rng.float()),
+    )
+  )
+
+  bodies = [start, end].map(at => Body { ..anchor(at.x, at.y), radius: 10.0 })
+  path = route.lay(scenery, point_at(start), [point_at(end)])
+  var pieces: List<Piece> = [Piece([bodies[0], bodies[1]], path, scenery, 0.0, 3000.0)]
+  for i, side in sides {
+    scenery.drive(i, Drive { velocity: direction.perpendicular() * (-1000.0 * side) })
+  }
+
+  for _ in 0..8 { travel.run(edit scenery, edit pieces) }
+
+  // There may be no room for a loose end among the thorns, so it parts between them.
+  mark = F64(rng.below(29)) * 100.0 + 130.0 + 40.0 * rng.float()
+  halves = split(pieces[0], mark, scenery)
+  for tip in [halves[0].bodies[1], halves[1].bodies[0]] {
+    expect (tip.position - direction * mark).length() < 2.0 * tip_radius
+  }
+
+  for piece in halves {
     expect piece.spans(scenery).sum(span => span.rope - span.length).abs() < 2.0 * tip_radius
   }
 }
