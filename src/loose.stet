@@ -109,7 +109,7 @@ fn farthest_tip(piece: Piece, reach: F64, scenery: Scenery) -> (List<Node>, Vec)
         if not body.fits(scenery, place, tip_radius) { continue }
 
         // The rope is swept aside with its tip, since that may lift it off a shallow bend.
-        cut = path_to(piece, i + 1, on_rope)
+        cut = path_to(piece, sweep.bends_before(piece.path, i, point_at(on_rope), scenery), on_rope)
         if sweep.follow(cut, scenery, Shift {}, cut[0].site.at, point_at(place)) is some(path) {
           return (path, place)
         }
@@ -119,12 +119,12 @@ fn farthest_tip(piece: Piece, reach: F64, scenery: Scenery) -> (List<Node>, Vec)
     }
   }
 
-  (path_to(piece, 1, piece.bodies[0].position), piece.bodies[0].position)
+  (path_to(piece, [], piece.bodies[0].position), piece.bodies[0].position)
 }
 
-fn path_to(piece: Piece, kept: Size, place: Vec) -> List<Node> {
+fn path_to(piece: Piece, bends: [Node], place: Vec) -> List<Node> {
   end = piece.path[piece.path.size - 1]
-  piece.path[..kept] + [Node { ..end, site: Site { id: end.site.id, at: point_at(place) } }]
+  piece.path[..1] + bends + [Node { ..end, site: Site { id: end.site.id, at: point_at(place) } }]
 }
 
 fn point_at(place: Vec) -> Point {

@@ -114,8 +114,9 @@ test "whatever corners a rope is brushing, each piece lies along it as far as it
 
   for _ in 0..8 { travel.run(edit scenery, edit pieces) }
 
-  // There may be no room for a loose end among the thorns, so it parts between them.
-  mark = F64(rng.below(29)) * 100.0 + 130.0 + 40.0 * rng.float()
+  // There's no room for a loose end between two thorns that face each other.
+  var mark = 100.0 + 2800.0 * rng.float()
+  if places.count(place => place.is_near(mark, 30.0)) > 1 { mark += 60.0 }
   halves = split(pieces[0], mark, scenery)
   for tip in [halves[0].bodies[1], halves[1].bodies[0]] {
     expect (tip.position - direction * mark).length() < 2.0 * tip_radius

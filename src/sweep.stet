@@ -70,6 +70,42 @@ pub fn follow(
   if is_clear(moved, scenery) { moved } else { none }
 }
 
+// Returns the bends that a path has if it's cut short at `cut`, which is a place on one of its
+// spans that's been rounded to the grid. The rounding may catch the rope on a corner that it was
+// only brushing, or lift it off one, but every corner stays on the side that it was on.
+pub fn bends_before(path: [Node], span: Size, cut: Point, scenery: Scenery) -> List<Node> {
+  proved require clearance.has_ends(path)
+  require span + 1 < path.size
+
+  (from, to, end) = (path[span].site, path[span + 1].site, path[path.size - 1].site)
+  tip = Site { id: end.id, at: cut }
+
+  // It's as if the tip slid there from the span, along whichever axis is more nearly across it.
+  is_steep = (to.at.y - from.at.y).abs() > (to.at.x - from.at.x).abs()
+  (axis, along): (Axis, Axis) = if is_steep { (:x, :y) } else { (:y, :x) }
+  move = Move { scenery, shift: Shift {}, start: path[0].site, end, distance: 1 }
+  var Row { gates, marks, .. } = move.gather(path[..span + 2], axis)
+
+  // The gates of that span come after its first node, which is the last but one to have a mark.
+  first = marks[..marks.size - 1].find_last_where(mark => mark is not none) else panic("it's there")
+  is_rising = grid.is_before(from, to, along)
+  passed = gates[first + 1..gates.size - 1].count(
+    gate => grid.is_before(gate.site, tip, along) == is_rising
+  )
+  gates.truncate(first + 1 + passed)
+  marks.truncate(gates.size)
+  gates.push(Gate { site: tip, side: :left, is_fixed: true })
+  marks.push(path[span + 1].mark)
+
+  // A tip that's all but at the first node may have been rounded to behind it.
+  if grid.is_before(from, tip, along) != is_rising { gates[first].is_fixed = true }
+
+  var is_bend = marks.map(mark => mark is not none)
+  taut.pull(gates, edit is_bend)
+  nodes = bends_of(gates, is_bend, marks)
+  copy nodes[1..nodes.size - 1]
+}
+
 // Tests that no span crosses an edge, and that every bend is wrapped around the outside of a
 // corner.
 pub fn is_clear(path: [Node], scenery: Scenery) -> Bool {
