@@ -760,3 +760,26 @@ test "a piece doesn't jump back to a corner that the rope was only brushing" {
   expect rope.lengths().paid_out == 3498 and path.sum(point => point.slack) < 20.0
   expect (path[path.size - 1].at.place() - vec(2099.0, -2798.0)).length() < 20.0
 }
+
+test "what a jammed span gave neither tightens it later nor lets the climber creep down" {
+  // The rope goes up to a rough post, twice around it, and down to an anchor.
+  lap = [point(-200, 200), point(200, 200), point(200, -200), point(-200, -200)]
+  var rope = Rope(Setup {
+    ..hanging(anchor(50.0, -300.0), 2250, stiffest, [block(-50, -50, 50, 50, 1.0)]),
+    winch: Body { ..weight(-650.0, -750.0), drag: 3.0 },
+    route: lap[..] + lap + lap[..2],
+  })
+
+  rope.run(10)
+  rope.jolt(5.0)
+  rope.run(1)
+  jolted = rope.tensions.max() else 0.0
+  for _ in 0..6000 {
+    rope.run(1)
+    expect rope.tensions.all(tension => tension < jolted + 5000.0)
+  }
+
+  stretch = rope.stretch()
+  rope.run(2000)
+  expect stretch < 5.1 and rope.stretch() < stretch + 0.001
+}
