@@ -197,7 +197,7 @@ fn Rope.bodies(self) -> [Body; 2] { [@body(:winch), @body(:load)] }
 // Returns the rope's pull on each body. `earlier` has them as they were before they traveled.
 fn Rope.tighten(edit self, earlier: [Body; 2]) -> [Vec; 2] {
   edit whole = @pieces[0]
-  Balance { intake, strain, tensions } = @budget.afford(earlier, Tick {
+  Balance { intake, strain, tensions, .. } = @budget.afford(earlier, Tick {
     piece: whole,
     spans: whole.spans(@scenery),
     cord: @cord,

@@ -13,7 +13,7 @@ import ./spool { Spool }
 import ./winch { Winch }
 
 // `intake` is how much rope the winch takes in, which `strain` allows for.
-pub data Balance { intake: F64, strain: Strain, tensions: List<F64> }
+pub data Balance { intake: F64, strain: Strain, tensions: List<F64>, responses: [Response; 2] }
 
 // Everything that the answer depends on.
 pub data Tick {
@@ -75,5 +75,5 @@ fn Tick.solve(self, responses: [Response; 2]) -> Balance {
   intake = @winch.intake(strain)
   strain.feed(@winch.mark - @winch.mark_after(@spool, intake))
   tensions = strain.tensions()
-  Balance { intake, strain, tensions }
+  Balance { intake, strain, tensions, responses }
 }

@@ -71,6 +71,11 @@ pub fn Body.free_response(self, gravity: Vec, direction: Vec) -> Response {
   Response { gain: (@free_velocity(gravity) - @velocity).dot(direction), mobility: @mobility() }
 }
 
+// Returns how much of a free body's mobility a response has, which is 0 if it's steered or jammed.
+pub fn Body.freedom(self, response: Response) -> F64 {
+  if @control is :steer(_) { 0.0 } else { response.mobility / @mobility() }
+}
+
 // Returns how it really responds to about this much tension, among the things that it's touching.
 pub fn Body.response(
   self,

@@ -12,12 +12,13 @@ import ./body { Body, millimeters_per_meter, work }
 import ./piece { Piece, Span, pull_on }
 import ./scenery { Scenery }
 import ./speed { tick_seconds }
+import ./sweep { Node }
 
 // The rope starts with this many joules, so that it doesn't give for errors that nobody could see.
 const leeway = 0.01
 
-// The share of what it gave that the rope takes back in a tick, which is half of it in 35 ms.
-const recovery = 0.02
+// To take back its give, a span pulls at up to this many times the load that's on the rope.
+const hardest_recovery = 2.0
 
 // To find how much to give, it tries a share of its stretch that's been halved this many times, and
 // then doubles that.
@@ -26,25 +27,29 @@ const most_halvings = 12
 pub type Budget {
   // What the rope may spend, including what its stretch holds.
   joules: F64,
-  // How many millimeters of each span's stretch it isn't pulling against.
+  // How many millimeters of stretch it isn't pulling against, in each span of `path`. It's empty if
+  // there are none.
   gives: List<F64>,
+  path: List<Node>,
   // The last bill's `ahead`.
   expected: F64,
 }
 
-pub fn Budget.new() -> Budget { Budget { joules: leeway, gives: [], expected: 0.0 } }
+pub fn Budget.new() -> Budget {
+  Budget { joules: leeway, gives: [], path: [], expected: 0.0 }
+}
 
 // The last bill counted half of the coming tick's work, at velocities that the game may since have
 // changed. `tensions` is empty if there was no such bill.
-pub fn Budget.allow_for_commands(edit self, piece: Piece, tensions: [F64], scenery: Scenery) {
+pub fn Budget.allow_for_commands(edit self, whole: Piece, tensions: [F64], scenery: Scenery) {
   if tensions.all(tension => tension == 0.0) { return }
-  @joules += (work_on(piece.spans(scenery), tensions) - @expected) / 2.0
+  @joules += (work_on(whole.spans(scenery), tensions) - @expected) / 2.0
 }
 
 // Returns the tick's balance, with about as little give as the rope can afford, and pays for it.
 // `earlier` has the bodies as they were before they traveled.
 pub fn Budget.afford(edit self, earlier: [Body; 2], tick: Tick) -> Balance {
-  least = @gives_for(tick.spans)
+  least = @gives_for(tick.piece.path, tick.spans)
   var bill = Bill(tick, earlier, least)
 
   // The last try gives all of the stretch, and then the rope can only slow the bodies.
@@ -56,19 +61,29 @@ pub fn Budget.afford(edit self, earlier: [Body; 2], tick: Tick) -> Balance {
     bill = Bill(tick, earlier, gives)
   }
 
-  @pay(bill)
+  @pay(bill, tick)
   take bill.balance
 }
 
-// Returns what each span is still giving. That's shared out again if a bend has come or gone.
-fn Budget.gives_for(self, spans: [Span]) -> List<F64> {
-  if @gives.size == spans.size {
-    return List.filled_by(spans.size, i => min(@gives[i], spans[i].stretch()))
-  }
+// Returns what each span is still giving. Any slack goes toward that.
+fn Budget.gives_for(self, path: [Node], spans: [Span]) -> List<F64> {
+  if @gives.is_empty() { return List.filled(spans.size, 0.0) }
 
-  (given, stretch) = (@gives.sum(), spans.sum(span => span.stretch()))
-  share = if given < stretch { given / stretch } else { 1.0 }
-  spans.map(span => span.stretch() * share)
+  // Where bends have come or gone, the new spans share what the old ones gave.
+  (nodes_in_front, nodes_behind) = piece.common_ends(path, @path)
+  (front, back) = (nodes_in_front - 1, max(nodes_behind - 1, 0))
+  changed = spans[front..spans.size - back].map(span => span.stretch())
+  shared = at_most(changed, @gives[front..@gives.size - back].sum())
+
+  var gives = @gives[..front] + shared + @gives[@gives.size - back..]
+  for i, edit give in gives { give = min(give, spans[i].stretch()) }
+  at_most(gives, max(spans.sum(span => span.length - span.rope), 0.0))
+}
+
+// Shrinks some lengths in proportion, if they add up to too much.
+fn at_most(lengths: [F64], most: F64) -> List<F64> {
+  total = lengths.sum()
+  lengths.map(length => if total > most { length * (most / total) } else { length })
 }
 
 // A tension is for the end of the coming tick, so that tick's work can go toward what it holds.
@@ -76,14 +91,37 @@ fn Budget.can_pay(self, bill: Bill) -> Bool {
   @joules + bill.income >= max(bill.held - max(bill.ahead, 0.0), 0.0)
 }
 
-fn Budget.pay(edit self, bill: Bill) {
+fn Budget.pay(edit self, bill: Bill, tick: Tick) {
   // It can't save up much more than its stretch is worth, or an old loss could pay for a new kick.
   @joules = (@joules + bill.income + bill.heat).clamp(0.0, leeway + 2.0 * bill.worth)
   @expected = bill.ahead
+  @gives.clear()
+  if bill.gives.any(give => give > 0.0) {
+    (@gives, @path) = (bill.gives, tick.piece.path)
+    @take_back(bill, tick)
+  }
+}
 
-  spendable = max(@joules - bill.held, 0.0) / 2.0
-  share = if bill.owed * recovery > spendable { spendable / bill.owed } else { recovery }
-  @gives = bill.gives.map(give => give * (1.0 - share))
+// Takes back what give it can afford to, without pulling much harder than the load does. Otherwise
+// a span that's jammed could snap itself.
+fn Budget.take_back(edit self, bill: Bill, tick: Tick) {
+  limit = hardest_recovery * bill.load
+  length = tick.spans.sum(span => span.length)
+  wanted = List.filled_by(@gives.size, i => {
+    // Only the span that bears the load can count on its body to move.
+    tension = bill.balance.tensions[i]
+    per_newton = if tension >= bill.load {
+      bill.balance.strain.demands[i].give
+    } else {
+      tick.spans[i].springy(length) / tick.cord.stiffness
+    }
+
+    min(max(limit - tension, 0.0) * per_newton, @gives[i])
+  })
+
+  (cost, spare) = (limit * wanted.sum() / millimeters_per_meter, max(@joules - bill.held, 0.0))
+  share = if cost > spare { spare / cost } else { 1.0 }
+  for i, edit give in @gives { give -= wanted[i] * share }
 }
 
 // The balance that the rope has with some give, and what that comes to in joules.
@@ -98,10 +136,10 @@ type Bill {
   ahead: F64,
   // The least energy that a rope with these tensions can be holding.
   held: F64 = 0.0,
-  // What it would take to pull in the give at these tensions.
-  owed: F64 = 0.0,
   // The energy of the stretch, plus what it would take to pull in all of it.
   worth: F64 = 0.0,
+  // The most newtons that pull on a body, so far as that body is free to move along the rope.
+  load: F64 = 0.0,
 }
 
 fn Bill.new(tick: Tick, earlier: [Body; 2], take gives: List<F64>) -> Bill {
@@ -131,7 +169,6 @@ fn Bill.add_stretch(edit self, tick: Tick) {
     held = tension * tension / per_millimeter * tick.cord.relaxing() / 2.0
     elastic = (span.stretch() - give).powi(2) * per_millimeter / 2.0
     @held += held / millimeters_per_meter
-    @owed += tension * give / millimeters_per_meter
     @worth += (max(held, elastic) + tension * span.stretch()) / millimeters_per_meter
   }
 }
@@ -151,6 +188,7 @@ fn Bill.add_body(edit self, tick: Tick, end: Size, earlier: Body) {
   @income += before - charge + max(-work(pull, outcome.shove), 0.0)
   @heat += max(outcome.heat + charge - average, 0.0)
   @ahead += before - after
+  @load = max(@load, pull.length() * body.freedom(@balance.responses[end]))
 }
 
 // Returns the work that a tick would do on the spans, at the rates that they have.

@@ -211,23 +211,27 @@ pub fn Piece.share(edit self, needs: [F64]) {
   }
 }
 
+// Returns how many nodes two paths have in common at their starts, and how many more at their ends.
+pub fn common_ends(a: [Node], b: [Node]) -> (Int, Int) {
+  shared = min(a.size, b.size)
+  var front = 0, back = 0
+  while front < shared and a[front].site.id == b[front].site.id { front += 1 }
+  while front + back < shared and a[a.size - 1 - back].site.id == b[b.size - 1 - back].site.id {
+    back += 1
+  }
+
+  (front, back)
+}
+
 // Gives back their marks to the bends that an earlier path had too, working in from each end for as
 // long as the two agree. Any bends between those are kept in order.
 pub fn Piece.restore_marks(edit self, earlier: [Node]) {
   claim @lies_like(old self)
 
-  (count, shared) = (@path.size, min(@path.size, earlier.size))
-  var front = 0, back = 0
-  while front < shared and @path[front].site.id == earlier[front].site.id {
-    @path[front].mark = earlier[front].mark
-    front += 1
-  }
-
-  while front + back < shared
-      and @path[count - 1 - back].site.id == earlier[earlier.size - 1 - back].site.id {
-    @path[count - 1 - back].mark = earlier[earlier.size - 1 - back].mark
-    back += 1
-  }
+  count = @path.size
+  (front, back) = common_ends(@path, earlier)
+  for i in 0..front { @path[i].mark = earlier[i].mark }
+  for i in 1..=back { @path[count - i].mark = earlier[earlier.size - i].mark }
 
   for i in front..count - back {
     @path[i].mark = @path[i].mark.clamp(@path[front - 1].mark, @path[count - back].mark)
