@@ -1,15 +1,16 @@
 # Notes
 
 ## Open questions
-- **May rule 4's allowance grow with a body's weight?** Energy is measured half a millisecond ahead, so a body that's about to be stopped seems to be lower than it ever gets, by up to 0.0012 mm on Earth. Stopping it then shows as a gain, which is 0.001 J for a climber. That can only pass the allowance in a scene that starts almost at rest, with over 8 t on Earth, or with less in far stronger gravity. A body that comes to rest has no speed to pay it back with, so it's left as it is.
+None.
 
 ## Rules that must always hold
-1. A taut rope never passes through solid scenery, however fast either of them moves.
+1. A taut rope never passes through solid scenery, however fast either of them moves. Letting go and tying on never put it through rock, or on a rock's other side.
 2. A bend only lets go when the rope has swung clear of its corner.
-3. The length on the winch plus the length paid out never changes by even one unit, counting both pieces after a break.
-4. The rope only pulls, and friction only resists. Nobody gains height or speed for free, on any cord and with any bodies. When nothing is driven and no body starts squeezed, the bodies never have more energy than they began with, allowing 0.1 J or a thousandth of the most energy of motion so far, whichever is more.
-5. The rope only parts where it's pulled harder than what's left of it can bear, and never under a pull that nothing in the scene could have given it. It only wears where it slides over a sharp corner under load.
+3. What's on the winch, paid out and cut off always adds up to the first length, to the unit. Rope that's been cut off never comes back.
+4. The rope only pulls, and friction only resists. Nobody gains height or speed for free, on any cord and with any bodies, and letting go and tying on never jerk a body. When nothing is driven and no body starts squeezed, the bodies never have more energy than they began with, allowing 0.1 J or a thousandth of the most energy of motion so far, whichever is more, plus what each body would gain by falling from rest for half a millisecond. A body that's tied on brings its own energy.
+5. The rope only breaks where it's pulled harder than what's left of it can bear, and never under a pull that nothing in the scene could have given it. It only wears where it slides over a sharp corner under load, and wear never heals, however often the rope is tied.
 6. The same commands give the same motion, at any frame rate.
+7. Letting go, cutting and tying on take effect at once. None of them moves a body, or changes a solid's motion or the winch's command. One that's refused says why, and changes nothing.
 
 ## Other rules
 - A setup has to pay out the whole length of its path, rounded up to a millimeter.
@@ -23,8 +24,15 @@
 - The winch starts with its brake on, and the brake never slips. It stops when it runs out of rope in either direction.
 - The knot at each end stretches like another 100 mm of rope, which is spread along the whole path.
 - No cord is refused or given more damping for being stiff. In a sharp jolt it gives instead, as README.md says.
-- Wear is kept for each 50 mm of rope, takes away that share of its strength, and never heals. Stretching slides the rope over a corner too, so swinging saws it with the winch still.
-- The rope parts at the place that's furthest over what it can bear, or in the middle of that span if it isn't worn.
+- Wear is kept for each 50 mm of rope, and takes away that share of its strength. Stretching slides the rope over a corner too, so swinging saws it with the winch still.
+- A spot is listed, and weakens the rope, for as long as any of it is in the scene or on the winch. Marks are never renumbered.
+- The rope breaks at the place that's furthest over what it can bear, or in the middle of that span if it isn't worn.
 - At a parting, each piece springs back to its unstretched length at once, and so comes off any bends that it no longer reaches. It lies along the old path, whatever corners that was brushing. Its loose end is a 10 mm bead, which falls short if there's no room for it, and slips free if it snags.
-- A rope that has parted doesn't part again, and a piece with a loose end carries no load.
+- A piece with a loose end carries no load, so it can't break until it's tied on again.
+- Letting go cuts nothing off, and the rope springs back as at a parting. The load goes on among the scenery with no rope, and still holds back a solid that would crush it.
+- A cut has to be off the winch and short of the end of the winch's rope. It parts a tied rope, even a slack one, and trims a loose one. The trimming leaves the scene.
+- A piece that's slack when it's cut keeps its slack, and ends where the path had that mark.
+- The rope is tied on along its present path, and then straight from the loose end to the body's center, which may be up to its radius plus 1,000 mm away. That's measured from the last point of the winch's path. The old load and its piece leave the scene.
+- If the rope doesn't reach a body that's tied on, the winch pays out just enough, rounded up to a millimeter, even with its brake on. No span starts stretched, so a hanging climber who lets go and grabs again ends up lower.
+- While the rope is loose, it says when and where it came apart, and whether it broke, was cut or was let go. Trimming doesn't change that, and tying on clears it. Advancing time only reports breaks.
 - Nothing moves faster than 100 m/s. Bodies and solids stop at the edge of the world, 100 km from the origin along each axis.
