@@ -39,7 +39,14 @@ fn least_strain_energy(game: Rope, cord: Cord) -> F64 {
 
 // Plays a scene in which nothing is driven, unless all of it drifts together. After no millisecond
 // do the bodies have more energy than it began with, or is the rope pulling harder than that could.
-fn expect_no_gain(take setup: Setup, milliseconds: Int, drift: Vec = Vec.zero()) {
+// Only a scene that needs it is given the rule's allowance for `settling`, since that's as large as
+// some of the gains that the others look for.
+fn expect_no_gain(
+  take setup: Setup,
+  milliseconds: Int,
+  drift: Vec = Vec.zero(),
+  settling: F64 = 0.0,
+) {
   setup.winch.velocity += drift
   setup.load.velocity += drift
   var game = Rope(setup)
@@ -51,7 +58,7 @@ fn expect_no_gain(take setup: Setup, milliseconds: Int, drift: Vec = Vec.zero())
     expect game.step(1) is none
     (motion, height) = energies(game, setup, drift)
     most_motion = max(most_motion, motion)
-    most = start + max(0.1, most_motion / 1000.0)
+    most = start + max(0.1, most_motion / 1000.0) + settling
     expect motion + height <= most
     expect least_strain_energy(game, setup.cord) + height <= most
   }
@@ -218,6 +225,18 @@ test "no two bodies gain anything among rocks, in any gravity" {
   var rng = random.new(each(3000..3500))
   pull = heading(tau * rng.float()) * spread(edit rng, 10_000.0, 9.9e6)
   expect_no_gain(Setup { ..any_cave(edit rng), gravity: pull }, 200)
+}
+
+// Returns the joules that the bodies would gain by falling from rest for half a millisecond.
+fn settling_of(setup: Setup) -> F64 {
+  (setup.winch.mass + setup.load.mass) * (setup.gravity * 0.0005).length_squared() / 2.0 / 1e6
+}
+
+test "a body that's stopped in strong gravity gains no more than half a millisecond's fall" {
+  var rng = random.new(53_039)
+  pull = heading(tau * rng.float()) * spread(edit rng, 10_000.0, 9.9e6)
+  setup = Setup { ..any_cave(edit rng), gravity: pull }
+  expect_no_gain(setup, 200, settling: settling_of(setup))
 }
 
 test "no body gains anything from a ramp, however heavy and slow it is" {
