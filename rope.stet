@@ -60,9 +60,9 @@ pub type Rope {
   winch: Winch,
   wear: Wear,
   budget: Budget,
-  // The whole rope, or once it has parted, the winch's piece and then the load's.
+  // The whole rope, or while it's loose, the winch's piece and then the load's.
   pieces: List<Piece>,
-  // The tension in each span at the last tick. It's empty before the first, and after a parting.
+  // The tension in each span at the last tick. It's empty before the first, and while it's loose.
   tensions: List<F64> = [],
   millisecond: Int = 0,
   parting: Parting? = none,
@@ -70,8 +70,8 @@ pub type Rope {
   // No rope is ever gained or lost.
   claim @spool.wound + @spool.paid_out + @spool.cut_off == @length
 
-  // What's cut off is just the rope beyond the parting.
-  claim @spool.cut_off == if @parting is some(parting) { @length - parting.rupture.mark } else { 0 }
+  // All of the rope beyond a parting is cut off.
+  claim if @parting is some(parting) { @spool.cut_off >= @length - parting.rupture.mark }
 
   // Each piece runs from one body to the other without crossing an edge of the scenery, and only
   // bends around the outside of a corner.
@@ -153,19 +153,81 @@ fn Rope.piece_at(self, end: End) -> Int {
   if end is :winch { 0 } else { @pieces.size - 1 }
 }
 
-// The moment when the rope parted, in milliseconds since it was made, and the place.
-pub data Parting { millisecond: Int, rupture: Rupture }
+pub type Cause = broke | cut
 
-// Advances time, and returns the parting if that happens during this call. How the time is divided
-// among calls makes no difference to the motion.
+// The moment when the rope came apart, in milliseconds since it was made, the place and the cause.
+pub data Parting { millisecond: Int, rupture: Rupture, cause: Cause }
+
+pub type BadCut =
+  // The mark is on the winch, or is just leaving it.
+  | on_winch
+  // The mark is at the end of the winch's rope, or beyond it.
+  | past_end
+
+// Parts a tied rope at a mark. A loose one is trimmed there, and the trimming leaves the scene.
+export fn Rope.cut(edit self, mark: Int) fails BadCut {
+  claim succeeds == (old @spool.wound < mark < old @spool.end())
+  claim if fails { identical(self, old self) }
+  claim @leaves_alone(old self) and identical(@body(:load), old @body(:load))
+
+  // It loses just what's beyond the mark, and what it keeps is as worn as it was.
+  claim if succeeds { @spool.end() == mark and @spool.wound == old @spool.wound }
+  claim @wear.is_like(old @wear, @spool.end())
+
+  claim if old @parting is not none { identical(@parting, old @parting) }
+  claim if succeeds and old @parting is none { @says(:cut, mark) }
+
+  if mark <= @spool.wound { fail :on_winch }
+  if mark >= @spool.end() { fail :past_end }
+
+  if @parting is none {
+    rupture = @pieces[0].rupture_at(mark, @tensions, @wear, @scenery)
+    @part(loose.cut(@pieces[0], F64(mark), @scenery), rupture, :cut)
+  } else {
+    @pieces[0] = loose.cut_at(@pieces[0], F64(mark), @scenery)
+    @spool.part(mark)
+    @forget_lost_wear()
+  }
+}
+
+// Says that a command has changed neither the scenery, nor the winch's body and command.
+spec fn Rope.leaves_alone(self, before: Rope) -> Bool {
+  @length == before.length
+    and identical(@scenery, before.scenery)
+    and identical(@winch.command, before.winch.command)
+    and identical(@body(:winch), before.body(:winch))
+}
+
+// Says that the rope has just come apart at a mark.
+spec fn Rope.says(self, cause: Cause, mark: Int) -> Bool {
+  @parting is some(parting)
+    and parting.cause == cause
+    and parting.millisecond == @millisecond
+    and parting.rupture.mark == mark
+}
+
+fn Rope.forget_lost_wear(edit self) {
+  path = @pieces[1].path
+  @wear.keep(@spool.end(), path[0].mark, path[path.size - 1].mark)
+}
+
+// Advances time, and returns the parting if the rope breaks during this call. How the time is
+// divided among calls makes no difference to the motion.
 export fn Rope.step(edit self, milliseconds: u32) -> Parting? {
   claim @length == old @length
   claim @scenery.has_polygons_of(old @scenery)
 
-  // The rope parts only once, and that's reported by the call in which it happens.
+  // Only a tied rope breaks, and that's reported by the call in which it happens.
   claim if old @parting is none { identical(result, @parting) }
   claim if old @parting is not none {
     result is none and identical(@parting, old @parting) and @spool.cut_off == old @spool.cut_off
+  }
+
+  // Just the rope beyond a break is lost, and nothing else is reported.
+  claim if result is some(parting) {
+    parting.cause is :broke and @spool.end() == parting.rupture.mark <= old @spool.end()
+  } else {
+    @spool.end() == old @spool.end()
   }
 
   was_whole = @parting is none
@@ -216,7 +278,7 @@ fn Rope.tighten(edit self, earlier: [Body; 2]) -> [Vec; 2] {
   whole.saw(edit @wear, before, strain.spans, @tensions, @cord, @scenery)
   if whole.rupture(@tensions, @wear, @cord, @scenery) is some(rupture) {
     whole.let_fall(@gravity)
-    @part(rupture)
+    @part(loose.split(whole, F64(rupture.mark), @scenery), rupture, :broke)
     return [Vec.zero(); 2]
   }
 
@@ -225,11 +287,13 @@ fn Rope.tighten(edit self, earlier: [Body; 2]) -> [Vec; 2] {
   pulls
 }
 
-fn Rope.part(edit self, rupture: Rupture) {
+fn Rope.part(edit self, take pieces: List<Piece>, rupture: Rupture, cause: Cause) {
+  proved require are_clear(pieces, @scenery.corners)
+
   @spool.part(rupture.mark)
-  @pieces = loose.split(@pieces[0], F64(rupture.mark), @scenery)
+  @pieces = pieces
   @tensions = []
-  @parting = Parting { millisecond: @millisecond, rupture }
+  @parting = Parting { millisecond: @millisecond, rupture, cause }
 }
 
 fn Rope.trail(edit self) {
@@ -239,7 +303,7 @@ fn Rope.trail(edit self) {
   loose.trail(edit @pieces, @scenery)
 }
 
-// Returns the parting, or none if the rope is still whole.
+// Returns how the rope came apart, or none while it's tied.
 export fn Rope.parting(self) -> Parting? { @parting }
 
 export fn Rope.body(self, end: End) -> Body { @pieces[@piece_at(end)].bodies[Int(end)] }
@@ -262,9 +326,9 @@ export fn Rope.solid(self, solid: Int) -> SolidState? {
 // Whole millimeters of unstretched rope. The three always add up to the setup's `length`.
 pub data Lengths {
   on_winch: Length,
-  // From the winch to the load, or to the loose end if the rope has parted.
+  // From the winch to the load, or to the loose end.
   paid_out: Length,
-  // The piece that's left on the load if the rope has parted, and otherwise 0.
+  // All that the winch's rope has ever lost, whether or not it's still in the scene.
   cut_off: Length,
 }
 
@@ -274,7 +338,7 @@ export fn Rope.lengths(self) -> Lengths {
   Lengths { on_winch: @spool.wound, paid_out: @spool.paid_out, cut_off: @spool.cut_off }
 }
 
-// Returns every spot that has any wear, in order of their marks, including those on the winch.
+// Returns every spot that has any wear, in order of their marks, in the scene or on the winch.
 export fn Rope.worn_spots(self) -> List<WornSpot> { @wear.worn_spots() }
 
 // A vertex of the scenery, by its position in the setup.

@@ -25,6 +25,25 @@ pub fn split(whole: Piece, mark: F64, scenery: Scenery) -> List<Piece> {
   [trimmed(whole, mark, scenery), reversed(trimmed(reversed(whole), -mark, scenery))]
 }
 
+// The same for a rope that's cut, which may be slack.
+pub fn cut(whole: Piece, mark: F64, scenery: Scenery) -> List<Piece> {
+  proved require whole.is_clear(scenery.corners)
+  claim are_clear(result, scenery.corners) and result.size == 2
+
+  [cut_at(whole, mark, scenery), reversed(cut_at(reversed(whole), -mark, scenery))]
+}
+
+// Returns the piece up to a mark. It springs back if it's stretched, but if it's slack it ends
+// where the mark was, since going further could thread it around something new.
+pub fn cut_at(piece: Piece, mark: F64, scenery: Scenery) -> Piece {
+  proved require piece.is_clear(scenery.corners)
+  claim result.is_clear(scenery.corners)
+
+  (spans, (at, share)) = (piece.spans(scenery), piece.locate(mark))
+  distance = spans[..at].sum(span => span.length) + spans[at].length * share
+  trimmed(piece, mark, scenery, farthest: distance)
+}
+
 // Drags each piece's loose end after it for a tick.
 pub fn trail(edit pieces: [Piece], scenery: Scenery) {
   proved require are_clear(pieces, scenery.corners)
@@ -68,11 +87,11 @@ fn drag_tip(edit piece: Piece, scenery: Scenery) {
 }
 
 // Returns the piece up to a mark, with a loose end as far along the path as it reaches and fits.
-fn trimmed(piece: Piece, mark: F64, scenery: Scenery) -> Piece {
+fn trimmed(piece: Piece, mark: F64, scenery: Scenery, farthest: F64 = F64.infinity()) -> Piece {
   proved require piece.is_clear(scenery.corners)
   claim result.is_clear(scenery.corners)
 
-  (path, place) = farthest_tip(piece, mark - piece.path[0].mark, scenery)
+  (path, place) = farthest_tip(piece, min(mark - piece.path[0].mark, farthest), scenery)
   tip = Body {
     position: place,
     velocity: piece.bodies[0].velocity,

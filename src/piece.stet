@@ -287,6 +287,28 @@ pub fn Piece.rupture(self, tensions: [F64], wear: Wear, cord: Cord, scenery: Sce
   found
 }
 
+// Returns the span that a mark is in, and what share of the way along it. The far end of the piece
+// is all the way along the last span.
+pub fn Piece.locate(self, mark: F64) -> (Size, F64) {
+  starts = @path[..@path.size - 1]
+  span = starts.find_last_where(node => node.mark <= mark) else panic("the mark is on this piece")
+  (from, to) = (@path[span].mark, @path[span + 1].mark)
+  (span, if mark < to { (mark - from) / (to - from) } else { 1.0 })
+}
+
+// Describes a place where the game takes the rope apart. `tensions` may be empty if there are none.
+pub fn Piece.rupture_at(self, mark: Int, tensions: [F64], wear: Wear, scenery: Scenery) -> Rupture {
+  claim result.mark == mark
+
+  (span, share) = @locate(F64(mark))
+  Rupture {
+    mark,
+    position: @motion(span, scenery).0.mix(@motion(span + 1, scenery).0, share),
+    tension: tensions.get(span) else 0.0,
+    wear: wear.weakest(F64(mark), F64(mark)).1,
+  }
+}
+
 pub fn Piece.pull_bodies(edit self, gravity: Vec, pulls: [Vec; 2]) {
   claim @lies_like(old self)
 

@@ -4,7 +4,7 @@
 pub type Length = Int where 0 <= it <= 100_000_000
 
 // From the end that's tied to the winch's drum, the rope is `wound`, then `paid_out`, and then
-// `cut_off`, which is the far piece once it has parted.
+// `cut_off`, which is all that it has lost.
 pub type Spool {
   pub readonly total: Length,
   pub readonly wound: Length,
@@ -12,7 +12,7 @@ pub type Spool {
   pub readonly cut_off: Length,
 }
   claim @wound + @paid_out + @cut_off == @total
-  claim every method { @total == old @total }
+  claim every method { @total == old @total and @cut_off >= old @cut_off }
 
 pub fn Spool.new(total: Length, paid_out: Length) -> Spool {
   require paid_out <= total
@@ -20,6 +20,9 @@ pub fn Spool.new(total: Length, paid_out: Length) -> Spool {
 
   Spool { total, wound: total - paid_out, paid_out, cut_off: 0 }
 }
+
+// Returns the mark at the far end of the winch's rope.
+pub fn Spool.end(self) -> Length { @wound + @paid_out }
 
 // Pays out rope, or takes it in if `amount` is negative, until there's none left to move.
 pub fn Spool.pay_out(edit self, amount: Int) {

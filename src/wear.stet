@@ -47,6 +47,26 @@ pub fn Wear.weakest(self, from: F64, to: F64) -> (F64, F64) {
   (mark, wear)
 }
 
+// Forgets the spots that have no rope left. What's left is all of it up to the mark `end`, and a
+// piece beyond that between two marks, which may be the same.
+pub fn Wear.keep(edit self, end: Length, from: F64, to: F64) {
+  claim @is_like(old self, end)
+
+  for spot in end.ceil_div(spot_length)..@spots.size {
+    (low, high) = (F64(spot * spot_length), F64((spot + 1) * spot_length))
+    if max(low, from) >= min(high, to) { @spots[spot] = 0.0 }
+  }
+
+  @worst = @spots.max() else panic("there's always a spot")
+}
+
+// Says that every spot with any rope before the mark `end` is worn just as it is in another.
+pub spec fn Wear.is_like(self, other: Wear, end: Int) -> Bool {
+  @spots.size == other.spots.size and every spot, wear in @spots {
+    if spot * spot_length < end { identical(wear, other.spots[spot]) }
+  }
+}
+
 pub fn Wear.worn_spots(self) -> List<WornSpot> {
   var worn = List<WornSpot>()
   for spot, wear in @spots {

@@ -37,7 +37,7 @@ pub fn Winch.turn(edit self, edit spool: Spool, intake: F64) {
 
 // Returns where a turn would leave the mark. It moves by less than `intake` if the rope runs out.
 pub fn Winch.mark_after(self, spool: Spool, intake: F64) -> F64 {
-  (@mark + intake).clamp(0.0, F64(spool.wound + spool.paid_out))
+  (@mark + intake).clamp(0.0, F64(spool.end()))
 }
 
 // Returns how much rope the motor would take in over a tick if nothing pulled against it.
