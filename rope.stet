@@ -60,8 +60,10 @@ pub type Rope {
   winch: Winch,
   wear: Wear,
   budget: Budget,
-  // The whole rope, or while it's loose, the winch's piece and then the load's.
+  // The whole rope, or while it's loose, the winch's piece and then any that's on the load.
   pieces: List<Piece>,
+  // The load, if it was let go.
+  untied: Body? = none,
   // The tension in each span at the last tick. It's empty before the first, and while it's loose.
   tensions: List<F64> = [],
   millisecond: Int = 0,
@@ -72,6 +74,10 @@ pub type Rope {
 
   // All of the rope beyond a parting is cut off.
   claim if @parting is some(parting) { @spool.cut_off >= @length - parting.rupture.mark }
+
+  // A load that was let go isn't on the rope.
+  claim if @parting is none { @untied is none }
+  claim @pieces.size == if @parting is none or @untied is not none { 1 } else { 2 }
 
   // Each piece runs from one body to the other without crossing an edge of the scenery, and only
   // bends around the outside of a corner.
@@ -129,7 +135,11 @@ export fn Rope.control(edit self, end: End, control: Control) {
   claim identical(@body(end).control, control) and identical(@scenery, old @scenery)
   claim @lengths() == old @lengths() and @length == old @length
 
-  @pieces[@piece_at(end)].bodies[Int(end)].obey(control)
+  if end is :load and edit @untied is some(load) {
+    load.obey(control)
+  } else {
+    @pieces[@piece_at(end)].bodies[Int(end)].obey(control)
+  }
 }
 
 // Changes what the winch does, until the next call. It starts with its brake on.
@@ -149,14 +159,33 @@ export fn Rope.drive(edit self, solid: Int, drive: Drive) fails BadDrive {
   @scenery.drive(solid, drive)
 }
 
+fn Rope.has_rope(self, end: End) -> Bool { end is :winch or @untied is none }
+
 fn Rope.piece_at(self, end: End) -> Int {
   if end is :winch { 0 } else { @pieces.size - 1 }
 }
 
-pub type Cause = broke | cut
+pub type Cause = broke | cut | let_go
 
 // The moment when the rope came apart, in milliseconds since it was made, the place and the cause.
 pub data Parting { millisecond: Int, rupture: Rupture, cause: Cause }
+
+pub type BadLetGo = | already_loose
+
+// Unties the load, which goes on with no rope. The rope springs back to a loose end.
+export fn Rope.let_go(edit self) fails BadLetGo {
+  claim succeeds == (old @parting is none)
+  claim if fails { identical(self, old self) }
+  claim @leaves_alone(old self) and identical(@body(:load), old @body(:load))
+  claim @lengths() == old @lengths() and identical(@wear, old @wear)
+  claim if succeeds { @says(:let_go, @spool.end()) and not @has_rope(:load) }
+
+  if @parting is not none { fail :already_loose }
+
+  (whole, mark) = (@pieces[0], @spool.end())
+  rupture = whole.rupture_at(mark, @tensions, @wear, @scenery)
+  @part([loose.cut_at(whole, F64(mark), @scenery)], rupture, :let_go, untied: whole.bodies[1])
+}
 
 pub type BadCut =
   // The mark is on the winch, or is just leaving it.
@@ -207,8 +236,10 @@ spec fn Rope.says(self, cause: Cause, mark: Int) -> Bool {
 }
 
 fn Rope.forget_lost_wear(edit self) {
-  path = @pieces[1].path
-  @wear.keep(@spool.end(), path[0].mark, path[path.size - 1].mark)
+  match @pieces.get(1)?.path {
+    some(path) => @wear.keep(@spool.end(), path[0].mark, path[path.size - 1].mark)
+    none => @wear.keep(@spool.end(), 0.0, 0.0)
+  }
 }
 
 // Advances time, and returns the parting if the rope breaks during this call. How the time is
@@ -239,7 +270,7 @@ fn Rope.tick(edit self) {
   @millisecond += 1
   earlier = @bodies()
   @budget.allow_for_commands(@pieces[0], @tensions, @scenery)
-  travel.run(edit @scenery, edit @pieces)
+  travel.run(edit @scenery, edit @pieces, edit @untied)
   traveled = @bodies()
 
   var pulls = [Vec.zero(); 2]
@@ -248,7 +279,13 @@ fn Rope.tick(edit self) {
     for edit body in piece.bodies { body.rub(@scenery) }
   }
 
+  if edit @untied is some(load) {
+    load.rub(@scenery)
+    load.repay(earlier[1], traveled[1], @gravity, Vec.zero(), @scenery)
+  }
+
   for i, end in End.all {
+    if not @has_rope(end) { continue }
     edit tied = @pieces[@piece_at(end)].bodies[i]
     tied.repay(earlier[i], traveled[i], @gravity, pulls[i], @scenery)
   }
@@ -287,17 +324,25 @@ fn Rope.tighten(edit self, earlier: [Body; 2]) -> [Vec; 2] {
   pulls
 }
 
-fn Rope.part(edit self, take pieces: List<Piece>, rupture: Rupture, cause: Cause) {
+fn Rope.part(
+  edit self,
+  take pieces: List<Piece>,
+  rupture: Rupture,
+  cause: Cause,
+  untied: Body? = none,
+) {
   proved require are_clear(pieces, @scenery.corners)
+  proved require pieces.size == if untied is none { 2 } else { 1 }
 
   @spool.part(rupture.mark)
-  @pieces = pieces
+  (@pieces, @untied) = (pieces, untied)
   @tensions = []
   @parting = Parting { millisecond: @millisecond, rupture, cause }
 }
 
 fn Rope.trail(edit self) {
   for edit piece in @pieces { piece.let_fall(@gravity) }
+  if edit @untied is some(load) { load.accelerate(@gravity) }
   @winch.turn(edit @spool, @winch.free_intake())
   @pieces[0].path[0].mark = @winch.mark
   loose.trail(edit @pieces, @scenery)
@@ -306,7 +351,10 @@ fn Rope.trail(edit self) {
 // Returns how the rope came apart, or none while it's tied.
 export fn Rope.parting(self) -> Parting? { @parting }
 
-export fn Rope.body(self, end: End) -> Body { @pieces[@piece_at(end)].bodies[Int(end)] }
+export fn Rope.body(self, end: End) -> Body {
+  if end is :load and @untied is some(load) { return load }
+  @pieces[@piece_at(end)].bodies[Int(end)]
+}
 
 pub data SolidState {
   pose: Pose,
@@ -357,9 +405,13 @@ pub data PathPoint {
 }
 
 // Returns the path of the rope that's tied to an end, in order from the winch toward the load.
-// Until the rope parts, both ends give the same path.
+// While it's tied, both ends give the same path. A load that was let go has an empty one.
 export fn Rope.path(self, end: End) -> List<PathPoint> {
-  claim result.map(point => point.at) == @pieces[@piece_at(end)].path.map(node => node.site.at)
+  claim if @has_rope(end) {
+    result.map(point => point.at) == @pieces[@piece_at(end)].path.map(node => node.site.at)
+  } else {
+    result.is_empty()
+  }
 
   // The path has no span that cuts through an edge of any polygon, in the pose that it has now.
   claim every i in 1..result.size, solid in @scenery.solids {
@@ -369,9 +421,12 @@ export fn Rope.path(self, end: End) -> List<PathPoint> {
   }
 
   // It starts or ends at the body, and every bend is at the vertex that it names.
-  claim result.size >= 2
-  claim grid.nearest(@body(end).position)
-    == result[if end is :winch { 0 } else { result.size - 1 }].at
+  claim if @has_rope(end) {
+    result.size >= 2
+      and grid.nearest(@body(end).position)
+        == result[if end is :winch { 0 } else { result.size - 1 }].at
+  }
+
   claim every i in 1..result.size - 1 {
     result[i].corner is some(corner)
       and @scenery.solids.get(corner.solid) is some(solid)
@@ -379,6 +434,8 @@ export fn Rope.path(self, end: End) -> List<PathPoint> {
   } by {
     clearance.bends_at_vertex(@pieces[@piece_at(end)].path, i, @scenery)
   }
+
+  if not @has_rope(end) { return [] }
 
   piece = @pieces[@piece_at(end)]
   spans = piece.spans(@scenery)

@@ -1,4 +1,4 @@
-// The two pieces of a rope that has parted. Each has a loose end, which falls and is dragged along,
+// The pieces of a rope that has come apart. Each has a loose end, which falls and is dragged along,
 // but carries no load.
 
 import ./body { Body }
@@ -44,13 +44,13 @@ pub fn cut_at(piece: Piece, mark: F64, scenery: Scenery) -> Piece {
   trimmed(piece, mark, scenery, farthest: distance)
 }
 
-// Drags each piece's loose end after it for a tick.
+// Drags each piece's loose end after it for a tick. A load that was let go has no piece.
 pub fn trail(edit pieces: [Piece], scenery: Scenery) {
   proved require are_clear(pieces, scenery.corners)
   claim are_clear(pieces, scenery.corners)
 
   drag_tip(edit pieces[0], scenery)
-  var far = reversed(pieces[1])
+  var far = reversed(pieces.get(1) else return)
   drag_tip(edit far, scenery)
   pieces[1] = reversed(far)
 }

@@ -112,7 +112,8 @@ test "whatever corners a rope is brushing, each piece lies along it as far as it
     scenery.drive(i, Drive { velocity: direction.perpendicular() * (-1000.0 * side) })
   }
 
-  for _ in 0..8 { travel.run(edit scenery, edit pieces) }
+  var untied: Body? = none
+  for _ in 0..8 { travel.run(edit scenery, edit pieces, edit untied) }
 
   // There's no room for a loose end between two thorns that face each other.
   var mark = 100.0 + 2800.0 * rng.float()

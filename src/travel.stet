@@ -3,7 +3,7 @@
 // One solid or one body moves at a time, and each move is either made whole or not at all. So the
 // rope is clear of the scenery after every one, and a jam only stops what's jammed.
 
-import ./body
+import ./body { Body }
 import ./clearance
 import ./grid { Vec }
 import ./piece { Piece, are_clear }
@@ -11,26 +11,30 @@ import ./scenery { Scenery, Shift, is_shifted, same_poses }
 import ./speed { tick_seconds }
 import ./threading
 
-pub fn run(edit scenery: Scenery, edit pieces: List<Piece>) {
+// `untied` is a body that has no rope on it.
+pub fn run(edit scenery: Scenery, edit pieces: List<Piece>, edit untied: Body?) {
   proved require are_clear(pieces, scenery.corners)
   claim are_clear(pieces, scenery.corners) and pieces.size == old pieces.size
   claim scenery.has_polygons_of(old scenery)
 
-  hops = hop_count(scenery, pieces)
+  hops = hop_count(scenery, pieces, untied)
   seconds = tick_seconds / F64(hops)
   moving = scenery.moving.keys()
   paths = pieces.map(piece => piece.path)
   for hop in 0..hops {
     // The bodies aim first, so that one that's riding on a solid isn't moved twice.
     aims = pieces.map(piece => piece.bodies.map(end => end.position + end.velocity * seconds))
+    untied_aim = untied.map(end => end.position + end.velocity * seconds)
     for solid in moving {
-      has_moved = move_solid(edit scenery, edit pieces, solid, seconds)
+      has_moved = move_solid(edit scenery, edit pieces, edit untied, solid, seconds)
       if hop == 0 or not has_moved { scenery.set_held(solid, not has_moved) }
     }
 
     for i, edit piece in pieces {
       for end, aim in aims[i] { move_body(edit piece, end, aim, scenery) }
     }
+
+    if edit untied is some(end) and untied_aim is some(aim) { move_untied(edit end, aim, scenery) }
   }
 
   // Solids that share a corner hand its bend to and fro as they move in turn, but no rope slides.
@@ -38,16 +42,19 @@ pub fn run(edit scenery: Scenery, edit pieces: List<Piece>) {
 }
 
 // In one hop, no body and solid close on each other by more than a quarter of the body's radius.
-fn hop_count(scenery: Scenery, pieces: [Piece]) -> Int {
+fn hop_count(scenery: Scenery, pieces: [Piece], untied: Body?) -> Int {
   var fastest_solid = 0.0, hops = 1.0
   for _, fastest in scenery.moving { fastest_solid = max(fastest_solid, fastest) }
   for piece in pieces {
-    for end in piece.bodies {
-      hops = max(hops, (end.velocity.length() + fastest_solid) * tick_seconds / (end.radius / 4.0))
-    }
+    for end in piece.bodies { hops = max(hops, hops_for(end, fastest_solid)) }
   }
 
+  if untied is some(end) { hops = max(hops, hops_for(end, fastest_solid)) }
   hops.ceil().to_int() else panic("speeds are limited")
+}
+
+fn hops_for(end: Body, fastest_solid: F64) -> F64 {
+  (end.velocity.length() + fastest_solid) * tick_seconds / (end.radius / 4.0)
 }
 
 // A body that can't go where it's aimed stops where it is.
@@ -64,6 +71,14 @@ fn move_body(edit piece: Piece, end: Size, aim: Vec, scenery: Scenery) {
   }
 }
 
+fn move_untied(edit end: Body, aim: Vec, scenery: Scenery) {
+  if aim == end.position { return }
+  match body.make_room(scenery, aim, end.radius) {
+    some(place) => end.position = place
+    none => end.velocity = Vec.zero()
+  }
+}
+
 fn with_body_at(piece: Piece, end: Size, aim: Vec, scenery: Scenery) -> Piece? {
   proved require piece.is_clear(scenery.corners)
   claim if result is some(moved) { moved.is_clear(scenery.corners) }
@@ -77,7 +92,13 @@ fn with_body_at(piece: Piece, end: Size, aim: Vec, scenery: Scenery) -> Piece? {
 }
 
 // Returns false, having changed nothing, if the solid would pinch the rope or crush a body.
-fn move_solid(edit scenery: Scenery, edit pieces: List<Piece>, solid: Size, seconds: F64) -> Bool {
+fn move_solid(
+  edit scenery: Scenery,
+  edit pieces: List<Piece>,
+  edit untied: Body?,
+  solid: Size,
+  seconds: F64,
+) -> Bool {
   proved require are_clear(pieces, scenery.corners)
   claim are_clear(pieces, scenery.corners) and pieces.size == old pieces.size
   claim scenery.has_polygons_of(old scenery)
@@ -87,25 +108,32 @@ fn move_solid(edit scenery: Scenery, edit pieces: List<Piece>, solid: Size, seco
         and have_followed(old pieces, pieces, scenery, shift)
     }
   } else {
-    identical(pieces, old pieces) and identical(scenery.solids, old scenery.solids)
+    identical(pieces, old pieces)
+      and identical(untied, old untied)
+      and identical(scenery.solids, old scenery.solids)
   }
 
   spec was = scenery
   before = scenery.solids[solid].pose
   shift = scenery.move(solid, scenery.solids[solid].pose_after(seconds)) else return false
-  if not pieces.any(piece => is_within_reach(piece, shift)) {
-    prove every piece in pieces { piece.is_clear(scenery.corners) } by {
-      clearance.stays_clear(piece.path, was.corners, scenery.corners, shift)
+  aside = if untied is some(end) { pushed_by(end, solid, scenery) } else { none }
+  is_crushing = untied is not none and aside is none
+  if not is_crushing {
+    if not pieces.any(piece => is_within_reach(piece, shift)) {
+      prove every piece in pieces { piece.is_clear(scenery.corners) } by {
+        clearance.stays_clear(piece.path, was.corners, scenery.corners, shift)
+      }
+
+      untied = aside
+      return true
     }
 
-    return true
-  }
-
-  shoved = pieces.filter_map(piece => shoved_by(piece, solid, scenery, shift))
-  if shoved.size == pieces.size {
-    prove have_followed(pieces, shoved, scenery, shift)
-    pieces = shoved
-    return true
+    shoved = pieces.filter_map(piece => shoved_by(piece, solid, scenery, shift))
+    if shoved.size == pieces.size {
+      prove have_followed(pieces, shoved, scenery, shift)
+      (pieces, untied) = (shoved, aside)
+      return true
+    }
   }
 
   _ = scenery.move(solid, before) else panic("it was there a moment ago")
@@ -144,12 +172,13 @@ fn shoved_by(piece: Piece, solid: Size, scenery: Scenery, shift: Shift) -> Piece
   claim if result is some(moved) { threading.is_swept(piece.path, moved.path, scenery, shift) }
 
   var places = piece.places()
-  for i, end in piece.bodies {
-    contacts = scenery.contacts(end.position, end.radius)
-    if contacts.any(contact => scenery.corners[contact.edge].solid == solid) {
-      places[i] = try body.make_room(scenery, end.position, end.radius)
-    }
-  }
-
+  for i, end in piece.bodies { places[i] = (try pushed_by(end, solid, scenery)).position }
   piece.moved(places, scenery, shift)
+}
+
+// Returns a body where a solid that has just moved leaves it, or none if it would be crushed.
+fn pushed_by(end: Body, solid: Size, scenery: Scenery) -> Body? {
+  contacts = scenery.contacts(end.position, end.radius)
+  if not contacts.any(contact => scenery.corners[contact.edge].solid == solid) { return end }
+  Body { ..end, position: try body.make_room(scenery, end.position, end.radius) }
 }

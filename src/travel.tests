@@ -9,5 +9,6 @@ test "a hop never closes a body on a solid by more than a quarter of its radius"
   (speed, hops) = each((0.0, 1), (6000.0, 1), (6001.0, 2), (16_001.0, 3))
   load = Body { ..weight(900.0, 0.0, 80.0, 40.0), velocity: vec(speed, 0.0) }
   path = route.lay(scenery, point(0, 0), [point(900, 0)])
-  expect hop_count(scenery, [Piece([anchor(0.0, 0.0), load], path, scenery, 0.0, 900.0)]) == hops
+  piece = Piece([anchor(0.0, 0.0), load], path, scenery, 0.0, 900.0)
+  expect hop_count(scenery, [piece], none) == hops and hop_count(scenery, [], load) == hops
 }

@@ -4,7 +4,7 @@ import /rope { End, Lengths, Rope, Setup }
 import /src/body { Body }
 import /src/grid { Vec }
 import /src/piece { Cord }
-import /src/scenery { Polygon }
+import /src/scenery { Drive, Polygon }
 import /src/shapes { anchor, block, gravity, point, vec, weight }
 import /src/winch { WinchCommand }
 
@@ -146,4 +146,92 @@ test "a worn spot that's trimmed away is no longer listed" {
   expect game.worn_marks() == worn.filter(mark => mark <= 28_250 or mark >= 28_500)
   game.cut(28_250)
   expect game.worn_marks() == worn.filter(mark => mark < 28_250 or mark >= 28_500)
+}
+
+test "a climber who lets go in a swing flies on, and the rope springs back" {
+  var game = Rope(Setup { ..still(), gravity, load: climber(2400.0, -3200.0) })
+  game.run(1000)
+  load = game.body(:load)
+  expect is_close(load.position, vec(248.0, -4216.0), 1.0)
+  expect is_close(load.velocity, vec(-3970.0, -573.0), 1.0)
+
+  game.let_go()
+  expect game.body(:load) == load and game.path(:load) == []
+  expect game.counts() == (26_000, 4000, 0) and is_close(game.tip(:winch), vec(235.0, -3993.0))
+  expect game.let_go() fails :already_loose
+
+  game.run(500)
+  expect is_close(game.body(:load).velocity, vec(-3970.0, -5478.0), 1.0)
+  parting = game.parting() else panic("it was let go")
+  expect parting.cause is :let_go and parting.millisecond == 1000
+  expect parting.rupture.mark == 30_000 and parting.rupture.position == load.position
+}
+
+test "a rope that was let go can be trimmed, and one that was cut can't be let go" {
+  var game = Rope(still())
+  game.let_go()
+  parting = game.parting()
+  game.cut(29_000)
+  expect game.counts() == (26_000, 3000, 1000) and game.parting() == parting
+  expect game.path(:load) == [] and game.body(:load) == still().load
+
+  var parted = Rope(still())
+  parted.cut(29_000)
+  expect parted.let_go() fails :already_loose
+}
+
+test "a slack rope that's let go stays on its bends, and one with nothing paid out is in its winch" {
+  var game = Rope(over_beam(9000))
+  path = game.path(:winch)
+  game.let_go()
+  expect game.path(:winch) == path
+
+  var wound = Rope(Setup { ..still(), paid_out: 0, load: climber(0.0, 0.0) })
+  wound.let_go()
+  wound.run(10)
+  expect wound.tip(:winch) == vec(0.0, 0.0) and wound.counts() == (30_000, 0, 0)
+}
+
+test "a load that was let go keeps its control, and can be given another" {
+  var game = Rope(still())
+  game.control(:load, :push(vec(80.0, 0.0)))
+  game.let_go()
+  game.run(1000)
+  expect is_close(game.body(:load).velocity, vec(1000.0, 0.0), 1e-6)
+  game.control(:load, :steer(vec(0.0, -500.0)))
+  game.run(1000)
+  expect is_close(game.body(:load).position, vec(499.5, -4500.0), 1e-6)
+  expect game.tip(:winch) == vec(0.0, -4000.0)
+}
+
+test "a load that was let go lands on a lift, and rides on it" {
+  var game = Rope(Setup { ..still([block(-9000, -6000, 9000, -5900, 0.8)]), gravity })
+  game.let_go()
+  game.drive(0, Drive { velocity: vec(500.0, 200.0) })
+  game.run(2000)
+  expect is_close(game.body(:load).velocity, vec(500.0, 200.0), 0.001)
+  expect game.body(:load).position.y.is_near(-5300.0, 0.01)
+}
+
+test "the fastest small load can't pass through the thinnest wall once it's let go" {
+  bullet = Body { ..weight(0.0, -4000.0, 1.0, 10.0), velocity: vec(100_000.0, 0.0) }
+  var game = Rope(Setup { ..still([block(each(500, 537), -5000, 539, 5000)]), load: bullet })
+  game.let_go()
+  game.run(50)
+  expect game.body(:load).position.x < 530.0
+}
+
+// One jaw is on each side of the load.
+fn in_vise() -> Rope {
+  Rope(still([block(-1300, -4500, -300, -3500), block(300, -4500, 1300, -3500)]))
+}
+
+test "a load that was let go is pushed aside by a solid, and holds back one that would crush it" {
+  var game = in_vise()
+  game.let_go()
+  game.cut(28_000)
+  game.drive(1, Drive { velocity: vec(-500.0, 0.0) })
+  game.run(2000)
+  expect game.solid(1)?.is_held == true
+  expect -120.0 <= game.body(:load).position.x <= -100.0
 }
