@@ -107,7 +107,7 @@ export fn Rope.new(setup: Setup) -> Rope fails BadSetup {
 
   var piece = Piece([setup.winch, setup.load], path, scenery, F64(spool.wound), F64(spool.total))
   distance = piece.spans(scenery).sum(span => span.length)
-  needed = (distance - rounding).ceil().to_int() else panic("a path is finite")
+  needed = length_for(distance)
   if setup.paid_out < needed { fail :too_short(needed) }
 
   for edit body in piece.bodies { body.obey(body.control) }
@@ -122,6 +122,11 @@ export fn Rope.new(setup: Setup) -> Rope fails BadSetup {
     budget: Budget(),
     pieces: [piece],
   }
+}
+
+// Returns the whole millimeters of rope that it takes to cover a distance.
+fn length_for(distance: F64) -> Int {
+  (distance - rounding).ceil().to_int() else panic("a path is finite")
 }
 
 fn starting_point(candidate: Body, scenery: Scenery) -> Point? {
@@ -217,6 +222,61 @@ export fn Rope.cut(edit self, mark: Int) fails BadCut {
     @spool.part(mark)
     @forget_lost_wear()
   }
+}
+
+// A body can be tied on if the loose end is within this many millimeters of its rim.
+export const tying_reach = 1000.0
+
+// The first of these that applies is the one that's given.
+pub type BadTie =
+  | not_loose
+  // The body overlaps the scenery, or is outside the world.
+  | no_room
+  // Its center is further from the last point of the winch's path than its radius plus
+  // `tying_reach`.
+  | too_far
+  // The line between those two doesn't miss the scenery by 3 mm.
+  | blocked
+  // Even with all of the winch's rope paid out, this much would be missing.
+  | short_by(Int)
+
+// Ties the winch's loose end to a body, which becomes the load. The old load and its piece leave
+// the scene. If the rope doesn't reach, the winch pays out just enough, even with its brake on.
+export fn Rope.tie_on(edit self, load: Body) fails BadTie {
+  claim (old @parting is none) == fails :not_loose
+  claim if fails { identical(self, old self) }
+  claim @leaves_alone(old self)
+  claim if succeeds {
+    @parting is none and identical(@body(:load).position, load.position)
+  }
+
+  // No rope comes back or is taken in, and none of the winch's rope heals.
+  claim @spool.cut_off == old @spool.cut_off and @spool.paid_out >= old @spool.paid_out
+  claim @wear.is_like(old @wear, @spool.end())
+
+  if @parting is none { fail :not_loose }
+  center = starting_point(load, @scenery) else fail :no_room
+  near = @pieces[0]
+  loose_end = near.path[near.path.size - 1].site.at.place()
+  if (load.position - loose_end).length() > load.radius + tying_reach { fail :too_far }
+  path = route.carry(near.path, @scenery, center) else fail :blocked
+
+  var whole = Piece { bodies: [near.bodies[0], load], path }
+  lengths = whole.spans(@scenery).map(span => span.length)
+  needed = length_for(lengths.sum())
+  if needed > @spool.end() { fail :short_by(needed - @spool.end()) }
+
+  // Up to a millimeter of what's counted as paid out is still on the drum.
+  if lengths.sum() - rounding > F64(@spool.end()) - @winch.mark {
+    @winch.unwind_to(edit @spool, @spool.end() - needed)
+  }
+
+  whole.path[0].mark = @winch.mark
+  whole.share(lengths)
+  whole.bodies[1].obey(load.control)
+  (@pieces, @untied, @parting) = ([whole], none, none)
+  @budget.restart()
+  @forget_lost_wear()
 }
 
 // Says that a command has changed neither the scenery, nor the winch's body and command.

@@ -39,6 +39,10 @@ pub fn Budget.new() -> Budget {
   Budget { joules: leeway, gives: [], path: [], expected: 0.0 }
 }
 
+// Starts again for a rope that's been tied on with no stretch. Any leeway that it has spent stays
+// spent, or tying on over and over would add up to a kick.
+pub fn Budget.restart(edit self) { self = Budget { ..Budget(), joules: min(@joules, leeway) } }
+
 // The last bill counted half of the coming tick's work, at velocities that the game may since have
 // changed. `tensions` is empty if there was no such bill.
 pub fn Budget.allow_for_commands(edit self, whole: Piece, tensions: [F64], scenery: Scenery) {

@@ -1,4 +1,4 @@
-// Lays a new rope through the scenery, by carrying one end along a route and pulling it tight.
+// Lays a rope through the scenery, by carrying one end along a route and pulling it tight.
 
 import ./clearance
 import ./grid { Point }
@@ -24,8 +24,9 @@ pub fn lay(scenery: Scenery, start: Point, stops: [Point]) -> List<Node> fails B
   path
 }
 
-// A sweep doesn't go in a straight line, so each stride has to be within a circle of open air.
-fn carry(take laid: List<Node>, scenery: Scenery, stop: Point) -> List<Node>? {
+// Adds a straight leg to a path and pulls it tight, or returns none if the leg is blocked. A sweep
+// doesn't go in a straight line, so each stride has to be within a circle of open air.
+pub fn carry(take laid: List<Node>, scenery: Scenery, stop: Point) -> List<Node>? {
   proved require clearance.is_clear(laid, scenery.corners)
   claim if result is some(path) { clearance.is_clear(path, scenery.corners) }
   claim if result is some(path) {

@@ -2,7 +2,7 @@
 
 import ./piece { Strain }
 import ./speed { tick_seconds, top_speed }
-import ./spool { Spool }
+import ./spool { Length, Spool }
 import ./tension
 
 pub type WinchSpeed = F64 where -top_speed <= it <= top_speed
@@ -33,6 +33,18 @@ pub fn Winch.turn(edit self, edit spool: Spool, intake: F64) {
 
   @mark = @mark_after(spool, intake)
   spool.pay_out(spool.wound - (@mark.to_int() else panic("a mark is finite")))
+}
+
+// Turns the drum back to a whole mark, whatever its command is.
+pub fn Winch.unwind_to(edit self, edit spool: Spool, mark: Length) {
+  require mark <= spool.wound
+  claim spool.wound == mark
+    and spool.total == old spool.total
+    and spool.cut_off == old spool.cut_off
+  claim identical(@command, old @command)
+
+  @mark = F64(mark)
+  spool.pay_out(spool.wound - mark)
 }
 
 // Returns where a turn would leave the mark. It moves by less than `intake` if the rope runs out.

@@ -235,3 +235,156 @@ test "a load that was let go is pushed aside by a solid, and holds back one that
   expect game.solid(1)?.is_held == true
   expect -120.0 <= game.body(:load).position.x <= -100.0
 }
+
+test "a body is tied on if it's within reach, and the winch pays out to it" {
+  var game = Rope(still())
+  expect game.tie_on(climber(0.0, -4000.0)) fails :not_loose
+  game.let_go()
+  expect game.tie_on(climber(0.0, -5201.0)) fails :too_far
+
+  game.tie_on(climber(0.0, -5200.0))
+  expect game.counts() == (24_800, 5200, 0) and game.parting() is none
+  game.run(1000)
+  expect game.body(:load) == climber(0.0, -5200.0) and game.path(:load)[0].tension == 0.0
+  expect game.counts() == (24_800, 5200, 0)
+}
+
+test "a winch that hasn't enough rope says how much is missing" {
+  var game = Rope(Setup { ..still(), length: 5000 })
+  game.let_go()
+  expect game.tie_on(climber(0.0, -5200.0)) fails :short_by(200)
+  expect game.counts() == (1000, 4000, 0)
+
+  // What's been cut off doesn't count.
+  game.cut(4900)
+  expect game.tie_on(climber(0.0, -4900.5)) fails :short_by(1)
+  game.tie_on(climber(0.0, -4900.0))
+  expect game.counts() == (0, 4900, 100)
+}
+
+test "a rope is tied on around a shelf, but not in it or through it" {
+  var game = Rope(still([block(300, -3700, 2000, -3600)]))
+  game.let_go()
+  expect game.tie_on(weight(700.0, -3650.0)) fails :no_room
+  expect game.tie_on(weight(700.0, -3400.0)) fails :blocked
+
+  game.tie_on(weight(700.0, -4000.0))
+  expect game.path(:load).map(node => node.at)
+    == [point(0, 0), point(300, -3700), point(700, -4000)]
+  expect game.counts() == (25_787, 4213, 0)
+}
+
+test "a body is refused for the first reason that applies" {
+  var game = Rope(Setup { ..still([block(300, -9000, 400, -3600)]), length: 4000 })
+  expect game.tie_on(weight(350.0, -8000.0)) fails :not_loose
+  game.let_go()
+  expect game.tie_on(weight(each(350.0, F64.nan(), 2e8), -8000.0)) fails :no_room
+  expect game.tie_on(weight(700.0, -8000.0)) fails :too_far
+  expect game.tie_on(weight(700.0, -4500.0)) fails :blocked
+  expect game.tie_on(weight(0.0, -4500.0)) fails :short_by(500)
+}
+
+test "the line to a body has to miss the scenery by as much as a route does" {
+  var grazed = Rope(still([block(2, -4400, 400, -4300)]))
+  var missed = Rope(still([block(3, -4400, 400, -4300)]))
+  grazed.let_go()
+  missed.let_go()
+  expect grazed.tie_on(weight(0.0, -5000.0)) fails :blocked
+  expect missed.tie_on(weight(0.0, -5000.0)) succeeds
+}
+
+test "the fraction of a millimeter that's still on the drum is paid out too, if it's needed" {
+  cable = Cord { ..nylon, stiffness: 1e9 }
+  var game = Rope(Setup { ..still(), cord: cable })
+  game.let_go()
+  game.run_winch(WinchCommand { speed: -750.0 })
+  game.run(1)
+  game.run_winch(WinchCommand {})
+  (y, mark) = each((-3999.0, 26_000.75), (-3999.25, 26_000.75), (-3999.5, 26_000.0))
+  game.tie_on(piton(0.0, y))
+  expect game.counts() == (26_000, 4000, 0) and game.marks(:load) == [mark, 30_000.0]
+  game.run(10)
+  expect game.path(:load)[0].tension == 0.0
+}
+
+test "a frayed end that's tied on breaks again in its worn spot" {
+  var game = frayed()
+  worn = game.worn_spots().filter(spot => spot.mark == 24_850)
+  game.tie_on(piton(-500.0, 300.0))
+  expect game.counts() == (22_900, 1975, 5125) and game.worn_spots() == worn
+
+  game.run_winch(WinchCommand { speed: -100.0, max_pull: 3000.0 })
+  parting = game.step(10_000) else panic("it should break")
+  expect parting.cause is :broke and game.parting() == parting
+  expect 24_850 <= parting.rupture.mark < 24_900 and 1300.0 < parting.rupture.tension < 1400.0
+
+  // It broke at the knot, so none of the spot is left on the load.
+  game.cut(24_850)
+  expect game.worn_spots() == []
+}
+
+test "a frayed end that's trimmed first holds" {
+  var game = frayed()
+  game.cut(24_850)
+  game.tie_on(piton(-500.0, 300.0))
+  expect game.counts() == (22_900, 1950, 5150) and game.worn_spots() == []
+
+  game.run_winch(WinchCommand { speed: -100.0, max_pull: 3000.0 })
+  game.run(10_000)
+  expect game.parting() is none and game.path(:load)[0].tension.is_near(3000.0, 0.1)
+}
+
+test "a rope can be reeled in and thrown again" {
+  var game = Rope(still())
+  game.let_go()
+  game.run_winch(WinchCommand { speed: -2000.0 })
+  game.run(2500)
+  expect game.counts() == (30_000, 0, 0)
+
+  game.tie_on(Body { ..weight(0.0, 0.0, 1.0, 30.0), velocity: vec(5000.0, 0.0) })
+  game.run_winch(WinchCommand { speed: 6000.0 })
+  game.run(1000)
+  expect is_close(game.body(:load).position, vec(5000.0, 0.0), 1.0)
+  expect game.counts() == (24_000, 6000, 0)
+}
+
+test "the old load leaves the scene, and no longer holds a solid back" {
+  var game = in_vise()
+  if each(false, true) { game.let_go() }
+  game.cut(28_000)
+  game.drive(1, Drive { velocity: vec(-500.0, 0.0) })
+  game.run(2000)
+  held = game.solid(1) else panic("it's in the setup")
+  expect held.is_held
+
+  game.tie_on(climber(0.0, -2000.0))
+  expect game.counts() == (26_000, 2000, 2000) and game.solid(1) == held
+  game.run(1000)
+  freed = game.solid(1) else panic("it's in the setup")
+  expect not freed.is_held and is_close(freed.pose.origin, held.pose.origin - vec(500.0, 0.0), 1e-6)
+}
+
+test "a steered body that's tied on has that velocity at once, and the winch keeps its command" {
+  var game = Rope(still())
+  game.run_winch(WinchCommand { speed: 1000.0 })
+  game.let_go()
+  game.tie_on(Body { ..climber(0.0, -4000.0), control: :steer(vec(0.0, 1000.0)) })
+  expect game.body(:load).velocity == vec(0.0, 1000.0)
+  game.run(1000)
+  expect game.counts() == (25_000, 5000, 0)
+}
+
+test "a rope that's wound around a post keeps its laps" {
+  lap = [point(-200, 200), point(200, 200), point(200, -200), point(-200, -200)]
+  var game = Rope(Setup {
+    ..still([block(-50, -50, 50, 50)]),
+    winch: piton(-650.0, -750.0),
+    load: piton(50.0, -300.0),
+    route: lap[..] + lap + lap[..2],
+  })
+
+  corners = game.path(:load).filter_map(node => node.corner)
+  game.let_go()
+  game.tie_on(piton(300.0, -900.0))
+  expect corners.size == 10 and game.path(:load).filter_map(node => node.corner) == corners
+}
