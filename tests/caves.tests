@@ -9,6 +9,7 @@ import /src/judge { Spot }
 import /src/piece { Cord }
 import /src/scenery { Drive, Polygon, Vertex }
 import /src/shapes { anchor, block, gravity, point, vec, weight }
+import /src/wear { WornSpot }
 import /src/winch { WinchCommand }
 
 // A lumpy rock, which may be concave, but always has its origin well inside it.
@@ -114,6 +115,10 @@ fn expect_sound(game: Rope, setup: Setup) {
   if game.parting() is not none { expect far[0].mark == F64(setup.length - lengths.cut_off) }
 
   expect_fair_strength(game, setup.cord.strength)
+  expect_clear(game, setup)
+}
+
+fn expect_clear(game: Rope, setup: Setup) {
   for end in End.all {
     path = game.path(end)
     expect path.map(p => p.mark).is_sorted()
@@ -288,4 +293,152 @@ test "a solid says that it's held just when it hasn't gone as far as it was driv
 
 fn origin_of(game: Rope, solid: Size) -> Vec {
   game.solid(solid)?.pose.origin else panic("it's in the setup")
+}
+
+// Tests whether two paths between the same places are threaded alike among the solids.
+fn go_the_same_way(a: [Spot], b: [Spot], game: Rope, setup: Setup) -> Bool {
+  List
+    .filled_by(setup.scenery.size, solid => placed(game, setup, solid).0)
+    .all(origin => judge.turns_around(a, origin).is_near(judge.turns_around(b, origin), 0.01))
+}
+
+// The winch's piece ends beside a span of its old path, and is threaded as that was up to there.
+fn expect_lies_along(was: [Spot], game: Rope, setup: Setup) {
+  now = spots_of(game, :winch)
+  expect List
+    .filled_by(was.size - 1, i => i)
+    .any(
+      i => judge.distance_to(was[i..i + 2], now[now.size - 1]) < 13.0
+        and go_the_same_way(now + was[i + 1..], was, game, setup)
+    )
+}
+
+// It's somewhere near the loose end, and may be out of reach or in a rock.
+fn any_spare(game: Rope, edit rng: random.Rng) -> Body {
+  if rng.chance(0.3) { return game.body(:load) }
+
+  path = game.path(:winch)
+  at = path[path.size - 1].at.place() + any_way(edit rng, 1000.0)
+  Body {
+    ..weight(at.x, at.y, either(edit rng, 1.0, 80.0, 300.0), F64(rng.between(10, 150))),
+    velocity: any_way(edit rng, 3000.0),
+  }
+}
+
+fn try_to_tie_on(edit game: Rope, setup: Setup, load: Body) {
+  before = copy game
+  game.tie_on(load) catch _ {
+    expect_same(game, before)
+    return
+  }
+
+  expect game.body(:load) == load and game.parting() is none
+  route = spots_of(before, :winch) + [spot(load.position)]
+  expect go_the_same_way(spots_of(game, :load), route, game, setup)
+
+  // No span is stretched, and if the winch paid out, it left under a millimeter of slack.
+  path = game.path(:load)
+  places = path.map(node => node.at.place())
+  for i in 1..path.size {
+    expect path[i].mark - path[i - 1].mark > (places[i] - places[i - 1]).length() - 1.42
+  }
+
+  extra = game.lengths().paid_out - before.lengths().paid_out
+  expect extra == 0 or (extra > 0 and path.sum(node => node.slack) < 1.0)
+  expect game.lengths().cut_off == before.lengths().cut_off
+
+  // With everything stopped, even the least stretch would show as a tension.
+  var frozen = copy game
+  frozen.run_winch(WinchCommand {})
+  for end in End.all { frozen.control(end, :steer(Vec.zero())) }
+  for solid in 0..10 { frozen.drive(solid, Drive {}) }
+  _ = frozen.step(1)
+  expect frozen.path(:load).all(node => node.tension < 0.01)
+}
+
+fn try_to_cut(edit game: Rope, setup: Setup, edit rng: random.Rng) {
+  (before, lengths) = (copy game, game.lengths())
+  end = lengths.on_winch + lengths.paid_out
+  mark = end - rng.between(-50, if rng.chance(0.2) { lengths.paid_out + 50 } else { 300 })
+  game.cut(mark) catch _ {
+    expect not (lengths.on_winch < mark < end)
+    expect_same(game, before)
+    return
+  }
+
+  expect game.lengths().cut_off == lengths.cut_off + end - mark
+  expect game.body(:load) == before.body(:load)
+  expect_lies_along(spots_of(before, :winch), game, setup)
+  if before.parting() is not none {
+    expect game.parting() == before.parting() and game.path(:load) == before.path(:load)
+  }
+}
+
+fn try_to_let_go(edit game: Rope, setup: Setup) {
+  before = copy game
+  game.let_go() catch _ {
+    expect before.parting() is not none
+    expect_same(game, before)
+    return
+  }
+
+  expect game.body(:load) == before.body(:load) and game.lengths() == before.lengths()
+  expect_lies_along(spots_of(before, :winch), game, setup)
+}
+
+fn expect_same(game: Rope, other: Rope) {
+  expect End.all.all(end => game.path(end) == other.path(end) and game.body(end) == other.body(end))
+  expect game.lengths() == other.lengths() and game.parting() == other.parting()
+  expect game.worn_spots() == other.worn_spots()
+}
+
+// Tests whether any millimeter of a spot is on the winch's rope or on the load's piece.
+fn is_left(worn: WornSpot, game: Rope) -> Bool {
+  (lengths, far) = (game.lengths(), game.path(:load))
+  List
+    .filled_by(50, i => F64(worn.mark + i) + 0.5)
+    .any(
+      mark => mark < F64(lengths.on_winch + lengths.paid_out)
+        or (not far.is_empty() and far[0].mark < mark < far[far.size - 1].mark)
+    )
+}
+
+fn work_the_ends(edit game: Rope, setup: Setup, edit rng: random.Rng) {
+  before = copy game
+  match rng.below(if game.parting() is none { 20 } else { 5 }) {
+    0 => try_to_let_go(edit game, setup)
+    1 => try_to_cut(edit game, setup, edit rng)
+    else => try_to_tie_on(edit game, setup, any_spare(game, edit rng))
+  }
+
+  expect game.worn_spots() == before.worn_spots().filter(worn => is_left(worn, game))
+  expect game.body(:winch) == before.body(:winch)
+  for solid in 0..setup.scenery.size { expect game.solid(solid) == before.solid(solid) }
+}
+
+test "the rules hold however often the rope is let go, cut, broken and tied on" {
+  set_time_limit(120s)
+  var rng = random.new(each(600..640))
+  var setup = cave(edit rng)
+  setup.cord.toughness = either(edit rng, 100.0, 2000.0, 2000.0)
+  var game = Rope(setup)
+  for frame in 0..200 {
+    if frame % 5 == 0 { give_a_command(edit game, edit rng) }
+    for _ in 0..rng.below(4) { work_the_ends(edit game, setup, edit rng) }
+    expect_clear(game, setup)
+
+    before = copy game
+    broke = game.step(30)
+    expect broke == if before.parting() is none { game.parting() } else { none }
+    expect_clear(game, setup)
+    (spots, lengths, near) = (game.worn_spots(), game.lengths(), game.path(:winch))
+    for was in before.worn_spots() {
+      expect spots.any(worn => worn.mark == was.mark and worn.wear >= was.wear)
+    }
+
+    expect lengths.on_winch + lengths.paid_out + lengths.cut_off == setup.length
+    expect near[0].mark.floor() == F64(lengths.on_winch)
+    expect near[near.size - 1].mark == F64(setup.length - lengths.cut_off)
+    if before.parting() is none { expect_fair_strength(game, setup.cord.strength) }
+  }
 }

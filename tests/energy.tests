@@ -273,3 +273,30 @@ test "a climber who slides to and fro in a smooth bowl of many sides gains nothi
   scenery = [polygon(rim + [(4000, -900), (-4000, -900)])]
   expect_no_gain(Setup { ..setup, scenery, winch: anchor(0.0, 2000.0) }, 10_000)
 }
+
+// Plays a scene in which the load keeps letting go, and grabbing the rope again if it can.
+fn expect_no_gain_from_grabbing(setup: Setup, edit rng: random.Rng, milliseconds: Int) {
+  var game = Rope(setup)
+  var (most_motion, first_height) = energies(game, setup, Vec.zero())
+  (start, eagerness) = (most_motion + first_height, spread(edit rng, 0.01, 1.0))
+  for _ in 0..milliseconds {
+    if game.parting() is none and rng.chance(eagerness) { game.let_go() }
+    if rng.chance(0.7) {
+      game.tie_on(game.body(:load)) catch _ {}
+    }
+
+    expect game.step(1) is none
+    (motion, height) = energies(game, setup, Vec.zero())
+    most_motion = max(most_motion, motion)
+    most = start + max(0.1, most_motion / 1000.0)
+    expect motion + height <= most
+    expect least_strain_energy(game, setup.cord) + height <= most
+  }
+}
+
+test "nobody gains anything by letting go and grabbing the rope, however often" {
+  set_time_limit(120s)
+  var rng = random.new(each(5000..5600))
+  setup = if rng.chance(0.5) { any_throw(edit rng) } else { any_cave(edit rng) }
+  expect_no_gain_from_grabbing(setup, edit rng, 400)
+}
