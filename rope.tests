@@ -783,3 +783,31 @@ test "what a jammed span gave neither tightens it later nor lets the climber cre
   rope.run(2000)
   expect stretch < 5.1 and rope.stretch() < stretch + 0.001
 }
+
+test "what a rope held before it was let go pays for no later jolt" {
+  var rope = Rope(hanging(anchor(0.0, -4000.0), 4000, stiffest))
+  rope.run_winch(WinchCommand { speed: -1000.0, max_pull: 1e6 })
+  rope.run(100)
+  rope.run_winch(WinchCommand {})
+  rope.let_go()
+  rope.tie_on(weight(0.0, -4000.0))
+  rope.jolt(1.0)
+  rope.run(10)
+  expect rope.body(:load).velocity.y < 20.0
+}
+
+test "tying on again and again doesn't let small jolts add up to a kick" {
+  bungee = Cord { ..nylon, damping: 0.0 }
+  var rope = Rope(Setup { ..hanging(weight(0.0, -4000.0), 4000, bungee), gravity: Vec.zero() })
+  for _ in 0..30 {
+    rope.let_go()
+    rope.tie_on(rope.body(:load))
+    jolt = rope.path(:load)[0].slack + 1.9
+    rope.jolt(jolt)
+    rope.run(200)
+    rope.jolt(-jolt)
+  }
+
+  // That's 0.1 J.
+  expect rope.body(:load).velocity.length() < 50.0
+}
