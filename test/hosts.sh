@@ -14,7 +14,8 @@ dist/test_rope
 
 compile cave
 dist/cave dist/cave.svg > dist/cave.txt
-for event in 'catches on the ledge' 'comes free of the ledge' 'catches on the ram' 'sawn through' '= 20000$'; do
+for event in 'catches on the ledge' 'comes free of the ledge' 'catches on the ram' 'sawn through' \
+  'trimmed off' 'ties on again' 'lets go' '= 20000$'; do
   grep "$event" dist/cave.txt
 done
 

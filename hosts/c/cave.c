@@ -2,7 +2,8 @@
 // given a file name it also draws the scene there as an SVG storyboard.
 //
 // A climber swings under a ledge, and the rope catches and comes free. Then a stone ram slides out
-// and pushes the rope aside, and the climber works the winch until its flint tip saws through.
+// and pushes the rope aside, and the climber works the winch until its flint tip saws through. The
+// frayed end is trimmed and lowered to the climber, who ties on, is hauled up a way, and lets go.
 #include <math.h>
 #include <stdio.h>
 #include <stdlib.h>
@@ -49,20 +50,54 @@ static const rope_Setup setup = {
 
 enum { FRAME_MS = 20, LAST_MS = 30000 };
 
+static void drive_ram(rope_Rope *rope, double speed) {
+  if (rope_Rope_drive(rope, RAM, &(rope_Drive){.velocity = {speed, 0}}).kind != rope_NothingOrBadDrive_ok) abort();
+}
+
+static void run_winch(rope_Rope *rope, double speed) {
+  rope_Rope_run_winch(rope, &(rope_WinchCommand){.speed = speed, .max_pull = 3000});
+}
+
 static void play(rope_Rope *rope, int ms) {
-  if (ms == 7000 || ms == 10000) {
-    rope_Drive drive = {.velocity = {ms == 7000 ? -800 : 0, 0}};
-    if (rope_Rope_drive(rope, RAM, &drive).kind != rope_NothingOrBadDrive_ok) abort();
+  if (ms == 7000 || ms == 10000) drive_ram(rope, ms == 7000 ? -800 : 0);
+  if (ms >= 10000 && ms % 1000 == 0) run_winch(rope, ms % 2000 == 0 ? -500 : 500);
+}
+
+// Cuts off the first worn spot and all that's beyond it, which has to be off the winch by now.
+static void trim(rope_Rope *rope, int ms) {
+  rope_WornSpotList spots = rope_Rope_worn_spots(rope);
+  int64_t lost = rope_Rope_lengths(rope).cut_off;
+  if (spots.size == 0 || rope_Rope_cut(rope, spots.data[0].mark).kind != rope_NothingOrBadCut_ok) abort();
+  printf("%5.2f s  %ld mm of frayed rope is trimmed off\n", ms / 1000.0, (long)(rope_Rope_lengths(rope).cut_off - lost));
+  rope_drop_WornSpotList(&spots);
+}
+
+// Plays what follows the break, which was `since` milliseconds ago.
+static void rescue(rope_Rope *rope, int ms, int since) {
+  if (since == 0) run_winch(rope, 0);
+  if (since == 3000 || since == 6000) drive_ram(rope, since == 3000 ? 800 : 0);
+  if (since == 5000) run_winch(rope, 1500);
+  if (since == 6000) trim(rope, ms);
+
+  // The climber keeps grabbing for the end, and is refused until it's within reach.
+  rope_PartingOrNone parting = rope_Rope_parting(rope);
+  if (since > 6000 && parting.is_some && parting.value.cause == rope_Cause_broke) {
+    rope_Body climber = rope_Rope_body(rope, rope_End_load);
+    if (rope_Rope_tie_on(rope, &climber).kind == rope_NothingOrBadTie_ok) {
+      printf("%5.2f s  the climber ties on again\n", ms / 1000.0);
+      run_winch(rope, -800);
+    }
   }
-  if (ms >= 10000 && ms % 1000 == 0) {
-    rope_WinchCommand command = {.speed = ms % 2000 == 0 ? -500 : 500, .max_pull = 3000};
-    rope_Rope_run_winch(rope, &command);
+
+  if (since == 12000) {
+    if (rope_Rope_let_go(rope).kind != rope_NothingOrBadLetGo_ok) abort();
+    printf("%5.2f s  the climber lets go\n", ms / 1000.0);
   }
 }
 
 // ---- Drawing ----
 
-enum { COLUMNS = 3, ROWS = 2, PANEL_WIDTH = 10000, PANEL_HEIGHT = 8200, GAP = 200 };
+enum { COLUMNS = 3, ROWS = 3, PANEL_WIDTH = 10000, PANEL_HEIGHT = 8200, GAP = 200 };
 
 static void draw_scenery(FILE *svg, const rope_Rope *rope) {
   for (size_t i = 0; i < COUNT(level); i++) {
@@ -151,11 +186,13 @@ int main(int argc, char **argv) {
             height / 20, width, height);
   }
 
-  // The last two pictures are timed from the parting.
-  int pictures[COLUMNS * ROWS] = {200, 2000, 4000, 15000, LAST_MS, LAST_MS}, panel = 0;
+  // The last five pictures are timed from the break.
+  static const int after_break[] = {400, 3000, 7500, 11000, 12500};
+  int pictures[COLUMNS * ROWS] = {200, 2000, 4000, 15000, LAST_MS}, panel = 0, broke_ms = 0;
   unsigned touching = 0;
   for (int ms = 0; panel < COLUMNS * ROWS;) {
-    play(rope, ms);
+    if (broke_ms) rescue(rope, ms, ms - broke_ms);
+    else play(rope, ms);
     rope_PartingOrNone parting = rope_Rope_step(rope, FRAME_MS);
     ms += FRAME_MS;
 
@@ -163,8 +200,9 @@ int main(int argc, char **argv) {
       rope_Rupture rupture = parting.value.rupture;
       printf("%5.2f s  the rope parts under %.0f N, %.0f%% sawn through\n", parting.value.millisecond / 1000.0,
              rupture.tension, 100 * rupture.wear);
-      pictures[4] = ms + 400;
-      pictures[5] = ms + 3000;
+      broke_ms = ms;
+      touching = 0;
+      for (size_t i = 0; i < COUNT(after_break); i++) pictures[4 + i] = ms + after_break[i];
     }
     if (!rope_Rope_parting(rope).is_some) touching = report_bends(rope, touching, ms);
     if (ms < pictures[panel]) continue;

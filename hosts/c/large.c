@@ -34,6 +34,24 @@ static void add_solid(rope_Setup *setup, int64_t x, int64_t y, double radius, si
 
 static double milliseconds_since(clock_t start) { return 1000.0 * (clock() - start) / CLOCKS_PER_SEC; }
 
+// Lets go, trims the end, ties a small body on there and cuts that off, and prints how long it took.
+static void work_the_end(rope_Rope *rope) {
+  clock_t start = clock();
+  rope_Lengths lengths = rope_Rope_lengths(rope);
+  int64_t end = lengths.on_winch + lengths.paid_out;
+  if (rope_Rope_let_go(rope).kind != rope_NothingOrBadLetGo_ok) exit(1);
+  if (rope_Rope_cut(rope, end - 1).kind != rope_NothingOrBadCut_ok) exit(1);
+
+  rope_PathPointList path = rope_Rope_path(rope, rope_End_winch);
+  rope_Point at = path.data[path.size - 1].at;
+  rope_drop_PathPointList(&path);
+  rope_Body hook = {.position = {at.x, at.y}, .mass = 1, .radius = rope_min_radius};
+  rope_NothingOrBadTie tied = rope_Rope_tie_on(rope, &hook);
+  if (tied.kind != rope_NothingOrBadTie_ok) exit(1);
+  if (rope_Rope_cut(rope, end - lengths.paid_out / 2).kind != rope_NothingOrBadCut_ok) exit(1);
+  printf("%-42s %7.1f ms to let go, trim, tie on and cut\n", "", milliseconds_since(start));
+}
+
 // The first `spinning` solids turn while it plays. Returns the milliseconds that it took in all.
 static double play(const char *name, rope_Setup setup, int spinning) {
   clock_t start = clock();
@@ -52,6 +70,7 @@ static double play(const char *name, rope_Setup setup, int spinning) {
 
   rope_PathPointList path = rope_Rope_path(&made.ok, rope_End_load);
   printf("%-42s %7.1f ms to set up, %6.3f ms a frame, %zu bends\n", name, setup_time, frame_time, path.size - 2);
+  work_the_end(&made.ok);
   rope_Lengths lengths = rope_Rope_lengths(&made.ok);
   if (lengths.on_winch + lengths.paid_out + lengths.cut_off != setup.length) exit(1);
   rope_drop_PathPointList(&path);

@@ -92,6 +92,27 @@ static void test_a_sharp_ledge_saws_through(void) {
   rope_drop_Rope(&rope);
 }
 
+static void test_letting_go_cutting_and_tying_on(void) {
+  rope_Rope rope = build(swing());
+  rope_Body load = rope_Rope_body(&rope, rope_End_load);
+  EXPECT(rope_Rope_tie_on(&rope, &load).failed.kind == rope_BadTie_not_loose);
+  EXPECT(rope_Rope_let_go(&rope).kind == rope_NothingOrBadLetGo_ok);
+  EXPECT(rope_Rope_let_go(&rope).kind == rope_NothingOrBadLetGo_failed);
+  rope_PathPointList path = rope_Rope_path(&rope, rope_End_load);
+  EXPECT(path.size == 0);
+  rope_drop_PathPointList(&path);
+
+  EXPECT(rope_Rope_cut(&rope, 30000).failed == rope_BadCut_past_end);
+  EXPECT(rope_Rope_cut(&rope, 29500).kind == rope_NothingOrBadCut_ok);
+  EXPECT(rope_Rope_parting(&rope).value.cause == rope_Cause_let_go);
+
+  EXPECT(rope_Rope_tie_on(&rope, &load).kind == rope_NothingOrBadTie_ok);
+  rope_Lengths lengths = rope_Rope_lengths(&rope);
+  EXPECT(lengths.on_winch == 25500 && lengths.paid_out == 4000 && lengths.cut_off == 500);
+  EXPECT(!rope_Rope_parting(&rope).is_some);
+  rope_drop_Rope(&rope);
+}
+
 static void test_a_bad_setup_says_why(void) {
   rope_Setup setup = swing();
   setup.paid_out = 100;
@@ -115,6 +136,7 @@ int main(void) {
   test_the_winch_counts_whole_millimeters();
   test_a_solid_goes_where_it_is_driven();
   test_a_sharp_ledge_saws_through();
+  test_letting_go_cutting_and_tying_on();
   test_a_bad_setup_says_why();
   test_a_number_out_of_range_stops_the_call();
   puts("The C tests passed.");
