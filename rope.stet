@@ -208,7 +208,11 @@ export fn Rope.cut(edit self, mark: Int) fails BadCut {
   claim if succeeds { @spool.end() == mark and @spool.wound == old @spool.wound }
   claim @wear.is_like(old @wear, @spool.end())
 
-  claim if old @parting is not none { identical(@parting, old @parting) }
+  // Trimming changes neither the parting nor the load's piece.
+  claim if old @parting is not none {
+    identical(@parting, old @parting) and identical(@pieces[1..], old @pieces[1..])
+  }
+
   claim if succeeds and old @parting is none { @says(:cut, mark) }
 
   if mark <= @spool.wound { fail :on_winch }
@@ -249,6 +253,8 @@ export fn Rope.tie_on(edit self, load: Body) fails BadTie {
   claim if succeeds {
     @parting is none and identical(@body(:load).position, load.position)
   }
+
+  claim if succeeds and load.control is :push(_) { identical(@body(:load), load) }
 
   // No rope comes back or is taken in, and none of the winch's rope heals.
   claim @spool.cut_off == old @spool.cut_off and @spool.paid_out >= old @spool.paid_out
@@ -315,15 +321,25 @@ export fn Rope.step(edit self, milliseconds: u32) -> Parting? {
   }
 
   // Just the rope beyond a break is lost, and nothing else is reported.
-  claim if result is some(parting) {
-    parting.cause is :broke and @spool.end() == parting.rupture.mark <= old @spool.end()
-  } else {
-    @spool.end() == old @spool.end()
-  }
+  claim if old @parting is none { @has_only_broken_since(old @spool.end()) }
 
   was_whole = @parting is none
-  for _ in 0..milliseconds { @tick() }
+  for _ in 0..milliseconds {
+    invariant if was_whole { @has_only_broken_since(old @spool.end()) }
+
+    @tick()
+  }
+
   if was_whole { @parting } else { none }
+}
+
+// Says that a rope which was tied at the mark `end` either still is, or ends where it broke.
+spec fn Rope.has_only_broken_since(self, end: Int) -> Bool {
+  if @parting is some(parting) {
+    parting.cause is :broke and @spool.end() == parting.rupture.mark <= end
+  } else {
+    @spool.end() == end
+  }
 }
 
 fn Rope.tick(edit self) {

@@ -16,6 +16,7 @@ pub fn run(edit scenery: Scenery, edit pieces: List<Piece>, edit untied: Body?) 
   proved require are_clear(pieces, scenery.corners)
   claim are_clear(pieces, scenery.corners) and pieces.size == old pieces.size
   claim scenery.has_polygons_of(old scenery)
+  claim (untied is none) == (old untied is none)
 
   hops = hop_count(scenery, pieces, untied)
   seconds = tick_seconds / F64(hops)
@@ -102,6 +103,7 @@ fn move_solid(
   proved require are_clear(pieces, scenery.corners)
   claim are_clear(pieces, scenery.corners) and pieces.size == old pieces.size
   claim scenery.has_polygons_of(old scenery)
+  claim (untied is none) == (old untied is none)
   claim if result {
     any shift: Shift {
       is_shifted(old scenery.corners, scenery.corners, shift)
