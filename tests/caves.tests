@@ -325,15 +325,42 @@ fn any_spare(game: Rope, edit rng: random.Rng) -> Body {
   }
 }
 
+// Returns how close a straight line comes to the scenery.
+fn gap_beside(line: [Spot], game: Rope, setup: Setup) -> F64 {
+  var gap = F64.infinity()
+  for solid in 0..setup.scenery.size {
+    outline = placed(game, setup, solid).1
+    if judge.passes_through(line, outline) { return 0.0 }
+    for end in line { gap = min(gap, judge.distance_to(outline, end)) }
+    for corner in outline { gap = min(gap, judge.distance_to(line, corner)) }
+  }
+
+  gap
+}
+
 fn try_to_tie_on(edit game: Rope, setup: Setup, load: Body) {
   before = copy game
-  game.tie_on(load) catch _ {
+  near = game.path(:winch)
+  (loose_end, center) = (near[near.size - 1].at.place(), spot(load.position))
+  is_in_reach = (load.position - loose_end).length() <= load.radius + 1000.0
+  gap = gap_beside([spot(loose_end), center], game, setup)
+  game.tie_on(load) catch refusal {
+    expect match refusal {
+      :not_loose => game.parting() is none
+      :no_room => load != game.body(:load)
+        and gap_beside([center, center], game, setup) < 0.9 * load.radius + 1.42
+      :too_far => not is_in_reach
+      :blocked => is_in_reach and gap < 4.0
+      :short_by(missing) => is_in_reach and missing > 0
+    }
+
     expect_same(game, before)
     return
   }
 
+  expect is_in_reach and gap > 1.0
   expect game.body(:load) == load and game.parting() is none
-  route = spots_of(before, :winch) + [spot(load.position)]
+  route = spots_of(before, :winch) + [center]
   expect go_the_same_way(spots_of(game, :load), route, game, setup)
 
   // No span is stretched, and if the winch paid out, it left under a millimeter of slack.
