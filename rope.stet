@@ -9,9 +9,11 @@ import ./src/budget { Budget }
 import ./src/clearance
 import ./src/grid { Point, Vec }
 import ./src/loose
-import ./src/piece { Cord, Piece, Rupture, are_clear, pull_on }
+import ./src/piece { Cord, Piece, Rupture, are_clear, total_length, pull_on }
+import ./src/placing
 import ./src/route
 import ./src/scenery { BadDrive, BadPolygon, Drive, Polygon, Pose, Scenery }
+import ./src/speed { Velocity }
 import ./src/spool { Length, Spool }
 import ./src/travel
 import ./src/wear { Wear, WornSpot }
@@ -283,6 +285,56 @@ export fn Rope.tie_on(edit self, load: Body) fails BadTie {
   (@pieces, @untied, @parting) = ([whole], none, none)
   @budget.restart()
   @forget_lost_wear()
+}
+
+// The first of these that applies is the one that's given.
+pub type BadPlace =
+  // The body would overlap the scenery, or be outside the world.
+  | no_room
+  // The scenery is in the way of the rope that's on the body.
+  | blocked
+  // Even with all of the winch's rope paid out, this much would be missing.
+  | short_by(Int)
+
+// Puts a body somewhere at once. A steered one keeps the velocity that it's steered at. If a tied
+// rope would be stretched further, the winch pays out just enough, even with its brake on.
+export fn Rope.place(edit self, end: End, position: Vec, velocity: Velocity) fails BadPlace {
+  claim if fails { identical(self, old self) }
+  claim @length == old @length
+
+  var placed = Body { ..@body(end), position, velocity }
+  placed.obey(placed.control)
+  center = starting_point(placed, @scenery) else fail :no_room
+  if not @has_rope(end) {
+    @untied = placed
+    return
+  }
+
+  at = @piece_at(end)
+  moved = placing.carried(@pieces[at], Int(end), placed, center, @scenery) else fail :blocked
+  if @parting is none {
+    @pay_out_for(moved)
+  } else {
+    @pieces[at] = loose.drawn_after(moved, Int(end), @scenery)
+  }
+}
+
+// Makes `whole` the tied rope, with enough paid out that it's stretched no further than it was.
+fn Rope.pay_out_for(edit self, take whole: Piece) fails BadPlace {
+  proved require whole.is_clear(@scenery.corners)
+
+  (before, after) = (total_length(@pieces[0].spans(@scenery)), total_length(whole.spans(@scenery)))
+  stretch = max(before - F64(@spool.paid_out), 0.0)
+  needed = max(length_for(after - stretch), @spool.paid_out)
+  if needed > @spool.end() { fail :short_by(needed - @spool.end()) }
+
+  // Up to a millimeter of what's counted as paid out is still on the drum.
+  if after - rounding > max(before, F64(@spool.end()) - @winch.mark) {
+    @winch.unwind_to(edit @spool, @spool.end() - needed)
+  }
+
+  @pieces[0] = Piece(whole.bodies, whole.path, @scenery, @winch.mark, F64(@spool.end()))
+  @tensions = []
 }
 
 // Says that a command has changed neither the scenery, nor the winch's body and command.

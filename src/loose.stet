@@ -55,6 +55,29 @@ pub fn trail(edit pieces: [Piece], scenery: Scenery) {
   pieces[1] = reversed(far)
 }
 
+// Returns a piece whose first or second body has been carried off, with its loose end drawn after
+// that body if it no longer reaches.
+pub fn drawn_after(piece: Piece, end: Size, scenery: Scenery) -> Piece {
+  proved require piece.is_clear(scenery.corners)
+  claim result.is_clear(scenery.corners)
+
+  var drawn = ending_at(piece, 1 - end)
+  lengths = drawn.spans(scenery).map(span => span.length)
+  mark = drawn.path[lengths.size].mark
+  if lengths.sum() > mark - drawn.path[0].mark {
+    drawn = trimmed(drawn, mark, scenery)
+  } else {
+    drawn.share(lengths)
+  }
+
+  ending_at(drawn, 1 - end)
+}
+
+// Turns a piece so that its first or second body is last. Doing that again turns it back.
+pub fn ending_at(piece: Piece, end: Size) -> Piece {
+  if end == 0 { reversed(piece) } else { piece }
+}
+
 // The rest of this module has the loose end last. Marks are negated here so that they still rise.
 fn reversed(piece: Piece) -> Piece {
   claim every corners: List<Corner> {

@@ -66,6 +66,8 @@ pub data Span { length: F64, direction: Vec, rate: F64, rope: F64 }
 
 pub fn Span.stretch(self) -> F64 { max(@length - @rope, 0.0) }
 
+pub fn total_length(spans: [Span]) -> F64 { spans.sum(span => span.length) }
+
 // Returns how much rope it stretches like, in a path of the given length. The spans share the
 // knots, since the one at an end may be shorter than its knot stretches.
 pub fn Span.springy(self, path_length: F64) -> F64 {

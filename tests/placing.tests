@@ -1,0 +1,195 @@
+// Places bodies through the library's exports.
+
+import /rope { End, Lengths, Rope, Setup }
+import /src/body { Body }
+import /src/grid { Point, Vec }
+import /src/piece { Cord }
+import /src/scenery { Polygon }
+import /src/shapes { anchor, block, gravity, point, vec, weight }
+import /src/winch { WinchCommand }
+
+const nylon = Cord { stiffness: 20_000.0, damping: 0.04, strength: 20_000.0, toughness: 2000.0 }
+
+fn piton(x: F64, y: F64) -> Body { Body { ..anchor(x, y), radius: 50.0 } }
+
+fn climber(x: F64, y: F64) -> Body { weight(x, y, 80.0, 200.0) }
+
+// There's no gravity, and the rope is straight and just tight.
+fn still(scenery: [Polygon] = []) -> Setup {
+  Setup {
+    scenery,
+    gravity: Vec.zero(),
+    cord: nylon,
+    length: 30_000,
+    paid_out: 4000,
+    winch: piton(0.0, 0.0),
+    load: climber(0.0, -4000.0),
+  }
+}
+
+fn Rope.run(edit self, milliseconds: u32) { expect @step(milliseconds) is none }
+
+// Places a body at rest.
+fn Rope.put(edit self, end: End, x: F64, y: F64) { @place(end, vec(x, y), Vec.zero()) }
+
+fn Rope.counts(self) -> (Int, Int, Int) {
+  Lengths { on_winch, paid_out, cut_off } = @lengths()
+  (on_winch, paid_out, cut_off)
+}
+
+fn Rope.points(self, end: End = :load) -> List<Point> { @path(end).map(node => node.at) }
+
+fn Rope.marks(self, end: End = :load) -> List<F64> { @path(end).map(node => node.mark) }
+
+fn Rope.tensions(self) -> List<F64> { @path(:load).map(node => node.tension) }
+
+fn Rope.load_is_at(self, x: F64, y: F64, within: F64 = 1.0) -> Bool {
+  (@body(:load).position - vec(x, y)).length() <= within
+}
+
+test "a load that's placed nearer leaves slack, and has the velocity that it's given" {
+  var game = Rope(still())
+  game.place(:load, vec(1000.0, -2000.0), vec(500.0, 0.0))
+  expect game.body(:load) == Body { ..climber(1000.0, -2000.0), velocity: vec(500.0, 0.0) }
+  expect game.points() == [point(0, 0), point(1000, -2000)] and game.counts() == (26_000, 4000, 0)
+  game.run(1000)
+  expect game.load_is_at(1500.0, -2000.0) and game.tensions() == [0.0, 0.0]
+}
+
+test "the winch pays out to a load that's placed further, or says how much is missing" {
+  var game = Rope(still())
+  game.put(:load, 3000.0, -4001.0)
+  expect game.counts() == (24_999, 5001, 0)
+  game.run(1000)
+  expect game.body(:load) == climber(3000.0, -4001.0) and game.tensions() == [0.0, 0.0]
+
+  var short = Rope(Setup { ..still(), length: 4500 })
+  expect short.put(:load, 3000.0, -4001.0) fails :short_by(501)
+  expect short.body(:load) == still().load and short.counts() == (500, 4000, 0)
+  short.put(:load, 0.0, -4500.0)
+  expect short.counts() == (0, 4500, 0)
+}
+
+test "an anchor that's placed stays there, whatever velocity it's given" {
+  var game = Rope(still())
+  game.place(:winch, vec(0.0, 2000.0), vec(900.0, 0.0))
+  expect game.counts() == (24_000, 6000, 0) and game.body(:winch) == piton(0.0, 2000.0)
+  game.run(1000)
+  expect game.body(:winch) == piton(0.0, 2000.0) and game.body(:load) == still().load
+}
+
+test "a hanging load keeps its stretch when it's placed" {
+  var game = Rope(Setup { ..still(), gravity })
+  game.run(20_000)
+  expect game.load_is_at(0.0, -4164.8, 0.05)
+  hung = game.body(:load).position
+  game.place(:load, hung, Vec.zero())
+  expect game.counts() == (26_000, 4000, 0)
+  game.run(1000)
+  expect game.load_is_at(hung.x, hung.y)
+
+  game.put(:load, 0.0, -5164.6)
+  expect game.counts() == (25_000, 5000, 0)
+  game.run(20_000)
+  expect game.load_is_at(0.0, -5204.0)
+}
+
+// The load has been hauled up to the lip of a ledge.
+fn at_lip() -> Setup {
+  Setup {
+    ..still([block(-5000, -1000, 0, 0, 0.4)]),
+    gravity,
+    paid_out: 2221,
+    winch: piton(-2000.0, 300.0),
+    load: climber(200.0, 0.0),
+  }
+}
+
+test "a load is placed over a lip, where there's room for it" {
+  var game = Rope(at_lip())
+  expect game.put(:load, -400.0, 100.0) fails :no_room
+  game.put(:load, -400.0, 200.0)
+  expect game.counts() == (27_779, 2221, 0)
+  game.run(1000)
+  expect game.load_is_at(-400.0, 200.0) and game.tensions() == [0.0, 0.0]
+}
+
+test "a loose end stays where it is if its piece reaches, and otherwise is drawn after the load" {
+  var game = Rope(still())
+  game.cut(28_500)
+  near = game.path(:winch)
+  game.put(:load, 0.0, -3500.0)
+  expect game.points() == [point(0, -2500), point(0, -3500)]
+  game.put(:load, 0.0, -9000.0)
+  expect game.points() == [point(0, -7500), point(0, -9000)]
+  expect game.marks() == [28_500.0, 30_000.0] and game.path(:winch) == near
+  expect game.counts() == (26_000, 2500, 1500)
+
+  parting = game.parting() else panic("it was cut")
+  expect parting.cause is :cut and parting.rupture.mark == 28_500 and parting.millisecond == 0
+}
+
+test "nothing is paid out for the winch's loose piece" {
+  var game = Rope(still())
+  if each(false, true) { game.let_go() }
+  game.cut(28_500)
+  (far, parting) = (game.path(:load), game.parting())
+  game.put(:winch, 1000.0, -1000.0)
+  expect game.points(:winch) == [point(1000, -1000), point(0, -2500)]
+  game.put(:winch, 6000.0, -2500.0)
+  expect game.points(:winch) == [point(6000, -2500), point(3500, -2500)]
+  expect game.marks(:winch) == [26_000.0, 28_500.0] and game.counts() == (26_000, 2500, 1500)
+  expect game.path(:load) == far and game.parting() == parting and game.body(:load) == still().load
+}
+
+test "a load that was let go can be placed anywhere that it has room" {
+  var game = Rope(still(each([], [block(9000, -90_000, 9100, 90_000)])))
+  game.let_go()
+  game.place(:load, vec(50_000.0, 20_000.0), vec(0.0, 300.0))
+  expect game.path(:load) == [] and game.counts() == (26_000, 4000, 0)
+  game.run(1000)
+  expect game.load_is_at(50_000.0, 20_300.0) and game.parting()?.cause == :let_go
+}
+
+test "a placing is refused for the first reason that applies" {
+  var game = Rope(Setup { ..still([block(1000, -90_000, 3000, 90_000)]), length: 4000 })
+  end = each(End.all)
+  expect game.put(end, each(970.0, 2000.0, F64.nan(), 2e8), -9000.0) fails :no_room
+  expect game.put(end, 4000.0, -9000.0) fails :blocked
+  expect game.put(end, 0.0, if end is :winch { 1000.0 } else { -5000.0 }) fails :short_by(1000)
+}
+
+test "the rope catches on a peg that either body is placed past, and comes free on the way back" {
+  var game = Rope(still([block(300, -2100, 500, -1900)]))
+  game.put(:load, 3000.0, -4000.0)
+  expect game.points() == [point(0, 0), point(300, -2100), point(3000, -4000)]
+  expect game.counts() == (24_577, 5423, 0)
+  game.put(:load, 0.0, -4000.0)
+  expect game.points() == [point(0, 0), point(0, -4000)] and game.counts() == (24_577, 5423, 0)
+
+  game.put(:winch, 3000.0, 0.0)
+  expect game.points() == [point(3000, 0), point(300, -1900), point(0, -4000)]
+}
+
+test "a steered body goes on as it's steered, and the winch keeps its command" {
+  var game = Rope(still())
+  game.control(:load, :steer(vec(0.0, -1000.0)))
+  game.run_winch(WinchCommand { speed: 1000.0 })
+  game.place(:load, vec(0.0, -5000.0), vec(700.0, 0.0))
+  expect game.body(:load).velocity == vec(0.0, -1000.0)
+  game.run(1000)
+  expect game.load_is_at(0.0, -6000.0, 1e-6) and game.counts() == (24_000, 6000, 0)
+}
+
+test "the fraction of a millimeter that's still on the drum is paid out too, if it's needed" {
+  var game = Rope(Setup { ..still(), cord: Cord { ..nylon, stiffness: 1e9 } })
+  game.put(:load, 0.0, -3000.0)
+  game.run_winch(WinchCommand { speed: -750.0 })
+  game.run(1)
+  game.run_winch(WinchCommand {})
+  (y, mark) = each((-3999.25, 26_000.75), (-3999.5, 26_000.0), (-4000.5, 25_999.0))
+  game.put(:load, 0.0, y)
+  expect game.marks() == [mark, 30_000.0] and F64(game.lengths().on_winch) == mark.floor()
+  game.run(10)
+  expect game.tensions() == [0.0, 0.0]
+}
