@@ -313,14 +313,14 @@ export fn Rope.place(edit self, end: End, position: Vec, velocity: Velocity) fai
   at = @piece_at(end)
   moved = placing.carried(@pieces[at], Int(end), placed, center, @scenery) else fail :blocked
   if @parting is none {
-    @pay_out_for(moved)
+    @pay_out_for(moved, end)
   } else {
     @pieces[at] = loose.drawn_after(moved, Int(end), @scenery)
   }
 }
 
 // Makes `whole` the tied rope, with enough paid out that it's stretched no further than it was.
-fn Rope.pay_out_for(edit self, take whole: Piece) fails BadPlace {
+fn Rope.pay_out_for(edit self, take whole: Piece, end: End) fails BadPlace {
   proved require whole.is_clear(@scenery.corners)
 
   (before, after) = (total_length(@pieces[0].spans(@scenery)), total_length(whole.spans(@scenery)))
@@ -333,8 +333,9 @@ fn Rope.pay_out_for(edit self, take whole: Piece) fails BadPlace {
     @winch.unwind_to(edit @spool, @spool.end() - needed)
   }
 
-  @pieces[0] = Piece(whole.bodies, whole.path, @scenery, @winch.mark, F64(@spool.end()))
-  @tensions = []
+  whole.path[0].mark = @winch.mark
+  @tensions = placing.restretch(edit whole, Int(end), @pieces[0], @tensions, @scenery)
+  @pieces[0] = whole
 }
 
 // Says that a command has changed neither the scenery, nor the winch's body and command.

@@ -66,13 +66,19 @@ pub data Span { length: F64, direction: Vec, rate: F64, rope: F64 }
 
 pub fn Span.stretch(self) -> F64 { max(@length - @rope, 0.0) }
 
-pub fn total_length(spans: [Span]) -> F64 { spans.sum(span => span.length) }
-
 // Returns how much rope it stretches like, in a path of the given length. The spans share the
 // knots, since the one at an end may be shorter than its knot stretches.
 pub fn Span.springy(self, path_length: F64) -> F64 {
   share = if path_length > 0.0 { @length / path_length } else { 1.0 }
   max(@rope + 2.0 * knot_length * share, least_spring)
+}
+
+pub fn total_length(spans: [Span]) -> F64 { spans.sum(span => span.length) }
+
+// Returns the share of the cord's stiffness that each span pulls with, if it's at rest.
+pub fn strains(spans: [Span]) -> List<F64> {
+  length = total_length(spans)
+  spans.map(span => span.stretch() / span.springy(length))
 }
 
 // Ties bodies to a path, and spreads the rope between two marks evenly along it.

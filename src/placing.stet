@@ -3,7 +3,7 @@
 import ./body { Body }
 import ./grid { Point }
 import ./loose
-import ./piece { Piece }
+import ./piece { Piece, Span, common_ends, strains, total_length }
 import ./route
 import ./scenery { Scenery }
 
@@ -16,4 +16,66 @@ pub fn carried(piece: Piece, end: Size, body: Body, stop: Point, scenery: Scener
   turned = loose.ending_at(piece, end)
   path = try route.carry(turned.path, scenery, stop)
   loose.ending_at(Piece { bodies: [turned.bodies[0], body], path }, end)
+}
+
+// Shares out the rope of a piece that's been carried, and returns the tension in each span. `was`
+// is how it lay before, and `tensions` may be empty if it had none.
+//
+// Friction may be holding a different stretch in each span, so the spans that stay keep theirs, and
+// the new ones share what the old ones had. Otherwise the next tick would drag the difference over
+// the bends, and saw the rope or snap it.
+pub fn restretch(
+  edit piece: Piece,
+  end: Size,
+  was: Piece,
+  tensions: [F64],
+  scenery: Scenery,
+) -> List<F64> {
+  claim piece.lies_like(old piece)
+
+  (before, after) = (was.spans(scenery), piece.spans(scenery))
+  kept = spans_kept(was, piece, end)
+  (front, back) = if end == 0 { (0, kept) } else { (kept, 0) }
+  change = Change { before, after, front, back }
+  var stretches = change.spread(before.map(span => ratio(span.stretch(), span.length)))
+  for i, edit stretch in stretches { stretch *= after[i].length }
+
+  // Any rope that it has to spare now eases all of the spans alike.
+  spare = max(slack_in(after) - slack_in(before), 0.0)
+  left = max(before.sum(span => span.stretch()) - spare, 0.0)
+  share = min(ratio(left, stretches.sum()), 1.0)
+  piece.share(List.filled_by(after.size, i => after[i].length - stretches[i] * share))
+
+  // A stiff rope's stretch is too slight to work out a tension from, so the old ones are scaled.
+  most = tensions.max() else return []
+  (earlier, later) = (change.spread(strains(before)), strains(piece.spans(scenery)))
+  var eased = change.spread(tensions)
+  for i, edit tension in eased { tension = min(tension * ratio(later[i], earlier[i]), most) }
+  eased
+}
+
+// A span may have no length or no stretch, and then there's nothing to scale.
+fn ratio(part: F64, whole: F64) -> F64 {
+  if whole > 0.0 { part / whole } else { 0.0 }
+}
+
+// Returns how many spans stay as they were, counting from the body that wasn't moved.
+fn spans_kept(was: Piece, now: Piece, end: Size) -> Int {
+  (nodes, _) = common_ends(loose.ending_at(was, end).path, loose.ending_at(now, end).path)
+  min(nodes, min(was.path.size, now.path.size) - 1) - 1
+}
+
+// It's negative if the rope is stretched.
+fn slack_in(spans: [Span]) -> F64 { spans.sum(span => span.rope - span.length) }
+
+// The spans before and after a placing. All but `front` at the start and `back` at the end are new.
+type Change { before: [Span], after: [Span], front: Int, back: Int }
+
+// Carries over a strain or a tension for each span. The new spans get the average of those that
+// they replace, or less if they're longer.
+fn Change.spread(self, amounts: [F64]) -> List<F64> {
+  (gone, new) = (@before[@front..@before.size - @back], @after[@front..@after.size - @back])
+  total = List.filled_by(gone.size, i => amounts[@front + i] * gone[i].length).sum()
+  average = ratio(total, max(total_length(gone), total_length(new)))
+  amounts[..@front] + List.filled(new.size, average) + amounts[amounts.size - @back..]
 }

@@ -193,3 +193,75 @@ test "the fraction of a millimeter that's still on the drum is paid out too, if 
   game.run(10)
   expect game.tensions() == [0.0, 0.0]
 }
+
+// The load hangs at rest from a rough, sharp lip, so the span beyond that bears less than it does.
+fn over_edge() -> Rope {
+  var game = Rope(Setup {
+    ..at_lip(),
+    scenery: [block(-5000, -1000, 0, 0, 0.4, 1.0)],
+    paid_out: 5100,
+    load: Body { ..climber(0.0, -3000.0), drag: 2.0 },
+    route: [point(100, 100)],
+  })
+
+  game.run(20_000)
+  game
+}
+
+fn Rope.total_wear(self) -> F64 { @worn_spots().sum(spot => spot.wear) }
+
+fn are_near(a: [F64], b: [F64], within: F64) -> Bool {
+  a.size == b.size and List.filled_by(a.size, i => a[i] - b[i]).all(gap => gap.abs() <= within)
+}
+
+test "placing a body just as it is makes no difference to a rope that friction is holding" {
+  var game = over_edge()
+  game.control(:load, :push(vec(300.0, 0.0)))
+  game.run(500)
+  var twin = copy game
+  end = each(End.all)
+  for _ in 0..100 {
+    game.place(end, game.body(end).position, game.body(end).velocity)
+    expect are_near(game.marks(), twin.marks(), 1e-6)
+    expect are_near(game.tensions(), twin.tensions(), 1e-3)
+    game.run(10)
+    twin.run(10)
+  }
+
+  expect game.load_is_at(twin.body(:load).position.x, twin.body(:load).position.y, 1e-6)
+}
+
+test "rope that's paid out or slackened by a placing isn't sawn on its way over a lip" {
+  var game = over_edge()
+  game.control(:load, :steer(Vec.zero()))
+  (wear, most) = (game.total_wear(), game.tensions().max() else 0.0)
+  (end, x, y) = each(
+    (End.load, 0.0, -9000.0),
+    (End.load, 3000.0, -3000.0),
+    (End.load, 0.0, -2000.0),
+    (End.winch, -4000.0, 600.0),
+    (End.winch, -500.0, 300.0),
+  )
+
+  game.put(end, x, y)
+  expect game.total_wear() == wear
+  for _ in 0..200 {
+    expect game.tensions().all(tension => tension <= most + 0.01)
+    game.run(1)
+  }
+
+  // The spans may even out a little of their stretch. A meter sliding over the lip would add 0.4.
+  expect game.total_wear() - wear < 0.01
+}
+
+test "the tension that's read after a placing is what the stretch that's left gives" {
+  var game = Rope(Setup { ..still(), gravity })
+  game.run(20_000)
+  (y, tension) = each((-3000.0, 0.0), (-4082.4, 392.4), (-5164.8, 633.8))
+  game.put(:load, 0.0, y)
+  expect game.tensions()[0].is_near(tension, 0.5)
+  expect game.path(:load)[0].slack == max(4000.0 + y, 0.0)
+  game.control(:load, :steer(Vec.zero()))
+  game.run(1)
+  expect game.tensions()[0].is_near(tension, 0.5)
+}
