@@ -323,7 +323,8 @@ export fn Rope.place(edit self, end: End, position: Vec, velocity: Velocity) fai
 fn Rope.pay_out_for(edit self, take whole: Piece, end: End) fails BadPlace {
   proved require whole.is_clear(@scenery.corners)
 
-  (before, after) = (total_length(@pieces[0].spans(@scenery)), total_length(whole.spans(@scenery)))
+  spans = @pieces[0].spans(@scenery)
+  (before, after) = (total_length(spans), total_length(whole.spans(@scenery)))
   stretch = max(before - F64(@spool.paid_out), 0.0)
   needed = max(length_for(after - stretch), @spool.paid_out)
   if needed > @spool.end() { fail :short_by(needed - @spool.end()) }
@@ -334,7 +335,9 @@ fn Rope.pay_out_for(edit self, take whole: Piece, end: End) fails BadPlace {
   }
 
   whole.path[0].mark = @winch.mark
+  @budget.allow_for_commands(@pieces[0], @tensions, @scenery)
   @tensions = placing.restretch(edit whole, Int(end), @pieces[0], @tensions, @scenery)
+  @budget.allow_for_placing(spans, whole.spans(@scenery), @tensions)
   @pieces[0] = whole
 }
 

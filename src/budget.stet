@@ -43,6 +43,22 @@ pub fn Budget.new() -> Budget {
 // spent, or tying on over and over would add up to a kick.
 pub fn Budget.restart(edit self) { self = Budget { ..Budget(), joules: min(@joules, leeway) } }
 
+// Goes on after a placing, which has left these spans and tensions. The savings go with any stretch
+// that it took away, and the body's new velocity is no work that the game has done on the rope.
+pub fn Budget.allow_for_placing(edit self, before: [Span], after: [Span], tensions: [F64]) {
+  (was, now) = (stored_in(before), stored_in(after))
+  kept = if was > 0.0 { now / was } else { 0.0 }
+  @joules = min(@joules, leeway + max(@joules - leeway, 0.0) * kept)
+  @expected = if tensions.is_empty() { 0.0 } else { work_on(after, tensions) }
+}
+
+// It's in proportion to the energy of their stretch.
+fn stored_in(spans: [Span]) -> F64 {
+  var sum = 0.0
+  for i, strain in piece.strains(spans) { sum += strain * spans[i].stretch() }
+  sum
+}
+
 // The last bill counted half of the coming tick's work, at velocities that the game may since have
 // changed. `tensions` is empty if there was no such bill.
 pub fn Budget.allow_for_commands(edit self, whole: Piece, tensions: [F64], scenery: Scenery) {

@@ -6,7 +6,7 @@ import /rope { End, Rope, Setup }
 import /src/body { Body }
 import /src/grid { Vec }
 import /src/piece { Cord }
-import /src/scenery { Drive, Polygon }
+import /src/scenery { Drive, Polygon, Scenery }
 import /src/shapes { anchor, block, gravity, polygon, vec, weight }
 
 // Returns the bodies' energy of motion and their energy of height, in joules, as they're seen from
@@ -299,4 +299,67 @@ test "nobody gains anything by letting go and grabbing the rope, however often" 
   var rng = random.new(each(5000..5600))
   setup = if rng.chance(0.5) { any_throw(edit rng) } else { any_cave(edit rng) }
   expect_no_gain_from_grabbing(setup, edit rng, 400)
+}
+
+// Plays a scene in which the bodies keep being placed. Each brings its own energy, and if that
+// leaves the rope with no stretch, what the rope was holding is gone.
+fn expect_no_gain_from_placing(setup: Setup, edit rng: random.Rng, milliseconds: Int) {
+  var game = Rope(setup)
+  var (most_motion, first_height) = energies(game, setup, Vec.zero())
+  var start = most_motion + first_height
+  eagerness = spread(edit rng, 0.01, 1.0)
+  for _ in 0..milliseconds {
+    if rng.chance(eagerness) {
+      (motion, height) = energies(game, setup, Vec.zero())
+      place_somewhere(edit game, setup, edit rng)
+      (new_motion, new_height) = energies(game, setup, Vec.zero())
+      start += new_motion + new_height - motion - height
+      if game.path(:load)[..game.path(:load).size - 1].all(node => node.slack > 0.0) {
+        start = new_motion + new_height
+      }
+
+      most_motion = max(most_motion, new_motion)
+    }
+
+    expect game.step(1) is none
+    (motion, height) = energies(game, setup, Vec.zero())
+    most_motion = max(most_motion, motion)
+    most = start + max(0.1, most_motion / 1000.0)
+    expect motion + height <= most
+    expect least_strain_energy(game, setup.cord) + height <= most
+  }
+}
+
+// It leaves out places where the body would be squeezed, as the rule does.
+fn place_somewhere(edit game: Rope, setup: Setup, edit rng: random.Rng) {
+  end = End.all[rng.below(2)]
+  body = game.body(end)
+  position = body.position + heading(tau * rng.float()) * spread(edit rng, 0.01, 1000.0)
+  thrown_again = heading(tau * rng.float()) * spread(edit rng, 1.0, 60_000.0)
+  velocity = if rng.chance(0.5) { body.velocity } else { thrown_again }
+  if Scenery(setup.scenery).contacts(position, body.radius).is_empty() {
+    game.place(end, position, velocity) catch _ {}
+  }
+}
+
+test "nobody gains more than they bring by being placed, however often" {
+  set_time_limit(120s)
+  var rng = random.new(each(6000..6600))
+  setup = if rng.chance(0.5) { any_throw(edit rng) } else { any_cave(edit rng) }
+  expect_no_gain_from_placing(setup, edit rng, 400)
+}
+
+test "the stretch that a placing takes away doesn't pay for a later jolt" {
+  setup = hanging(weight(-4000.0, 0.0, 80.0, 200.0), 4000, cord_of(1e9, 0.0))
+  var game = Rope(Setup { ..setup, gravity: Vec.zero(), scenery: [block(5, -3818, 500, -3700)] })
+  game.control(:load, :steer(vec(-1000.0, 0.0)))
+  _ = game.step(20)
+  game.control(:load, :push(Vec.zero()))
+
+  // It's squeezed under the block, which pushes it out against the rope.
+  game.place(:load, vec(0.0, -3999.0), vec(1.0, 0.0))
+  for _ in 0..20 {
+    expect game.step(1) is none
+    expect energies(game, setup, Vec.zero()).0 <= 0.1
+  }
 }
