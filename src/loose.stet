@@ -132,7 +132,7 @@ fn trimmed(piece: Piece, mark: F64, scenery: Scenery, farthest: F64 = F64.infini
 
 // Returns a path and a place for the tip at the end of it. The rope may be lying on a solid, so
 // places just beside it are tried too. If all else fails, there's room inside the body.
-fn farthest_tip(piece: Piece, reach: F64, scenery: Scenery) -> (List<Node>, Vec) {
+pub fn farthest_tip(piece: Piece, reach: F64, scenery: Scenery) -> (List<Node>, Vec) {
   proved require piece.is_clear(scenery.corners)
   claim clearance.is_clear(result.0, scenery.corners)
   claim result.0[0].site.at == piece.path[0].site.at
@@ -169,6 +169,6 @@ fn path_to(piece: Piece, bends: [Node], place: Vec) -> List<Node> {
   piece.path[..1] + bends + [Node { ..end, site: Site { id: end.site.id, at: point_at(place) } }]
 }
 
-fn point_at(place: Vec) -> Point {
+pub fn point_at(place: Vec) -> Point {
   grid.nearest(place) else panic("the rope, and a place that fits, are in the world")
 }

@@ -1,11 +1,13 @@
 // Puts the body on one end of a piece somewhere else, and brings the rope along.
 
 import ./body { Body }
-import ./grid { Point }
+import ./clearance
+import ./grid { Point, Site }
 import ./loose
 import ./piece { Piece, Span, common_ends, strains, total_length }
 import ./route
 import ./scenery { Scenery }
+import ./sweep { Node }
 
 // Returns the piece with a new first or second body, whose center is at `stop`. Returns none if the
 // rope can't follow it there. The marks of its bends are still to be shared out.
@@ -14,8 +16,41 @@ pub fn carried(piece: Piece, end: Size, body: Body, stop: Point, scenery: Scener
   claim if result is some(moved) { moved.is_clear(scenery.corners) }
 
   turned = loose.ending_at(piece, end)
-  path = try route.carry(turned.path, scenery, stop)
+  path = route.carry(turned.path, scenery, stop) else try doubled_back(turned, stop, scenery)
   loose.ending_at(Piece { bodies: [turned.bodies[0], body], path }, end)
+}
+
+// A body that goes back along its rope looks for an open line from this many places on each span.
+const looks_per_span = 32
+
+// Returns the path if the last body goes back along it until the line to `stop` is open. It only
+// passes a bend whose own solid is in the way, so the rope stays hooked on anything else.
+fn doubled_back(piece: Piece, stop: Point, scenery: Scenery) -> List<Node>? {
+  proved require piece.is_clear(scenery.corners)
+  claim if result is some(path) { clearance.is_clear(path, scenery.corners) }
+  claim if result is some(path) {
+    path[0].site.at == piece.path[0].site.at and path[path.size - 1].site.at == stop
+  }
+
+  (spans, goal) = (piece.spans(scenery), Site { id: -3, at: stop })
+  var start = total_length(spans)
+  for i, span in reverse spans {
+    start -= span.length
+    (node, next) = (piece.path[i].site, piece.path[i + 1].site)
+    for look in reverse 0..looks_per_span {
+      share = F64(look) / F64(looks_per_span)
+      at = loose.point_at(node.at.place().mix(next.at.place(), share))
+      if scenery.blocks(if look == 0 { node } else { Site { id: -4, at } }, goal) { continue }
+
+      // It goes a millimeter further, so that at a bend it has come around the corner.
+      (shorter, _) = loose.farthest_tip(piece, start + span.length * share - 1.0, scenery)
+      if route.carry(shorter, scenery, stop) is some(path) { return path }
+    }
+
+    if i > 0 and not scenery.hides(node.id, goal) { return none }
+  }
+
+  none
 }
 
 // Shares out the rope of a piece that's been carried, and returns the tension in each span. `was`

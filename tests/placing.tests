@@ -5,7 +5,7 @@ import /src/body { Body }
 import /src/grid { Point, Vec }
 import /src/piece { Cord }
 import /src/scenery { Polygon }
-import /src/shapes { anchor, block, gravity, point, vec, weight }
+import /src/shapes { anchor, block, gravity, point, polygon, vec, weight }
 import /src/winch { WinchCommand }
 
 const nylon = Cord { stiffness: 20_000.0, damping: 0.04, strength: 20_000.0, toughness: 2000.0 }
@@ -264,4 +264,79 @@ test "the tension that's read after a placing is what the stretch that's left gi
   game.control(:load, :steer(Vec.zero()))
   game.run(1)
   expect game.tensions()[0].is_near(tension, 0.5)
+}
+
+test "a climber who hangs below a ledge is put back on it by way of the rope" {
+  tiles = [block(-5000, -500, 0, 0), block(-5000, -1000, 0, -500)]
+  rounded = polygon([(-5000, 0), (-300, 0), (-90, -90), (0, -300), (-90, -900), (-5000, -900)])
+  var setup = Setup {
+    ..at_lip(),
+    scenery: each(at_lip().scenery, tiles, [rounded]),
+    paid_out: 9000,
+    load: climber(each(200.0, -1500.0), -3000.0),
+    route: [point(200, 200), point(200, -3000)],
+  }
+
+  end = each(End.all)
+  if end is :winch {
+    (setup.winch, setup.load, setup.route) = (setup.load, setup.winch, setup.route.reversed())
+  }
+
+  var game = Rope(setup)
+  game.put(end, each(-400.0, -4500.0), 200.0)
+  expect game.points().size == 2 and game.counts() == (21_000, 9000, 0)
+}
+
+// The rope goes over a peg, and the load is 3 m below that.
+fn hooked(obstacle: Polygon) -> Rope {
+  Rope(Setup {
+    ..still([block(2900, 0, 3000, 100), obstacle]),
+    paid_out: 6200,
+    load: climber(3000.0, -3000.0),
+    route: [point(3200, 300)],
+  })
+}
+
+test "a load goes around a boulder, and its rope stays hooked on a peg" {
+  var game = hooked(block(1400, -3200, 1600, -2800))
+  game.put(:load, 0.0, -3000.0)
+  expect game.points()
+    == [point(0, 0), point(2900, 100), point(3000, 100), point(3000, 0), point(0, -3000)]
+}
+
+test "a load isn't placed if it would have to unhook its rope from a peg that's not in the way" {
+  var game = hooked(block(1400, -3200, 1600, -200))
+  points = game.points()
+  expect game.put(:load, 0.0, -3000.0) fails :blocked
+  expect game.points() == points
+
+  // The game can say which way it goes.
+  for (x, y) in [(3000.0, -3500.0), (0.0, -3500.0), (0.0, -3000.0)] { game.put(:load, x, y) }
+  expect game.points().has(point(3000, 100)) and game.points().has(point(1600, -3200))
+}
+
+test "a rope that's wound around a post keeps its laps when its load is put behind the post" {
+  lap = [point(-200, 200), point(200, 200), point(200, -200), point(-200, -200)]
+  var game = Rope(Setup {
+    ..still([block(-50, -50, 50, 50)]),
+    winch: piton(-650.0, -750.0),
+    load: piton(50.0, -300.0),
+    route: lap[..] + lap + lap[..2],
+  })
+
+  points = game.points()
+  game.put(:load, -50.0, 300.0)
+  expect points.size == 12 and game.points() == points[..10] + [point(-50, 300)]
+}
+
+test "a tied body can't be placed in a sealed room, however thin its walls are" {
+  walls = [
+    block(500, -4500, 502, -3500),
+    block(1498, -4500, 1500, -3500),
+    block(500, -4500, 1500, -4498),
+    block(500, -3502, 1500, -3500),
+  ]
+
+  var game = Rope(still(walls))
+  expect game.put(each(End.all), 1000.0, -4000.0) fails :blocked
 }
