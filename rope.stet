@@ -305,17 +305,15 @@ export fn Rope.place(edit self, end: End, position: Vec, velocity: Velocity) fai
   var placed = Body { ..@body(end), position, velocity }
   placed.obey(placed.control)
   center = starting_point(placed, @scenery) else fail :no_room
-  if not @has_rope(end) {
-    @untied = placed
-    return
-  }
-
-  at = @piece_at(end)
-  moved = placing.carried(@pieces[at], Int(end), placed, center, @scenery) else fail :blocked
   if @parting is none {
-    @pay_out_for(moved, end)
+    whole = placing.carried(@pieces[0], Int(end), placed, center, @scenery) else fail :blocked
+    @pay_out_for(whole, end)
+  } else if @has_rope(end) {
+    at = @piece_at(end)
+    @pieces[at] =
+      placing.dragged(@pieces[at], Int(end), placed, center, @scenery) else fail :blocked
   } else {
-    @pieces[at] = loose.drawn_after(moved, Int(end), @scenery)
+    @untied = placed
   }
 }
 

@@ -340,3 +340,43 @@ test "a tied body can't be placed in a sealed room, however thin its walls are" 
   var game = Rope(still(walls))
   expect game.put(each(End.all), 1000.0, -4000.0) fails :blocked
 }
+
+test "a loose piece comes with a body that's placed far behind a wall, but not one that's near" {
+  var game = Rope(still([block(500, -90_000, 600, 90_000)]))
+  game.cut(28_000)
+  end = each(End.all)
+  marks = game.marks(end)
+  expect game.put(end, 2000.0, -2000.0) fails :blocked
+
+  game.put(end, 2001.0, -2000.0)
+  expect game.points(end) == [point(2001, -2000), point(2001, -2000)] and game.marks(end) == marks
+  expect game.path(end)[0].slack == 2000.0 and game.counts() == (26_000, 2000, 2000)
+}
+
+test "a fallen climber is put back on a ledge with the piece that broke off" {
+  var game = Rope(Setup {
+    ..at_lip(),
+    scenery: [block(-5000, -1000, 0, 0, 0.4, 40.0), block(-9000, -21_000, 9000, -20_000, 0.8)],
+    paid_out: 7100,
+    load: climber(0.0, -5000.0),
+    route: [point(100, 100)],
+  })
+
+  parting = game.step(5000) else panic("it should break")
+  (spots, marks) = (game.worn_spots(), game.marks())
+  game.put(:load, -3000.0, 200.0)
+  game.run(1000)
+  expect game.load_is_at(-3000.0, 200.0) and game.marks() == marks
+  expect game.parting() == parting and game.worn_spots() == spots
+}
+
+test "a loose piece is drawn around a peg, and comes off it when it no longer reaches" {
+  var game = Rope(still([block(300, -3100, 500, -2900)]))
+  game.cut(28_000)
+  game.put(:load, 1000.0, -3500.0)
+  expect game.points() == [point(0, -2000), point(300, -3100), point(1000, -3500)]
+  game.put(:load, 1500.0, -4000.0)
+  expect game.points() == [point(168, -2618), point(300, -3100), point(1500, -4000)]
+  game.put(:load, 2700.0, -4900.0)
+  expect game.points() == [point(1100, -3700), point(2700, -4900)]
+}
