@@ -375,12 +375,7 @@ fn try_to_tie_on(edit game: Rope, setup: Setup, load: Body) {
   expect game.lengths().cut_off == before.lengths().cut_off
 
   // With everything stopped, even the least stretch would show as a tension.
-  var frozen = copy game
-  frozen.run_winch(WinchCommand {})
-  for end in End.all { frozen.control(end, :steer(Vec.zero())) }
-  for solid in 0..10 { frozen.drive(solid, Drive {}) }
-  _ = frozen.step(1)
-  expect frozen.path(:load).all(node => node.tension < 0.01)
+  expect pull_when_stopped(game) < 0.01
 }
 
 fn try_to_cut(edit game: Rope, setup: Setup, edit rng: random.Rng) {
@@ -467,5 +462,146 @@ test "the rules hold however often the rope is let go, cut, broken and tied on" 
     expect near[0].mark.floor() == F64(lengths.on_winch)
     expect near[near.size - 1].mark == F64(setup.length - lengths.cut_off)
     if before.parting() is none { expect_fair_strength(game, setup.cord.strength) }
+  }
+}
+
+// Returns the path that's on an end's body, with that body last.
+fn spots_toward(game: Rope, end: End) -> List<Spot> {
+  if end is :winch { spots_of(game, end).reversed() } else { spots_of(game, end) }
+}
+
+// Returns the length of each span of a tied rope, without rounding to the grid.
+fn spans_of(game: Rope, setup: Setup) -> List<F64> {
+  bends = corners_of(game, :load).map(corner => {
+    pose = game.solid(corner.solid)?.pose else panic("it's in the setup")
+    vertex = setup.scenery[corner.solid].vertices[corner.vertex]
+    pose.origin + vec(F64(vertex.x), F64(vertex.y)).rotate(vec(pose.angle.cos(), pose.angle.sin()))
+  })
+
+  places = [game.body(:winch).position][..] + bends + [game.body(:load).position]
+  List.filled_by(places.size - 1, i => (places[i + 1] - places[i]).length())
+}
+
+// Returns how much longer its path is than what's paid out.
+fn excess_of(game: Rope, setup: Setup) -> F64 {
+  spans_of(game, setup).sum() - F64(game.lengths().paid_out)
+}
+
+// Returns the tension that the most stretched span would have at rest, with no knots to soften it.
+fn hardest_pull(game: Rope, setup: Setup) -> F64 {
+  path = game.path(:load)
+  var hardest = 0.0
+  for i, length in spans_of(game, setup) {
+    rope = path[i + 1].mark - path[i].mark
+    hardest = max(hardest, setup.cord.stiffness * (length - rope) / max(rope, 0.001))
+  }
+
+  hardest
+}
+
+// Tests whether a path is threaded as if its end had gone back along `was`, and then straight on.
+fn has_doubled_back(now: [Spot], was: [Spot], game: Rope, setup: Setup) -> Bool {
+  for i in reverse 1..was.size {
+    (a, b) = (was[i - 1], was[i])
+    for k in 0..=64 {
+      turn = Spot { x: a.x + (b.x - a.x) * k / 64, y: a.y + (b.y - a.y) * k / 64 }
+      leg = [turn, now[now.size - 1]]
+      is_open = (k == 0 or gap_beside(leg, game, setup) > 0.0)
+      if is_open and go_the_same_way(now, was[..i] + leg, game, setup) { return true }
+    }
+  }
+
+  false
+}
+
+fn try_to_place(edit game: Rope, setup: Setup, edit rng: random.Rng) {
+  (before, end) = (copy game, End.all[rng.below(2)])
+  (body, was) = (game.body(end), spots_toward(game, end))
+  position = body.position + any_way(edit rng, either(edit rng, 30.0, 800.0, 5000.0))
+  (velocity, center) = (any_way(edit rng, 3000.0), spot(position))
+  is_open = gap_beside([spot(body.position), center], game, setup) >= 5.0
+  game.place(end, position, velocity) catch refusal {
+    expect match refusal {
+      :no_room => gap_beside([center, center], game, setup) < 0.9 * body.radius + 1.42
+      :blocked => not is_open and not was.is_empty()
+      :short_by(missing) => game.parting() is none and missing > 0
+    }
+
+    expect_same(game, before)
+    return
+  }
+
+  kept = if body.control is :steer(steered) { steered } else { velocity }
+  other: End = if end is :winch { :load } else { :winch }
+  expect game.body(end) == Body { ..body, position, velocity: kept }
+  expect game.body(other) == before.body(other) and game.parting() == before.parting()
+  expect game.worn_spots() == before.worn_spots()
+  for solid in 0..setup.scenery.size { expect game.solid(solid) == before.solid(solid) }
+
+  now = spots_toward(game, end)
+  if game.parting() is none {
+    expect_paid_for(game, before, setup)
+  } else {
+    expect game.lengths() == before.lengths() and game.path(other) == before.path(other)
+    expect now.is_empty() == was.is_empty()
+    if now.is_empty() { return }
+
+    (path, old_path) = (game.path(end), before.path(end))
+    (first, last) = (path[0].mark, path[path.size - 1].mark)
+    expect first == old_path[0].mark and last == old_path[old_path.size - 1].mark
+    expect length_of(game, end) <= last - first + 12.0
+    if now[0] != was[0] {
+      expect not is_open
+        or length_of(before, end) + (position - body.position).length() > last - first - 3.0
+      return
+    }
+  }
+
+  expect if is_open {
+    go_the_same_way(now, was + [center], game, setup)
+  } else {
+    has_doubled_back(now, was, game, setup)
+  }
+}
+
+// The winch has paid out just enough that the stretch hasn't grown, and nothing pulls any harder.
+fn expect_paid_for(game: Rope, before: Rope, setup: Setup) {
+  (stretch, excess) = (max(excess_of(before, setup), 0.0), excess_of(game, setup))
+  extra = game.lengths().paid_out - before.lengths().paid_out
+  expect excess <= stretch + 1e-5 and (extra == 0 or (extra > 0 and excess > stretch - 1.0))
+  expect game.lengths().cut_off == before.lengths().cut_off
+
+  most = before.path(:load).map(node => node.tension).max() else panic("it's tied")
+  expect game.path(:load).all(node => node.tension <= most)
+  expect pull_when_stopped(game) <= hardest_pull(before, setup) + 0.01
+}
+
+// Returns the most tension that the rope's stretch gives, once everything has been stopped.
+fn pull_when_stopped(game: Rope) -> F64 {
+  var frozen = copy game
+  frozen.run_winch(WinchCommand {})
+  for end in End.all { frozen.control(end, :steer(Vec.zero())) }
+  for solid in 0..10 { frozen.drive(solid, Drive {}) }
+  if frozen.step(1) is some(parting) { return parting.rupture.tension }
+  frozen.path(:load).map(node => node.tension).max() else panic("it's tied")
+}
+
+test "the rules hold wherever the bodies are placed, tied or loose" {
+  set_time_limit(120s)
+  var rng = random.new(each(700..740))
+  var setup = cave(edit rng)
+  setup.length = rng.between(setup.paid_out, 30_000)
+  var game = Rope(setup)
+  for frame in 0..150 {
+    if frame % 5 == 0 { give_a_command(edit game, edit rng) }
+    if rng.chance(0.3) { work_the_ends(edit game, setup, edit rng) }
+    for _ in 0..rng.below(3) { try_to_place(edit game, setup, edit rng) }
+    expect_clear(game, setup)
+
+    (lengths, near) = (game.lengths(), game.path(:winch))
+    expect near[0].mark.floor() == F64(lengths.on_winch)
+    expect near[near.size - 1].mark == F64(setup.length - lengths.cut_off)
+    _ = game.step(30)
+    expect_clear(game, setup)
   }
 }
