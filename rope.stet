@@ -299,8 +299,32 @@ pub type BadPlace =
 // Puts a body somewhere at once. A steered one keeps the velocity that it's steered at. If a tied
 // rope would be stretched further, the winch pays out just enough, even with its brake on.
 export fn Rope.place(edit self, end: End, position: Vec, velocity: Velocity) fails BadPlace {
+  spec other = if end is :winch { End.load } else { End.winch }
+
+  // Either the body is exactly where it was put, or nothing has changed.
   claim if fails { identical(self, old self) }
-  claim @length == old @length
+  claim if succeeds {
+    was = old @body(end)
+    pace = if was.control is :steer(steered) { steered } else { velocity }
+    identical(@body(end), Body { ..was, position, velocity: pace })
+  }
+
+  claim identical(@body(other), old @body(other)) and identical(@scenery, old @scenery)
+  claim identical(@winch.command, old @winch.command) and identical(@parting, old @parting)
+
+  // No rope is gained, lost, worn or taken in.
+  claim @length == old @length and identical(@wear, old @wear)
+  claim @spool.cut_off == old @spool.cut_off and @spool.paid_out >= old @spool.paid_out
+
+  // While the rope is loose, nothing is paid out, and the other body's piece stays as it is.
+  claim if @parting is not none { @lengths() == old @lengths() and not fails :short_by(_) }
+  claim if @parting is not none and @has_rope(other) {
+    identical(@pieces[@piece_at(other)], old @pieces[@piece_at(other)])
+  }
+
+  // A load that was let go stays off the rope, and only needs room.
+  claim @has_rope(:load) == old @has_rope(:load)
+  claim if not @has_rope(end) { succeeds or fails :no_room }
 
   var placed = Body { ..@body(end), position, velocity }
   placed.obey(placed.control)

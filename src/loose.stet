@@ -59,7 +59,7 @@ pub fn trail(edit pieces: [Piece], scenery: Scenery) {
 // that body if it no longer reaches.
 pub fn drawn_after(piece: Piece, end: Size, scenery: Scenery) -> Piece {
   proved require piece.is_clear(scenery.corners)
-  claim result.is_clear(scenery.corners)
+  claim result.is_clear(scenery.corners) and identical(result.bodies[end], piece.bodies[end])
 
   var drawn = ending_at(piece, 1 - end)
   lengths = drawn.spans(scenery).map(span => span.length)

@@ -12,8 +12,11 @@ import ./sweep { Node }
 // Returns the piece with a new first or second body, whose center is at `stop`. Returns none if the
 // rope can't follow it there. The marks of its bends are still to be shared out.
 pub fn carried(piece: Piece, end: Size, body: Body, stop: Point, scenery: Scenery) -> Piece? {
-  proved require piece.is_clear(scenery.corners), grid.nearest(body.position) == stop
+  proved require end < 2, piece.is_clear(scenery.corners), grid.nearest(body.position) == stop
   claim if result is some(moved) { moved.is_clear(scenery.corners) }
+  claim if result is some(moved) {
+    identical(moved.bodies, piece.bodies.with_item_at(end, body))
+  }
 
   turned = loose.ending_at(piece, end)
   path = route.carry(turned.path, scenery, stop) else try doubled_back(turned, stop, scenery)
@@ -23,8 +26,9 @@ pub fn carried(piece: Piece, end: Size, body: Body, stop: Point, scenery: Scener
 // The same for a loose piece. If it can't follow, but is too short to reach its loose end or any of
 // its bends from there, it would come clear of them by any way around. So it's gathered up.
 pub fn dragged(piece: Piece, end: Size, body: Body, stop: Point, scenery: Scenery) -> Piece? {
-  proved require piece.is_clear(scenery.corners), grid.nearest(body.position) == stop
+  proved require end < 2, piece.is_clear(scenery.corners), grid.nearest(body.position) == stop
   claim if result is some(moved) { moved.is_clear(scenery.corners) }
+  claim if result is some(moved) { identical(moved.bodies[end], body) }
 
   if carried(piece, end, body, stop, scenery) is some(moved) {
     return loose.drawn_after(moved, end, scenery)
@@ -87,7 +91,7 @@ pub fn restretch(
   tensions: [F64],
   scenery: Scenery,
 ) -> List<F64> {
-  claim piece.lies_like(old piece)
+  claim piece.lies_like(old piece) and identical(piece.bodies, old piece.bodies)
 
   (before, after) = (was.spans(scenery), piece.spans(scenery))
   kept = spans_kept(was, piece, end)
