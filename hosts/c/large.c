@@ -52,6 +52,27 @@ static void work_the_end(rope_Rope *rope) {
   printf("%-42s %7.1f ms to let go, trim, tie on and cut\n", "", milliseconds_since(start));
 }
 
+// Places the load where it is, then 1 m away and then at the winch, and prints how long each took.
+static void place_the_load(rope_Setup setup) {
+  rope_RopeOrBadSetup made = rope_Rope_new(&setup);
+  if (made.kind != rope_RopeOrBadSetup_ok) exit(1);
+  rope_Rope *rope = &made.ok;
+  rope_Body load = rope_Rope_body(rope, rope_End_load);
+  rope_Vec2F64 aside = {load.position.x - 600, load.position.y + 800};
+  rope_Vec2F64 stops[] = {load.position, aside, rope_Rope_body(rope, rope_End_winch).position};
+  printf("%-42s", "");
+  for (size_t i = 0; i < sizeof stops / sizeof *stops; i++) {
+    clock_t start = clock();
+    bool is_placed = rope_Rope_place(rope, rope_End_load, &stops[i], &load.velocity).kind == rope_NothingOrBadPlace_ok;
+    printf(" %7.3f ms to %s", milliseconds_since(start), is_placed ? "place" : "refuse");
+    rope_Vec2F64 at = rope_Rope_body(rope, rope_End_load).position, wanted = is_placed ? stops[i] : load.position;
+    if (at.x != wanted.x || at.y != wanted.y || (i == 0 && !is_placed)) exit(1);
+    load.position = at;
+  }
+  puts("");
+  rope_drop_Rope(rope);
+}
+
 // The first `spinning` solids turn while it plays. Returns the milliseconds that it took in all.
 static double play(const char *name, rope_Setup setup, int spinning) {
   clock_t start = clock();
@@ -75,6 +96,7 @@ static double play(const char *name, rope_Setup setup, int spinning) {
   if (lengths.on_winch + lengths.paid_out + lengths.cut_off != setup.length) exit(1);
   rope_drop_PathPointList(&path);
   rope_drop_Rope(&made.ok);
+  place_the_load(setup);
   return setup_time + frame_time * FRAMES;
 }
 

@@ -113,6 +113,20 @@ static void test_letting_go_cutting_and_tying_on(void) {
   rope_drop_Rope(&rope);
 }
 
+static void test_placing_a_body(void) {
+  rope_Rope rope = build(swing());
+  rope_Vec2F64 in_ledge = {-500, -2480}, too_far = {0, 30001}, beside = {3000, -4001}, pace = {500, 0};
+  EXPECT(rope_Rope_place(&rope, rope_End_load, &in_ledge, &pace).failed.kind == rope_BadPlace_no_room);
+  rope_NothingOrBadPlace placed = rope_Rope_place(&rope, rope_End_load, &too_far, &pace);
+  EXPECT(placed.failed.kind == rope_BadPlace_short_by && placed.failed.short_by == 1);
+
+  EXPECT(rope_Rope_place(&rope, rope_End_load, &beside, &pace).kind == rope_NothingOrBadPlace_ok);
+  rope_Body load = rope_Rope_body(&rope, rope_End_load);
+  EXPECT(load.position.x == 3000 && load.position.y == -4001 && load.velocity.x == 500);
+  EXPECT(rope_Rope_lengths(&rope).paid_out == 5001);
+  rope_drop_Rope(&rope);
+}
+
 static void test_a_bad_setup_says_why(void) {
   rope_Setup setup = swing();
   setup.paid_out = 100;
@@ -137,6 +151,7 @@ int main(void) {
   test_a_solid_goes_where_it_is_driven();
   test_a_sharp_ledge_saws_through();
   test_letting_go_cutting_and_tying_on();
+  test_placing_a_body();
   test_a_bad_setup_says_why();
   test_a_number_out_of_range_stops_the_call();
   puts("The C tests passed.");
