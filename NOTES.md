@@ -38,6 +38,6 @@
 - While the rope is loose, it says when and where it came apart, and whether it broke, was cut or was let go. Trimming and placing don't change that, and tying on clears it. Advancing time only reports breaks.
 - A body that's placed needs room, as in a setup. It keeps its mass, radius, drag and control, so a steered one ignores the velocity that it's given. A load that was let go can be placed wherever it has room.
 - The rope follows a placed body as if its center had gone there in a straight line, which has to miss the scenery by 3 mm. If that's blocked, the body first goes back along its rope until the line is open, but only past a bend whose own solid is in the way. Failing that, the placing is refused as blocked.
-- A tied rope's stretch is how much longer its path is than what's paid out. If placing would add to that, the winch pays out just enough, rounded up to a whole mark, even with its brake on. It never takes any in. The spans that stay keep their share of the stretch, and the new ones share the rest.
+- A tied rope's stretch is how much longer its path is than what's paid out. If placing would add to that, the winch pays out just enough, rounded up to a whole mark, even with its brake on. It never takes any in. The spans that stay keep their stretch, the new ones share the rest, and any rope to spare eases them all. Until time next advances, the tensions that are read are the old ones, scaled to the stretch that's left.
 - Nothing is paid out for a loose piece whose body is placed. Its loose end stays where it is if the piece reaches, and otherwise is drawn after the body. If the way is blocked, but the piece is too short to reach its loose end or any of its bends from there, it's gathered up at the body.
 - Nothing moves faster than 100 m/s. Bodies and solids stop at the edge of the world, 100 km from the origin along each axis.
