@@ -195,6 +195,7 @@ fn either(edit rng: random.Rng, low: F64, usual: F64, high: F64) -> F64 {
 test "the rules hold with every number at either end of its range" {
   set_time_limit(120s)
   var rng = random.new(each(300..340))
+  is_placing = each(false, true)
   var setup = cave(edit rng)
   setup.gravity = vec(0.0, -either(edit rng, 0.0, 9810.0, 1e7))
   setup.cord = Cord {
@@ -222,6 +223,11 @@ test "the rules hold with every number at either end of its range" {
       velocity: any_way(edit rng, 25_000.0),
       spin: either(edit rng, -100.0, 0.0, 100.0),
     })
+
+    for end in End.all.filter(_ => is_placing) {
+      position = game.body(end).position + any_way(edit rng, either(edit rng, 0.0, 1.0, 2000.0))
+      game.place(end, position, any_way(edit rng, either(edit rng, 0.0, 1.0, 70_000.0))) catch _ {}
+    }
 
     _ = game.step(20)
     expect_sound(game, setup)

@@ -380,3 +380,17 @@ test "a loose piece is drawn around a peg, and comes off it when it no longer re
   game.put(:load, 2700.0, -4900.0)
   expect game.points() == [point(1100, -3700), point(2700, -4900)]
 }
+
+test "a rope with nothing paid out can be placed, tied or loose" {
+  var game = Rope(Setup { ..still(), paid_out: 0, load: climber(0.0, 0.0) })
+  game.run(1)
+  var loose = copy game
+  game.put(each(End.all), 300.0, 400.0)
+  game.run(10)
+  expect game.counts() == (29_500, 500, 0) and game.tensions() == [0.0, 0.0]
+
+  loose.let_go()
+  loose.put(:winch, 300.0, 400.0)
+  loose.run(10)
+  expect loose.counts() == (30_000, 0, 0) and loose.points(:winch).all(at => at == point(300, 400))
+}
