@@ -1,5 +1,6 @@
 // Shorthand for the tests of several modules.
 
+import math { tau }
 import ./body { Body }
 import ./grid { Coordinate, Point, Vec }
 import ./scenery { Friction, Polygon, Sharpness, Vertex }
@@ -25,6 +26,15 @@ pub fn block(
   corners = [(left, bottom), (right, bottom), (right, top), (left, top)]
   vertices = corners.map(((x, y)) => Vertex { x: x - origin.x, y: y - origin.y, sharpness })
   Polygon { origin, vertices, friction }
+}
+
+// The corners of a wheel around the origin, rounded to whole millimeters.
+pub fn rim(radius: F64, count: Size) -> List<(Int, Int)> {
+  List.filled_by(count, i => {
+    angle = tau * F64(i) / F64(count)
+    (x, y) = (radius * angle.cos(), radius * angle.sin())
+    (x.round().to_int_clamped(), y.round().to_int_clamped())
+  })
 }
 
 pub const gravity = Vec { x: 0.0, y: -9810.0 }
