@@ -1,6 +1,9 @@
 // Hangs two bodies over scenery that turns or drifts, through the library's exports.
 
-import /rope { End, Rope, Setup }
+import random
+import /rope { BadSetup, End, Rope, Setup }
+import /src/body { Body }
+import /src/grid { Vec }
 import /src/piece { Cord }
 import /src/scenery { Drive, Polygon }
 import /src/shapes { gravity, point, polygon, rim, vec, weight }
@@ -66,4 +69,70 @@ test "a beam lifts a load, though its two halves have different origins" {
   for half in 0..2 { game.drive(half, Drive { velocity: vec(0.0, 50.0) }) }
   expect game.step(60_000) is none
   expect (game.body(:load).position.y - start).is_near(3000.0, 1.0)
+}
+
+// Every power of ten between the two is as likely as any other.
+fn spread(edit rng: random.Rng, low: F64, high: F64) -> F64 { low * (high / low).pow(rng.float()) }
+
+// A wheel with anything from 48 corners to one every 4 mm. It may be cut into slices, or be two
+// wheels on one axle.
+fn any_wheel(edit rng: random.Rng, radius: F64) -> List<Polygon> {
+  count = spread(edit rng, 48.0, min(1.5 * radius, 400.0)).to_int_clamped()
+  corners = rim(radius, count)
+  match rng.below(4) {
+    0 => List.filled_by(4, i => {
+      slice = (corners + corners)[i * count / 4..(i + 1) * count / 4 + 1] + [(0, 0)]
+      polygon(slice)
+    })
+    1 => [polygon(corners), polygon(rim(radius, count - rng.between(1, 9)))]
+    2 => [polygon(corners.reversed())]
+    else => [polygon(corners)]
+  }
+}
+
+test "any wheel carries a rope with its rim if it's rough, and leaves it hanging if it's smooth" {
+  set_time_limit(120s)
+  var rng = random.new(each(0..24))
+  (radius, is_rough) = (spread(edit rng, 60.0, 900.0), rng.chance(0.7))
+  axle = point(rng.between(-90_000, 90_000), rng.between(-90_000, 90_000))
+  friction = if is_rough { 0.4 + rng.float() } else { 0.0 }
+  hanging = End.all.map(end => {
+    at = axle.place() + vec(if end is :winch { -radius } else { radius }, -3000.0)
+    Body { ..weight(at.x, at.y, if is_rough and end is :winch { 50.0 } else { 80.0 }), drag: 8.0 }
+  })
+
+  var setup = Setup {
+    scenery: any_wheel(edit rng, radius).map(part => Polygon { ..part, origin: axle, friction }),
+    gravity,
+    cord: Cord { ..nylon, stiffness: spread(edit rng, 50_000.0, 1e9) },
+    length: 30_000,
+    paid_out: 0,
+    winch: hanging[0],
+    load: hanging[1],
+    route: [point(axle.x - 1500, axle.y + 1500), point(axle.x + 1500, axle.y + 1500)],
+  }
+
+  _ = Rope(setup) catch BadSetup.too_short(needed) { setup.paid_out = needed }
+  var game = Rope(setup)
+  expect game.step(1200) is none
+
+  // The wheel gathers speed gently, so nothing jerks the rope, and it may be lifted as it turns.
+  rising = End.all[rng.below(2)]
+  (pace, lift) = (spread(edit rng, 30.0, 300.0), rng.float() * F64(rng.below(2)) * 50.0)
+  start = game.body(rising).position.y
+  var expected = 0.0
+  for millisecond in 0..1000 {
+    share = min(F64(millisecond) / 600.0, 1.0)
+    spin = share * pace / radius * if rising is :load { 1.0 } else { -1.0 }
+    for part in 0..setup.scenery.size {
+      game.drive(part, Drive { velocity: vec(0.0, share * lift), spin })
+    }
+
+    expected += share * (lift + if is_rough { pace } else { 0.0 }) * 0.001
+    expect game.step(1) is none and game.most_tension() <= 1600.0
+  }
+
+  // Drag adds a little to the stretch, and the corners are only within 0.71 mm of the circle.
+  give = 1.0 + 0.015 * expected + 80.0 * 8.0 * (pace + lift) * 3.5 / setup.cord.stiffness
+  expect (game.body(rising).position.y - start).is_near(expected, give)
 }
