@@ -8,7 +8,7 @@
 2. A bend only lets go when the rope has swung clear of its corner.
 3. What's on the winch, paid out and cut off always adds up to the first length, to the unit. Rope that's been cut off never comes back.
 4. The rope only pulls, and friction only resists. Nobody gains height or speed for free, on any cord and with any bodies, and letting go and tying on never jerk a body. When nothing is driven and no body starts squeezed, the bodies never have more energy than they began with, allowing 0.1 J or a thousandth of the most energy of motion so far, whichever is more, plus what each body would gain by falling from rest for half a millisecond. A body that's tied on or placed brings its own energy.
-5. The rope only breaks where it's pulled harder than what's left of it can bear, and never under a pull that nothing in the scene could have given it. It only wears where it slides over a sharp corner under load, and wear never heals, however often the rope is tied.
+5. The rope only breaks where it's pulled harder than what's left of it can bear, and never under a pull that nothing in the scene could have given it. It never slips where friction can hold it. It only wears where it slides over a sharp corner under load, and wear never heals, however often the rope is tied.
 6. The same commands give the same motion, at any frame rate.
 7. Letting go, cutting and tying on take effect at once. None of them moves a body, or changes a solid's motion or the winch's command. One that's refused says why, and changes nothing.
 8. A body that's placed is at once exactly where it was put, or else the placing is refused, says why and changes nothing. Placing never gains, loses or wears any rope, and leaves the other body, the solids and the winch's command as they are.
@@ -18,6 +18,7 @@
 - The set of polygons is fixed when the rope is made. No part of one may be thinner than 2 mm.
 - Scenery that would close on the rope or crush a body is held back, and the game is told. Even a slack rope or a loose piece holds it back.
 - The rope has no weight. A slack one is reported along its tight path, with its slack.
+- Tension, friction and wear go by the corners' exact places, so a wheel carries the rope however many corners it has. The path is on the 1 mm grid, so on a turned wheel it may name a corner that the rope just misses, or leave out one that it just touches.
 - The rope may touch scenery, but has no thickness. It doesn't collide with itself or with the bodies, and the bodies pass through each other.
 - A body is a disc that doesn't spin or bounce. Scenery pushes it aside, even if it's steered, and may squeeze it by a tenth of its radius. A squeezed body can still slide, and a solid can always draw back from it.
 - Drag slows a body, but doesn't change what it weighs on the rope.

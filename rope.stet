@@ -7,6 +7,7 @@ import ./src/balance { Balance, Tick }
 import ./src/body { Body, Control }
 import ./src/budget { Budget }
 import ./src/clearance
+import ./src/exact
 import ./src/grid { Point, Vec }
 import ./src/loose
 import ./src/piece { Cord, Piece, Rupture, are_clear, total_length, pull_on }
@@ -15,6 +16,7 @@ import ./src/route
 import ./src/scenery { BadDrive, BadPolygon, Drive, Polygon, Pose, Scenery }
 import ./src/speed { Velocity }
 import ./src/spool { Length, Spool }
+import ./src/sweep { Node }
 import ./src/travel
 import ./src/wear { Wear, WornSpot }
 import ./src/winch { Winch, WinchCommand }
@@ -66,7 +68,9 @@ pub type Rope {
   pieces: List<Piece>,
   // The load, if it was let go.
   untied: Body? = none,
-  // The tension in each span at the last tick. It's empty before the first, and while it's loose.
+  // Where the tied rope really bends, as src/exact.stet explains. It's empty while it's loose.
+  line: List<Node>,
+  // The tension in each span of the line. It's empty until a tick has found it.
   tensions: List<F64> = [],
   millisecond: Int = 0,
   parting: Parting? = none,
@@ -122,6 +126,7 @@ export fn Rope.new(setup: Setup) -> Rope fails BadSetup {
     winch: Winch(spool),
     wear: Wear(spool.total),
     budget: Budget(),
+    line: piece.path,
     pieces: [piece],
   }
 }
@@ -172,6 +177,9 @@ fn Rope.piece_at(self, end: End) -> Int {
   if end is :winch { 0 } else { @pieces.size - 1 }
 }
 
+// Returns the tied rope as its forces see it, with its line in place of its path.
+fn Rope.lined(self) -> Piece { Piece { bodies: @pieces[0].bodies, path: @line } }
+
 pub type Cause = broke | cut | let_go
 
 // The moment when the rope came apart, in milliseconds since it was made, the place and the cause.
@@ -190,7 +198,7 @@ export fn Rope.let_go(edit self) fails BadLetGo {
   if @parting is not none { fail :already_loose }
 
   (whole, mark) = (@pieces[0], @spool.end())
-  rupture = whole.rupture_at(mark, @tensions, @wear, @scenery)
+  rupture = @lined().rupture_at(mark, @tensions, @wear, @scenery)
   @part([loose.cut_at(whole, F64(mark), @scenery)], rupture, :let_go, untied: whole.bodies[1])
 }
 
@@ -221,7 +229,7 @@ export fn Rope.cut(edit self, mark: Int) fails BadCut {
   if mark >= @spool.end() { fail :past_end }
 
   if @parting is none {
-    rupture = @pieces[0].rupture_at(mark, @tensions, @wear, @scenery)
+    rupture = @lined().rupture_at(mark, @tensions, @wear, @scenery)
     @part(loose.cut(@pieces[0], F64(mark), @scenery), rupture, :cut)
   } else {
     @pieces[0] = loose.cut_at(@pieces[0], F64(mark), @scenery)
@@ -270,7 +278,8 @@ export fn Rope.tie_on(edit self, load: Body) fails BadTie {
   path = route.carry(near.path, @scenery, center) else fail :blocked
 
   var whole = Piece { bodies: [near.bodies[0], load], path }
-  lengths = whole.spans(@scenery).map(span => span.length)
+  var line = exact.line_of(whole, path, @scenery)
+  lengths = line.spans(@scenery).map(span => span.length)
   needed = length_for(lengths.sum())
   if needed > @spool.end() { fail :short_by(needed - @spool.end()) }
 
@@ -279,10 +288,11 @@ export fn Rope.tie_on(edit self, load: Body) fails BadTie {
     @winch.unwind_to(edit @spool, @spool.end() - needed)
   }
 
-  whole.path[0].mark = @winch.mark
-  whole.share(lengths)
+  line.path[0].mark = @winch.mark
+  line.share(lengths)
+  whole.take_marks(line.path, @scenery)
   whole.bodies[1].obey(load.control)
-  (@pieces, @untied, @parting) = ([whole], none, none)
+  (@pieces, @line, @untied, @parting) = ([whole], line.path, none, none)
   @budget.restart()
   @forget_lost_wear()
 }
@@ -345,8 +355,10 @@ export fn Rope.place(edit self, end: End, position: Vec, velocity: Velocity) fai
 fn Rope.pay_out_for(edit self, take whole: Piece, end: End) fails BadPlace {
   proved require whole.is_clear(@scenery.corners)
 
-  spans = @pieces[0].spans(@scenery)
-  (before, after) = (total_length(spans), total_length(whole.spans(@scenery)))
+  var line = exact.line_of(whole, whole.path, @scenery)
+  was = @lined()
+  spans = was.spans(@scenery)
+  (before, after) = (total_length(spans), total_length(line.spans(@scenery)))
   stretch = max(before - F64(@spool.paid_out), 0.0)
   needed = max(length_for(after - stretch), @spool.paid_out)
   if needed > @spool.end() { fail :short_by(needed - @spool.end()) }
@@ -356,11 +368,12 @@ fn Rope.pay_out_for(edit self, take whole: Piece, end: End) fails BadPlace {
     @winch.unwind_to(edit @spool, @spool.end() - needed)
   }
 
-  whole.path[0].mark = @winch.mark
-  @budget.allow_for_commands(@pieces[0], @tensions, @scenery)
-  @tensions = placing.restretch(edit whole, Int(end), @pieces[0], @tensions, @scenery)
-  @budget.allow_for_placing(spans, whole.spans(@scenery), @tensions)
-  @pieces[0] = whole
+  line.path[0].mark = @winch.mark
+  @budget.allow_for_commands(was, @tensions, @scenery)
+  @tensions = placing.restretch(edit line, Int(end), was, @tensions, @scenery)
+  @budget.allow_for_placing(spans, line.spans(@scenery), @tensions)
+  whole.take_marks(line.path, @scenery)
+  (@pieces[0], @line) = (whole, line.path)
 }
 
 // Says that a command has changed neither the scenery, nor the winch's body and command.
@@ -423,7 +436,7 @@ spec fn Rope.has_only_broken_since(self, end: Int) -> Bool {
 fn Rope.tick(edit self) {
   @millisecond += 1
   earlier = @bodies()
-  @budget.allow_for_commands(@pieces[0], @tensions, @scenery)
+  @budget.allow_for_commands(@lined(), @tensions, @scenery)
   travel.run(edit @scenery, edit @pieces, edit @untied)
   traveled = @bodies()
 
@@ -450,9 +463,10 @@ fn Rope.bodies(self) -> [Body; 2] { [@body(:winch), @body(:load)] }
 // Returns the rope's pull on each body. `earlier` has them as they were before they traveled.
 fn Rope.tighten(edit self, earlier: [Body; 2]) -> [Vec; 2] {
   edit whole = @pieces[0]
+  var line = exact.line_of(whole, @line, @scenery)
   Balance { intake, strain, tensions, .. } = @budget.afford(earlier, Tick {
-    piece: whole,
-    spans: whole.spans(@scenery),
+    piece: line,
+    spans: line.spans(@scenery),
     cord: @cord,
     scenery: @scenery,
     gravity: @gravity,
@@ -461,18 +475,20 @@ fn Rope.tighten(edit self, earlier: [Body; 2]) -> [Vec; 2] {
   })
 
   @winch.turn(edit @spool, intake)
-  whole.path[0].mark = @winch.mark
+  line.path[0].mark = @winch.mark
 
   @tensions = tensions
-  before = whole.path
-  whole.share(strain.needs(@tensions))
-  whole.saw(edit @wear, before, strain.spans, @tensions, @cord, @scenery)
-  if whole.rupture(@tensions, @wear, @cord, @scenery) is some(rupture) {
+  before = line.path
+  line.share(strain.needs(@tensions))
+  line.saw(edit @wear, before, strain.spans, @tensions, @cord, @scenery)
+  whole.take_marks(line.path, @scenery)
+  if line.rupture(@tensions, @wear, @cord, @scenery) is some(rupture) {
     whole.let_fall(@gravity)
     @part(loose.split(whole, F64(rupture.mark), @scenery), rupture, :broke)
     return [Vec.zero(); 2]
   }
 
+  @line = line.path
   pulls = [pull_on(0, strain.spans, @tensions), pull_on(1, strain.spans, @tensions)]
   whole.pull_bodies(@gravity, pulls)
   pulls
@@ -490,7 +506,7 @@ fn Rope.part(
 
   @spool.part(rupture.mark)
   (@pieces, @untied) = (pieces, untied)
-  @tensions = []
+  (@line, @tensions) = ([], [])
   @parting = Parting { millisecond: @millisecond, rupture, cause }
 }
 
@@ -593,6 +609,7 @@ export fn Rope.path(self, end: End) -> List<PathPoint> {
 
   piece = @pieces[@piece_at(end)]
   spans = piece.spans(@scenery)
+  tensions = exact.tensions_along(piece.path, @line, @tensions)
   List.filled_by(piece.path.size, i => {
     node = piece.path[i]
     corner = @scenery.corners.get(node.site.id).map(corner => CornerId {
@@ -600,7 +617,7 @@ export fn Rope.path(self, end: End) -> List<PathPoint> {
       vertex: node.site.id - @scenery.solids[corner.solid].first,
     })
 
-    tension = @tensions.get(i) else 0.0
+    tension = tensions.get(i) else 0.0
     slack = if spans.get(i) is some(span) and tension == 0.0 {
       max(span.rope - span.length, 0.0)
     } else {

@@ -2,7 +2,7 @@
 
 import ./body { Body, Response }
 import ./clearance
-import ./grid { Point, Vec }
+import ./grid { Point, Site, Vec }
 import ./scenery { Corner, Scenery, Shift }
 import ./speed { tick_seconds }
 import ./sweep { Node }
@@ -38,7 +38,7 @@ const knot_length = 100.0
 const least_spring = 0.001
 
 // A span that's shorter than this has no direction of its own, as when two solids share a corner.
-const shortest_span = 1.5
+pub const shortest_span = 1.5
 
 // The path goes from the first body to the second, and its marks rise.
 pub data Piece { bodies: [Body; 2], path: List<Node> }
@@ -106,6 +106,12 @@ pub fn Piece.new(
 }
 
 pub fn Piece.places(self) -> [Vec; 2] { [@bodies[0].position, @bodies[1].position] }
+
+// Returns the exact position of one of its ends, or of any corner.
+pub fn Piece.place_of(self, site: Site, scenery: Scenery) -> Vec {
+  if site.id >= 0 { return scenery.corners[site.id].place }
+  @bodies[if site.id == @path[0].site.id { 0 } else { 1 }].position
+}
 
 // Returns the exact position and the velocity of a node.
 pub fn Piece.motion(self, node: Size, scenery: Scenery) -> (Vec, Vec) {
@@ -231,19 +237,61 @@ pub fn common_ends(a: [Node], b: [Node]) -> (Int, Int) {
   (front, back)
 }
 
-// Gives back their marks to the bends that an earlier path had too, working in from each end for as
-// long as the two agree. Any bends between those are kept in order.
-pub fn Piece.restore_marks(edit self, earlier: [Node]) {
-  claim @lies_like(old self)
+pub fn have_same_nodes(a: [Node], b: [Node]) -> Bool { common_ends(a, b).0 == max(a.size, b.size) }
 
-  count = @path.size
-  (front, back) = common_ends(@path, earlier)
-  for i in 0..front { @path[i].mark = earlier[i].mark }
-  for i in 1..=back { @path[count - i].mark = earlier[earlier.size - i].mark }
+// Marks this path as another one along the same rope is marked, so that no rope slides. A bend that
+// both have keeps its mark, and any other takes the one that's as far along.
+pub fn Piece.take_marks(edit self, other: [Node], scenery: Scenery) {
+  claim @lies_like(old self) and identical(@bodies, old @bodies)
 
-  for i in front..count - back {
-    @path[i].mark = @path[i].mark.clamp(@path[front - 1].mark, @path[count - back].mark)
+  if have_same_nodes(@path, other) {
+    for i, edit node in @path { node.mark = other[i].mark }
+    return
   }
+
+  (ours, theirs) = (@distances(@path, scenery), @distances(other, scenery))
+  var from = 0, span = 0
+  @path[0].mark = other[0].mark
+  while from < @path.size - 1 {
+    // Find the next node that both have. Going by distance keeps one lap apart from the next.
+    var to = from + 1, twin = span + 1
+    while @path[to].site.id != other[twin].site.id {
+      is_behind = ours[to] - ours[from] < theirs[twin] - theirs[span]
+      if twin == other.size - 1 or (is_behind and to < @path.size - 1) {
+        to += 1
+      } else {
+        twin += 1
+      }
+    }
+
+    (start, scale) = (theirs[span], ratio(theirs[twin] - theirs[span], ours[to] - ours[from]))
+    for i in from + 1..to {
+      distance = start + (ours[i] - ours[from]) * scale
+      while span + 1 < twin and theirs[span + 1] <= distance { span += 1 }
+      (low, high) = (other[span].mark, other[span + 1].mark)
+      share = ratio(distance - theirs[span], theirs[span + 1] - theirs[span])
+      @path[i].mark = min(low + (high - low) * share, high)
+    }
+
+    @path[to].mark = other[twin].mark
+    (from, span) = (to, twin)
+  }
+}
+
+// Returns how far along a path between this piece's bodies each node is.
+fn Piece.distances(self, path: [Node], scenery: Scenery) -> List<F64> {
+  var distances = List.filled(path.size, 0.0)
+  for i in 1..path.size {
+    span = @place_of(path[i].site, scenery) - @place_of(path[i - 1].site, scenery)
+    distances[i] = distances[i - 1] + span.length()
+  }
+
+  distances
+}
+
+// A span may have no length or no stretch, and then there's nothing to scale.
+pub fn ratio(part: F64, whole: F64) -> F64 {
+  if whole > 0.0 { part / whole } else { 0.0 }
 }
 
 // Wears the rope that has slid over each bend since the path was `before`.

@@ -99,16 +99,16 @@ test "a bend is pressed by the pull of its own two spans, and only the rope that
   expect spots[1].wear.is_near(2.0 * 240.0 * 0.02 / 2000.0, 1e-12)
 }
 
-test "bends get their marks back on either side of one that's new, and it stays between them" {
-  var piece = over_beam().0
+test "bends get their marks back on either side of one that's new, which takes its share between" {
+  var (piece, scenery) = over_beam()
   (missing, marks, restored) = each(
-    (1, [0.0, 900.0, 3000.0], [0.0, 900.0, 900.0, 3000.0]),
-    (2, [0.0, 1100.0, 3000.0], [0.0, 1100.0, 2000.0, 3000.0]),
+    (1, [0.0, 900.0, 3000.0], [0.0, 450.0, 900.0, 3000.0]),
+    (2, [0.0, 1100.0, 3000.0], [0.0, 1100.0, 2050.0, 3000.0]),
   )
 
   var earlier = copy piece.path
   _ = earlier.remove(missing)
   for i, edit node in earlier { node.mark = marks[i] }
-  piece.restore_marks(earlier)
+  piece.take_marks(earlier, scenery)
   expect piece.marks() == restored
 }

@@ -4,7 +4,7 @@ import ./body { Body }
 import ./clearance
 import ./grid { Point, Site }
 import ./loose
-import ./piece { Piece, Span, common_ends, strains, total_length }
+import ./piece { Piece, Span, common_ends, ratio, strains, total_length }
 import ./route
 import ./scenery { Scenery }
 import ./sweep { Node }
@@ -112,11 +112,6 @@ pub fn restretch(
   var eased = change.spread(tensions)
   for i, edit tension in eased { tension = min(tension * ratio(later[i], earlier[i]), most) }
   eased
-}
-
-// A span may have no length or no stretch, and then there's nothing to scale.
-fn ratio(part: F64, whole: F64) -> F64 {
-  if whole > 0.0 { part / whole } else { 0.0 }
 }
 
 // Returns how many spans stay as they were, counting from the body that wasn't moved.

@@ -21,7 +21,7 @@ pub fn run(edit scenery: Scenery, edit pieces: List<Piece>, edit untied: Body?) 
   hops = hop_count(scenery, pieces, untied)
   seconds = tick_seconds / F64(hops)
   moving = scenery.moving.keys()
-  paths = pieces.map(piece => piece.path)
+  paths = if moving.is_empty() { [] } else { pieces.map(piece => piece.path) }
   for hop in 0..hops {
     // The bodies aim first, so that one that's riding on a solid isn't moved twice.
     aims = pieces.map(piece => piece.bodies.map(end => end.position + end.velocity * seconds))
@@ -39,7 +39,7 @@ pub fn run(edit scenery: Scenery, edit pieces: List<Piece>, edit untied: Body?) 
   }
 
   // Solids that share a corner hand its bend to and fro as they move in turn, but no rope slides.
-  for i, edit piece in pieces { piece.restore_marks(paths[i]) }
+  for i, path in paths { pieces[i].take_marks(path, scenery) }
 }
 
 // In one hop, no body and solid close on each other by more than a quarter of the body's radius.

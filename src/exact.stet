@@ -1,0 +1,129 @@
+// Works out where a rope really bends, which is what its forces go by.
+//
+// A path is pulled tight on the grid. But rounding moves each corner of a turned solid its own way,
+// so on a round wheel the path is forever catching on corners that the rope is clear of, and
+// missing others. That changes its length by more than a cable stretches. The line is the same rope
+// pulled tight among the corners' exact places, so its length only changes as fast as they move.
+
+import ./grid { Axis, Vec }
+import ./piece { Piece, shortest_span }
+import ./scenery { Scenery }
+import ./sweep { Node }
+
+// The line and the path are never this many millimeters apart.
+const reach = 2
+
+// A corner that's this little in the line's way is only there by rounding.
+const flush = 1e-6
+
+// Each pass about halves the corners that are left to try. A line that isn't finished by then is
+// still no worse than the path.
+const most_passes = 16
+
+// Returns a piece with its line in place of its path. It takes its marks from an earlier line or
+// path of the same rope, unless no bend is off the grid, when the piece will do as it is.
+pub fn line_of(piece: Piece, earlier: [Node], scenery: Scenery) -> Piece {
+  if piece.path[1..piece.path.size - 1].all(bend => is_on_grid(bend, scenery)) { return piece }
+
+  var (gates, bends) = gather(piece, scenery)
+  for _ in 0..most_passes {
+    held = released(gates, bends)
+    bends = caught(gates, held)
+    if bends.size == held.size { break }
+  }
+
+  var line = Piece { bodies: piece.bodies, path: bends.map(bend => gates[bend].node) }
+  line.take_marks(earlier, scenery)
+  line
+}
+
+fn is_on_grid(bend: Node, scenery: Scenery) -> Bool {
+  scenery.corners[bend.site.id].place == bend.site.at.place()
+}
+
+// A node that the line may have, and its exact place.
+data Gate { node: Node, place: Vec }
+
+// Returns a path's nodes and the corners beside its spans, in order, and which of them are nodes.
+// The grid says which side of the rope a corner is on.
+fn gather(piece: Piece, scenery: Scenery) -> (List<Gate>, List<Size>) {
+  var gates: List<Gate> = [Gate { node: piece.path[0], place: piece.bodies[0].position }]
+  var nodes: List<Size> = [0]
+  for i in 1..piece.path.size {
+    (a, b) = (piece.path[i - 1].site, piece.path[i].site)
+    (from, to, first) = (piece.place_of(a, scenery), piece.place_of(b, scenery), gates.size)
+    (along, length) = (to - from, (to - from).length())
+    axis: Axis = if (b.at.x - a.at.x).abs() > (b.at.y - a.at.y).abs() { :x } else { :y }
+    for corner in scenery.near(a.at, b.at, reach) {
+      if corner == a.id or corner == b.id { continue }
+
+      // A corner that's all but at a bend may be beside one span on the grid, and really the other.
+      (site, place) = (scenery.site(corner), scenery.corners[corner].place)
+      if grid.is_before(a, site, axis) == grid.is_before(site, b, axis)
+          or (length >= shortest_span and 0.0 < along.dot(place - from) < length * length) {
+        gates.push(Gate { node: Node { site, side: grid.side_of(a, b, site), mark: 0.0 }, place })
+      }
+    }
+
+    gates[first..].sort_by(gate => along.dot(gate.place - from))
+    nodes.push(gates.size)
+    gates.push(Gate { node: piece.path[i], place: to })
+  }
+
+  (gates, nodes)
+}
+
+// Returns how far a straight rope from a to b would be on the wrong side of a corner.
+fn Gate.depth(self, a: Gate, b: Gate) -> F64 {
+  leftward = (b.place - a.place).normalize_or_zero().cross(@place - a.place)
+  if @node.side is :left { -leftward } else { leftward }
+}
+
+// Drops the bends that the rope is really clear of.
+fn released(gates: [Gate], bends: [Size]) -> List<Size> {
+  var held = List<Size>()
+  for next in bends {
+    while held is [.., before, bend] and is_passed(gates[bend], gates[before], gates[next]) {
+      _ = held.pop()
+    }
+
+    held.push(next)
+  }
+
+  held
+}
+
+// A hairpin around a thin blade may seem to turn the wrong way, but it's far from going straight.
+fn is_passed(bend: Gate, a: Gate, b: Gate) -> Bool {
+  bend.depth(a, b) <= flush
+    and (grid.nearest_on_segment(a.place, b.place, bend.place) - bend.place).length() < F64(reach)
+}
+
+// Adds a bend to each span at the corner that's furthest in its way, if any is.
+fn caught(gates: [Gate], bends: [Size]) -> List<Size> {
+  var more: List<Size> = [bends[0]]
+  for i in 1..bends.size {
+    (a, b) = (bends[i - 1], bends[i])
+    var deepest: Size? = none, most = flush
+    for gate in a + 1..b {
+      depth = gates[gate].depth(gates[a], gates[b])
+      if depth > most { (deepest, most) = (gate, depth) }
+    }
+
+    if deepest is some(gate) { more.push(gate) }
+    more.push(b)
+  }
+
+  more
+}
+
+// Returns the tension in each span of a path, which is that of its line at the middle of the span.
+// `tensions` may be empty if there are none.
+pub fn tensions_along(path: [Node], line: [Node], tensions: [F64]) -> List<F64> {
+  if tensions.is_empty() or piece.have_same_nodes(path, line) { return tensions }
+
+  List.filled_by(path.size - 1, i => {
+    middle = (path[i].mark + path[i + 1].mark) / 2.0
+    tensions[line[1..line.size - 1].partition_point(bend => bend.mark <= middle)]
+  })
+}
