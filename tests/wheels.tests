@@ -136,3 +136,15 @@ test "any wheel carries a rope with its rim if it's rough, and leaves it hanging
   give = 1.0 + 0.015 * expected + 80.0 * 8.0 * (pace + lift) * 3.5 / setup.cord.stiffness
   expect (game.body(rising).position.y - start).is_near(expected, give)
 }
+
+test "a smooth wheel never jerks a cable, however suddenly it starts, turns back or stops" {
+  set_time_limit(120s)
+  var rng = random.new(each(0..4))
+  var game = hung_over([wheel(128, 0.0)], spread(edit rng, 1e7, 1e9), 80.0)
+  for _ in 0..20 {
+    game.drive(0, Drive { spin: spread(edit rng, 0.1, 10.0) * F64(rng.between(-1, 1)) })
+    for _ in 0..rng.between(1, 40) {
+      expect game.step(1) is none and game.most_tension().is_near(784.8, 80.0)
+    }
+  }
+}
