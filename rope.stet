@@ -72,6 +72,8 @@ pub type Rope {
   line: List<Node>,
   // The tension in each span of the line. It's empty until a tick has found it.
   tensions: List<F64> = [],
+  // A solid's drive has changed since the last tick.
+  has_new_drive: Bool = false,
   millisecond: Int = 0,
   parting: Parting? = none,
 }
@@ -168,7 +170,9 @@ export fn Rope.drive(edit self, solid: Int, drive: Drive) fails BadDrive {
   claim @scenery.has_polygons_of(old @scenery)
   claim @lengths() == old @lengths() and @length == old @length
 
+  is_new = @scenery.solids.get(solid)?.drive != drive
   @scenery.drive(solid, drive)
+  if is_new { @has_new_drive = true }
 }
 
 fn Rope.has_rope(self, end: End) -> Bool { end is :winch or @untied is none }
@@ -442,6 +446,7 @@ fn Rope.tick(edit self) {
 
   var pulls = [Vec.zero(); 2]
   if @parting is none { pulls = @tighten(earlier) } else { @trail() }
+  @has_new_drive = false
   for edit piece in @pieces {
     for edit body in piece.bodies { body.rub(@scenery) }
   }
@@ -464,6 +469,11 @@ fn Rope.bodies(self) -> [Body; 2] { [@body(:winch), @body(:load)] }
 fn Rope.tighten(edit self, earlier: [Body; 2]) -> [Vec; 2] {
   edit whole = @pieces[0]
   var line = exact.line_of(whole, @line, @scenery)
+
+  // The last tick shared out the rope for the old drives. If a wheel has since started or stopped,
+  // one side of it would seem slack, and the bodies would drop until they jerked the rope.
+  if @has_new_drive and @tensions.all(tension => tension > 0.0) { line.take_up_slack(@scenery) }
+
   Balance { intake, strain, tensions, .. } = @budget.afford(earlier, Tick {
     piece: line,
     spans: line.spans(@scenery),

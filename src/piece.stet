@@ -225,6 +225,16 @@ pub fn Piece.share(edit self, needs: [F64]) {
   }
 }
 
+// If some spans are slack and others are stretched, slides the rope from the first to the second.
+pub fn Piece.take_up_slack(edit self, scenery: Scenery) {
+  spans = @spans(scenery)
+  stretch = spans.sum(span => span.stretch())
+  left = max(spans.sum(span => span.length - span.rope), 0.0)
+  if left < stretch {
+    @share(spans.map(span => span.length - span.stretch() * (left / stretch)))
+  }
+}
+
 // Returns how many nodes two paths have in common at their starts, and how many more at their ends.
 pub fn common_ends(a: [Node], b: [Node]) -> (Int, Int) {
   shared = min(a.size, b.size)
