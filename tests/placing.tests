@@ -394,3 +394,33 @@ test "a rope with nothing paid out can be placed, tied or loose" {
   loose.run(10)
   expect loose.counts() == (30_000, 0, 0) and loose.points(:winch).all(at => at == point(300, 400))
 }
+
+test "a climber whose rope was cut at a lip is put back on the ledge, with the piece gathered up" {
+  var setup = Setup {
+    ..at_lip(),
+    scenery: [block(-5000, -1000, 0, 0, 0.4), block(-9000, -5000, 9000, -4000, 0.4)],
+    paid_out: 9000,
+    load: climber(-2000.0, -3800.0),
+    route: [point(300, 300), point(300, -1500)],
+  }
+
+  (end, other, mark, marks, counts) = each(
+    (End.load, End.winch, 25_000, [25_000.0, 30_000.0], (21_000, 4000, 5000)),
+    (End.winch, End.load, 26_000, [21_000.0, 26_000.0], (21_000, 5000, 4000)),
+  )
+
+  if end is :winch {
+    (setup.winch, setup.load, setup.route) = (setup.load, setup.winch, setup.route.reversed())
+  }
+
+  var game = Rope(setup)
+  game.cut(mark)
+  game.run(5000)
+  left = game.path(other)
+  game.put(end, -2000.0, 200.0)
+  expect game.points(end) == [point(-2000, 200), point(-2000, 200)] and game.marks(end) == marks
+  expect game.path(other) == left and game.counts() == counts
+
+  parting = game.parting() else panic("it was cut")
+  expect parting.cause is :cut and parting.rupture.mark == mark and parting.millisecond == 0
+}
