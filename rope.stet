@@ -330,15 +330,21 @@ export fn Rope.place(edit self, end: End, position: Vec, velocity: Velocity) fai
   claim @length == old @length and identical(@wear, old @wear)
   claim @spool.cut_off == old @spool.cut_off and @spool.paid_out >= old @spool.paid_out
 
-  // While the rope is loose, nothing is paid out, and the other body's piece stays as it is.
-  claim if @parting is not none { @lengths() == old @lengths() and not fails :short_by(_) }
+  // While the rope is loose, a body only needs room.
+  claim if @parting is not none {
+    fails == (starting_point(Body { ..old @body(end), position }, @scenery) is none)
+  }
+
+  claim if @parting is not none { succeeds or fails :no_room }
+
+  // Nothing is paid out then, and the other body's piece stays as it is.
+  claim if @parting is not none { @lengths() == old @lengths() }
   claim if @parting is not none and @has_rope(other) {
     identical(@pieces[@piece_at(other)], old @pieces[@piece_at(other)])
   }
 
-  // A load that was let go stays off the rope, and only needs room.
+  // A load that was let go stays off the rope.
   claim @has_rope(:load) == old @has_rope(:load)
-  claim if not @has_rope(end) { succeeds or fails :no_room }
 
   var placed = Body { ..@body(end), position, velocity }
   placed.obey(placed.control)

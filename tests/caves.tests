@@ -529,7 +529,7 @@ fn try_to_place(edit game: Rope, setup: Setup, edit rng: random.Rng) {
   game.place(end, position, velocity) catch refusal {
     expect match refusal {
       :no_room => gap_beside([center, center], game, setup) < 0.9 * body.radius + 1.42
-      :blocked => not is_open and not was.is_empty()
+      :blocked => not is_open and game.parting() is none
       :short_by(missing) => game.parting() is none and missing > 0
     }
 
