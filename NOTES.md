@@ -1,17 +1,17 @@
 # Notes
 
 ## Open questions
-- **Should placing search for a way around the scenery?** Its ticket doesn't say how the rope gets to the new place, and rules 1 and 2 forbid just laying it again. So the body goes straight there, or back along its own rope until it can. Any other way around a rock would be a guess at which side the game meant, so that's refused as blocked, and the game can place the body in several legs.
+None.
 
 ## Rules that must always hold
-1. A taut rope never passes through solid scenery, however fast either of them moves. Letting go, tying on and placing never put it through rock, or on a rock's other side.
+1. A taut rope never passes through solid scenery, however fast either of them moves. Letting go, tying on and placing never put it through rock, or on a rock's other side. Gathering up a loose piece counts as pulling it in by its free end.
 2. A bend only lets go when the rope has swung clear of its corner.
 3. What's on the winch, paid out and cut off always adds up to the first length, to the unit. Rope that's been cut off never comes back.
 4. The rope only pulls, and friction only resists. Nobody gains height or speed for free, on any cord and with any bodies, and letting go and tying on never jerk a body. When nothing is driven and no body starts squeezed, the bodies never have more energy than they began with, allowing 0.1 J or a thousandth of the most energy of motion so far, whichever is more, plus what each body would gain by falling from rest for half a millisecond. A body that's tied on or placed brings its own energy.
 5. The rope only breaks where it's pulled harder than what's left of it can bear, and never under a pull that nothing in the scene could have given it. It never slips where friction can hold it. It only wears where it slides over a sharp corner under load, and wear never heals, however often the rope is tied.
 6. The same commands give the same motion, at any frame rate.
 7. Letting go, cutting and tying on take effect at once. None of them moves a body, or changes a solid's motion or the winch's command. One that's refused says why, and changes nothing.
-8. A body that's placed is at once exactly where it was put, or else the placing is refused, says why and changes nothing. Placing never gains, loses or wears any rope, and leaves the other body, the solids and the winch's command as they are.
+8. A body that's placed is at once exactly where it was put, or else the placing is refused, says why and changes nothing. Placing never gains, loses or wears any rope, and leaves the other body, the solids and the winch's command as they are. While the rope is loose, a body that has room can always be placed.
 
 ## Other rules
 - A setup has to pay out the whole length of its path, rounded up to a millimeter.
@@ -37,8 +37,8 @@
 - The rope is tied on along its present path, and then straight from the loose end to the body's center, which may be up to its radius plus 1,000 mm away. That's measured from the last point of the winch's path. The old load and its piece leave the scene.
 - If the rope doesn't reach a body that's tied on, the winch pays out just enough, rounded up to a millimeter, even with its brake on. No span starts stretched, so a hanging climber who lets go and grabs again ends up lower.
 - While the rope is loose, it says when and where it came apart, and whether it broke, was cut or was let go. Trimming and placing don't change that, and tying on clears it. Advancing time only reports breaks.
-- A body that's placed needs room, as in a setup. It keeps its mass, radius, drag and control, so a steered one ignores the velocity that it's given. A load that was let go can be placed wherever it has room.
-- The rope follows a placed body as if its center had gone there in a straight line, which has to miss the scenery by 3 mm. If that's blocked, the body first goes back along its rope until the line is open, but only past a bend whose own solid is in the way. Failing that, the placing is refused as blocked.
+- A body that's placed needs room, as in a setup. It keeps its mass, radius, drag and control, so a steered one ignores the velocity that it's given.
+- The rope follows a placed body as if its center had gone there in a straight line, which has to miss the scenery by 3 mm. If that's blocked, the body first goes back along its rope until the line is open, but only past a bend whose own solid is in the way. Failing that, a tied body is refused as blocked. No other way around is searched for.
 - A tied rope's stretch is how much longer its path is than what's paid out. If placing would add to that, the winch pays out just enough, rounded up to a whole mark, even with its brake on. It never takes any in. The spans that stay keep their stretch, the new ones share the rest, and any rope to spare eases them all. Until time next advances, the tensions that are read are the old ones, scaled to the stretch that's left.
-- Nothing is paid out for a loose piece whose body is placed. Its loose end stays where it is if the piece reaches, and otherwise is drawn after the body. If the way is blocked, but the piece is too short to reach its loose end or any of its bends from there, it's gathered up at the body.
+- Nothing is paid out for a loose piece whose body is placed. Its loose end stays where it is if the piece reaches, and otherwise is drawn after the body. A piece that can't follow is gathered up at the body, with its marks and wear.
 - Nothing moves faster than 100 m/s. Bodies and solids stop at the edge of the world, 100 km from the origin along each axis.

@@ -305,7 +305,7 @@ export fn Rope.tie_on(edit self, load: Body) fails BadTie {
 pub type BadPlace =
   // The body would overlap the scenery, or be outside the world.
   | no_room
-  // The scenery is in the way of the rope that's on the body.
+  // The rope is tied, and the body can get there neither straight nor back along the rope.
   | blocked
   // Even with all of the winch's rope paid out, this much would be missing.
   | short_by(Int)
@@ -354,8 +354,7 @@ export fn Rope.place(edit self, end: End, position: Vec, velocity: Velocity) fai
     @pay_out_for(whole, end)
   } else if @has_rope(end) {
     at = @piece_at(end)
-    @pieces[at] =
-      placing.dragged(@pieces[at], Int(end), placed, center, @scenery) else fail :blocked
+    @pieces[at] = placing.dragged(@pieces[at], Int(end), placed, center, @scenery)
   } else {
     @untied = placed
   }

@@ -23,12 +23,10 @@ pub fn carried(piece: Piece, end: Size, body: Body, stop: Point, scenery: Scener
   loose.ending_at(Piece { bodies: [turned.bodies[0], body], path }, end)
 }
 
-// The same for a loose piece. If it can't follow, but is too short to reach its loose end or any of
-// its bends from there, it would come clear of them by any way around. So it's gathered up.
-pub fn dragged(piece: Piece, end: Size, body: Body, stop: Point, scenery: Scenery) -> Piece? {
+// The same for a loose piece. One that can't follow is pulled in by its free end, and gathered up.
+pub fn dragged(piece: Piece, end: Size, body: Body, stop: Point, scenery: Scenery) -> Piece {
   proved require end < 2, piece.is_clear(scenery.corners), grid.nearest(body.position) == stop
-  claim if result is some(moved) { moved.is_clear(scenery.corners) }
-  claim if result is some(moved) { identical(moved.bodies[end], body) }
+  claim result.is_clear(scenery.corners) and identical(result.bodies[end], body)
 
   if carried(piece, end, body, stop, scenery) is some(moved) {
     return loose.drawn_after(moved, end, scenery)
@@ -36,10 +34,6 @@ pub fn dragged(piece: Piece, end: Size, body: Body, stop: Point, scenery: Scener
 
   turned = loose.ending_at(piece, end)
   (first, last) = (turned.path[0], turned.path[turned.path.size - 1])
-  for node in turned.path[..turned.path.size - 1] {
-    if (node.site.at.place() - body.position).length() <= last.mark - first.mark { return none }
-  }
-
   tip = Body { ..turned.bodies[0], position: body.position, velocity: body.velocity }
   path = [first, last].map(node => Node { ..node, site: Site { ..node.site, at: stop } })
   loose.ending_at(Piece { bodies: [tip, body], path }, end)

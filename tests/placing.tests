@@ -341,15 +341,14 @@ test "a tied body can't be placed in a sealed room, however thin its walls are" 
   expect game.put(each(End.all), 1000.0, -4000.0) fails :blocked
 }
 
-test "a loose piece comes with a body that's placed far behind a wall, but not one that's near" {
+test "a loose piece is gathered up at a body that's placed behind a wall, near or far" {
   var game = Rope(still([block(500, -90_000, 600, 90_000)]))
   game.cut(28_000)
   end = each(End.all)
   marks = game.marks(end)
-  expect game.put(end, 2000.0, -2000.0) fails :blocked
-
-  game.put(end, 2001.0, -2000.0)
-  expect game.points(end) == [point(2001, -2000), point(2001, -2000)] and game.marks(end) == marks
+  x = each(800, 2000, 2001)
+  game.put(end, F64(x), -2000.0)
+  expect game.points(end) == [point(x, -2000), point(x, -2000)] and game.marks(end) == marks
   expect game.path(end)[0].slack == 2000.0 and game.counts() == (26_000, 2000, 2000)
 }
 
