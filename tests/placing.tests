@@ -1,11 +1,12 @@
 // Places bodies through the library's exports.
 
+import random
 import /rope { End, Lengths, Rope, Setup }
 import /src/body { Body }
 import /src/grid { Point, Vec }
 import /src/piece { Cord }
 import /src/scenery { Polygon }
-import /src/shapes { anchor, block, gravity, point, polygon, vec, weight }
+import /src/shapes { anchor, backward, block, gravity, point, polygon, vec, weight }
 import /src/winch { WinchCommand }
 
 const nylon = Cord { stiffness: 20_000.0, damping: 0.04, strength: 20_000.0, toughness: 2000.0 }
@@ -422,4 +423,41 @@ test "a climber whose rope was cut at a lip is put back on the ledge, with the p
 
   parting = game.parting() else panic("it was cut")
   expect parting.cause is :cut and parting.rupture.mark == mark and parting.millisecond == 0
+}
+
+test "a climber is put on top of a ledge with a step, which is two blocks or many tiles" {
+  var tiles = List.filled_by(19, i => {
+    (left, bottom) = (i % 10 * 500 - 5000, i / 10 * 500 - 1000)
+    block(left, bottom, left + 500, bottom + 500, 0.4)
+  })
+
+  var rng = random.new(each(0..3))
+  rng.shuffle(edit tiles)
+  var game = Rope(Setup {
+    ..at_lip(),
+    scenery: each(tiles, [block(-5000, -500, -500, 0, 0.4), block(-5000, -1000, 0, -500, 0.4)]),
+    paid_out: 5000,
+    load: climber(0.0, -3000.0),
+    route: [point(300, 300)],
+  })
+
+  game.run(each(0, 20_000))
+  game.put(:load, -1000.0, 200.0)
+  expect game.points() == [point(-2000, 300), point(-1000, 200)]
+  expect game.counts() == (25_000, 5000, 0)
+}
+
+test "a climber is put on top of a ledge in layers, whichever way each goes around" {
+  layers = [block(-5000, -1000, 0, -500, 0.4), block(-5000, -500, 0, 0, 0.4)]
+  var game = Rope(Setup {
+    ..at_lip(),
+    scenery: [each(layers[0], backward(layers[0])), each(layers[1], backward(layers[1]))],
+    paid_out: 6000,
+    load: climber(-1500.0, -3000.0),
+    route: [point(300, 300), point(300, -1500)],
+  })
+
+  game.put(:load, -400.0, 200.0)
+  expect game.points() == [point(-2000, 300), point(-400, 200)]
+  expect game.counts() == (24_000, 6000, 0)
 }
