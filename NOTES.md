@@ -11,7 +11,7 @@ None.
 5. The rope only breaks where it's pulled harder than what's left of it can bear, and never under a pull that nothing in the scene could have given it. It never slips where friction can hold it. It only wears where it slides over a sharp corner under load, and wear never heals, however often the rope is tied.
 6. The same commands give the same motion, at any frame rate.
 7. Letting go, cutting and tying on take effect at once. None of them moves a body, or changes a solid's motion or the winch's command. One that's refused says why, and changes nothing.
-8. A body that's placed is at once exactly where it was put, or else the placing is refused, says why and changes nothing. Placing never gains, loses or wears any rope, and leaves the other body, the solids and the winch's command as they are. While the rope is loose, a body that has room can always be placed.
+8. A body that's placed is at once exactly where it was put, or else the placing is refused, says why and changes nothing. Placing never gains, loses or wears any rope, and leaves the other body, the solids and the winch's command as they are. While the rope is loose, a body that has room can always be placed. Whether a tied one can, and the path and lengths that it leaves, don't depend on how the rock is cut up or listed.
 
 ## Other rules
 - A setup has to pay out the whole length of its path, rounded up to a millimeter.
@@ -19,6 +19,7 @@ None.
 - Scenery that would close on the rope or crush a body is held back, and the game is told. Even a slack rope or a loose piece holds it back.
 - The rope has no weight. A slack one is reported along its tight path, with its slack.
 - Tension, friction and wear go by the corners' exact places, so a wheel carries the rope however many corners it has. The path is on the 1 mm grid, so on a turned wheel it may name a corner that the rope just misses, or leave out one that it just touches.
+- A path may also list corners that it runs straight past, and may list each of several corners that are in one place. Which ones depends on how the rock is cut up and listed.
 - The rope may touch scenery, but has no thickness. It doesn't collide with itself or with the bodies, and the bodies pass through each other.
 - A body is a disc that doesn't spin or bounce. Scenery pushes it aside, even if it's steered, and may squeeze it by a tenth of its radius. A squeezed body can still slide, and a solid can always draw back from it.
 - Drag slows a body, but doesn't change what it weighs on the rope.
@@ -38,7 +39,7 @@ None.
 - If the rope doesn't reach a body that's tied on, the winch pays out just enough, rounded up to a millimeter, even with its brake on. No span starts stretched, so a hanging climber who lets go and grabs again ends up lower.
 - While the rope is loose, it says when and where it came apart, and whether it broke, was cut or was let go. Trimming and placing don't change that, and tying on clears it. Advancing time only reports breaks.
 - A body that's placed needs room, as in a setup. It keeps its mass, radius, drag and control, so a steered one ignores the velocity that it's given.
-- The rope follows a placed body as if its center had gone there in a straight line, which has to miss the scenery by 3 mm. If that's blocked, the body first goes back along its rope until the line is open, but only past a bend whose own solid is in the way. Failing that, a tied body is refused as blocked. No other way around is searched for.
+- The rope follows a placed body as if its center had gone there in a straight line, which has to miss the scenery by 3 mm. If that's blocked, the body first goes back along its rope until the line is open, but only past a bend whose own rock is in the way. Polygons that overlap, or are under 1 mm apart, are one rock. Failing that, a tied body is refused as blocked. No other way around is searched for.
 - A tied rope's stretch is how much longer its path is than what's paid out. If placing would add to that, the winch pays out just enough, rounded up to a whole mark, even with its brake on. It never takes any in. The spans that stay keep their stretch, the new ones share the rest, and any rope to spare eases them all. Until time next advances, the tensions that are read are the old ones, scaled to the stretch that's left.
 - Nothing is paid out for a loose piece whose body is placed. Its loose end stays where it is if the piece reaches, and otherwise is drawn after the body. A piece that can't follow is gathered up at the body, with its marks and wear.
 - Nothing moves faster than 100 m/s. Bodies and solids stop at the edge of the world, 100 km from the origin along each axis.

@@ -1,6 +1,6 @@
 // The round bodies on the ends of the rope, and how they meet the scenery.
 
-import ./grid { Vec }
+import ./grid { Vec, flush }
 import ./scenery { Contact, Scenery }
 import ./speed { Velocity, limited, tick_seconds }
 
@@ -203,9 +203,6 @@ fn Body.surfaces(self, gap: F64, scenery: Scenery) -> List<Vec> {
 
 // A body that's this close to an edge is touching it.
 const skin = 0.001
-
-// A place that's this little in front of a surface is only there by rounding.
-const flush = 1e-6
 
 // A speed that's this low is only rounding.
 const creep = 0.001

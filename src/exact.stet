@@ -5,16 +5,13 @@
 // missing others. That changes its length by more than a cable stretches. The line is the same rope
 // pulled tight among the corners' exact places, so its length only changes as fast as they move.
 
-import ./grid { Axis, Vec }
+import ./grid { Axis, Vec, flush }
 import ./piece { Piece, shortest_span }
 import ./scenery { Scenery }
 import ./sweep { Node }
 
 // The line and the path are never this many millimeters apart.
 const reach = 2
-
-// A corner that's this little in the line's way is only there by rounding.
-const flush = 1e-6
 
 // Each pass about halves the corners that are left to try. A line that isn't finished by then is
 // still no worse than the path.
@@ -95,8 +92,7 @@ fn released(gates: [Gate], bends: [Size]) -> List<Size> {
 
 // A hairpin around a thin blade may seem to turn the wrong way, but it's far from going straight.
 fn is_passed(bend: Gate, a: Gate, b: Gate) -> Bool {
-  bend.depth(a, b) <= flush
-    and (grid.nearest_on_segment(a.place, b.place, bend.place) - bend.place).length() < F64(reach)
+  bend.depth(a, b) <= flush and grid.distance_to_segment(a.place, b.place, bend.place) < F64(reach)
 }
 
 // Adds a bend to each span at the corner that's furthest in its way, if any is.

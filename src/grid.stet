@@ -18,6 +18,9 @@ pub type Coordinate = Int where -extent <= it <= extent
 pub type Vec = Vec2<F64>
 pub data Point { x: Coordinate, y: Coordinate }
 
+// An exact place that's this little to one side of a line is only there by rounding.
+pub const flush = 1e-6
+
 // A corner or an end of the rope. Sites that are compared must have different ids.
 pub data Site { id: Int, at: Point }
 
@@ -115,6 +118,10 @@ pub fn nearest_on_segment(a: Vec, b: Vec, place: Vec) -> Vec {
   if reach <= 0.0 { return a }
   if reach >= along.length_squared() { return b }
   a + along * (reach / along.length_squared())
+}
+
+pub fn distance_to_segment(a: Vec, b: Vec, place: Vec) -> F64 {
+  (nearest_on_segment(a, b, place) - place).length()
 }
 
 // The rest is plain geometry for claims to use, and shares nothing with the code above.

@@ -289,7 +289,7 @@ pub fn Piece.take_marks(edit self, other: [Node], scenery: Scenery) {
 }
 
 // Returns how far along a path between this piece's bodies each node is.
-fn Piece.distances(self, path: [Node], scenery: Scenery) -> List<F64> {
+pub fn Piece.distances(self, path: [Node], scenery: Scenery) -> List<F64> {
   var distances = List.filled(path.size, 0.0)
   for i in 1..path.size {
     span = @place_of(path[i].site, scenery) - @place_of(path[i - 1].site, scenery)

@@ -5,6 +5,7 @@ import ./clearance
 import ./grid { Point, Site }
 import ./loose
 import ./piece { Piece, Span, common_ends, ratio, strains, total_length }
+import ./rock { Rock }
 import ./route
 import ./scenery { Scenery }
 import ./sweep { Node }
@@ -43,7 +44,7 @@ pub fn dragged(piece: Piece, end: Size, body: Body, stop: Point, scenery: Scener
 const looks_per_span = 32
 
 // Returns the path if the last body goes back along it until the line to `stop` is open. It only
-// passes a bend whose own solid is in the way, so the rope stays hooked on anything else.
+// passes a bend whose own rock is in the way, so the rope stays hooked on anything else.
 fn doubled_back(piece: Piece, stop: Point, scenery: Scenery) -> List<Node>? {
   proved require piece.is_clear(scenery.corners)
   claim if result is some(path) { clearance.is_clear(path, scenery.corners) }
@@ -51,25 +52,49 @@ fn doubled_back(piece: Piece, stop: Point, scenery: Scenery) -> List<Node>? {
     path[0].site.at == piece.path[0].site.at and path[path.size - 1].site.at == stop
   }
 
-  (spans, goal) = (piece.spans(scenery), Site { id: -3, at: stop })
-  var start = total_length(spans)
-  for i, span in reverse spans {
-    start -= span.length
-    (node, next) = (piece.path[i].site, piece.path[i + 1].site)
+  goal = Site { id: -3, at: stop }
+  (turns, distances) = (turns_of(piece, scenery), piece.distances(piece.path, scenery))
+  var underfoot = Rock()
+  for i in reverse 1..turns.size {
+    (node, next) = (piece.path[turns[i - 1]].site, piece.path[turns[i]].site)
+    (start, end) = (distances[turns[i - 1]], distances[turns[i]])
     for look in reverse 0..looks_per_span {
       share = F64(look) / F64(looks_per_span)
       at = loose.point_at(node.at.place().mix(next.at.place(), share))
-      if scenery.blocks(if look == 0 { node } else { Site { id: -4, at } }, goal) { continue }
+      is_blocked = if look == 0 {
+        not rock.solids_between(node, goal, scenery).is_empty()
+      } else {
+        scenery.blocks(Site { id: -4, at }, goal)
+      }
+
+      if is_blocked { continue }
 
       // It goes a millimeter further, so that at a bend it has come around the corner.
-      (shorter, _) = loose.farthest_tip(piece, start + span.length * share - 1.0, scenery)
+      (shorter, _) = loose.farthest_tip(piece, start + (end - start) * share - 1.0, scenery)
       if route.carry(shorter, scenery, stop) is some(path) { return path }
     }
 
-    if i > 0 and not scenery.hides(node.id, goal) { return none }
+    if i > 1 and not underfoot.hides(node.id, goal, scenery) { return none }
   }
 
   none
+}
+
+// Returns which nodes are the ends and the real turns. Whether the path also has the corners that
+// it runs straight past, or has one place twice, depends on how the rock is cut up and listed.
+fn turns_of(piece: Piece, scenery: Scenery) -> List<Size> {
+  places = piece.path.map(node => piece.place_of(node.site, scenery))
+  var turns = List<Size>()
+  for next, place in places {
+    while turns is [.., before, bend]
+        and grid.distance_to_segment(places[before], place, places[bend]) <= grid.flush {
+      _ = turns.pop()
+    }
+
+    turns.push(next)
+  }
+
+  turns
 }
 
 // Shares out the rope of a piece that's been carried, and returns the tension in each span. `was`

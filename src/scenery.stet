@@ -448,14 +448,6 @@ pub fn Scenery.blocks(self, a: Site, b: Site) -> Bool {
   @near(a.at, b.at, 0).any(edge => @crosses_edge(a, b, edge))
 }
 
-// Tests whether a corner's own solid is between it and a site that's outside that solid.
-pub fn Scenery.hides(self, corner: Size, site: Site) -> Bool {
-  @near(@corners[corner].at, site.at, 0).any(
-    edge => @corners[edge].solid == @corners[corner].solid
-      and @crosses_edge(@site(corner), site, edge)
-  )
-}
-
 // Tests whether a rope can bend at a corner with the solid on the given side. The rope has to turn
 // that way, and the corner has to point into the bend, with both of its edges inside.
 pub fn Scenery.holds_bend(self, before: Site, bend: Site, after: Site, side: Side) -> Bool {

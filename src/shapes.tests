@@ -29,7 +29,9 @@ pub fn block(
 }
 
 // The same solid, with its vertices going around the other way.
-pub fn backward(solid: Polygon) -> Polygon { Polygon { ..solid, vertices: solid.vertices.reversed() } }
+pub fn backward(solid: Polygon) -> Polygon {
+  Polygon { ..solid, vertices: solid.vertices.reversed() }
+}
 
 // The corners of a wheel around the origin, rounded to whole millimeters.
 pub fn rim(radius: F64, count: Size) -> List<(Int, Int)> {

@@ -135,6 +135,12 @@ test "a placing has the same answer, path and lengths however the rock is cut up
   var whole = Rope(setup)
   setup.scenery = listed_anyhow(in_parts(rows, lattice, edit rng) + [boulder], edit rng)
   var cut_up = Rope(setup)
+  if rng.chance(0.2) {
+    mark = 30_000 - rng.between(1, setup.paid_out - 1)
+    whole.cut(mark)
+    cut_up.cut(mark)
+  }
+
   for _ in 0..12 {
     end = End.all[rng.below(2)]
     stride = if rng.chance(0.5) { 5 } else { 1 }
