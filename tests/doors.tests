@@ -1,6 +1,8 @@
 // Closes scenery on the rope and opens it again, through the library's exports.
 
-import /rope { Rope, Setup, SolidState }
+import math { tau }
+import random
+import /rope { BadSetup, Rope, Setup, SolidState }
 import /src/body { Body }
 import /src/grid { Point, Vec }
 import /src/piece { Cord }
@@ -54,4 +56,81 @@ test "a door that has closed on the rope goes back the way that it came" {
   game.drive(1, Drive { velocity })
   expect game.step(2000) is none and not game.state_of(1).is_held
   expect (game.origin_of(1) - shut - velocity * 2.0).length() <= 2.0
+}
+
+// Every power of ten between the two is as likely as any other.
+fn spread(edit rng: random.Rng, low: F64, high: F64) -> F64 { low * (high / low).pow(rng.float()) }
+
+fn heading(angle: F64) -> Vec { vec(angle.cos(), angle.sin()) }
+
+fn spot(place: Vec) -> Point {
+  point(place.x.round().to_int_clamped(), place.y.round().to_int_clamped())
+}
+
+fn with_least_rope(take setup: Setup) -> Rope {
+  _ = Rope(setup) catch BadSetup.too_short(needed) { setup.paid_out = needed }
+  Rope(setup)
+}
+
+// A triangle, and the drive that moves its tip at 1 mm/s. That's by sliding, or about a hinge.
+data Tooth { solid: Polygon, creep: Drive }
+
+// It points along an angle, and after 30 mm its tip is within a few of the world's origin.
+fn any_tooth(angle: F64, edit rng: random.Rng) -> Tooth {
+  way = heading(angle + 1.6 * rng.float() - 0.8)
+  aim = way.perpendicular() * (6.0 * rng.float() - 3.0)
+  var tip = aim - way * 30.0, origin = point(0, 0), creep = Drive { velocity: way }
+  if rng.chance(0.5) {
+    arm = spread(edit rng, 200.0, 3000.0) * if rng.chance(0.5) { 1.0 } else { -1.0 }
+    origin = spot(aim + way.perpendicular() * arm)
+    tip = origin.place() + (aim - origin.place()).rotate(heading(-30.0 / arm))
+    creep = Drive { spin: 1.0 / arm }
+  }
+
+  width = 0.1 + 1.2 * rng.float()
+  corners = [tip, tip - heading(angle + width) * 600.0, tip - heading(angle - width) * 600.0]
+  outline = corners.map(spot).map(at => (at.x - origin.x, at.y - origin.y))
+  Tooth { solid: Polygon { ..polygon(outline), origin }, creep }
+}
+
+fn Tooth.at_speed(self, speed: F64) -> Drive {
+  Drive { velocity: @creep.velocity * speed, spin: @creep.spin * speed }
+}
+
+// Returns how many millimeters its tip has come.
+fn Tooth.progress(self, state: SolidState) -> F64 {
+  if @creep.spin == 0.0 { state.pose.origin.length() } else { state.pose.angle / @creep.spin }
+}
+
+test "a solid that has closed on the rope goes back as soon as it's driven to, at any speed" {
+  set_time_limit(120s)
+  var rng = random.new(each(0..400))
+  angle = tau * rng.float()
+  teeth = [any_tooth(angle, edit rng), any_tooth(angle + tau / 2.0, edit rng)]
+  end = heading(angle).perpendicular() * 5000.0
+  var game = with_least_rope(
+    scene(teeth.map(tooth => tooth.solid), piton(end.x, end.y), [], piton(-end.x, -end.y), 0)
+  )
+
+  // One tooth comes up to the rope from each side. The second bites on the first, or grazes it.
+  for solid, tooth in teeth {
+    game.drive(solid, tooth.at_speed(spread(edit rng, 500.0, 12_000.0)))
+    for _ in 0..200 {
+      _ = game.step(1)
+      if tooth.progress(game.state_of(solid)) > if solid == 0 { 30.0 } else { 60.0 } { break }
+    }
+
+    game.drive(solid, Drive {})
+  }
+
+  speed = spread(edit rng, 30.0, 12_000.0)
+  game.drive(1, teeth[1].at_speed(-speed))
+  for _ in 0..500 {
+    before = teeth[1].progress(game.state_of(1))
+    if before < speed * 0.001 { break }
+
+    _ = game.step(1)
+    expect not game.state_of(1).is_held
+    expect teeth[1].progress(game.state_of(1)).is_near(before - speed * 0.001, 1e-6)
+  }
 }
