@@ -7,7 +7,7 @@ import /src/body { Body }
 import /src/grid { Point, Vec }
 import /src/piece { Cord }
 import /src/scenery { Drive, Polygon }
-import /src/shapes { anchor, gravity, point, polygon, vec, weight }
+import /src/shapes { anchor, backward, gravity, point, polygon, vec, weight }
 
 fn piton(x: F64, y: F64) -> Body { Body { ..anchor(x, y), radius: 50.0 } }
 
@@ -133,4 +133,24 @@ test "a solid that has closed on the rope goes back as soon as it's driven to, a
     expect not game.state_of(1).is_held
     expect teeth[1].progress(game.state_of(1)).is_near(before - speed * 0.001, 1e-6)
   }
+}
+
+test "a lift that's flush with a cliff is held by the rope, and one that leaves a gap isn't" {
+  set_time_limit(120s)
+  (side, gap) = (each(1, -1), each(0, 50))
+  (cliff, lift) = (slab(0, 5000 * side, -5000, 0), slab(-1000 * side, -gap * side, 1000, 1500))
+  var game = Rope(
+    scene(
+      [each(cliff, backward(cliff)), each(lift, backward(lift))],
+      piton(2000.0 * F64(side), 300.0),
+      [point(-300 * side, 300)],
+      climber(-300.0 * F64(side), -8000.0),
+      10_028,
+    )
+  )
+
+  expect game.step(10_000) is none
+  game.drive(1, Drive { velocity: vec(0.0, -1000.0) })
+  expect game.step(4000) is none and game.state_of(1).is_held == (gap == 0)
+  expect game.origin_of(1).y.is_near(if gap == 0 { -1000.0 } else { -4000.0 }, 2.0)
 }
