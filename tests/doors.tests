@@ -154,3 +154,47 @@ test "a lift that's flush with a cliff is held by the rope, and one that leaves 
   expect game.step(4000) is none and game.state_of(1).is_held == (gap == 0)
   expect game.origin_of(1).y.is_near(if gap == 0 { -1000.0 } else { -4000.0 }, 2.0)
 }
+
+// Turns, mirrors or slants a scene. These are where a step along its x and its y go.
+const frames = [
+  ((1, 0), (0, 1)),
+  ((-1, 0), (0, 1)),
+  ((1, 0), (0, -1)),
+  ((0, 1), (1, 0)),
+  ((0, -1), (1, 0)),
+  ((1, -1), (1, 1)),
+  ((-4, 3), (3, 4)),
+]
+
+test "a lift takes the rope down a cliff just when there's a gap, however they're turned and listed" {
+  set_time_limit(120s)
+  var rng = random.new(each(0..300))
+  ((xx, xy), (yx, yy)) = frames[rng.below(frames.size)]
+
+  // Either may be as thin as a blade, and so be past the other within a millisecond.
+  (depth, height) = (spread(edit rng, 2.0, 500.0), spread(edit rng, 2.0, 500.0))
+  gap = [0, 0, 1, 2, 50][rng.below(5)]
+  solids = [
+    slab(0, 500, -depth.to_int_clamped(), 0),
+    slab(-300, -gap, 100, 100 + height.to_int_clamped()),
+  ].map(solid => polygon(solid.vertices.map(v => (v.x * xx + v.y * yx, v.x * xy + v.y * yy))))
+
+  var scenery = solids.map(solid => if rng.chance(0.5) { backward(solid) } else { solid })
+  lift = rng.below(2)
+  if lift == 0 { scenery.reverse() }
+
+  (across, up) = (vec(F64(xx), F64(xy)), vec(F64(yx), F64(yy)))
+  (near, far) = (across * 1000.0 + up * 50.0, across * -1000.0 + up * 50.0)
+  var game = Rope(scene(scenery, piton(near.x, near.y), [], piton(far.x, far.y), 30_000))
+  speed = spread(edit rng, 500.0, 12_000.0)
+  game.drive(lift, Drive { velocity: up * -speed })
+  milliseconds = (200_000.0 / speed).to_int_clamped()
+  expect game.step(u32(milliseconds)) is none and game.state_of(lift).is_held == (gap == 0)
+
+  gone = -game.origin_of(lift).dot(up) / up.length_squared()
+  expect if gap == 0 {
+    98.0 < gone < 100.0
+  } else {
+    gone.is_near(speed * F64(milliseconds) / 1000.0, 1e-6)
+  }
+}
