@@ -12,11 +12,14 @@ None.
 6. The same commands give the same motion, at any frame rate.
 7. Letting go, cutting and tying on take effect at once. None of them moves a body, or changes a solid's motion or the winch's command. One that's refused says why, and changes nothing.
 8. A body that's placed is at once exactly where it was put, or else the placing is refused, says why and changes nothing. Placing never gains, loses or wears any rope, and leaves the other body, the solids and the winch's command as they are. While the rope is loose, a body that has room can always be placed. Whether a tied one can, and the path and lengths that it leaves, don't depend on how the rock is cut up or listed.
+9. Scenery never takes the rope where there's no gap for it, and is never held when its way is free. A held solid goes as soon as it's driven away from what holds it, at any speed, whether it slides or turns.
 
 ## Other rules
 - A setup has to pay out the whole length of its path, rounded up to a millimeter.
 - The set of polygons is fixed when the rope is made. No part of one may be thinner than 2 mm.
 - Scenery that would close on the rope or crush a body is held back, and the game is told. Even a slack rope or a loose piece holds it back.
+- The rope needs a gap of 1 mm between two solids, along x and y at once, which is up to 1.42 mm between slanting faces. A solid that the rope holds stops that far short of the other.
+- Solids move one at a time. One that follows another, with the rope between them, is held until the gap has room for a whole move, which is at most a millisecond's.
 - The rope has no weight. A slack one is reported along its tight path, with its slack.
 - Tension, friction and wear go by the corners' exact places, so a wheel carries the rope however many corners it has. The path is on the 1 mm grid, so on a turned wheel it may name a corner that the rope just misses, or leave out one that it just touches.
 - A path may also list corners that it runs straight past, and may list each of several corners that are in one place. Which ones depends on how the rock is cut up and listed.

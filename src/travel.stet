@@ -7,7 +7,8 @@ import ./body { Body }
 import ./clearance
 import ./grid { Vec }
 import ./piece { Piece, are_clear }
-import ./scenery { Scenery, Shift, is_shifted, same_poses }
+import ./pinch
+import ./scenery { Pose, Scenery, Shift, is_shifted, same_poses }
 import ./speed { tick_seconds }
 import ./threading
 
@@ -27,7 +28,7 @@ pub fn run(edit scenery: Scenery, edit pieces: List<Piece>, edit untied: Body?) 
     aims = pieces.map(piece => piece.bodies.map(end => end.position + end.velocity * seconds))
     untied_aim = untied.map(end => end.position + end.velocity * seconds)
     for solid in moving {
-      has_moved = move_solid(edit scenery, edit pieces, edit untied, solid, seconds)
+      has_moved = drive_solid(edit scenery, edit pieces, edit untied, solid, seconds)
       if hop == 0 or not has_moved { scenery.set_held(solid, not has_moved) }
     }
 
@@ -92,8 +93,13 @@ fn with_body_at(piece: Piece, end: Size, aim: Vec, scenery: Scenery) -> Piece? {
   piece.moved(places, scenery, Shift {})
 }
 
-// Returns false, having changed nothing, if the solid would pinch the rope or crush a body.
-fn move_solid(
+// A solid that the rope is holding gets to within this many millimeters of as far as it can go.
+const shortest_stride = 1.0 / 32.0
+
+// Takes a solid through a hop, and returns whether it went all the way. A sweep goes along x and
+// then along y, which may not fit through a gap where the solid's own course does. So if the rope
+// is in the way, the solid feels its way forward in shorter strides.
+fn drive_solid(
   edit scenery: Scenery,
   edit pieces: List<Piece>,
   edit untied: Body?,
@@ -104,7 +110,40 @@ fn move_solid(
   claim are_clear(pieces, scenery.corners) and pieces.size == old pieces.size
   claim scenery.has_polygons_of(old scenery)
   claim (untied is none) == (old untied is none)
-  claim if result {
+
+  var rest = seconds, stride = seconds
+  while rest > 0.0 {
+    stride = min(stride, rest)
+    match move_solid(edit scenery, edit pieces, edit untied, solid, stride) {
+      none => (rest, stride) = (rest - stride, stride * 2.0)
+      some(:no_room) => return false
+      some(:rope) => {
+        shortest = shortest_stride / (scenery.moving.get(solid) else panic("it's being driven"))
+        if stride <= shortest { return false }
+        stride = shortest
+      }
+    }
+  }
+
+  true
+}
+
+// With `no_room`, the solid would have crushed a body or left the world.
+type Hindrance = no_room | rope
+
+// Moves a solid, or else changes nothing and returns what hindered it.
+fn move_solid(
+  edit scenery: Scenery,
+  edit pieces: List<Piece>,
+  edit untied: Body?,
+  solid: Size,
+  seconds: F64,
+) -> Hindrance? {
+  proved require are_clear(pieces, scenery.corners)
+  claim are_clear(pieces, scenery.corners) and pieces.size == old pieces.size
+  claim scenery.has_polygons_of(old scenery)
+  claim (untied is none) == (old untied is none)
+  claim if result is none {
     any shift: Shift {
       is_shifted(old scenery.corners, scenery.corners, shift)
         and have_followed(old pieces, pieces, scenery, shift)
@@ -117,24 +156,34 @@ fn move_solid(
 
   spec was = scenery
   before = scenery.solids[solid].pose
-  shift = scenery.move(solid, scenery.solids[solid].pose_after(seconds)) else return false
+  shift = scenery.move(solid, scenery.solids[solid].pose_after(seconds)) else return :no_room
   aside = if untied is some(end) { pushed_by(end, solid, scenery) } else { none }
-  is_crushing = untied is not none and aside is none
-  if not is_crushing {
+  var hindrance = Hindrance.no_room
+  if untied is none or aside is not none {
     if not pieces.any(piece => is_within_reach(piece, shift)) {
       prove every piece in pieces { piece.is_clear(scenery.corners) } by {
         clearance.stays_clear(piece.path, was.corners, scenery.corners, shift)
       }
 
       untied = aside
-      return true
+      return none
     }
 
-    shoved = pieces.filter_map(piece => shoved_by(piece, solid, scenery, shift))
+    var shoved = List<Piece>()
+    for i, piece in pieces {
+      invariant are_clear(shoved, scenery.corners)
+        and have_followed(pieces[..i], shoved, scenery, shift)
+
+      shoved.push(shoved_by(piece, solid, before, scenery, shift) catch e {
+        hindrance = e
+        break
+      })
+    }
+
     if shoved.size == pieces.size {
       prove have_followed(pieces, shoved, scenery, shift)
       (pieces, untied) = (shoved, aside)
-      return true
+      return none
     }
   }
 
@@ -142,7 +191,7 @@ fn move_solid(
 
   // The same pose puts every corner back where it was.
   prove every piece in pieces { piece.is_clear(scenery.corners) } by { same_poses(was, scenery) }
-  false
+  hindrance
 }
 
 // Says that each piece was swept along with a shift, unless the shift was out of its reach.
@@ -168,14 +217,20 @@ fn is_within_reach(piece: Piece, shift: Shift) -> Bool {
   false
 }
 
-fn shoved_by(piece: Piece, solid: Size, scenery: Scenery, shift: Shift) -> Piece? {
+// Returns a piece where a solid that has just left the pose `from` leaves it.
+fn shoved_by(piece: Piece, solid: Size, from: Pose, scenery: Scenery, shift: Shift) -> Piece
+    fails Hindrance {
   proved require clearance.has_ends(piece.path), threading.is_bounded(shift, scenery.corners)
-  claim if result is some(moved) { moved.is_clear(scenery.corners) }
-  claim if result is some(moved) { threading.is_swept(piece.path, moved.path, scenery, shift) }
+  claim if succeeds { result.is_clear(scenery.corners) }
+  claim if succeeds { threading.is_swept(piece.path, result.path, scenery, shift) }
 
   var places = piece.places()
-  for i, end in piece.bodies { places[i] = (try pushed_by(end, solid, scenery)).position }
-  piece.moved(places, scenery, shift)
+  for i, end in piece.bodies {
+    places[i] = (pushed_by(end, solid, scenery) else fail :no_room).position
+  }
+
+  if pinch.closes_on(piece.path, solid, from, shift, scenery) { fail :rope }
+  piece.moved(places, scenery, shift) else fail :rope
 }
 
 // Returns a body where a solid that has just moved leaves it, or none if it would be crushed.

@@ -198,3 +198,18 @@ test "a lift takes the rope down a cliff just when there's a gap, however they'r
     gone.is_near(speed * F64(milliseconds) / 1000.0, 1e-6)
   }
 }
+
+test "jaws that close on the rope from both sides leave it a gap, and can still slide" {
+  (half_gap, speed) = (each(5..15), each(50.0, 100.0, 350.0))
+  jaws = [slab(-300, 200, half_gap, 200), slab(-200, 300, -200, -half_gap)]
+  var game = Rope(scene(jaws, piton(-3000.0, 0.0), [], piton(3000.0, 0.0), 9000))
+  game.drive(0, Drive { velocity: vec(0.0, -speed) })
+  game.drive(1, Drive { velocity: vec(0.0, speed) })
+  expect game.step(400) is none and game.state_of(0).is_held and game.state_of(1).is_held
+
+  (upper, lower) = (game.origin_of(0).y + F64(half_gap), game.origin_of(1).y - F64(half_gap))
+  expect upper - lower < 1.1 and upper.round() > lower.round()
+
+  game.drive(0, Drive { velocity: vec(2000.0, 0.0) })
+  expect game.step(100) is none and game.origin_of(0).x.is_near(200.0, 1e-6)
+}

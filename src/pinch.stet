@@ -1,0 +1,103 @@
+// Finds whether a solid's move would close a gap that the rope runs through.
+//
+// The sweep can't be left to say. On the grid, nudges decide whether flush faces have a gap between
+// them, and rounding can shut one as it's being opened. So this goes by exact places, and by the
+// whole of the move, which gives the same answer for the way back at any speed.
+
+import ./gap
+import ./grid { Vec, flush }
+import ./scenery { Pose, Scenery, Shift }
+import ./sweep { Node }
+
+// Tests whether a solid that has just left the pose `from` has pinched a path, which is still where
+// it was. The first things to meet are always a corner of one solid and an edge of the other.
+pub fn closes_on(path: [Node], solid: Size, from: Pose, shift: Shift, scenery: Scenery) -> Bool {
+  bounds = shift.bounds() else return false
+  to = scenery.solids[solid].pose
+  back = from.angle - to.angle
+  move = Move {
+    scenery,
+    shift,
+    solid,
+    from: from.origin,
+    to: to.origin,
+    turn: Vec { x: back.cos(), y: back.sin() },
+  }
+
+  // What's about to meet is little further apart than the move, and the search sees where it ends.
+  reach = 3 * shift.distance + 4
+  for i in 1..path.size {
+    (a, b) = (path[i - 1].site.at, path[i].site.at)
+    if not bounds.is_near(a, b, reach) { continue }
+
+    edges = scenery.near(a, b, reach)
+    if edges.all(edge => move.has(edge)) { continue }
+    for own in edges {
+      if not move.has(own) { continue }
+
+      corner = scenery.corners[own]
+      for other in scenery.near(corner.at, scenery.corners[corner.next].at, reach) {
+        if move.has(other) { continue }
+        for (tip, edge) in [(own, other), (other, own)] {
+          if move.closes(tip, edge) and move.is_between(a.place(), b.place(), tip, edge) {
+            return true
+          }
+        }
+      }
+    }
+  }
+
+  false
+}
+
+// The solid's origin has gone from one place to the other, and `turn` would turn it back.
+type Move { scenery: read Scenery, shift: read Shift, solid: Size, from: Vec, to: Vec, turn: Vec }
+
+fn Move.has(self, corner: Size) -> Bool { @scenery.corners[corner].solid == @solid }
+
+// Returns where a place would have been before the move, if it were a part of the solid.
+fn Move.undo(self, place: Vec) -> Vec { @from + (place - @to).rotate(@turn) }
+
+fn Move.place_before(self, corner: Size) -> Vec {
+  place = @scenery.corners[corner].place
+  if @has(corner) { @undo(place) } else { place }
+}
+
+// A gap that's closing stops this many millimeters short of the least. At just that, two faces that
+// are each half a millimeter off the grid could be rounded together.
+const lookahead = 0.001
+
+// Tests whether a corner comes too close to an edge of another solid, and closer than it was.
+fn Move.closes(self, corner: Size, edge: Size) -> Bool {
+  // The corner's course is as it's seen from the edge.
+  (start, place) = (@place_before(corner), @scenery.corners[corner].place)
+  end = if @has(corner) { place } else { @undo(place) }
+  (c, d) = (@place_before(edge), @place_before(@scenery.corners[edge].next))
+  narrowest = gap.between(start, end + (end - start).normalize_or_zero() * lookahead, c, d)
+  narrowest < gap.least and narrowest < gap.between(start, start, c, d) - flush
+}
+
+// Tests whether the span from a to b ran between a corner and an edge. It may have been touching
+// either, so the line across the gap starts and ends just inside their solids.
+fn Move.is_between(self, a: Vec, b: Vec, corner: Size, edge: Size) -> Bool {
+  c = @inside(corner)
+  d = grid.nearest_on_segment(@inside(edge), @inside(@scenery.corners[edge].next), c)
+  is_left(a, b, c) != is_left(a, b, d) and is_left(c, d, a) != is_left(c, d, b)
+}
+
+fn is_left(a: Vec, b: Vec, place: Vec) -> Bool { (b - a).cross(place - a) > 0.0 }
+
+// This many millimeters is well inside the thinnest solid.
+const depth = 0.01
+
+// Returns a place just inside a corner, as that was on the grid before the move.
+fn Move.inside(self, corner: Size) -> Vec {
+  (at, edges) = (@point_before(corner), @scenery.corners[corner])
+  along = (at - @point_before(edges.previous)).normalize_or_zero()
+    + (@point_before(edges.next) - at).normalize_or_zero()
+  at + along.normalize_or_zero().perpendicular() * depth
+}
+
+fn Move.point_before(self, corner: Size) -> Vec {
+  (@shift.was.get(corner - @shift.first) else @scenery.corners[corner].at).place()
+}
