@@ -6,7 +6,7 @@ import /src/body { Body }
 import /src/grid { Vec }
 import /src/piece { Cord }
 import /src/scenery { Drive, Polygon }
-import /src/shapes { gravity, point, polygon, rim, vec, weight }
+import /src/shapes { anchor, gravity, point, polygon, rim, vec, weight }
 
 const nylon = Cord { stiffness: 20_000.0, damping: 0.04, strength: 20_000.0, toughness: 2000.0 }
 
@@ -146,5 +146,29 @@ test "a smooth wheel never jerks a cable, however suddenly it starts, turns back
     for _ in 0..rng.between(1, 40) {
       expect game.step(1) is none and game.most_tension().is_near(784.8, 80.0)
     }
+  }
+}
+
+test "a cable that swings on and off the corners of a still wheel is never jolted" {
+  set_time_limit(120s)
+  var rng = random.new(each(0..12))
+  var setup = Setup {
+    scenery: [wheel(spread(edit rng, 8.0, 200.0).to_int_clamped(), rng.float() * 0.5)],
+    gravity,
+    cord: Cord { ..nylon, stiffness: spread(edit rng, 1e7, 1e9) },
+    length: 30_000,
+    paid_out: 0,
+    winch: anchor(-500.0, -3000.0),
+    load: weight(1200.0 + 100.0 * rng.float(), -1200.0),
+    route: [point(-1000, 1000), point(1000, 1000)],
+  }
+
+  _ = Rope(setup) catch BadSetup.too_short(needed) { setup.paid_out = needed }
+  var game = Rope(setup)
+  expect game.step(300) is none
+
+  // It swings by about 30 degrees, so it bears between 0.8 and 1.5 times its weight.
+  for _ in 0..2500 {
+    expect game.step(1) is none and 600.0 < game.most_tension() < 1200.0
   }
 }
