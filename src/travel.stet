@@ -22,7 +22,7 @@ pub fn run(edit scenery: Scenery, edit pieces: List<Piece>, edit untied: Body?) 
   hops = hop_count(scenery, pieces, untied)
   seconds = tick_seconds / F64(hops)
   moving = scenery.moving.keys()
-  paths = if moving.is_empty() { [] } else { pieces.map(piece => piece.path) }
+  paths = pieces.map(piece => piece.path)
   for hop in 0..hops {
     // The bodies aim first, so that one that's riding on a solid isn't moved twice.
     aims = pieces.map(piece => piece.bodies.map(end => end.position + end.velocity * seconds))
@@ -39,8 +39,9 @@ pub fn run(edit scenery: Scenery, edit pieces: List<Piece>, edit untied: Body?) 
     if edit untied is some(end) and untied_aim is some(aim) { move_untied(edit end, aim, scenery) }
   }
 
-  // Solids that share a corner hand its bend to and fro as they move in turn, but no rope slides.
-  for i, path in paths { pieces[i].take_marks(path, scenery) }
+  // No rope has slid. But a sweep only marks a new bend roughly, by lengths on the grid, and solids
+  // that share a corner hand its bend to and fro as they move in turn.
+  for i, edit piece in pieces { piece.take_marks(paths[i], scenery) }
 }
 
 // In one hop, no body and solid close on each other by more than a quarter of the body's radius.
