@@ -667,6 +667,7 @@ fn Rope.stretch(self) -> F64 {
 fn Rope.jolt(edit self, millimeters: F64) {
   edit path = @pieces[0].path
   path[path.size - 1].mark -= millimeters
+  @line[@line.size - 1].mark -= millimeters
 }
 
 test "a stiff cable swings as freely as a pendulum, however often it catches on a ledge" {

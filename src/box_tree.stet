@@ -46,6 +46,9 @@ pub fn Bounds.is_near(self, a: Point, b: Point, reach: Reach) -> Bool {
   if max(a.x, b.x) < @low.x - reach or min(a.x, b.x) > @high.x + reach { return false }
   if max(a.y, b.y) < @low.y - reach or min(a.y, b.y) > @high.y + reach { return false }
 
+  // Most of the boxes that get this far are ones that the segment starts in.
+  if @low.x <= a.x <= @high.x and @low.y <= a.y <= @high.y { return true }
+
   // These measure across the segment, and are doubled so that the middle of the box is whole.
   (dx, dy) = (b.x - a.x, b.y - a.y)
   offset = dx * (@low.y + @high.y - 2 * a.y) - dy * (@low.x + @high.x - 2 * a.x)

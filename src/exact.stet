@@ -17,11 +17,20 @@ const reach = 2
 // still no worse than the path.
 const most_passes = 16
 
-// Returns a piece with its line in place of its path. It takes its marks from an earlier line or
-// path of the same rope, unless no bend is off the grid, when the piece will do as it is.
+// Returns a piece with its line in place of its path. The marks come from an earlier line or path
+// of the same rope, since a sweep only marks new bends roughly, by lengths on the grid.
 pub fn line_of(piece: Piece, earlier: [Node], scenery: Scenery) -> Piece {
-  if piece.path[1..piece.path.size - 1].all(bend => is_on_grid(bend, scenery)) { return piece }
+  is_exact = piece.path[1..piece.path.size - 1].all(bend => is_on_grid(bend, scenery))
+  var line = Piece {
+    bodies: piece.bodies,
+    path: if is_exact { piece.path } else { tightened(piece, scenery) },
+  }
 
+  line.take_marks(earlier, scenery)
+  line
+}
+
+fn tightened(piece: Piece, scenery: Scenery) -> List<Node> {
   var (gates, bends) = gather(piece, scenery)
   for _ in 0..most_passes {
     held = released(gates, bends)
@@ -29,9 +38,7 @@ pub fn line_of(piece: Piece, earlier: [Node], scenery: Scenery) -> Piece {
     if bends.size == held.size { break }
   }
 
-  var line = Piece { bodies: piece.bodies, path: bends.map(bend => gates[bend].node) }
-  line.take_marks(earlier, scenery)
-  line
+  bends.map(bend => gates[bend].node)
 }
 
 fn is_on_grid(bend: Node, scenery: Scenery) -> Bool {

@@ -125,6 +125,7 @@ pub fn Piece.motion(self, node: Size, scenery: Scenery) -> (Vec, Vec) {
 
 pub fn Piece.spans(self, scenery: Scenery) -> List<Span> {
   var spans = List<Span>(), direction = Vec.zero()
+  spans.reserve(@path.size)
   for i in 1..@path.size {
     ((from, from_velocity), (to, to_velocity)) = (@motion(i - 1, scenery), @motion(i, scenery))
     length = (to - from).length()

@@ -4,10 +4,14 @@
 // them, and rounding can shut one as it's being opened. So this goes by exact places, and by the
 // whole of the move, which gives the same answer for the way back at any speed.
 
+import ./box_tree { Bounds, Reach }
 import ./gap
-import ./grid { Vec, flush }
+import ./grid { Point, Vec, flush }
 import ./scenery { Pose, Scenery, Shift }
 import ./sweep { Node }
+
+// If more bends than this are on the solid, as on a wheel, one search around it may save many.
+const many_bends = 8
 
 // Tests whether a solid that has just left the pose `from` has pinched a path, which is still where
 // it was. The first things to meet are always a corner of one solid and an edge of the other.
@@ -26,20 +30,24 @@ pub fn closes_on(path: [Node], solid: Size, from: Pose, shift: Shift, scenery: S
 
   // What's about to meet is little further apart than the move, and the search sees where it ends.
   reach = 3 * shift.distance + 4
+  bends = path[1..path.size - 1].count(bend => move.has(bend.site.id))
+  if bends > many_bends and move.is_alone(bounds, reach) { return false }
+
   for i in 1..path.size {
     (a, b) = (path[i - 1].site.at, path[i].site.at)
     if not bounds.is_near(a, b, reach) { continue }
 
     edges = scenery.near(a, b, reach)
-    if edges.all(edge => move.has(edge)) { continue }
-    for own in edges {
-      if not move.has(own) { continue }
+    for other in edges {
+      if move.has(other) { continue }
 
-      corner = scenery.corners[own]
-      for other in scenery.near(corner.at, scenery.corners[corner.next].at, reach) {
-        if move.has(other) { continue }
-        for (tip, edge) in [(own, other), (other, own)] {
-          if move.closes(tip, edge) and move.is_between(a.place(), b.place(), tip, edge) {
+      (c, d) = (scenery.corners[other].at, scenery.corners[scenery.corners[other].next].at)
+      if not bounds.is_near(c, d, reach) { continue }
+      for own in edges {
+        if not move.has(own) { continue }
+        for (corner, edge) in [(own, other), (other, own)] {
+          if move.closes(corner, edge, reach)
+              and move.is_between(a.place(), b.place(), corner, edge) {
             return true
           }
         }
@@ -63,16 +71,27 @@ fn Move.place_before(self, corner: Size) -> Vec {
   if @has(corner) { @undo(place) } else { place }
 }
 
+// Tests whether no other solid is within reach of a square around this one's bounds.
+fn Move.is_alone(self, bounds: Bounds, reach: Reach) -> Bool {
+  middle = Point { x: (bounds.low.x + bounds.high.x) / 2, y: (bounds.low.y + bounds.high.y) / 2 }
+  @scenery.near(middle, middle, middle.steps_to(bounds.high) + 1 + reach).all(edge => @has(edge))
+}
+
 // A gap that's closing stops this many millimeters short of the least. At just that, two faces that
 // are each half a millimeter off the grid could be rounded together.
 const lookahead = 0.001
 
 // Tests whether a corner comes too close to an edge of another solid, and closer than it was.
-fn Move.closes(self, corner: Size, edge: Size) -> Bool {
+fn Move.closes(self, corner: Size, edge: Size, reach: Reach) -> Bool {
+  (at, from) = (@scenery.corners[corner].at, @scenery.corners[edge])
+  if not Bounds.around(at, at).is_near(from.at, @scenery.corners[from.next].at, reach) {
+    return false
+  }
+
   // The corner's course is as it's seen from the edge.
   (start, place) = (@place_before(corner), @scenery.corners[corner].place)
   end = if @has(corner) { place } else { @undo(place) }
-  (c, d) = (@place_before(edge), @place_before(@scenery.corners[edge].next))
+  (c, d) = (@place_before(edge), @place_before(from.next))
   narrowest = gap.between(start, end + (end - start).normalize_or_zero() * lookahead, c, d)
   narrowest < gap.least and narrowest < gap.between(start, start, c, d) - flush
 }

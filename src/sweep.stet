@@ -155,6 +155,8 @@ fn Move.gather(self, path: [Node], axis: Axis) -> Row {
   across: Axis = if axis is :x { :y } else { :x }
 
   var gates = List<Gate>(), marks = List<F64?>()
+  gates.reserve(2 * path.size)
+  marks.reserve(2 * path.size)
   spec var starts: List<Int> = []
   for i, node in path {
     invariant is_gathered(slide, path, i, gates, starts)
@@ -284,6 +286,7 @@ fn bends_of(gates: [Gate], is_bend: [Bool], marks: [F64?]) -> List<Node> {
   claim has_just_the_bends(result, gates, is_bend, gates.size)
 
   var path = List<Node>(), last_old = 0, length = 0.0
+  path.reserve(gates.size)
   for i, gate in gates {
     // So far, the path has one node for each gate that's a bend, in order, and nothing else.
     invariant has_just_the_bends(path, gates, is_bend, i)

@@ -22,7 +22,6 @@ pub fn run(edit scenery: Scenery, edit pieces: List<Piece>, edit untied: Body?) 
   hops = hop_count(scenery, pieces, untied)
   seconds = tick_seconds / F64(hops)
   moving = scenery.moving.keys()
-  paths = pieces.map(piece => piece.path)
   for hop in 0..hops {
     // The bodies aim first, so that one that's riding on a solid isn't moved twice.
     aims = pieces.map(piece => piece.bodies.map(end => end.position + end.velocity * seconds))
@@ -38,10 +37,6 @@ pub fn run(edit scenery: Scenery, edit pieces: List<Piece>, edit untied: Body?) 
 
     if edit untied is some(end) and untied_aim is some(aim) { move_untied(edit end, aim, scenery) }
   }
-
-  // No rope has slid. But a sweep only marks a new bend roughly, by lengths on the grid, and solids
-  // that share a corner hand its bend to and fro as they move in turn.
-  for i, edit piece in pieces { piece.take_marks(paths[i], scenery) }
 }
 
 // In one hop, no body and solid close on each other by more than a quarter of the body's radius.
@@ -68,10 +63,23 @@ fn move_body(edit piece: Piece, end: Size, aim: Vec, scenery: Scenery) {
     or threading.is_swept(old piece.path, piece.path, scenery, Shift {})
 
   if aim == piece.bodies[end].position { return }
-  match with_body_at(piece, end, aim, scenery) {
-    some(moved) => piece = moved
-    none => piece.bodies[end].velocity = Vec.zero()
+
+  if body.make_room(scenery, aim, piece.bodies[end].radius) is some(place) {
+    // The path only changes when the body gets to another point of the grid.
+    if grid.nearest(place) == grid.nearest(piece.bodies[end].position) {
+      piece.bodies[end].position = place
+      return
+    }
+
+    var places = piece.places()
+    places[end] = place
+    if piece.moved(places, scenery, Shift {}) is some(moved) {
+      piece = moved
+      return
+    }
   }
+
+  piece.bodies[end].velocity = Vec.zero()
 }
 
 fn move_untied(edit end: Body, aim: Vec, scenery: Scenery) {
@@ -80,18 +88,6 @@ fn move_untied(edit end: Body, aim: Vec, scenery: Scenery) {
     some(place) => end.position = place
     none => end.velocity = Vec.zero()
   }
-}
-
-fn with_body_at(piece: Piece, end: Size, aim: Vec, scenery: Scenery) -> Piece? {
-  proved require piece.is_clear(scenery.corners)
-  claim if result is some(moved) { moved.is_clear(scenery.corners) }
-  claim if result is some(moved) {
-    threading.is_swept(piece.path, moved.path, scenery, Shift {})
-  }
-
-  var places = piece.places()
-  places[end] = try body.make_room(scenery, aim, piece.bodies[end].radius)
-  piece.moved(places, scenery, Shift {})
 }
 
 // A solid that the rope is holding gets to within this many millimeters of as far as it can go.
