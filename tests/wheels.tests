@@ -172,3 +172,22 @@ test "a cable that swings on and off the corners of a still wheel is never jolte
     expect game.step(1) is none and 600.0 < game.most_tension() < 1200.0
   }
 }
+
+test "two wheels on one axle don't strain a cable where their corners are a millimeter apart" {
+  var game = Rope(Setup {
+    scenery: [62, 55].map(count => Polygon { ..polygon(rim(133.2, count)), friction: 1.1 }),
+    gravity,
+    cord: Cord { ..nylon, stiffness: 2.5e7 },
+    length: 30_000,
+    paid_out: 6419,
+    winch: weight(-133.2, -3000.0, 50.0),
+    load: weight(133.2, -3000.0),
+    route: [point(-1500, 1500), point(1500, 1500)],
+  })
+
+  expect game.step(500) is none
+  for millisecond in 0..1000 {
+    for solid in 0..2 { game.drive(solid, Drive { spin: 0.0014 * F64(millisecond) }) }
+    expect game.step(1) is none and game.most_tension() <= 1600.0
+  }
+}
