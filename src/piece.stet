@@ -129,9 +129,10 @@ pub fn Piece.spans(self, scenery: Scenery) -> List<Span> {
   for i in 1..@path.size {
     ((from, from_velocity), (to, to_velocity)) = (@motion(i - 1, scenery), @motion(i, scenery))
     length = (to - from).length()
-    if i == 1 or length >= shortest_span { direction = (to - from).normalize_or_zero() }
+    along = (to - from).normalize_or_zero()
+    if i == 1 or length >= shortest_span { direction = along }
 
-    rate = direction.dot(to_velocity - from_velocity)
+    rate = along.dot(to_velocity - from_velocity)
     spans.push(Span { length, direction, rate, rope: @path[i].mark - @path[i - 1].mark })
   }
 
