@@ -42,7 +42,7 @@ None.
 - If the rope doesn't reach a body that's tied on, the winch pays out just enough, rounded up to a millimeter, even with its brake on. No span starts stretched, so a hanging climber who lets go and grabs again ends up lower.
 - While the rope is loose, it says when and where it came apart, and whether it broke, was cut or was let go. Trimming and placing don't change that, and tying on clears it. Advancing time only reports breaks.
 - A body that's placed needs room, as in a setup. It keeps its mass, radius, drag and control, so a steered one ignores the velocity that it's given.
-- The rope follows a placed body as if its center had gone there in a straight line, which has to miss the scenery by 3 mm. If that's blocked, the body first goes back along its rope until the line is open, but only past a bend whose own rock is in the way. Polygons that overlap, or are under 1 mm apart, are one rock. Failing that, a tied body is refused as blocked. No other way around is searched for.
+- The rope follows a placed body as if its center had gone there in a straight line, which has to miss the scenery by 3 mm. If that's blocked, the body first goes back along its rope until the line is open, but only past a bend whose own rock is in the way. Failing that, a tied body is refused as blocked, and no other way around is searched for. Polygons that overlap, or are under 1 mm apart, are one rock.
 - A tied rope's stretch is how much longer its path is than what's paid out. If placing would add to that, the winch pays out just enough, rounded up to a whole mark, even with its brake on. It never takes any in. The spans that stay keep their stretch, the new ones share the rest, and any rope to spare eases them all. Until time next advances, the tensions that are read are the old ones, scaled to the stretch that's left.
 - Nothing is paid out for a loose piece whose body is placed. Its loose end stays where it is if the piece reaches, and otherwise is drawn after the body. A piece that can't follow is gathered up at the body, with its marks and wear.
 - Nothing moves faster than 100 m/s. Bodies and solids stop at the edge of the world, 100 km from the origin along each axis.
