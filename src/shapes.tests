@@ -1,6 +1,7 @@
 // Shorthand for the tests of several modules.
 
 import math { tau }
+import random
 import ./body { Body }
 import ./grid { Coordinate, Point, Vec }
 import ./scenery { Friction, Polygon, Sharpness, Vertex }
@@ -40,6 +41,11 @@ pub fn rim(radius: F64, count: Size) -> List<(Int, Int)> {
     (x, y) = (radius * angle.cos(), radius * angle.sin())
     (x.round().to_int_clamped(), y.round().to_int_clamped())
   })
+}
+
+// Every power of ten between the two is as likely as any other.
+pub fn spread(edit rng: random.Rng, low: F64, high: F64) -> F64 {
+  low * (high / low).pow(rng.float())
 }
 
 pub const gravity = Vec { x: 0.0, y: -9810.0 }

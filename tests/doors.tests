@@ -7,7 +7,7 @@ import /src/body { Body }
 import /src/grid { Point, Vec }
 import /src/piece { Cord }
 import /src/scenery { Drive, Polygon }
-import /src/shapes { anchor, backward, gravity, point, polygon, vec, weight }
+import /src/shapes { anchor, backward, gravity, point, polygon, spread, vec, weight }
 
 fn piton(x: F64, y: F64) -> Body { Body { ..anchor(x, y), radius: 50.0 } }
 
@@ -57,9 +57,6 @@ test "a door that has closed on the rope goes back the way that it came" {
   expect game.step(2000) is none and not game.state_of(1).is_held
   expect (game.origin_of(1) - shut - velocity * 2.0).length() <= 2.0
 }
-
-// Every power of ten between the two is as likely as any other.
-fn spread(edit rng: random.Rng, low: F64, high: F64) -> F64 { low * (high / low).pow(rng.float()) }
 
 fn heading(angle: F64) -> Vec { vec(angle.cos(), angle.sin()) }
 

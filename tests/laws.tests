@@ -7,11 +7,8 @@ import /src/body { Body }
 import /src/grid { Vec }
 import /src/piece { Cord }
 import /src/scenery { Drive, Polygon }
-import /src/shapes { anchor, block, gravity, point, polygon, vec, weight }
+import /src/shapes { anchor, block, gravity, point, polygon, spread, vec, weight }
 import /src/winch { WinchCommand }
-
-// Every power of ten between the two is as likely as any other.
-fn spread(edit rng: random.Rng, low: F64, high: F64) -> F64 { low * (high / low).pow(rng.float()) }
 
 // It settles quickly, and never parts.
 fn cord_of(stiffness: F64) -> Cord {

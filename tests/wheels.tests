@@ -6,7 +6,7 @@ import /src/body { Body }
 import /src/grid { Vec }
 import /src/piece { Cord }
 import /src/scenery { Drive, Polygon }
-import /src/shapes { anchor, gravity, point, polygon, rim, vec, weight }
+import /src/shapes { anchor, gravity, point, polygon, rim, spread, vec, weight }
 
 const nylon = Cord { stiffness: 20_000.0, damping: 0.04, strength: 20_000.0, toughness: 2000.0 }
 
@@ -70,9 +70,6 @@ test "a beam lifts a load, though its two halves have different origins" {
   expect game.step(60_000) is none
   expect (game.body(:load).position.y - start).is_near(3000.0, 1.0)
 }
-
-// Every power of ten between the two is as likely as any other.
-fn spread(edit rng: random.Rng, low: F64, high: F64) -> F64 { low * (high / low).pow(rng.float()) }
 
 // A wheel with anything from 48 corners to one every 4 mm. It may be cut into slices, or be two
 // wheels on one axle.
