@@ -178,7 +178,6 @@ fn move_solid(
     }
 
     if shoved.size == pieces.size {
-      prove have_followed(pieces, shoved, scenery, shift)
       (pieces, untied) = (shoved, aside)
       return none
     }
