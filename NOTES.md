@@ -1,8 +1,5 @@
 # Notes
 
-## Open questions
-None.
-
 ## Rules that must always hold
 1. A taut rope never passes through solid scenery, however fast either of them moves. Letting go, tying on and placing never put it through rock, or on a rock's other side. Gathering up a loose piece counts as pulling it in by its free end.
 2. A bend only lets go when the rope has swung clear of its corner.
@@ -10,39 +7,41 @@ None.
 4. The rope only pulls, and friction only resists. Nobody gains height or speed for free, on any cord and with any bodies, and letting go and tying on never jerk a body. When nothing is driven and no body starts squeezed, the bodies never have more energy than they began with, allowing 0.1 J or a thousandth of the most energy of motion so far, whichever is more, plus what each body would gain by falling from rest for half a millisecond. A body that's tied on or placed brings its own energy.
 5. The rope only breaks where it's pulled harder than what's left of it can bear, and never under a pull that nothing in the scene could have given it. It never slips where friction can hold it. It only wears where it slides over a sharp corner under load, and wear never heals, however often the rope is tied.
 6. The same commands give the same motion, at any frame rate.
-7. Letting go, cutting and tying on take effect at once. None of them moves a body, or changes a solid's motion or the winch's command. One that's refused says why, and changes nothing.
-8. A body that's placed is at once exactly where it was put, or else the placing is refused, says why and changes nothing. Placing never gains, loses or wears any rope, and leaves the other body, the solids and the winch's command as they are. While the rope is loose, a body that has room can always be placed. Whether a tied one can, and the path and lengths that it leaves, don't depend on how the rock is cut up or listed.
+7. Letting go, cutting, tying on and placing take effect at once, or else are refused, say why and change nothing. None of them changes a solid's motion or the winch's command, or moves any body but the one that's placed.
+8. A body that's placed is exactly where it was put, and placing never gains, loses or wears any rope. While the rope is loose, a body that has room can always be placed. Whether a tied one can, and the path and lengths that it leaves, don't depend on how the rock is cut up or listed.
 9. Scenery never takes the rope where there's no gap for it, and is never held when its way is free. A held solid goes as soon as it's driven away from what holds it, at any speed, whether it slides or turns.
 
 ## Other rules
+
+### The scene
 - A setup has to pay out the whole length of its path, rounded up to a millimeter.
 - The set of polygons is fixed when the rope is made. No part of one may be thinner than 2 mm.
-- Scenery that would close on the rope or crush a body is held back, and the game is told. Even a slack rope or a loose piece holds it back.
-- The rope needs a gap of 1 mm between two solids, along x and y at once, which is up to 1.42 mm between slanting faces. A solid that the rope holds stops that far short of the other.
+- Nothing moves faster than 100 m/s. Bodies and solids stop at the edge of the world, 100 km from the origin along each axis.
+- The gap that the rope needs between two solids is 1 mm along x and y at once, which is up to 1.42 mm between slanting faces. A solid that the rope holds stops that far short of the other. Even a slack rope, a loose piece or a load that was let go holds a solid back.
 - Solids move one at a time. One that follows another, with the rope between them, is held until the gap has room for a whole move, which is at most a millisecond's.
-- The rope has no weight. A slack one is reported along its tight path, with its slack.
-- Tension, friction and wear go by the corners' exact places, so a wheel carries the rope however many corners it has. The path is on the 1 mm grid, so on a turned wheel it may name a corner that the rope just misses, or leave out one that it just touches.
-- A path may also list corners that it runs straight past, and may list each of several corners that are in one place. Which ones depends on how the rock is cut up and listed.
-- The rope may touch scenery, but has no thickness. It doesn't collide with itself or with the bodies, and the bodies pass through each other.
-- A body is a disc that doesn't spin or bounce. Scenery pushes it aside, even if it's steered, and may squeeze it by a tenth of its radius. A squeezed body can still slide, and a solid can always draw back from it.
+
+### Bodies and the winch
+- A body is a disc that doesn't spin or bounce. Scenery pushes it aside, even if it's steered, and may squeeze it by a tenth of its radius. A squeezed body can still slide.
 - Drag slows a body, but doesn't change what it weighs on the rope.
 - The rope is tied to a body's center, so the winch can haul a body up to a lip but not over it. The game has to push, steer or place it over.
 - The winch starts with its brake on, and the brake never slips. It stops when it runs out of rope in either direction.
+
+### The rope
+- The rope may touch scenery, but has no thickness. It doesn't collide with itself or with the bodies, and the bodies pass through each other.
+- Tension, friction and wear go by the corners' exact places, so a wheel carries the rope however many corners it has. The path is on the 1 mm grid, so on a turned wheel it may name a corner that the rope just misses, or leave out one that it just touches. It may also list corners that it runs straight past, or each of several that are in one place, depending on how the rock is cut up and listed.
 - The knot at each end stretches like another 100 mm of rope, which is spread along the whole path.
-- No cord is refused or given more damping for being stiff. In a sharp jolt it gives instead, as README.md says.
-- Wear is kept for each 50 mm of rope, and takes away that share of its strength. Stretching slides the rope over a corner too, so swinging saws it with the winch still.
-- A spot is listed, and weakens the rope, for as long as any of it is in the scene or on the winch. Marks are never renumbered.
+- Wear is kept for each 50 mm of rope, and takes away that share of its strength. Stretching slides the rope over a corner too, so swinging saws it with the winch still. A spot is listed, and weakens the rope, for as long as any of it is in the scene or on the winch. Marks are never renumbered.
+
+### Coming apart and tying on
 - The rope breaks at the place that's furthest over what it can bear, or in the middle of that span if it isn't worn.
-- At a parting, each piece springs back to its unstretched length at once, and so comes off any bends that it no longer reaches. It lies along the old path, whatever corners that was brushing. Its loose end is a 10 mm bead, which falls short if there's no room for it, and slips free if it snags.
-- A piece with a loose end carries no load, so it can't break until it's tied on again.
-- Letting go cuts nothing off, and the rope springs back as at a parting. The load goes on among the scenery with no rope, and still holds back a solid that would crush it.
-- A cut has to be off the winch and short of the end of the winch's rope. It parts a tied rope, even a slack one, and trims a loose one. The trimming leaves the scene.
-- A piece that's slack when it's cut keeps its slack, and ends where the path had that mark.
-- The rope is tied on along its present path, and then straight from the loose end to the body's center, which may be up to its radius plus 1,000 mm away. That's measured from the last point of the winch's path. The old load and its piece leave the scene.
+- A cut has to be off the winch and short of the end of the winch's rope. It parts a tied rope, even a slack one, and trims a loose one. The trimming leaves the scene. Letting go cuts nothing off.
+- However the rope comes apart, each piece springs back to its unstretched length at once, and so comes off any bends that it no longer reaches. A slack one keeps its slack, and ends where the path had that mark. It lies along the old path, whatever corners that was brushing.
+- A loose end is a 10 mm bead, which falls short if there's no room for it, and slips free if it snags. Its piece carries no load, so it can't break until it's tied on again.
+- The rope is tied on along its present path, and then straight from the last point of that to the body's center, which may be up to its radius plus 1,000 mm away.
 - If the rope doesn't reach a body that's tied on, the winch pays out just enough, rounded up to a millimeter, even with its brake on. No span starts stretched, so a hanging climber who lets go and grabs again ends up lower.
-- While the rope is loose, it says when and where it came apart, and whether it broke, was cut or was let go. Trimming and placing don't change that, and tying on clears it. Advancing time only reports breaks.
+
+### Placing
 - A body that's placed needs room, as in a setup. It keeps its mass, radius, drag and control, so a steered one ignores the velocity that it's given.
-- The rope follows a placed body as if its center had gone there in a straight line, which has to miss the scenery by 3 mm. If that's blocked, the body first goes back along its rope until the line is open, but only past a bend whose own rock is in the way. Failing that, a tied body is refused as blocked, and no other way around is searched for. Polygons that overlap, or are under 1 mm apart, are one rock.
+- The rope follows a placed body as if its center had gone there in a straight line, which has to miss the scenery by 3 mm. If that's blocked, the body first goes back along its rope until the line is open, but only past a bend whose own rock is in the way. Failing that, a tied body is refused as blocked. Polygons that overlap, or are under 1 mm apart, are one rock.
 - A tied rope's stretch is how much longer its path is than what's paid out. If placing would add to that, the winch pays out just enough, rounded up to a whole mark, even with its brake on. It never takes any in. The spans that stay keep their stretch, the new ones share the rest, and any rope to spare eases them all. Until time next advances, the tensions that are read are the old ones, scaled to the stretch that's left.
 - Nothing is paid out for a loose piece whose body is placed. Its loose end stays where it is if the piece reaches, and otherwise is drawn after the body. A piece that can't follow is gathered up at the body, with its marks and wear.
-- Nothing moves faster than 100 m/s. Bodies and solids stop at the edge of the world, 100 km from the origin along each axis.
