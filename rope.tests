@@ -733,7 +733,12 @@ test "a light hook that rattles in a smooth notch doesn't let its climber sink" 
     most
   })
 
-  expect deepest.sorted_by(most => most)[4] < 50.0 and deepest.all(most => most < 150.0)
+  // Only the two lightest hooks in the lopsided notch ever let the rope give more.
+  if left != right and mass < 1.0 {
+    expect deepest.sorted_by(most => most)[4] < 50.0 and deepest.all(most => most < 150.0)
+  } else {
+    expect deepest.all(most => most < 50.0)
+  }
 }
 
 test "a hook that's squeezed out from under a closing jaw drags its climber along" {
