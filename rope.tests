@@ -1,10 +1,9 @@
 import math { pi }
 import ./src/scenery { Vertex }
+import ./src/shapes {
+  anchor, block, gravity, laps, nylon, piton, point, polygon, steel, stiffest, vec, weight,
+}
 import ./src/wear { spot_length }
-import ./src/shapes { anchor, block, gravity, point, polygon, vec, weight }
-
-const nylon = Cord { stiffness: 20_000.0, damping: 0.04, strength: 20_000.0, toughness: 2000.0 }
-const steel = Cord { ..nylon, stiffness: 1e8, strength: 1e9 }
 
 fn hanging(load: Body, paid_out: Length, cord: Cord = nylon, scenery: [Polygon] = []) -> Setup {
   Setup { scenery, gravity, cord, length: 30_000, paid_out, winch: anchor(0.0, 0.0), load }
@@ -656,8 +655,6 @@ test "a piece that springs back onto a long, flat rock lies along it" {
   expect length_of(rope.path(:load)).is_near(F64(rope.lengths().cut_off), 20.0)
 }
 
-const stiffest = Cord { ..steel, stiffness: 1e9, damping: 0.0 }
-
 // Returns how much longer the path is than the rope that's paid out.
 fn Rope.stretch(self) -> F64 {
   @pieces[0].spans(@scenery).sum(span => span.length - span.rope)
@@ -761,9 +758,9 @@ test "a piece doesn't jump back to a corner that the rope was only brushing" {
   rock = polygon([(1328, -1791), (1028, -1791), (1028, -2091)])
   cord = Cord { ..nylon, stiffness: 2e6, strength: 3000.0 }
   var rope = Rope(Setup {
-    ..hanging(Body { ..anchor(4200.0, -5600.0), radius: 50.0 }, 7000, cord, [rock]),
+    ..hanging(piton(4200.0, -5600.0), 7000, cord, [rock]),
     gravity: Vec.zero(),
-    winch: Body { ..anchor(0.0, 0.0), radius: 50.0 },
+    winch: piton(0.0, 0.0),
   })
 
   rope.drive(0, Drive { velocity: vec(0.0, 1000.0) })
@@ -779,11 +776,10 @@ test "a piece doesn't jump back to a corner that the rope was only brushing" {
 
 test "what a jammed span gave neither tightens it later nor lets the climber creep down" {
   // The rope goes up to a rough post, twice around it, and down to an anchor.
-  lap = [point(-200, 200), point(200, 200), point(200, -200), point(-200, -200)]
   var rope = Rope(Setup {
     ..hanging(anchor(50.0, -300.0), 2250, stiffest, [block(-50, -50, 50, 50, 1.0)]),
     winch: Body { ..weight(-650.0, -750.0), drag: 3.0 },
-    route: lap[..] + lap + lap[..2],
+    route: laps(),
   })
 
   rope.run(10)

@@ -3,7 +3,7 @@ import ./grid { Point }
 import ./piece { total_length }
 import ./route
 import ./scenery { Pose }
-import ./shapes { anchor, point, polygon, rim, vec }
+import ./shapes { anchor, laps, point, polygon, rim, vec }
 
 // Lays a rope between two anchors.
 fn laid(scenery: Scenery, from: Point, stops: [Point]) -> Piece {
@@ -49,8 +49,7 @@ test "a line is as long as the tightest rope over the exact corners, however the
 
 test "a line keeps every lap around a wheel, and each keeps its own marks as the wheel turns" {
   var scenery = Scenery([polygon(rim(100.0, 128))])
-  lap = [point(-200, 200), point(200, 200), point(200, -200), point(-200, -200)]
-  stops = lap[..] + lap + lap[..2] + [point(900, -700)]
+  stops = laps() + [point(900, -700)]
   turn(edit scenery, 0, Vec.zero(), 0.3)
   first = laid(scenery, point(-900, -700), stops)
   before = line_of(first, first.path, scenery).path

@@ -2,21 +2,13 @@ import math { tau }
 import random
 import ./route
 import ./scenery { Drive, Polygon }
+import ./shapes { anchor, block, heading, point, polygon, three_spans, vec }
 import ./travel
-import ./shapes { anchor, block, point, polygon, vec }
-
-// Three spans of 1000 mm each. The middle one lies along the top of a beam.
-fn over_beam() -> (Piece, Scenery) {
-  scenery = Scenery([polygon([(0, 0), (1000, 0), (500, -100)])])
-  stops = [point(-500, 500), point(1500, 500), point(1000, -1000)]
-  path = route.lay(scenery, point(0, -1000), stops)
-  (Piece([anchor(0.0, -1000.0), anchor(1000.0, -1000.0)], path, scenery, 0.0, 3000.0), scenery)
-}
 
 fn Piece.corners(self) -> List<Int> { @path[1..@path.size - 1].map(node => node.site.id) }
 
 test "both loose ends are where the rope parted, and each piece keeps the bends on its side" {
-  (whole, scenery) = over_beam()
+  (whole, scenery) = three_spans()
   (mark, place, near, far) = each(
     (400.0, vec(0.0, -600.0), 0, 2),
     (1300.0, vec(300.0, 10.0), 1, 1),
@@ -31,7 +23,7 @@ test "both loose ends are where the rope parted, and each piece keeps the bends 
 }
 
 test "a stretched piece springs back, and comes off just the bends that it no longer reaches" {
-  var (whole, scenery) = over_beam()
+  var (whole, scenery) = three_spans()
   for edit node in whole.path { node.mark /= 2.0 }
   pieces = split(whole, 1200.0, scenery)
   expect pieces[0].corners() == [0] and pieces[0].bodies[1].position == vec(200.0, 10.0)
@@ -39,7 +31,7 @@ test "a stretched piece springs back, and comes off just the bends that it no lo
 }
 
 test "each loose end sets off with the velocity of its own piece's body" {
-  var (whole, scenery) = over_beam()
+  var (whole, scenery) = three_spans()
   (whole.bodies[0].velocity, whole.bodies[1].velocity) = (vec(1.0, 2.0), vec(3.0, 4.0))
   pieces = split(whole, 400.0, scenery)
   expect pieces[0].bodies[1].velocity == vec(1.0, 2.0)
@@ -47,13 +39,13 @@ test "each loose end sets off with the velocity of its own piece's body" {
 }
 
 test "a piece with no room for its loose end keeps it inside the body" {
-  (whole, scenery) = over_beam()
+  (whole, scenery) = three_spans()
   pieces = split(whole, 0.0, scenery)
   expect pieces[0].path.size == 2 and pieces[0].bodies[1].position == vec(0.0, -1000.0)
 }
 
 test "a loose end that's a little behind is drawn along, and one that's snagged slips free" {
-  (whole, scenery) = over_beam()
+  (whole, scenery) = three_spans()
   var pieces = split(whole, 400.0, scenery)
   (behind, place, speed) = each((20.0, -600.0, -400.0), (40.0, -640.0, 0.0))
 
@@ -92,7 +84,7 @@ test "whatever corners a rope is brushing, each piece lies along it as far as it
   set_time_limit(120s)
   var rng = random.new(each(0..2000))
   turn = if rng.chance(0.3) { F64(rng.below(8)) / 8.0 } else { rng.float() }
-  direction = vec((tau * turn).cos(), (tau * turn).sin())
+  direction = heading(tau * turn)
   (start, end) = (vec(rng.float(), rng.float()), direction * 3000.0 + vec(rng.float(), rng.float()))
 
   // The thorns close in from both sides, until each is brushing the rope or just bending it.

@@ -1,19 +1,11 @@
 import ./route
 import ./scenery { Polygon, Vertex }
-import ./shapes { anchor, point, polygon }
+import ./shapes { anchor, nylon, point, three_spans }
 
-const cord = Cord { stiffness: 20_000.0, damping: 0.04, strength: 1000.0, toughness: 2000.0 }
-
-// Three spans of 1000 mm each, which go up one side of a beam, across it and down the other.
-fn over_beam() -> (Piece, Scenery) {
-  scenery = Scenery([polygon([(0, 0), (1000, 0), (500, -100)])])
-  path =
-    route.lay(scenery, point(0, -1000), [point(-500, 500), point(1500, 500), point(1000, -1000)])
-  (Piece([anchor(0.0, -1000.0), anchor(1000.0, -1000.0)], path, scenery, 0.0, 3000.0), scenery)
-}
+const cord = Cord { ..nylon, strength: 1000.0 }
 
 test "the rope parts in the span that's furthest over its strength, wherever that is" {
-  (piece, scenery) = over_beam()
+  (piece, scenery) = three_spans()
   (tensions, mark, x, y) = each(
     ([1300.0, 1200.0, 1100.0], 500, 0.0, -500.0),
     ([1100.0, 1300.0, 1200.0], 1500, 500.0, 0.0),
@@ -26,7 +18,7 @@ test "the rope parts in the span that's furthest over its strength, wherever tha
 }
 
 test "a worn spot parts before a tighter span only if it's further over what it can bear" {
-  (piece, scenery) = over_beam()
+  (piece, scenery) = three_spans()
   var wear = Wear(3000)
   wear.saw(2200.0, 2250.0, 0.01)
   expect piece.rupture([1100.0, 0.0, 700.0], wear, cord, scenery)
@@ -35,7 +27,7 @@ test "a worn spot parts before a tighter span only if it's further over what it 
 }
 
 test "a span holds just what its own weakest spot can bear, however worn the others are" {
-  (piece, scenery) = over_beam()
+  (piece, scenery) = three_spans()
   var wear = Wear(3000)
   wear.saw(2200.0, 2250.0, 0.01)
   expect piece.rupture([1000.0, 1000.0, 500.0], wear, cord, scenery) is none
@@ -43,7 +35,7 @@ test "a span holds just what its own weakest spot can bear, however worn the oth
 }
 
 test "a spot at the very end of a span counts, and the parting is at the next whole millimeter" {
-  var (piece, scenery) = over_beam()
+  var (piece, scenery) = three_spans()
   piece.path[1].mark = 1010.25
   var wear = Wear(3000)
   wear.saw(1000.0, 1050.0, 0.01)
@@ -54,7 +46,7 @@ test "a spot at the very end of a span counts, and the parting is at the next wh
 fn Piece.marks(self) -> List<F64> { @path.map(node => node.mark) }
 
 test "rope only slides over a bend as far as some span needs it to" {
-  var piece = over_beam().0
+  var piece = three_spans().0
   (needs, marks) = each(
     ([900.0, 900.0, 900.0], [0.0, 1000.0, 2000.0, 3000.0]),
     ([1200.0, 500.0, 500.0], [0.0, 1200.0, 2000.0, 3000.0]),
@@ -69,7 +61,7 @@ test "rope only slides over a bend as far as some span needs it to" {
 }
 
 test "rope that the winch feeds in is the first span's, and eases it" {
-  (piece, scenery) = over_beam()
+  (piece, scenery) = three_spans()
   still = Response { gain: 0.0, mobility: 0.0 }
   var strain = piece.strain(piece.spans(scenery), [still, still], cord, scenery)
   strain.feed(-30.0)
@@ -100,7 +92,7 @@ test "a bend is pressed by the pull of its own two spans, and only the rope that
 }
 
 test "bends get their marks back on either side of one that's new, which takes its share between" {
-  var (piece, scenery) = over_beam()
+  var (piece, scenery) = three_spans()
   (missing, marks, restored) = each(
     (1, [0.0, 900.0, 3000.0], [0.0, 450.0, 900.0, 3000.0]),
     (2, [0.0, 1100.0, 3000.0], [0.0, 1100.0, 2050.0, 3000.0]),

@@ -8,7 +8,7 @@ import /src/grid { Vec }
 import /src/judge { Spot }
 import /src/piece { Cord }
 import /src/scenery { Drive, Polygon, Vertex }
-import /src/shapes { anchor, block, gravity, point, vec, weight }
+import /src/shapes { anchor, any_way, block, gravity, nylon, point, vec, weight }
 import /src/wear { WornSpot }
 import /src/winch { WinchCommand }
 
@@ -39,16 +39,12 @@ fn cave(edit rng: random.Rng) -> Setup {
   Setup {
     scenery,
     gravity,
-    cord: Cord { stiffness: 20_000.0, damping: 0.04, strength: 20_000.0, toughness: 2000.0 },
+    cord: nylon,
     length: 20_000,
     paid_out: rng.between(3500, 7000),
     winch: if rng.chance(0.5) { anchor(-500.0, 0.0) } else { weight(-500.0, 0.0, 40.0) },
     load: weight(F64(rng.between(0, 3000)), 0.0, 80.0, F64(rng.between(10, 250))),
   }
-}
-
-fn any_way(edit rng: random.Rng, size: F64) -> Vec {
-  vec(2.0 * rng.float() - 1.0, 2.0 * rng.float() - 1.0) * size
 }
 
 fn give_a_command(edit game: Rope, edit rng: random.Rng) {

@@ -5,24 +5,16 @@ import random
 import /rope { BadSetup, Rope, Setup, SolidState }
 import /src/body { Body }
 import /src/grid { Point, Vec }
-import /src/piece { Cord }
 import /src/scenery { Drive, Polygon }
-import /src/shapes { anchor, backward, gravity, point, polygon, spread, vec, weight }
-
-fn piton(x: F64, y: F64) -> Body { Body { ..anchor(x, y), radius: 50.0 } }
-
-fn climber(x: F64, y: F64) -> Body { weight(x, y, 80.0, 200.0) }
-
-// Its origin is the world's.
-fn slab(left: Int, right: Int, bottom: Int, top: Int) -> Polygon {
-  polygon([(left, bottom), (right, bottom), (right, top), (left, top)])
+import /src/shapes {
+  backward, climber, gravity, heading, nylon, piton, point, polygon, rounded, slab, spread, vec,
 }
 
 fn scene(scenery: [Polygon], winch: Body, route: [Point], load: Body, paid_out: Int) -> Setup {
   Setup {
     scenery: scenery.map(solid => Polygon { ..solid, friction: 0.4 }),
     gravity,
-    cord: Cord { stiffness: 20_000.0, damping: 0.04, strength: 20_000.0, toughness: 2000.0 },
+    cord: nylon,
     length: 30_000,
     paid_out,
     winch,
@@ -58,12 +50,6 @@ test "a door that has closed on the rope goes back the way that it came" {
   expect (game.origin_of(1) - shut - velocity * 2.0).length() <= 2.0
 }
 
-fn heading(angle: F64) -> Vec { vec(angle.cos(), angle.sin()) }
-
-fn spot(place: Vec) -> Point {
-  point(place.x.round().to_int_clamped(), place.y.round().to_int_clamped())
-}
-
 fn with_least_rope(take setup: Setup) -> Rope {
   _ = Rope(setup) catch BadSetup.too_short(needed) { setup.paid_out = needed }
   Rope(setup)
@@ -79,14 +65,14 @@ fn any_tooth(angle: F64, edit rng: random.Rng) -> Tooth {
   var tip = aim - way * 30.0, origin = point(0, 0), creep = Drive { velocity: way }
   if rng.chance(0.5) {
     arm = spread(edit rng, 200.0, 3000.0) * if rng.chance(0.5) { 1.0 } else { -1.0 }
-    origin = spot(aim + way.perpendicular() * arm)
+    origin = rounded(aim + way.perpendicular() * arm)
     tip = origin.place() + (aim - origin.place()).rotate(heading(-30.0 / arm))
     creep = Drive { spin: 1.0 / arm }
   }
 
   width = 0.1 + 1.2 * rng.float()
   corners = [tip, tip - heading(angle + width) * 600.0, tip - heading(angle - width) * 600.0]
-  outline = corners.map(spot).map(at => (at.x - origin.x, at.y - origin.y))
+  outline = corners.map(rounded).map(at => (at.x - origin.x, at.y - origin.y))
   Tooth { solid: Polygon { ..polygon(outline), origin }, creep }
 }
 
@@ -135,7 +121,7 @@ test "a solid that has closed on the rope goes back as soon as it's driven to, a
 test "a lift that's flush with a cliff is held by the rope, and one that leaves a gap isn't" {
   set_time_limit(120s)
   (side, gap) = (each(1, -1), each(0, 50))
-  (cliff, lift) = (slab(0, 5000 * side, -5000, 0), slab(-1000 * side, -gap * side, 1000, 1500))
+  (cliff, lift) = (slab(0, -5000, 5000 * side, 0), slab(-1000 * side, 1000, -gap * side, 1500))
   var game = Rope(
     scene(
       [each(cliff, backward(cliff)), each(lift, backward(lift))],
@@ -172,8 +158,8 @@ test "a lift takes the rope down a cliff just when there's a gap, however they'r
   (depth, height) = (spread(edit rng, 2.0, 500.0), spread(edit rng, 2.0, 500.0))
   gap = [0, 0, 1, 2, 50][rng.below(5)]
   solids = [
-    slab(0, 500, -depth.to_int_clamped(), 0),
-    slab(-300, -gap, 100, 100 + height.to_int_clamped()),
+    slab(0, -depth.to_int_clamped(), 500, 0),
+    slab(-300, 100, -gap, 100 + height.to_int_clamped()),
   ].map(solid => polygon(solid.vertices.map(v => (v.x * xx + v.y * yx, v.x * xy + v.y * yy))))
 
   var scenery = solids.map(solid => if rng.chance(0.5) { backward(solid) } else { solid })
@@ -198,7 +184,7 @@ test "a lift takes the rope down a cliff just when there's a gap, however they'r
 
 test "jaws that close on the rope from both sides leave it a gap, and can still slide" {
   (half_gap, speed) = (each(5..15), each(50.0, 100.0, 350.0))
-  jaws = [slab(-300, 200, half_gap, 200), slab(-200, 300, -200, -half_gap)]
+  jaws = [slab(-300, half_gap, 200, 200), slab(-200, -200, 300, -half_gap)]
   var game = Rope(scene(jaws, piton(-3000.0, 0.0), [], piton(3000.0, 0.0), 9000))
   game.drive(0, Drive { velocity: vec(0.0, -speed) })
   game.drive(1, Drive { velocity: vec(0.0, speed) })

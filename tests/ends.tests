@@ -5,14 +5,8 @@ import /src/body { Body }
 import /src/grid { Vec }
 import /src/piece { Cord }
 import /src/scenery { Drive, Polygon }
-import /src/shapes { anchor, block, gravity, point, vec, weight }
+import /src/shapes { block, climber, gravity, laps, nylon, piton, point, vec, weight }
 import /src/winch { WinchCommand }
-
-const nylon = Cord { stiffness: 20_000.0, damping: 0.04, strength: 20_000.0, toughness: 2000.0 }
-
-fn piton(x: F64, y: F64) -> Body { Body { ..anchor(x, y), radius: 50.0 } }
-
-fn climber(x: F64, y: F64) -> Body { weight(x, y, 80.0, 200.0) }
 
 // There's no gravity, and the rope is straight and just tight.
 fn still(scenery: [Polygon] = []) -> Setup {
@@ -375,12 +369,11 @@ test "a steered body that's tied on has that velocity at once, and the winch kee
 }
 
 test "a rope that's wound around a post keeps its laps" {
-  lap = [point(-200, 200), point(200, 200), point(200, -200), point(-200, -200)]
   var game = Rope(Setup {
     ..still([block(-50, -50, 50, 50)]),
     winch: piton(-650.0, -750.0),
     load: piton(50.0, -300.0),
-    route: lap[..] + lap + lap[..2],
+    route: laps(),
   })
 
   corners = game.path(:load).filter_map(node => node.corner)

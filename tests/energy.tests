@@ -7,7 +7,7 @@ import /src/body { Body }
 import /src/grid { Vec }
 import /src/piece { Cord }
 import /src/scenery { Drive, Polygon, Scenery }
-import /src/shapes { anchor, block, gravity, polygon, vec, weight }
+import /src/shapes { anchor, block, climber, gravity, heading, polygon, spread, vec, weight }
 
 // Returns the bodies' energy of motion and their energy of height, in joules, as they're seen from
 // something that drifts. A body's velocity is the one for the coming millisecond, so it goes with
@@ -79,12 +79,12 @@ fn at_post(width: Int, cord: Cord, paid_out: Int, winch: Body, load: Body) -> Se
 test "a light hook that whips around a post neither flings its thrower nor snaps the cable" {
   cable = Cord { ..cord_of(1e9, 0.0), strength: each(1e12, 200_000.0) }
   hook = thrown(weight(800.0, 300.0, 0.1, 10.0), 20_000.0)
-  expect_no_gain(at_post(100, cable, 2100, weight(-1200.0, 500.0, 80.0, 200.0), hook), 1200)
+  expect_no_gain(at_post(100, cable, 2100, climber(-1200.0, 500.0), hook), 1200)
 }
 
 test "a hook gains nothing on a cable with a little damping" {
   hook = thrown(weight(1300.0, 500.0, 1.0, 20.0), 30_000.0)
-  thrower = weight(-500.0, 300.0, 80.0, 200.0)
+  thrower = climber(-500.0, 300.0)
   expect_no_gain(at_post(100, cord_of(1e9, 0.01), 1900, thrower, hook), 1200)
 }
 
@@ -106,17 +106,12 @@ fn hanging(load: Body, paid_out: Int, cord: Cord) -> Setup {
 }
 
 test "an undamped bungee cord brings its jumper back to the start" {
-  var game = Rope(hanging(weight(0.0, -10_000.0, 80.0, 200.0), 10_000, cord_of(3800.0, 0.0)))
+  var game = Rope(hanging(climber(0.0, -10_000.0), 10_000, cord_of(3800.0, 0.0)))
   for height in [-14_213.0, -10_000.0] {
     _ = game.step(1456)
     expect game.body(:load).position.y.is_near(height, 20.0)
   }
 }
-
-// Every power of ten between the two is as likely as any other.
-fn spread(edit rng: random.Rng, low: F64, high: F64) -> F64 { low * (high / low).pow(rng.float()) }
-
-fn heading(angle: F64) -> Vec { vec(angle.cos(), angle.sin()) }
 
 // Half of them are the hardest kind, which is stiff and has no damping.
 fn any_cord(edit rng: random.Rng) -> Cord {
@@ -350,7 +345,7 @@ test "nobody gains more than they bring by being placed, however often" {
 }
 
 test "the stretch that a placing takes away doesn't pay for a later jolt" {
-  setup = hanging(weight(-4000.0, 0.0, 80.0, 200.0), 4000, cord_of(1e9, 0.0))
+  setup = hanging(climber(-4000.0, 0.0), 4000, cord_of(1e9, 0.0))
   var game = Rope(Setup { ..setup, gravity: Vec.zero(), scenery: [block(5, -3818, 500, -3700)] })
   game.control(:load, :steer(vec(-1000.0, 0.0)))
   _ = game.step(20)

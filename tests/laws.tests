@@ -7,7 +7,7 @@ import /src/body { Body }
 import /src/grid { Vec }
 import /src/piece { Cord }
 import /src/scenery { Drive, Polygon }
-import /src/shapes { anchor, block, gravity, point, polygon, spread, vec, weight }
+import /src/shapes { anchor, any_way, block, gravity, heading, point, polygon, spread, vec, weight }
 import /src/winch { WinchCommand }
 
 // It settles quickly, and never parts.
@@ -27,10 +27,6 @@ test "a hanging body puts its whole weight on the rope, whatever its mass and it
   var game = Rope(hanging(load, cord_of(2000.0 * newtons)))
   _ = game.step(3000)
   expect (game.path(:load)[0].tension / newtons).is_near(1.0, 1e-6)
-}
-
-fn any_way(edit rng: random.Rng, size: F64) -> Vec {
-  vec(2.0 * rng.float() - 1.0, 2.0 * rng.float() - 1.0) * size
 }
 
 // A vast V, whose point is at its origin.
@@ -204,10 +200,7 @@ test "a solid that has closed on a body can always go back the way that it came"
   set_time_limit(120s)
   var rng = random.new(each(0..40))
   (radius, turn) = (spread(edit rng, 10.0, 300.0), rng.float())
-  directions = List.filled_by(3, i => {
-    angle = tau * (turn + F64(i) / 3.0 + rng.float() / 12.0)
-    vec(angle.cos(), angle.sin())
-  })
+  directions = List.filled_by(3, i => heading(tau * (turn + F64(i) / 3.0 + rng.float() / 12.0)))
 
   var game = Rope(Setup {
     ..hanging(weight(0.0, 0.0, 80.0, radius), cord_of(20_000.0)),

@@ -6,14 +6,8 @@ import /src/body { Body }
 import /src/grid { Point, Vec }
 import /src/piece { Cord }
 import /src/scenery { Polygon }
-import /src/shapes { anchor, backward, block, gravity, point, polygon, vec, weight }
+import /src/shapes { backward, block, climber, gravity, laps, nylon, piton, point, polygon, vec }
 import /src/winch { WinchCommand }
-
-const nylon = Cord { stiffness: 20_000.0, damping: 0.04, strength: 20_000.0, toughness: 2000.0 }
-
-fn piton(x: F64, y: F64) -> Body { Body { ..anchor(x, y), radius: 50.0 } }
-
-fn climber(x: F64, y: F64) -> Body { weight(x, y, 80.0, 200.0) }
 
 // There's no gravity, and the rope is straight and just tight.
 fn still(scenery: [Polygon] = []) -> Setup {
@@ -317,12 +311,11 @@ test "a load isn't placed if it would have to unhook its rope from a peg that's 
 }
 
 test "a rope that's wound around a post keeps its laps when its load is put behind the post" {
-  lap = [point(-200, 200), point(200, 200), point(200, -200), point(-200, -200)]
   var game = Rope(Setup {
     ..still([block(-50, -50, 50, 50)]),
     winch: piton(-650.0, -750.0),
     load: piton(50.0, -300.0),
-    route: lap[..] + lap + lap[..2],
+    route: laps(),
   })
 
   points = game.points()

@@ -5,9 +5,8 @@ import random
 import /rope { BadPlace, BadSetup, End, Rope, Setup }
 import /src/body { Body }
 import /src/grid { Point, Vec }
-import /src/piece { Cord }
 import /src/scenery { Polygon }
-import /src/shapes { anchor, backward, point, polygon }
+import /src/shapes { backward, nylon, piton, point, polygon }
 
 // Everything is laid out on a lattice, so that corners are often in line. Its rows may slant.
 data Lattice { across: (Int, Int), up: (Int, Int) }
@@ -25,12 +24,17 @@ fn Lattice.at(self, x: Int, y: Int) -> Point {
   point(x * @across.0 + y * @up.0, x * @across.1 + y * @up.1)
 }
 
+fn Lattice.piton(self, x: Int, y: Int) -> Body {
+  place = @at(x, y).place()
+  piton(place.x, place.y)
+}
+
 fn Lattice.outline(self, tile_corners: [(Int, Int)]) -> Polygon {
   points = tile_corners.map(((x, y)) => @at(5 * x, 5 * y))
   polygon(points.map(at => (Int(at.x), Int(at.y))))
 }
 
-fn Lattice.block(self, left: Int, right: Int, bottom: Int, top: Int) -> Polygon {
+fn Lattice.block(self, left: Int, bottom: Int, right: Int, top: Int) -> Polygon {
   @outline([(left, bottom), (right, bottom), (right, top), (left, top)])
 }
 
@@ -66,7 +70,7 @@ fn in_parts(rows: [Row], lattice: Lattice, edit rng: random.Rng) -> List<Polygon
         parts.push(lattice.outline([(start, y), (right, y), (right, y + 1)]))
         parts.push(lattice.outline([(start, y), (right, y + 1), (start, y + 1)]))
       } else {
-        parts.push(lattice.block(start, right, y, y + 1))
+        parts.push(lattice.block(start, y, right, y + 1))
       }
 
       left = right
@@ -86,8 +90,6 @@ fn listed_anyhow(solids: [Polygon], edit rng: random.Rng) -> List<Polygon> {
   rng.shuffle(edit listed)
   listed
 }
-
-fn piton(at: Point) -> Body { Body { ..anchor(F64(at.x), F64(at.y)), radius: 50.0 } }
 
 // The ends of the rope, and the places between them where it really turns.
 fn Rope.turns(self, end: End) -> List<Point> {
@@ -118,16 +120,16 @@ test "a placing has the same answer, path and lengths however the rock is cut up
   })
 
   // The rope goes over the cliff and down its face. A boulder stands apart from it.
-  boulder = lattice.block(4, 5, rng.between(-2, 1), rng.between(2, 4))
+  boulder = lattice.block(4, rng.between(-2, 1), 5, rng.between(2, 4))
   top = 5 * rows.size + rng.between(1, 5)
   var setup = Setup {
     scenery: [in_one_piece(rows, lattice), boulder],
     gravity: Vec.zero(),
-    cord: Cord { stiffness: 20_000.0, damping: 0.04, strength: 20_000.0, toughness: 2000.0 },
+    cord: nylon,
     length: 30_000,
     paid_out: 0,
-    winch: piton(lattice.at(rng.between(-20, 0), top)),
-    load: piton(lattice.at(5 * rng.between(-4, 2), -5 * rng.between(1, 4))),
+    winch: lattice.piton(rng.between(-20, 0), top),
+    load: lattice.piton(5 * rng.between(-4, 2), -5 * rng.between(1, 4)),
     route: [lattice.at(13, top), lattice.at(13, -3)],
   }
 

@@ -3,12 +3,9 @@
 import random
 import /rope { BadSetup, End, Rope, Setup }
 import /src/body { Body }
-import /src/grid { Vec }
 import /src/piece { Cord }
 import /src/scenery { Drive, Polygon }
-import /src/shapes { anchor, gravity, point, polygon, rim, spread, vec, weight }
-
-const nylon = Cord { stiffness: 20_000.0, damping: 0.04, strength: 20_000.0, toughness: 2000.0 }
+import /src/shapes { anchor, climber, gravity, nylon, point, polygon, rim, spread, vec, weight }
 
 // The bodies have come to rest on either side of some scenery that's 1 m wide. The load is 80 kg.
 fn hung_over(scenery: [Polygon], stiffness: F64, winch_mass: F64, paid_out: Int = 21_572) -> Rope {
@@ -19,7 +16,7 @@ fn hung_over(scenery: [Polygon], stiffness: F64, winch_mass: F64, paid_out: Int 
     length: 30_000,
     paid_out,
     winch: weight(-500.0, -10_000.0, winch_mass, 200.0),
-    load: weight(500.0, -10_000.0, 80.0, 200.0),
+    load: climber(500.0, -10_000.0),
     route: [point(-1000, 0), point(-1000, 1000), point(1000, 1000), point(1000, 0)],
   })
 
