@@ -1,13 +1,11 @@
 import math { pi }
 import ./src/scenery { Vertex }
 import ./src/shapes {
-  anchor, block, gravity, laps, nylon, piton, point, polygon, steel, stiffest, vec, weight,
+  anchor, block, laps, nylon, piton, point, polygon, steel, stiffest, vec, weight,
 }
 import ./src/wear { spot_length }
-
-fn hanging(load: Body, paid_out: Length, cord: Cord = nylon, scenery: [Polygon] = []) -> Setup {
-  Setup { scenery, gravity, cord, length: 30_000, paid_out, winch: anchor(0.0, 0.0), load }
-}
+import ./tests/play { corners_of, length_of, origin_of, run, state_of, total_wear }
+import ./tests/scenes { hanging }
 
 // Two weights that hang straight down from the sides of a beam, so the rope turns half a circle.
 fn over_beam(left_mass: F64, right_mass: F64, friction: F64) -> Setup {
@@ -19,11 +17,6 @@ fn over_beam(left_mass: F64, right_mass: F64, friction: F64) -> Setup {
     route: [point(-900, 500), point(900, 500)],
   }
 }
-
-// Steps a rope that isn't meant to part.
-fn Rope.run(edit self, milliseconds: u32) { expect @step(milliseconds) is none }
-
-fn Rope.bends(self) -> List<CornerId> { @path(:load).filter_map(point => point.corner) }
 
 test "a setup that can't be built is refused, with the reason" {
   load = weight(0.0, -3000.0)
@@ -38,11 +31,11 @@ test "a setup that can't be built is refused, with the reason" {
 
 test "a slack rope lets a body fall freely, and then holds its weight by stretching" {
   var rope = Rope(hanging(weight(0.0, -1000.0), 4000))
-  rope.run(500)
+  run(edit rope, 500)
   expect rope.body(:load).velocity.y.is_near(-4905.0, 0.001)
   expect rope.path(:load)[0].tension == 0.0 and rope.path(:load)[0].slack.is_near(1776.0, 2.0)
 
-  rope.run(12_000)
+  run(edit rope, 12_000)
   expect rope.path(:load)[0].tension.is_near(784.8, 0.1)
   expect rope.body(:load).position.y.is_near(-4000.0 - 4200.0 * 784.8 / 20_000.0, 0.1)
 }
@@ -50,7 +43,7 @@ test "a slack rope lets a body fall freely, and then holds its weight by stretch
 test "a pendulum keeps the time that its length says, and keeps swinging" {
   var rope = Rope(hanging(weight(100.0, -3998.7498), 4000, steel))
   period = 2.0 * pi * (4000.0 / 9810.0).sqrt()
-  rope.run(u32((period * 2250.0).to_int_clamped()))
+  run(edit rope, u32((period * 2250.0).to_int_clamped()))
   expect rope.body(:load).position.x.abs() < 0.5
   expect rope.body(:load).velocity.x.is_near(-100.0 * 2.0 * pi / period, 0.5)
 }
@@ -58,21 +51,21 @@ test "a pendulum keeps the time that its length says, and keeps swinging" {
 test "a swing catches on a ledge, climbs as high as it began, and comes free on the backswing" {
   ledge = polygon([(0, -2500), (-900, -2400), (-900, -2500)])
   var rope = Rope(hanging(weight(2400.0, -3200.0), 4000, steel, [ledge]))
-  while rope.body(:load).velocity.x <= 0.0 { rope.run(1) }
-  expect rope.bends() == [CornerId { solid: 0, vertex: 0 }]
+  while rope.body(:load).velocity.x <= 0.0 { run(edit rope, 1) }
+  expect corners_of(rope) == [CornerId { solid: 0, vertex: 0 }]
   expect rope.body(:load).position.y.is_near(-3200.0, 10.0)
 
   while rope.body(:load).position.x < 1.0 {
-    expect rope.bends().size == 1 or rope.body(:load).position.x > -1.0
-    rope.run(1)
+    expect corners_of(rope).size == 1 or rope.body(:load).position.x > -1.0
+    run(edit rope, 1)
   }
 
-  expect rope.bends() == []
+  expect corners_of(rope) == []
 }
 
 test "over a smooth beam, the heavier body takes rope from the lighter as Atwood found" {
   var rope = Rope(over_beam(30.0, 50.0, 0.0))
-  rope.run(1500)
+  run(edit rope, 1500)
   (left, right) = (rope.body(:winch), rope.body(:load))
   expect (50.0 * -right.velocity.y + 30.0 * left.velocity.y).is_near(20.0 * 9810.0 * 1.5, 10.0)
   expect (right.position.y + left.position.y).is_near(-10_000.0 - 11_200.0 * 367.9 / 20_000.0, 10.0)
@@ -81,11 +74,11 @@ test "over a smooth beam, the heavier body takes rope from the lighter as Atwood
 test "a rough beam holds a body by the capstan equation, and not a heavier one" {
   grip = (0.3 * pi).exp()
   var held = Rope(over_beam(20.0, 20.0 * grip * 0.95, 0.3))
-  held.run(5000)
+  run(edit held, 5000)
   expect held.body(:load).velocity.length() < 1.0
 
   var sliding = Rope(over_beam(20.0, 20.0 * grip * 1.05, 0.3))
-  sliding.run(5000)
+  run(edit sliding, 5000)
   path = sliding.path(:load)
   expect sliding.body(:load).velocity.y < -1000.0
   expect (path[path.size - 2].tension / path[0].tension).is_near(grip, 0.01)
@@ -94,27 +87,27 @@ test "a rough beam holds a body by the capstan equation, and not a heavier one" 
 test "a body can be steered, and let go again" {
   var rope = Rope(hanging(weight(0.0, -3000.0), 4000))
   rope.control(:load, :steer(vec(1000.0, 2000.0)))
-  rope.run(1000)
+  run(edit rope, 1000)
   expect (rope.body(:load).position - vec(1000.0, -1000.0)).length() < 1e-6
   rope.control(:load, :push(vec(-800.0, 784.8)))
-  rope.run(100)
+  run(edit rope, 100)
   expect (rope.body(:load).velocity - vec(0.0, 2000.0)).length() < 1e-6
 }
 
 test "the fastest small body can't pass through the thinnest wall" {
   bullet = Body { ..weight(0.0, -1000.0, 1.0, 10.0), velocity: vec(100_000.0, 0.0) }
   var rope = Rope(hanging(bullet, 9000, nylon, [block(each(500, 537), -5000, 539, 5000)]))
-  rope.run(50)
+  run(edit rope, 50)
   expect rope.body(:load).position.x < 530.0
 }
 
 test "the winch lifts a body smoothly at the speed that it's given" {
   var rope = Rope(hanging(weight(0.0, -4000.0), 4000))
   rope.run_winch(WinchCommand { speed: -125.0, max_pull: 5000.0 })
-  rope.run(8000)
+  run(edit rope, 8000)
   expect rope.lengths() == Lengths { on_winch: 27_000, paid_out: 3000, cut_off: 0 }
   for _ in 0..100 {
-    rope.run(1)
+    run(edit rope, 1)
     expect rope.path(:load)[0].tension.is_near(784.8, 1.0)
   }
 }
@@ -122,10 +115,10 @@ test "the winch lifts a body smoothly at the speed that it's given" {
 test "the winch stops at both ends of the rope" {
   var rope = Rope(hanging(weight(0.0, -4000.0, 1.0), 4000))
   rope.run_winch(WinchCommand { speed: 7777.7, max_pull: 0.0 })
-  rope.run(4000)
+  run(edit rope, 4000)
   expect rope.lengths() == Lengths { on_winch: 0, paid_out: 30_000, cut_off: 0 }
   rope.run_winch(WinchCommand { speed: -7777.7, max_pull: 500.0 })
-  rope.run(8000)
+  run(edit rope, 8000)
   expect rope.lengths() == Lengths { on_winch: 30_000, paid_out: 0, cut_off: 0 }
 }
 
@@ -133,48 +126,46 @@ test "the winch stalls at its limit, and its brake holds more than it can lift" 
   var rope = Rope(hanging(anchor(0.0, -300.0), 1000))
   rope.run_winch(WinchCommand { speed: each(-500.0, -20_000.0), max_pull: 1500.0 })
   for _ in 0..3000 {
-    rope.run(1)
+    run(edit rope, 1)
     expect rope.path(:load)[0].tension <= 1500.001
   }
 
   expect rope.path(:load)[0].tension.is_near(1500.0, 0.1)
 
   var heavy = Rope(hanging(weight(0.0, -4000.0), 4000))
-  heavy.run(5000)
+  run(edit heavy, 5000)
   heavy.run_winch(WinchCommand { speed: -1000.0, max_pull: 500.0 })
-  heavy.run(1000)
+  run(edit heavy, 1000)
   expect heavy.lengths().paid_out == 4000
 }
 
 test "a climber can carry the winch, and haul up to an anchor" {
   var rope = Rope(Setup { ..hanging(anchor(0.0, 4000.0), 4000), winch: weight(0.0, 0.0) })
   rope.run_winch(WinchCommand { speed: -1000.0, max_pull: 2000.0 })
-  rope.run(3000)
+  run(edit rope, 3000)
   expect rope.body(:winch).position.y.is_near(2950.0, 50.0)
 }
-
-fn Rope.state_of(self, solid: Int) -> SolidState { @solid(solid) else panic("it's in the setup") }
 
 test "a drive is refused for a solid that doesn't exist, or whose rim would be too fast" {
   var rope = Rope(hanging(weight(0.0, -900.0), 900, nylon, [block(1000, 0, 5000, 100)]))
   expect rope.drive(each(-1, 1), Drive {}) fails :no_such_solid
   expect rope.drive(0, Drive { spin: 51.0 }) fails :too_fast
-  rope.run(10)
-  expect rope.state_of(0).pose == Pose { origin: vec(3000.0, 50.0), angle: 0.0 }
+  run(edit rope, 10)
+  expect state_of(rope, 0).pose == Pose { origin: vec(3000.0, 50.0), angle: 0.0 }
 }
 
 test "a ram pushes the rope aside and lifts the body, and lets it down as it draws back" {
   ram = polygon([(-100, -2000), (-3000, -1900), (-3000, -2000)])
   var rope = Rope(hanging(Body { ..weight(0.0, -4000.0), drag: 4.0 }, 4000, steel, [ram]))
   rope.drive(0, Drive { velocity: vec(400.0, 0.0) })
-  rope.run(4000)
+  run(edit rope, 4000)
   rope.drive(0, Drive {})
-  rope.run(5000)
+  run(edit rope, 5000)
   expect (rope.body(:load).position - vec(1500.0, -3500.0)).length() < 1.0
 
   rope.drive(0, Drive { velocity: vec(-400.0, 0.0) })
-  rope.run(14_000)
-  expect rope.bends() == [] and (rope.body(:load).position - vec(0.0, -4000.0)).length() < 1.0
+  run(edit rope, 14_000)
+  expect corners_of(rope) == [] and (rope.body(:load).position - vec(0.0, -4000.0)).length() < 1.0
 }
 
 test "a turning drum drags a rope by friction alone" {
@@ -192,7 +183,7 @@ test "a turning drum drags a rope by friction alone" {
   })
 
   rope.drive(0, Drive { spin: 1.0 })
-  rope.run(4000)
+  run(edit rope, 4000)
   expect rope.body(:load).velocity.y.is_near(if is_dragged { 500.0 } else { 0.0 }, 20.0)
 }
 
@@ -200,9 +191,9 @@ test "a lift carries a body up and along" {
   var rope = Rope(hanging(weight(0.0, -3000.0), 9000, nylon, [block(-900, -3300, 900, -3100, 0.8)]))
   velocity = vec(500.0, each(-1000.0, 1000.0))
   rope.drive(0, Drive { velocity })
-  rope.run(2000)
+  run(edit rope, 2000)
   expect (rope.body(:load).velocity - velocity).length() < 0.001
-  expect (rope.body(:load).position.y - rope.state_of(0).pose.origin.y).is_near(200.0, 0.01)
+  expect (rope.body(:load).position.y - origin_of(rope, 0).y).is_near(200.0, 0.01)
 }
 
 test "a door is held rather than close on the rope or a body, and other solids go on" {
@@ -212,14 +203,14 @@ test "a door is held rather than close on the rope or a body, and other solids g
   var rope = Rope(hanging(weight(2000.0, 0.0), 3000, nylon, [floor, door, block(0, 900, 50, 950)]))
   rope.drive(1, Drive { velocity: vec(0.0, -1000.0) })
   rope.drive(2, Drive { velocity: vec(-100.0, 0.0) })
-  rope.run(1000)
-  expect rope.state_of(1).is_held and not rope.state_of(2).is_held
-  expect (rope.state_of(1).pose.origin.y - 1000.0).is_near(-100.0 + gap, 1.5)
-  expect rope.state_of(2).pose.origin.x.is_near(-75.0, 1e-6)
+  run(edit rope, 1000)
+  expect state_of(rope, 1).is_held and not state_of(rope, 2).is_held
+  expect (origin_of(rope, 1).y - 1000.0).is_near(-100.0 + gap, 1.5)
+  expect origin_of(rope, 2).x.is_near(-75.0, 1e-6)
 
   rope.drive(1, Drive { velocity: vec(0.0, 1000.0) })
-  rope.run(500)
-  expect not rope.state_of(1).is_held and rope.bends() == []
+  run(edit rope, 500)
+  expect not state_of(rope, 1).is_held and corners_of(rope) == []
 }
 
 test "bodies and solids stop at the edge of the world" {
@@ -232,8 +223,8 @@ test "bodies and solids stop at the edge of the world" {
   })
 
   rope.drive(0, Drive { velocity: vec(0.0, -1000.0) })
-  rope.run(2000)
-  expect rope.state_of(0).is_held and rope.body(:load).position.y.is_near(-edge, 1.0)
+  run(edit rope, 2000)
+  expect state_of(rope, 0).is_held and rope.body(:load).position.y.is_near(-edge, 1.0)
 }
 
 // The rope runs level from the anchor, and turns straight down over an edge 2 m away.
@@ -248,7 +239,7 @@ test "hauling over an edge wears just the rope that passed, by sharpness, pressu
   sharpness = each(0.5, 2.0)
   var rope = Rope(over_edge(sharpness, steel))
   rope.run_winch(WinchCommand { speed: -500.0, max_pull: 1000.0 })
-  rope.run(2500)
+  run(edit rope, 2500)
   spots = rope.worn_spots()
   expect spots.all(spot => 27_000 - spot_length <= spot.mark < 28_250)
   for mark in 27_500..28_000 by spot_length {
@@ -263,30 +254,21 @@ test "a smooth edge, a slack rope and a rope at rest do no harm" {
   var slack = Rope(Setup { ..over_edge(1.0), load: anchor(2000.0, -3000.0), paid_out: 6100 })
   smooth.run_winch(haul)
   slack.run_winch(haul)
-  smooth.run(2000)
-  slack.run(2000)
+  run(edit smooth, 2000)
+  run(edit slack, 2000)
   expect smooth.worn_spots() == [] and slack.worn_spots() == []
 
   var resting = Rope(over_edge(1.0))
-  resting.run(20_000)
-  settled = resting.worn_spots().sum(spot => spot.wear)
-  resting.run(20_000)
-  expect settled > 0.0 and resting.worn_spots().sum(spot => spot.wear).is_near(settled, 1e-6)
-}
-
-fn length_of(path: [PathPoint]) -> F64 {
-  var length = 0.0
-  for i in 1..path.size {
-    length += (path[i].at.place() - path[i - 1].at.place()).length()
-  }
-
-  length
+  run(edit resting, 20_000)
+  settled = total_wear(resting)
+  run(edit resting, 20_000)
+  expect settled > 0.0 and total_wear(resting).is_near(settled, 1e-6)
 }
 
 test "an unworn rope holds up to its strength, and then parts in the middle, once" {
   var rope = Rope(hanging(anchor(0.0, -4000.0), 4000, Cord { ..nylon, strength: 2000.0 }))
   rope.run_winch(WinchCommand { speed: -100.0, max_pull: 1990.0 })
-  rope.run(9000)
+  run(edit rope, 9000)
   rope.run_winch(WinchCommand { speed: -100.0, max_pull: 2100.0 })
   parting = rope.step(1000) else panic("it should part")
   expect 9000 < parting.millisecond < 9100 and 2000.0 < parting.rupture.tension < 2030.0
@@ -309,24 +291,24 @@ test "swinging saws through the rope at the edge, and each body keeps its piece"
 
   // The load falls freely, and its piece streams out behind it.
   speed = rope.body(:load).velocity.y
-  rope.run(5000)
+  run(edit rope, 5000)
   expect rope.body(:load).velocity.y.is_near(speed - 5.0 * 9810.0, 0.001)
-  expect length_of(rope.path(:load)).is_near(F64(lengths.cut_off), 5.0)
-  expect length_of(rope.path(:winch)) < F64(lengths.paid_out) + 5.0
+  expect length_of(rope, :load).is_near(F64(lengths.cut_off), 5.0)
+  expect length_of(rope, :winch) < F64(lengths.paid_out) + 5.0
 
   rope.run_winch(WinchCommand { speed: -1000.0 })
-  rope.run(3000)
+  run(edit rope, 3000)
   expect rope.lengths() == Lengths { ..lengths, on_winch: rupture.mark, paid_out: 0 }
-  expect length_of(rope.path(:winch)) < 5.0
+  expect length_of(rope, :winch) < 5.0
 }
 
 test "a worn spot parts under a later load, away from the edge that wore it" {
   var rope = Rope(over_edge(2.0))
-  rope.run(5000)
+  run(edit rope, 5000)
   worst = rope.worn_spots().max_by(spot => spot.wear) else panic("the bounce should wear it")
   rope.drive(0, Drive { velocity: vec(-1500.0, -1500.0) })
   rope.control(:load, :steer(vec(0.0, 1000.0)))
-  rope.run(2000)
+  run(edit rope, 2000)
   rope.control(:load, :steer(vec(500.0, 0.0)))
   rupture = rope.step(30_000)?.rupture else panic("it should part")
   expect rupture.mark == worst.mark + spot_length / 2
@@ -339,11 +321,11 @@ test "a loose end follows its body over a beam, and doesn't hold it" {
   rope.control(:winch, :steer(Vec.zero()))
   expect rope.step(2000) is not none
   for _ in 0..300 {
-    rope.run(10)
-    expect length_of(rope.path(:load)) < F64(rope.lengths().cut_off) + 35.0
+    run(edit rope, 10)
+    expect length_of(rope, :load) < F64(rope.lengths().cut_off) + 35.0
   }
 
-  expect rope.bends() == [] and rope.path(:load).all(point => point.tension == 0.0)
+  expect corners_of(rope) == [] and rope.path(:load).all(point => point.tension == 0.0)
 }
 
 test "a rope that lies along hundreds of flush tiles only rubs where it turns" {
@@ -354,7 +336,7 @@ test "a rope that lies along hundreds of flush tiles only rubs where it turns" {
     route: [point(-1500, 500), point(1500, 500)],
   })
 
-  rope.run(300)
+  run(edit rope, 300)
   path = rope.path(:load)
   expect (path[path.size - 2].tension / path[0].tension).is_near((0.3 * pi).exp(), 0.01)
 }
@@ -367,7 +349,7 @@ test "a winch stalls when its load reaches a lip, and a push takes the load over
   })
 
   rope.run_winch(WinchCommand { speed: -1000.0, max_pull: 1500.0 })
-  rope.run(3000)
+  run(edit rope, 3000)
 
   // It's against the wall, where the rope has come to pull it more inward than upward.
   load = rope.body(:load)
@@ -375,9 +357,9 @@ test "a winch stalls when its load reaches a lip, and a push takes the load over
   expect rope.path(:load)[0].tension >= 1499.9
 
   rope.control(:load, :push(vec(0.0, 1500.0)))
-  rope.run(300)
+  run(edit rope, 300)
   rope.control(:load, :push(Vec.zero()))
-  rope.run(3000)
+  run(edit rope, 3000)
   expect rope.body(:load).position.x < 1000.0
 }
 
@@ -387,11 +369,11 @@ test "a body that falls into a narrow crack rests there, and can be hauled out" 
     polygon([(0, -5000), (300, -1000), (900, -5000)]),
   ]
   var rope = Rope(hanging(weight(each(0.0, 70.0), -500.0), 5000, nylon, walls))
-  rope.run(3000)
+  run(edit rope, 3000)
   expect rope.body(:load).position.y.is_near(-3660.0, 150.0)
     and rope.body(:load).velocity.length() < 0.01
   rope.run_winch(WinchCommand { speed: -1000.0, max_pull: 2000.0 })
-  rope.run(4500)
+  run(edit rope, 4500)
   expect rope.body(:load).position.y > -1000.0
 }
 
@@ -413,9 +395,9 @@ fn right_beam(friction: F64, sharpness: F64) -> Polygon {
 test "each bend grips by the friction of its own solid" {
   (left, right) = each((0.0, 0.5), (0.5, 0.0), (0.2, 0.4))
   var rope = Rope(over_two_beams(left_beam(left, 0.0), right_beam(right, 0.0), 20.0, 80.0))
-  rope.run(800)
+  run(edit rope, 800)
   tensions = rope.path(:load).map(point => point.tension)
-  expect rope.bends() == [CornerId { solid: 0, vertex: 0 }, CornerId { solid: 1, vertex: 0 }]
+  expect corners_of(rope) == [CornerId { solid: 0, vertex: 0 }, CornerId { solid: 1, vertex: 0 }]
   expect (tensions[1] / tensions[0]).is_near((left * pi / 2.0).exp(), 1e-6)
   expect (tensions[2] / tensions[1]).is_near((right * pi / 2.0).exp(), 1e-6)
 }
@@ -434,7 +416,7 @@ test "each bend saws by the sharpness of its own corner" {
 
   // The corners start at the marks 24,000 and 25,000, and less than a meter passes over each.
   rope.run_winch(WinchCommand { speed: -500.0, max_pull: 1000.0 })
-  rope.run(1500)
+  run(edit rope, 1500)
   per_sharpness = 784.8 * 2.0.sqrt() * 0.05 / 2000.0
   expect rope.wear_at(24_400).is_near(left * per_sharpness, 1e-4)
   expect rope.wear_at(25_400).is_near(right * per_sharpness, 1e-4)
@@ -452,14 +434,14 @@ test "at a parting, a piece stays on the bends that it still reaches" {
   lengths = rope.lengths()
   expect rope.path(pulled).size == 2
   expect rope.path(far).filter_map(point => point.corner?.solid) == [0, 1]
-  expect length_of(rope.path(:winch)).is_near(F64(lengths.paid_out), 1.0)
-  expect length_of(rope.path(:load)).is_near(F64(lengths.cut_off), 1.0)
+  expect length_of(rope, :winch).is_near(F64(lengths.paid_out), 1.0)
+  expect length_of(rope, :load).is_near(F64(lengths.cut_off), 1.0)
 }
 
 test "a body that's steered in the setup has that velocity from the start" {
   var rope = Rope(hanging(Body { ..weight(0.0, -900.0), control: :steer(vec(1000.0, 0.0)) }, 4000))
   expect rope.body(:load).velocity == vec(1000.0, 0.0)
-  rope.run(1)
+  run(edit rope, 1)
   expect rope.body(:load).position == vec(1.0, -900.0)
 }
 
@@ -468,10 +450,10 @@ test "the fastest thin wall sweeps the smallest body along, and doesn't pass thr
   wall = block(start - 2, -5000, start, -900)
   var rope = Rope(hanging(weight(0.0, -1000.0, 1.0, 10.0), 9000, nylon, [wall]))
   rope.drive(0, Drive { velocity: vec(each(100_000.0, 4900.0), 0.0) })
-  while rope.state_of(0).pose.origin.x < 500.0 {
-    rope.run(1)
-    expect not rope.state_of(0).is_held
-    expect rope.body(:load).position.x - rope.state_of(0).pose.origin.x > 10.99
+  while origin_of(rope, 0).x < 500.0 {
+    run(edit rope, 1)
+    expect not state_of(rope, 0).is_held
+    expect rope.body(:load).position.x - origin_of(rope, 0).x > 10.99
   }
 }
 
@@ -483,7 +465,7 @@ test "a solid pushes a large body aside at either end, however small the other i
 
   var rope = Rope(setup)
   rope.drive(0, Drive { velocity: vec(0.0, 1000.0) })
-  rope.run(300)
+  run(edit rope, 300)
   expect rope.body(end).position.y.is_near(200.0, 1.01)
 }
 
@@ -491,22 +473,22 @@ test "drag only slows a heavier body, and never lets a lighter one lift it" {
   var setup = over_beam(72.0, 80.0, 0.0)
   setup.load.drag = 200.0
   var rope = Rope(setup)
-  rope.run(20_000)
+  run(edit rope, 20_000)
   expect rope.body(:load).velocity.y.is_near(-9810.0 * 8.0 / 80.0 / 200.0, 0.01)
 }
 
 // A hook that sits over a slot between two rocks, with a climber hanging from it through the slot.
-fn hooked(mass: F64) -> Setup {
+fn hook_over_slot(mass: F64) -> Setup {
   rocks = [block(-500, -300, -20, -98, 0.5), block(20, -300, 500, -98, 0.5)]
   Setup { ..hanging(weight(0.0, 0.0, mass), 4000, nylon, rocks), winch: weight(0.0, -4000.0) }
 }
 
 test "a light hook that's caught in the rocks holds a climber as an anchor would" {
-  var setup = hooked(each(0.001, 0.1, 80.0))
+  var setup = hook_over_slot(each(0.001, 0.1, 80.0))
   climber = each(End.all)
   if climber is :load { swap(edit setup.winch, edit setup.load) }
   var rope = Rope(setup)
-  rope.run(12_000)
+  run(edit rope, 12_000)
   expect rope.body(climber).position.y.is_near(-4000.0 - 4200.0 * 784.8 / 20_000.0, 0.1)
 }
 
@@ -514,14 +496,14 @@ test "a body that's steered into a wall doesn't strain a rope that just reaches 
   cable = Cord { ..steel, strength: 20_000.0 }
   var rope = Rope(hanging(anchor(4000.0, 0.0), 4000, cable, [block(4100, -500, 4500, 500)]))
   rope.control(:load, :steer(vec(3000.0, 0.0)))
-  rope.run(100)
+  run(edit rope, 100)
   expect rope.path(:load)[0].tension == 0.0
 }
 
 test "the rope bears the whole of a push, however light the body is" {
   var rope = Rope(hanging(weight(0.0, -4000.0, 0.001), 4000))
   rope.control(:load, :push(vec(0.0, -2000.0)))
-  rope.run(2000)
+  run(edit rope, 2000)
   expect rope.path(:load)[0].tension.is_near(2000.00981, 1e-4)
 }
 
@@ -530,7 +512,7 @@ test "a bungee cord that's stretched to three times its length comes to rest on 
   var setup = over_edge(0.1, bungee)
   setup.load.drag = 3.0
   var rope = Rope(setup)
-  rope.run(30_000)
+  run(edit rope, 30_000)
   expect rope.worn_spots().all(spot => spot.wear < 0.01)
 }
 
@@ -548,7 +530,7 @@ test "a bungee cord whose far end has wound itself around a rock gives no height
   })
 
   for _ in 0..3000 {
-    rope.run(1)
+    run(edit rope, 1)
     jumper = rope.body(:winch)
     expect jumper.position.y + jumper.velocity.length_squared() / 2.0 / 9810.0 < 10.0
   }
@@ -570,12 +552,12 @@ test "a peak that's made of two polygons still grips and saws the rope while it 
   for half in 0..2 { rope.drive(half, Drive { velocity: down }) }
   for end in End.all { rope.control(end, :steer(down)) }
   rope.run_winch(WinchCommand { speed: -200.0, max_pull: 5000.0 })
-  rope.run(3000)
+  run(edit rope, 3000)
 
   path = rope.path(:load)
   grip = (0.8 * 2.0 * 1.0.atan2(3.0)).exp()
   expect (path[0].tension / path[path.size - 2].tension).is_near(grip, 0.01)
-  expect rope.worn_spots().sum(spot => spot.wear) > 0.07
+  expect total_wear(rope) > 0.07
 }
 
 test "the length that a setup is told to pay out is enough to reach its load" {
@@ -583,7 +565,7 @@ test "the length that a setup is told to pay out is enough to reach its load" {
   load = anchor(4000.9, 0.0)
   expect Rope(hanging(load, 4000, cable)) fails :too_short(4001)
   var rope = Rope(hanging(load, 4001, cable))
-  rope.run(10)
+  run(edit rope, 10)
   expect Rope(hanging(anchor(4000.000000001, 0.0), 4000, cable)) succeeds
 }
 
@@ -594,7 +576,7 @@ fn chimney(half_width: Int) -> Setup {
 
 test "a body that's squeezed in a chimney can slide down it" {
   var rope = Rope(chimney(each(91, 94, 96)))
-  rope.run(1000)
+  run(edit rope, 1000)
   expect rope.body(:load).position.y < -7000.0
 }
 
@@ -602,8 +584,8 @@ test "a wall that's squeezing a body can be drawn back" {
   var rope = Rope(chimney(each(90, 94, 96)))
   rope.control(:load, :steer(Vec.zero()))
   rope.drive(1, Drive { velocity: vec(100.0, 0.0) })
-  rope.run(1000)
-  expect rope.state_of(1).pose.origin.x > 390.0
+  run(edit rope, 1000)
+  expect origin_of(rope, 1).x > 390.0
 }
 
 test "a door that's held still says so after it's given its drive again" {
@@ -611,13 +593,13 @@ test "a door that's held still says so after it's given its drive again" {
   var rope = Rope(hanging(weight(2000.0, 0.0), 3000, nylon, scenery))
   closing = Drive { velocity: vec(0.0, -1000.0) }
   rope.drive(1, closing)
-  rope.run(1000)
+  run(edit rope, 1000)
   rope.drive(1, closing)
-  expect rope.state_of(1).is_held
+  expect state_of(rope, 1).is_held
 
   rope.drive(1, Drive {})
-  rope.run(1)
-  expect not rope.state_of(1).is_held
+  run(edit rope, 1)
+  expect not state_of(rope, 1).is_held
 }
 
 test "a solid that's stopped for only a part of a millisecond says that it was held" {
@@ -631,8 +613,8 @@ test "a solid that's stopped for only a part of a millisecond says that it was h
 
   rope.control(:load, :steer(vec(50_000.0, 0.0)))
   rope.drive(1, Drive { velocity: vec(0.0, -5000.0) })
-  rope.run(1)
-  expect rope.state_of(1).pose.origin.y > -949.9 and rope.state_of(1).is_held
+  run(edit rope, 1)
+  expect origin_of(rope, 1).y > -949.9 and state_of(rope, 1).is_held
 }
 
 test "a body is already falling freely in the millisecond when its rope parts" {
@@ -652,7 +634,7 @@ test "a piece that springs back onto a long, flat rock lies along it" {
 
   rope.run_winch(WinchCommand { speed: -1000.0, max_pull: 20_000.0 })
   while rope.step(1) is none { expect rope.millisecond < 9000 }
-  expect length_of(rope.path(:load)).is_near(F64(rope.lengths().cut_off), 20.0)
+  expect length_of(rope, :load).is_near(F64(rope.lengths().cut_off), 20.0)
 }
 
 // Returns how much longer the path is than the rope that's paid out.
@@ -670,7 +652,7 @@ fn Rope.jolt(edit self, millimeters: F64) {
 test "a stiff cable swings as freely as a pendulum, however often it catches on a ledge" {
   ledge = polygon([(0, -2500), (-900, -2400), (-900, -2500)])
   var rope = Rope(hanging(weight(2400.0, -3200.0, each(0.1, 80.0), 50.0), 4000, stiffest, [ledge]))
-  rope.run(20_000)
+  run(edit rope, 20_000)
   load = rope.body(:load)
   halfway = load.position + load.velocity * 0.0005
   expect (halfway.y + load.velocity.length_squared() / 2.0 / 9810.0).is_near(-3200.0, 0.1)
@@ -680,27 +662,27 @@ test "a stiff cable swings as freely as a pendulum, however often it catches on 
 test "a stretch that nothing paid for lifts nobody, until a later loss of energy pays for it" {
   // What it loses in this fall is too long ago to count.
   var rope = Rope(hanging(Body { ..weight(0.0, -3000.0), drag: 2.0 }, 4000, stiffest))
-  rope.run(1000)
+  run(edit rope, 1000)
   rope.jolt(5.0)
   for _ in 0..1000 {
-    rope.run(1)
+    run(edit rope, 1)
     expect rope.body(:load).position.y < -3999.95 and rope.path(:load)[0].tension < 2500.0
   }
 
   // It's pushed aside, and swings until the air has stopped it.
   rope.control(:load, :push(vec(200.0, 0.0)))
-  rope.run(1000)
+  run(edit rope, 1000)
   rope.control(:load, :push(Vec.zero()))
-  rope.run(15_000)
+  run(edit rope, 15_000)
   expect rope.stretch().is_near(4195.0 * 784.8 / 1e9, 1e-6)
 }
 
 test "what a rope gave is gone once it has been slack" {
   var rope = Rope(hanging(anchor(0.0, -4000.0), 4000, Cord { ..stiffest, strength: 20_000.0 }))
   rope.jolt(5.0)
-  rope.run(100)
+  run(edit rope, 100)
   rope.control(:load, :steer(vec(0.0, 1000.0)))
-  rope.run(6)
+  run(edit rope, 6)
   rope.control(:load, :steer(vec(0.0, -10.0)))
   while rope.step(1) is none { expect rope.body(:load).position.y > -3995.1 }
 }
@@ -723,7 +705,7 @@ test "a light hook that rattles in a smooth notch doesn't let its climber sink" 
 
     var most = 0.0
     for _ in 0..3000 {
-      rope.run(1)
+      run(edit rope, 1)
       most = max(most, rope.stretch())
     }
 
@@ -747,7 +729,7 @@ test "a hook that's squeezed out from under a closing jaw drags its climber alon
 
   rope.drive(1, Drive { velocity: vec(0.0, -300.0) })
   for _ in 0..100 {
-    rope.run(1)
+    run(edit rope, 1)
     expect rope.stretch() < 5.0
   }
 
@@ -764,10 +746,10 @@ test "a piece doesn't jump back to a corner that the rope was only brushing" {
   })
 
   rope.drive(0, Drive { velocity: vec(0.0, 1000.0) })
-  rope.run(20)
+  run(edit rope, 20)
   rope.drive(0, Drive {})
   rope.run_winch(WinchCommand { speed: -100.0, max_pull: 5000.0 })
-  while rope.step(1) is none { expect rope.millisecond < 100 and rope.bends() == [] }
+  while rope.step(1) is none { expect rope.millisecond < 100 and corners_of(rope) == [] }
 
   path = rope.path(:winch)
   expect rope.lengths().paid_out == 3498 and path.sum(point => point.slack) < 20.0
@@ -782,29 +764,29 @@ test "what a jammed span gave neither tightens it later nor lets the climber cre
     route: laps(),
   })
 
-  rope.run(10)
+  run(edit rope, 10)
   rope.jolt(5.0)
-  rope.run(1)
+  run(edit rope, 1)
   jolted = rope.tensions.max() else 0.0
   for _ in 0..6000 {
-    rope.run(1)
+    run(edit rope, 1)
     expect rope.tensions.all(tension => tension < jolted + 5000.0)
   }
 
   stretch = rope.stretch()
-  rope.run(2000)
+  run(edit rope, 2000)
   expect stretch < 5.1 and rope.stretch() < stretch + 0.001
 }
 
 test "what a rope held before it was let go pays for no later jolt" {
   var rope = Rope(hanging(anchor(0.0, -4000.0), 4000, stiffest))
   rope.run_winch(WinchCommand { speed: -1000.0, max_pull: 1e6 })
-  rope.run(100)
+  run(edit rope, 100)
   rope.run_winch(WinchCommand {})
   rope.let_go()
   rope.tie_on(weight(0.0, -4000.0))
   rope.jolt(1.0)
-  rope.run(10)
+  run(edit rope, 10)
   expect rope.body(:load).velocity.y < 20.0
 }
 
@@ -816,7 +798,7 @@ test "tying on again and again doesn't let small jolts add up to a kick" {
     rope.tie_on(rope.body(:load))
     jolt = rope.path(:load)[0].slack + 1.9
     rope.jolt(jolt)
-    rope.run(200)
+    run(edit rope, 200)
     rope.jolt(-jolt)
   }
 

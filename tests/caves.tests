@@ -2,7 +2,7 @@
 
 import math { tau }
 import random
-import /rope { CornerId, End, Rope, Setup }
+import /rope { End, Rope, Setup }
 import /src/body { Body }
 import /src/grid { Vec }
 import /src/judge { Spot }
@@ -11,6 +11,7 @@ import /src/scenery { Drive, Polygon, Vertex }
 import /src/shapes { anchor, any_way, block, gravity, nylon, point, vec, weight }
 import /src/wear { WornSpot }
 import /src/winch { WinchCommand }
+import ./play { corners_of, length_of, most_tension, origin_of, run, state_of }
 
 // A lumpy rock, which may be concave, but always has its origin well inside it.
 fn rock(edit rng: random.Rng, x: Int, y: Int) -> Polygon {
@@ -67,7 +68,7 @@ fn spot(place: Vec) -> Spot {
 
 // Returns a solid's origin and its corners, worked out from its pose as a game would.
 fn placed(game: Rope, setup: Setup, solid: Size) -> (Spot, List<Spot>) {
-  pose = game.solid(solid)?.pose else panic("it's in the setup")
+  pose = state_of(game, solid).pose
   turn = vec(pose.angle.cos(), pose.angle.sin())
   corners =
     setup.scenery[solid].vertices.map(v => pose.origin + vec(F64(v.x), F64(v.y)).rotate(turn))
@@ -230,18 +231,6 @@ test "the rules hold with every number at either end of its range" {
   }
 }
 
-fn corners_of(game: Rope, end: End) -> List<CornerId> { game.path(end).filter_map(p => p.corner) }
-
-fn length_of(game: Rope, end: End) -> F64 {
-  path = game.path(end)
-  var length = 0.0
-  for i in 1..path.size {
-    length += (path[i].at.place() - path[i - 1].at.place()).length()
-  }
-
-  length
-}
-
 test "at a parting, each piece lies where the rope did, for as far as it reaches" {
   set_time_limit(120s)
   var rng = random.new(each(400..412))
@@ -251,7 +240,7 @@ test "at a parting, each piece lies where the rope did, for as far as it reaches
 
   // The bodies fall among the rocks, and then stay there while the winch snaps the rope.
   game.control(:winch, :push(Vec.zero()))
-  expect game.step(3000) is none
+  run(edit game, 3000)
   for end in End.all { game.control(end, :steer(Vec.zero())) }
   game.run_winch(WinchCommand { speed: -5000.0, max_pull: 1e6 })
   _ = game.step(1)
@@ -291,10 +280,6 @@ test "a solid says that it's held just when it hasn't gone as far as it was driv
       }
     }
   }
-}
-
-fn origin_of(game: Rope, solid: Size) -> Vec {
-  game.solid(solid)?.pose.origin else panic("it's in the setup")
 }
 
 // Tests whether two paths between the same places are threaded alike among the solids.
@@ -475,7 +460,7 @@ fn spots_toward(game: Rope, end: End) -> List<Spot> {
 // Returns the length of each span of a tied rope, without rounding to the grid.
 fn spans_of(game: Rope, setup: Setup) -> List<F64> {
   bends = corners_of(game, :load).map(corner => {
-    pose = game.solid(corner.solid)?.pose else panic("it's in the setup")
+    pose = state_of(game, corner.solid).pose
     vertex = setup.scenery[corner.solid].vertices[corner.vertex]
     pose.origin + vec(F64(vertex.x), F64(vertex.y)).rotate(vec(pose.angle.cos(), pose.angle.sin()))
   })
@@ -573,7 +558,7 @@ fn expect_paid_for(game: Rope, before: Rope, setup: Setup) {
   expect excess <= stretch + 1e-5 and (extra == 0 or (extra > 0 and excess > stretch - 1.0))
   expect game.lengths().cut_off == before.lengths().cut_off
 
-  most = before.path(:load).map(node => node.tension).max() else panic("it's tied")
+  most = most_tension(before)
   expect game.path(:load).all(node => node.tension <= most)
   expect pull_when_stopped(game) <= hardest_pull(before, setup) + 0.01
 }
@@ -585,7 +570,7 @@ fn pull_when_stopped(game: Rope) -> F64 {
   for end in End.all { frozen.control(end, :steer(Vec.zero())) }
   for solid in 0..10 { frozen.drive(solid, Drive {}) }
   if frozen.step(1) is some(parting) { return parting.rupture.tension }
-  frozen.path(:load).map(node => node.tension).max() else panic("it's tied")
+  most_tension(frozen)
 }
 
 test "the rules hold wherever the bodies are placed, tied or loose" {

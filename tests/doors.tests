@@ -2,13 +2,15 @@
 
 import math { tau }
 import random
-import /rope { BadSetup, Rope, Setup, SolidState }
+import /rope { Rope, Setup, SolidState }
 import /src/body { Body }
-import /src/grid { Point, Vec }
+import /src/grid { Point }
 import /src/scenery { Drive, Polygon }
 import /src/shapes {
   backward, climber, gravity, heading, nylon, piton, point, polygon, rounded, slab, spread, vec,
 }
+import ./play { origin_of, run, state_of }
+import ./scenes { with_least_rope }
 
 fn scene(scenery: [Polygon], winch: Body, route: [Point], load: Body, paid_out: Int) -> Setup {
   Setup {
@@ -23,10 +25,6 @@ fn scene(scenery: [Polygon], winch: Body, route: [Point], load: Body, paid_out: 
   }
 }
 
-fn Rope.state_of(self, solid: Int) -> SolidState { @solid(solid) else panic("it's in the setup") }
-
-fn Rope.origin_of(self, solid: Int) -> Vec { @state_of(solid).pose.origin }
-
 test "a door that has closed on the rope goes back the way that it came" {
   rock = polygon([(-2000, -1000), (2000, -1000), (2000, 0), (0, 400), (-2000, 0)])
   var game = Rope(
@@ -40,19 +38,14 @@ test "a door that has closed on the rope goes back the way that it came" {
   )
 
   game.drive(1, Drive { velocity: vec(-1500.0, -900.0) })
-  expect game.step(1000) is none and game.state_of(1).is_held
-  shut = game.origin_of(1)
+  expect game.step(1000) is none and state_of(game, 1).is_held
+  shut = origin_of(game, 1)
   expect (shut - vec(-1000.0, -600.0)).length() <= 2.0
 
   velocity = each(vec(750.0, 450.0), vec(150.0, 90.0))
   game.drive(1, Drive { velocity })
-  expect game.step(2000) is none and not game.state_of(1).is_held
-  expect (game.origin_of(1) - shut - velocity * 2.0).length() <= 2.0
-}
-
-fn with_least_rope(take setup: Setup) -> Rope {
-  _ = Rope(setup) catch BadSetup.too_short(needed) { setup.paid_out = needed }
-  Rope(setup)
+  expect game.step(2000) is none and not state_of(game, 1).is_held
+  expect (origin_of(game, 1) - shut - velocity * 2.0).length() <= 2.0
 }
 
 // A triangle, and the drive that moves its tip at 1 mm/s. That's by sliding, or about a hinge.
@@ -91,16 +84,15 @@ test "a solid that has closed on the rope goes back as soon as it's driven to, a
   angle = tau * rng.float()
   teeth = [any_tooth(angle, edit rng), any_tooth(angle + tau / 2.0, edit rng)]
   end = heading(angle).perpendicular() * 5000.0
-  var game = with_least_rope(
-    scene(teeth.map(tooth => tooth.solid), piton(end.x, end.y), [], piton(-end.x, -end.y), 0)
-  )
+  setup = scene(teeth.map(tooth => tooth.solid), piton(end.x, end.y), [], piton(-end.x, -end.y), 0)
+  var game = Rope(with_least_rope(setup))
 
   // One tooth comes up to the rope from each side. The second bites on the first, or grazes it.
   for solid, tooth in teeth {
     game.drive(solid, tooth.at_speed(spread(edit rng, 500.0, 12_000.0)))
     for _ in 0..200 {
       _ = game.step(1)
-      if tooth.progress(game.state_of(solid)) > if solid == 0 { 30.0 } else { 60.0 } { break }
+      if tooth.progress(state_of(game, solid)) > if solid == 0 { 30.0 } else { 60.0 } { break }
     }
 
     game.drive(solid, Drive {})
@@ -109,12 +101,12 @@ test "a solid that has closed on the rope goes back as soon as it's driven to, a
   speed = spread(edit rng, 30.0, 12_000.0)
   game.drive(1, teeth[1].at_speed(-speed))
   for _ in 0..500 {
-    before = teeth[1].progress(game.state_of(1))
+    before = teeth[1].progress(state_of(game, 1))
     if before < speed * 0.001 { break }
 
     _ = game.step(1)
-    expect not game.state_of(1).is_held
-    expect teeth[1].progress(game.state_of(1)).is_near(before - speed * 0.001, 1e-6)
+    expect not state_of(game, 1).is_held
+    expect teeth[1].progress(state_of(game, 1)).is_near(before - speed * 0.001, 1e-6)
   }
 }
 
@@ -132,10 +124,10 @@ test "a lift that's flush with a cliff is held by the rope, and one that leaves 
     )
   )
 
-  expect game.step(10_000) is none
+  run(edit game, 10_000)
   game.drive(1, Drive { velocity: vec(0.0, -1000.0) })
-  expect game.step(4000) is none and game.state_of(1).is_held == (gap == 0)
-  expect game.origin_of(1).y.is_near(if gap == 0 { -1000.0 } else { -4000.0 }, 2.0)
+  expect game.step(4000) is none and state_of(game, 1).is_held == (gap == 0)
+  expect origin_of(game, 1).y.is_near(if gap == 0 { -1000.0 } else { -4000.0 }, 2.0)
 }
 
 // Turns, mirrors or slants a scene. These are where a step along its x and its y go.
@@ -172,9 +164,9 @@ test "a lift takes the rope down a cliff just when there's a gap, however they'r
   speed = spread(edit rng, 500.0, 12_000.0)
   game.drive(lift, Drive { velocity: up * -speed })
   milliseconds = (200_000.0 / speed).to_int_clamped()
-  expect game.step(u32(milliseconds)) is none and game.state_of(lift).is_held == (gap == 0)
+  expect game.step(u32(milliseconds)) is none and state_of(game, lift).is_held == (gap == 0)
 
-  gone = -game.origin_of(lift).dot(up) / up.length_squared()
+  gone = -origin_of(game, lift).dot(up) / up.length_squared()
   expect if gap == 0 {
     98.0 < gone < 100.0
   } else {
@@ -188,11 +180,11 @@ test "jaws that close on the rope from both sides leave it a gap, and can still 
   var game = Rope(scene(jaws, piton(-3000.0, 0.0), [], piton(3000.0, 0.0), 9000))
   game.drive(0, Drive { velocity: vec(0.0, -speed) })
   game.drive(1, Drive { velocity: vec(0.0, speed) })
-  expect game.step(400) is none and game.state_of(0).is_held and game.state_of(1).is_held
+  expect game.step(400) is none and state_of(game, 0).is_held and state_of(game, 1).is_held
 
-  (upper, lower) = (game.origin_of(0).y + F64(half_gap), game.origin_of(1).y - F64(half_gap))
+  (upper, lower) = (origin_of(game, 0).y + F64(half_gap), origin_of(game, 1).y - F64(half_gap))
   expect upper - lower < 1.1 and upper.round() > lower.round()
 
   game.drive(0, Drive { velocity: vec(2000.0, 0.0) })
-  expect game.step(100) is none and game.origin_of(0).x.is_near(200.0, 1e-6)
+  expect game.step(100) is none and origin_of(game, 0).x.is_near(200.0, 1e-6)
 }

@@ -1,32 +1,14 @@
 // Lets go, cuts and ties on through the library's exports.
 
-import /rope { End, Lengths, Rope, Setup }
+import /rope { End, Rope, Setup }
 import /src/body { Body }
 import /src/grid { Vec }
 import /src/piece { Cord }
-import /src/scenery { Drive, Polygon }
+import /src/scenery { Drive }
 import /src/shapes { block, climber, gravity, laps, nylon, piton, point, vec, weight }
 import /src/winch { WinchCommand }
-
-// There's no gravity, and the rope is straight and just tight.
-fn still(scenery: [Polygon] = []) -> Setup {
-  Setup {
-    scenery,
-    gravity: Vec.zero(),
-    cord: nylon,
-    length: 30_000,
-    paid_out: 4000,
-    winch: piton(0.0, 0.0),
-    load: climber(0.0, -4000.0),
-  }
-}
-
-fn Rope.run(edit self, milliseconds: u32) { expect @step(milliseconds) is none }
-
-fn Rope.counts(self) -> (Int, Int, Int) {
-  Lengths { on_winch, paid_out, cut_off } = @lengths()
-  (on_winch, paid_out, cut_off)
-}
+import ./play { corners_of, counts_of, marks_of, points_of, run, state_of }
+import ./scenes { still }
 
 // Returns the loose end of the piece that's tied to an end.
 fn Rope.tip(self, end: End) -> Vec {
@@ -36,35 +18,33 @@ fn Rope.tip(self, end: End) -> Vec {
 
 fn is_close(a: Vec, b: Vec, within: F64 = 20.0) -> Bool { (a - b).length() <= within }
 
-fn Rope.marks(self, end: End) -> List<F64> { @path(end).map(point => point.mark) }
-
 fn Rope.worn_marks(self) -> List<Int> { @worn_spots().map(spot => spot.mark) }
 
 test "a cut parts a tied rope, and trims a loose one" {
   var game = Rope(still())
   expect game.cut(each(26_000, -1, Int.min_value())) fails :on_winch
   expect game.cut(each(30_000, Int.max_value())) fails :past_end
-  expect game.counts() == (26_000, 4000, 0) and game.parting() is none
+  expect counts_of(game) == (26_000, 4000, 0) and game.parting() is none
 
   game.cut(28_500)
   parting = game.parting() else panic("it was cut")
-  expect game.counts() == (26_000, 2500, 1500)
+  expect counts_of(game) == (26_000, 2500, 1500)
   expect End.all.all(end => is_close(game.tip(end), vec(0.0, -2500.0)))
   expect parting.cause is :cut and parting.millisecond == 0 and parting.rupture.mark == 28_500
   expect parting.rupture.position == vec(0.0, -2500.0)
-  game.run(16)
+  run(edit game, 16)
 
   expect game.cut(29_000) fails :past_end
   far = game.path(:load)
   game.cut(28_000)
-  expect game.counts() == (26_000, 2000, 2000) and is_close(game.tip(:winch), vec(0.0, -2000.0))
-  expect game.marks(:load) == [28_500.0, 30_000.0] and game.path(:load) == far
+  expect counts_of(game) == (26_000, 2000, 2000) and is_close(game.tip(:winch), vec(0.0, -2000.0))
+  expect marks_of(game, :load) == [28_500.0, 30_000.0] and game.path(:load) == far
   expect game.parting() == parting
 }
 
 test "a rope that's cut under load says what it bore, springs back and drops its load" {
   var game = Rope(Setup { ..still(), gravity })
-  game.run(12_000)
+  run(edit game, 12_000)
   load = game.body(:load)
   game.cut(27_000)
   rupture = game.parting()?.rupture else panic("it was cut")
@@ -73,12 +53,12 @@ test "a rope that's cut under load says what it bore, springs back and drops its
   expect is_close(game.tip(:winch), vec(0.0, -1000.0), 1.0)
   expect is_close(game.tip(:load), load.position + vec(0.0, 3000.0), 1.0)
 
-  game.run(100)
+  run(edit game, 100)
   expect game.body(:load).velocity.y.is_near(-981.0, 0.1)
 }
 
 // The path is 3,000 mm long. It goes up one side of a beam, across it and down the other.
-fn over_beam(paid_out: Int) -> Setup {
+fn between_pitons(paid_out: Int) -> Setup {
   Setup {
     ..still([block(300, -100, 700, 0)]),
     paid_out,
@@ -89,11 +69,11 @@ fn over_beam(paid_out: Int) -> Setup {
 }
 
 test "a slack rope is cut where its path has the mark, and neither piece gains a bend" {
-  var game = Rope(over_beam(9000))
+  var game = Rope(between_pitons(9000))
   game.cut(22_950)
-  expect game.counts() == (21_000, 1950, 7050)
+  expect counts_of(game) == (21_000, 1950, 7050)
   expect End.all.all(end => is_close(game.tip(end), vec(50.0, -600.0), 1.0))
-  expect game.marks(:winch) == [21_000.0, 22_950.0] and game.path(:load).size == 4
+  expect marks_of(game, :winch) == [21_000.0, 22_950.0] and game.path(:load).size == 4
   expect game.path(:winch)[0].slack.is_near(1300.0, 1e-6)
 
   game.cut(21_390)
@@ -125,12 +105,12 @@ test "trimming keeps the wear that's on the load's piece, and the news of the br
 }
 
 test "a worn spot that's trimmed away is no longer listed" {
-  var setup = over_beam(3000)
+  var setup = between_pitons(3000)
   setup.scenery = [block(300, -100, 700, 0, 0.0, 1.0)]
   setup.load = climber(1200.0, -1200.0)
   var game = Rope(setup)
   game.control(:load, :push(vec(500.0, -1200.0)))
-  game.run(1000)
+  run(edit game, 1000)
   worn = game.worn_marks()
   expect worn.has(28_200) and worn.has(28_250) and worn.has(28_650)
 
@@ -144,17 +124,17 @@ test "a worn spot that's trimmed away is no longer listed" {
 
 test "a climber who lets go in a swing flies on, and the rope springs back" {
   var game = Rope(Setup { ..still(), gravity, load: climber(2400.0, -3200.0) })
-  game.run(1000)
+  run(edit game, 1000)
   load = game.body(:load)
   expect is_close(load.position, vec(248.0, -4216.0), 1.0)
   expect is_close(load.velocity, vec(-3970.0, -573.0), 1.0)
 
   game.let_go()
   expect game.body(:load) == load and game.path(:load) == []
-  expect game.counts() == (26_000, 4000, 0) and is_close(game.tip(:winch), vec(235.0, -3993.0))
+  expect counts_of(game) == (26_000, 4000, 0) and is_close(game.tip(:winch), vec(235.0, -3993.0))
   expect game.let_go() fails :already_loose
 
-  game.run(500)
+  run(edit game, 500)
   expect is_close(game.body(:load).velocity, vec(-3970.0, -5478.0), 1.0)
   parting = game.parting() else panic("it was let go")
   expect parting.cause is :let_go and parting.millisecond == 1000
@@ -166,7 +146,7 @@ test "a rope that was let go can be trimmed, and one that was cut can't be let g
   game.let_go()
   parting = game.parting()
   game.cut(29_000)
-  expect game.counts() == (26_000, 3000, 1000) and game.parting() == parting
+  expect counts_of(game) == (26_000, 3000, 1000) and game.parting() == parting
   expect game.path(:load) == [] and game.body(:load) == still().load
 
   var parted = Rope(still())
@@ -175,25 +155,25 @@ test "a rope that was let go can be trimmed, and one that was cut can't be let g
 }
 
 test "a slack rope that's let go stays on its bends, and one with nothing paid out is in its winch" {
-  var game = Rope(over_beam(9000))
+  var game = Rope(between_pitons(9000))
   path = game.path(:winch)
   game.let_go()
   expect game.path(:winch) == path
 
   var wound = Rope(Setup { ..still(), paid_out: 0, load: climber(0.0, 0.0) })
   wound.let_go()
-  wound.run(10)
-  expect wound.tip(:winch) == vec(0.0, 0.0) and wound.counts() == (30_000, 0, 0)
+  run(edit wound, 10)
+  expect wound.tip(:winch) == vec(0.0, 0.0) and counts_of(wound) == (30_000, 0, 0)
 }
 
 test "a load that was let go keeps its control, and can be given another" {
   var game = Rope(still())
   game.control(:load, :push(vec(80.0, 0.0)))
   game.let_go()
-  game.run(1000)
+  run(edit game, 1000)
   expect is_close(game.body(:load).velocity, vec(1000.0, 0.0), 1e-6)
   game.control(:load, :steer(vec(0.0, -500.0)))
-  game.run(1000)
+  run(edit game, 1000)
   expect is_close(game.body(:load).position, vec(499.5, -4500.0), 1e-6)
   expect game.tip(:winch) == vec(0.0, -4000.0)
 }
@@ -202,7 +182,7 @@ test "a load that was let go lands on a lift, and rides on it" {
   var game = Rope(Setup { ..still([block(-9000, -6000, 9000, -5900, 0.8)]), gravity })
   game.let_go()
   game.drive(0, Drive { velocity: vec(500.0, 200.0) })
-  game.run(2000)
+  run(edit game, 2000)
   expect is_close(game.body(:load).velocity, vec(500.0, 200.0), 0.001)
   expect game.body(:load).position.y.is_near(-5300.0, 0.01)
 }
@@ -211,7 +191,7 @@ test "the fastest small load can't pass through the thinnest wall once it's let 
   bullet = Body { ..weight(0.0, -4000.0, 1.0, 10.0), velocity: vec(100_000.0, 0.0) }
   var game = Rope(Setup { ..still([block(each(500, 537), -5000, 539, 5000)]), load: bullet })
   game.let_go()
-  game.run(50)
+  run(edit game, 50)
   expect game.body(:load).position.x < 530.0
 }
 
@@ -225,7 +205,7 @@ test "a load that was let go is pushed aside by a solid, and holds back one that
   game.let_go()
   game.cut(28_000)
   game.drive(1, Drive { velocity: vec(-500.0, 0.0) })
-  game.run(2000)
+  run(edit game, 2000)
   expect game.solid(1)?.is_held == true
   expect -120.0 <= game.body(:load).position.x <= -100.0
 }
@@ -237,23 +217,23 @@ test "a body is tied on if it's within reach, and the winch pays out to it" {
   expect game.tie_on(climber(0.0, -5201.0)) fails :too_far
 
   game.tie_on(climber(0.0, -5200.0))
-  expect game.counts() == (24_800, 5200, 0) and game.parting() is none
-  game.run(1000)
+  expect counts_of(game) == (24_800, 5200, 0) and game.parting() is none
+  run(edit game, 1000)
   expect game.body(:load) == climber(0.0, -5200.0) and game.path(:load)[0].tension == 0.0
-  expect game.counts() == (24_800, 5200, 0)
+  expect counts_of(game) == (24_800, 5200, 0)
 }
 
 test "a winch that hasn't enough rope says how much is missing" {
   var game = Rope(Setup { ..still(), length: 5000 })
   game.let_go()
   expect game.tie_on(climber(0.0, -5200.0)) fails :short_by(200)
-  expect game.counts() == (1000, 4000, 0)
+  expect counts_of(game) == (1000, 4000, 0)
 
   // What's been cut off doesn't count.
   game.cut(4900)
   expect game.tie_on(climber(0.0, -4900.5)) fails :short_by(1)
   game.tie_on(climber(0.0, -4900.0))
-  expect game.counts() == (0, 4900, 100)
+  expect counts_of(game) == (0, 4900, 100)
 }
 
 test "a rope is tied on around a shelf, but not in it or through it" {
@@ -263,9 +243,8 @@ test "a rope is tied on around a shelf, but not in it or through it" {
   expect game.tie_on(weight(700.0, -3400.0)) fails :blocked
 
   game.tie_on(weight(700.0, -4000.0))
-  expect game.path(:load).map(node => node.at)
-    == [point(0, 0), point(300, -3700), point(700, -4000)]
-  expect game.counts() == (25_787, 4213, 0)
+  expect points_of(game) == [point(0, 0), point(300, -3700), point(700, -4000)]
+  expect counts_of(game) == (25_787, 4213, 0)
 }
 
 test "a body is refused for the first reason that applies" {
@@ -292,12 +271,12 @@ test "the fraction of a millimeter that's still on the drum is paid out too, if 
   var game = Rope(Setup { ..still(), cord: cable })
   game.let_go()
   game.run_winch(WinchCommand { speed: -750.0 })
-  game.run(1)
+  run(edit game, 1)
   game.run_winch(WinchCommand {})
   (y, mark) = each((-3999.0, 26_000.75), (-3999.25, 26_000.75), (-3999.5, 26_000.0))
   game.tie_on(piton(0.0, y))
-  expect game.counts() == (26_000, 4000, 0) and game.marks(:load) == [mark, 30_000.0]
-  game.run(10)
+  expect counts_of(game) == (26_000, 4000, 0) and marks_of(game, :load) == [mark, 30_000.0]
+  run(edit game, 10)
   expect game.path(:load)[0].tension == 0.0
 }
 
@@ -305,7 +284,7 @@ test "a frayed end that's tied on breaks again in its worn spot" {
   var game = frayed()
   worn = game.worn_spots().filter(spot => spot.mark == 24_850)
   game.tie_on(piton(-500.0, 300.0))
-  expect game.counts() == (22_900, 1975, 5125) and game.worn_spots() == worn
+  expect counts_of(game) == (22_900, 1975, 5125) and game.worn_spots() == worn
 
   game.run_winch(WinchCommand { speed: -100.0, max_pull: 3000.0 })
   parting = game.step(10_000) else panic("it should break")
@@ -321,10 +300,10 @@ test "a frayed end that's trimmed first holds" {
   var game = frayed()
   game.cut(24_850)
   game.tie_on(piton(-500.0, 300.0))
-  expect game.counts() == (22_900, 1950, 5150) and game.worn_spots() == []
+  expect counts_of(game) == (22_900, 1950, 5150) and game.worn_spots() == []
 
   game.run_winch(WinchCommand { speed: -100.0, max_pull: 3000.0 })
-  game.run(10_000)
+  run(edit game, 10_000)
   expect game.parting() is none and game.path(:load)[0].tension.is_near(3000.0, 0.1)
 }
 
@@ -332,14 +311,14 @@ test "a rope can be reeled in and thrown again" {
   var game = Rope(still())
   game.let_go()
   game.run_winch(WinchCommand { speed: -2000.0 })
-  game.run(2500)
-  expect game.counts() == (30_000, 0, 0)
+  run(edit game, 2500)
+  expect counts_of(game) == (30_000, 0, 0)
 
   game.tie_on(Body { ..weight(0.0, 0.0, 1.0, 30.0), velocity: vec(5000.0, 0.0) })
   game.run_winch(WinchCommand { speed: 6000.0 })
-  game.run(1000)
+  run(edit game, 1000)
   expect is_close(game.body(:load).position, vec(5000.0, 0.0), 1.0)
-  expect game.counts() == (24_000, 6000, 0)
+  expect counts_of(game) == (24_000, 6000, 0)
 }
 
 test "the old load leaves the scene, and no longer holds a solid back" {
@@ -347,14 +326,14 @@ test "the old load leaves the scene, and no longer holds a solid back" {
   if each(false, true) { game.let_go() }
   game.cut(28_000)
   game.drive(1, Drive { velocity: vec(-500.0, 0.0) })
-  game.run(2000)
-  held = game.solid(1) else panic("it's in the setup")
+  run(edit game, 2000)
+  held = state_of(game, 1)
   expect held.is_held
 
   game.tie_on(climber(0.0, -2000.0))
-  expect game.counts() == (26_000, 2000, 2000) and game.solid(1) == held
-  game.run(1000)
-  freed = game.solid(1) else panic("it's in the setup")
+  expect counts_of(game) == (26_000, 2000, 2000) and game.solid(1) == held
+  run(edit game, 1000)
+  freed = state_of(game, 1)
   expect not freed.is_held and is_close(freed.pose.origin, held.pose.origin - vec(500.0, 0.0), 1e-6)
 }
 
@@ -364,8 +343,8 @@ test "a steered body that's tied on has that velocity at once, and the winch kee
   game.let_go()
   game.tie_on(Body { ..climber(0.0, -4000.0), control: :steer(vec(0.0, 1000.0)) })
   expect game.body(:load).velocity == vec(0.0, 1000.0)
-  game.run(1000)
-  expect game.counts() == (25_000, 5000, 0)
+  run(edit game, 1000)
+  expect counts_of(game) == (25_000, 5000, 0)
 }
 
 test "a rope that's wound around a post keeps its laps" {
@@ -376,8 +355,8 @@ test "a rope that's wound around a post keeps its laps" {
     route: laps(),
   })
 
-  corners = game.path(:load).filter_map(node => node.corner)
+  corners = corners_of(game)
   game.let_go()
   game.tie_on(piton(300.0, -900.0))
-  expect corners.size == 10 and game.path(:load).filter_map(node => node.corner) == corners
+  expect corners.size == 10 and corners_of(game) == corners
 }

@@ -8,6 +8,8 @@ import /src/grid { Vec }
 import /src/piece { Cord }
 import /src/scenery { Drive, Polygon, Scenery }
 import /src/shapes { anchor, block, climber, gravity, heading, polygon, spread, vec, weight }
+import ./play { run }
+import ./scenes { hanging }
 
 // Returns the bodies' energy of motion and their energy of height, in joules, as they're seen from
 // something that drifts. A body's velocity is the one for the coming millisecond, so it goes with
@@ -37,10 +39,28 @@ fn least_strain_energy(game: Rope, cord: Cord) -> F64 {
   joules
 }
 
-// Plays a scene in which nothing is driven, unless all of it drifts together. After no millisecond
-// do the bodies have more energy than it began with, or is the rope pulling harder than that could.
-// Only a scene that needs it is given the rule's allowance for `settling`, since that's as large as
-// some of the gains that the others look for.
+// Holds a scene to rule 4 in NOTES.md, as it's seen from something that drifts. Only a scene that
+// needs it is given the rule's allowance for `settling`, since that's as large as some of the gains
+// that the others look for.
+type Watch { setup: Setup, drift: Vec, settling: F64, start: F64, most_motion: F64 }
+
+fn Watch.new(game: Rope, setup: Setup, drift: Vec = Vec.zero(), settling: F64 = 0.0) -> Watch {
+  (motion, height) = energies(game, setup, drift)
+  Watch { setup, drift, settling, start: motion + height, most_motion: motion }
+}
+
+// Plays a millisecond. After it, the bodies have no more energy than the scene began with, and the
+// rope isn't pulling harder than that could.
+fn Watch.step(edit self, edit game: Rope) {
+  run(edit game, 1)
+  (motion, height) = energies(game, @setup, @drift)
+  @most_motion = max(@most_motion, motion)
+  most = @start + max(0.1, @most_motion / 1000.0) + @settling
+  expect motion + height <= most
+  expect least_strain_energy(game, @setup.cord) + height <= most
+}
+
+// Plays a scene in which nothing is driven, unless all of it drifts together.
 fn expect_no_gain(
   take setup: Setup,
   milliseconds: Int,
@@ -52,19 +72,11 @@ fn expect_no_gain(
   var game = Rope(setup)
   for solid in 0..setup.scenery.size { game.drive(solid, Drive { velocity: drift }) }
 
-  var (most_motion, first_height) = energies(game, setup, drift)
-  start = most_motion + first_height
-  for _ in 0..milliseconds {
-    expect game.step(1) is none
-    (motion, height) = energies(game, setup, drift)
-    most_motion = max(most_motion, motion)
-    most = start + max(0.1, most_motion / 1000.0) + settling
-    expect motion + height <= most
-    expect least_strain_energy(game, setup.cord) + height <= most
-  }
+  var watch = Watch(game, setup, drift, settling)
+  for _ in 0..milliseconds { watch.step(edit game) }
 }
 
-fn cord_of(stiffness: F64, damping: F64) -> Cord {
+fn unbreakable(stiffness: F64, damping: F64) -> Cord {
   Cord { stiffness, damping, strength: 1e12, toughness: 2000.0 }
 }
 
@@ -77,7 +89,7 @@ fn at_post(width: Int, cord: Cord, paid_out: Int, winch: Body, load: Body) -> Se
 }
 
 test "a light hook that whips around a post neither flings its thrower nor snaps the cable" {
-  cable = Cord { ..cord_of(1e9, 0.0), strength: each(1e12, 200_000.0) }
+  cable = Cord { ..unbreakable(1e9, 0.0), strength: each(1e12, 200_000.0) }
   hook = thrown(weight(800.0, 300.0, 0.1, 10.0), 20_000.0)
   expect_no_gain(at_post(100, cable, 2100, climber(-1200.0, 500.0), hook), 1200)
 }
@@ -85,28 +97,26 @@ test "a light hook that whips around a post neither flings its thrower nor snaps
 test "a hook gains nothing on a cable with a little damping" {
   hook = thrown(weight(1300.0, 500.0, 1.0, 20.0), 30_000.0)
   thrower = climber(-500.0, 300.0)
-  expect_no_gain(at_post(100, cord_of(1e9, 0.01), 1900, thrower, hook), 1200)
+  expect_no_gain(at_post(100, unbreakable(1e9, 0.01), 1900, thrower, hook), 1200)
 }
 
 test "a hook gains nothing as its thrower falls past the post" {
   hook = thrown(weight(1400.0, 500.0, 0.1, 10.0), 5000.0)
   thrower = weight(-1700.0, 400.0, 20.0, 200.0)
-  expect_no_gain(Setup { ..at_post(100, cord_of(1e7, 0.0), 3200, thrower, hook), gravity }, 1200)
+  expect_no_gain(
+    Setup { ..at_post(100, unbreakable(1e7, 0.0), 3200, thrower, hook), gravity },
+    1200,
+  )
 }
 
 test "a hook gains nothing on a cable with the usual damping" {
   hook = thrown(weight(700.0, 400.0, 0.1, 20.0), 20_000.0)
   thrower = weight(-2000.0, 400.0, 20.0, 200.0)
-  expect_no_gain(at_post(200, cord_of(1e9, 0.04), 2700, thrower, hook), 1200)
-}
-
-fn hanging(load: Body, paid_out: Int, cord: Cord) -> Setup {
-  winch = Body { ..anchor(0.0, 0.0), radius: 50.0 }
-  Setup { scenery: [], gravity, cord, length: 30_000, paid_out, winch, load }
+  expect_no_gain(at_post(200, unbreakable(1e9, 0.04), 2700, thrower, hook), 1200)
 }
 
 test "an undamped bungee cord brings its jumper back to the start" {
-  var game = Rope(hanging(climber(0.0, -10_000.0), 10_000, cord_of(3800.0, 0.0)))
+  var game = Rope(hanging(climber(0.0, -10_000.0), 10_000, unbreakable(3800.0, 0.0)))
   for height in [-14_213.0, -10_000.0] {
     _ = game.step(1456)
     expect game.body(:load).position.y.is_near(height, 20.0)
@@ -115,9 +125,9 @@ test "an undamped bungee cord brings its jumper back to the start" {
 
 // Half of them are the hardest kind, which is stiff and has no damping.
 fn any_cord(edit rng: random.Rng) -> Cord {
-  if rng.chance(0.5) { return cord_of(spread(edit rng, 1e7, 1e9), 0.0) }
+  if rng.chance(0.5) { return unbreakable(spread(edit rng, 1e7, 1e9), 0.0) }
   damping = if rng.chance(0.3) { 0.0 } else { spread(edit rng, 1e-4, 10.0) }
-  cord_of(spread(edit rng, 1.0, 1e9), damping)
+  unbreakable(spread(edit rng, 1.0, 1e9), damping)
 }
 
 fn any_friction(edit rng: random.Rng) -> F64 {
@@ -195,7 +205,7 @@ test "a heavy block that creeps onto a smooth ramp gains no height from it" {
   start = -4.0 + 0.01 * F64(each(0..10))
   load = Body { ..weight(start, 0.0, 1e5), velocity: vec(100.0, 0.0) }
   setup = Setup {
-    ..hanging(load, 9000, cord_of(20_000.0, 0.04)),
+    ..hanging(load, 9000, unbreakable(20_000.0, 0.04)),
     scenery,
     winch: anchor(0.0, 500.0),
   }
@@ -207,7 +217,7 @@ test "a small body that grazes a corner in strong gravity gains no height from i
   load = weight(F64(each(0..10)), 0.0, 80.0, 10.0)
   spike = polygon([(0, -100), (-900, -100), (-900, -150)])
   setup = Setup {
-    ..hanging(load, 9000, cord_of(20_000.0, 0.04)),
+    ..hanging(load, 9000, unbreakable(20_000.0, 0.04)),
     scenery: [spike],
     winch: anchor(500.0, 0.0),
   }
@@ -255,7 +265,7 @@ test "no body gains anything from a ramp, however heavy and slow it is" {
 
 test "a body that's turned back by strong gravity and heavy drag gains nothing" {
   load = Body { ..weight(0.0, 0.0), velocity: vec(1000.0, 8900.0), drag: 800.0 }
-  setup = hanging(load, 9000, cord_of(20_000.0, 0.04))
+  setup = hanging(load, 9000, unbreakable(20_000.0, 0.04))
   expect_no_gain(Setup { ..setup, gravity: gravity * 950.0 }, 10)
 }
 
@@ -264,28 +274,23 @@ test "a climber who slides to and fro in a smooth bowl of many sides gains nothi
   rim = List.filled_by(81, i => (100 * (i - 40), (i - 40).pow(2) / 4 - 100))
   load = weight(F64(each(-3500, -1500, -600)), 0.0, each(80.0, 160.0, 1000.0))
   height = (load.position.x / 100.0).powi(2) / 4.0 + 3.0
-  setup = hanging(Body { ..load, position: vec(load.position.x, height) }, 9000, cord_of(1e9, 0.0))
+  setup =
+    hanging(Body { ..load, position: vec(load.position.x, height) }, 9000, unbreakable(1e9, 0.0))
   scenery = [polygon(rim + [(4000, -900), (-4000, -900)])]
   expect_no_gain(Setup { ..setup, scenery, winch: anchor(0.0, 2000.0) }, 10_000)
 }
 
 // Plays a scene in which the load keeps letting go, and grabbing the rope again if it can.
 fn expect_no_gain_from_grabbing(setup: Setup, edit rng: random.Rng, milliseconds: Int) {
-  var game = Rope(setup)
-  var (most_motion, first_height) = energies(game, setup, Vec.zero())
-  (start, eagerness) = (most_motion + first_height, spread(edit rng, 0.01, 1.0))
+  var game = Rope(setup), watch = Watch(game, setup)
+  eagerness = spread(edit rng, 0.01, 1.0)
   for _ in 0..milliseconds {
     if game.parting() is none and rng.chance(eagerness) { game.let_go() }
     if rng.chance(0.7) {
       game.tie_on(game.body(:load)) catch _ {}
     }
 
-    expect game.step(1) is none
-    (motion, height) = energies(game, setup, Vec.zero())
-    most_motion = max(most_motion, motion)
-    most = start + max(0.1, most_motion / 1000.0)
-    expect motion + height <= most
-    expect least_strain_energy(game, setup.cord) + height <= most
+    watch.step(edit game)
   }
 }
 
@@ -299,29 +304,22 @@ test "nobody gains anything by letting go and grabbing the rope, however often" 
 // Plays a scene in which the bodies keep being placed. Each brings its own energy, and if that
 // leaves the rope with no stretch, what the rope was holding is gone.
 fn expect_no_gain_from_placing(setup: Setup, edit rng: random.Rng, milliseconds: Int) {
-  var game = Rope(setup)
-  var (most_motion, first_height) = energies(game, setup, Vec.zero())
-  var start = most_motion + first_height
+  var game = Rope(setup), watch = Watch(game, setup)
   eagerness = spread(edit rng, 0.01, 1.0)
   for _ in 0..milliseconds {
     if rng.chance(eagerness) {
       (motion, height) = energies(game, setup, Vec.zero())
       place_somewhere(edit game, setup, edit rng)
       (new_motion, new_height) = energies(game, setup, Vec.zero())
-      start += new_motion + new_height - motion - height
+      watch.start += new_motion + new_height - motion - height
       if game.path(:load)[..game.path(:load).size - 1].all(node => node.slack > 0.0) {
-        start = new_motion + new_height
+        watch.start = new_motion + new_height
       }
 
-      most_motion = max(most_motion, new_motion)
+      watch.most_motion = max(watch.most_motion, new_motion)
     }
 
-    expect game.step(1) is none
-    (motion, height) = energies(game, setup, Vec.zero())
-    most_motion = max(most_motion, motion)
-    most = start + max(0.1, most_motion / 1000.0)
-    expect motion + height <= most
-    expect least_strain_energy(game, setup.cord) + height <= most
+    watch.step(edit game)
   }
 }
 
@@ -345,7 +343,7 @@ test "nobody gains more than they bring by being placed, however often" {
 }
 
 test "the stretch that a placing takes away doesn't pay for a later jolt" {
-  setup = hanging(climber(-4000.0, 0.0), 4000, cord_of(1e9, 0.0))
+  setup = hanging(climber(-4000.0, 0.0), 4000, unbreakable(1e9, 0.0))
   var game = Rope(Setup { ..setup, gravity: Vec.zero(), scenery: [block(5, -3818, 500, -3700)] })
   game.control(:load, :steer(vec(-1000.0, 0.0)))
   _ = game.step(20)
@@ -354,7 +352,7 @@ test "the stretch that a placing takes away doesn't pay for a later jolt" {
   // It's squeezed under the block, which pushes it out against the rope.
   game.place(:load, vec(0.0, -3999.0), vec(1.0, 0.0))
   for _ in 0..20 {
-    expect game.step(1) is none
+    run(edit game, 1)
     expect energies(game, setup, Vec.zero()).0 <= 0.1
   }
 }

@@ -2,21 +2,23 @@
 
 import math { tau }
 import random
-import /rope { BadSetup, End, Rope, Setup }
+import /rope { End, Rope, Setup }
 import /src/body { Body }
 import /src/grid { Vec }
 import /src/piece { Cord }
 import /src/scenery { Drive, Polygon }
-import /src/shapes { anchor, any_way, block, gravity, heading, point, polygon, spread, vec, weight }
+import /src/shapes { anchor, any_way, block, heading, point, polygon, spread, vec, weight }
 import /src/winch { WinchCommand }
+import ./play { length_of, total_wear }
+import ./scenes { hanging, with_least_rope }
 
 // It settles quickly, and never parts.
-fn cord_of(stiffness: F64) -> Cord {
+fn calm_cord(stiffness: F64) -> Cord {
   Cord { stiffness, damping: 0.1, strength: 1e12, toughness: 1e12 }
 }
 
-fn hanging(load: Body, cord: Cord) -> Setup {
-  Setup { scenery: [], gravity, cord, length: 9000, paid_out: 1000, winch: anchor(0.0, 0.0), load }
+fn on_one_meter(load: Body, cord: Cord) -> Setup {
+  Setup { ..hanging(load, 1000, cord), length: 9000 }
 }
 
 test "a hanging body puts its whole weight on the rope, whatever its mass and its drag" {
@@ -24,7 +26,7 @@ test "a hanging body puts its whole weight on the rope, whatever its mass and it
   mass = spread(edit rng, 0.001, 50_000.0)
   load = Body { ..weight(0.0, -1000.0, mass), drag: spread(edit rng, 0.01, 1000.0) }
   newtons = mass * 9.81
-  var game = Rope(hanging(load, cord_of(2000.0 * newtons)))
+  var game = Rope(on_one_meter(load, calm_cord(2000.0 * newtons)))
   _ = game.step(3000)
   expect (game.path(:load)[0].tension / newtons).is_near(1.0, 1e-6)
 }
@@ -39,9 +41,9 @@ fn trough(edit rng: random.Rng) -> Polygon {
 test "a rope's tension is what its stretch says, however its load is held, pushed or steered" {
   set_time_limit(120s)
   var rng = random.new(each(0..40))
-  cord = Cord { ..cord_of(spread(edit rng, 1000.0, 1e6)), damping: 0.0 }
+  cord = Cord { ..calm_cord(spread(edit rng, 1000.0, 1e6)), damping: 0.0 }
   setup = Setup {
-    ..hanging(weight(0.0, 400.0, spread(edit rng, 0.001, 100.0)), cord),
+    ..on_one_meter(weight(0.0, 400.0, spread(edit rng, 0.001, 100.0)), cord),
     scenery: [trough(edit rng)],
     winch: anchor(0.0, 1200.0),
   }
@@ -79,10 +81,10 @@ test "however far it's stretched, no more rope slides over an edge than its load
   set_time_limit(120s)
   var rng = random.new(each(0..30))
   damping = if rng.chance(0.5) { 0.0 } else { spread(edit rng, 1e-4, 0.1) }
-  cord = Cord { ..cord_of(784.8 / spread(edit rng, 0.01, 30.0)), damping }
+  cord = Cord { ..calm_cord(784.8 / spread(edit rng, 0.01, 30.0)), damping }
   edge = polygon([(500, 0), (300, -100), (400, -200)])
   var game = Rope(Setup {
-    ..hanging(weight(500.0, -500.0), cord),
+    ..on_one_meter(weight(500.0, -500.0), cord),
     scenery: [Polygon { ..edge, friction: if rng.chance(0.5) { 0.0 } else { rng.float() } }],
     route: [point(800, 300)],
   })
@@ -103,9 +105,9 @@ test "a smooth peg only adds to the tension by lengthening the rope, wherever it
   from_end = spread(edit rng, 15.0, length / 2.0)
   x = (if rng.chance(0.5) { from_end } else { length - from_end }).to_int_clamped()
   var game = Rope(Setup {
-    ..hanging(
+    ..on_one_meter(
       Body { ..anchor(1000.0, 0.0), radius: 10.0 },
-      Cord { ..cord_of(1200.0), damping: 0.0 },
+      Cord { ..calm_cord(1200.0), damping: 0.0 },
     ),
     scenery: [block(x - 2, -40, x + 2, -20)],
     winch: Body { ..anchor(0.0, 0.0), radius: 10.0 },
@@ -117,14 +119,9 @@ test "a smooth peg only adds to the tension by lengthening the rope, wherever it
   game.drive(0, Drive { velocity: vec(0.0, 100.0) })
   for _ in 0..500 {
     _ = game.step(1)
-    path = game.path(:load)
-    var stretch = -1000.0
-    for i in 1..path.size {
-      stretch += (path[i].at.place() - path[i - 1].at.place()).length()
-    }
 
     // This cord takes a newton for each millimeter. The path is rounded to the grid.
-    expect path[0].tension.is_near(stretch, 1.0)
+    expect game.path(:load)[0].tension.is_near(length_of(game) - 1000.0, 1.0)
   }
 
   expect game.path(:load).size > 2
@@ -139,7 +136,7 @@ fn haul_over(outlines: [List<(Int, Int)>], drift: Vec) -> (F64, F64, F64) {
   }
 
   var game = Rope(Setup {
-    ..hanging(anchor(3000.0, -2000.0), Cord { ..cord_of(20_000.0), toughness: 2000.0 }),
+    ..on_one_meter(anchor(3000.0, -2000.0), Cord { ..calm_cord(20_000.0), toughness: 2000.0 }),
     scenery,
     paid_out: 7500,
     winch: anchor(-3000.0, -2000.0),
@@ -151,7 +148,7 @@ fn haul_over(outlines: [List<(Int, Int)>], drift: Vec) -> (F64, F64, F64) {
   game.run_winch(WinchCommand { speed: -1000.0, max_pull: 1e6 })
   _ = game.step(1000)
   path = game.path(:load)
-  (path[0].tension, path[path.size - 2].tension, game.worn_spots().sum(spot => spot.wear))
+  (path[0].tension, path[path.size - 2].tension, total_wear(game))
 }
 
 test "friction and wear are the same however a solid is cut up, and wherever the scene drifts" {
@@ -172,14 +169,13 @@ test "friction and wear are the same however a solid is cut up, and wherever the
 test "the least rope that a setup accepts starts with no tension, and with under 1 mm to spare" {
   var rng = random.new(each(0..40))
   place = vec(2000.0, -1000.0) + any_way(edit rng, 900.0)
-  var setup = Setup {
-    ..hanging(anchor(place.x, place.y), cord_of(1e9)),
+  setup = with_least_rope(Setup {
+    ..on_one_meter(anchor(place.x, place.y), calm_cord(1e9)),
     scenery: [block(500, -100, 600, rng.between(-50, 400))],
     paid_out: 0,
     route: [point(500, 900), point(1000, 900)],
-  }
+  })
 
-  _ = Rope(setup) catch BadSetup.too_short(needed) { setup.paid_out = needed }
   var game = Rope(setup)
   _ = game.step(1)
   path = game.path(:load)
@@ -203,7 +199,7 @@ test "a solid that has closed on a body can always go back the way that it came"
   directions = List.filled_by(3, i => heading(tau * (turn + F64(i) / 3.0 + rng.float() / 12.0)))
 
   var game = Rope(Setup {
-    ..hanging(weight(0.0, 0.0, 80.0, radius), cord_of(20_000.0)),
+    ..on_one_meter(weight(0.0, 0.0, 80.0, radius), calm_cord(20_000.0)),
     scenery: directions.map(direction => jaw(direction, 1.2 * radius, rng.float())),
     winch: weight(0.0, 0.0, 1.0, 10.0),
   })
@@ -235,7 +231,7 @@ test "a squeezed body slides past the seams and ends of smooth walls without bei
 
   load = Body { ..weight(0.0, -5.0, 80.0, radius), velocity: vec(0.0, -1000.0) }
   var game = Rope(Setup {
-    ..hanging(load, cord_of(20_000.0)),
+    ..on_one_meter(load, calm_cord(20_000.0)),
     scenery,
     paid_out: 9000,
     winch: anchor(0.0, 500.0),

@@ -2,11 +2,12 @@
 // exports.
 
 import random
-import /rope { BadPlace, BadSetup, End, Rope, Setup }
+import /rope { BadPlace, End, Rope, Setup }
 import /src/body { Body }
 import /src/grid { Point, Vec }
 import /src/scenery { Polygon }
 import /src/shapes { backward, nylon, piton, point, polygon }
+import ./scenes { with_least_rope }
 
 // Everything is laid out on a lattice, so that corners are often in line. Its rows may slant.
 data Lattice { across: (Int, Int), up: (Int, Int) }
@@ -122,7 +123,7 @@ test "a placing has the same answer, path and lengths however the rock is cut up
   // The rope goes over the cliff and down its face. A boulder stands apart from it.
   boulder = lattice.block(4, rng.between(-2, 1), 5, rng.between(2, 4))
   top = 5 * rows.size + rng.between(1, 5)
-  var setup = Setup {
+  var setup = with_least_rope(Setup {
     scenery: [in_one_piece(rows, lattice), boulder],
     gravity: Vec.zero(),
     cord: nylon,
@@ -131,9 +132,8 @@ test "a placing has the same answer, path and lengths however the rock is cut up
     winch: lattice.piton(rng.between(-20, 0), top),
     load: lattice.piton(5 * rng.between(-4, 2), -5 * rng.between(1, 4)),
     route: [lattice.at(13, top), lattice.at(13, -3)],
-  }
+  })
 
-  _ = Rope(setup) catch BadSetup.too_short(needed) { setup.paid_out = needed }
   var whole = Rope(setup)
   setup.scenery = listed_anyhow(in_parts(rows, lattice, edit rng) + [boulder], edit rng)
   var cut_up = Rope(setup)

@@ -1,11 +1,13 @@
 // Hangs two bodies over scenery that turns or drifts, through the library's exports.
 
 import random
-import /rope { BadSetup, End, Rope, Setup }
+import /rope { End, Rope, Setup }
 import /src/body { Body }
 import /src/piece { Cord }
 import /src/scenery { Drive, Polygon }
 import /src/shapes { anchor, climber, gravity, nylon, point, polygon, rim, spread, vec, weight }
+import ./play { most_tension, run }
+import ./scenes { with_least_rope }
 
 // The bodies have come to rest on either side of some scenery that's 1 m wide. The load is 80 kg.
 fn hung_over(scenery: [Polygon], stiffness: F64, winch_mass: F64, paid_out: Int = 21_572) -> Rope {
@@ -20,16 +22,12 @@ fn hung_over(scenery: [Polygon], stiffness: F64, winch_mass: F64, paid_out: Int 
     route: [point(-1000, 0), point(-1000, 1000), point(1000, 1000), point(1000, 0)],
   })
 
-  expect game.step(20_000) is none
+  run(edit game, 20_000)
   game
 }
 
 fn wheel(count: Size, friction: F64) -> Polygon {
   Polygon { ..polygon(rim(500.0, count)), friction }
-}
-
-fn Rope.most_tension(self) -> F64 {
-  @path(:load).map(node => node.tension).max() else panic("it's tied")
 }
 
 test "a cable goes on hanging over a round wheel that turns, and bears just its bodies" {
@@ -39,7 +37,7 @@ test "a cable goes on hanging over a round wheel that turns, and bears just its 
   hung = End.all.map(end => game.body(end).position)
   game.drive(0, Drive { spin: 0.2 })
   for _ in 0..30_000 {
-    expect game.step(1) is none and game.most_tension() <= 1600.0
+    expect game.step(1) is none and most_tension(game) <= 1600.0
     if friction > 0.0 { continue }
     for i, end in End.all { expect (game.body(end).position - hung[i]).length() <= 10.0 }
   }
@@ -50,7 +48,7 @@ test "a rough wheel lifts a load with its rim" {
   var game = hung_over([wheel(256, 0.4)], each(20_000.0, 1e6), 40.0)
   start = game.body(:load).position.y
   game.drive(0, Drive { spin: 0.2 })
-  expect game.step(30_000) is none
+  run(edit game, 30_000)
   expect (game.body(:load).position.y - start).is_near(3000.0, 30.0)
 }
 
@@ -64,7 +62,7 @@ test "a beam lifts a load, though its two halves have different origins" {
     hung_over(halves.map(half => Polygon { ..half, friction: 0.4 }), 20_000.0, 40.0, 21_000)
   start = game.body(:load).position.y
   for half in 0..2 { game.drive(half, Drive { velocity: vec(0.0, 50.0) }) }
-  expect game.step(60_000) is none
+  run(edit game, 60_000)
   expect (game.body(:load).position.y - start).is_near(3000.0, 1.0)
 }
 
@@ -95,7 +93,7 @@ test "any wheel carries a rope with its rim if it's rough, and leaves it hanging
     Body { ..weight(at.x, at.y, if is_rough and end is :winch { 50.0 } else { 80.0 }), drag: 8.0 }
   })
 
-  var setup = Setup {
+  setup = with_least_rope(Setup {
     scenery: any_wheel(edit rng, radius).map(part => Polygon { ..part, origin: axle, friction }),
     gravity,
     cord: Cord { ..nylon, stiffness: spread(edit rng, 50_000.0, 1e9) },
@@ -104,11 +102,10 @@ test "any wheel carries a rope with its rim if it's rough, and leaves it hanging
     winch: hanging[0],
     load: hanging[1],
     route: [point(axle.x - 1500, axle.y + 1500), point(axle.x + 1500, axle.y + 1500)],
-  }
+  })
 
-  _ = Rope(setup) catch BadSetup.too_short(needed) { setup.paid_out = needed }
   var game = Rope(setup)
-  expect game.step(1200) is none
+  run(edit game, 1200)
 
   // The wheel gathers speed gently, so nothing jerks the rope, and it may be lifted as it turns.
   rising = End.all[rng.below(2)]
@@ -123,7 +120,7 @@ test "any wheel carries a rope with its rim if it's rough, and leaves it hanging
     }
 
     expected += share * (lift + if is_rough { pace } else { 0.0 }) * 0.001
-    expect game.step(1) is none and game.most_tension() <= 1600.0
+    expect game.step(1) is none and most_tension(game) <= 1600.0
   }
 
   // Drag adds a little to the stretch, and the corners are only within 0.71 mm of the circle.
@@ -138,7 +135,7 @@ test "a smooth wheel never jerks a cable, however suddenly it starts, turns back
   for _ in 0..20 {
     game.drive(0, Drive { spin: spread(edit rng, 0.1, 10.0) * F64(rng.between(-1, 1)) })
     for _ in 0..rng.between(1, 40) {
-      expect game.step(1) is none and game.most_tension().is_near(784.8, 80.0)
+      expect game.step(1) is none and most_tension(game).is_near(784.8, 80.0)
     }
   }
 }
@@ -146,7 +143,7 @@ test "a smooth wheel never jerks a cable, however suddenly it starts, turns back
 test "a cable that swings on and off the corners of a still wheel is never jolted" {
   set_time_limit(120s)
   var rng = random.new(each(0..12))
-  var setup = Setup {
+  setup = with_least_rope(Setup {
     scenery: [wheel(spread(edit rng, 8.0, 200.0).to_int_clamped(), rng.float() * 0.5)],
     gravity,
     cord: Cord { ..nylon, stiffness: spread(edit rng, 1e7, 1e9) },
@@ -155,15 +152,14 @@ test "a cable that swings on and off the corners of a still wheel is never jolte
     winch: anchor(-500.0, -3000.0),
     load: weight(1200.0 + 100.0 * rng.float(), -1200.0),
     route: [point(-1000, 1000), point(1000, 1000)],
-  }
+  })
 
-  _ = Rope(setup) catch BadSetup.too_short(needed) { setup.paid_out = needed }
   var game = Rope(setup)
-  expect game.step(300) is none
+  run(edit game, 300)
 
   // It swings by about 30 degrees, so it bears between 0.8 and 1.5 times its weight.
   for _ in 0..2500 {
-    expect game.step(1) is none and 600.0 < game.most_tension() < 1200.0
+    expect game.step(1) is none and 600.0 < most_tension(game) < 1200.0
   }
 }
 
@@ -179,9 +175,9 @@ test "two wheels on one axle don't strain a cable where their corners are a mill
     route: [point(-1500, 1500), point(1500, 1500)],
   })
 
-  expect game.step(500) is none
+  run(edit game, 500)
   for millisecond in 0..1000 {
     for solid in 0..2 { game.drive(solid, Drive { spin: 0.0014 * F64(millisecond) }) }
-    expect game.step(1) is none and game.most_tension() <= 1600.0
+    expect game.step(1) is none and most_tension(game) <= 1600.0
   }
 }
