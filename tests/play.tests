@@ -1,10 +1,19 @@
 // Shorthand for playing a scene and reading it back, through the library's exports.
 
-import /rope { CornerId, End, Lengths, Rope, SolidState }
+import /rope { CornerId, End, Lengths, Parting, Rope, SolidState }
 import /src/grid { Point, Vec }
 
 // Steps a rope that isn't meant to break.
 pub fn run(edit rope: Rope, milliseconds: u32) { expect rope.step(milliseconds) is none }
+
+// Stops in the millisecond when the rope breaks, which it has to within the given time.
+pub fn run_until_break(edit rope: Rope, milliseconds: Int) -> Parting {
+  for _ in 0..milliseconds {
+    if rope.step(1) is some(parting) { return parting }
+  }
+
+  panic("it should break")
+}
 
 // Returns what's on the winch, paid out and cut off.
 pub fn counts_of(rope: Rope) -> (Int, Int, Int) {

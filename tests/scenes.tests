@@ -4,8 +4,8 @@ import /rope { BadSetup, Rope, Setup }
 import /src/body { Body }
 import /src/grid { Vec }
 import /src/piece { Cord }
-import /src/scenery { Polygon }
-import /src/shapes { anchor, climber, gravity, nylon, piton }
+import /src/scenery { Polygon, Vertex }
+import /src/shapes { anchor, block, climber, gravity, nylon, piton, point, weight }
 import /src/spool { Length }
 
 // The load hangs from an anchor at the origin.
@@ -24,6 +24,40 @@ pub fn still(scenery: [Polygon] = []) -> Setup {
     winch: piton(0.0, 0.0),
     load: climber(0.0, -4000.0),
   }
+}
+
+// Two weights that hang straight down from the sides of a beam, so the rope turns half a circle.
+pub fn over_beam(left_mass: F64, right_mass: F64, friction: F64) -> Setup {
+  Setup {
+    ..hanging(weight(500.0, -5000.0, right_mass), 11_000, nylon, [
+      block(-500, -100, 500, 0, friction),
+    ]),
+    winch: weight(-500.0, -5000.0, left_mass),
+    route: [point(-900, 500), point(900, 500)],
+  }
+}
+
+// The rope goes straight up one beam, level across to another, and straight down that one.
+pub fn over_two_beams(left: Polygon, right: Polygon, left_mass: F64, right_mass: F64) -> Setup {
+  Setup { ..over_beam(left_mass, right_mass, 0.0), scenery: [left, right] }
+}
+
+pub fn left_beam(friction: F64, sharpness: F64) -> Polygon {
+  tip = Vertex { x: -500, y: 0, sharpness }
+  Polygon { vertices: [tip, Vertex { x: -400, y: -200 }, Vertex { x: -300, y: -100 }], friction }
+}
+
+pub fn right_beam(friction: F64, sharpness: F64) -> Polygon {
+  left = left_beam(friction, sharpness)
+  Polygon { ..left, vertices: left.vertices.map(vertex => Vertex { ..vertex, x: -vertex.x }) }
+}
+
+// The rope runs level from the anchor, and turns straight down over an edge 2 m away.
+pub fn over_edge(sharpness: F64, cord: Cord = nylon) -> Setup {
+  lip = Vertex { x: 2000, y: 0, sharpness }
+  edge = Polygon { vertices: [lip, Vertex { x: 1000, y: -200 }, Vertex { x: 1500, y: -400 }] }
+
+  Setup { ..hanging(weight(2000.0, -3000.0), 5000, cord, [edge]), route: [point(2500, 500)] }
 }
 
 // Pays out just as much as a setup that has too little says that it needs.
