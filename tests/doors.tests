@@ -2,28 +2,12 @@
 
 import math { tau }
 import random
-import /rope { Rope, Setup, SolidState }
-import /src/body { Body }
-import /src/grid { Point }
+import /rope { End, Rope, Setup, SolidState }
+import /src/grid { Vec }
 import /src/scenery { Drive, Polygon }
-import /src/shapes {
-  backward, climber, gravity, heading, nylon, piton, point, polygon, rounded, slab, spread, vec,
-}
-import ./play { origin_of, run, state_of }
-import ./scenes { with_least_rope }
-
-fn scene(scenery: [Polygon], winch: Body, route: [Point], load: Body, paid_out: Int) -> Setup {
-  Setup {
-    scenery: scenery.map(solid => Polygon { ..solid, friction: 0.4 }),
-    gravity,
-    cord: nylon,
-    length: 30_000,
-    paid_out,
-    winch,
-    load,
-    route,
-  }
-}
+import /src/shapes { backward, climber, heading, piton, point, polygon, rounded, slab, spread, vec }
+import ./play { origin_of, points_of, run, state_of }
+import ./scenes { over_wheel, scene, with_least_rope }
 
 test "a door that has closed on the rope goes back the way that it came" {
   rock = polygon([(-2000, -1000), (2000, -1000), (2000, 0), (0, 400), (-2000, 0)])
@@ -187,4 +171,30 @@ test "jaws that close on the rope from both sides leave it a gap, and can still 
 
   game.drive(0, Drive { velocity: vec(2000.0, 0.0) })
   expect game.step(100) is none and origin_of(game, 0).x.is_near(200.0, 1e-6)
+}
+
+test "a wheel that lifts the rope to a ceiling leaves it a gap, and comes down again" {
+  set_time_limit(120s)
+  var game = Rope(over_wheel([slab(-200, 1000, 200, 1500)]))
+  run(edit game, 20_000)
+  game.drive(0, Drive { velocity: vec(0.0, 500.0) })
+  run(edit game, 2000)
+  risen = origin_of(game, 0).y
+  expect state_of(game, 0).is_held and 498.9 <= risen <= 499.0
+
+  game.drive(0, Drive { velocity: vec(0.0, -100.0) })
+  run(edit game, 1000)
+  expect not state_of(game, 0).is_held and origin_of(game, 0).y.is_near(risen - 100.0, 1e-6)
+}
+
+test "either loose piece holds a door" {
+  scenery = [slab(-3000, -1000, 3000, 0), slab(-200, 500, 200, 1500)]
+  setup = scene(scenery, piton(-2000.0, 300.0), [], piton(2000.0, 300.0), 8000)
+  var game = Rope(Setup { ..setup, gravity: Vec.zero() })
+  (mark, end, from, to) = each((24_000, End.load, -1000, 2000), (29_000, End.winch, -2000, 1500))
+  game.cut(mark)
+  game.drive(1, Drive { velocity: vec(0.0, -1000.0) })
+  run(edit game, 2000)
+  expect state_of(game, 1).is_held and origin_of(game, 1).y.is_near(-499.0, 0.1)
+  expect points_of(game, end) == [point(from, 300), point(-200, 1), point(200, 1), point(to, 300)]
 }

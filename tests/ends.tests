@@ -5,10 +5,10 @@ import /src/body { Body }
 import /src/grid { Vec }
 import /src/piece { Cord }
 import /src/scenery { Drive }
-import /src/shapes { block, climber, gravity, laps, nylon, piton, point, vec, weight }
+import /src/shapes { block, climber, gravity, laps, nylon, piton, point, slab, vec, weight }
 import /src/winch { WinchCommand }
 import ./play { corners_of, counts_of, marks_of, points_of, run, state_of }
-import ./scenes { still }
+import ./scenes { over_wheel, scene, still }
 
 // Returns the loose end of the piece that's tied to an end.
 fn Rope.tip(self, end: End) -> Vec {
@@ -359,4 +359,36 @@ test "a rope that's wound around a post keeps its laps" {
   game.let_go()
   game.tie_on(piton(300.0, -900.0))
   expect corners.size == 10 and corners_of(game) == corners
+}
+
+test "a load lets go over a wheel that has turned, and is tied on again" {
+  set_time_limit(120s)
+  var game = Rope(over_wheel())
+  run(edit game, 20_000)
+  game.drive(0, Drive { spin: 0.2 })
+  run(edit game, 1000)
+  game.drive(0, Drive {})
+  run(edit game, 10_000)
+
+  game.let_go()
+  parting = game.parting() else panic("it was let go")
+  expect parting.cause is :let_go and parting.millisecond == 31_000
+  expect parting.rupture.mark == 30_000 and parting.rupture.tension.is_near(784.8, 0.1)
+
+  game.tie_on(game.body(:load))
+  expect counts_of(game) == (7573, 22_427, 0)
+}
+
+test "a piece that was gathered up is tied on from its body, and keeps its slack" {
+  scenery = [slab(-5000, -1000, 0, 0), slab(-9000, -5000, 9000, -4000)]
+  route = [point(300, -1500), point(300, 300)]
+  var game = Rope(scene(scenery, climber(-2000.0, -3800.0), route, piton(-2000.0, 300.0), 9000))
+  game.cut(26_000)
+  run(edit game, 5000)
+  game.place(:winch, vec(-2000.0, 200.0), Vec.zero())
+  expect game.tie_on(piton(-949.0, 200.0)) fails :too_far
+
+  game.tie_on(piton(-950.0, 200.0))
+  expect points_of(game) == [point(-2000, 200), point(-950, 200)]
+  expect game.path(:load)[0].slack == 3950.0 and counts_of(game) == (21_000, 5000, 4000)
 }

@@ -6,10 +6,12 @@ import /src/body { Body }
 import /src/grid { Vec }
 import /src/piece { Cord }
 import /src/scenery { Polygon }
-import /src/shapes { backward, block, climber, gravity, laps, nylon, piton, point, polygon, vec }
+import /src/shapes {
+  backward, block, climber, gravity, laps, nylon, piton, point, polygon, slab, vec,
+}
 import /src/winch { WinchCommand }
 import ./play { counts_of, marks_of, points_of, run, total_wear }
-import ./scenes { still }
+import ./scenes { scene, still }
 
 // Places a body at rest.
 fn Rope.put(edit self, end: End, x: F64, y: F64) { @place(end, vec(x, y), Vec.zero()) }
@@ -432,4 +434,32 @@ test "a climber is put on top of a ledge in layers, whichever way each goes arou
   game.put(:load, -400.0, 200.0)
   expect points_of(game) == [point(-2000, 300), point(-400, 200)]
   expect counts_of(game) == (24_000, 6000, 0)
+}
+
+test "an anchor that's placed every frame pays out each time, and one that's steered doesn't" {
+  var placed = Rope(Setup { ..still(), gravity })
+  run(edit placed, 20_000)
+  var steered = copy placed
+  for _ in 0..100 {
+    placed.put(:winch, 0.0, placed.body(:winch).position.y + 0.01)
+    run(edit placed, 16)
+  }
+
+  steered.control(:winch, :steer(vec(0.0, 0.625)))
+  run(edit steered, 1600)
+  expect counts_of(placed) == (25_900, 4100, 0) and counts_of(steered) == (26_000, 4000, 0)
+  for game in [placed, steered] {
+    expect (game.body(:winch).position - vec(0.0, 1.0)).length() < 1e-6
+  }
+}
+
+test "a placing whose straight way is open can leave the rope looped around a ledge" {
+  (x, is_looped) = each((-4000.0, true), (-2000.0, false))
+  (ledge, route) = (slab(-1000, -300, 0, 0), [point(300, 100), point(300, -600)])
+  var game = Rope(scene([ledge], piton(-500.0, 100.0), route, climber(x, -2000.0), 5157))
+  game.put(:load, -900.0, 200.0)
+  corners = [point(0, 0), point(0, -300), point(-1000, -300), point(-1000, 0)]
+  bends = corners.filter(_ => is_looped)
+  expect points_of(game) == [point(-500, 100)][..] + bends + [point(-900, 200)]
+  expect counts_of(game) == (24_843, 5157, 0)
 }

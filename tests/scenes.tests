@@ -2,10 +2,10 @@
 
 import /rope { BadSetup, Rope, Setup }
 import /src/body { Body }
-import /src/grid { Vec }
+import /src/grid { Point, Vec }
 import /src/piece { Cord }
 import /src/scenery { Polygon, Vertex }
-import /src/shapes { anchor, block, climber, gravity, nylon, piton, point, weight }
+import /src/shapes { anchor, block, climber, gravity, nylon, piton, point, polygon, rim, weight }
 import /src/spool { Length }
 
 // The load hangs from an anchor at the origin.
@@ -24,6 +24,28 @@ pub fn still(scenery: [Polygon] = []) -> Setup {
     winch: piton(0.0, 0.0),
     load: climber(0.0, -4000.0),
   }
+}
+
+// The rope is nylon, and every solid has a friction of 0.4.
+pub fn scene(scenery: [Polygon], winch: Body, route: [Point], load: Body, paid_out: Int) -> Setup {
+  Setup {
+    scenery: scenery.map(solid => Polygon { ..solid, friction: 0.4 }),
+    gravity,
+    cord: nylon,
+    length: 30_000,
+    paid_out,
+    winch,
+    load,
+    route,
+  }
+}
+
+// Two climbers hang over a smooth wheel of 128 corners, which is solid 0.
+pub fn over_wheel(others: [Polygon] = []) -> Setup {
+  route = [point(-1000, 0), point(-1000, 800), point(1000, 800), point(1000, 0)]
+  var setup = scene(others, climber(-500.0, -10_000.0), route, climber(500.0, -10_000.0), 21_572)
+  setup.scenery.insert(0, polygon(rim(500.0, 128)))
+  setup
 }
 
 // Two weights that hang straight down from the sides of a beam, so the rope turns half a circle.
