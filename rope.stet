@@ -141,7 +141,7 @@ fn length_for(distance: F64) -> Int {
 fn starting_point(candidate: Body, scenery: Scenery) -> Point? {
   at = try grid.nearest(candidate.position)
   has_room = body.fits(scenery, candidate.position, candidate.radius)
-  if has_room and not scenery.contains(grid.Site { id: -1, at }) { at } else { none }
+  if has_room and not scenery.contains(grid.Site { id: grid.start_id, at }) { at } else { none }
 }
 
 // Changes how a body is moved, until the next call for that end.

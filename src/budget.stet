@@ -131,7 +131,7 @@ fn Budget.take_back(edit self, bill: Bill, tick: Tick) {
     // Only the span that bears the load can count on its body to move.
     tension = bill.balance.tensions[i]
     per_newton = if tension >= bill.load {
-      bill.balance.strain.demands[i].give
+      bill.balance.strain.springs[i].give
     } else {
       tick.spans[i].springy(length) / tick.cord.stiffness
     }

@@ -31,14 +31,14 @@ pub fn line_of(piece: Piece, earlier: [Node], scenery: Scenery) -> Piece {
 }
 
 fn tightened(piece: Piece, scenery: Scenery) -> List<Node> {
-  var (gates, bends) = gather(piece, scenery)
+  var (candidates, bends) = gather(piece, scenery)
   for _ in 0..most_passes {
-    held = released(gates, bends)
-    bends = caught(gates, held)
+    held = released(candidates, bends)
+    bends = caught(candidates, held)
     if bends.size == held.size { break }
   }
 
-  bends.map(bend => gates[bend].node)
+  bends.map(bend => candidates[bend].node)
 }
 
 fn is_on_grid(bend: Node, scenery: Scenery) -> Bool {
@@ -46,16 +46,18 @@ fn is_on_grid(bend: Node, scenery: Scenery) -> Bool {
 }
 
 // A node that the line may have, and its exact place.
-data Gate { node: Node, place: Vec }
+data Candidate { node: Node, place: Vec }
 
 // Returns a path's nodes and the corners beside its spans, in order, and which of them are nodes.
 // The grid says which side of the rope a corner is on.
-fn gather(piece: Piece, scenery: Scenery) -> (List<Gate>, List<Size>) {
-  var gates: List<Gate> = [Gate { node: piece.path[0], place: piece.bodies[0].position }]
+fn gather(piece: Piece, scenery: Scenery) -> (List<Candidate>, List<Size>) {
+  var candidates: List<Candidate> = [
+    Candidate { node: piece.path[0], place: piece.bodies[0].position },
+  ]
   var nodes: List<Size> = [0]
   for i in 1..piece.path.size {
     (a, b) = (piece.path[i - 1].site, piece.path[i].site)
-    (from, to, first) = (piece.place_of(a, scenery), piece.place_of(b, scenery), gates.size)
+    (from, to, first) = (piece.place_of(a, scenery), piece.place_of(b, scenery), candidates.size)
     (along, length) = (to - from, (to - from).length())
     axis: Axis = if (b.at.x - a.at.x).abs() > (b.at.y - a.at.y).abs() { :x } else { :y }
     for corner in scenery.near(a.at, b.at, reach) {
@@ -65,29 +67,33 @@ fn gather(piece: Piece, scenery: Scenery) -> (List<Gate>, List<Size>) {
       (site, place) = (scenery.site(corner), scenery.corners[corner].place)
       if grid.is_before(a, site, axis) == grid.is_before(site, b, axis)
           or (length >= shortest_span and 0.0 < along.dot(place - from) < length * length) {
-        gates.push(Gate { node: Node { site, side: grid.side_of(a, b, site), mark: 0.0 }, place })
+        candidates.push(Candidate {
+          node: Node { site, side: grid.side_of(a, b, site), mark: 0.0 },
+          place,
+        })
       }
     }
 
-    gates[first..].sort_by(gate => along.dot(gate.place - from))
-    nodes.push(gates.size)
-    gates.push(Gate { node: piece.path[i], place: to })
+    candidates[first..].sort_by(candidate => along.dot(candidate.place - from))
+    nodes.push(candidates.size)
+    candidates.push(Candidate { node: piece.path[i], place: to })
   }
 
-  (gates, nodes)
+  (candidates, nodes)
 }
 
 // Returns how far a straight rope from a to b would be on the wrong side of a corner.
-fn Gate.depth(self, a: Gate, b: Gate) -> F64 {
+fn Candidate.depth(self, a: Candidate, b: Candidate) -> F64 {
   leftward = (b.place - a.place).normalize_or_zero().cross(@place - a.place)
   if @node.side is :left { -leftward } else { leftward }
 }
 
 // Drops the bends that the rope is really clear of.
-fn released(gates: [Gate], bends: [Size]) -> List<Size> {
+fn released(candidates: [Candidate], bends: [Size]) -> List<Size> {
   var held = List<Size>()
   for next in bends {
-    while held is [.., before, bend] and is_passed(gates[bend], gates[before], gates[next]) {
+    while held is [.., before, bend]
+        and is_passed(candidates[bend], candidates[before], candidates[next]) {
       _ = held.pop()
     }
 
@@ -98,22 +104,22 @@ fn released(gates: [Gate], bends: [Size]) -> List<Size> {
 }
 
 // A hairpin around a thin blade may seem to turn the wrong way, but it's far from going straight.
-fn is_passed(bend: Gate, a: Gate, b: Gate) -> Bool {
+fn is_passed(bend: Candidate, a: Candidate, b: Candidate) -> Bool {
   bend.depth(a, b) <= flush and grid.distance_to_segment(a.place, b.place, bend.place) < F64(reach)
 }
 
 // Adds a bend to each span at the corner that's furthest in its way, if any is.
-fn caught(gates: [Gate], bends: [Size]) -> List<Size> {
+fn caught(candidates: [Candidate], bends: [Size]) -> List<Size> {
   var more: List<Size> = [bends[0]]
   for i in 1..bends.size {
     (a, b) = (bends[i - 1], bends[i])
     var deepest: Size? = none, most = flush
-    for gate in a + 1..b {
-      depth = gates[gate].depth(gates[a], gates[b])
-      if depth > most { (deepest, most) = (gate, depth) }
+    for candidate in a + 1..b {
+      depth = candidates[candidate].depth(candidates[a], candidates[b])
+      if depth > most { (deepest, most) = (candidate, depth) }
     }
 
-    if deepest is some(gate) { more.push(gate) }
+    if deepest is some(candidate) { more.push(candidate) }
     more.push(b)
   }
 

@@ -24,6 +24,14 @@ pub const flush = 1e-6
 // A corner or an end of the rope. Sites that are compared must have different ids.
 pub data Site { id: Int, at: Point }
 
+// Sites that aren't corners have negative ids. Changing one would change how ties are settled.
+pub const start_id = -1
+pub const end_id = -2
+
+// Where a body is being placed, and a place on its rope from which that may be in sight.
+pub const goal_id = -3
+pub const lookout_id = -4
+
 pub type Axis = x | y
 pub type Side = left | right
 

@@ -155,7 +155,7 @@ pub fn pull_on(end: Size, spans: [Span], tensions: [F64]) -> Vec {
 }
 
 // What the spans will lack at the end of this tick, and how well each bend between them grips.
-pub data Strain { spans: List<Span>, demands: List<tension.Span>, grips: List<F64> }
+pub data Strain { spans: List<Span>, springs: List<tension.Spring>, grips: List<F64> }
 
 // The tension is worked out for the end of the tick, allowing for how it will have slowed the
 // bodies by then. That keeps a stiff rope and a light body stable.
@@ -168,7 +168,7 @@ pub fn Piece.strain(
 ) -> Strain {
   relaxing = cord.relaxing()
   length = spans.sum(span => span.length)
-  demands = List.filled_by(spans.size, i => {
+  springs = List.filled_by(spans.size, i => {
     span = spans[i]
     stretch = span.length - span.rope
     var excess = stretch + span.rate * tick_seconds - max(stretch, 0.0) * (1.0 - relaxing)
@@ -185,7 +185,7 @@ pub fn Piece.strain(
     // span that's stretched to double would overshoot further in each tick.
     covers = 1.0 + max(stretch, 0.0) / springy * relaxing
     give = springy / cord.stiffness * relaxing + body_give
-    tension.Span { excess: excess / covers, give: give / covers }
+    tension.Spring { excess: excess / covers, give: give / covers }
   })
 
   grips = List.filled_by(spans.size - 1, i => {
@@ -194,22 +194,22 @@ pub fn Piece.strain(
     (scenery.friction_at(@path[i + 1].site.id) * angle).exp()
   })
 
-  Strain { spans, demands, grips }
+  Strain { spans, springs, grips }
 }
 
 // Adds rope to the first span, or takes it away.
 pub fn Strain.feed(edit self, rope: F64) {
   @spans[0].rope += rope
-  @demands[0].excess -= rope
+  @springs[0].excess -= rope
 }
 
-pub fn Strain.tensions(self) -> List<F64> { tension.solve(@demands, @grips) }
+pub fn Strain.tensions(self) -> List<F64> { tension.solve(@springs, @grips) }
 
 // Returns how much unstretched rope each span needs, if it's to have the given tension.
 pub fn Strain.needs(self, tensions: [F64]) -> List<F64> {
   List.filled_by(
     tensions.size,
-    i => @spans[i].rope + @demands[i].excess - @demands[i].give * tensions[i],
+    i => @spans[i].rope + @springs[i].excess - @springs[i].give * tensions[i],
   )
 }
 

@@ -19,7 +19,7 @@ pub fn closes_on(path: [Node], solid: Size, from: Pose, shift: Shift, scenery: S
   bounds = shift.bounds() else return false
   to = scenery.solids[solid].pose
   back = from.angle - to.angle
-  move = Move {
+  stroke = Stroke {
     scenery,
     shift,
     solid,
@@ -30,8 +30,8 @@ pub fn closes_on(path: [Node], solid: Size, from: Pose, shift: Shift, scenery: S
 
   // What's about to meet is little further apart than the move, and the search sees where it ends.
   reach = 3 * shift.distance + 4
-  bends = path[1..path.size - 1].count(bend => move.has(bend.site.id))
-  if bends > many_bends and move.is_alone(bounds, reach) { return false }
+  bends = path[1..path.size - 1].count(bend => stroke.has(bend.site.id))
+  if bends > many_bends and stroke.is_alone(bounds, reach) { return false }
 
   for i in 1..path.size {
     (a, b) = (path[i - 1].site.at, path[i].site.at)
@@ -39,15 +39,15 @@ pub fn closes_on(path: [Node], solid: Size, from: Pose, shift: Shift, scenery: S
 
     edges = scenery.near(a, b, reach)
     for other in edges {
-      if move.has(other) { continue }
+      if stroke.has(other) { continue }
 
       (c, d) = (scenery.corners[other].at, scenery.corners[scenery.corners[other].next].at)
       if not bounds.is_near(c, d, reach) { continue }
       for own in edges {
-        if not move.has(own) { continue }
+        if not stroke.has(own) { continue }
         for (corner, edge) in [(own, other), (other, own)] {
-          if move.closes(corner, edge, reach)
-              and move.is_between(a.place(), b.place(), corner, edge) {
+          if stroke.closes(corner, edge, reach)
+              and stroke.is_between(a.place(), b.place(), corner, edge) {
             return true
           }
         }
@@ -59,20 +59,20 @@ pub fn closes_on(path: [Node], solid: Size, from: Pose, shift: Shift, scenery: S
 }
 
 // The solid's origin has gone from one place to the other, and `turn` would turn it back.
-type Move { scenery: read Scenery, shift: read Shift, solid: Size, from: Vec, to: Vec, turn: Vec }
+type Stroke { scenery: read Scenery, shift: read Shift, solid: Size, from: Vec, to: Vec, turn: Vec }
 
-fn Move.has(self, corner: Size) -> Bool { @scenery.corners[corner].solid == @solid }
+fn Stroke.has(self, corner: Size) -> Bool { @scenery.corners[corner].solid == @solid }
 
 // Returns where a place would have been before the move, if it were a part of the solid.
-fn Move.undo(self, place: Vec) -> Vec { @from + (place - @to).rotate(@turn) }
+fn Stroke.undo(self, place: Vec) -> Vec { @from + (place - @to).rotate(@turn) }
 
-fn Move.place_before(self, corner: Size) -> Vec {
+fn Stroke.place_before(self, corner: Size) -> Vec {
   place = @scenery.corners[corner].place
   if @has(corner) { @undo(place) } else { place }
 }
 
 // Tests whether no other solid is within reach of a square around this one's bounds.
-fn Move.is_alone(self, bounds: Bounds, reach: Reach) -> Bool {
+fn Stroke.is_alone(self, bounds: Bounds, reach: Reach) -> Bool {
   middle = Point { x: (bounds.low.x + bounds.high.x) / 2, y: (bounds.low.y + bounds.high.y) / 2 }
   @scenery.near(middle, middle, middle.steps_to(bounds.high) + 1 + reach).all(edge => @has(edge))
 }
@@ -82,7 +82,7 @@ fn Move.is_alone(self, bounds: Bounds, reach: Reach) -> Bool {
 const lookahead = 0.001
 
 // Tests whether a corner comes too close to an edge of another solid, and closer than it was.
-fn Move.closes(self, corner: Size, edge: Size, reach: Reach) -> Bool {
+fn Stroke.closes(self, corner: Size, edge: Size, reach: Reach) -> Bool {
   (at, from) = (@scenery.corners[corner].at, @scenery.corners[edge])
   if not Bounds.around(at, at).is_near(from.at, @scenery.corners[from.next].at, reach) {
     return false
@@ -98,7 +98,7 @@ fn Move.closes(self, corner: Size, edge: Size, reach: Reach) -> Bool {
 
 // Tests whether the span from a to b ran between a corner and an edge. It may have been touching
 // either, so the line across the gap starts and ends just inside their solids.
-fn Move.is_between(self, a: Vec, b: Vec, corner: Size, edge: Size) -> Bool {
+fn Stroke.is_between(self, a: Vec, b: Vec, corner: Size, edge: Size) -> Bool {
   c = @inside(corner)
   d = grid.nearest_on_segment(@inside(edge), @inside(@scenery.corners[edge].next), c)
   is_left(a, b, c) != is_left(a, b, d) and is_left(c, d, a) != is_left(c, d, b)
@@ -110,13 +110,13 @@ fn is_left(a: Vec, b: Vec, place: Vec) -> Bool { (b - a).cross(place - a) > 0.0 
 const depth = 0.01
 
 // Returns a place just inside a corner, as that was on the grid before the move.
-fn Move.inside(self, corner: Size) -> Vec {
+fn Stroke.inside(self, corner: Size) -> Vec {
   (at, edges) = (@point_before(corner), @scenery.corners[corner])
   along = (at - @point_before(edges.previous)).normalize_or_zero()
     + (@point_before(edges.next) - at).normalize_or_zero()
   at + along.normalize_or_zero().perpendicular() * depth
 }
 
-fn Move.point_before(self, corner: Size) -> Vec {
+fn Stroke.point_before(self, corner: Size) -> Vec {
   (@shift.was.get(corner - @shift.first) else @scenery.corners[corner].at).place()
 }

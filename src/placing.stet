@@ -52,7 +52,7 @@ fn doubled_back(piece: Piece, stop: Point, scenery: Scenery) -> List<Node>? {
     path[0].site.at == piece.path[0].site.at and path[path.size - 1].site.at == stop
   }
 
-  goal = Site { id: -3, at: stop }
+  goal = Site { id: grid.goal_id, at: stop }
   (turns, distances) = (turns_of(piece, scenery), piece.distances(piece.path, scenery))
   var underfoot = Rock()
   for i in reverse 1..turns.size {
@@ -64,7 +64,7 @@ fn doubled_back(piece: Piece, stop: Point, scenery: Scenery) -> List<Node>? {
       is_blocked = if look == 0 {
         not rock.solids_between(node, goal, scenery).is_empty()
       } else {
-        scenery.blocks(Site { id: -4, at }, goal)
+        scenery.blocks(Site { id: grid.lookout_id, at }, goal)
       }
 
       if is_blocked { continue }

@@ -13,7 +13,7 @@ test "a corner is hidden by any solid that its own is joined to, but not by one 
   scenery = Scenery([block(0, 0, 100, 100), beam, block(1000, -2000, 1100, 100)])
   var rock = Rock()
   corner = scenery.solids[0].first
-  expect rock.hides(corner, Site { id: -3, at: point(2000, -2000) }, scenery) == is_joined
-  expect not rock.hides(corner, Site { id: -3, at: point(500, -2000) }, scenery)
-  expect rock.hides(corner, Site { id: -3, at: point(500, 500) }, scenery)
+  expect rock.hides(corner, Site { id: grid.goal_id, at: point(2000, -2000) }, scenery) == is_joined
+  expect not rock.hides(corner, Site { id: grid.goal_id, at: point(500, -2000) }, scenery)
+  expect rock.hides(corner, Site { id: grid.goal_id, at: point(500, 500) }, scenery)
 }

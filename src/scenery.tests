@@ -1,6 +1,8 @@
 import ./shapes { block, point, polygon }
 
-fn end_at(x: Int, y: Int, id: Int = -1) -> Site { Site { id, at: point(x, y) } }
+fn start_at(x: Int, y: Int) -> Site { Site { id: grid.start_id, at: point(x, y) } }
+
+fn end_at(x: Int, y: Int) -> Site { Site { id: grid.end_id, at: point(x, y) } }
 
 // A U that's open at the top, in either direction.
 fn cup(is_reversed: Bool) -> Scenery {
@@ -22,18 +24,18 @@ test "a polygon that isn't a proper solid is refused, by its index" {
 test "solids may be thin, sharp, flush or overlapping, and there may be none" {
   blade = polygon([(0, 0), (5000, 0), (0, 3)])
   expect Scenery([block(0, 0, 50, 2), block(50, 0, 90, 2), blade, blade]) succeeds
-  expect not Scenery([]).blocks(end_at(0, 0), end_at(5, 5, -2))
+  expect not Scenery([]).blocks(start_at(0, 0), end_at(5, 5))
 }
 
 test "a span is blocked by a wall, but not by a hollow" {
   scenery = cup(each(false, true))
-  expect scenery.blocks(end_at(-5, 20), end_at(15, 20, -2))
-  expect not scenery.blocks(end_at(15, 50), end_at(15, 15, -2))
+  expect scenery.blocks(start_at(-5, 20), end_at(15, 20))
+  expect not scenery.blocks(start_at(15, 50), end_at(15, 15))
 }
 
 test "a rope may bend to follow an edge or bridge a gap, but not to cut through" {
   scenery = cup(false)
-  outside = end_at(-5, 20)
+  outside = start_at(-5, 20)
   expect scenery.holds_bend(outside, scenery.site(0), scenery.site(1), :left)
   expect scenery.holds_bend(outside, scenery.site(7), scenery.site(2), :right)
   expect not scenery.holds_bend(outside, scenery.site(0), scenery.site(5), each(Side.all))
@@ -43,14 +45,15 @@ test "a rope may bend to follow an edge or bridge a gap, but not to cut through"
 
 test "a rope can't be hooked on the tip of a corner from inside" {
   scenery = cup(false)
-  expect not scenery.holds_bend(end_at(-9, 1), scenery.site(0), end_at(1, -9, -2), each(Side.all))
+  expect not scenery.holds_bend(start_at(-9, 1), scenery.site(0), end_at(1, -9), each(Side.all))
 }
 
 test "a site is inside a wall, but not in a hollow or level with an edge outside" {
   scenery = cup(each(false, true))
-  expect scenery.contains(end_at(5, 20)) and scenery.contains(end_at(5, 10))
-  expect not scenery.contains(end_at(15, 20)) and not scenery.contains(end_at(-5, each(0, 10, 30)))
-  expect Scenery([block(0, 0, 10, 10), block(0, 0, 10, 10)]).contains(end_at(5, 5))
+  expect scenery.contains(start_at(5, 20)) and scenery.contains(start_at(5, 10))
+  expect not scenery.contains(start_at(15, 20))
+    and not scenery.contains(start_at(-5, each(0, 10, 30)))
+  expect Scenery([block(0, 0, 10, 10), block(0, 0, 10, 10)]).contains(start_at(5, 5))
 }
 
 test "a solid that moves blocks its new place and not its old one" {
@@ -58,8 +61,8 @@ test "a solid that moves blocks its new place and not its old one" {
   pose = Pose { origin: Vec { x: 500.0, y: 0.0 }, angle: 90.0.to_radians() }
   expect scenery.move(0, pose)?.distance == 610
   expect scenery.corners[0].at == point(510, -100)
-  expect scenery.blocks(end_at(450, 90), end_at(550, 90, -2))
-  expect not scenery.blocks(end_at(0, -50), end_at(0, 50, -2))
+  expect scenery.blocks(start_at(450, 90), end_at(550, 90))
+  expect not scenery.blocks(start_at(0, -50), end_at(0, 50))
 
   expect scenery.move(0, Pose { origin: Vec { x: 1e8, y: 0.0 }, angle: 0.0 }) is none
   expect scenery.solids[0].pose == pose and scenery.corners[0].at == point(510, -100)

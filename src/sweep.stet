@@ -19,11 +19,10 @@ import ./threading { Slide, is_level, is_on_side }
 // on. `mark` says which part of the rope is here, as a distance along it when it's unstretched.
 pub data Node { site: Site, side: Side, mark: F64 }
 
-// Returns a straight path. Its ends have the negative ids that no corner has.
 pub fn straight(start: Point, end: Point) -> List<Node> {
   [
-    Node { site: Site { id: -1, at: start }, side: :left, mark: 0.0 },
-    Node { site: Site { id: -2, at: end }, side: :left, mark: 0.0 },
+    Node { site: Site { id: grid.start_id, at: start }, side: :left, mark: 0.0 },
+    Node { site: Site { id: grid.end_id, at: end }, side: :left, mark: 0.0 },
   ]
 }
 

@@ -3,12 +3,12 @@ import ./shapes { point }
 
 // Builds a rope that climbs from (0, 0) past one corner on each row, and ends at x = 0.
 fn ladder(corners: [(Int, Side)]) -> List<Gate> {
-  var gates = [end_gate(-1, 0)] + List<Gate>()
+  var gates = [end_gate(grid.start_id, 0)] + List<Gate>()
   for index, (x, side) in corners {
     gates.push(Gate { site: Site { id: index, at: point(x, index + 1) }, side, is_fixed: false })
   }
 
-  gates + [end_gate(-2, corners.size + 1)]
+  gates + [end_gate(grid.end_id, corners.size + 1)]
 }
 
 fn end_gate(id: Int, y: Int) -> Gate {

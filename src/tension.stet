@@ -5,12 +5,12 @@
 // exact, and takes one pass along the rope and one back, so a tiny span next to a long one is no
 // harder than two that are alike.
 
-// A span would be `excess` millimeters short of rope if none slid in. Each newton of tension makes
-// up `give` millimeters of that, so `give` must be positive.
-pub data Span { excess: F64, give: F64 }
+// How one span stretches. It would be `excess` millimeters short of rope if none slid in. Each
+// newton of tension makes up `give` millimeters of that, so `give` must be positive.
+pub data Spring { excess: F64, give: F64 }
 
 // Returns the tension in each span. `grips` has a factor of at least 1 for each bend between them.
-pub fn solve(spans: [Span], grips: [F64]) -> List<F64> {
+pub fn solve(spans: [Spring], grips: [F64]) -> List<F64> {
   require spans.size == grips.size + 1
 
   var tensions = walk(spans, grips).0
@@ -25,7 +25,7 @@ pub fn solve(spans: [Span], grips: [F64]) -> List<F64> {
 
 // Returns how much rope can be taken out of the first span before its tension passes `limit`.
 // That's negative if it already has.
-pub fn spare_rope(spans: [Span], grips: [F64], limit: F64) -> F64 {
+pub fn spare_rope(spans: [Spring], grips: [F64], limit: F64) -> F64 {
   require spans.size == grips.size + 1
 
   -walk(spans.reversed(), grips.reversed()).1.rope_at(limit)
@@ -33,7 +33,7 @@ pub fn spare_rope(spans: [Span], grips: [F64], limit: F64) -> F64 {
 
 // Returns the tension that each span would have if the rope were clamped at that span's far end,
 // and the demand of all of them together.
-fn walk(spans: [Span], grips: [F64]) -> (List<F64>, Demand) {
+fn walk(spans: [Spring], grips: [F64]) -> (List<F64>, Demand) {
   var demand = Demand { knots: [Knot { tension: 0.0, rope: 0.0 }], last_give: 0.0 }
   var balances = List<F64>()
   for i, span in spans {
@@ -56,7 +56,7 @@ type Demand { knots: List<Knot>, last_give: F64 }
 // Grips multiply, so knots beyond any real tension are dropped before they can overflow.
 const unreachable_tension = 1e30
 
-fn Demand.add(edit self, span: Span) {
+fn Demand.add(edit self, span: Spring) {
   for edit knot in @knots { knot.rope += span.excess - span.give * knot.tension }
   @last_give += span.give
 }

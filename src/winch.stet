@@ -59,5 +59,5 @@ pub fn Winch.free_intake(self) -> F64 { -@command.speed * tick_seconds }
 pub fn Winch.intake(self, strain: Strain) -> F64 {
   wanted = @free_intake()
   if wanted <= 0.0 { return wanted }
-  tension.spare_rope(strain.demands, strain.grips, @command.max_pull).clamp(0.0, wanted)
+  tension.spare_rope(strain.springs, strain.grips, @command.max_pull).clamp(0.0, wanted)
 }
