@@ -50,6 +50,9 @@ pub fn nearest(place: Vec) -> Point? {
   Point { x, y }
 }
 
+// The same for a place that's known to be in the world, as any on the rope is.
+pub fn snap(place: Vec) -> Point { nearest(place) else panic("the place is in the world") }
+
 pub fn Point.place(self) -> Vec { Vec { x: F64(@x), y: F64(@y) } }
 
 pub fn Point.along(self, axis: Axis) -> Coordinate {

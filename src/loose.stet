@@ -2,12 +2,11 @@
 // but carries no load.
 
 import ./body { Body }
-import ./clearance
-import ./grid { Point, Site, Vec }
+import ./grid { Vec }
 import ./piece { Piece, are_clear }
-import ./scenery { Corner, Scenery, Shift }
+import ./scenery { Scenery }
+import ./shorten
 import ./speed { limited, tick_seconds }
-import ./sweep { Node }
 
 const tip_radius = body.min_radius
 
@@ -22,7 +21,7 @@ pub fn split(whole: Piece, mark: F64, scenery: Scenery) -> List<Piece> {
   proved require whole.is_clear(scenery.corners)
   claim are_clear(result, scenery.corners) and result.size == 2
 
-  [trimmed(whole, mark, scenery), reversed(trimmed(reversed(whole), -mark, scenery))]
+  [trimmed(whole, mark, scenery), trimmed(whole.reversed(), -mark, scenery).reversed()]
 }
 
 // The same for a rope that's cut, which may be slack.
@@ -30,7 +29,7 @@ pub fn cut(whole: Piece, mark: F64, scenery: Scenery) -> List<Piece> {
   proved require whole.is_clear(scenery.corners)
   claim are_clear(result, scenery.corners) and result.size == 2
 
-  [cut_at(whole, mark, scenery), reversed(cut_at(reversed(whole), -mark, scenery))]
+  [cut_at(whole, mark, scenery), cut_at(whole.reversed(), -mark, scenery).reversed()]
 }
 
 // Returns the piece up to a mark. It springs back if it's stretched, but if it's slack it ends
@@ -50,9 +49,9 @@ pub fn trail(edit pieces: [Piece], scenery: Scenery) {
   claim are_clear(pieces, scenery.corners)
 
   drag_tip(edit pieces[0], scenery)
-  var far = reversed(pieces.get(1) else return)
+  var far = (pieces.get(1) else return).reversed()
   drag_tip(edit far, scenery)
-  pieces[1] = reversed(far)
+  pieces[1] = far.reversed()
 }
 
 // Returns a piece whose first or second body has been carried off, with its loose end drawn after
@@ -61,7 +60,7 @@ pub fn drawn_after(piece: Piece, end: Size, scenery: Scenery) -> Piece {
   proved require piece.is_clear(scenery.corners)
   claim result.is_clear(scenery.corners) and identical(result.bodies[end], piece.bodies[end])
 
-  var drawn = ending_at(piece, 1 - end)
+  var drawn = piece.ending_at(1 - end)
   lengths = drawn.spans(scenery).map(span => span.length)
   mark = drawn.path[lengths.size].mark
   if lengths.sum() > mark - drawn.path[0].mark {
@@ -70,27 +69,10 @@ pub fn drawn_after(piece: Piece, end: Size, scenery: Scenery) -> Piece {
     drawn.share(lengths)
   }
 
-  ending_at(drawn, 1 - end)
+  drawn.ending_at(1 - end)
 }
 
-// Turns a piece so that its first or second body is last. Doing that again turns it back.
-pub fn ending_at(piece: Piece, end: Size) -> Piece {
-  if end == 0 { reversed(piece) } else { piece }
-}
-
-// The rest of this module has the loose end last. Marks are negated here so that they still rise.
-fn reversed(piece: Piece) -> Piece {
-  claim every corners: List<Corner> {
-    if piece.is_clear(corners) { result.is_clear(corners) }
-  } by {
-    clearance.clear_from_either_end(piece.path, result.path, corners)
-  }
-
-  path =
-    piece.path.reversed().map(node => Node { ..node, side: node.side.opposite(), mark: -node.mark })
-  Piece { bodies: [piece.bodies[1], piece.bodies[0]], path }
-}
-
+// The rest of this module has the loose end last.
 fn drag_tip(edit piece: Piece, scenery: Scenery) {
   proved require piece.is_clear(scenery.corners)
   claim piece.is_clear(scenery.corners)
@@ -114,7 +96,7 @@ fn trimmed(piece: Piece, mark: F64, scenery: Scenery, farthest: F64 = F64.infini
   proved require piece.is_clear(scenery.corners)
   claim result.is_clear(scenery.corners)
 
-  (path, place) = farthest_tip(piece, min(mark - piece.path[0].mark, farthest), scenery)
+  (path, place) = shorten.to_reach(piece, min(mark - piece.path[0].mark, farthest), scenery)
   tip = Body {
     position: place,
     velocity: piece.bodies[0].velocity,
@@ -128,47 +110,4 @@ fn trimmed(piece: Piece, mark: F64, scenery: Scenery, farthest: F64 = F64.infini
   short.path[short.path.size - 1].mark = mark
   short.share(short.spans(scenery).map(span => span.length))
   short
-}
-
-// Returns a path and a place for the tip at the end of it. The rope may be lying on a solid, so
-// places just beside it are tried too. If all else fails, there's room inside the body.
-pub fn farthest_tip(piece: Piece, reach: F64, scenery: Scenery) -> (List<Node>, Vec) {
-  proved require piece.is_clear(scenery.corners)
-  claim clearance.is_clear(result.0, scenery.corners)
-  claim result.0[0].site.at == piece.path[0].site.at
-  claim grid.nearest(result.1) == result.0[result.0.size - 1].site.at
-
-  spans = piece.spans(scenery)
-  var start = spans.sum(span => span.length)
-  for i, span in reverse spans {
-    start -= span.length
-    (from, _) = piece.motion(i, scenery)
-    var along = min(reach - start, span.length)
-    while along > 0.0 {
-      on_rope = from + span.direction * along
-      for aside in [0.0, tip_radius, -tip_radius] {
-        place = on_rope + span.direction.perpendicular() * aside
-        if not body.fits(scenery, place, tip_radius) { continue }
-
-        // The rope is swept aside with its tip, since that may lift it off a shallow bend.
-        cut = path_to(piece, sweep.bends_before(piece.path, i, point_at(on_rope), scenery), on_rope)
-        if sweep.follow(cut, scenery, Shift {}, cut[0].site.at, point_at(place)) is some(path) {
-          return (path, place)
-        }
-      }
-
-      along -= tip_radius
-    }
-  }
-
-  (path_to(piece, [], piece.bodies[0].position), piece.bodies[0].position)
-}
-
-fn path_to(piece: Piece, bends: [Node], place: Vec) -> List<Node> {
-  end = piece.path[piece.path.size - 1]
-  piece.path[..1] + bends + [Node { ..end, site: Site { id: end.site.id, at: point_at(place) } }]
-}
-
-pub fn point_at(place: Vec) -> Point {
-  grid.nearest(place) else panic("the rope, and a place that fits, are in the world")
 }

@@ -98,7 +98,7 @@ test "whatever corners a rope is brushing, each piece lies along it as far as it
   )
 
   bodies = [start, end].map(at => Body { ..anchor(at.x, at.y), radius: 10.0 })
-  path = route.lay(scenery, point_at(start), [point_at(end)])
+  path = route.lay(scenery, grid.snap(start), [grid.snap(end)])
   var pieces: List<Piece> = [Piece([bodies[0], bodies[1]], path, scenery, 0.0, 3000.0)]
   for i, side in sides {
     scenery.drive(i, Drive { velocity: direction.perpendicular() * (-1000.0 * side) })

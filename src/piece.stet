@@ -105,6 +105,23 @@ pub fn Piece.new(
   piece
 }
 
+// Returns the same piece from its other end. Marks are negated so that they still rise.
+pub fn Piece.reversed(self) -> Piece {
+  claim every corners: List<Corner> {
+    if @is_clear(corners) { result.is_clear(corners) }
+  } by {
+    clearance.clear_from_either_end(@path, result.path, corners)
+  }
+
+  path = @path.reversed().map(node => Node { ..node, side: node.side.opposite(), mark: -node.mark })
+  Piece { bodies: [@bodies[1], @bodies[0]], path }
+}
+
+// Turns it so that its first or second body is last. Doing that again turns it back.
+pub fn Piece.ending_at(self, end: Size) -> Piece {
+  if end == 0 { @reversed() } else { self }
+}
+
 pub fn Piece.places(self) -> [Vec; 2] { [@bodies[0].position, @bodies[1].position] }
 
 // Returns the exact position of one of its ends, or of any corner.

@@ -8,6 +8,7 @@ import ./piece { Piece, Span, common_ends, ratio, strains, total_length }
 import ./rock { Rock }
 import ./route
 import ./scenery { Scenery }
+import ./shorten
 import ./sweep { Node }
 
 // Returns the piece with a new first or second body, whose center is at `stop`. Returns none if the
@@ -19,9 +20,9 @@ pub fn carried(piece: Piece, end: Size, body: Body, stop: Point, scenery: Scener
     identical(moved.bodies, piece.bodies.with_item_at(end, body))
   }
 
-  turned = loose.ending_at(piece, end)
+  turned = piece.ending_at(end)
   path = route.carry(turned.path, scenery, stop) else try doubled_back(turned, stop, scenery)
-  loose.ending_at(Piece { bodies: [turned.bodies[0], body], path }, end)
+  Piece { bodies: [turned.bodies[0], body], path }.ending_at(end)
 }
 
 // The same for a loose piece. One that can't follow is pulled in by its free end, and gathered up.
@@ -33,11 +34,11 @@ pub fn dragged(piece: Piece, end: Size, body: Body, stop: Point, scenery: Scener
     return loose.drawn_after(moved, end, scenery)
   }
 
-  turned = loose.ending_at(piece, end)
+  turned = piece.ending_at(end)
   (first, last) = (turned.path[0], turned.path[turned.path.size - 1])
   tip = Body { ..turned.bodies[0], position: body.position, velocity: body.velocity }
   path = [first, last].map(node => Node { ..node, site: Site { ..node.site, at: stop } })
-  loose.ending_at(Piece { bodies: [tip, body], path }, end)
+  Piece { bodies: [tip, body], path }.ending_at(end)
 }
 
 // A body that goes back along its rope looks for an open line from this many places on each span.
@@ -60,7 +61,7 @@ fn doubled_back(piece: Piece, stop: Point, scenery: Scenery) -> List<Node>? {
     (start, end) = (distances[turns[i - 1]], distances[turns[i]])
     for look in reverse 0..looks_per_span {
       share = F64(look) / F64(looks_per_span)
-      at = loose.point_at(node.at.place().mix(next.at.place(), share))
+      at = grid.snap(node.at.place().mix(next.at.place(), share))
       is_blocked = if look == 0 {
         not rock.solids_between(node, goal, scenery).is_empty()
       } else {
@@ -70,7 +71,7 @@ fn doubled_back(piece: Piece, stop: Point, scenery: Scenery) -> List<Node>? {
       if is_blocked { continue }
 
       // It goes a millimeter further, so that at a bend it has come around the corner.
-      (shorter, _) = loose.farthest_tip(piece, start + (end - start) * share - 1.0, scenery)
+      (shorter, _) = shorten.to_reach(piece, start + (end - start) * share - 1.0, scenery)
       if route.carry(shorter, scenery, stop) is some(path) { return path }
     }
 
@@ -135,7 +136,7 @@ pub fn restretch(
 
 // Returns how many spans stay as they were, counting from the body that wasn't moved.
 fn spans_kept(was: Piece, now: Piece, end: Size) -> Int {
-  (nodes, _) = common_ends(loose.ending_at(was, end).path, loose.ending_at(now, end).path)
+  (nodes, _) = common_ends(was.ending_at(end).path, now.ending_at(end).path)
   min(nodes, min(was.path.size, now.path.size) - 1) - 1
 }
 
