@@ -10,10 +10,11 @@ import ./src/clearance
 import ./src/exact
 import ./src/grid { Point, Vec }
 import ./src/loose
-import ./src/piece { Cord, Piece, Rupture, are_clear, total_length, pull_on }
+import ./src/piece { Cord, Piece, Rupture, are_clear }
 import ./src/placing
 import ./src/route
 import ./src/scenery { BadDrive, BadPolygon, Drive, Polygon, Pose, Scenery }
+import ./src/span { pull_on, total_length }
 import ./src/speed { Velocity }
 import ./src/spool { Length, Spool }
 import ./src/sweep { Node }
@@ -114,7 +115,7 @@ export fn Rope.new(setup: Setup) -> Rope fails BadSetup {
   }
 
   var piece = Piece([setup.winch, setup.load], path, scenery, F64(spool.wound), F64(spool.total))
-  distance = piece.spans(scenery).sum(span => span.length)
+  distance = total_length(piece.spans(scenery))
   needed = length_for(distance)
   if setup.paid_out < needed { fail :too_short(needed) }
 

@@ -7,8 +7,9 @@
 
 import ./body { Response }
 import ./grid { Vec }
-import ./piece { Cord, Piece, Span, Strain, pull_at, span_at }
+import ./piece { Cord, Piece, Strain }
 import ./scenery { Scenery }
+import ./span { Span, pull_at, span_at }
 import ./spool { Spool }
 import ./winch { Winch }
 

@@ -9,8 +9,9 @@
 
 import ./balance { Balance, Tick }
 import ./body { Body, millimeters_per_meter, work }
-import ./piece { Piece, Span, pull_on }
+import ./piece { Piece }
 import ./scenery { Scenery }
+import ./span { Span, pull_on, strains, total_length }
 import ./speed { tick_seconds }
 import ./sweep { Node }
 
@@ -55,7 +56,7 @@ pub fn Budget.allow_for_placing(edit self, before: [Span], after: [Span], tensio
 // It's in proportion to the energy of their stretch.
 fn stored_in(spans: [Span]) -> F64 {
   var sum = 0.0
-  for i, strain in piece.strains(spans) { sum += strain * spans[i].stretch() }
+  for i, strain in strains(spans) { sum += strain * spans[i].stretch() }
   sum
 }
 
@@ -126,7 +127,7 @@ fn Budget.pay(edit self, bill: Bill, tick: Tick) {
 // a span that's jammed could snap itself.
 fn Budget.take_back(edit self, bill: Bill, tick: Tick) {
   limit = hardest_recovery * bill.load
-  length = tick.spans.sum(span => span.length)
+  length = total_length(tick.spans)
   wanted = List.filled_by(@gives.size, i => {
     // Only the span that bears the load can count on its body to move.
     tension = bill.balance.tensions[i]
@@ -182,7 +183,7 @@ fn Bill.new(tick: Tick, earlier: [Body; 2], take gives: List<F64>) -> Bill {
 }
 
 fn Bill.add_stretch(edit self, tick: Tick) {
-  length = tick.spans.sum(span => span.length)
+  length = total_length(tick.spans)
   for i, span in tick.spans {
     (tension, give) = (@balance.tensions[i], @gives[i])
     per_millimeter = tick.cord.stiffness / span.springy(length)

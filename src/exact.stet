@@ -6,8 +6,9 @@
 // pulled tight among the corners' exact places, so its length only changes as fast as they move.
 
 import ./grid { Axis, Vec, flush }
-import ./piece { Piece, shortest_span }
+import ./piece { Piece }
 import ./scenery { Scenery }
+import ./span { shortest_span }
 import ./sweep { Node }
 
 // The line and the path are never this many millimeters apart.

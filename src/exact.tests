@@ -1,9 +1,9 @@
 import random
 import ./grid { Point }
-import ./piece { total_length }
 import ./route
 import ./scenery { Pose }
 import ./shapes { anchor, laps, point, polygon, rim, vec }
+import ./span { total_length }
 
 // Lays a rope between two anchors.
 fn laid(scenery: Scenery, from: Point, stops: [Point]) -> Piece {

@@ -6,6 +6,7 @@ import ./grid { Vec }
 import ./piece { Piece, are_clear }
 import ./scenery { Scenery }
 import ./shorten
+import ./span { total_length, total_slack }
 import ./speed { limited, tick_seconds }
 
 const tip_radius = body.min_radius
@@ -39,7 +40,7 @@ pub fn cut_at(piece: Piece, mark: F64, scenery: Scenery) -> Piece {
   claim result.is_clear(scenery.corners)
 
   (spans, (at, share)) = (piece.spans(scenery), piece.locate(mark))
-  distance = spans[..at].sum(span => span.length) + spans[at].length * share
+  distance = total_length(spans[..at]) + spans[at].length * share
   trimmed(piece, mark, scenery, farthest: distance)
 }
 
@@ -61,12 +62,12 @@ pub fn drawn_after(piece: Piece, end: Size, scenery: Scenery) -> Piece {
   claim result.is_clear(scenery.corners) and identical(result.bodies[end], piece.bodies[end])
 
   var drawn = piece.ending_at(1 - end)
-  lengths = drawn.spans(scenery).map(span => span.length)
-  mark = drawn.path[lengths.size].mark
-  if lengths.sum() > mark - drawn.path[0].mark {
+  spans = drawn.spans(scenery)
+  mark = drawn.path[spans.size].mark
+  if total_length(spans) > mark - drawn.path[0].mark {
     drawn = trimmed(drawn, mark, scenery)
   } else {
-    drawn.share(lengths)
+    drawn.share(spans.map(span => span.length))
   }
 
   drawn.ending_at(1 - end)
@@ -78,7 +79,7 @@ fn drag_tip(edit piece: Piece, scenery: Scenery) {
   claim piece.is_clear(scenery.corners)
 
   spans = piece.spans(scenery)
-  slack = spans.sum(span => span.rope - span.length)
+  slack = total_slack(spans)
   if slack < -snag_allowance {
     piece = trimmed(piece, piece.path[spans.size].mark, scenery)
     return

@@ -66,7 +66,7 @@ test "wherever a rope on a tiled floor parts, and however it meets the floor, no
   bodies = [anchor(-1000.0, F64(left)), anchor(5000.0, F64(right))]
   mark = F64(rng.between(0, 6000))
   for piece in split(Piece(bodies, path, scenery, 0.0, 6000.0), mark, scenery) {
-    expect piece.spans(scenery).sum(span => span.rope - span.length).abs() < 2.0 * tip_radius
+    expect total_slack(piece.spans(scenery)).abs() < 2.0 * tip_radius
   }
 }
 
@@ -116,6 +116,6 @@ test "whatever corners a rope is brushing, each piece lies along it as far as it
   }
 
   for piece in halves {
-    expect piece.spans(scenery).sum(span => span.rope - span.length).abs() < 2.0 * tip_radius
+    expect total_slack(piece.spans(scenery)).abs() < 2.0 * tip_radius
   }
 }

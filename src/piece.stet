@@ -4,6 +4,7 @@ import ./body { Body, Response }
 import ./clearance
 import ./grid { Point, Site, Vec }
 import ./scenery { Corner, Scenery, Shift }
+import ./span { Span, shortest_span, span_at, total_length }
 import ./speed { tick_seconds }
 import ./sweep { Node }
 import ./tension
@@ -31,15 +32,6 @@ pub data Cord {
 // Returns the share of a stretch that relaxes in a tick.
 pub fn Cord.relaxing(self) -> F64 { tick_seconds / (tick_seconds + @damping) }
 
-// The knot at each end stretches like this much more rope, so that no rope is ever rigid.
-const knot_length = 100.0
-
-// Even a span with no length stretches like this much rope, since the solver needs each to give.
-const least_spring = 0.001
-
-// A span that's shorter than this has no direction of its own, as when two solids share a corner.
-pub const shortest_span = 1.5
-
 // The path goes from the first body to the second, and its marks rise.
 pub data Piece { bodies: [Body; 2], path: List<Node> }
 
@@ -61,26 +53,6 @@ pub spec fn Piece.lies_like(self, other: Piece) -> Bool {
     and identical(@bodies[1].position, other.bodies[1].position)
 }
 
-// `rate` is how fast the span is getting longer, and `rope` is how much unstretched rope it has.
-pub data Span { length: F64, direction: Vec, rate: F64, rope: F64 }
-
-pub fn Span.stretch(self) -> F64 { max(@length - @rope, 0.0) }
-
-// Returns how much rope it stretches like, in a path of the given length. The spans share the
-// knots, since the one at an end may be shorter than its knot stretches.
-pub fn Span.springy(self, path_length: F64) -> F64 {
-  share = if path_length > 0.0 { @length / path_length } else { 1.0 }
-  max(@rope + 2.0 * knot_length * share, least_spring)
-}
-
-pub fn total_length(spans: [Span]) -> F64 { spans.sum(span => span.length) }
-
-// Returns the share of the cord's stiffness that each span pulls with, if it's at rest.
-pub fn strains(spans: [Span]) -> List<F64> {
-  length = total_length(spans)
-  spans.map(span => span.stretch() / span.springy(length))
-}
-
 // Ties bodies to a path, and spreads the rope between two marks evenly along it.
 pub fn Piece.new(
   bodies: [Body; 2],
@@ -93,7 +65,7 @@ pub fn Piece.new(
 
   var piece = Piece { bodies, path }
   spans = piece.spans(scenery)
-  length = spans.sum(span => span.length)
+  length = total_length(spans)
 
   var covered = 0.0
   for i, span in spans {
@@ -156,21 +128,6 @@ pub fn Piece.spans(self, scenery: Scenery) -> List<Span> {
   spans
 }
 
-// Returns which span is tied to the first body or to the second.
-pub fn span_at(end: Size, spans: [Span]) -> Int {
-  if end == 0 { 0 } else { spans.size - 1 }
-}
-
-// Returns the direction in which the rope pulls the first body or the second.
-pub fn pull_at(end: Size, spans: [Span]) -> Vec {
-  spans[span_at(end, spans)].direction * if end == 0 { 1.0 } else { -1.0 }
-}
-
-// Returns the force of the rope on the first body or the second.
-pub fn pull_on(end: Size, spans: [Span], tensions: [F64]) -> Vec {
-  pull_at(end, spans) * tensions[span_at(end, spans)]
-}
-
 // What the spans will lack at the end of this tick, and how well each bend between them grips.
 pub data Strain { spans: List<Span>, springs: List<tension.Spring>, grips: List<F64> }
 
@@ -184,7 +141,7 @@ pub fn Piece.strain(
   scenery: Scenery,
 ) -> Strain {
   relaxing = cord.relaxing()
-  length = spans.sum(span => span.length)
+  length = total_length(spans)
   springs = List.filled_by(spans.size, i => {
     span = spans[i]
     stretch = span.length - span.rope

@@ -4,11 +4,12 @@ import ./body { Body }
 import ./clearance
 import ./grid { Point, Site }
 import ./loose
-import ./piece { Piece, Span, common_ends, ratio, strains, total_length }
+import ./piece { Piece, common_ends, ratio }
 import ./rock { Rock }
 import ./route
 import ./scenery { Scenery }
 import ./shorten
+import ./span { Span, strains, total_length, total_slack }
 import ./sweep { Node }
 
 // Returns the piece with a new first or second body, whose center is at `stop`. Returns none if the
@@ -121,7 +122,7 @@ pub fn restretch(
   for i, edit stretch in stretches { stretch *= after[i].length }
 
   // Any rope that it has to spare now eases all of the spans alike.
-  spare = max(slack_in(after) - slack_in(before), 0.0)
+  spare = max(total_slack(after) - total_slack(before), 0.0)
   left = max(before.sum(span => span.stretch()) - spare, 0.0)
   share = min(ratio(left, stretches.sum()), 1.0)
   piece.share(List.filled_by(after.size, i => after[i].length - stretches[i] * share))
@@ -139,9 +140,6 @@ fn spans_kept(was: Piece, now: Piece, end: Size) -> Int {
   (nodes, _) = common_ends(was.ending_at(end).path, now.ending_at(end).path)
   min(nodes, min(was.path.size, now.path.size) - 1) - 1
 }
-
-// It's negative if the rope is stretched.
-fn slack_in(spans: [Span]) -> F64 { spans.sum(span => span.rope - span.length) }
 
 // The spans before and after a placing. All but `front` at the start and `back` at the end are new.
 type Change { before: [Span], after: [Span], front: Int, back: Int }

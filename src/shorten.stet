@@ -5,6 +5,7 @@ import ./clearance
 import ./grid { Site, Vec }
 import ./piece { Piece }
 import ./scenery { Scenery, Shift }
+import ./span { total_length }
 import ./sweep { Node }
 
 // Returns the path that goes furthest along a piece, up to `reach`, and still has room at its end
@@ -17,7 +18,7 @@ pub fn to_reach(piece: Piece, reach: F64, scenery: Scenery) -> (List<Node>, Vec)
   claim grid.nearest(result.1) == result.0[result.0.size - 1].site.at
 
   spans = piece.spans(scenery)
-  var start = spans.sum(span => span.length)
+  var start = total_length(spans)
   for i, span in reverse spans {
     start -= span.length
     (from, _) = piece.motion(i, scenery)
