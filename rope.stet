@@ -20,7 +20,7 @@ import ./src/spool { Length, Spool }
 import ./src/sweep { Node }
 import ./src/travel
 import ./src/wear { Wear, WornSpot }
-import ./src/winch { Winch, WinchCommand }
+import ./src/winch { Winch, WinchCommand, length_for }
 
 pub type Gravity = Vec where it.length() <= 1e7
 
@@ -92,9 +92,6 @@ pub type Rope {
   // bends around the outside of a corner.
   claim are_clear(@pieces, @scenery.corners)
 
-// A game that places its load by sine and cosine may overshoot a whole distance by this much.
-const rounding = 1e-6
-
 export fn Rope.new(setup: Setup) -> Rope fails BadSetup {
   claim if succeeds {
     result.length == setup.length
@@ -132,11 +129,6 @@ export fn Rope.new(setup: Setup) -> Rope fails BadSetup {
     line: piece.path,
     pieces: [piece],
   }
-}
-
-// Returns the whole millimeters of rope that it takes to cover a distance.
-fn length_for(distance: F64) -> Int {
-  (distance - rounding).ceil().to_int() else panic("a path is finite")
 }
 
 fn starting_point(candidate: Body, scenery: Scenery) -> Point? {
@@ -284,17 +276,13 @@ export fn Rope.tie_on(edit self, load: Body) fails BadTie {
 
   var whole = Piece { bodies: [near.bodies[0], load], path }
   var line = exact.line_of(whole, path, @scenery)
-  lengths = line.spans(@scenery).map(span => span.length)
-  needed = length_for(lengths.sum())
-  if needed > @spool.end() { fail :short_by(needed - @spool.end()) }
-
-  // Up to a millimeter of what's counted as paid out is still on the drum.
-  if lengths.sum() - rounding > F64(@spool.end()) - @winch.mark {
-    @winch.unwind_to(edit @spool, @spool.end() - needed)
+  spans = line.spans(@scenery)
+  @winch.pay_out_for(edit @spool, 0.0, total_length(spans)) catch short {
+    fail :short_by(short.missing)
   }
 
   line.path[0].mark = @winch.mark
-  line.share(lengths)
+  line.share(spans.map(span => span.length))
   whole.take_marks(line.path, @scenery)
   whole.bodies[1].obey(load.control)
   (@pieces, @line, @untied, @parting) = ([whole], line.path, none, none)
@@ -352,7 +340,7 @@ export fn Rope.place(edit self, end: End, position: Vec, velocity: Velocity) fai
   center = starting_point(placed, @scenery) else fail :no_room
   if @parting is none {
     whole = placing.carried(@pieces[0], Int(end), placed, center, @scenery) else fail :blocked
-    @pay_out_for(whole, end)
+    @follow_placing(whole, end)
   } else if @has_rope(end) {
     at = @piece_at(end)
     @pieces[at] = placing.dragged(@pieces[at], Int(end), placed, center, @scenery)
@@ -362,22 +350,14 @@ export fn Rope.place(edit self, end: End, position: Vec, velocity: Velocity) fai
 }
 
 // Makes `whole` the tied rope, with enough paid out that it's stretched no further than it was.
-fn Rope.pay_out_for(edit self, take whole: Piece, end: End) fails BadPlace {
+fn Rope.follow_placing(edit self, take whole: Piece, end: End) fails BadPlace {
   proved require whole.is_clear(@scenery.corners)
 
   var line = exact.line_of(whole, whole.path, @scenery)
   was = @lined()
   spans = was.spans(@scenery)
   (before, after) = (total_length(spans), total_length(line.spans(@scenery)))
-  stretch = max(before - F64(@spool.paid_out), 0.0)
-  needed = max(length_for(after - stretch), @spool.paid_out)
-  if needed > @spool.end() { fail :short_by(needed - @spool.end()) }
-
-  // Up to a millimeter of what's counted as paid out is still on the drum.
-  if after - rounding > max(before, F64(@spool.end()) - @winch.mark) {
-    @winch.unwind_to(edit @spool, @spool.end() - needed)
-  }
-
+  @winch.pay_out_for(edit @spool, before, after) catch short { fail :short_by(short.missing) }
   line.path[0].mark = @winch.mark
   @budget.allow_for_commands(was, @tensions, @scenery)
   @tensions = placing.restretch(edit line, Int(end), was, @tensions, @scenery)
