@@ -9,6 +9,7 @@
 
 import ./balance { Balance, Tick }
 import ./body { Body, millimeters_per_meter, work }
+import ./chain
 import ./piece { Piece }
 import ./scenery { Scenery }
 import ./span { Span, pull_on, strains, total_length }
@@ -91,7 +92,7 @@ fn Budget.gives_for(self, path: [Node], spans: [Span]) -> List<F64> {
   if @gives.is_empty() { return List.filled(spans.size, 0.0) }
 
   // Where bends have come or gone, the new spans share what the old ones gave.
-  (nodes_in_front, nodes_behind) = piece.common_ends(path, @path)
+  (nodes_in_front, nodes_behind) = chain.common_ends(path, @path)
   (front, back) = (nodes_in_front - 1, max(nodes_behind - 1, 0))
   changed = spans[front..spans.size - back].map(span => span.stretch())
   shared = at_most(changed, @gives[front..@gives.size - back].sum())

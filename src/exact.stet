@@ -5,6 +5,7 @@
 // missing others. That changes its length by more than a cable stretches. The line is the same rope
 // pulled tight among the corners' exact places, so its length only changes as fast as they move.
 
+import ./chain
 import ./grid { Axis, Vec, flush }
 import ./piece { Piece }
 import ./scenery { Scenery }
@@ -58,7 +59,8 @@ fn gather(piece: Piece, scenery: Scenery) -> (List<Candidate>, List<Size>) {
   var nodes: List<Size> = [0]
   for i in 1..piece.path.size {
     (a, b) = (piece.path[i - 1].site, piece.path[i].site)
-    (from, to, first) = (piece.place_of(a, scenery), piece.place_of(b, scenery), candidates.size)
+    (from, to, first) =
+      (piece.place_of(i - 1, scenery), piece.place_of(i, scenery), candidates.size)
     (along, length) = (to - from, (to - from).length())
     axis: Axis = if (b.at.x - a.at.x).abs() > (b.at.y - a.at.y).abs() { :x } else { :y }
     for corner in scenery.near(a.at, b.at, reach) {
@@ -130,7 +132,7 @@ fn caught(candidates: [Candidate], bends: [Size]) -> List<Size> {
 // Returns the tension in each span of a path, which is that of its line at the middle of the span.
 // `tensions` may be empty if there are none.
 pub fn tensions_along(path: [Node], line: [Node], tensions: [F64]) -> List<F64> {
-  if tensions.is_empty() or piece.have_same_nodes(path, line) { return tensions }
+  if tensions.is_empty() or chain.have_same_nodes(path, line) { return tensions }
 
   List.filled_by(path.size - 1, i => {
     middle = (path[i].mark + path[i + 1].mark) / 2.0

@@ -2,6 +2,7 @@
 // but carries no load.
 
 import ./body { Body }
+import ./chain
 import ./grid { Vec }
 import ./piece { Piece, are_clear }
 import ./scenery { Scenery }
@@ -39,7 +40,7 @@ pub fn cut_at(piece: Piece, mark: F64, scenery: Scenery) -> Piece {
   proved require piece.is_clear(scenery.corners)
   claim result.is_clear(scenery.corners)
 
-  (spans, (at, share)) = (piece.spans(scenery), piece.locate(mark))
+  (spans, (at, share)) = (piece.spans(scenery), chain.locate(piece.path, mark))
   distance = total_length(spans[..at]) + spans[at].length * share
   trimmed(piece, mark, scenery, farthest: distance)
 }

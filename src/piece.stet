@@ -1,10 +1,11 @@
 // A piece of rope with a body on each end: how it's stretched, and how it slides over its bends.
 
 import ./body { Body, Response }
+import ./chain
 import ./clearance
-import ./grid { Point, Site, Vec }
+import ./grid { Vec }
 import ./scenery { Corner, Scenery, Shift }
-import ./span { Span, shortest_span, span_at, total_length }
+import ./span { Span, span_at, total_length }
 import ./speed { tick_seconds }
 import ./sweep { Node }
 import ./tension
@@ -96,36 +97,25 @@ pub fn Piece.ending_at(self, end: Size) -> Piece {
 
 pub fn Piece.places(self) -> [Vec; 2] { [@bodies[0].position, @bodies[1].position] }
 
-// Returns the exact position of one of its ends, or of any corner.
-pub fn Piece.place_of(self, site: Site, scenery: Scenery) -> Vec {
-  if site.id >= 0 { return scenery.corners[site.id].place }
-  @bodies[if site.id == @path[0].site.id { 0 } else { 1 }].position
+pub fn Piece.spans(self, scenery: Scenery) -> List<Span> { chain.spans(@path, @bodies, scenery) }
+
+// Returns the exact position of one of its path's nodes.
+pub fn Piece.place_of(self, node: Size, scenery: Scenery) -> Vec {
+  chain.place_of(@path, node, @bodies, scenery)
 }
 
-// Returns the exact position and the velocity of a node.
-pub fn Piece.motion(self, node: Size, scenery: Scenery) -> (Vec, Vec) {
-  if node == 0 { return (@bodies[0].position, @bodies[0].velocity) }
-  if node == @path.size - 1 { return (@bodies[1].position, @bodies[1].velocity) }
+// Moves the bends' marks as little as it takes to give each span the rope that it needs.
+pub fn Piece.share(edit self, needs: [F64]) {
+  claim @lies_like(old self)
 
-  corner = @path[node].site.id
-  place = scenery.corners[corner].place
-  (place, scenery.velocity_at(corner, place))
+  chain.share(edit @path, needs)
 }
 
-pub fn Piece.spans(self, scenery: Scenery) -> List<Span> {
-  var spans = List<Span>(), direction = Vec.zero()
-  spans.reserve(@path.size)
-  for i in 1..@path.size {
-    ((from, from_velocity), (to, to_velocity)) = (@motion(i - 1, scenery), @motion(i, scenery))
-    length = (to - from).length()
-    along = (to - from).normalize_or_zero()
-    if i == 1 or length >= shortest_span { direction = along }
+// Marks its path as another chain along the same rope is marked.
+pub fn Piece.take_marks(edit self, other: [Node], scenery: Scenery) {
+  claim @lies_like(old self) and identical(@bodies, old @bodies)
 
-    rate = along.dot(to_velocity - from_velocity)
-    spans.push(Span { length, direction, rate, rope: @path[i].mark - @path[i - 1].mark })
-  }
-
-  spans
+  chain.take_marks(edit @path, other, @bodies, scenery)
 }
 
 // What the spans will lack at the end of this tick, and how well each bend between them grips.
@@ -187,20 +177,6 @@ pub fn Strain.needs(self, tensions: [F64]) -> List<F64> {
   )
 }
 
-// Moves the bends' marks as little as it takes to give each span the rope that it needs.
-pub fn Piece.share(edit self, needs: [F64]) {
-  claim @lies_like(old self)
-
-  for i in 1..needs.size {
-    @path[i].mark = max(@path[i].mark, @path[i - 1].mark + max(needs[i - 1], 0.0))
-  }
-
-  for i in reverse 1..needs.size {
-    latest = @path[i + 1].mark - max(needs[i], 0.0)
-    @path[i].mark = max(min(@path[i].mark, latest), @path[0].mark)
-  }
-}
-
 // If some spans are slack and others are stretched, slides the rope from the first to the second.
 pub fn Piece.take_up_slack(edit self, scenery: Scenery) {
   spans = @spans(scenery)
@@ -209,75 +185,6 @@ pub fn Piece.take_up_slack(edit self, scenery: Scenery) {
   if left < stretch {
     @share(spans.map(span => span.length - span.stretch() * (left / stretch)))
   }
-}
-
-// Returns how many nodes two paths have in common at their starts, and how many more at their ends.
-pub fn common_ends(a: [Node], b: [Node]) -> (Int, Int) {
-  shared = min(a.size, b.size)
-  var front = 0, back = 0
-  while front < shared and a[front].site.id == b[front].site.id { front += 1 }
-  while front + back < shared and a[a.size - 1 - back].site.id == b[b.size - 1 - back].site.id {
-    back += 1
-  }
-
-  (front, back)
-}
-
-pub fn have_same_nodes(a: [Node], b: [Node]) -> Bool { common_ends(a, b).0 == max(a.size, b.size) }
-
-// Marks this path as another one along the same rope is marked, so that no rope slides. A bend that
-// both have keeps its mark, and any other takes the one that's as far along.
-pub fn Piece.take_marks(edit self, other: [Node], scenery: Scenery) {
-  claim @lies_like(old self) and identical(@bodies, old @bodies)
-
-  if have_same_nodes(@path, other) {
-    for i, edit node in @path { node.mark = other[i].mark }
-    return
-  }
-
-  (ours, theirs) = (@distances(@path, scenery), @distances(other, scenery))
-  var from = 0, span = 0
-  @path[0].mark = other[0].mark
-  while from < @path.size - 1 {
-    // Find the next node that both have. Going by distance keeps one lap apart from the next.
-    var to = from + 1, twin = span + 1
-    while @path[to].site.id != other[twin].site.id {
-      is_behind = ours[to] - ours[from] < theirs[twin] - theirs[span]
-      if twin == other.size - 1 or (is_behind and to < @path.size - 1) {
-        to += 1
-      } else {
-        twin += 1
-      }
-    }
-
-    (start, scale) = (theirs[span], ratio(theirs[twin] - theirs[span], ours[to] - ours[from]))
-    for i in from + 1..to {
-      distance = start + (ours[i] - ours[from]) * scale
-      while span + 1 < twin and theirs[span + 1] <= distance { span += 1 }
-      (low, high) = (other[span].mark, other[span + 1].mark)
-      share = ratio(distance - theirs[span], theirs[span + 1] - theirs[span])
-      @path[i].mark = min(low + (high - low) * share, high)
-    }
-
-    @path[to].mark = other[twin].mark
-    (from, span) = (to, twin)
-  }
-}
-
-// Returns how far along a path between this piece's bodies each node is.
-pub fn Piece.distances(self, path: [Node], scenery: Scenery) -> List<F64> {
-  var distances = List.filled(path.size, 0.0)
-  for i in 1..path.size {
-    span = @place_of(path[i].site, scenery) - @place_of(path[i - 1].site, scenery)
-    distances[i] = distances[i - 1] + span.length()
-  }
-
-  distances
-}
-
-// A span may have no length or no stretch, and then there's nothing to scale.
-pub fn ratio(part: F64, whole: F64) -> F64 {
-  if whole > 0.0 { part / whole } else { 0.0 }
 }
 
 // Wears the rope that has slid over each bend since the path was `before`.
@@ -321,7 +228,7 @@ pub fn Piece.rupture(self, tensions: [F64], wear: Wear, cord: Cord, scenery: Sce
     if overload <= most { continue }
 
     share = if to > from { (mark - from) / (to - from) } else { 0.0 }
-    position = @motion(i, scenery).0.mix(@motion(i + 1, scenery).0, share)
+    position = @place_of(i, scenery).mix(@place_of(i + 1, scenery), share)
     whole_mark = mark.ceil().to_int() else panic("a mark is finite")
     (found, most) = (Rupture { mark: whole_mark, position, tension, wear: worn }, overload)
   }
@@ -329,23 +236,14 @@ pub fn Piece.rupture(self, tensions: [F64], wear: Wear, cord: Cord, scenery: Sce
   found
 }
 
-// Returns the span that a mark is in, and what share of the way along it. The far end of the piece
-// is all the way along the last span.
-pub fn Piece.locate(self, mark: F64) -> (Size, F64) {
-  starts = @path[..@path.size - 1]
-  span = starts.find_last_where(node => node.mark <= mark) else panic("the mark is on this piece")
-  (from, to) = (@path[span].mark, @path[span + 1].mark)
-  (span, if mark < to { (mark - from) / (to - from) } else { 1.0 })
-}
-
 // Describes a place where the game takes the rope apart. `tensions` may be empty if there are none.
 pub fn Piece.rupture_at(self, mark: Int, tensions: [F64], wear: Wear, scenery: Scenery) -> Rupture {
   claim result.mark == mark
 
-  (span, share) = @locate(F64(mark))
+  (span, share) = chain.locate(@path, F64(mark))
   Rupture {
     mark,
-    position: @motion(span, scenery).0.mix(@motion(span + 1, scenery).0, share),
+    position: @place_of(span, scenery).mix(@place_of(span + 1, scenery), share),
     tension: tensions.get(span) else 0.0,
     wear: wear.weakest(F64(mark), F64(mark)).1,
   }

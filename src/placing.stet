@@ -1,10 +1,11 @@
 // Puts the body on one end of a piece somewhere else, and brings the rope along.
 
 import ./body { Body }
+import ./chain { common_ends, ratio }
 import ./clearance
 import ./grid { Point, Site }
 import ./loose
-import ./piece { Piece, common_ends, ratio }
+import ./piece { Piece }
 import ./rock { Rock }
 import ./route
 import ./scenery { Scenery }
@@ -55,7 +56,8 @@ fn doubled_back(piece: Piece, stop: Point, scenery: Scenery) -> List<Node>? {
   }
 
   goal = Site { id: grid.goal_id, at: stop }
-  (turns, distances) = (turns_of(piece, scenery), piece.distances(piece.path, scenery))
+  (turns, distances) =
+    (turns_of(piece, scenery), chain.distances(piece.path, piece.bodies, scenery))
   var underfoot = Rock()
   for i in reverse 1..turns.size {
     (node, next) = (piece.path[turns[i - 1]].site, piece.path[turns[i]].site)
@@ -85,7 +87,7 @@ fn doubled_back(piece: Piece, stop: Point, scenery: Scenery) -> List<Node>? {
 // Returns which nodes are the ends and the real turns. Whether the path also has the corners that
 // it runs straight past, or has one place twice, depends on how the rock is cut up and listed.
 fn turns_of(piece: Piece, scenery: Scenery) -> List<Size> {
-  places = piece.path.map(node => piece.place_of(node.site, scenery))
+  places = List.filled_by(piece.path.size, node => piece.place_of(node, scenery))
   var turns = List<Size>()
   for next, place in places {
     while turns is [.., before, bend]

@@ -21,7 +21,7 @@ pub fn to_reach(piece: Piece, reach: F64, scenery: Scenery) -> (List<Node>, Vec)
   var start = total_length(spans)
   for i, span in reverse spans {
     start -= span.length
-    (from, _) = piece.motion(i, scenery)
+    from = piece.place_of(i, scenery)
     var along = min(reach - start, span.length)
     while along > 0.0 {
       on_rope = from + span.direction * along
