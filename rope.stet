@@ -7,17 +7,18 @@ import ./src/balance { Balance, Tick }
 import ./src/body { Body, Control }
 import ./src/budget { Budget }
 import ./src/clearance
+import ./src/cord { Cord }
 import ./src/exact
 import ./src/grid { Point, Vec }
+import ./src/line { Line, Rupture }
 import ./src/loose
-import ./src/piece { Cord, Piece, Rupture, are_clear }
+import ./src/piece { Piece, are_clear }
 import ./src/placing
 import ./src/route
 import ./src/scenery { BadDrive, BadPolygon, Drive, Polygon, Pose, Scenery }
 import ./src/span { pull_on, total_length }
 import ./src/speed { Velocity }
 import ./src/spool { Length, Spool }
-import ./src/sweep { Node }
 import ./src/travel
 import ./src/wear { Wear, WornSpot }
 import ./src/winch { Winch, WinchCommand, length_for }
@@ -69,10 +70,8 @@ pub type Rope {
   pieces: List<Piece>,
   // The load, if it was let go.
   untied: Body? = none,
-  // Where the tied rope really bends, as src/exact.stet explains. It's empty while it's loose.
-  line: List<Node>,
-  // The tension in each span of the line. It's empty until a tick has found it.
-  tensions: List<F64> = [],
+  // The rope as its forces see it, while it's tied.
+  line: Line?,
   // A solid's drive has changed since the last tick.
   has_new_drive: Bool = false,
   millisecond: Int = 0,
@@ -83,6 +82,8 @@ pub type Rope {
 
   // All of the rope beyond a parting is cut off.
   claim if @parting is some(parting) { @spool.cut_off >= @length - parting.rupture.mark }
+
+  claim (@parting is none) == (@line is not none)
 
   // A load that was let go isn't on the rope.
   claim if @parting is none { @untied is none }
@@ -126,7 +127,7 @@ export fn Rope.new(setup: Setup) -> Rope fails BadSetup {
     winch: Winch(spool),
     wear: Wear(spool.total),
     budget: Budget(),
-    line: piece.path,
+    line: Line { nodes: piece.path },
     pieces: [piece],
   }
 }
@@ -174,8 +175,11 @@ fn Rope.piece_at(self, end: End) -> Int {
   if end is :winch { 0 } else { @pieces.size - 1 }
 }
 
-// Returns the tied rope as its forces see it, with its line in place of its path.
-fn Rope.lined(self) -> Piece { Piece { bodies: @pieces[0].bodies, path: @line } }
+// Gives the tied rope a new line, and marks its path to match.
+fn Rope.set_line(edit self, take line: Line) {
+  @pieces[0].take_marks(line, @scenery)
+  @line = line
+}
 
 pub type Cause = broke | cut | let_go
 
@@ -192,10 +196,9 @@ export fn Rope.let_go(edit self) fails BadLetGo {
   claim @lengths() == old @lengths() and identical(@wear, old @wear)
   claim if succeeds { @says(:let_go, @spool.end()) and not @has_rope(:load) }
 
-  if @parting is not none { fail :already_loose }
-
+  line = @line else fail :already_loose
   (whole, mark) = (@pieces[0], @spool.end())
-  rupture = @lined().rupture_at(mark, @tensions, @wear, @scenery)
+  rupture = line.rupture_at(mark, @wear, @bodies(), @scenery)
   @part([loose.cut_at(whole, F64(mark), @scenery)], rupture, :let_go, untied: whole.bodies[1])
 }
 
@@ -225,8 +228,8 @@ export fn Rope.cut(edit self, mark: Int) fails BadCut {
   if mark <= @spool.wound { fail :on_winch }
   if mark >= @spool.end() { fail :past_end }
 
-  if @parting is none {
-    rupture = @lined().rupture_at(mark, @tensions, @wear, @scenery)
+  if @line is some(line) {
+    rupture = line.rupture_at(mark, @wear, @bodies(), @scenery)
     @part(loose.cut(@pieces[0], F64(mark), @scenery), rupture, :cut)
   } else {
     @pieces[0] = loose.cut_at(@pieces[0], F64(mark), @scenery)
@@ -276,16 +279,16 @@ export fn Rope.tie_on(edit self, load: Body) fails BadTie {
 
   var whole = Piece { bodies: [near.bodies[0], load], path }
   var line = exact.line_of(whole, path, @scenery)
-  spans = line.spans(@scenery)
+  spans = line.spans(whole.bodies, @scenery)
   @winch.pay_out_for(edit @spool, 0.0, total_length(spans)) catch short {
     fail :short_by(short.missing)
   }
 
-  line.path[0].mark = @winch.mark
+  line.nodes[0].mark = @winch.mark
   line.share(spans.map(span => span.length))
-  whole.take_marks(line.path, @scenery)
   whole.bodies[1].obey(load.control)
-  (@pieces, @line, @untied, @parting) = ([whole], line.path, none, none)
+  (@pieces, @untied, @parting) = ([whole], none, none)
+  @set_line(line)
   @budget.restart()
   @forget_lost_wear()
 }
@@ -353,17 +356,18 @@ export fn Rope.place(edit self, end: End, position: Vec, velocity: Velocity) fai
 fn Rope.follow_placing(edit self, take whole: Piece, end: End) fails BadPlace {
   proved require whole.is_clear(@scenery.corners)
 
+  was = @line else panic("the rope is tied")
   var line = exact.line_of(whole, whole.path, @scenery)
-  was = @lined()
-  spans = was.spans(@scenery)
-  (before, after) = (total_length(spans), total_length(line.spans(@scenery)))
+  spans = was.spans(@bodies(), @scenery)
+  (before, after) = (total_length(spans), total_length(line.spans(whole.bodies, @scenery)))
   @winch.pay_out_for(edit @spool, before, after) catch short { fail :short_by(short.missing) }
-  line.path[0].mark = @winch.mark
-  @budget.allow_for_commands(was, @tensions, @scenery)
-  @tensions = placing.restretch(edit line, Int(end), was, @tensions, @scenery)
-  @budget.allow_for_placing(spans, line.spans(@scenery), @tensions)
-  whole.take_marks(line.path, @scenery)
-  (@pieces[0], @line) = (whole, line.path)
+
+  line.nodes[0].mark = @winch.mark
+  @budget.allow_for_commands(was, @bodies(), @scenery)
+  placing.restretch(edit line, whole.bodies, Int(end), was, spans, @scenery)
+  @budget.allow_for_placing(spans, line.spans(whole.bodies, @scenery), line)
+  @pieces[0] = whole
+  @set_line(line)
 }
 
 // Says that a command has changed neither the scenery, nor the winch's body and command.
@@ -426,7 +430,7 @@ spec fn Rope.has_only_broken_since(self, end: Int) -> Bool {
 fn Rope.tick(edit self) {
   @millisecond += 1
   earlier = @bodies()
-  @budget.allow_for_commands(@lined(), @tensions, @scenery)
+  if @line is some(line) { @budget.allow_for_commands(line, earlier, @scenery) }
   travel.run(edit @scenery, edit @pieces, edit @untied)
   traveled = @bodies()
 
@@ -453,16 +457,17 @@ fn Rope.bodies(self) -> [Body; 2] { [@body(:winch), @body(:load)] }
 
 // Returns the rope's pull on each body. `earlier` has them as they were before they traveled.
 fn Rope.tighten(edit self, earlier: [Body; 2]) -> [Vec; 2] {
-  edit whole = @pieces[0]
-  var line = exact.line_of(whole, @line, @scenery)
+  (last, bodies) = (@line else panic("the rope is tied"), @pieces[0].bodies)
+  var line = exact.line_of(@pieces[0], last.nodes, @scenery)
 
   // The last tick shared out the rope for the old drives. If a wheel has since started or stopped,
   // one side of it would seem slack, and the bodies would drop until they jerked the rope.
-  if @has_new_drive and @tensions.all(tension => tension > 0.0) { line.take_up_slack(@scenery) }
+  if @has_new_drive and not last.has_idle_span() { line.take_up_slack(bodies, @scenery) }
 
   Balance { intake, strain, tensions, .. } = @budget.afford(earlier, Tick {
-    piece: line,
-    spans: line.spans(@scenery),
+    line,
+    bodies,
+    spans: line.spans(bodies, @scenery),
     cord: @cord,
     scenery: @scenery,
     gravity: @gravity,
@@ -471,22 +476,22 @@ fn Rope.tighten(edit self, earlier: [Body; 2]) -> [Vec; 2] {
   })
 
   @winch.turn(edit @spool, intake)
-  line.path[0].mark = @winch.mark
+  line.nodes[0].mark = @winch.mark
 
-  @tensions = tensions
-  before = line.path
-  line.share(strain.needs(@tensions))
-  line.saw(edit @wear, before, strain.spans, @tensions, @cord, @scenery)
-  whole.take_marks(line.path, @scenery)
-  if line.rupture(@tensions, @wear, @cord, @scenery) is some(rupture) {
-    whole.let_fall(@gravity)
-    @part(loose.split(whole, F64(rupture.mark), @scenery), rupture, :broke)
+  pulls = [pull_on(0, strain.spans, tensions), pull_on(1, strain.spans, tensions)]
+  before = line.nodes
+  line.share(strain.needs(tensions))
+  line.tensions = tensions
+  line.saw(edit @wear, before, strain.spans, @cord, @scenery)
+  rupture = line.rupture(@wear, @cord, bodies, @scenery)
+  @set_line(line)
+  if rupture is some(broken) {
+    @pieces[0].let_fall(@gravity)
+    @part(loose.split(@pieces[0], F64(broken.mark), @scenery), broken, :broke)
     return [Vec.zero(); 2]
   }
 
-  @line = line.path
-  pulls = [pull_on(0, strain.spans, @tensions), pull_on(1, strain.spans, @tensions)]
-  whole.pull_bodies(@gravity, pulls)
+  @pieces[0].pull_bodies(@gravity, pulls)
   pulls
 }
 
@@ -501,8 +506,7 @@ fn Rope.part(
   proved require pieces.size == if untied is none { 2 } else { 1 }
 
   @spool.part(rupture.mark)
-  (@pieces, @untied) = (pieces, untied)
-  (@line, @tensions) = ([], [])
+  (@pieces, @untied, @line) = (pieces, untied, none)
   @parting = Parting { millisecond: @millisecond, rupture, cause }
 }
 
@@ -605,7 +609,7 @@ export fn Rope.path(self, end: End) -> List<PathPoint> {
 
   piece = @pieces[@piece_at(end)]
   spans = piece.spans(@scenery)
-  tensions = exact.tensions_along(piece.path, @line, @tensions)
+  tensions = @line?.tensions_along(piece.path)
   List.filled_by(piece.path.size, i => {
     node = piece.path[i]
     corner = @scenery.corners.get(node.site.id).map(corner => CornerId {
@@ -613,7 +617,7 @@ export fn Rope.path(self, end: End) -> List<PathPoint> {
       vertex: node.site.id - @scenery.solids[corner.solid].first,
     })
 
-    tension = tensions.get(i) else 0.0
+    tension = tensions?.get(i) else 0.0
     slack = if spans.get(i) is some(span) and tension == 0.0 {
       max(span.rope - span.length, 0.0)
     } else {

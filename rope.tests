@@ -2,7 +2,7 @@
 // need its exports are in tests/, with a file for each subject.
 
 import ./src/shapes { anchor, block, laps, nylon, polygon, stiffest, vec, weight }
-import ./tests/play { run }
+import ./tests/play { most_tension, run }
 import ./tests/scenes { hanging }
 
 // Returns how much longer the path is than the rope that's paid out.
@@ -12,9 +12,9 @@ fn Rope.stretch(self) -> F64 {
 
 // Stretches the rope without any work, as a jolt can.
 fn Rope.jolt(edit self, millimeters: F64) {
-  edit path = @pieces[0].path
-  path[path.size - 1].mark -= millimeters
-  @line[@line.size - 1].mark -= millimeters
+  var line = @line else panic("the rope is tied")
+  line.nodes[line.nodes.size - 1].mark -= millimeters
+  @set_line(line)
 }
 
 test "a stiff cable swings as freely as a pendulum, however often it catches on a ledge" {
@@ -115,10 +115,10 @@ test "what a jammed span gave neither tightens it later nor lets the climber cre
   run(edit rope, 10)
   rope.jolt(5.0)
   run(edit rope, 1)
-  jolted = rope.tensions.max() else 0.0
+  jolted = most_tension(rope)
   for _ in 0..6000 {
     run(edit rope, 1)
-    expect rope.tensions.all(tension => tension < jolted + 5000.0)
+    expect most_tension(rope) < jolted + 5000.0
   }
 
   stretch = rope.stretch()

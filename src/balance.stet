@@ -5,9 +5,10 @@
 // tried on the real body, and if that doesn't move as was assumed, the rope is solved again for how
 // it did respond. That's Newton's method, and it falls back on halving so that it can't cycle.
 
-import ./body { Response }
+import ./body { Body, Response }
+import ./cord { Cord }
 import ./grid { Vec }
-import ./piece { Cord, Piece, Strain }
+import ./line { Line, Strain }
 import ./scenery { Scenery }
 import ./span { Span, pull_at, span_at }
 import ./spool { Spool }
@@ -18,7 +19,8 @@ pub data Balance { intake: F64, strain: Strain, tensions: List<F64>, responses: 
 
 // Everything that the answer depends on.
 pub data Tick {
-  piece: read Piece,
+  line: read Line,
+  bodies: [Body],
   spans: [Span],
   cord: Cord,
   scenery: read Scenery,
@@ -29,8 +31,8 @@ pub data Tick {
 
 pub fn find(tick: Tick) -> Balance {
   var responses = [
-    tick.piece.bodies[0].free_response(tick.gravity, pull_at(0, tick.spans)),
-    tick.piece.bodies[1].free_response(tick.gravity, pull_at(1, tick.spans)),
+    tick.bodies[0].free_response(tick.gravity, pull_at(0, tick.spans)),
+    tick.bodies[1].free_response(tick.gravity, pull_at(1, tick.spans)),
   ]
 
   tick.settle(0, edit responses)
@@ -48,7 +50,7 @@ fn Tick.settle(self, end: Size, edit responses: [Response; 2]) -> Balance {
 
   if end >= responses.size { return @solve(responses) }
 
-  (body, direction) = (@piece.bodies[end], pull_at(end, @spans))
+  (body, direction) = (@bodies[end], pull_at(end, @spans))
   var closest: Balance? = none, least_error = F64.infinity()
 
   // The answer is between `low` and `high`. `guess` is where the response was last measured.
@@ -72,7 +74,7 @@ fn Tick.settle(self, end: Size, edit responses: [Response; 2]) -> Balance {
 }
 
 fn Tick.solve(self, responses: [Response; 2]) -> Balance {
-  var strain = @piece.strain(@spans, responses, @cord, @scenery)
+  var strain = @line.strain(@spans, responses, @cord, @scenery)
   intake = @winch.intake(strain)
   strain.feed(@winch.mark - @winch.mark_after(@spool, intake))
   tensions = strain.tensions()

@@ -10,7 +10,7 @@
 import ./balance { Balance, Tick }
 import ./body { Body, millimeters_per_meter, work }
 import ./chain
-import ./piece { Piece }
+import ./line { Line }
 import ./scenery { Scenery }
 import ./span { Span, pull_on, strains, total_length }
 import ./speed { tick_seconds }
@@ -29,29 +29,30 @@ const most_halvings = 12
 pub type Budget {
   // What the rope may spend, including what its stretch holds.
   joules: F64,
-  // How many millimeters of stretch it isn't pulling against, in each span of `path`. It's empty if
-  // there are none.
+  // How many millimeters of stretch it isn't pulling against, in each span of `nodes`. It's empty
+  // if there are none.
   gives: List<F64>,
-  path: List<Node>,
+  nodes: List<Node>,
   // The last bill's `ahead`.
   expected: F64,
 }
 
 pub fn Budget.new() -> Budget {
-  Budget { joules: leeway, gives: [], path: [], expected: 0.0 }
+  Budget { joules: leeway, gives: [], nodes: [], expected: 0.0 }
 }
 
 // Starts again for a rope that's been tied on with no stretch. Any leeway that it has spent stays
 // spent, or tying on over and over would add up to a kick.
 pub fn Budget.restart(edit self) { self = Budget { ..Budget(), joules: min(@joules, leeway) } }
 
-// Goes on after a placing, which has left these spans and tensions. The savings go with any stretch
-// that it took away, and the body's new velocity is no work that the game has done on the rope.
-pub fn Budget.allow_for_placing(edit self, before: [Span], after: [Span], tensions: [F64]) {
+// Goes on after a placing, which has changed the spans and left this line. The savings go with any
+// stretch that it took away, and the body's new velocity is no work that the game has done on the
+// rope.
+pub fn Budget.allow_for_placing(edit self, before: [Span], after: [Span], line: Line) {
   (was, now) = (stored_in(before), stored_in(after))
   kept = if was > 0.0 { now / was } else { 0.0 }
   @joules = min(@joules, leeway + max(@joules - leeway, 0.0) * kept)
-  @expected = if tensions.is_empty() { 0.0 } else { work_on(after, tensions) }
+  @expected = if line.tensions is some(tensions) { work_on(after, tensions) } else { 0.0 }
 }
 
 // It's in proportion to the energy of their stretch.
@@ -62,16 +63,17 @@ fn stored_in(spans: [Span]) -> F64 {
 }
 
 // The last bill counted half of the coming tick's work, at velocities that the game may since have
-// changed. `tensions` is empty if there was no such bill.
-pub fn Budget.allow_for_commands(edit self, whole: Piece, tensions: [F64], scenery: Scenery) {
+// changed.
+pub fn Budget.allow_for_commands(edit self, line: Line, bodies: [Body; 2], scenery: Scenery) {
+  tensions = line.tensions else return
   if tensions.all(tension => tension == 0.0) { return }
-  @joules += (work_on(whole.spans(scenery), tensions) - @expected) / 2.0
+  @joules += (work_on(line.spans(bodies, scenery), tensions) - @expected) / 2.0
 }
 
 // Returns the tick's balance, with about as little give as the rope can afford, and pays for it.
 // `earlier` has the bodies as they were before they traveled.
 pub fn Budget.afford(edit self, earlier: [Body; 2], tick: Tick) -> Balance {
-  least = @gives_for(tick.piece.path, tick.spans)
+  least = @gives_for(tick.line.nodes, tick.spans)
   var bill = Bill(tick, earlier, least)
 
   // The last try gives all of the stretch, and then the rope can only slow the bodies.
@@ -88,11 +90,11 @@ pub fn Budget.afford(edit self, earlier: [Body; 2], tick: Tick) -> Balance {
 }
 
 // Returns what each span is still giving. Any slack goes toward that.
-fn Budget.gives_for(self, path: [Node], spans: [Span]) -> List<F64> {
+fn Budget.gives_for(self, nodes: [Node], spans: [Span]) -> List<F64> {
   if @gives.is_empty() { return List.filled(spans.size, 0.0) }
 
   // Where bends have come or gone, the new spans share what the old ones gave.
-  (nodes_in_front, nodes_behind) = chain.common_ends(path, @path)
+  (nodes_in_front, nodes_behind) = chain.common_ends(nodes, @nodes)
   (front, back) = (nodes_in_front - 1, max(nodes_behind - 1, 0))
   changed = spans[front..spans.size - back].map(span => span.stretch())
   shared = at_most(changed, @gives[front..@gives.size - back].sum())
@@ -119,7 +121,7 @@ fn Budget.pay(edit self, bill: Bill, tick: Tick) {
   @expected = bill.ahead
   @gives.clear()
   if bill.gives.any(give => give > 0.0) {
-    (@gives, @path) = (bill.gives, tick.piece.path)
+    (@gives, @nodes) = (bill.gives, tick.line.nodes)
     @take_back(bill, tick)
   }
 }
@@ -197,7 +199,7 @@ fn Bill.add_stretch(edit self, tick: Tick) {
 
 // So far, the bill has this body keeping its velocity.
 fn Bill.add_body(edit self, tick: Tick, end: Size, earlier: Body) {
-  body = tick.piece.bodies[end]
+  body = tick.bodies[end]
   pull = pull_on(end, tick.spans, @balance.tensions)
   outcome = body.outcome(earlier, tick.gravity, pull, tick.scenery)
   (before, after) =

@@ -7,6 +7,7 @@
 
 import ./chain
 import ./grid { Axis, Vec, flush }
+import ./line { Line }
 import ./piece { Piece }
 import ./scenery { Scenery }
 import ./span { shortest_span }
@@ -19,17 +20,13 @@ const reach = 2
 // still no worse than the path.
 const most_passes = 16
 
-// Returns a piece with its line in place of its path. The marks come from an earlier line or path
-// of the same rope, since a sweep only marks new bends roughly, by lengths on the grid.
-pub fn line_of(piece: Piece, earlier: [Node], scenery: Scenery) -> Piece {
+// Returns a piece's line. The marks come from an earlier line or path of the same rope, since a
+// sweep only marks new bends roughly, by lengths on the grid.
+pub fn line_of(piece: Piece, earlier: [Node], scenery: Scenery) -> Line {
   is_exact = piece.path[1..piece.path.size - 1].all(bend => is_on_grid(bend, scenery))
-  var line = Piece {
-    bodies: piece.bodies,
-    path: if is_exact { piece.path } else { tightened(piece, scenery) },
-  }
-
-  line.take_marks(earlier, scenery)
-  line
+  var nodes = if is_exact { piece.path } else { tightened(piece, scenery) }
+  chain.take_marks(edit nodes, earlier, piece.bodies, scenery)
+  Line { nodes }
 }
 
 fn tightened(piece: Piece, scenery: Scenery) -> List<Node> {
@@ -127,15 +124,4 @@ fn caught(candidates: [Candidate], bends: [Size]) -> List<Size> {
   }
 
   more
-}
-
-// Returns the tension in each span of a path, which is that of its line at the middle of the span.
-// `tensions` may be empty if there are none.
-pub fn tensions_along(path: [Node], line: [Node], tensions: [F64]) -> List<F64> {
-  if tensions.is_empty() or chain.have_same_nodes(path, line) { return tensions }
-
-  List.filled_by(path.size - 1, i => {
-    middle = (path[i].mark + path[i + 1].mark) / 2.0
-    tensions[line[1..line.size - 1].partition_point(bend => bend.mark <= middle)]
-  })
 }

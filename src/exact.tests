@@ -42,9 +42,9 @@ test "a line is as long as the tightest rope over the exact corners, however the
   whole = laid(scenery, point(-900, -700), [point(-900, 900), point(900, 900), point(900, -700)])
   line = line_of(whole, whole.path, scenery)
   places = scenery.corners.map(corner => corner.place)
-  expect total_length(line.spans(scenery))
+  expect total_length(line.spans(whole.bodies, scenery))
     .is_near(length_over(places, vec(-900.0, -700.0), vec(900.0, -700.0)), 1e-6)
-  expect line.path.map(node => node.mark).is_sorted()
+  expect line.nodes.map(node => node.mark).is_sorted()
 }
 
 test "a line keeps every lap around a wheel, and each keeps its own marks as the wheel turns" {
@@ -52,25 +52,11 @@ test "a line keeps every lap around a wheel, and each keeps its own marks as the
   stops = laps() + [point(900, -700)]
   turn(edit scenery, 0, Vec.zero(), 0.3)
   first = laid(scenery, point(-900, -700), stops)
-  before = line_of(first, first.path, scenery).path
+  before = line_of(first, first.path, scenery).nodes
 
   turn(edit scenery, 0, Vec.zero(), 0.5)
-  after = line_of(laid(scenery, point(-900, -700), stops), before, scenery).path
+  after = line_of(laid(scenery, point(-900, -700), stops), before, scenery).nodes
   corner = before[before.size / 2].site.id
   marks = [before, after].map(line => line.filter(node => node.site.id == corner).map(n => n.mark))
   expect marks[0].size == 3 and marks[1] == marks[0]
-}
-
-test "a span of the path has the tension that the line has halfway along it" {
-  nodes = List.filled_by(5, id => Node {
-    site: grid.Site { id, at: point(0, 0) },
-    side: :left,
-    mark: 100.0 * F64(id),
-  })
-
-  line = [nodes[0], nodes[1], nodes[3], nodes[4]]
-  expect tensions_along([nodes[0], nodes[1], nodes[2], nodes[4]], line, [1.0, 2.0, 3.0])
-    == [1.0, 2.0, 3.0]
-  expect tensions_along([nodes[0], nodes[3], nodes[4]], line, [1.0, 2.0, 3.0]) == [2.0, 3.0]
-  expect tensions_along(nodes, line, []) == []
 }

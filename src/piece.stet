@@ -1,37 +1,14 @@
-// A piece of rope with a body on each end: how it's stretched, and how it slides over its bends.
+// A piece of rope with a body on each end, and its path on the grid.
 
-import ./body { Body, Response }
+import ./body { Body }
 import ./chain
 import ./clearance
 import ./grid { Vec }
+import ./line { Line }
 import ./scenery { Corner, Scenery, Shift }
-import ./span { Span, span_at, total_length }
-import ./speed { tick_seconds }
+import ./span { Span, total_length }
 import ./sweep { Node }
-import ./tension
 import ./threading
-import ./wear { Wear }
-
-pub type Stiffness = F64 where 1.0 <= it <= 1e9
-pub type Damping = F64 where 0.0 <= it <= 10.0
-pub type Strength = F64 where 1.0 <= it <= 1e12
-pub type Toughness = F64 where 1e-6 <= it <= 1e12
-
-// What the rope is made of.
-pub data Cord {
-  // The newtons that would stretch it to twice its length. A climbing rope's is about 20,000.
-  stiffness: Stiffness,
-  // How many seconds a stretch takes to relax. More makes it less bouncy, and 0.04 is typical.
-  damping: Damping,
-  // The newtons that it can bear where it isn't worn. A climbing rope's is about 20,000.
-  strength: Strength,
-  // How much sawing it takes to cut through one spot. That's the corner's sharpness, times the
-  // newtons that press the rope on it, times the meters that slide over it.
-  toughness: Toughness,
-}
-
-// Returns the share of a stretch that relaxes in a tick.
-pub fn Cord.relaxing(self) -> F64 { tick_seconds / (tick_seconds + @damping) }
 
 // The path goes from the first body to the second, and its marks rise.
 pub data Piece { bodies: [Body; 2], path: List<Node> }
@@ -111,142 +88,11 @@ pub fn Piece.share(edit self, needs: [F64]) {
   chain.share(edit @path, needs)
 }
 
-// Marks its path as another chain along the same rope is marked.
-pub fn Piece.take_marks(edit self, other: [Node], scenery: Scenery) {
+// Marks its path as the same rope's line is marked.
+pub fn Piece.take_marks(edit self, line: Line, scenery: Scenery) {
   claim @lies_like(old self) and identical(@bodies, old @bodies)
 
-  chain.take_marks(edit @path, other, @bodies, scenery)
-}
-
-// What the spans will lack at the end of this tick, and how well each bend between them grips.
-pub data Strain { spans: List<Span>, springs: List<tension.Spring>, grips: List<F64> }
-
-// The tension is worked out for the end of the tick, allowing for how it will have slowed the
-// bodies by then. That keeps a stiff rope and a light body stable.
-pub fn Piece.strain(
-  self,
-  spans: [Span],
-  responses: [Response; 2],
-  cord: Cord,
-  scenery: Scenery,
-) -> Strain {
-  relaxing = cord.relaxing()
-  length = total_length(spans)
-  springs = List.filled_by(spans.size, i => {
-    span = spans[i]
-    stretch = span.length - span.rope
-    var excess = stretch + span.rate * tick_seconds - max(stretch, 0.0) * (1.0 - relaxing)
-    var body_give = 0.0
-    for end, response in responses {
-      if span_at(end, spans) != i { continue }
-      excess -= response.gain * tick_seconds
-      body_give += response.mobility * tick_seconds
-    }
-
-    springy = span.springy(length)
-
-    // Rope that slides in is stretched too, so it covers more than its own length. Without this, a
-    // span that's stretched to double would overshoot further in each tick.
-    covers = 1.0 + max(stretch, 0.0) / springy * relaxing
-    give = springy / cord.stiffness * relaxing + body_give
-    tension.Spring { excess: excess / covers, give: give / covers }
-  })
-
-  grips = List.filled_by(spans.size - 1, i => {
-    (before, after) = (spans[i].direction, spans[i + 1].direction)
-    angle = before.cross(after).abs().atan2(before.dot(after))
-    (scenery.friction_at(@path[i + 1].site.id) * angle).exp()
-  })
-
-  Strain { spans, springs, grips }
-}
-
-// Adds rope to the first span, or takes it away.
-pub fn Strain.feed(edit self, rope: F64) {
-  @spans[0].rope += rope
-  @springs[0].excess -= rope
-}
-
-pub fn Strain.tensions(self) -> List<F64> { tension.solve(@springs, @grips) }
-
-// Returns how much unstretched rope each span needs, if it's to have the given tension.
-pub fn Strain.needs(self, tensions: [F64]) -> List<F64> {
-  List.filled_by(
-    tensions.size,
-    i => @spans[i].rope + @springs[i].excess - @springs[i].give * tensions[i],
-  )
-}
-
-// If some spans are slack and others are stretched, slides the rope from the first to the second.
-pub fn Piece.take_up_slack(edit self, scenery: Scenery) {
-  spans = @spans(scenery)
-  stretch = spans.sum(span => span.stretch())
-  left = max(spans.sum(span => span.length - span.rope), 0.0)
-  if left < stretch {
-    @share(spans.map(span => span.length - span.stretch() * (left / stretch)))
-  }
-}
-
-// Wears the rope that has slid over each bend since the path was `before`.
-pub fn Piece.saw(
-  self,
-  edit wear: Wear,
-  before: [Node],
-  spans: [Span],
-  tensions: [F64],
-  cord: Cord,
-  scenery: Scenery,
-) {
-  for i in 1..spans.size {
-    sharpness = scenery.corners[@path[i].site.id].sharpness
-    pressure =
-      (spans[i].direction * tensions[i] - spans[i - 1].direction * tensions[i - 1]).length()
-    rate = sharpness * pressure / cord.toughness / body.millimeters_per_meter
-    wear.saw(before[i].mark, @path[i].mark, rate)
-  }
-}
-
-// Where the rope gives way.
-pub data Rupture {
-  // The first whole millimeter at or past the place, measured from the end on the winch's drum.
-  mark: Int,
-  position: Vec,
-  // What it was bearing there, and the share of its strength that had been sawn away.
-  tension: F64,
-  wear: F64,
-}
-
-// Returns the place that's the most newtons over what it can bear, if any is.
-pub fn Piece.rupture(self, tensions: [F64], wear: Wear, cord: Cord, scenery: Scenery) -> Rupture? {
-  var found: Rupture? = none, most = 0.0
-  for i, tension in tensions {
-    if tension <= cord.strength * (1.0 - wear.worst) { continue }
-
-    (from, to) = (@path[i].mark, @path[i + 1].mark)
-    (mark, worn) = wear.weakest(from, to)
-    overload = tension - cord.strength * (1.0 - worn)
-    if overload <= most { continue }
-
-    share = if to > from { (mark - from) / (to - from) } else { 0.0 }
-    position = @place_of(i, scenery).mix(@place_of(i + 1, scenery), share)
-    whole_mark = mark.ceil().to_int() else panic("a mark is finite")
-    (found, most) = (Rupture { mark: whole_mark, position, tension, wear: worn }, overload)
-  }
-
-  found
-}
-
-// Describes a place where the game takes the rope apart. `tensions` may be empty if there are none.
-pub fn Piece.rupture_at(self, mark: Int, tensions: [F64], wear: Wear, scenery: Scenery) -> Rupture {
-  claim result.mark == mark
-
-  (span, share) = chain.locate(@path, F64(mark))
-  Rupture {
-    mark,
-    position: @place_of(span, scenery).mix(@place_of(span + 1, scenery), share),
-    tension: tensions.get(span) else 0.0,
-    wear: wear.weakest(F64(mark), F64(mark)).1,
-  }
+  chain.take_marks(edit @path, line.nodes, @bodies, scenery)
 }
 
 pub fn Piece.pull_bodies(edit self, gravity: Vec, pulls: [Vec; 2]) {

@@ -4,6 +4,7 @@ import ./body { Body }
 import ./chain { common_ends, ratio }
 import ./clearance
 import ./grid { Point, Site }
+import ./line { Line }
 import ./loose
 import ./piece { Piece }
 import ./rock { Rock }
@@ -101,23 +102,24 @@ fn turns_of(piece: Piece, scenery: Scenery) -> List<Size> {
   turns
 }
 
-// Shares out the rope of a piece that's been carried, and returns the tension in each span. `was`
-// is how it lay before, and `tensions` may be empty if it had none.
+// Shares out the rope along the line of a piece that's been carried, and gives it its tensions.
+// `was` is the line before that, and `before` has its spans.
 //
 // Friction may be holding a different stretch in each span, so the spans that stay keep theirs, and
 // the new ones share what the old ones had. Otherwise the next tick would drag the difference over
 // the bends, and saw the rope or snap it.
 pub fn restretch(
-  edit piece: Piece,
+  edit line: Line,
+  bodies: [Body; 2],
   end: Size,
-  was: Piece,
-  tensions: [F64],
+  was: Line,
+  before: [Span],
   scenery: Scenery,
-) -> List<F64> {
-  claim piece.lies_like(old piece) and identical(piece.bodies, old piece.bodies)
+) {
+  claim clearance.lie_alike(line.nodes, old line.nodes)
 
-  (before, after) = (was.spans(scenery), piece.spans(scenery))
-  kept = spans_kept(was, piece, end)
+  after = line.spans(bodies, scenery)
+  kept = spans_kept(was.nodes, line.nodes, end)
   (front, back) = if end == 0 { (0, kept) } else { (kept, 0) }
   change = Change { before, after, front, back }
   var stretches = change.spread(before.map(span => ratio(span.stretch(), span.length)))
@@ -127,20 +129,26 @@ pub fn restretch(
   spare = max(total_slack(after) - total_slack(before), 0.0)
   left = max(before.sum(span => span.stretch()) - spare, 0.0)
   share = min(ratio(left, stretches.sum()), 1.0)
-  piece.share(List.filled_by(after.size, i => after[i].length - stretches[i] * share))
+  line.share(List.filled_by(after.size, i => after[i].length - stretches[i] * share))
 
   // A stiff rope's stretch is too slight to work out a tension from, so the old ones are scaled.
-  most = tensions.max() else return []
-  (earlier, later) = (change.spread(strains(before)), strains(piece.spans(scenery)))
+  tensions = was.tensions else return
+  most = tensions.max() else panic("a line has a span")
+  (earlier, later) = (change.spread(strains(before)), strains(line.spans(bodies, scenery)))
   var eased = change.spread(tensions)
   for i, edit tension in eased { tension = min(tension * ratio(later[i], earlier[i]), most) }
-  eased
+  line.tensions = eased
 }
 
 // Returns how many spans stay as they were, counting from the body that wasn't moved.
-fn spans_kept(was: Piece, now: Piece, end: Size) -> Int {
-  (nodes, _) = common_ends(was.ending_at(end).path, now.ending_at(end).path)
-  min(nodes, min(was.path.size, now.path.size) - 1) - 1
+fn spans_kept(was: [Node], now: [Node], end: Size) -> Int {
+  (nodes, _) = if end == 0 {
+    common_ends(was.reversed(), now.reversed())
+  } else {
+    common_ends(was, now)
+  }
+
+  min(nodes, min(was.size, now.size) - 1) - 1
 }
 
 // The spans before and after a placing. All but `front` at the start and `back` at the end are new.

@@ -3,8 +3,9 @@
 import math { tau }
 import random
 import ./body { Body }
+import ./cord { Cord }
 import ./grid { Coordinate, Point, Vec }
-import ./piece { Cord, Piece }
+import ./piece { Piece }
 import ./route
 import ./scenery { Friction, Polygon, Scenery, Sharpness, Vertex }
 

@@ -1,6 +1,6 @@
 // The motor that turns the spool.
 
-import ./piece { Strain }
+import ./line { Strain }
 import ./speed { tick_seconds, top_speed }
 import ./spool { Length, Spool }
 import ./tension

@@ -1,8 +1,8 @@
 // Breaks the rope and follows its pieces, through the library's exports.
 
 import /rope { End, Rope, Setup }
+import /src/cord { Cord }
 import /src/grid { Vec }
-import /src/piece { Cord }
 import /src/scenery { Drive }
 import /src/shapes { anchor, block, nylon, piton, point, polygon, vec, weight }
 import /src/winch { WinchCommand }

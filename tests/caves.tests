@@ -4,9 +4,9 @@ import math { tau }
 import random
 import /rope { End, Rope, Setup }
 import /src/body { Body }
+import /src/cord { Cord }
 import /src/grid { Vec }
 import /src/judge { Spot }
-import /src/piece { Cord }
 import /src/scenery { Drive, Polygon, Vertex }
 import /src/shapes { anchor, any_way, block, gravity, nylon, point, vec, weight }
 import /src/wear { WornSpot }

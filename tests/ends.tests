@@ -2,8 +2,8 @@
 
 import /rope { End, Rope, Setup }
 import /src/body { Body }
+import /src/cord { Cord }
 import /src/grid { Vec }
-import /src/piece { Cord }
 import /src/scenery { Drive }
 import /src/shapes { block, climber, gravity, laps, nylon, piton, point, slab, vec, weight }
 import /src/winch { WinchCommand }

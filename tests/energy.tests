@@ -4,8 +4,8 @@ import math { tau }
 import random
 import /rope { End, Rope, Setup }
 import /src/body { Body }
+import /src/cord { Cord }
 import /src/grid { Vec }
-import /src/piece { Cord }
 import /src/scenery { Drive, Polygon, Scenery }
 import /src/shapes { anchor, block, climber, gravity, heading, polygon, spread, vec, weight }
 import ./play { run }

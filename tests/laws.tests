@@ -4,8 +4,8 @@ import math { tau }
 import random
 import /rope { End, Rope, Setup }
 import /src/body { Body }
+import /src/cord { Cord }
 import /src/grid { Vec }
-import /src/piece { Cord }
 import /src/scenery { Drive, Polygon }
 import /src/shapes { anchor, any_way, block, heading, point, polygon, spread, vec, weight }
 import /src/winch { WinchCommand }

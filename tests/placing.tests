@@ -3,8 +3,8 @@
 import random
 import /rope { End, Rope, Setup }
 import /src/body { Body }
+import /src/cord { Cord }
 import /src/grid { Vec }
-import /src/piece { Cord }
 import /src/scenery { Polygon }
 import /src/shapes {
   backward, block, climber, gravity, laps, nylon, piton, point, polygon, slab, vec,

@@ -2,8 +2,8 @@
 
 import /rope { BadSetup, Rope, Setup }
 import /src/body { Body }
+import /src/cord { Cord }
 import /src/grid { Point, Vec }
-import /src/piece { Cord }
 import /src/scenery { Polygon, Vertex }
 import /src/shapes { anchor, block, climber, gravity, nylon, piton, point, polygon, rim, weight }
 import /src/spool { Length }

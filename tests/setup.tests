@@ -2,7 +2,7 @@
 
 import /rope { Rope }
 import /src/body { Body }
-import /src/piece { Cord }
+import /src/cord { Cord }
 import /src/shapes { anchor, block, nylon, polygon, steel, vec, weight }
 import ./play { run }
 import ./scenes { hanging }

@@ -2,7 +2,7 @@
 
 import math { pi }
 import /rope { CornerId, End, Rope, Setup }
-import /src/piece { Cord }
+import /src/cord { Cord }
 import /src/scenery { Polygon }
 import /src/shapes { anchor, block, nylon, polygon, steel, vec, weight }
 import ./play { corners_of, run }

@@ -1,7 +1,7 @@
 // Saws the rope on sharp corners, through the library's exports.
 
 import /rope { Lengths, Parting, Rope, Setup }
-import /src/piece { Cord }
+import /src/cord { Cord }
 import /src/scenery { Drive }
 import /src/shapes { anchor, nylon, point, steel, vec, weight }
 import /src/wear { spot_length }

@@ -3,7 +3,7 @@
 import random
 import /rope { End, Rope, Setup }
 import /src/body { Body }
-import /src/piece { Cord }
+import /src/cord { Cord }
 import /src/scenery { Drive, Polygon }
 import /src/shapes { anchor, climber, gravity, nylon, point, polygon, rim, spread, vec, weight }
 import ./play { most_tension, run }

@@ -1,8 +1,13 @@
+import ./piece { Piece }
 import ./route
 import ./scenery { Polygon, Vertex }
 import ./shapes { anchor, nylon, point, three_spans }
 
-const cord = Cord { ..nylon, strength: 1000.0 }
+const twine = Cord { ..nylon, strength: 1000.0 }
+
+fn rupture_of(piece: Piece, tensions: [F64], wear: Wear, scenery: Scenery) -> Rupture? {
+  Line { nodes: piece.path, tensions }.rupture(wear, twine, piece.bodies, scenery)
+}
 
 test "the rope parts in the span that's furthest over its strength, wherever that is" {
   (piece, scenery) = three_spans()
@@ -13,7 +18,7 @@ test "the rope parts in the span that's furthest over its strength, wherever tha
     ([1300.0, 1100.0, 1200.0], 500, 0.0, -500.0),
   )
 
-  expect piece.rupture(tensions, Wear(3000), cord, scenery)
+  expect rupture_of(piece, tensions, Wear(3000), scenery)
     == Rupture { mark, position: Vec { x, y }, tension: 1300.0, wear: 0.0 }
 }
 
@@ -21,17 +26,17 @@ test "a worn spot parts before a tighter span only if it's further over what it 
   (piece, scenery) = three_spans()
   var wear = Wear(3000)
   wear.saw(2200.0, 2250.0, 0.01)
-  expect piece.rupture([1100.0, 0.0, 700.0], wear, cord, scenery)
+  expect rupture_of(piece, [1100.0, 0.0, 700.0], wear, scenery)
     == Rupture { mark: 2225, position: Vec { x: 1000.0, y: -225.0 }, tension: 700.0, wear: 0.5 }
-  expect piece.rupture([1300.0, 0.0, 700.0], wear, cord, scenery)?.mark == 500
+  expect rupture_of(piece, [1300.0, 0.0, 700.0], wear, scenery)?.mark == 500
 }
 
 test "a span holds just what its own weakest spot can bear, however worn the others are" {
   (piece, scenery) = three_spans()
   var wear = Wear(3000)
   wear.saw(2200.0, 2250.0, 0.01)
-  expect piece.rupture([1000.0, 1000.0, 500.0], wear, cord, scenery) is none
-  expect piece.rupture([1000.0, 1000.0, 500.001], wear, cord, scenery)?.mark == 2225
+  expect rupture_of(piece, [1000.0, 1000.0, 500.0], wear, scenery) is none
+  expect rupture_of(piece, [1000.0, 1000.0, 500.001], wear, scenery)?.mark == 2225
 }
 
 test "a spot at the very end of a span counts, and the parting is at the next whole millimeter" {
@@ -39,31 +44,15 @@ test "a spot at the very end of a span counts, and the parting is at the next wh
   piece.path[1].mark = 1010.25
   var wear = Wear(3000)
   wear.saw(1000.0, 1050.0, 0.01)
-  rupture = piece.rupture([600.0, 0.0, 0.0], wear, cord, scenery) else panic("it should part")
+  rupture = rupture_of(piece, [600.0, 0.0, 0.0], wear, scenery) else panic("it should part")
   expect rupture.mark == 1011 and rupture.position == Vec { x: 0.0, y: 0.0 }
-}
-
-fn Piece.marks(self) -> List<F64> { @path.map(node => node.mark) }
-
-test "rope only slides over a bend as far as some span needs it to" {
-  var piece = three_spans().0
-  (needs, marks) = each(
-    ([900.0, 900.0, 900.0], [0.0, 1000.0, 2000.0, 3000.0]),
-    ([1200.0, 500.0, 500.0], [0.0, 1200.0, 2000.0, 3000.0]),
-    ([1200.0, 900.0, 500.0], [0.0, 1200.0, 2100.0, 3000.0]),
-    ([500.0, 1200.0, 500.0], [0.0, 1000.0, 2200.0, 3000.0]),
-    ([500.0, 900.0, 1200.0], [0.0, 900.0, 1800.0, 3000.0]),
-    ([-50.0, -50.0, 3500.0], [0.0, 0.0, 0.0, 3000.0]),
-  )
-
-  piece.share(needs)
-  expect piece.marks() == marks
 }
 
 test "rope that the winch feeds in is the first span's, and eases it" {
   (piece, scenery) = three_spans()
   still = Response { gain: 0.0, mobility: 0.0 }
-  var strain = piece.strain(piece.spans(scenery), [still, still], cord, scenery)
+  var strain =
+    Line { nodes: piece.path }.strain(piece.spans(scenery), [still, still], twine, scenery)
   strain.feed(-30.0)
   tensions = strain.tensions()
   expect strain.spans[0].rope == 970.0 and tensions[0] > 0.0
@@ -77,12 +66,12 @@ test "a bend is pressed by the pull of its own two spans, and only the rope that
   scenery = Scenery([beam])
   path =
     route.lay(scenery, point(-600, -800), [point(-500, 500), point(1500, 500), point(1600, -800)])
-  var piece = Piece([anchor(-600.0, -800.0), anchor(1600.0, -800.0)], path, scenery, 0.0, 3000.0)
+  piece = Piece([anchor(-600.0, -800.0), anchor(1600.0, -800.0)], path, scenery, 0.0, 3000.0)
 
-  before = copy piece.path
-  (piece.path[1].mark, piece.path[2].mark) = (1010.0, 1980.0)
+  var line = Line { nodes: piece.path, tensions: [500.0, 300.0, 180.0] }
+  (line.nodes[1].mark, line.nodes[2].mark) = (1010.0, 1980.0)
   var wear = Wear(3000)
-  piece.saw(edit wear, before, piece.spans(scenery), [500.0, 300.0, 180.0], cord, scenery)
+  line.saw(edit wear, piece.path, line.spans(piece.bodies, scenery), twine, scenery)
 
   // By the law of cosines, the pressures are 400 and 240 newtons.
   spots = wear.worn_spots()
@@ -91,16 +80,15 @@ test "a bend is pressed by the pull of its own two spans, and only the rope that
   expect spots[1].wear.is_near(2.0 * 240.0 * 0.02 / 2000.0, 1e-12)
 }
 
-test "bends get their marks back on either side of one that's new, which takes its share between" {
-  var (piece, scenery) = three_spans()
-  (missing, marks, restored) = each(
-    (1, [0.0, 900.0, 3000.0], [0.0, 450.0, 900.0, 3000.0]),
-    (2, [0.0, 1100.0, 3000.0], [0.0, 1100.0, 2050.0, 3000.0]),
-  )
+test "a span of the path has the tension that the line has halfway along it" {
+  nodes = List.filled_by(5, id => Node {
+    site: grid.Site { id, at: point(0, 0) },
+    side: :left,
+    mark: 100.0 * F64(id),
+  })
 
-  var earlier = copy piece.path
-  _ = earlier.remove(missing)
-  for i, edit node in earlier { node.mark = marks[i] }
-  piece.take_marks(earlier, scenery)
-  expect piece.marks() == restored
+  line = Line { nodes: [nodes[0], nodes[1], nodes[3], nodes[4]], tensions: [1.0, 2.0, 3.0] }
+  expect line.tensions_along([nodes[0], nodes[1], nodes[2], nodes[4]]) == [1.0, 2.0, 3.0]
+  expect line.tensions_along([nodes[0], nodes[3], nodes[4]]) == [2.0, 3.0]
+  expect Line { nodes: line.nodes }.tensions_along(nodes) is none
 }
