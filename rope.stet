@@ -12,8 +12,9 @@ import ./src/exact
 import ./src/grid { Point, Vec }
 import ./src/line { Line, Rupture }
 import ./src/loose
-import ./src/piece { Piece, are_clear }
+import ./src/piece { Piece }
 import ./src/placing
+import ./src/rig { Rig }
 import ./src/route
 import ./src/scenery { BadDrive, BadPolygon, Drive, Polygon, Pose, Scenery }
 import ./src/span { pull_on, total_length }
@@ -66,12 +67,7 @@ pub type Rope {
   winch: Winch,
   wear: Wear,
   budget: Budget,
-  // The whole rope, or while it's loose, the winch's piece and then any that's on the load.
-  pieces: List<Piece>,
-  // The load, if it was let go.
-  untied: Body? = none,
-  // The rope as its forces see it, while it's tied.
-  line: Line?,
+  rig: Rig,
   // A solid's drive has changed since the last tick.
   has_new_drive: Bool = false,
   millisecond: Int = 0,
@@ -83,15 +79,12 @@ pub type Rope {
   // All of the rope beyond a parting is cut off.
   claim if @parting is some(parting) { @spool.cut_off >= @length - parting.rupture.mark }
 
-  claim (@parting is none) == (@line is not none)
-
-  // A load that was let go isn't on the rope.
-  claim if @parting is none { @untied is none }
-  claim @pieces.size == if @parting is none or @untied is not none { 1 } else { 2 }
+  // The load is on the rope just until that comes apart.
+  claim (@parting is none) == (@rig.load is :tied(_))
 
   // Each piece runs from one body to the other without crossing an edge of the scenery, and only
   // bends around the outside of a corner.
-  claim are_clear(@pieces, @scenery.corners)
+  claim @rig.is_clear(@scenery.corners)
 
 export fn Rope.new(setup: Setup) -> Rope fails BadSetup {
   claim if succeeds {
@@ -127,8 +120,7 @@ export fn Rope.new(setup: Setup) -> Rope fails BadSetup {
     winch: Winch(spool),
     wear: Wear(spool.total),
     budget: Budget(),
-    line: Line { nodes: piece.path },
-    pieces: [piece],
+    rig: Rig { load: :tied(Line { nodes: piece.path }), near: piece },
   }
 }
 
@@ -143,11 +135,7 @@ export fn Rope.control(edit self, end: End, control: Control) {
   claim identical(@body(end).control, control) and identical(@scenery, old @scenery)
   claim @lengths() == old @lengths() and @length == old @length
 
-  if end is :load and edit @untied is some(load) {
-    load.obey(control)
-  } else {
-    @pieces[@piece_at(end)].bodies[Int(end)].obey(control)
-  }
+  @rig.body(@number_of(end)).obey(control)
 }
 
 // Changes what the winch does, until the next call. It starts with its brake on.
@@ -169,17 +157,13 @@ export fn Rope.drive(edit self, solid: Int, drive: Drive) fails BadDrive {
   if is_new { @has_new_drive = true }
 }
 
-fn Rope.has_rope(self, end: End) -> Bool { end is :winch or @untied is none }
-
-fn Rope.piece_at(self, end: End) -> Int {
-  if end is :winch { 0 } else { @pieces.size - 1 }
+// Returns which of the rig's bodies is at an end.
+fn Rope.number_of(self, end: End) -> Size {
+  if end is :winch { 0 } else { @rig.body_count() - 1 }
 }
 
-// Gives the tied rope a new line, and marks its path to match.
-fn Rope.set_line(edit self, take line: Line) {
-  @pieces[0].take_marks(line, @scenery)
-  @line = line
-}
+// A load that was let go has none.
+fn Rope.piece_at(self, end: End) -> read Piece? { @rig.piece_on(@number_of(end)) }
 
 pub type Cause = broke | cut | let_go
 
@@ -194,12 +178,13 @@ export fn Rope.let_go(edit self) fails BadLetGo {
   claim if fails { identical(self, old self) }
   claim @leaves_alone(old self) and identical(@body(:load), old @body(:load))
   claim @lengths() == old @lengths() and identical(@wear, old @wear)
-  claim if succeeds { @says(:let_go, @spool.end()) and not @has_rope(:load) }
+  claim if succeeds { @says(:let_go, @spool.end()) and @piece_at(:load) is none }
 
-  line = @line else fail :already_loose
-  (whole, mark) = (@pieces[0], @spool.end())
-  rupture = line.rupture_at(mark, @wear, @bodies(), @scenery)
-  @part([loose.cut_at(whole, F64(mark), @scenery)], rupture, :let_go, untied: whole.bodies[1])
+  line = @rig.line() else fail :already_loose
+  (whole, mark) = (@rig.near, @spool.end())
+  rupture = line.rupture_at(mark, @wear, whole.bodies, @scenery)
+  near = loose.cut_at(whole, F64(mark), @scenery)
+  @part(Rig { near, load: :let_go(whole.bodies[1]) }, rupture, :let_go)
 }
 
 pub type BadCut =
@@ -220,7 +205,7 @@ export fn Rope.cut(edit self, mark: Int) fails BadCut {
 
   // Trimming changes neither the parting nor the load's piece.
   claim if old @parting is not none {
-    identical(@parting, old @parting) and identical(@pieces[1..], old @pieces[1..])
+    identical(@parting, old @parting) and identical(@rig.load, old @rig.load)
   }
 
   claim if succeeds and old @parting is none { @says(:cut, mark) }
@@ -228,11 +213,11 @@ export fn Rope.cut(edit self, mark: Int) fails BadCut {
   if mark <= @spool.wound { fail :on_winch }
   if mark >= @spool.end() { fail :past_end }
 
-  if @line is some(line) {
-    rupture = line.rupture_at(mark, @wear, @bodies(), @scenery)
-    @part(loose.cut(@pieces[0], F64(mark), @scenery), rupture, :cut)
+  if @rig.line() is some(line) {
+    rupture = line.rupture_at(mark, @wear, @rig.near.bodies, @scenery)
+    @part(loose.cut(@rig.near, F64(mark), @scenery), rupture, :cut)
   } else {
-    @pieces[0] = loose.cut_at(@pieces[0], F64(mark), @scenery)
+    @rig.near = loose.cut_at(@rig.near, F64(mark), @scenery)
     @spool.part(mark)
     @forget_lost_wear()
   }
@@ -272,7 +257,7 @@ export fn Rope.tie_on(edit self, load: Body) fails BadTie {
 
   if @parting is none { fail :not_loose }
   center = starting_point(load, @scenery) else fail :no_room
-  near = @pieces[0]
+  near = @rig.near
   loose_end = near.path[near.path.size - 1].site.at.place()
   if (load.position - loose_end).length() > load.radius + tying_reach { fail :too_far }
   path = route.carry(near.path, @scenery, center) else fail :blocked
@@ -287,8 +272,8 @@ export fn Rope.tie_on(edit self, load: Body) fails BadTie {
   line.nodes[0].mark = @winch.mark
   line.share(spans.map(span => span.length))
   whole.bodies[1].obey(load.control)
-  (@pieces, @untied, @parting) = ([whole], none, none)
-  @set_line(line)
+  (@rig.near, @parting) = (whole, none)
+  @rig.set_line(line, @scenery)
   @budget.restart()
   @forget_lost_wear()
 }
@@ -331,24 +316,21 @@ export fn Rope.place(edit self, end: End, position: Vec, velocity: Velocity) fai
 
   // Nothing is paid out then, and the other body's piece stays as it is.
   claim if @parting is not none { @lengths() == old @lengths() }
-  claim if @parting is not none and @has_rope(other) {
-    identical(@pieces[@piece_at(other)], old @pieces[@piece_at(other)])
-  }
+  claim if @parting is not none { identical(@piece_at(other), old @piece_at(other)) }
 
   // A load that was let go stays off the rope.
-  claim @has_rope(:load) == old @has_rope(:load)
+  claim @rig.is_joined_like(old @rig)
 
   var placed = Body { ..@body(end), position, velocity }
   placed.obey(placed.control)
   center = starting_point(placed, @scenery) else fail :no_room
   if @parting is none {
-    whole = placing.carried(@pieces[0], Int(end), placed, center, @scenery) else fail :blocked
+    whole = placing.carried(@rig.near, Int(end), placed, center, @scenery) else fail :blocked
     @follow_placing(whole, end)
-  } else if @has_rope(end) {
-    at = @piece_at(end)
-    @pieces[at] = placing.dragged(@pieces[at], Int(end), placed, center, @scenery)
+  } else if edit @rig.piece_on(@number_of(end)) is some(piece) {
+    piece = placing.dragged(piece, Int(end), placed, center, @scenery)
   } else {
-    @untied = placed
+    @rig.body(@number_of(end)) = placed
   }
 }
 
@@ -356,18 +338,18 @@ export fn Rope.place(edit self, end: End, position: Vec, velocity: Velocity) fai
 fn Rope.follow_placing(edit self, take whole: Piece, end: End) fails BadPlace {
   proved require whole.is_clear(@scenery.corners)
 
-  was = @line else panic("the rope is tied")
+  was = @rig.line() else panic("the rope is tied")
   var line = exact.line_of(whole, whole.path, @scenery)
-  spans = was.spans(@bodies(), @scenery)
+  spans = was.spans(@rig.near.bodies, @scenery)
   (before, after) = (total_length(spans), total_length(line.spans(whole.bodies, @scenery)))
   @winch.pay_out_for(edit @spool, before, after) catch short { fail :short_by(short.missing) }
 
   line.nodes[0].mark = @winch.mark
-  @budget.allow_for_commands(was, @bodies(), @scenery)
+  @budget.allow_for_commands(was, @rig.near.bodies, @scenery)
   placing.restretch(edit line, whole.bodies, Int(end), was, spans, @scenery)
   @budget.allow_for_placing(spans, line.spans(whole.bodies, @scenery), line)
-  @pieces[0] = whole
-  @set_line(line)
+  @rig.near = whole
+  @rig.set_line(line, @scenery)
 }
 
 // Says that a command has changed neither the scenery, nor the winch's body and command.
@@ -387,9 +369,10 @@ spec fn Rope.says(self, cause: Cause, mark: Int) -> Bool {
 }
 
 fn Rope.forget_lost_wear(edit self) {
-  match @pieces.get(1)?.path {
-    some(path) => @wear.keep(@spool.end(), path[0].mark, path[path.size - 1].mark)
-    none => @wear.keep(@spool.end(), 0.0, 0.0)
+  if @rig.load is :parted(far) {
+    @wear.keep(@spool.end(), far.path[0].mark, far.path[far.path.size - 1].mark)
+  } else {
+    @wear.keep(@spool.end(), 0.0, 0.0)
   }
 }
 
@@ -430,26 +413,16 @@ spec fn Rope.has_only_broken_since(self, end: Int) -> Bool {
 fn Rope.tick(edit self) {
   @millisecond += 1
   earlier = @bodies()
-  if @line is some(line) { @budget.allow_for_commands(line, earlier, @scenery) }
-  travel.run(edit @scenery, edit @pieces, edit @untied)
+  if @rig.line() is some(line) { @budget.allow_for_commands(line, earlier, @scenery) }
+  travel.run(edit @scenery, edit @rig)
   traveled = @bodies()
 
   var pulls = [Vec.zero(); 2]
   if @parting is none { pulls = @tighten(earlier) } else { @trail() }
   @has_new_drive = false
-  for edit piece in @pieces {
-    for edit body in piece.bodies { body.rub(@scenery) }
-  }
-
-  if edit @untied is some(load) {
-    load.rub(@scenery)
-    load.repay(earlier[1], traveled[1], @gravity, Vec.zero(), @scenery)
-  }
-
+  for i in 0..@rig.body_count() { @rig.body(i).rub(@scenery) }
   for i, end in End.all {
-    if not @has_rope(end) { continue }
-    edit tied = @pieces[@piece_at(end)].bodies[i]
-    tied.repay(earlier[i], traveled[i], @gravity, pulls[i], @scenery)
+    @rig.body(@number_of(end)).repay(earlier[i], traveled[i], @gravity, pulls[i], @scenery)
   }
 }
 
@@ -457,8 +430,8 @@ fn Rope.bodies(self) -> [Body; 2] { [@body(:winch), @body(:load)] }
 
 // Returns the rope's pull on each body. `earlier` has them as they were before they traveled.
 fn Rope.tighten(edit self, earlier: [Body; 2]) -> [Vec; 2] {
-  (last, bodies) = (@line else panic("the rope is tied"), @pieces[0].bodies)
-  var line = exact.line_of(@pieces[0], last.nodes, @scenery)
+  (last, bodies) = (@rig.line() else panic("the rope is tied"), @rig.near.bodies)
+  var line = exact.line_of(@rig.near, last.nodes, @scenery)
 
   // The last tick shared out the rope for the old drives. If a wheel has since started or stopped,
   // one side of it would seem slack, and the bodies would drop until they jerked the rope.
@@ -484,47 +457,35 @@ fn Rope.tighten(edit self, earlier: [Body; 2]) -> [Vec; 2] {
   line.tensions = tensions
   line.saw(edit @wear, before, strain.spans, @cord, @scenery)
   rupture = line.rupture(@wear, @cord, bodies, @scenery)
-  @set_line(line)
+  @rig.set_line(line, @scenery)
   if rupture is some(broken) {
-    @pieces[0].let_fall(@gravity)
-    @part(loose.split(@pieces[0], F64(broken.mark), @scenery), broken, :broke)
+    @rig.let_fall(@gravity)
+    @part(loose.split(@rig.near, F64(broken.mark), @scenery), broken, :broke)
     return [Vec.zero(); 2]
   }
 
-  @pieces[0].pull_bodies(@gravity, pulls)
+  @rig.near.pull_bodies(@gravity, pulls)
   pulls
 }
 
-fn Rope.part(
-  edit self,
-  take pieces: List<Piece>,
-  rupture: Rupture,
-  cause: Cause,
-  untied: Body? = none,
-) {
-  proved require are_clear(pieces, @scenery.corners)
-  proved require pieces.size == if untied is none { 2 } else { 1 }
+fn Rope.part(edit self, take rig: Rig, rupture: Rupture, cause: Cause) {
+  proved require rig.is_clear(@scenery.corners), rig.load is not :tied(_)
 
   @spool.part(rupture.mark)
-  (@pieces, @untied, @line) = (pieces, untied, none)
-  @parting = Parting { millisecond: @millisecond, rupture, cause }
+  (@rig, @parting) = (rig, Parting { millisecond: @millisecond, rupture, cause })
 }
 
 fn Rope.trail(edit self) {
-  for edit piece in @pieces { piece.let_fall(@gravity) }
-  if edit @untied is some(load) { load.accelerate(@gravity) }
+  @rig.let_fall(@gravity)
   @winch.turn(edit @spool, @winch.free_intake())
-  @pieces[0].path[0].mark = @winch.mark
-  loose.trail(edit @pieces, @scenery)
+  @rig.near.path[0].mark = @winch.mark
+  loose.trail(edit @rig, @scenery)
 }
 
 // Returns how the rope came apart, or none while it's tied.
 export fn Rope.parting(self) -> Parting? { @parting }
 
-export fn Rope.body(self, end: End) -> Body {
-  if end is :load and @untied is some(load) { return load }
-  @pieces[@piece_at(end)].bodies[Int(end)]
-}
+export fn Rope.body(self, end: End) -> Body { @rig.body(@number_of(end)) }
 
 pub data SolidState {
   pose: Pose,
@@ -577,8 +538,8 @@ pub data PathPoint {
 // Returns the path of the rope that's tied to an end, in order from the winch toward the load.
 // While it's tied, both ends give the same path. A load that was let go has an empty one.
 export fn Rope.path(self, end: End) -> List<PathPoint> {
-  claim if @has_rope(end) {
-    result.map(point => point.at) == @pieces[@piece_at(end)].path.map(node => node.site.at)
+  claim if @piece_at(end) is some(piece) {
+    result.map(point => point.at) == piece.path.map(node => node.site.at)
   } else {
     result.is_empty()
   }
@@ -587,11 +548,11 @@ export fn Rope.path(self, end: End) -> List<PathPoint> {
   claim every i in 1..result.size, solid in @scenery.solids {
     clearance.spares(result[i - 1].at, result[i].at, solid)
   } by {
-    clearance.cuts_no_polygon(@pieces[@piece_at(end)].path, i, @scenery)
+    if @piece_at(end) is some(piece) { clearance.cuts_no_polygon(piece.path, i, @scenery) }
   }
 
   // It starts or ends at the body, and every bend is at the vertex that it names.
-  claim if @has_rope(end) {
+  claim if @piece_at(end) is not none {
     result.size >= 2
       and grid.nearest(@body(end).position)
         == result[if end is :winch { 0 } else { result.size - 1 }].at
@@ -602,14 +563,12 @@ export fn Rope.path(self, end: End) -> List<PathPoint> {
       and @scenery.solids.get(corner.solid) is some(solid)
       and solid.point_of(corner.vertex) == result[i].at
   } by {
-    clearance.bends_at_vertex(@pieces[@piece_at(end)].path, i, @scenery)
+    if @piece_at(end) is some(piece) { clearance.bends_at_vertex(piece.path, i, @scenery) }
   }
 
-  if not @has_rope(end) { return [] }
-
-  piece = @pieces[@piece_at(end)]
+  piece = @piece_at(end) else return []
   spans = piece.spans(@scenery)
-  tensions = @line?.tensions_along(piece.path)
+  tensions = @rig.line()?.tensions_along(piece.path)
   List.filled_by(piece.path.size, i => {
     node = piece.path[i]
     corner = @scenery.corners.get(node.site.id).map(corner => CornerId {

@@ -7,14 +7,14 @@ import ./tests/scenes { hanging }
 
 // Returns how much longer the path is than the rope that's paid out.
 fn Rope.stretch(self) -> F64 {
-  @pieces[0].spans(@scenery).sum(span => span.length - span.rope)
+  @rig.near.spans(@scenery).sum(span => span.length - span.rope)
 }
 
 // Stretches the rope without any work, as a jolt can.
 fn Rope.jolt(edit self, millimeters: F64) {
-  var line = @line else panic("the rope is tied")
+  var line = copy (@rig.line() else panic("the rope is tied"))
   line.nodes[line.nodes.size - 1].mark -= millimeters
-  @set_line(line)
+  @rig.set_line(line, @scenery)
 }
 
 test "a stiff cable swings as freely as a pendulum, however often it catches on a ledge" {

@@ -4,7 +4,8 @@
 import ./body { Body }
 import ./chain
 import ./grid { Vec }
-import ./piece { Piece, are_clear }
+import ./piece { Piece }
+import ./rig { Rig }
 import ./scenery { Scenery }
 import ./shorten
 import ./span { total_length, total_slack }
@@ -19,19 +20,21 @@ const snag_allowance = 3.0 * tip_radius
 const catch_up_seconds = 0.05
 
 // Returns the pieces on either side of a mark. Each springs back at once to its unstretched length.
-pub fn split(whole: Piece, mark: F64, scenery: Scenery) -> List<Piece> {
+pub fn split(whole: Piece, mark: F64, scenery: Scenery) -> Rig {
   proved require whole.is_clear(scenery.corners)
-  claim are_clear(result, scenery.corners) and result.size == 2
+  claim result.is_clear(scenery.corners) and result.load is :parted(_)
 
-  [trimmed(whole, mark, scenery), trimmed(whole.reversed(), -mark, scenery).reversed()]
+  far = trimmed(whole.reversed(), -mark, scenery).reversed()
+  Rig { near: trimmed(whole, mark, scenery), load: :parted(far) }
 }
 
 // The same for a rope that's cut, which may be slack.
-pub fn cut(whole: Piece, mark: F64, scenery: Scenery) -> List<Piece> {
+pub fn cut(whole: Piece, mark: F64, scenery: Scenery) -> Rig {
   proved require whole.is_clear(scenery.corners)
-  claim are_clear(result, scenery.corners) and result.size == 2
+  claim result.is_clear(scenery.corners) and result.load is :parted(_)
 
-  [cut_at(whole, mark, scenery), cut_at(whole.reversed(), -mark, scenery).reversed()]
+  far = cut_at(whole.reversed(), -mark, scenery).reversed()
+  Rig { near: cut_at(whole, mark, scenery), load: :parted(far) }
 }
 
 // Returns the piece up to a mark. It springs back if it's stretched, but if it's slack it ends
@@ -45,15 +48,17 @@ pub fn cut_at(piece: Piece, mark: F64, scenery: Scenery) -> Piece {
   trimmed(piece, mark, scenery, farthest: distance)
 }
 
-// Drags each piece's loose end after it for a tick. A load that was let go has no piece.
-pub fn trail(edit pieces: [Piece], scenery: Scenery) {
-  proved require are_clear(pieces, scenery.corners)
-  claim are_clear(pieces, scenery.corners)
+// Drags each piece's loose end after it for a tick.
+pub fn trail(edit rig: Rig, scenery: Scenery) {
+  proved require rig.is_clear(scenery.corners)
+  claim rig.is_clear(scenery.corners) and rig.is_joined_like(old rig)
 
-  drag_tip(edit pieces[0], scenery)
-  var far = (pieces.get(1) else return).reversed()
-  drag_tip(edit far, scenery)
-  pieces[1] = far.reversed()
+  drag_tip(edit rig.near, scenery)
+  if edit rig.load is :parted(far) {
+    var turned = far.reversed()
+    drag_tip(edit turned, scenery)
+    far = turned.reversed()
+  }
 }
 
 // Returns a piece whose first or second body has been carried off, with its loose end drawn after

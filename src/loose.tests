@@ -1,9 +1,15 @@
 import math { tau }
 import random
+import ./line { Line }
 import ./route
 import ./scenery { Drive, Polygon }
 import ./shapes { anchor, block, heading, point, polygon, three_spans, vec }
 import ./travel
+
+fn Rig.pieces(self) -> [Piece; 2] {
+  :parted(far) = @load else panic("it has parted")
+  [@near, far]
+}
 
 fn Piece.corners(self) -> List<Int> { @path[1..@path.size - 1].map(node => node.site.id) }
 
@@ -15,7 +21,7 @@ test "both loose ends are where the rope parted, and each piece keeps the bends 
     (2900.0, vec(1000.0, -900.0), 2, 0),
   )
 
-  pieces = split(whole, mark, scenery)
+  pieces = split(whole, mark, scenery).pieces()
   expect pieces[0].bodies[1].position == place and pieces[1].bodies[0].position == place
   expect pieces[0].corners() == [0, 1].first_items(near)
   expect pieces[1].corners() == [0, 1].last_items(far)
@@ -25,7 +31,7 @@ test "both loose ends are where the rope parted, and each piece keeps the bends 
 test "a stretched piece springs back, and comes off just the bends that it no longer reaches" {
   var (whole, scenery) = three_spans()
   for edit node in whole.path { node.mark /= 2.0 }
-  pieces = split(whole, 1200.0, scenery)
+  pieces = split(whole, 1200.0, scenery).pieces()
   expect pieces[0].corners() == [0] and pieces[0].bodies[1].position == vec(200.0, 10.0)
   expect pieces[1].corners() == [] and pieces[1].bodies[0].position == vec(1000.0, -700.0)
 }
@@ -33,27 +39,27 @@ test "a stretched piece springs back, and comes off just the bends that it no lo
 test "each loose end sets off with the velocity of its own piece's body" {
   var (whole, scenery) = three_spans()
   (whole.bodies[0].velocity, whole.bodies[1].velocity) = (vec(1.0, 2.0), vec(3.0, 4.0))
-  pieces = split(whole, 400.0, scenery)
+  pieces = split(whole, 400.0, scenery).pieces()
   expect pieces[0].bodies[1].velocity == vec(1.0, 2.0)
     and pieces[1].bodies[0].velocity == vec(3.0, 4.0)
 }
 
 test "a piece with no room for its loose end keeps it inside the body" {
   (whole, scenery) = three_spans()
-  pieces = split(whole, 0.0, scenery)
+  pieces = split(whole, 0.0, scenery).pieces()
   expect pieces[0].path.size == 2 and pieces[0].bodies[1].position == vec(0.0, -1000.0)
 }
 
 test "a loose end that's a little behind is drawn along, and one that's snagged slips free" {
   (whole, scenery) = three_spans()
-  var pieces = split(whole, 400.0, scenery)
+  var rig = split(whole, 400.0, scenery)
   (behind, place, speed) = each((20.0, -600.0, -400.0), (40.0, -640.0, 0.0))
 
   // The winch has taken in that much.
-  pieces[0].path[0].mark = behind
-  trail(edit pieces, scenery)
-  expect pieces[0].bodies[1].position == vec(0.0, place)
-  expect pieces[0].bodies[1].velocity == vec(0.0, speed)
+  rig.near.path[0].mark = behind
+  trail(edit rig, scenery)
+  expect rig.near.bodies[1].position == vec(0.0, place)
+  expect rig.near.bodies[1].velocity == vec(0.0, speed)
 }
 
 test "wherever a rope on a tiled floor parts, and however it meets the floor, no piece jumps back" {
@@ -65,7 +71,7 @@ test "wherever a rope on a tiled floor parts, and however it meets the floor, no
   path = route.lay(scenery, point(-1000, left), stops)
   bodies = [anchor(-1000.0, F64(left)), anchor(5000.0, F64(right))]
   mark = F64(rng.between(0, 6000))
-  for piece in split(Piece(bodies, path, scenery, 0.0, 6000.0), mark, scenery) {
+  for piece in split(Piece(bodies, path, scenery, 0.0, 6000.0), mark, scenery).pieces() {
     expect total_slack(piece.spans(scenery)).abs() < 2.0 * tip_radius
   }
 }
@@ -99,18 +105,18 @@ test "whatever corners a rope is brushing, each piece lies along it as far as it
 
   bodies = [start, end].map(at => Body { ..anchor(at.x, at.y), radius: 10.0 })
   path = route.lay(scenery, grid.snap(start), [grid.snap(end)])
-  var pieces: List<Piece> = [Piece([bodies[0], bodies[1]], path, scenery, 0.0, 3000.0)]
+  whole = Piece([bodies[0], bodies[1]], path, scenery, 0.0, 3000.0)
+  var rig = Rig { near: whole, load: :tied(Line { nodes: whole.path }) }
   for i, side in sides {
     scenery.drive(i, Drive { velocity: direction.perpendicular() * (-1000.0 * side) })
   }
 
-  var untied: Body? = none
-  for _ in 0..8 { travel.run(edit scenery, edit pieces, edit untied) }
+  for _ in 0..8 { travel.run(edit scenery, edit rig) }
 
   // There's no room for a loose end between two thorns that face each other.
   var mark = 100.0 + 2800.0 * rng.float()
   if places.count(place => place.is_near(mark, 30.0)) > 1 { mark += 60.0 }
-  halves = split(pieces[0], mark, scenery)
+  halves = split(rig.near, mark, scenery).pieces()
   for tip in [halves[0].bodies[1], halves[1].bodies[0]] {
     expect (tip.position - direction * mark).length() < 2.0 * tip_radius
   }

@@ -20,10 +20,6 @@ pub spec fn Piece.is_clear(self, corners: [Corner]) -> Bool {
     and grid.nearest(@bodies[1].position) == @path[@path.size - 1].site.at
 }
 
-pub spec fn are_clear(pieces: [Piece], corners: [Corner]) -> Bool {
-  every piece in pieces { piece.is_clear(corners) }
-}
-
 // Says that two pieces lie in the same place, though their marks and their speeds may differ.
 pub spec fn Piece.lies_like(self, other: Piece) -> Bool {
   clearance.lie_alike(@path, other.path)
@@ -99,13 +95,6 @@ pub fn Piece.pull_bodies(edit self, gravity: Vec, pulls: [Vec; 2]) {
   claim @lies_like(old self)
 
   for end, edit body in @bodies { body.accelerate(gravity, pulls[end]) }
-}
-
-// Accelerates the bodies for a tick in which the rope doesn't pull on them.
-pub fn Piece.let_fall(edit self, gravity: Vec) {
-  claim @lies_like(old self)
-
-  for edit body in @bodies { body.accelerate(gravity) }
 }
 
 // Returns this piece with its bodies at new places, after the scenery has made a shift. Returns

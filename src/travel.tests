@@ -1,4 +1,4 @@
-import ./body { Body }
+import ./line { Line }
 import ./route
 import ./scenery { Drive }
 import ./shapes { anchor, block, point, vec, weight }
@@ -10,5 +10,12 @@ test "a hop never closes a body on a solid by more than a quarter of its radius"
   load = Body { ..weight(900.0, 0.0, 80.0, 40.0), velocity: vec(speed, 0.0) }
   path = route.lay(scenery, point(0, 0), [point(900, 0)])
   piece = Piece([anchor(0.0, 0.0), load], path, scenery, 0.0, 900.0)
-  expect hop_count(scenery, [piece], none) == hops and hop_count(scenery, [], load) == hops
+  at_rest = Piece { ..piece, bodies: [anchor(0.0, 0.0), anchor(900.0, 0.0)] }
+  rig = each(
+    Rig { near: piece, load: :tied(Line { nodes: path }) },
+    Rig { near: at_rest, load: :parted(piece) },
+    Rig { near: at_rest, load: :let_go(load) },
+  )
+
+  expect hop_count(scenery, rig) == hops
 }
