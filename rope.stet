@@ -1,14 +1,15 @@
-// A rope that wraps around moving scenery, for a game in C to call.
+// A rope that wraps around moving scenery, for a game in C to call. These are the exports and their
+// claims.
 //
 // Lengths are in millimeters, masses in kilograms, forces in newtons and times in seconds, unless a
 // name says otherwise.
 
-import ./src/balance { Balance, Tick }
+part src/ends, src/tick
+
 import ./src/body { Body, Control }
 import ./src/budget { Budget }
 import ./src/clearance
 import ./src/cord { Cord }
-import ./src/exact
 import ./src/grid { Point, Vec }
 import ./src/line { Line, Rupture }
 import ./src/loose
@@ -17,10 +18,9 @@ import ./src/placing
 import ./src/rig { Rig }
 import ./src/route
 import ./src/scenery { BadDrive, BadPolygon, Drive, Polygon, Pose, Scenery }
-import ./src/span { pull_on, total_length }
+import ./src/span { total_length }
 import ./src/speed { Velocity }
 import ./src/spool { Length, Spool }
-import ./src/travel
 import ./src/wear { Wear, WornSpot }
 import ./src/winch { Winch, WinchCommand, length_for }
 
@@ -184,7 +184,7 @@ export fn Rope.let_go(edit self) fails BadLetGo {
   (whole, mark) = (@rig.near, @spool.end())
   rupture = line.rupture_at(mark, @wear, whole.bodies, @scenery)
   near = loose.cut_at(whole, F64(mark), @scenery)
-  @part(Rig { near, load: :let_go(whole.bodies[1]) }, rupture, :let_go)
+  @come_apart(Rig { near, load: :let_go(whole.bodies[1]) }, rupture, :let_go)
 }
 
 pub type BadCut =
@@ -215,7 +215,7 @@ export fn Rope.cut(edit self, mark: Int) fails BadCut {
 
   if @rig.line() is some(line) {
     rupture = line.rupture_at(mark, @wear, @rig.near.bodies, @scenery)
-    @part(loose.cut(@rig.near, F64(mark), @scenery), rupture, :cut)
+    @come_apart(loose.cut(@rig.near, F64(mark), @scenery), rupture, :cut)
   } else {
     @rig.near = loose.cut_at(@rig.near, F64(mark), @scenery)
     @spool.part(mark)
@@ -262,20 +262,9 @@ export fn Rope.tie_on(edit self, load: Body) fails BadTie {
   if (load.position - loose_end).length() > load.radius + tying_reach { fail :too_far }
   path = route.carry(near.path, @scenery, center) else fail :blocked
 
-  var whole = Piece { bodies: [near.bodies[0], load], path }
-  var line = exact.line_of(whole, path, @scenery)
-  spans = line.spans(whole.bodies, @scenery)
-  @winch.pay_out_for(edit @spool, 0.0, total_length(spans)) catch short {
-    fail :short_by(short.missing)
-  }
-
-  line.nodes[0].mark = @winch.mark
-  line.share(spans.map(span => span.length))
-  whole.bodies[1].obey(load.control)
-  (@rig.near, @parting) = (whole, none)
-  @rig.set_line(line, @scenery)
-  @budget.restart()
-  @forget_lost_wear()
+  var tied = load
+  tied.obey(load.control)
+  @settle_tie(Piece { bodies: [near.bodies[0], tied], path })
 }
 
 // The first of these that applies is the one that's given.
@@ -326,30 +315,12 @@ export fn Rope.place(edit self, end: End, position: Vec, velocity: Velocity) fai
   center = starting_point(placed, @scenery) else fail :no_room
   if @parting is none {
     whole = placing.carried(@rig.near, Int(end), placed, center, @scenery) else fail :blocked
-    @follow_placing(whole, end)
+    @settle_placing(whole, end)
   } else if edit @rig.piece_on(@number_of(end)) is some(piece) {
     piece = placing.dragged(piece, Int(end), placed, center, @scenery)
   } else {
     @rig.body(@number_of(end)) = placed
   }
-}
-
-// Makes `whole` the tied rope, with enough paid out that it's stretched no further than it was.
-fn Rope.follow_placing(edit self, take whole: Piece, end: End) fails BadPlace {
-  proved require whole.is_clear(@scenery.corners)
-
-  was = @rig.line() else panic("the rope is tied")
-  var line = exact.line_of(whole, whole.path, @scenery)
-  spans = was.spans(@rig.near.bodies, @scenery)
-  (before, after) = (total_length(spans), total_length(line.spans(whole.bodies, @scenery)))
-  @winch.pay_out_for(edit @spool, before, after) catch short { fail :short_by(short.missing) }
-
-  line.nodes[0].mark = @winch.mark
-  @budget.allow_for_commands(was, @rig.near.bodies, @scenery)
-  placing.restretch(edit line, whole.bodies, Int(end), was, spans, @scenery)
-  @budget.allow_for_placing(spans, line.spans(whole.bodies, @scenery), line)
-  @rig.near = whole
-  @rig.set_line(line, @scenery)
 }
 
 // Says that a command has changed neither the scenery, nor the winch's body and command.
@@ -366,14 +337,6 @@ spec fn Rope.says(self, cause: Cause, mark: Int) -> Bool {
     and parting.cause == cause
     and parting.millisecond == @millisecond
     and parting.rupture.mark == mark
-}
-
-fn Rope.forget_lost_wear(edit self) {
-  if @rig.load is :parted(far) {
-    @wear.keep(@spool.end(), far.path[0].mark, far.path[far.path.size - 1].mark)
-  } else {
-    @wear.keep(@spool.end(), 0.0, 0.0)
-  }
 }
 
 // Advances time, and returns the parting if the rope breaks during this call. How the time is
@@ -408,78 +371,6 @@ spec fn Rope.has_only_broken_since(self, end: Int) -> Bool {
   } else {
     @spool.end() == end
   }
-}
-
-fn Rope.tick(edit self) {
-  @millisecond += 1
-  earlier = @bodies()
-  if @rig.line() is some(line) { @budget.allow_for_commands(line, earlier, @scenery) }
-  travel.run(edit @scenery, edit @rig)
-  traveled = @bodies()
-
-  var pulls = [Vec.zero(); 2]
-  if @parting is none { pulls = @tighten(earlier) } else { @trail() }
-  @has_new_drive = false
-  for i in 0..@rig.body_count() { @rig.body(i).rub(@scenery) }
-  for i, end in End.all {
-    @rig.body(@number_of(end)).repay(earlier[i], traveled[i], @gravity, pulls[i], @scenery)
-  }
-}
-
-fn Rope.bodies(self) -> [Body; 2] { [@body(:winch), @body(:load)] }
-
-// Returns the rope's pull on each body. `earlier` has them as they were before they traveled.
-fn Rope.tighten(edit self, earlier: [Body; 2]) -> [Vec; 2] {
-  (last, bodies) = (@rig.line() else panic("the rope is tied"), @rig.near.bodies)
-  var line = exact.line_of(@rig.near, last.nodes, @scenery)
-
-  // The last tick shared out the rope for the old drives. If a wheel has since started or stopped,
-  // one side of it would seem slack, and the bodies would drop until they jerked the rope.
-  if @has_new_drive and not last.has_idle_span() { line.take_up_slack(bodies, @scenery) }
-
-  Balance { intake, strain, tensions, .. } = @budget.afford(earlier, Tick {
-    line,
-    bodies,
-    spans: line.spans(bodies, @scenery),
-    cord: @cord,
-    scenery: @scenery,
-    gravity: @gravity,
-    winch: @winch,
-    spool: @spool,
-  })
-
-  @winch.turn(edit @spool, intake)
-  line.nodes[0].mark = @winch.mark
-
-  pulls = [pull_on(0, strain.spans, tensions), pull_on(1, strain.spans, tensions)]
-  before = line.nodes
-  line.share(strain.needs(tensions))
-  line.tensions = tensions
-  line.saw(edit @wear, before, strain.spans, @cord, @scenery)
-  rupture = line.rupture(@wear, @cord, bodies, @scenery)
-  @rig.set_line(line, @scenery)
-  if rupture is some(broken) {
-    @rig.let_fall(@gravity)
-    @part(loose.split(@rig.near, F64(broken.mark), @scenery), broken, :broke)
-    return [Vec.zero(); 2]
-  }
-
-  @rig.near.pull_bodies(@gravity, pulls)
-  pulls
-}
-
-fn Rope.part(edit self, take rig: Rig, rupture: Rupture, cause: Cause) {
-  proved require rig.is_clear(@scenery.corners), rig.load is not :tied(_)
-
-  @spool.part(rupture.mark)
-  (@rig, @parting) = (rig, Parting { millisecond: @millisecond, rupture, cause })
-}
-
-fn Rope.trail(edit self) {
-  @rig.let_fall(@gravity)
-  @winch.turn(edit @spool, @winch.free_intake())
-  @rig.near.path[0].mark = @winch.mark
-  loose.trail(edit @rig, @scenery)
 }
 
 // Returns how the rope came apart, or none while it's tied.
