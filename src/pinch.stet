@@ -14,7 +14,7 @@ import ./sweep { Node }
 const many_bends = 8
 
 // Tests whether a solid that has just left the pose `from` has pinched a path, which is still where
-// it was. The first things to meet are always a corner of one solid and an edge of the other.
+// it was.
 pub fn closes_on(path: [Node], solid: Size, from: Pose, shift: Shift, scenery: Scenery) -> Bool {
   bounds = shift.bounds() else return false
   to = scenery.solids[solid].pose
@@ -26,40 +26,43 @@ pub fn closes_on(path: [Node], solid: Size, from: Pose, shift: Shift, scenery: S
     from: from.origin,
     to: to.origin,
     turn: Vec { x: back.cos(), y: back.sin() },
+    bounds,
+    reach: reach_of(shift),
   }
 
-  // What's about to meet is little further apart than the move, and the search sees where it ends.
-  reach = 3 * shift.distance + 4
   bends = path[1..path.size - 1].count(bend => stroke.has(bend.site.id))
-  if bends > many_bends and stroke.is_alone(bounds, reach) { return false }
+  if bends > many_bends and stroke.is_alone() { return false }
 
   for i in 1..path.size {
-    (a, b) = (path[i - 1].site.at, path[i].site.at)
-    if not bounds.is_near(a, b, reach) { continue }
-
-    edges = scenery.near(a, b, reach)
-    for other in edges {
-      if stroke.has(other) { continue }
-
-      (c, d) = (scenery.corners[other].at, scenery.corners[scenery.corners[other].next].at)
-      if not bounds.is_near(c, d, reach) { continue }
-      for own in edges {
-        if not stroke.has(own) { continue }
-        for (corner, edge) in [(own, other), (other, own)] {
-          if stroke.closes(corner, edge, reach)
-              and stroke.is_between(a.place(), b.place(), corner, edge) {
-            return true
-          }
-        }
-      }
-    }
+    if stroke.pinches(path[i - 1].site.at, path[i].site.at) { return true }
   }
 
   false
 }
 
-// The solid's origin has gone from one place to the other, and `turn` would turn it back.
-type Stroke { scenery: read Scenery, shift: read Shift, solid: Size, from: Vec, to: Vec, turn: Vec }
+// Returns how far from the rope to look for two solids that have pinched it.
+fn reach_of(shift: Shift) -> Reach {
+  // Along each axis, they were no further apart than the move, plus a millimeter for the gap and
+  // one for rounding both to the grid.
+  apart = shift.distance + 2
+
+  // Straight across, that's less than twice as far. And the search sees where the move ends.
+  2 * apart + shift.distance
+}
+
+// One move of a solid.
+type Stroke {
+  scenery: read Scenery,
+  shift: read Shift,
+  solid: Size,
+  // Its origin has gone from one place to the other, and `turn` would turn it back.
+  from: Vec,
+  to: Vec,
+  turn: Vec,
+  // A box around where it was, and how far to look for what it meets.
+  bounds: Bounds,
+  reach: Reach,
+}
 
 fn Stroke.has(self, corner: Size) -> Bool { @scenery.corners[corner].solid == @solid }
 
@@ -72,9 +75,33 @@ fn Stroke.place_before(self, corner: Size) -> Vec {
 }
 
 // Tests whether no other solid is within reach of a square around this one's bounds.
-fn Stroke.is_alone(self, bounds: Bounds, reach: Reach) -> Bool {
-  middle = Point { x: (bounds.low.x + bounds.high.x) / 2, y: (bounds.low.y + bounds.high.y) / 2 }
-  @scenery.near(middle, middle, middle.steps_to(bounds.high) + 1 + reach).all(edge => @has(edge))
+fn Stroke.is_alone(self) -> Bool {
+  Bounds { low, high } = @bounds
+  middle = Point { x: (low.x + high.x) / 2, y: (low.y + high.y) / 2 }
+  @scenery.near(middle, middle, middle.steps_to(high) + 1 + @reach).all(edge => @has(edge))
+}
+
+// Tests whether it pinches the span from a to b against another solid. The first things to meet are
+// always a corner of one solid and an edge of the other.
+fn Stroke.pinches(self, a: Point, b: Point) -> Bool {
+  if not @bounds.is_near(a, b, @reach) { return false }
+
+  edges = @scenery.near(a, b, @reach)
+  edges.any(other => {
+    if @has(other) or not @is_near(@bounds, other) { return false }
+    edges.any(own => @has(own) and (@bites(a, b, own, other) or @bites(a, b, other, own)))
+  })
+}
+
+// Tests whether an edge is within reach of a box.
+fn Stroke.is_near(self, bounds: Bounds, edge: Size) -> Bool {
+  start = @scenery.corners[edge]
+  bounds.is_near(start.at, @scenery.corners[start.next].at, @reach)
+}
+
+// Tests whether a corner and an edge close on the span from a to b.
+fn Stroke.bites(self, a: Point, b: Point, corner: Size, edge: Size) -> Bool {
+  @closes(corner, edge) and @is_between(a.place(), b.place(), corner, edge)
 }
 
 // A gap that's closing stops this many millimeters short of the least. At just that, two faces that
@@ -82,16 +109,14 @@ fn Stroke.is_alone(self, bounds: Bounds, reach: Reach) -> Bool {
 const lookahead = 0.001
 
 // Tests whether a corner comes too close to an edge of another solid, and closer than it was.
-fn Stroke.closes(self, corner: Size, edge: Size, reach: Reach) -> Bool {
-  (at, from) = (@scenery.corners[corner].at, @scenery.corners[edge])
-  if not Bounds.around(at, at).is_near(from.at, @scenery.corners[from.next].at, reach) {
-    return false
-  }
+fn Stroke.closes(self, corner: Size, edge: Size) -> Bool {
+  at = @scenery.corners[corner].at
+  if not @is_near(Bounds.around(at, at), edge) { return false }
 
   // The corner's course is as it's seen from the edge.
   (start, place) = (@place_before(corner), @scenery.corners[corner].place)
   end = if @has(corner) { place } else { @undo(place) }
-  (c, d) = (@place_before(edge), @place_before(from.next))
+  (c, d) = (@place_before(edge), @place_before(@scenery.corners[edge].next))
   narrowest = gap.between(start, end + (end - start).normalize_or_zero() * lookahead, c, d)
   narrowest < gap.least and narrowest < gap.between(start, start, c, d) - flush
 }

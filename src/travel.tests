@@ -1,4 +1,5 @@
 import ./line { Line }
+import ./piece { Piece }
 import ./route
 import ./scenery { Drive }
 import ./shapes { anchor, block, point, vec, weight }
