@@ -319,7 +319,7 @@ export fn Rope.place(edit self, end: End, position: Vec, velocity: Velocity) fai
   } else if edit @rig.piece_on(@number_of(end)) is some(piece) {
     piece = placing.dragged(piece, Int(end), placed, center, @scenery)
   } else {
-    @rig.body(@number_of(end)) = placed
+    @rig.load = :let_go(placed)
   }
 }
 

@@ -1,12 +1,14 @@
 // Drives a solid, which pushes the bodies and the rope out of its way, or is held if it can't.
 
+part proofs/driving
+
 import ./body { Body }
 import ./clearance
 import ./grid { Vec }
 import ./piece { Piece }
 import ./pinch
 import ./rig { Rig }
-import ./scenery { Pose, Scenery, Shift, is_shifted, same_poses }
+import ./scenery { Corner, Pose, Scenery, Shift, is_shifted, same_poses }
 import ./threading
 
 // A solid that the rope is holding gets to within this many millimeters of as far as it can go.
@@ -58,6 +60,7 @@ fn move_solid(edit scenery: Scenery, edit rig: Rig, solid: Size, seconds: F64) f
   spec was = scenery
   from = scenery.solids[solid].pose
   shift = scenery.move(solid, scenery.solids[solid].pose_after(seconds)) else fail :no_room
+  proof stay_clear(rig, was.corners, scenery, shift)
   make_way(edit rig, solid, from, scenery, shift) catch hindrance {
     _ = scenery.move(solid, from) else panic("it was there a moment ago")
 
@@ -71,6 +74,16 @@ fn move_solid(edit scenery: Scenery, edit rig: Rig, solid: Size, seconds: F64) f
 // Nothing is moved until all of it can be.
 fn make_way(edit rig: Rig, solid: Size, from: Pose, scenery: Scenery, shift: Shift)
     fails Hindrance {
+  proved require are_clear_if_out_of_reach(rig, scenery, shift)
+  proved require threading.is_bounded(shift, scenery.corners)
+  claim if succeeds {
+    rig.is_clear(scenery.corners)
+      and rig.is_joined_like(old rig)
+      and have_followed(old rig, rig, scenery, shift)
+  } else {
+    identical(rig, old rig)
+  }
+
   is_near = is_within_reach(rig.near, shift)
   match edit rig.load {
     :tied(_) => if is_near { rig.near = shoved_by(rig.near, solid, from, scenery, shift) }
@@ -84,19 +97,6 @@ fn make_way(edit rig: Rig, solid: Size, from: Pose, scenery: Scenery, shift: Shi
       load.position = place
     }
   }
-}
-
-spec fn have_followed(before: Rig, after: Rig, scenery: Scenery, shift: Shift) -> Bool {
-  has_followed(before.near, after.near, scenery, shift)
-    and if before.load is :parted(was) {
-      after.load is :parted(now) and has_followed(was, now, scenery, shift)
-    }
-}
-
-// Says that a piece was swept along with a shift, unless the shift was out of its reach.
-spec fn has_followed(was: Piece, now: Piece, scenery: Scenery, shift: Shift) -> Bool {
-  threading.is_swept(was.path, now.path, scenery, shift)
-    or (clearance.is_out_of_reach(was.path, shift) and identical(now, was))
 }
 
 // Tests whether a shift may have come near enough to touch a piece or either of its bodies.
