@@ -110,8 +110,9 @@ pub fn BoxTree.replace(edit self, first: Size, items: [Bounds]) {
   spec filled = @nodes
   spec count = @nodes.size / 2
   while high > 1 {
-    // Only the parents of the last nodes to change can be out of date.
     invariant @nodes.size == filled.size and 1 <= low <= high < @nodes.size
+
+    // Only the parents of the last nodes to change can be out of date.
     invariant every other in 1..count {
       low / 2 <= other <= high / 2 or covers_children(@nodes, other)
     }

@@ -158,6 +158,7 @@ fn Move.gather(self, path: [Node], axis: Axis) -> Row {
   marks.reserve(2 * path.size)
   spec var starts: List<Int> = []
   for i, node in path {
+    // The gates so far are those of the nodes and spans before this node.
     invariant is_gathered(slide, path, i, gates, starts)
 
     // Where the rope doubles back over a corner, no move along this axis can take it off.

@@ -66,10 +66,12 @@ fn first_wrong(gates: [Gate], is_bend: [Bool]) -> Size? {
 
   var before = 0, after = 0
   for i in 1..gates.size - 1 {
-    // `before` and `after` are the nearest bends, and every gate so far is right.
+    // `before` and `after` are the nearest bends.
     invariant 0 <= before < i and is_bend[before] and 0 <= after < gates.size and is_bend[after]
     invariant every other in before + 1..i - 1 { not is_bend[other] }
     invariant every other in i..after { not is_bend[other] }
+
+    // Every gate so far is right.
     invariant every done in 0..i { is_right(gates, is_bend, done) }
 
     if is_bend[i - 1] { before = i - 1 }

@@ -38,12 +38,10 @@ pub proof fn stays_clear(path: [Node], before: [Corner], after: [Corner], shift:
         wraps(path[i - 1].site, path[i].site, path[i + 1].site, path[i].side, after)
       } by {
         box_tree.box_touches_its_own(bounds, path[i - 1].site.at, path[i].site.at, reach)
-        unfold wraps(path[i - 1].site, path[i].site, path[i + 1].site, path[i].side, before)
 
         // A bend is on a span, so its corner is outside the box, and neither of its edges has
         // moved.
         prove not shift.has(path[i].site.id)
-        unfold wraps(path[i - 1].site, path[i].site, path[i + 1].site, path[i].side, after)
       }
     }
   }

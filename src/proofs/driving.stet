@@ -32,6 +32,7 @@ proof fn stay_clear(rig: Rig, was: [Corner], scenery: Scenery, shift: Shift) {
     clearance.stays_clear(rig.near.path, was, scenery.corners, shift)
   }
 
+  // The same goes for the far piece.
   if rig.load is :parted(far) and clearance.is_out_of_reach(far.path, shift) {
     clearance.stays_clear(far.path, was, scenery.corners, shift)
   }

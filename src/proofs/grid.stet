@@ -101,6 +101,7 @@ pub proof fn crossing_boxes_touch(a: Site, b: Site, c: Site, d: Site) {
     means_overlap(a.at.x, b.at.x, c.at.x, d.at.x, at_b, -at_a, -at_d, at_c)
     means_overlap(a.at.y, b.at.y, c.at.y, d.at.y, at_b, -at_a, -at_d, at_c)
   } else {
+    // All four are in one line.
     in_line(a.at, b.at, c.at)
     in_line(a.at, b.at, d.at)
     in_line(c.at, d.at, a.at)

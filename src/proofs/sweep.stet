@@ -241,8 +241,6 @@ proof fn sides_are_kept(
     prove every k in starts[i - 1]..starts[i] {
       places[i - 1] <= rank(is_bend, k) <= places[i]
         and is_on_side(moved, rank(is_bend, k), gates[k].site, gates[k].side, slide.across())
-    } by {
-      rank_rises(is_bend, starts[i - 1], k)
     }
   }
 
