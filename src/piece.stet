@@ -4,7 +4,6 @@ import ./body { Body }
 import ./chain
 import ./clearance
 import ./grid { Vec }
-import ./line { Line }
 import ./scenery { Corner, Scenery, Shift }
 import ./span { Span, total_length }
 import ./sweep { Node }
@@ -82,13 +81,6 @@ pub fn Piece.share(edit self, needs: [F64]) {
   claim @lies_like(old self)
 
   chain.share(edit @path, needs)
-}
-
-// Marks its path as the same rope's line is marked.
-pub fn Piece.take_marks(edit self, line: Line, scenery: Scenery) {
-  claim @lies_like(old self) and identical(@bodies, old @bodies)
-
-  chain.take_marks(edit @path, line.nodes, @bodies, scenery)
 }
 
 pub fn Piece.pull_bodies(edit self, gravity: Vec, pulls: [Vec; 2]) {

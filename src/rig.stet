@@ -1,6 +1,7 @@
 // The rope and the bodies, in each of the ways that they can be joined.
 
 import ./body { Body }
+import ./chain
 import ./grid { Vec }
 import ./line { Line }
 import ./piece { Piece }
@@ -60,12 +61,13 @@ pub fn Rig.line(self) -> read Line? {
   if @load is :tied(line) { line } else { none }
 }
 
-// Ties the load on with a new line, and marks the path to match.
+// Ties the load on with a new line, and marks the path to match. Every change to a tied rope's
+// marks goes through here.
 pub fn Rig.set_line(edit self, take line: Line, scenery: Scenery) {
   claim @near.lies_like(old @near) and identical(@near.bodies, old @near.bodies)
   claim @load is :tied(_)
 
-  @near.take_marks(line, scenery)
+  chain.take_marks(edit @near.path, line.nodes, @near.bodies, scenery)
   @load = :tied(line)
 }
 
