@@ -459,7 +459,7 @@ export fn Rope.path(self, end: End) -> List<PathPoint> {
 
   piece = @piece_at(end) else return []
   spans = piece.spans(@scenery)
-  tensions = @rig.line()?.tensions_along(piece.path)
+  tensions = @rig.line()?.tensions_along(piece.path) else []
   List.filled_by(piece.path.size, i => {
     node = piece.path[i]
     corner = @scenery.corners.get(node.site.id).map(corner => CornerId {
@@ -467,7 +467,7 @@ export fn Rope.path(self, end: End) -> List<PathPoint> {
       vertex: node.site.id - @scenery.solids[corner.solid].first,
     })
 
-    tension = tensions?.get(i) else 0.0
+    tension = tensions.get(i) else 0.0
     slack = if spans.get(i) is some(span) and tension == 0.0 {
       max(span.rope - span.length, 0.0)
     } else {
