@@ -18,7 +18,7 @@
 - The set of polygons is fixed when the rope is made. No part of one may be thinner than 2 mm.
 - Nothing moves faster than 100 m/s. Bodies and solids stop at the edge of the world, 100 km from the origin along each axis.
 - The gap that the rope needs between two solids is 1 mm along x and y at once, which is up to 1.42 mm between slanting faces. A solid that the rope holds stops that far short of the other. Even a slack rope, a loose piece or a load that was let go holds a solid back.
-- Solids move one at a time. One that follows another, with the rope between them, is held until the gap has room for a whole move, which is at most a millisecond's.
+- Solids move one at a time, so the gap behind one has to have room for its follower's whole move, which is at most a millisecond's.
 
 ### Bodies and the winch
 - A body is a disc that doesn't spin or bounce. Scenery pushes it aside, even if it's steered, and may squeeze it by a tenth of its radius. A squeezed body can still slide.
@@ -27,17 +27,20 @@
 - The winch starts with its brake on, and the brake never slips. It stops when it runs out of rope in either direction.
 
 ### The rope
-- The rope may touch scenery, but has no thickness. It doesn't collide with itself or with the bodies, and the bodies pass through each other.
+- The rope may touch scenery, but has no thickness. A slack one is reported along its tight path. It doesn't collide with itself or with the bodies, and the bodies pass through each other.
 - Tension, friction and wear go by the corners' exact places, so a wheel carries the rope however many corners it has. The path is on the 1 mm grid, so on a turned wheel it may name a corner that the rope just misses, or leave out one that it just touches. It may also list corners that it runs straight past, or each of several that are in one place, depending on how the rock is cut up and listed.
 - The knot at each end stretches like another 100 mm of rope, which is spread along the whole path.
+- A steady load stretches any cord just as its stiffness says, and so does an ordinary swing or bounce. But a body that whips around a corner or strikes a rock can stretch the rope further than any force paid for. The rope gives that stretch and doesn't pull against it, which leaves the marks and lengths as they are. One jolt gives up to about as far as the body moves in a millisecond, and jolts in quick succession add up. At most, a jolt stops the bodies' motion along the rope where they would have bounced.
+- What the rope gave is gone once it goes slack. Under load, it's taken back as friction, drag or impacts pay for it, at up to 10 mm/s under a hanging body on Earth. A span that's jammed keeps what it gave.
 - Wear is kept for each 50 mm of rope, and takes away that share of its strength. Stretching slides the rope over a corner too, so swinging saws it with the winch still. A spot is listed, and weakens the rope, for as long as any of it is in the scene or on the winch. Marks are never renumbered.
 
 ### Coming apart and tying on
 - The rope breaks at the place that's furthest over what it can bear, or in the middle of that span if it isn't worn.
-- A cut has to be off the winch and short of the end of the winch's rope. It parts a tied rope, even a slack one, and trims a loose one. The trimming leaves the scene. Letting go cuts nothing off.
+- A cut has to be off the winch and short of the end of the winch's rope. Even a slack rope can be cut, and what's trimmed off a loose one leaves the scene. Letting go cuts nothing off.
 - However the rope comes apart, each piece springs back to its unstretched length at once, and so comes off any bends that it no longer reaches. A slack one keeps its slack, and ends where the path had that mark. It lies along the old path, whatever corners that was brushing.
 - A loose end is a 10 mm bead, which falls short if there's no room for it, and slips free if it snags. Its piece carries no load, so it can't break until it's tied on again.
-- The rope is tied on along its present path, and then straight from the last point of that to the body's center, which may be up to its radius plus 1,000 mm away.
+- What `parting` says stays the same while the rope is loose, even if it's trimmed or a body is placed, and tying on clears it. `step` never reports a cut or a letting go.
+- The rope is tied on along its present path, and then straight from the last point of that to the body's center, which may be up to its radius plus 1,000 mm away. That doesn't put it back on a bend that it came off as it sprang back.
 - If the rope doesn't reach a body that's tied on, the winch pays out just enough, rounded up to a millimeter, even with its brake on. No span starts stretched, so a hanging climber who lets go and grabs again ends up lower.
 
 ### Placing

@@ -9,6 +9,13 @@ compile() {
     dist/c/librope.a -pthread -lm -o "dist/$1"
 }
 
+# README.md's program prints what it says.
+block_in_readme() { sed -n "/^\`\`\`$1\$/,/^\`\`\`\$/p" README.md | grep -v '^```'; }
+block_in_readme c > dist/game.c
+cc -O2 -iquote dist/c dist/game.c dist/c/rope_rt.c dist/c/librope.a -pthread -lm -o dist/game
+dist/game > dist/game.txt
+block_in_readme text | diff - dist/game.txt
+
 compile test_rope
 dist/test_rope
 
