@@ -2,7 +2,7 @@ import ./scenery { Drive }
 import ./shapes { anchor, block, gravity, point, polygon, vec, weight }
 import ./speed { top_speed }
 
-fn run(edit body: Body, scenery: Scenery, ticks: Int, down: Vec = gravity) {
+fn coast(edit body: Body, scenery: Scenery, ticks: Int, down: Vec = gravity) {
   for _ in 0..ticks {
     body.accelerate(down)
     body.rub(scenery)
@@ -13,16 +13,16 @@ fn run(edit body: Body, scenery: Scenery, ticks: Int, down: Vec = gravity) {
 
 test "gravity, a push and drag change a free body's speed, but not a steered one's" {
   var body = Body { ..weight(0.0, 0.0), control: :push(vec(160.0, 0.0)) }
-  run(edit body, Scenery([]), 1000)
+  coast(edit body, Scenery([]), 1000)
   expect (body.velocity - vec(2000.0, -9810.0)).length() < 1e-6
 
   body.drag = 10.0
-  run(edit body, Scenery([]), 3000)
+  coast(edit body, Scenery([]), 3000)
   expect (body.velocity - vec(200.0, -981.0)).length() < 1e-6
 
   var piton = anchor(0.0, 0.0)
   piton.accelerate(gravity, vec(1e6, 0.0))
-  run(edit piton, Scenery([]), 10)
+  coast(edit piton, Scenery([]), 10)
   expect piton.position == Vec.zero()
 }
 
@@ -35,16 +35,16 @@ test "no force takes a body past the top speed" {
 test "a body lands, and slides over the seams of a tiled floor without a bump" {
   tiles = Scenery(List.filled_by(20, i => block(300 * i, -100, 300 * i + 300, 0)))
   var body = Body { ..weight(0.0, 500.0), velocity: vec(3001.0, 0.0) }
-  run(edit body, tiles, 1500)
+  coast(edit body, tiles, 1500)
   expect body.position.y.is_near(100.0, 0.1) and body.velocity.x.is_near(3001.0, 1.0)
 }
 
 test "friction holds a body on a gentle slope, and only slows it on a steep one" {
   floor = Scenery([block(-9000, -100, 9000, 0, 0.5)])
   var body = weight(0.0, 100.0)
-  run(edit body, floor, 1000, vec(4900.0, -10000.0))
+  coast(edit body, floor, 1000, vec(4900.0, -10000.0))
   expect body.position == vec(0.0, 100.0)
-  run(edit body, floor, 1000, vec(6000.0, -10000.0))
+  coast(edit body, floor, 1000, vec(6000.0, -10000.0))
   expect body.velocity.x.is_near(1000.0, 1e-6)
 }
 

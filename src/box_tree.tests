@@ -1,19 +1,19 @@
 import ./grid
 
-data Spot { x: i8, y: i8 }
+data SmallPoint { x: i8, y: i8 }
 
-fn Spot.point(self) -> Point { Point { x: @x, y: @y } }
+fn SmallPoint.point(self) -> Point { Point { x: @x, y: @y } }
 
-fn boxes(corners: [(Spot, Spot)]) -> List<Bounds> {
+fn boxes(corners: [(SmallPoint, SmallPoint)]) -> List<Bounds> {
   corners.map(((a, b)) => Bounds.around(a.point(), b.point()))
 }
 
 test "the tree finds what a search of every item does, after some have moved" (
-  corners: List<(Spot, Spot)>,
-  moved: List<(Spot, Spot)>,
+  corners: List<(SmallPoint, SmallPoint)>,
+  moved: List<(SmallPoint, SmallPoint)>,
   first: u8,
-  a: Spot,
-  b: Spot,
+  a: SmallPoint,
+  b: SmallPoint,
   reach: u8,
 ) {
   var items = boxes(corners)

@@ -1,6 +1,6 @@
 import ./shapes { three_spans }
 
-fn marks_of(nodes: [Node]) -> List<F64> { nodes.map(node => node.mark) }
+fn marks_in(nodes: [Node]) -> List<F64> { nodes.map(node => node.mark) }
 
 test "rope only slides over a bend as far as some span needs it to" {
   var nodes = three_spans().0.path
@@ -14,7 +14,7 @@ test "rope only slides over a bend as far as some span needs it to" {
   )
 
   share(edit nodes, needs)
-  expect marks_of(nodes) == marks
+  expect marks_in(nodes) == marks
 }
 
 test "bends get their marks back on either side of one that's new, which takes its share between" {
@@ -28,5 +28,5 @@ test "bends get their marks back on either side of one that's new, which takes i
   _ = earlier.remove(missing)
   for i, edit node in earlier { node.mark = marks[i] }
   take_marks(edit piece.path, earlier, piece.bodies, scenery)
-  expect marks_of(piece.path) == restored
+  expect marks_in(piece.path) == restored
 }

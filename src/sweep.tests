@@ -123,7 +123,7 @@ fn Board.new(edit rng: random.Rng) -> Board {
   Board { scenery: Scenery(polygons), path: straight(point(-4, 6), point(4, 6)), moving: 3 }
 }
 
-fn spot(at: Point) -> Spot { Spot { x: at.x, y: at.y } }
+fn spot_at(at: Point) -> Spot { Spot { x: at.x, y: at.y } }
 
 fn Board.middle(self, solid: Size) -> Point {
   grid.nearest(@scenery.solids[solid].pose.origin) else panic("it's on the board")
@@ -155,8 +155,8 @@ fn Board.jiggle(edit self, which: Int, dx: Int, dy: Int) {
 }
 
 fn Board.turns(self) -> List<F64> {
-  path = @path.map(node => spot(node.site.at))
-  List.filled_by(9, solid => judge.turns_around(path, spot(@middle(solid))))
+  path = @path.map(node => spot_at(node.site.at))
+  List.filled_by(9, solid => judge.turns_around(path, spot_at(@middle(solid))))
 }
 
 test "among ties, the rope never enters a solid, slips past one or refuses a free move" {
@@ -170,9 +170,9 @@ test "among ties, the rope never enters a solid, slips past one or refuses a fre
       for solid, turns in board.turns() { expect (turns - before[solid]).abs() < 0.3 }
     }
 
-    path = board.path.map(node => spot(node.site.at))
+    path = board.path.map(node => spot_at(node.site.at))
     for corners in board.scenery.corners.chunks(4) {
-      expect not judge.passes_through(path, corners.map(corner => spot(corner.at)))
+      expect not judge.passes_through(path, corners.map(corner => spot_at(corner.at)))
     }
 
     most_bends = max(most_bends, path.size - 2)
