@@ -48,8 +48,10 @@ fn hop_count(scenery: Scenery, rig: Rig) -> Int {
 fn move_body(edit rig: Rig, number: Size, aim: Vec, scenery: Scenery) {
   proved require rig.is_clear(scenery.corners)
   claim rig.is_clear(scenery.corners) and rig.is_joined_like(old rig)
-  claim if (old rig).piece_on(number) is some(was) and rig.piece_on(number) is some(now) {
-    identical(now.path, was.path) or threading.is_swept(was.path, now.path, scenery, Shift {})
+  claim every i in 0..rig.body_count() {
+    if (old rig).piece_on(i) is some(was) and rig.piece_on(i) is some(now) {
+      identical(now.path, was.path) or threading.is_swept(was.path, now.path, scenery, Shift {})
+    }
   }
 
   Body { position, radius, .. } = rig.body(number)
